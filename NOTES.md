@@ -1,0 +1,38 @@
+# Notes
+
+## Open questions
+- **Should food from an earlier top-up count against today's cap?** It doesn't. The dispatcher posts a site because its machines stand empty, and the app can't see what has really sold. When a site is posted while an earlier top-up is still in date, the dispatcher is reminded of it, and can offer less space.
+- **Do sites sell less at weekends?** The brief gives a site one figure for its usual daily sales, so every day counts alike.
+- **Does the dispatcher confirm a visit by hand?** No. A visit is confirmed exactly while it has a key holder.
+
+## Rules that must always hold
+1. A site is never pledged more crates than it has space for.
+2. A site is never pledged more than it can sell in time. For each use-by day, the crates that are due by then, from all drivers together, are no more than the site can sell by then.
+3. Those hold when two pledges arrive together, and when the dispatcher changes a site's figures.
+4. A refused pledge changes nothing.
+5. A visit has at most one key holder, and is confirmed only while it has one.
+6. A driver adds, changes and withdraws only their own entry. The dispatcher can release anyone's, but can't write one in their name.
+7. Only the dispatcher adds or changes a site, and posts, changes or cancels a visit.
+8. Once its day is over, a visit never changes.
+9. Only a driver can change the list of what's in their van, and only they and the dispatcher can see it.
+
+## Who may see and do what
+- **A visitor** can only sign in, or ask for a link to reset their password. Drivers hold keys to machines, so people join by invitation.
+- **A driver** sees every day's roster, with each entry and its driver's name. They join sites, and keep a list of what's in their van.
+- **A dispatcher** can do all that, and also keeps the list of sites, posts them, releases entries, sees what's left in the vans, and invites and disables drivers.
+- **An admin** is a dispatcher who also gives out roles.
+
+## Other rules
+- A crate holds 12 items. A site is expected to sell half of its usual daily sales on the afternoon of the top-up, and all of them on each day after. Only whole crates count, and food may be sold on its use-by day.
+- A use-by day is today or one of the next six. Anything later is pledged as the sixth, which can only understate what will sell.
+- From 3 pm, no more crates that expire that day can be pledged. Those already pledged stand.
+- The day and the hour are the server's, in the zone that TZ names. A site is posted for today only, and at most once.
+- A driver has one entry at a site, which can hold crates with several use-by days. They may join several sites.
+- A key holder may come with no crates, so that a full site can still be opened. A filler brings at least one.
+- When the key holder leaves, the fillers' pledges stand, and the visit waits for another.
+- A site's space or sales can't be lowered below what's been pledged. The dispatcher releases someone first.
+- A driver whose entry is released, or whose visit is canceled, sees a notice for the rest of that day, until they dismiss it or join that site again.
+- Disabling someone's account releases their entries for today.
+- The list of what's in a van only guides its driver, and doesn't limit what they pledge. It starts empty each day.
+- No two sites have the same name. A site is retired and never deleted, so that earlier rosters still make sense, and it can't be retired while it's posted.
+- The sample sites can be loaded only while there are no sites.
