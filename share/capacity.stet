@@ -1,0 +1,75 @@
+// How much a site can take. The server holds pledges to this, and the page uses it to show the room
+// that's left while a driver is still choosing.
+import ./load { Crates, Day, Load, day_count, last_day }
+
+pub const items_per_crate = 12
+
+pub type Space = Int where 1 <= it <= 999, "Enter the free space, from 1 to 999 crates."
+pub type DailySales = Int where 1 <= it <= 9_999, "Enter the items sold a day, from 1 to 9,999."
+
+pub data Capacity { space: Space, daily_sales: DailySales }
+
+// The whole crates that should sell by the end of this day. The top-up comes after noon, so its own
+// day counts for half.
+pub fn Capacity.sellable_by(self, day: Day) -> Int {
+  claim 2 * 12 * result <= @daily_sales + 2 * day * @daily_sales < 2 * 12 * (result + 1)
+
+  half_days = 1 + 2 * day
+  @daily_sales * half_days / (2 * items_per_crate)
+}
+
+// The most crates that may be due by this day.
+pub fn Capacity.limit(self, day: Day) -> Int { min(@space, @sellable_by(day)) }
+
+// What a site has left. For each day, `slack` is how many more crates may be due by then.
+pub data Room { slack: [Int; day_count] }
+
+pub fn Capacity.empty_room(self) -> Room {
+  claim every day: Day { result.slack[day] == @limit(day) }
+
+  var room = Room { slack: [0; day_count] }
+  for day in 0..day_count { room.slack[day] = @limit(day) }
+  room
+}
+
+pub fn Room.after(self, pledged: Load) -> Room {
+  claim every day: Day { result.slack[day] == @slack[day] - pledged.due_by(day) }
+
+  var room = copy self
+  for day in 0..day_count { room.slack[day] = @slack[day] - pledged.due_by(day) }
+  room
+}
+
+pub fn Room.fits(self, offered: Load) -> Bool {
+  every day in 0..day_count { offered.due_by(day) <= @slack[day] }
+}
+
+// How many more crates with this use-by day would fit. They're sold ahead of any later ones, so
+// they have to leave enough sales for those too.
+pub fn Room.for_day(self, day: Day) -> Int {
+  var least = @slack[last_day]
+  for later in day..last_day { least = min(least, @slack[later]) }
+  least
+}
+
+// The room that's shown for a day is exact: that many crates fit, and one more doesn't.
+pub proof fn shown_room_is_exact(room: Room, crates: Crates, day: Day) {
+  require room.fits(Load {})
+  claim room.fits(Load.of(crates, day)) == (crates <= room.for_day(day))
+}
+
+// Whatever fits has space, and there are customers for it before it expires. This is worked out
+// from day to day, without the sums and limits above.
+pub proof fn nothing_that_fits_expires(capacity: Capacity, pledged: Load) {
+  require capacity.empty_room().fits(pledged)
+  claim every day: Day { customers_left(capacity.daily_sales, pledged, day) >= 0 }
+  claim pledged.by_day.sum(crates => Int(crates)) <= capacity.space
+}
+
+// The sales that are still to be had by the end of a day, once the food that's due has gone. It's
+// negative if some of that is unsold. It counts halves of an item, so that it never has to round.
+spec fn customers_left(daily_sales: Int, pledged: Load, day: Day) -> Int {
+  earlier = if day == 0 { 0 } else { customers_left(daily_sales, pledged, day - 1) }
+  arriving = if day == 0 { daily_sales } else { 2 * daily_sales }
+  earlier + arriving - 24 * pledged.by_day[day]
+}

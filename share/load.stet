@@ -1,0 +1,24 @@
+// Crates of food, counted by their use-by day. That describes both a pledge and what's in a van.
+
+// A use-by day is counted from the day of the top-up, so 0 is that day and 1 is the next. The last
+// one also stands for any later date.
+pub const day_count = 7
+pub const last_day = day_count - 1
+pub type Day = Int where 0 <= it <= last_day
+
+pub type Crates = Int where 0 <= it <= 999, "Enter a number of crates from 0 to 999."
+
+pub data Load { by_day: [Crates; day_count] = [0; day_count] }
+
+pub fn Load.of(crates: Crates, day: Day) -> Load {
+  var load = Load {}
+  load.by_day[day] = crates
+  load
+}
+
+// The crates that have to be sold by the end of this day.
+pub fn Load.due_by(self, day: Day) -> Int { @by_day[..day + 1].sum(crates => Int(crates)) }
+
+pub fn Load.total(self) -> Int { @due_by(last_day) }
+
+pub fn Load.is_empty(self) -> Bool { @total() == 0 }
