@@ -1,0 +1,100 @@
+// One day's top-up of one site, and the drivers who have joined it. Everything that the caps depend
+// on is in this one row, so a change to it is checked against all the rest.
+import time
+import ../share/capacity { Capacity, Room }
+import ../share/load { Day, Load, day_count, last_day }
+
+pub type Duty = filler | key_holder
+
+pub data Entry { duty: Duty = :filler, load: Load = Load {}, arrives: time.TimeOfDay? = none }
+
+// After `last_call` it's too late to sell food that expires that day. `closes` is the day's end.
+pub data Hours { last_call: Moment, closes: Moment }
+
+pub data Visit {
+  capacity: Capacity,
+  hours: Hours,
+  entries: Map<Text, Entry> = Map(),  // by driver id
+}
+
+pub type Refusal = no_crates | too_late | key_taken | no_room
+
+// The crates that all the drivers together have to have sold by this day.
+pub fn Visit.due_by(self, day: Day) -> Int {
+  @entries.values().sum(entry => entry.load.due_by(day))
+}
+
+pub fn Visit.pledged(self) -> Int { @due_by(last_day) }
+
+pub fn Visit.key_holder_count(self) -> Int {
+  @entries.values().count(entry => entry.duty is :key_holder)
+}
+
+pub fn Visit.key_holder(self) -> Text? {
+  claim match result {
+    some(id) => @entries.get(id)?.duty == :key_holder
+    none => every _, entry in @entries { entry.duty is :filler }
+  }
+
+  for id, entry in @entries {
+    if entry.duty is :key_holder { return id }
+  }
+
+  none
+}
+
+pub fn Visit.is_within_caps(self) -> Bool {
+  @pledged() <= @capacity.space
+    and every day in 0..day_count { @due_by(day) <= @capacity.sellable_by(day) }
+}
+
+// What's left after everyone's pledges.
+pub fn Visit.room(self) -> Room {
+  claim every day: Day { result.slack[day] == @capacity.limit(day) - @due_by(day) }
+
+  var room = @capacity.empty_room()
+  for day in 0..day_count { room.slack[day] -= @due_by(day) }
+  room
+}
+
+pub fn Visit.without(self, driver_id: Str) -> Visit {
+  var rest = copy self
+  _ = rest.entries.swap_remove(driver_id)
+  rest
+}
+
+// The earliest use-by day that can still be pledged.
+pub fn Hours.first_day(self, now: Moment) -> Day {
+  if now < @last_call { 0 } else { 1 }
+}
+
+// Adds the driver's entry, or replaces the one that they have.
+pub fn Visit.sign_up(edit self, driver_id: Str, entry: Entry, now: Moment) {
+  spec others = (old self).without(driver_id)
+  spec crates_for_today = (old @entries).get(driver_id)?.load.by_day[0] else 0
+
+  // Nothing is refused without one of these reasons, so whatever would sell is accepted.
+  claim succeeds
+    == ((entry.duty is :key_holder or entry.load.total() > 0)
+      and (now < @hours.last_call or entry.load.by_day[0] <= crates_for_today)
+      and (entry.duty is :filler or others.key_holder_count() == 0)
+      and every day: Day {
+        others.due_by(day) + entry.load.due_by(day)
+          <= min(@capacity.space, @capacity.sellable_by(day))
+      })
+
+  claim if fails { identical(self, old self) } else { @entries.get(driver_id) == entry }
+  claim if succeeds { @is_within_caps() }
+  claim if succeeds and old @key_holder_count() <= 1 { @key_holder_count() <= 1 }
+  claim every id: Text { id == driver_id or @entries.get(id) == (old @entries).get(id) }
+  claim @capacity == old @capacity and @hours == old @hours
+
+  had_for_today = @entries.get(driver_id)?.load.by_day[0] else 0
+  rest = @without(driver_id)
+  if entry.duty is :filler and entry.load.is_empty() { fail Refusal.no_crates }
+  if now >= @hours.last_call and entry.load.by_day[0] > had_for_today { fail Refusal.too_late }
+  if entry.duty is :key_holder and rest.key_holder_count() > 0 { fail Refusal.key_taken }
+  if not rest.room().fits(entry.load) { fail Refusal.no_room }
+  @entries[driver_id] = entry
+  prove every day: Day { @due_by(day) == rest.due_by(day) + entry.load.due_by(day) }
+}
