@@ -1,10 +1,13 @@
 // What the server saves, and the rules that it follows. Rows are held in memory, and each change is
 // synced to a log on disk before the reply is sent.
+import time
 import server/members
 import server/saved_state
 import server/store
 import ../share/capacity { DailySales }
 import ./roles { Role }
+import ./visit { Visit }
+import ./visit_rules
 
 // A form shows the message that follows each `where`.
 pub type UserName = Text
@@ -21,7 +24,8 @@ pub data Site { details: SiteDetails, is_retired: Bool = false }
 pub type State {
   // By user id. Show these to others, and not email addresses.
   pub names: store.Table<Text, UserName> = store.Table(),
-  pub sites: store.Table<Text, Site> = store.Table(),  // by id
+  pub sites: store.Table<Text, Site> = store.Table(),                 // by id
+  pub visits: store.Table<(time.Date, Text), Visit> = store.Table(),  // by date and site id
 }
 
 pub State is store.Tables
@@ -47,7 +51,7 @@ pub State is saved_state.Stored {
   // nothing is saved. state.tests breaks each one on purpose.
   fn rules(before: State, after: State, edit tx: saved_state.Tx) {
     // A new table won't compile until it's listed here. Give it a rule, or write `name: _`.
-    State { names, sites } = after
+    State { names, sites, visits } = after
 
     only_own_name = names.all_changes(before.names, (member_id, _, _) => member_id == tx.user_id)
     tx.guard_rule(
@@ -57,9 +61,46 @@ pub State is saved_state.Stored {
 
     is_dispatcher = tx.role >= Role.dispatcher.rank()
     kept_sites = tx.keeps_rule(
-      "only a dispatcher adds or changes a site",
-      sites.all_changes(before.sites, (_, _, _) => is_dispatcher),
+      "only a dispatcher adds or changes a site, and nobody deletes one",
+      sites.all_changes(before.sites, (_, _, site) => is_dispatcher and site is not none),
     )
     proved require kept_sites
+
+    kept_caps = tx.keeps_rule(
+      "pledges never exceed a site's space, or what it can sell by their dates",
+      visits.all_changes(before.visits, (_, was, now) => visit_rules.stays_within_caps(was, now)),
+    )
+    proved require kept_caps
+
+    kept_one_key = tx.keeps_rule(
+      "a visit has at most one key holder",
+      visits.all_changes(before.visits, (_, was, now) => {
+        visit_rules.gains_no_second_key_holder(was, now)
+      }),
+    )
+    proved require kept_one_key
+
+    kept_own_entries = tx.keeps_rule(
+      "only its driver writes an entry, and only they or a dispatcher can remove it",
+      visits.all_changes(before.visits, (_, was, now) => {
+        visit_rules.writes_no_entry_but(tx.user_id, was, now)
+          and (is_dispatcher or visit_rules.removes_no_entry_but(tx.user_id, was, now))
+      }),
+    )
+    proved require kept_own_entries
+
+    kept_terms = tx.keeps_rule(
+      "only a dispatcher posts, resizes or cancels a visit",
+      visits.all_changes(before.visits, (_, was, now) => {
+        is_dispatcher or visit_rules.keeps_its_terms(was, now)
+      }),
+    )
+    proved require kept_terms
+
+    kept_history = tx.keeps_rule(
+      "once its day is over, a visit never changes",
+      visits.all_old_rows(before.visits, visit => tx.now < visit.hours.closes),
+    )
+    proved require kept_history
   }
 }

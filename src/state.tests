@@ -1,18 +1,39 @@
 // These tests break each rule in `State.rules` on purpose. The mutations never do, so nothing else
 // would notice if a rule were weakened or removed.
 
+import ../share/capacity { Capacity }
+import ../share/load { Load }
+import ./visit { Entry, Hours }
+
 const lobby = Site { details: SiteDetails { name: "Lobby", address: "", daily_sales: 10 } }
 const dispatcher = Role.dispatcher.rank()
 
-// Returns whether the rules let `user_id` make this edit, starting from a State with one site.
-fn is_allowed(user_id: Str, role: Int = 0, make_edit: fn(edit State)) -> Bool {
-  var before = State {}
-  before.sites.insert("lobby", lobby)
-  var after = copy before, tx = saved_state.fake_tx(user_id, Moment.epoch(), role)
+const key = (time.Date { year: 1970, month: 1, day: 1 }, Text("lobby"))
+const hours = Hours { last_call: Moment.epoch() + 15h, closes: Moment.epoch() + 24h }
+
+// The lobby has space for 4 crates. Ann holds its key, and brings the one that it sells by day 1.
+fn sample_state() -> State {
+  var sample = State {}, visit = Visit { capacity: Capacity { space: 4, daily_sales: 10 }, hours }
+  visit.entries["ann"] = Entry { duty: :key_holder, load: Load.of(1, 1) }
+  sample.sites.insert("lobby", lobby)
+  sample.visits.insert(key, visit)
+  sample
+}
+
+// Returns whether the rules let `user_id` make this edit to the sample.
+fn is_allowed(user_id: Str, role: Int = 0, at: Duration = 12h, make_edit: fn(edit State)) -> Bool {
+  before = sample_state()
+  var after = copy before, tx = saved_state.fake_tx(user_id, Moment.epoch() + at, role)
   make_edit(edit after)
   saved_state.run_rules(before, after, edit tx)
-  tx.broken_rule is none  // It's an Error, whose text() is the rule's message, or else its name.
+  tx.broken_rule is none
 }
+
+fn may_edit_visit(user_id: Str, role: Int = 0, make_edit: fn(edit Visit)) -> Bool {
+  is_allowed(user_id, role, current => { _ = current.visits.update(key, make_edit) })
+}
+
+fn filling(crates: Int, day: Int) -> Entry { Entry { load: Load.of(crates, day) } }
 
 test "only a dispatcher can set someone else's name" {
   expect is_allowed("ann", current => current.names.put("ann", "Ann"))
@@ -20,8 +41,47 @@ test "only a dispatcher can set someone else's name" {
   expect is_allowed("dana", dispatcher, current => current.names.put("ann", "Ann"))
 }
 
-test "only a dispatcher adds or changes a site" {
+test "only a dispatcher adds or changes a site, and nobody deletes one" {
   (id, retired) = (each("lobby", "another"), Site { ..lobby, is_retired: true })
   expect is_allowed("dana", dispatcher, current => current.sites.put(id, retired))
   expect not is_allowed("ann", current => current.sites.put(id, retired))
+  expect not is_allowed("dana", dispatcher, current => current.sites.remove("lobby"))
+}
+
+test "pledges never exceed a site's space, or what it can sell by their dates" {
+  expect may_edit_visit("bo", visit => { visit.entries["bo"] = filling(3, 6) })
+  expect not may_edit_visit("bo", visit => { visit.entries["bo"] = filling(4, 6) })
+  expect not may_edit_visit("bo", visit => { visit.entries["bo"] = filling(1, 1) })
+  expect not may_edit_visit("dana", dispatcher, visit => { visit.capacity.daily_sales = 7 })
+}
+
+test "a visit has at most one key holder" {
+  expect not may_edit_visit("bo", visit => { visit.entries["bo"] = Entry { duty: :key_holder } })
+}
+
+test "only its driver writes an entry, and only they or a dispatcher can remove it" {
+  expect may_edit_visit("ann", visit => { visit.entries["ann"] = filling(1, 6) })
+  expect not may_edit_visit("bo", each(0, dispatcher), visit => {
+    visit.entries[each("ann", "cy")] = filling(1, 6)
+  })
+
+  expect may_edit_visit("ann", visit => visit.entries.clear())
+  expect may_edit_visit("dana", dispatcher, visit => visit.entries.clear())
+  expect not may_edit_visit("bo", visit => visit.entries.clear())
+}
+
+test "only a dispatcher posts, resizes or cancels a visit" {
+  (role, empty) =
+    (each(0, dispatcher), Visit { capacity: Capacity { space: 1, daily_sales: 1 }, hours })
+  is_dispatcher = role == dispatcher
+  expect is_allowed("ann", role, current => current.visits.put((key.0, "more"), empty))
+    == is_dispatcher
+  expect may_edit_visit("ann", role, visit => { visit.capacity.space = 9 }) == is_dispatcher
+  expect may_edit_visit("ann", role, visit => { visit.hours.closes += 1h }) == is_dispatcher
+  expect is_allowed("ann", role, current => current.visits.remove(key)) == is_dispatcher
+}
+
+test "once its day is over, a visit never changes" {
+  expect is_allowed("dana", dispatcher, at: 24h - 1ms, current => current.visits.remove(key))
+  expect not is_allowed("dana", dispatcher, at: 24h, current => current.visits.remove(key))
 }

@@ -86,7 +86,10 @@ pub fn Visit.sign_up(edit self, driver_id: Str, entry: Entry, now: Moment) {
   claim if fails { identical(self, old self) } else { @entries.get(driver_id) == entry }
   claim if succeeds { @is_within_caps() }
   claim if succeeds and old @key_holder_count() <= 1 { @key_holder_count() <= 1 }
-  claim every id: Text { id == driver_id or @entries.get(id) == (old @entries).get(id) }
+  claim every id: Text {
+    id == driver_id or @entries.get(id) == (old @entries).get(id)
+  }
+
   claim @capacity == old @capacity and @hours == old @hours
 
   had_for_today = @entries.get(driver_id)?.load.by_day[0] else 0

@@ -1,0 +1,52 @@
+// How the dispatcher puts a site on today's roster, and corrects it.
+import calls { Edit }
+import time
+import server/backend { Now, ServerZone, Staff }
+import ../share/capacity { Capacity, Space }
+import ./access
+import ./calendar
+import ./state { State }
+import ./visit { Visit }
+
+// `date` is the day that the dispatcher's screen was showing, which may be over by now.
+export mutation post(
+  _: Staff,
+  edit db: State,
+  now: Now,
+  zone: ServerZone,
+  date: time.Date,
+  site_id: Text,
+  space: Space,
+) {
+  site = access.site(db, site_id)
+  name = site.details.name
+  if date != calendar.today(zone, now) {
+    fail calls.invalid("A site can only be posted for today.")
+  }
+
+  if site.is_retired { fail calls.invalid("{name} has been retired.") }
+  if db.visits.has((date, site_id)) { fail calls.invalid("{name} is already on today's roster.") }
+
+  db.visits.insert((date, site_id), Visit {
+    capacity: Capacity { space, daily_sales: site.details.daily_sales },
+    hours: calendar.hours_on(zone, date),
+  })
+}
+
+export mutation set_space(
+  _: Staff,
+  edit db: State,
+  now: Now,
+  date: time.Date,
+  site_id: Text,
+  space: Edit<Space>,
+) -> Space {
+  var visit = access.open_visit(db, date, site_id, now)
+  visit.capacity.space = space.over(visit.capacity.space)
+  if not visit.is_within_caps() {
+    fail calls.invalid("Drivers have pledged {visit.pledged()} crates. Release someone first.")
+  }
+
+  db.visits.put((date, site_id), visit)
+  visit.capacity.space
+}
