@@ -52,6 +52,21 @@ pub fn Room.for_day(self, day: Day) -> Int {
   least
 }
 
+// As much of `offered` as fits. The food that expires first goes in first, since it's the hardest
+// to place anywhere else.
+pub fn Room.share_of(self, offered: Load) -> Load {
+  claim every day: Day { result.by_day[day] <= offered.by_day[day] }
+  claim if @fits(Load {}) { @fits(result) }
+  claim if @fits(offered) { result == offered }
+
+  var share = Load {}
+  for day in 0..day_count {
+    share.by_day[day] = @after(share).for_day(day).clamp(0, offered.by_day[day])
+  }
+
+  share
+}
+
 // The room that's shown for a day is exact: that many crates fit, and one more doesn't.
 pub proof fn shown_room_is_exact(room: Room, crates: Crates, day: Day) {
   require room.fits(Load {})

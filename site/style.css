@@ -14,3 +14,4 @@ fieldset[name=code] { display: contents }
 .account { display: flex; align-items: center; gap: 0.5rem; color: inherit; text-decoration: none }
 .two-lines { display: grid; line-height: 1.3 }
 .two-lines small { color: var(--muted-foreground); font-weight: 400 }
+.post-form input { width: 7.5rem }

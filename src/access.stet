@@ -2,6 +2,8 @@
 // test the user themselves. An export that takes `Staff` is for dispatchers.
 import calls
 import time
+import server/backend { Tx }
+import ./roles { Role }
 import ./state { Site, State }
 import ./visit { Visit }
 
@@ -23,4 +25,14 @@ pub fn open_visit(db: State, date: time.Date, site_id: Str, now: Moment) -> Visi
   }
 
   found
+}
+
+pub fn may_remove(user_id: Str, rank: Int, driver_id: Str) -> Bool {
+  user_id == driver_id or rank >= Role.dispatcher.rank()
+}
+
+pub fn check_may_remove(tx: Tx, driver_id: Str) {
+  if not may_remove(tx.user_id, tx.role, driver_id) {
+    fail calls.forbidden("Only the dispatcher can release someone else's entry.")
+  }
 }

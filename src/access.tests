@@ -2,8 +2,10 @@ import server/access_test { Customer }
 import server/scenarios { anonymous }
 import server/two_worlds
 import ./account { joined, signed_in }
+import ./entries { filling, join, removing_first, seen_by }
 import ./main { play }
 import ./people { invited }
+import ./posting { posted }
 
 // This fails if a user can see or change what's another's, or use what's only for staff. It finds
 // each export by itself, so whatever is meant to be shared has to be listed here.
@@ -12,6 +14,10 @@ test "each route keeps users apart" with scenarios {
   access_test.run(play, set_up_users, [
     :shared("/_calls/account/join"),
     :shared("/_calls/reset/*"),
+    // Drivers see one roster, and join the same visits. entries.tests keeps their entries apart.
+    :shared("/_calls/roster/*"),
+    :shared_input("POST /_calls/entries/*", "site_id"),
+    :shared_table("visits"),
   ])
 }
 
@@ -44,6 +50,10 @@ fn set_up_users(name: Str) -> Customer {
   expect signed_out.post("/_calls/sign_out", "").status() == 204
   ((clerk, _), (leaver, leaver_id)) =
     (invited("clerk-{name}", :dispatcher), invited("left-{name}", :dispatcher))
+  site = posted(admin, "Site of {name}", 20, 120)
+  join(user, site, filling(1, 1))
+  user.send(removing_first(seen_by(user, site)))
+  join(user, site, filling(2, 1))
   Customer {
     people: [user],
     staff: [copy admin, copy clerk],  // They may see every user's data.

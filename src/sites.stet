@@ -1,21 +1,54 @@
 // The dispatcher's list of sites.
-import calls
+import calls { Edit }
 import fields
+import time
 import unicode
-import server/backend { Staff, Tx }
+import server/backend { Now, ServerZone, Staff, Tx }
+import ../share/load { day_count }
+import ./access
+import ./calendar
 import ./state { Site, State }
 
 pub type SiteDetails = state.SiteDetails
 
-pub data ListedSite { key id: Text, details: SiteDetails, is_retired: Bool }
+pub data ListedSite {
+  key id: Text,
+  details: SiteDetails,
+  is_retired: Bool,
+  posted_space: Int?,   // This is none unless the site is on today's roster.
+  crates_in_date: Int,  // from the top-ups of earlier days
+}
 
 pub ListedSite is fields.Fields
 
-export query list(_: Staff, db: State) -> List<ListedSite> {
-  db.sites.all().map(row => {
-    site = row.value()
-    ListedSite { id: row.key(), details: site.details, is_retired: site.is_retired }
+pub data SiteList { today: time.Date, sites: List<ListedSite> }
+
+export query list(_: Staff, db: State, now: Now, zone: ServerZone) -> SiteList {
+  today = calendar.today(zone, now)
+  sites = db.sites.all().map(row => {
+    (id, site) = (row.key(), row.value())
+    ListedSite {
+      id,
+      details: site.details,
+      is_retired: site.is_retired,
+      posted_space: db.visits.get((today, id)).map(visit => Int(visit.capacity.space)),
+      crates_in_date: crates_in_date(db, id, today),
+    }
   })
+
+  SiteList { today, sites }
+}
+
+// The crates from earlier confirmed visits that haven't expired, and so may still be on sale.
+fn crates_in_date(db: State, site_id: Str, today: time.Date) -> Int {
+  var crates = 0
+  for age in 1..day_count {
+    date = today.plus_days(-age) else continue
+    visit = db.visits.get((date, site_id)) else continue
+    if visit.key_holder() is not none { crates += visit.pledged() - visit.due_by(age - 1) }
+  }
+
+  crates
 }
 
 export mutation add(_: Staff, edit db: State, edit tx: Tx, details: SiteDetails) -> Text {
@@ -23,6 +56,50 @@ export mutation add(_: Staff, edit db: State, edit tx: Tx, details: SiteDetails)
   check_name_is_free(db, id, details.name)
   db.sites.insert(id, Site { details })
   id
+}
+
+// A new sales figure applies to today's visit too. Earlier ones keep the figure that they had.
+export mutation update(
+  _: Staff,
+  edit db: State,
+  edit tx: Tx,
+  zone: ServerZone,
+  id: Text,
+  change: Edit<SiteDetails>,
+) -> SiteDetails {
+  var site = access.site(db, id)
+  site.details = change.over(site.details)
+  check_name_is_free(db, id, site.details.name)
+  db.sites.put(id, site)
+
+  key = (calendar.today(zone, tx.now), id)
+  if db.visits.get(key) is some(saved) and tx.now < saved.hours.closes {
+    var visit = copy saved
+    visit.capacity.daily_sales = site.details.daily_sales
+    if not visit.is_within_caps() {
+      fail calls.invalid("Today's pledges wouldn't sell at that rate. Release someone first.")
+    }
+
+    db.visits.put(key, visit)
+  }
+
+  site.details
+}
+
+export mutation set_retired(
+  _: Staff,
+  edit db: State,
+  now: Now,
+  zone: ServerZone,
+  id: Text,
+  is_retired: Bool,
+) {
+  site = access.site(db, id)
+  if is_retired and db.visits.has((calendar.today(zone, now), id)) {
+    fail calls.invalid("{site.details.name} is on today's roster. Cancel its visit first.")
+  }
+
+  db.sites.put(id, Site { ..site, is_retired })
 }
 
 // One site under two ids could be posted twice, and so be pledged twice what it can sell.

@@ -1,7 +1,9 @@
 import test_tabs { css }
-import server/scenarios { anonymous }
+import server/scenarios { anonymous, wait }
 import ./account { joined, signed_in }
+import ./entries { filling, join, opening, seen_by }
 import ./main { play }
+import ./posting { add_site, monday, posted_lobby, posted_station }
 
 const lobby = SiteDetails { name: "Lobby", address: "1 Quay Street", daily_sales: 10 }
 
@@ -30,9 +32,70 @@ test "no two sites have the same name, however it's typed" with scenarios {
   })
 }
 
-test "a driver or a stranger can't add a site" with scenarios {
+test "a dispatcher edits, retires, brings back and posts a site" with scenarios, test_tabs {
   play(() => {
-    expect joined("ann").send(Server.sites.add(lobby)) fails e and e.kind is :forbidden
+    dispatcher = signed_in("admin")
+    id = add_site(dispatcher, "Lobby", 10)
+    tab = dispatcher.open_tab("/sites")
+    tab.click("More for Lobby")
+    tab.click("Edit")
+    tab.type("Usual daily sales", "14")
+    tab.click("Save site")
+
+    tab.click("More for Lobby")
+    tab.click("Retire")
+    expect tab.is_visible("Retired")
+    expect dispatcher.send(Server.posting.post(monday, id, 6)) fails e
+      and e.message == "Lobby has been retired."
+    tab.click("More for Lobby")
+    tab.click("Bring back")
+
+    tab.type("Free space at Lobby", "6")
+    tab.click("Post Lobby")
+    expect tab.is_visible("Posted with space for 6 crates")
+    expect seen_by(dispatcher, id).capacity.daily_sales == 14
+    expect dispatcher.send(Server.sites.set_retired(id, true)) fails e
+      and e.message == "Lobby is on today's roster. Cancel its visit first."
+  })
+}
+
+test "new sales apply to today's visit, unless its pledges wouldn't then sell" with scenarios {
+  play(() => {
+    (dispatcher, ann) = (signed_in("admin"), joined("ann"))
+    id = posted_lobby(dispatcher)
+    join(ann, id, filling(1, 1))
+    (too_slow, just_enough) =
+      (SiteDetails { ..lobby, daily_sales: 7 }, SiteDetails { ..lobby, daily_sales: 8 })
+    expect dispatcher.send(Server.sites.update(id, Edit.of(lobby, too_slow))) fails e
+      and e.message.contains("Release someone first")
+    _ = dispatcher.send(Server.sites.update(id, Edit.of(lobby, just_enough)))
+    expect seen_by(ann, id).capacity.daily_sales == 8
+
+    wait(24h)
+    _ = dispatcher.send(Server.sites.update(id, Edit.of(just_enough, too_slow)))
+    expect seen_by(ann, id).capacity.daily_sales == 8
+  })
+}
+
+test "the dispatcher is reminded of a confirmed top-up until it expires" with scenarios, test_tabs {
+  play(() => {
+    (dispatcher, ann, bo) = (signed_in("admin"), joined("ann"), joined("bo"))
+    (unconfirmed, station) = (posted_lobby(dispatcher), posted_station(dispatcher))
+    join(ann, unconfirmed, filling(1, 6))
+    join(ann, station, opening(3, 1))
+    join(bo, station, filling(2, 2))
+    wait(48h)
+    expect dispatcher.open_tab("/sites").texts(css(".post-form small"))
+      == ["Still in date from earlier top-ups: 2 crates"]
+  })
+}
+
+test "a driver or a stranger can't add or change a site" with scenarios {
+  play(() => {
+    (id, ann) = (add_site(signed_in("admin"), "Depot", 30), joined("ann"))
+    expect ann.send(Server.sites.add(lobby)) fails e and e.kind is :forbidden
+    expect ann.send(Server.sites.update(id, Edit.of(lobby, lobby))) fails e and e.kind is :forbidden
+    expect ann.send(Server.sites.set_retired(id, true)) fails e and e.kind is :forbidden
     expect anonymous().send(Server.sites.add(lobby)) fails e and e.kind is :signed_out
   })
 }

@@ -1,0 +1,82 @@
+// Joining a visit, and leaving it.
+import calls { Edit, Seen }
+import time
+import server/backend { Now, Tx, User }
+import ../share/capacity { Room }
+import ../share/load { Load, day_count }
+import ../share/wording
+import ./access
+import ./account
+import ./state { State }
+import ./visit { Refusal, Visit }
+
+pub type Entry = visit.Entry
+
+// Someone's entry, as it was shown to whoever is removing it.
+pub data Signup { driver_id: Text, entry: Entry }
+
+// Adds or replaces the user's own entry. The Edit begins from none if they haven't joined, so a
+// screen that's out of date can't bring back an entry that has been released.
+export mutation save(
+  edit db: State,
+  edit tx: Tx,
+  date: time.Date,
+  site_id: Text,
+  change: Edit<Entry?>,
+) -> Entry? {
+  var visit = access.open_visit(db, date, site_id, tx.now)
+  entry = change.over(visit.entries.get(tx.user_id)) else Entry {}
+  visit.sign_up(tx.user_id, entry, tx.now) catch refusal {
+    others = visit.without(tx.user_id)
+    fail calls.invalid(explain(db, refusal, others, entry.load, date))
+  }
+
+  db.visits.put((date, site_id), visit)
+  entry
+}
+
+// A driver withdraws their own entry, or the dispatcher releases anyone's.
+export mutation remove(
+  edit db: State,
+  edit tx: Tx,
+  date: time.Date,
+  site_id: Text,
+  seen: Seen<Signup>,
+) {
+  driver_id = seen.value.driver_id
+  access.check_may_remove(tx, driver_id)
+  visit = access.open_visit(db, date, site_id, tx.now)
+  entry = visit.entries.get(driver_id) else return
+  seen.check_unchanged(Signup { driver_id, entry })
+  db.visits.put((date, site_id), visit.without(driver_id))
+}
+
+fn explain(db: State, refusal: Refusal, others: Visit, offered: Load, today: time.Date) -> Text {
+  match refusal {
+    :no_crates => "Pledge at least one crate, or join as the key holder."
+    :too_late => "It's past 3 pm, which is too late to sell more food that expires today."
+    :key_taken => {
+      holder = account.name_of(db, others.key_holder() else "")
+      "{holder} already holds the key. You can still join as a filler."
+    }
+    :no_room => {
+      space = others.capacity.space - others.pledged()
+      if space == 0 { return "This site is full." }
+      if offered.total() > space { return "There's only space for {wording.crates(space)}." }
+      explain_slow_sales(others.room(), offered, today)
+    }
+  }
+}
+
+// Names the first use-by day whose crates wouldn't all sell.
+fn explain_slow_sales(room: Room, offered: Load, today: time.Date) -> Text {
+  share = room.share_of(offered)
+  for day in 0..day_count {
+    fitting = share.by_day[day]
+    if fitting == offered.by_day[day] { continue }
+    how_many = if fitting == 0 { "None" } else { "Only {fitting}" }
+    return "{how_many} of your crates dated {wording.day_name(today, day)} would sell in time here."
+  }
+
+  panic("a load that doesn't fit has a day that doesn't")
+}
