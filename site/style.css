@@ -15,3 +15,22 @@ fieldset[name=code] { display: contents }
 .two-lines { display: grid; line-height: 1.3 }
 .two-lines small { color: var(--muted-foreground); font-weight: 400 }
 .post-form input { width: 7.5rem }
+
+/* The dispatch grid */
+.chips { display: flex; flex-wrap: wrap; gap: 0.25rem }
+.key-status { justify-items: start }
+.key-status small { display: flex; align-items: center; gap: 0.3rem }
+.space { display: grid; gap: 0.25rem; min-width: 4.5rem }
+.bar { height: 0.375rem; border-radius: 1rem; background: var(--border); overflow: hidden }
+.bar > div { height: 100%; background: var(--primary) }
+
+.room-strip { display: flex; gap: 2px; margin: 0; padding: 0; list-style: none }
+.room-strip li {
+  display: grid; width: 2.4rem; padding: 0.2rem 0; border-radius: 0.3rem;
+  text-align: center; line-height: 1.2;
+  background: color-mix(in oklab, var(--primary) 13%, var(--background));
+}
+.room-strip li.plenty { background: color-mix(in oklab, var(--primary) 30%, var(--background)) }
+.room-strip li.none { background: var(--muted); color: var(--muted-foreground) }
+.room-strip li.none b { font-weight: 400 }
+.room-strip small { font-size: 0.68rem; color: inherit }

@@ -1,10 +1,11 @@
 // What the roster shows of each visit.
 import time
-import server/backend { Now, User }
+import server/backend { Now, ServerZone, User }
 import ../share/capacity { Capacity, Room }
 import ../share/load { Day, day_count }
 import ./access
 import ./account
+import ./calendar
 import ./entries { Signup }
 import ./state { State }
 import ./visit { Visit }
@@ -25,6 +26,38 @@ pub data ShownVisit {
   room_without_me: Room,
   first_day: Day,  // The earliest use-by day that can still be pledged.
   is_open: Bool,
+}
+
+pub data Roster {
+  date: time.Date,
+  is_today: Bool,
+  earlier: time.Date?,  // The latest day before this one that has any visits.
+  has_sites: Bool,
+  visits: List<ShownVisit>,
+}
+
+// With no `date`, or one that's still to come, this gives today's.
+export query on_date(
+  user: User,
+  db: State,
+  now: Now,
+  zone: ServerZone,
+  date: time.Date?,
+) -> Roster {
+  today = calendar.today(zone, now)
+  shown_date = if date is some(asked) and asked < today { asked } else { today }
+  var visits = List<ShownVisit>()
+  for row in db.visits.all().under(shown_date) {
+    visits.push(shown(db, user, now, shown_date, row.key().1, row.value()))
+  }
+
+  Roster {
+    date: shown_date,
+    is_today: shown_date == today,
+    earlier: db.visits.all().before((shown_date, "")).reversed().limit(1).keys().first()?.0,
+    has_sites: db.sites.size() > 0,
+    visits,
+  }
 }
 
 export query one(user: User, db: State, now: Now, date: time.Date, site_id: Text) -> ShownVisit {

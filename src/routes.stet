@@ -8,6 +8,7 @@ import ./people
 import ./posting
 import ./reset
 import ./roster
+import ./samples
 import ./sites
 import ./state { database }
 
@@ -26,6 +27,7 @@ pub fn add(edit router: backend.Router) {
   posting.add_routes(edit router)
   reset.add_routes(edit router)
   roster.add_routes(edit router)
+  samples.add_routes(edit router)
   sites.add_routes(edit router)
   backend.add_sign_out(edit router, database)
   router.background(() => account_mail.send_codes(database))

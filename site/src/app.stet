@@ -2,12 +2,13 @@
 // import that file here.
 import calls { CallError }
 import site
-import ./layout { Layout, Shell }
+import ./layout { Layout }
 import ./account_screen
 import ./people_screen
 import ./reset_screens
-import ./sites_screen
+import ./roster_screen
 import ./sign_in { SignInForm }
+import ./sites_screen
 
 // The page's settings, which an ordinary app leaves as they are.
 const config = site.Config {}
@@ -24,8 +25,4 @@ view ErrorPage(error: CallError) at else in Layout {
       <a href="/">"Go to today's roster"</a>
     }
   </main>
-}
-
-view Home() at "/" in Shell {
-  <main class="flow"><h1>"Today's top-ups"</h1></main>
 }

@@ -29,6 +29,14 @@ pub view Shell(children: view()) in Layout {
 
   task live { await Server.follow_changes() }
 
+  // The roster also changes at 3 pm and at midnight, when nobody has saved anything.
+  task follow_the_clock {
+    loop {
+      await sleep(1m)
+      Server.refresh()
+    }
+  }
+
   <div class="shell">
     <header>
       <a class="brand" href="/"><Icon name={icons.sandwich}/>"Top-Up Roster"</a>

@@ -1,0 +1,108 @@
+// The dispatch grid, which has a row for each posted site.
+import fields
+import extra/data_table
+import extra/data_table { Column, FilterOption }
+import ../../share/load { day_count }
+import ../../share/wording
+import ../../src/roster { Roster, ShownVisit }
+import ./layout { SiteLabel }
+import ./visit_parts { KeyStatus, SpaceBar }
+
+type Status = needs_key_holder | confirmed
+
+// What a row is sorted, searched and filtered by.
+data Row { site_id: Text, name: Text, address: Text, status: Status, crew: Text, pledged: Int }
+
+Row is fields.Fields
+
+fn row_for(visit: ShownVisit) -> Row {
+  Row {
+    site_id: visit.site_id,
+    name: visit.name,
+    address: visit.address,
+    status: if visit.is_confirmed { :confirmed } else { :needs_key_holder },
+    crew: visit.crew.map(member => member.name).join(", "),
+    pledged: visit.pledged,
+  }
+}
+
+fn columns_for(day: Roster) -> List<Column> {
+  statuses = [
+    FilterOption { value: "needs_key_holder", label: "No key holder" },
+    FilterOption { value: "confirmed", label: "Confirmed" },
+  ]
+  var columns: List<Column> = [
+    data_table.column("name", "Site", also_shows: ["address"]),
+    data_table.column("status", "Visit", options: statuses),
+    data_table.column("crew", "Drivers", sortable: false, cell_class: "wrap"),
+    data_table.column("pledged", "Pledged"),
+  ]
+  if day.is_today {
+    columns.push(data_table.column("room", "Room, by use-by day", has_data: false))
+  }
+
+  columns
+}
+
+pub view Grid(day: Roster) {
+  live rows = day.visits.map(row_for)
+  live columns = columns_for(day)
+  live table = data_table.table(
+    @rows,
+    row => row.site_id,
+    @columns,
+    default_sort: "status,name",
+    is_paged: false,
+  )
+
+  <div class="row grid-tools">
+    <data_table.Search table={@table} label="Search sites or drivers"/>
+    <data_table.Filter table={@table} field="status"/>
+  </div>
+  <data_table.Table table={@table} label="Roster" class="dispatch-grid">
+    view cell(row, field) {
+      if day.visits.first_where(visit => visit.site_id == row.site_id) is some(visit) {
+        <GridCell visit={visit} field={field}/>
+      }
+    }
+  </data_table.Table>
+}
+
+view GridCell(visit: ShownVisit, field: Str) {
+  match field {
+    "name" => {
+      <a class="row-link" href="/days/{visit.date}/{visit.site_id}" aria-label={visit.name}>
+        <SiteLabel name={visit.name} address={visit.address}/>
+      </a>
+    }
+    "status" => <KeyStatus visit={visit}/>
+    "crew" => <CrewChips visit={visit}/>
+    "pledged" => <SpaceBar visit={visit}/>
+    else => <RoomStrip visit={visit}/>
+  }
+}
+
+view CrewChips(visit: ShownVisit) {
+  <div class="chips">
+    if visit.crew.is_empty() { <span class="muted">"Nobody"</span> }
+    for member in visit.crew key member.signup.driver_id {
+      <span class="badge driver" class.primary={member.is_me}>
+        if member.is_me { "You " } else { "{member.name} " }
+        <b>"{member.signup.entry.load.total()}"</b>
+      </span>
+    }
+  </div>
+}
+
+// How many more crates the site would take, if they all had the same use-by day.
+view RoomStrip(visit: ShownVisit) {
+  <ol class="room-strip">
+    for day in 0..day_count {
+      room = if day < visit.first_day { 0 } else { visit.room.for_day(day) }
+      <li class.none={room == 0} class.plenty={room >= 4}>
+        <small>{wording.short_day_name(visit.date, day)}</small>
+        <b>"{room}"</b>
+      </li>
+    }
+  </ol>
+}

@@ -1,0 +1,30 @@
+// Pieces of a visit that several screens show.
+import icons { Icon }
+import locale
+import ../../src/roster { ShownVisit }
+
+pub view KeyStatus(visit: ShownVisit) {
+  <div class="two-lines key-status">
+    if visit.is_confirmed and visit.crew.first() is some(holder) {
+      <span class="status success">"Confirmed"</span>
+      <small>
+        <Icon name={icons.key_round}/>
+        {holder.name}
+        if holder.signup.entry.arrives is some(arrives) { ", {locale.time(arrives)}" }
+      </small>
+    } else {
+      <span class="badge warning">
+        <Icon name={icons.key_round}/>
+        if visit.is_open { "Needs a key holder" } else { "Had no key holder" }
+      </span>
+    }
+  </div>
+}
+
+// How much of the site's space has been pledged.
+pub view SpaceBar(visit: ShownVisit) {
+  <div class="space">
+    <span>"{visit.pledged} of {visit.capacity.space}"</span>
+    <div class="bar"><div style.width="{100 * visit.pledged / visit.capacity.space}%"></div></div>
+  </div>
+}

@@ -1,0 +1,92 @@
+import test_tabs { BrowserTab, css }
+import server/scenarios { TestClient, anonymous, becomes_true, wait }
+import ./account { joined, signed_in }
+import ./entries { Entry, filling, join, opening }
+import ./main { play }
+import ./posting { posted, posted_lobby, posted_station }
+import ./samples
+
+// The station is confirmed, and has 5 of its 8 crates. The lobby has 3, but no key holder, and
+// nobody has joined the gym. This returns Ann.
+fn busy_monday() -> TestClient {
+  (dispatcher, ann, bo) = (signed_in("admin"), joined("ann"), joined("bo"))
+  (station, lobby) = (posted_station(dispatcher), posted_lobby(dispatcher))
+  _ = posted(dispatcher, "Gym", 3, 16)
+  join(ann, station, filling(2, 0))
+  join(bo, station, Entry { ..opening(3, 2), arrives: time.TimeOfDay.of(14, 30, 0) })
+  join(ann, lobby, filling(3, 4))
+  ann
+}
+
+// The room at each site, as seven digits.
+fn room_shown(tab: BrowserTab) -> List<Text> {
+  tab.texts(css(".room-strip b")).chunks(7).list().map(digits => digits.join(""))
+}
+
+test "the grid shows pledges, room and the sites that lack a key holder" with scenarios, test_tabs {
+  play(() => {
+    tab = busy_monday().open_tab("/")
+    expect tab.texts(css(".stats dd")) == ["1 of 3", "2", "8", "8"]
+    expect tab.texts(css(".site-name")) == ["Gym", "Lobby", "Station"]
+    expect tab.texts(css(".key-status > span"))
+      == ["Needs a key holder", "Needs a key holder", "Confirmed"]
+    expect tab.has_text(css(".key-status small"), "bo, 2:30")
+    expect tab.texts(css(".chips > span")) == ["Nobody", "You 3", "bo 3", "You 2"]
+    expect tab.texts(css(".space span")) == ["0 of 3", "3 of 6", "5 of 8"]
+    expect tab.count(css(`.bar [style*="width: 62%"]`)) == 1
+    expect room_shown(tab) == ["0233333", "0000012", "3333333"]
+
+    tab.type("Search sites or drivers", "bo")
+    expect becomes_true(2s, () => tab.texts(css(".site-name")) == ["Station"])
+  })
+}
+
+test "an open grid follows other drivers, the last call and midnight" with scenarios, test_tabs {
+  play(() => {
+    (station, ann, bo) = (posted_station(signed_in("admin")), joined("ann"), joined("bo"))
+    wait(5h + 55m)
+    tab = ann.open_tab("/")
+    join(bo, station, opening(1, 1))
+    expect becomes_true(15s, () => room_shown(tab) == ["5777777"])
+    wait(7m)
+    expect room_shown(tab) == ["0777777"]
+
+    tab.close()
+    wait(8h + 55m)
+    late = ann.open_tab("/")
+    expect late.is_visible("Monday, March 1, 2027")
+    wait(5m)
+    expect late.is_visible("Tuesday, March 2, 2027") and late.has_text(css(".empty"), "Nothing is")
+  })
+}
+
+test "an earlier day's roster can be read, and offers no room" with scenarios, test_tabs {
+  play(() => {
+    ann = busy_monday()
+    wait(72h)
+    tab = ann.open_tab("/")
+    tab.click("Mar 1")
+    expect tab.texts(css(".stats dd")) == ["1 of 3", "2", "8"]
+    expect tab.texts(css(".key-status > span"))
+      == ["Had no key holder", "Had no key holder", "Confirmed"]
+    expect room_shown(tab).is_empty()
+  })
+}
+
+test "only a dispatcher loads the samples, and only once" with scenarios, test_tabs {
+  play(() => {
+    (dispatcher, ann) = (signed_in("admin"), joined("ann"))
+    expect not ann.open_tab("/").is_visible("Load sample sites")
+    expect ann.send(Server.samples.load()) fails e and e.kind is :forbidden
+    tab = dispatcher.open_tab("/")
+    tab.click("Load sample sites")
+    expect tab.texts(css(".stats dd")) == ["0 of 6", "6", "0", "39"]
+    expect dispatcher.send(Server.samples.load()) fails e and e.message.contains("no sites")
+  })
+}
+
+test "a visitor can't see the roster" with scenarios {
+  play(() => {
+    expect anonymous().send(Server.roster.on_date(none)) fails e and e.kind is :signed_out
+  })
+}
