@@ -14,19 +14,20 @@ fieldset[name=code] { display: contents }
 .account { display: flex; align-items: center; gap: 0.5rem; color: inherit; text-decoration: none }
 .two-lines { display: grid; line-height: 1.3 }
 .two-lines small { color: var(--muted-foreground); font-weight: 400 }
-.post-form input { width: 7.5rem }
+.post-form > div { flex: none; width: 7.5rem }
 
 /* The dispatch grid */
 .chips { display: flex; flex-wrap: wrap; gap: 0.25rem }
 .key-status { justify-items: start }
 .key-status small { display: flex; align-items: center; gap: 0.3rem }
-.space { display: grid; gap: 0.25rem; min-width: 4.5rem }
+.space { display: grid; gap: 0.25rem; width: 5rem; text-align: start }
 .bar { height: 0.375rem; border-radius: 1rem; background: var(--border); overflow: hidden }
 .bar > div { height: 100%; background: var(--primary) }
 
 .room-strip { display: flex; gap: 2px; margin: 0; padding: 0; list-style: none }
+@media (min-width: 48rem) { .room-strip { width: 16rem } }
 .room-strip li {
-  display: grid; width: 2.4rem; padding: 0.2rem 0; border-radius: 0.3rem;
+  display: grid; flex: 1; padding: 0.2rem 0; border-radius: 0.3rem;
   text-align: center; line-height: 1.2;
   background: color-mix(in oklab, var(--primary) 13%, var(--background));
 }
@@ -34,3 +35,19 @@ fieldset[name=code] { display: contents }
 .room-strip li.none { background: var(--muted); color: var(--muted-foreground) }
 .room-strip li.none b { font-weight: 400 }
 .room-strip small { font-size: 0.68rem; color: inherit }
+
+/* A visit */
+.back { display: flex; align-items: center; width: fit-content; color: var(--muted-foreground); text-decoration: none }
+.back + header { margin-top: 0.5rem }
+.panels { display: grid; grid-template-columns: repeat(auto-fit, minmax(min(100%, 26rem), 1fr)); gap: 1rem; align-items: start }
+.panels > .stack { --gap: 1rem }
+
+.sales-chart { display: flex; gap: 0.4rem; margin: 0; padding: 0; list-style: none }
+.sales-chart li { display: grid; flex: 1; gap: 0.25rem; text-align: center }
+.sales-chart b { font-size: 0.75rem; font-weight: 500 }
+.sales-chart .column { position: relative; height: 6.5rem; border-bottom: 1px solid var(--border) }
+.sales-chart .column > div { position: absolute; inset: auto 0 0; border-radius: 0.3rem 0.3rem 0 0 }
+.limit { background: color-mix(in oklab, var(--primary) 20%, var(--background)) }
+.due { background: var(--primary) }
+.legend { display: flex; flex-wrap: wrap; gap: 0.25rem 1rem; font-size: 0.8rem; color: var(--muted-foreground) }
+.legend i { display: inline-block; width: 0.7rem; height: 0.7rem; margin-inline-end: 0.35rem; border-radius: 2px }

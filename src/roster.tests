@@ -60,6 +60,37 @@ test "an open grid follows other drivers, the last call and midnight" with scena
   })
 }
 
+test "a visit shows who brings what, and what's due by each day" with scenarios, test_tabs {
+  play(() => {
+    tab = busy_monday().open_tab("/")
+    tab.click("Station")
+    expect tab.texts(css(".crew strong")) == ["bo", "ann"]
+    expect tab.texts(css(".crew .load")) == ["3 × Wed", "2 × Mon"]
+    expect tab.texts(css(".sales-chart b"))
+      == ["2 of 5", "2 of 8", "5 of 8", "5 of 8", "5 of 8", "5 of 8", "5 of 8"]
+    expect tab.count(css(`.limit[style*="height: 100%"]`)) == 6
+    expect tab.count(css(`.due[style*="height: 25%"]`)) == 2
+    expect tab.is_visible("It has space for 8 crates of 12, and sells about 120 items a day.")
+  })
+}
+
+test "a driver withdraws, and the dispatcher releases the key holder" with scenarios, test_tabs {
+  play(() => {
+    (tab, office) = (busy_monday().open_tab("/"), signed_in("admin").open_tab("/"))
+    tab.click("Station")
+    expect not tab.is_visible("Release bo")
+    tab.click("Withdraw ann")
+    tab.click(css("dialog .danger"))
+    expect tab.texts(css(".crew strong")) == ["bo"]
+
+    office.click("Station")
+    office.click("Release bo")
+    expect office.is_visible("The visit won't be confirmed until someone else takes the key.")
+    office.click(css("dialog .danger"))
+    expect becomes_true(15s, () => tab.is_visible("Needs a key holder"))
+  })
+}
+
 test "an earlier day's roster can be read, and offers no room" with scenarios, test_tabs {
   play(() => {
     ann = busy_monday()
@@ -70,6 +101,8 @@ test "an earlier day's roster can be read, and offers no room" with scenarios, t
     expect tab.texts(css(".key-status > span"))
       == ["Had no key holder", "Had no key holder", "Confirmed"]
     expect room_shown(tab).is_empty()
+    tab.click("Station")
+    expect tab.texts(css(".crew strong")) == ["bo", "ann"] and tab.count(css("main button")) == 0
   })
 }
 

@@ -1,6 +1,9 @@
 // Pieces of a visit that several screens show.
 import icons { Icon }
 import locale
+import time
+import ../../share/load { Load, day_count }
+import ../../share/wording
 import ../../src/roster { ShownVisit }
 
 pub view KeyStatus(visit: ShownVisit) {
@@ -27,4 +30,14 @@ pub view SpaceBar(visit: ShownVisit) {
     <span>"{visit.pledged} of {visit.capacity.space}"</span>
     <div class="bar"><div style.width="{100 * visit.pledged / visit.capacity.space}%"></div></div>
   </div>
+}
+
+// The crates for each use-by day, as in "2 × Tue".
+pub view LoadChips(date: time.Date, load: Load) {
+  <span class="chips load">
+    if load.is_empty() { <span class="muted">"No crates"</span> }
+    for day in 0..day_count if load.by_day[day] > 0 {
+      <span class="badge">"{load.by_day[day]} × {wording.short_day_name(date, day)}"</span>
+    }
+  </span>
 }

@@ -1,0 +1,37 @@
+// Shows where a site's cap comes from: for each use-by day, the crates that are due by then against
+// those that it can take.
+import ../../share/capacity { items_per_crate }
+import ../../share/load { day_count }
+import ../../share/wording
+import ../../src/roster { ShownVisit }
+
+pub view SalesChart(visit: ShownVisit) {
+  live space = visit.capacity.space
+  live sales = visit.capacity.daily_sales.with_noun("item", "items")
+
+  <section class="card stack">
+    <hgroup>
+      <h2>"What it can take"</h2>
+      <p>
+        "It has space for {wording.crates(@space)} of {items_per_crate}, and sells about {@sales} a day."
+      </p>
+    </hgroup>
+    <ol class="sales-chart">
+      for day in 0..day_count {
+        (due, limit) = (visit.due_by[day], visit.capacity.limit(day))
+        <li>
+          <b>"{due} of {limit}"</b>
+          <div class="column">
+            <div class="limit" style.height="{100 * limit / @space}%"></div>
+            <div class="due" style.height="{100 * due / @space}%"></div>
+          </div>
+          <small>{wording.short_day_name(visit.date, day)}</small>
+        </li>
+      }
+    </ol>
+    <p class="legend">
+      <span><i class="due"></i>"Pledged, to sell by that day"</span>
+      <span><i class="limit"></i>"The most that would fit and sell"</span>
+    </p>
+  </section>
+}

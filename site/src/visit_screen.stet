@@ -1,0 +1,94 @@
+// One visit: who is going, and what the site can sell.
+import avatar { Avatar }
+import calls
+import icons { Icon }
+import locale
+import time
+import widgets/dialog
+import ../../src/entries
+import ../../src/roster { CrewMember, ShownVisit }
+import ./layout { Shell }
+import ./sales_chart { SalesChart }
+import ./visit_parts { KeyStatus, LoadChips }
+
+view VisitScreen(date: time.Date, site_id: Text) at "/days/{date}/{site_id}" in Shell {
+  live visit = await Server.roster.one(date, site_id)
+
+  <title>{@visit.name}</title>
+  <main class="flow">
+    if @visit.is_open {
+      <a class="back" href="/"><Icon name={icons.chevron_left}/>"Today's top-ups"</a>
+    } else {
+      <a class="back" href="/?date={date}">
+        <Icon name={icons.chevron_left}/>{locale.date(date, :full)}
+      </a>
+    }
+    <header>
+      <hgroup><h1>{@visit.name}</h1><p>{@visit.address}</p></hgroup>
+      <KeyStatus visit={@visit}/>
+    </header>
+    <div class="panels">
+      <div class="stack">
+        <Crew visit={@visit}/>
+        <SalesChart visit={@visit}/>
+      </div>
+    </div>
+  </main>
+}
+
+view Crew(visit: ShownVisit) {
+  <section class="card stack">
+    <h2>"Drivers"</h2>
+    if visit.crew.is_empty() {
+      <p class="muted">"Nobody has joined this visit."</p>
+    } else {
+      <ul class="list crew">
+        for member in visit.crew key member.signup.driver_id {
+          <CrewRow visit={visit} member={member}/>
+        }
+      </ul>
+    }
+  </section>
+}
+
+view CrewRow(visit: ShownVisit, member: CrewMember) {
+  live entry = member.signup.entry
+  live decision = calls.deciding_on(member.signup)
+  live verb = if member.is_me { "Withdraw" } else { "Release" }
+  live question = if member.is_me {
+    "Withdraw from {visit.name}?"
+  } else {
+    "Release {member.name} from {visit.name}?"
+  }
+
+  live effect = if @entry.duty is :key_holder {
+    "The visit won't be confirmed until someone else takes the key."
+  } else {
+    "The room goes back to other drivers."
+  }
+
+  <li>
+    <Avatar name={member.name}/>
+    <div>
+      <strong>{member.name}</strong>
+      <small>
+        if @entry.duty is :key_holder { "Key holder" } else { "Filler" }
+        if @entry.arrives is some(arrives) { ", arriving {locale.time(arrives)}" }
+      </small>
+    </div>
+    <LoadChips date={visit.date} load={@entry.load}/>
+    if member.may_remove {
+      <button
+        class="small"
+        aria-label="{@verb} {member.name}"
+        on.click={
+          if await dialog.confirm(@question, detail: @effect, accept: @verb, is_destructive: true) {
+            await Server.entries.remove(visit.date, visit.site_id, @decision.seen)
+          }
+        }
+      >
+        {@verb}
+      </button>
+    }
+  </li>
+}
