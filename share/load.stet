@@ -8,7 +8,7 @@ pub type Day = Int where 0 <= it <= last_day
 
 pub type Crates = Int where 0 <= it <= 999, "Enter a number of crates from 0 to 999."
 
-pub data Load { by_day: [Crates; day_count] = [0; day_count] }
+pub data Load { by_day: List<Crates> = [0, 0, 0, 0, 0, 0, 0] } where by_day.size == day_count
 
 pub fn Load.of(crates: Crates, day: Day) -> Load {
   var load = Load {}

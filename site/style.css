@@ -51,3 +51,16 @@ fieldset[name=code] { display: contents }
 .due { background: var(--primary) }
 .legend { display: flex; flex-wrap: wrap; gap: 0.25rem 1rem; font-size: 0.8rem; color: var(--muted-foreground) }
 .legend i { display: inline-block; width: 0.7rem; height: 0.7rem; margin-inline-end: 0.35rem; border-radius: 2px }
+
+/* Choosing crates */
+.duties { display: grid; grid-template-columns: 1fr 1fr; gap: 0.5rem }
+.duties label { display: flex; align-items: start; gap: 0.5rem; padding: 0.6rem 0.75rem; border: 1px solid var(--border); border-radius: var(--radius) }
+.duties label:has(:checked) { border-color: var(--primary); background: color-mix(in oklab, var(--primary) 8%, transparent) }
+.pickers { display: grid; gap: 0 }
+.crate-picker { display: grid; grid-template-columns: 1fr auto 3.5rem auto; align-items: center; gap: 0 0.3rem; padding-block: 0.35rem }
+.crate-picker + .crate-picker { border-top: 1px solid var(--border) }
+.crate-picker strong { display: inline-block; font-weight: 500 }
+.crate-picker strong::first-letter { text-transform: uppercase }
+.crate-picker input { width: 100%; min-width: 0; padding-inline: 0; text-align: center; color: var(--muted-foreground) }
+.crate-picker.chosen input { color: inherit; font-weight: 700; border-color: var(--primary) }
+.crate-picker .field-error { grid-column: 1 / -1; order: 1 }

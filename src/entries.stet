@@ -10,6 +10,7 @@ import ./account
 import ./state { State }
 import ./visit { Refusal, Visit }
 
+pub type Duty = visit.Duty
 pub type Entry = visit.Entry
 
 // Someone's entry, as it was shown to whoever is removing it.

@@ -1,6 +1,7 @@
 import calls { ExportCall }
 import tasks
-import server/scenarios { TestClient, anonymous, kill, start, wait }
+import test_tabs { BrowserTab, css }
+import server/scenarios { TestClient, anonymous, becomes_true, kill, start, wait }
 import ./account { joined, signed_in }
 import ./main { play }
 import ./posting { monday, posted_lobby, posted_station }
@@ -152,5 +153,109 @@ test "a pledge is saved once, even if the server crashes or its disk fails" with
     start([])
     visit = seen_by(ann, station)
     expect visit.pledged == 5 and visit.is_confirmed
+  })
+}
+
+// ## Through the page
+
+pub fn visit_tab(client: TestClient, site_id: Str) -> BrowserTab {
+  client.open_tab("/days/{monday}/{site_id}")
+}
+
+test "a driver joins as the key holder, and sees the room shrink as they choose"
+    with scenarios, test_tabs {
+  play(() => {
+    (lobby, ann) = (posted_lobby(signed_in("admin")), joined("ann"))
+    tab = visit_tab(ann, lobby)
+    expect tab.texts(css(".hint"))[..3] == ["No room", "Room for 1", "Room for 2"]
+    tab.click("Key holder")
+    tab.click("One more for tomorrow")
+    tab.type("Crates for Friday", "1")
+    expect tab.texts(css(".hint")) == [
+      "No room", "No more room", "Room for 1", "Room for 1", "Room for 1 more", "Room for 2",
+      "Room for 3",
+    ]
+    expect tab.is_disabled("One more for tomorrow")
+    tab.type("Arriving at (optional)", "14:30")
+    tab.click("Join")
+
+    load = Load { by_day: [0, 1, 0, 0, 1, 0, 0] }
+    expect seen_by(ann, lobby).crew[0].signup.entry
+      == Entry { duty: :key_holder, load, arrives: time.TimeOfDay.of(14, 30, 0) }
+    expect tab.is_visible("Confirmed")
+
+    tab.click("One fewer for Friday")
+    tab.click("Save changes")
+    expect tab.texts(css(".crew .load")) == ["1 × Tue"]
+  })
+}
+
+test "too many crates are pointed out, then refused, and what was typed stays"
+    with scenarios, test_tabs {
+  play(() => {
+    tab = visit_tab(joined("ann"), posted_lobby(signed_in("admin")))
+    tab.click("Join")
+    expect tab.is_visible("Pledge at least one crate, or join as the key holder.")
+    tab.type("Crates for tomorrow", "3")
+    expect tab.is_visible("2 too many")
+    tab.click("Join")
+    expect tab.is_visible("Only 1 of your crates dated tomorrow would sell in time here.")
+    expect tab.value("Crates for tomorrow") == "3"
+    tab.type("Crates for tomorrow", "-1")
+    tab.click("Join")
+    expect tab.is_visible("Enter a number of crates from 0 to 999.")
+  })
+}
+
+test "of two drivers who both see the key as free, the second can still join as a filler"
+    with scenarios, test_tabs {
+  play(() => {
+    station = posted_station(signed_in("admin"))
+    (ann, bo) = (visit_tab(joined("ann"), station), visit_tab(joined("bo"), station))
+    for tab in [ann, bo] {
+      tab.click("Key holder")
+      tab.click("One more for tomorrow")
+    }
+
+    // Ann presses first, on a slow connection, and Bo's request overtakes hers.
+    ann.set_network(:late_request(2s))
+    ann.click("Join")
+    bo.click("Join")
+    expect becomes_true(15s, () => ann.is_visible("bo has the key."))
+    expect becomes_true(5s, () => {
+      ann.is_visible("bo already holds the key. You can still join as a filler.")
+    })
+
+    ann.set_network(:ok)
+    ann.click("Filler")
+    ann.click("Join")
+    expect becomes_true(15s, () => ann.texts(css(".crew small")) == ["Key holder", "Filler"])
+  })
+}
+
+test "a pledge is made once, whatever the network does" with scenarios, test_tabs {
+  play(() => {
+    (station, ann) = (posted_station(signed_in("admin")), joined("ann"))
+    tab = visit_tab(ann, station)
+    tab.type("Crates for tomorrow", "3")
+    tab.set_network(each(:lost_request(1), :lost_reply(1), :repeat(5s)))
+    tab.click("Join")
+    wait(45s)
+    expect seen_by(ann, station).pledged == 3
+    expect tab.is_visible("Save changes") and tab.count(css(".form-error")) == 0
+  })
+}
+
+test "a driver who has withdrawn gets an empty form, and can join again" with scenarios, test_tabs {
+  play(() => {
+    (station, ann) = (posted_station(signed_in("admin")), joined("ann"))
+    join(ann, station, opening(3, 1))
+    tab = visit_tab(ann, station)
+    tab.click("Withdraw ann")
+    tab.click(css("dialog .danger"))
+    expect tab.value("Crates for tomorrow") == "0" and tab.is_checked("Filler")
+    tab.click("One more for Friday")
+    tab.click("Join")
+    expect seen_by(ann, station).crew[0].signup.entry == filling(1, 4)
   })
 }

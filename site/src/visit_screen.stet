@@ -1,4 +1,4 @@
-// One visit: who is going, and what the site can sell.
+// One visit: the user's own entry, who else is going, and what the site can sell.
 import avatar { Avatar }
 import calls
 import icons { Icon }
@@ -7,6 +7,7 @@ import time
 import widgets/dialog
 import ../../src/entries
 import ../../src/roster { CrewMember, ShownVisit }
+import ./entry_form { EntryForm }
 import ./layout { Shell }
 import ./sales_chart { SalesChart }
 import ./visit_parts { KeyStatus, LoadChips }
@@ -28,6 +29,7 @@ view VisitScreen(date: time.Date, site_id: Text) at "/days/{date}/{site_id}" in 
       <KeyStatus visit={@visit}/>
     </header>
     <div class="panels">
+      if @visit.is_open { <EntryForm visit={@visit}/> }
       <div class="stack">
         <Crew visit={@visit}/>
         <SalesChart visit={@visit}/>

@@ -1,0 +1,95 @@
+// The form in which a driver joins a visit, or changes their entry.
+import editing { Draft }
+import widgets/toasts
+import ../../share/load { Day, Load, day_count }
+import ../../src/entries { Entry }
+import ../../src/roster { ShownVisit }
+import ./crate_picker { CratePicker }
+import ./layout { Field }
+
+pub view EntryForm(visit: ShownVisit) {
+  live saved = visit.crew.first_where(member => member.is_me)?.signup.entry
+  var draft = Draft.of(@saved).preset((edit new) => if @saved is none { new.set(Entry {}) })
+  live chosen = @draft.load.value() else Load {}
+  live room = visit.room_without_me.after(@chosen)
+
+  <form
+    class="card entry-form"
+    edits={edit @draft}
+    key={visit.site_id}
+    on.submit={
+      await Server.entries.save(visit.date, visit.site_id, form)
+      toasts.show("Your entry at {visit.name} is saved.", kind: :success)
+    }
+  >
+    <h2>
+      if @saved is none { "Join this visit" } else { "Your entry" }
+    </h2>
+    <DutyChoice visit={visit} duty={edit @draft.duty}/>
+    <fieldset class="pickers">
+      <legend>"Crates, by use-by day"</legend>
+      for day in 0..day_count {
+        is_too_late = day < visit.first_day
+        more = @room.for_day(day)
+        <CratePicker
+          today={visit.date}
+          day={day}
+          crates={edit @draft.load.by_day[day]}
+          may_add={more > 0 and not is_too_late}
+        >
+          <RoomHint more={more} chosen={@chosen.by_day[day]} is_too_late={is_too_late}/>
+        </CratePicker>
+      }
+    </fieldset>
+    <Field label="Arriving at (optional)" type="time" value={edit @draft.arrives}/>
+    <button class="primary">
+      if @saved is none { "Join" } else { "Save changes" }
+    </button>
+  </form>
+}
+
+view DutyChoice(visit: ShownVisit, edit duty: Draft<entries.Duty>) {
+  live other_holder =
+    visit.crew.first_where(member => member.signup.entry.duty is :key_holder and not member.is_me)
+
+  <fieldset class="duties" aria-label="Your part">
+    <label>
+      <input type="radio" aria-label="Filler" value="filler" checked={edit @duty}/>
+      <span class="two-lines"><strong>"Filler"</strong><small>"You bring crates."</small></span>
+    </label>
+    <label>
+      <input
+        type="radio"
+        aria-label="Key holder"
+        value="key_holder"
+        checked={edit @duty}
+        disabled={@other_holder is not none}
+      />
+      <span class="two-lines">
+        <strong>"Key holder"</strong>
+        <small>
+          if @other_holder is some(holder) {
+            "{holder.name} has the key."
+          } else {
+            "You open the machines, with or without crates."
+          }
+        </small>
+      </span>
+    </label>
+  </fieldset>
+}
+
+// `more` is the room that's left after all that the driver has chosen, so it may be negative.
+view RoomHint(more: Int, chosen: Int, is_too_late: Bool) {
+  if more < 0 and chosen > 0 {
+    <span class="danger">"{min(-more, chosen)} too many"</span>
+  } else if is_too_late {
+    "Too late to sell"
+  } else if more <= 0 {
+    if chosen > 0 { "No more room" } else { "No room" }
+  } else {
+    <span class="success">
+      if chosen > 0 { "Room for {more} more" } else { "Room for {more}" }
+    </span>
+  }
+}
