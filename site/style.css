@@ -64,3 +64,10 @@ fieldset[name=code] { display: contents }
 .crate-picker input { width: 100%; min-width: 0; padding-inline: 0; text-align: center; color: var(--muted-foreground) }
 .crate-picker.chosen input { color: inherit; font-weight: 700; border-color: var(--primary) }
 .crate-picker .field-error { grid-column: 1 / -1; order: 1 }
+
+/* Dispatch */
+.notice-list { display: grid; gap: 0.5rem; max-width: 71rem; margin-inline: auto }
+.notice-list:has(.alert) { padding-top: 1rem }
+.notice-list .alert { display: flex; align-items: center; justify-content: space-between; gap: 1rem }
+.dispatch-tools, .dispatch-tools form { align-items: end }
+.dispatch-tools form > div { flex: none; width: 8rem }

@@ -4,7 +4,7 @@ import server/two_worlds
 import ./account { joined, signed_in }
 import ./entries { filling, join, removing_first, seen_by }
 import ./main { play }
-import ./people { invited }
+import ./people { id_of, invited }
 import ./posting { posted }
 
 // This fails if a user can see or change what's another's, or use what's only for staff. It finds
@@ -50,10 +50,15 @@ fn set_up_users(name: Str) -> Customer {
   expect signed_out.post("/_calls/sign_out", "").status() == 204
   ((clerk, _), (leaver, leaver_id)) =
     (invited("clerk-{name}", :dispatcher), invited("left-{name}", :dispatcher))
-  site = posted(admin, "Site of {name}", 20, 120)
+  (site, left_site) =
+    (posted(admin, "{name}'s site", 20, 120), posted(admin, "{name}'s last", 9, 99))
+  join(user, left_site, filling(1, 1))
+  admin.send(removing_first(seen_by(admin, left_site)))
   join(user, site, filling(1, 1))
   user.send(removing_first(seen_by(user, site)))
   join(user, site, filling(2, 1))
+  admin.send(Server.people.invite("new-{name}", "new-{name}@example.com", :driver))
+  admin.send(Server.people.withdraw(id_of(admin, "new-{name}")))
   Customer {
     people: [user],
     staff: [copy admin, copy clerk],  // They may see every user's data.

@@ -33,6 +33,7 @@ export mutation save(
   }
 
   db.visits.put((date, site_id), visit)
+  db.notices.remove((tx.user_id, date, site_id))
   entry
 }
 
@@ -50,6 +51,17 @@ export mutation remove(
   entry = visit.entries.get(driver_id) else return
   seen.check_unchanged(Signup { driver_id, entry })
   db.visits.put((date, site_id), visit.without(driver_id))
+  if driver_id != tx.user_id { db.notices.put((driver_id, date, site_id), :released) }
+}
+
+// A driver who can no longer sign in mustn't keep a visit confirmed, or hold room that others need.
+pub fn release_everywhere(edit db: State, tx: Tx, today: time.Date, driver_id: Str) {
+  for key in db.visits.all().under(today).keys() {
+    visit = db.visits.get(key) else continue
+    if tx.now >= visit.hours.closes or not visit.entries.has(driver_id) { continue }
+    db.visits.put(key, visit.without(driver_id))
+    db.notices.put((driver_id, today, key.1), :released)
+  }
 }
 
 fn explain(db: State, refusal: Refusal, others: Visit, offered: Load, today: time.Date) -> Text {

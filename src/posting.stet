@@ -1,8 +1,9 @@
-// How the dispatcher puts a site on today's roster, and corrects it.
-import calls { Edit }
+// How the dispatcher puts a site on today's roster, corrects it and takes it off again.
+import calls { Edit, Seen }
 import time
 import server/backend { Now, ServerZone, Staff }
 import ../share/capacity { Capacity, Space }
+import ../share/wording
 import ./access
 import ./calendar
 import ./state { State }
@@ -44,9 +45,26 @@ export mutation set_space(
   var visit = access.open_visit(db, date, site_id, now)
   visit.capacity.space = space.over(visit.capacity.space)
   if not visit.is_within_caps() {
-    fail calls.invalid("Drivers have pledged {visit.pledged()} crates. Release someone first.")
+    fail calls.invalid(
+      "Drivers have pledged {wording.crates(visit.pledged())}. Release someone first."
+    )
   }
 
   db.visits.put((date, site_id), visit)
   visit.capacity.space
+}
+
+// `drivers` has the sorted ids of those whom the dispatcher saw on the visit.
+export mutation cancel(
+  _: Staff,
+  edit db: State,
+  now: Now,
+  date: time.Date,
+  site_id: Text,
+  drivers: Seen<List<Text>>,
+) {
+  driver_ids = access.open_visit(db, date, site_id, now).entries.keys().sorted()
+  drivers.check_unchanged(driver_ids)
+  db.visits.remove((date, site_id))
+  for id in driver_ids { db.notices.put((id, date, site_id), :canceled) }
 }

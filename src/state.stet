@@ -21,11 +21,17 @@ pub type Address = Text where it.char_count() <= 120, "Keep the address to 120 c
 pub data SiteDetails { name: SiteName, address: Address, daily_sales: DailySales }
 pub data Site { details: SiteDetails, is_retired: Bool = false }
 
+// Why a driver is no longer wanted at a site.
+pub type Reason = released | canceled
+
 pub type State {
   // By user id. Show these to others, and not email addresses.
   pub names: store.Table<Text, UserName> = store.Table(),
   pub sites: store.Table<Text, Site> = store.Table(),                 // by id
   pub visits: store.Table<(time.Date, Text), Visit> = store.Table(),  // by date and site id
+
+  // By driver id, date and site id.
+  pub notices: store.Table<(Text, time.Date, Text), Reason> = store.Table(),
 }
 
 pub State is store.Tables
@@ -51,7 +57,7 @@ pub State is saved_state.Stored {
   // nothing is saved. state.tests breaks each one on purpose.
   fn rules(before: State, after: State, edit tx: saved_state.Tx) {
     // A new table won't compile until it's listed here. Give it a rule, or write `name: _`.
-    State { names, sites, visits } = after
+    State { names, sites, visits, notices } = after
 
     only_own_name = names.all_changes(before.names, (member_id, _, _) => member_id == tx.user_id)
     tx.guard_rule(
@@ -102,5 +108,12 @@ pub State is saved_state.Stored {
       visits.all_old_rows(before.visits, visit => tx.now < visit.hours.closes),
     )
     proved require kept_history
+
+    tx.guard_rule(
+      "only a dispatcher leaves a notice, and only its driver removes it",
+      notices.all_changes(before.notices, (key, _, notice) => {
+        if notice is none { key.0 == tx.user_id } else { is_dispatcher }
+      }),
+    )
   }
 }

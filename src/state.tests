@@ -12,11 +12,13 @@ const key = (time.Date { year: 1970, month: 1, day: 1 }, Text("lobby"))
 const hours = Hours { last_call: Moment.epoch() + 15h, closes: Moment.epoch() + 24h }
 
 // The lobby has space for 4 crates. Ann holds its key, and brings the one that it sells by day 1.
+// Cy has been released from it.
 fn sample_state() -> State {
   var sample = State {}, visit = Visit { capacity: Capacity { space: 4, daily_sales: 10 }, hours }
   visit.entries["ann"] = Entry { duty: :key_holder, load: Load.of(1, 1) }
   sample.sites.insert("lobby", lobby)
   sample.visits.insert(key, visit)
+  sample.notices.insert(("cy", key.0, key.1), :released)
   sample
 }
 
@@ -84,4 +86,12 @@ test "only a dispatcher posts, resizes or cancels a visit" {
 test "once its day is over, a visit never changes" {
   expect is_allowed("dana", dispatcher, at: 24h - 1ms, current => current.visits.remove(key))
   expect not is_allowed("dana", dispatcher, at: 24h, current => current.visits.remove(key))
+}
+
+test "only a dispatcher leaves a notice, and only its driver removes it" {
+  for_bo = (Text("bo"), key.0, key.1)
+  expect is_allowed("dana", dispatcher, current => current.notices.put(for_bo, :released))
+  expect not is_allowed("ann", current => current.notices.put(for_bo, :released))
+  expect is_allowed("cy", current => current.notices.remove(("cy", key.0, key.1)))
+  expect not is_allowed("ann", current => current.notices.remove(("cy", key.0, key.1)))
 }

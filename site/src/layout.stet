@@ -5,6 +5,8 @@ import router
 import widgets/dialog
 import widgets/toasts
 import ../../src/account
+import ../../src/dispatch_notices
+import ./notice_list { NoticeList }
 import ./sign_in { SignInAgain }
 
 // Goes around every screen.
@@ -25,6 +27,7 @@ pub view Narrow(children: view()) in Layout { <main class="flow narrow">children
 // Goes around the screens that need an account.
 pub view Shell(children: view()) in Layout {
   live me = await Server.account.me()
+  live my_notices = await Server.dispatch_notices.mine()
   live section = router.segments().first() else ""
 
   task live { await Server.follow_changes() }
@@ -61,7 +64,10 @@ pub view Shell(children: view()) in Layout {
         <button class="ghost small" on.click={Server.sign_out("/")}>"Sign out"</button>
       </div>
     </header>
-    children()
+    <div class="screen">
+      <NoticeList notices={@my_notices}/>
+      children()
+    </div>
   </div>
   <dialog.ConfirmDialog/>
   <toasts.ToastList/>

@@ -5,14 +5,17 @@ import icons { Icon }
 import locale
 import time
 import widgets/dialog
+import ../../src/account
 import ../../src/entries
 import ../../src/roster { CrewMember, ShownVisit }
+import ./dispatch_tools { DispatchTools }
 import ./entry_form { EntryForm }
 import ./layout { Shell }
 import ./sales_chart { SalesChart }
 import ./visit_parts { KeyStatus, LoadChips }
 
 view VisitScreen(date: time.Date, site_id: Text) at "/days/{date}/{site_id}" in Shell {
+  live me = await Server.account.me()
   live visit = await Server.roster.one(date, site_id)
 
   <title>{@visit.name}</title>
@@ -33,6 +36,7 @@ view VisitScreen(date: time.Date, site_id: Text) at "/days/{date}/{site_id}" in 
       <div class="stack">
         <Crew visit={@visit}/>
         <SalesChart visit={@visit}/>
+        if @me.is_dispatcher and @visit.is_open { <DispatchTools visit={@visit}/> }
       </div>
     </div>
   </main>

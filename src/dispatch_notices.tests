@@ -1,0 +1,91 @@
+import calls { Seen }
+import test_tabs { css }
+import server/scenarios { becomes_true, wait }
+import ./account { joined, signed_in }
+import ./entries { filling, join, opening, removing_first, seen_by, visit_tab }
+import ./main { play }
+import ./people { invited }
+import ./posting { monday, posted_lobby, posted_station }
+
+test "a released driver is told, until they dismiss the notice" with scenarios, test_tabs {
+  play(() => {
+    (dispatcher, ann, bo) = (signed_in("admin"), joined("ann"), joined("bo"))
+    station = posted_station(dispatcher)
+    join(ann, station, filling(3, 1))
+    tab = visit_tab(ann, station)
+    dispatcher.send(removing_first(seen_by(dispatcher, station)))
+    expect becomes_true(15s, () => tab.is_visible("The dispatcher released you from Station."))
+    expect bo.send(Server.dispatch_notices.mine()).is_empty()
+    bo.send(Server.dispatch_notices.dismiss(monday, station))
+    expect ann.send(Server.dispatch_notices.mine()).size == 1
+    tab.click("Dismiss the notice about Station")
+    expect tab.count(css(".alert")) == 0
+  })
+}
+
+test "a notice goes if they join again or the day ends, and withdrawing brings none"
+    with scenarios {
+  play(() => {
+    (dispatcher, ann) = (signed_in("admin"), joined("ann"))
+    station = posted_station(dispatcher)
+    join(ann, station, filling(3, 1))
+    dispatcher.send(removing_first(seen_by(dispatcher, station)))
+    if each(true, false) {
+      join(ann, station, filling(2, 1))
+      ann.send(removing_first(seen_by(ann, station)))
+    } else {
+      wait(15h)
+    }
+
+    expect ann.send(Server.dispatch_notices.mine()).is_empty()
+  })
+}
+
+test "the dispatcher resizes and cancels a visit, and its drivers are told"
+    with scenarios, test_tabs {
+  play(() => {
+    (dispatcher, ann) = (signed_in("admin"), joined("ann"))
+    station = posted_station(dispatcher)
+    join(ann, station, opening(3, 1))
+    (office, tab) = (visit_tab(dispatcher, station), visit_tab(ann, station))
+    expect not tab.is_visible("Cancel visit") and not tab.is_visible("Save space")
+
+    office.type("Space, in crates", "2")
+    office.click("Save space")
+    expect office.is_visible("Drivers have pledged 3 crates. Release someone first.")
+    office.type("Space, in crates", "3")
+    office.click("Save space")
+    expect seen_by(ann, station).capacity.space == 3
+
+    office.click("Cancel visit")
+    office.click("Cancel it")
+    expect office.address() == "/" and office.has_text(css(".empty"), "Nothing is posted")
+    expect becomes_true(15s, () => tab.has_text(css("h1"), "It may have been canceled."))
+    tab.click("Go to today's roster")
+    expect tab.is_visible("The dispatcher canceled the visit to Station.")
+  })
+}
+
+test "a visit isn't canceled by a driver, or if someone has joined it unseen" with scenarios {
+  play(() => {
+    (dispatcher, ann) = (signed_in("admin"), joined("ann"))
+    station = posted_station(dispatcher)
+    canceling = Server.posting.cancel(monday, station, Seen.of(List<Text>()))
+    expect ann.send(canceling) fails e and e.kind is :forbidden
+    join(ann, station, filling(3, 1))
+    expect dispatcher.send(canceling) fails e and e.code == "changed_elsewhere"
+  })
+}
+
+test "disabling a driver releases their entries, and nobody else's" with scenarios {
+  play(() => {
+    (dispatcher, (ann, ann_id), bo) = (signed_in("admin"), invited("ann"), joined("bo"))
+    (lobby, station) = (posted_lobby(dispatcher), posted_station(dispatcher))
+    join(ann, lobby, filling(1, 1))
+    join(ann, station, opening(3, 1))
+    join(bo, station, filling(2, 1))
+    dispatcher.send(Server.people.set_disabled(ann_id, true))
+    expect seen_by(bo, lobby).pledged == 0
+    expect seen_by(bo, station).pledged == 2 and not seen_by(bo, station).is_confirmed
+  })
+}
