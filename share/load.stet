@@ -25,7 +25,9 @@ pub fn Load.is_empty(self) -> Bool { @total() == 0 }
 
 // What's left once `taken` has gone. A day that it has more of is left with none.
 pub fn Load.minus(self, taken: Load) -> Load {
-  claim every day: Day { result.by_day[day] == max(0, @by_day[day] - taken.by_day[day]) }
+  claim every day: Day {
+    result.by_day[day] == max(0, @by_day[day] - taken.by_day[day])
+  }
 
   var rest = copy self
   for day in 0..day_count { rest.by_day[day] = max(0, @by_day[day] - taken.by_day[day]) }

@@ -2,9 +2,10 @@
 // test the user themselves. An export that takes `Staff` is for dispatchers.
 import calls
 import time
-import server/backend { Tx }
+import server/backend { Tx, User }
+import server/private_rows { Private }
 import ./roles { Role }
-import ./state { Site, State }
+import ./state { Site, State, Van }
 import ./visit { Visit }
 
 pub fn site(db: State, id: Str) -> Site {
@@ -35,4 +36,16 @@ pub fn check_may_remove(tx: Tx, driver_id: Str) {
   if not may_remove(tx.user_id, tx.role, driver_id) {
     fail calls.forbidden("Only the dispatcher can release someone else's entry.")
   }
+}
+
+// Returns none unless the van is the user's own, or they're a dispatcher.
+pub fn van(user: User, stored: Private<Van>) -> read Van? {
+  from stored
+
+  claim if result is not none {
+    stored.owner == user.id or user.role >= Role.dispatcher.rank()
+  }
+
+  if stored.owner != user.id and user.role < Role.dispatcher.rank() { return none }
+  stored.read(private_rows.read_as(stored.owner))
 }

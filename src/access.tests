@@ -6,6 +6,7 @@ import ./entries { filling, join, removing_first, seen_by }
 import ./main { play }
 import ./people { id_of, invited }
 import ./posting { posted }
+import ./vans { listing }
 
 // This fails if a user can see or change what's another's, or use what's only for staff. It finds
 // each export by itself, so whatever is meant to be shared has to be listed here.
@@ -18,6 +19,8 @@ test "each route keeps users apart" with scenarios {
     :shared("/_calls/roster/*"),
     :shared_input("POST /_calls/entries/*", "site_id"),
     :shared_table("visits"),
+    // The advice names posted sites. vans.tests checks that it hides other drivers' vans.
+    :shared_reply("/_calls/vans/advice"),
   ])
 }
 
@@ -57,12 +60,16 @@ fn set_up_users(name: Str) -> Customer {
   join(user, site, filling(1, 1))
   user.send(removing_first(seen_by(user, site)))
   join(user, site, filling(2, 1))
+  _ = user.send(listing([0, 5, 0, 0, 0, 0, 0]))
   admin.send(Server.people.invite("new-{name}", "new-{name}@example.com", :driver))
   admin.send(Server.people.withdraw(id_of(admin, "new-{name}")))
   Customer {
     people: [user],
     staff: [copy admin, copy clerk],  // They may see every user's data.
-    staff_only: ["/_calls/people/*", "/_calls/posting/*", "/_calls/samples/*", "/_calls/sites/*"],
+    staff_only: [
+      "/_calls/people/*", "/_calls/posting/*", "/_calls/samples/*", "/_calls/sites/*",
+      "/_calls/vans/still_to_place",
+    ],
     refused: [(signed_out, "/_calls/account/me"), (clerk, only_for_admins)],
     leavers: [(leaver, admin.new_call(Server.people.set_disabled(leaver_id, true)))],
   }

@@ -12,6 +12,7 @@ import ./roster
 import ./samples
 import ./sites
 import ./state { database }
+import ./vans
 
 // To keep one user from filling the server, add `calls_per_tenant` (`stet doc OVERLOAD`).
 pub fn config() -> http.Config {
@@ -31,6 +32,7 @@ pub fn add(edit router: backend.Router) {
   roster.add_routes(edit router)
   samples.add_routes(edit router)
   sites.add_routes(edit router)
+  vans.add_routes(edit router)
   backend.add_sign_out(edit router, database)
   router.background(() => account_mail.send_codes(database))
   router.background(() => account_mail.send_links(database))

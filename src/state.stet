@@ -2,9 +2,11 @@
 // synced to a log on disk before the reply is sent.
 import time
 import server/members
+import server/private_rows { Private }
 import server/saved_state
 import server/store
 import ../share/capacity { DailySales }
+import ../share/load { Load }
 import ./roles { Role }
 import ./visit { Visit }
 import ./visit_rules
@@ -21,6 +23,9 @@ pub type Address = Text where it.char_count() <= 120, "Keep the address to 120 c
 pub data SiteDetails { name: SiteName, address: Address, daily_sales: DailySales }
 pub data Site { details: SiteDetails, is_retired: Bool = false }
 
+// What a driver had left over on one day.
+pub data Van { date: time.Date, stock: Load }
+
 // Why a driver is no longer wanted at a site.
 pub type Reason = released | canceled
 
@@ -29,6 +34,7 @@ pub type State {
   pub names: store.Table<Text, UserName> = store.Table(),
   pub sites: store.Table<Text, Site> = store.Table(),                 // by id
   pub visits: store.Table<(time.Date, Text), Visit> = store.Table(),  // by date and site id
+  pub vans: store.Table<Text, Private<Van>> = store.Table(),          // by driver id
 
   // By driver id, date and site id.
   pub notices: store.Table<(Text, time.Date, Text), Reason> = store.Table(),
@@ -57,7 +63,7 @@ pub State is saved_state.Stored {
   // nothing is saved. state.tests breaks each one on purpose.
   fn rules(before: State, after: State, edit tx: saved_state.Tx) {
     // A new table won't compile until it's listed here. Give it a rule, or write `name: _`.
-    State { names, sites, visits, notices } = after
+    State { names, sites, visits, vans, notices } = after
 
     only_own_name = names.all_changes(before.names, (member_id, _, _) => member_id == tx.user_id)
     tx.guard_rule(
@@ -108,6 +114,15 @@ pub State is saved_state.Stored {
       visits.all_old_rows(before.visits, visit => tx.now < visit.hours.closes),
     )
     proved require kept_history
+
+    kept_vans = tx.keeps_rule(
+      "only its driver changes what's in a van",
+      vans.all_changes(
+        before.vans,
+        (id, _, van) => id == tx.user_id and (van?.owner else id) == id,
+      ),
+    )
+    proved require kept_vans
 
     tx.guard_rule(
       "only a dispatcher leaves a notice, and only its driver removes it",

@@ -95,3 +95,12 @@ test "only a dispatcher leaves a notice, and only its driver removes it" {
   expect is_allowed("cy", current => current.notices.remove(("cy", key.0, key.1)))
   expect not is_allowed("ann", current => current.notices.remove(("cy", key.0, key.1)))
 }
+
+test "only its driver changes what's in a van" {
+  van = Van { date: key.0, stock: Load.of(2, 1) }
+  expect is_allowed("ann", current => current.vans.put("ann", Private("ann", van)))
+  expect not is_allowed("ann", current => current.vans.put("ann", Private("bo", van)))
+  expect not is_allowed("bo", each(0, dispatcher), current => {
+    current.vans.put("ann", Private("ann", van))
+  })
+}

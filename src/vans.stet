@@ -1,0 +1,109 @@
+// What's in each driver's van today, and where it would sell.
+import calls { Edit }
+import time
+import server/backend { Now, ServerZone, Staff, Tx, User }
+import server/private_rows { Private }
+import ../share/load { Load }
+import ./access
+import ./account
+import ./calendar
+import ./plan
+import ./state { State, Van }
+import ./visit { Visit }
+
+// Some of a driver's spare crates, which would sell at this site.
+pub data Suggestion { key site_id: Text, site_name: Text, is_confirmed: Bool, load: Load }
+
+pub data Advice {
+  date: time.Date,
+  stock: Load,  // This includes the crates that they've pledged.
+  spare: Load,
+  stops: List<Suggestion>,         // Together, these place as many crates as can be.
+  alternatives: List<Suggestion>,  // Each of the other sites, with what it would take instead.
+  left_over: Load,
+}
+
+export query advice(user: User, db: State, now: Now, zone: ServerZone) -> Advice {
+  date = calendar.today(zone, now)
+  stock = stock_of(db, user, user.id, date)
+  spare = unpledged(db, stock, user.id, date)
+  var sellable = copy spare
+  if calendar.hours_on(zone, date).first_day(now) > 0 { sellable.by_day[0] = 0 }
+
+  // On a tie, a site that they're going to anyway comes first, and then one that's confirmed.
+  var visits = db.visits.all().under(date).map(row => (row.key().1, row.value()))
+  visits.sort_by(((_, visit)) => (not visit.entries.has(user.id), visit.key_holder() is none))
+
+  var found = Advice { date, stock, spare, stops: [], alternatives: [], left_over: spare }
+  stops = plan.stops_for(sellable, visits.map(((_, visit)) => visit.room()))
+  for stop in stops {
+    (site_id, visit) = visits[stop.site]
+    found.stops.push(suggest(db, site_id, visit, stop.load))
+    found.left_over = found.left_over.minus(stop.load)
+  }
+
+  for site, (site_id, visit) in visits {
+    load = visit.room().share_of(sellable)
+    if load.is_empty() or stops.any(stop => stop.site == site) { continue }
+    found.alternatives.push(suggest(db, site_id, visit, load))
+  }
+
+  found
+}
+
+fn suggest(db: State, site_id: Str, visit: Visit, load: Load) -> Suggestion {
+  site_name = access.site(db, site_id).details.name
+  Suggestion { site_id, site_name, is_confirmed: visit.key_holder() is not none, load }
+}
+
+export mutation save(
+  user: User,
+  edit db: State,
+  edit tx: Tx,
+  zone: ServerZone,
+  date: time.Date,
+  change: Edit<Load>,
+) -> Load {
+  if date != calendar.today(zone, tx.now) {
+    fail calls.invalid("That day is over. Reload the page to list today's crates.")
+  }
+
+  stock = change.over(stock_of(db, user, user.id, date))
+  db.vans.put(tx.user_id, Private(tx.user_id, Van { date, stock }))
+  stock
+}
+
+pub data SpareCrates { key driver_id: Text, name: Text, load: Load }
+
+// Tells the dispatcher whether it's worth posting more sites.
+export query still_to_place(
+  staff: Staff,
+  db: State,
+  now: Now,
+  zone: ServerZone,
+) -> List<SpareCrates> {
+  date = calendar.today(zone, now)
+  var vans = List<SpareCrates>()
+  for driver_id in db.vans.all().keys() {
+    load = unpledged(db, stock_of(db, User.of_staff(staff), driver_id, date), driver_id, date)
+    if load.is_empty() { continue }
+    vans.push(SpareCrates { driver_id, name: account.name_of(db, driver_id), load })
+  }
+
+  vans.sorted_by(van => van.name[..])
+}
+
+// A list from an earlier day counts as empty.
+fn stock_of(db: State, reader: User, driver_id: Str, date: time.Date) -> Load {
+  stored = db.vans.get(driver_id) else return Load {}
+  if access.van(reader, stored) is some(van) and van.date == date { van.stock } else { Load {} }
+}
+
+fn unpledged(db: State, stock: Load, driver_id: Str, date: time.Date) -> Load {
+  var spare = copy stock
+  for row in db.visits.all().under(date) {
+    if row.value().entries.get(driver_id) is some(entry) { spare = spare.minus(entry.load) }
+  }
+
+  spare
+}

@@ -1,0 +1,69 @@
+import calls { ExportCall }
+import server/scenarios { TestClient, anonymous, wait }
+import server/two_worlds
+import ../share/load { Crates }
+import ./account { joined, signed_in }
+import ./entries { filling, join, opening }
+import ./main { play }
+import ./posting { monday, posted, posted_lobby, posted_station }
+
+pub fn listing(by_day: List<Crates>) -> ExportCall<Load> {
+  Server.vans.save(monday, Edit.of(Load {}, Load { by_day }))
+}
+
+fn summary(suggestions: [Suggestion]) -> List<Text> {
+  suggestions.map(it => "{it.site_name} {it.load.by_day.map(crates => "{crates}").join("")}")
+}
+
+test "the advice allows for everyone's pledges, and says what can't be sold" with scenarios {
+  play(() => {
+    (dispatcher, ann, bo) = (signed_in("admin"), joined("ann"), joined("bo"))
+    (lobby, station) = (posted_lobby(dispatcher), posted_station(dispatcher))
+    join(bo, station, opening(4, 0))
+    join(ann, lobby, filling(1, 4))
+    _ = ann.send(listing([3, 4, 0, 0, 3, 0, 0]))
+
+    found = ann.send(Server.vans.advice())
+    expect found.spare.by_day == [3, 4, 0, 0, 2, 0, 0]
+    expect summary(found.stops) == ["Station 1300000", "Lobby 0100100"]
+    expect found.left_over.by_day == [2, 0, 0, 0, 1, 0, 0]
+  })
+}
+
+test "of sites that take as much, their own comes first, and then a confirmed one" with scenarios {
+  play(() => {
+    (dispatcher, ann, bo) = (signed_in("admin"), joined("ann"), joined("bo"))
+    [_, second, third] = ["A", "B", "C"].map(name => posted(dispatcher, name, 9, 99)) else never
+    _ = ann.send(listing([0, 2, 0, 0, 0, 0, 0]))
+    join(bo, second, opening(1, 1))
+    expect summary(ann.send(Server.vans.advice()).stops) == ["B 0200000"]
+    join(ann, third, filling(1, 1))
+    found = ann.send(Server.vans.advice())
+    expect summary(found.stops) == ["C 0100000"]
+    expect summary(found.alternatives) == ["B 0100000", "A 0100000"]
+  })
+}
+
+test "today's crates have nowhere to go from 3 pm, and the van starts empty the next day"
+    with scenarios {
+  play(() => {
+    (_, ann) = (posted_station(signed_in("admin")), joined("ann"))
+    _ = ann.send(listing([2, 1, 0, 0, 0, 0, 0]))
+    wait(6h)
+    found = ann.send(Server.vans.advice())
+    expect summary(found.stops) == ["Station 0100000"] and found.left_over == Load.of(2, 0)
+    wait(9h)
+    expect ann.send(Server.vans.advice()).stock.is_empty()
+    expect ann.send(listing([1, 0, 0, 0, 0, 0, 0])) fails e and e.message.contains("day is over")
+  })
+}
+
+test "another driver can't tell what's in a van" with scenarios {
+  set_time_limit(5m)
+  two_worlds.run(play, worlds => {
+    (_, ann, bo) = (posted_station(signed_in("admin")), joined("ann"), joined("bo"))
+    _ = worlds.secretly(owner: ann, outsiders: [bo, anonymous()], () => ann.post_call(listing([
+      0, 3, 0, 0, 0, 0, 0,
+    ])))
+  })
+}
