@@ -6,7 +6,8 @@ pub const day_count = 7
 pub const last_day = day_count - 1
 pub type Day = Int where 0 <= it <= last_day
 
-pub type Crates = Int where 0 <= it <= 999, "Enter a number of crates from 0 to 999."
+pub const max_crates = 999
+pub type Crates = Int where 0 <= it <= max_crates, "Enter a number of crates from 0 to 999."
 
 pub data Load { by_day: List<Crates> = [0, 0, 0, 0, 0, 0, 0] } where by_day.size == day_count
 
@@ -22,6 +23,15 @@ pub fn Load.due_by(self, day: Day) -> Int { @by_day[..day + 1].sum(crates => Int
 pub fn Load.total(self) -> Int { @due_by(last_day) }
 
 pub fn Load.is_empty(self) -> Bool { @total() == 0 }
+
+pub fn Load.plus(self, more: Load) -> Load {
+  var sum = copy self
+  for day in 0..day_count {
+    sum.by_day[day] = min(max_crates, @by_day[day] + more.by_day[day])
+  }
+
+  sum
+}
 
 // What's left once `taken` has gone. A day that it has more of is left with none.
 pub fn Load.minus(self, taken: Load) -> Load {

@@ -71,3 +71,7 @@ fieldset[name=code] { display: contents }
 .notice-list .alert { display: flex; align-items: center; justify-content: space-between; gap: 1rem }
 .dispatch-tools, .dispatch-tools form { align-items: end }
 .dispatch-tools form > div { flex: none; width: 8rem }
+
+/* A van */
+#plan:focus { outline: none }
+.from-van, .left-over { display: flex; flex-wrap: wrap; align-items: center; gap: 0.4rem 0.6rem }

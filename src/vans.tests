@@ -1,9 +1,10 @@
 import calls { ExportCall }
+import test_tabs { css }
 import server/scenarios { TestClient, anonymous, wait }
 import server/two_worlds
 import ../share/load { Crates }
 import ./account { joined, signed_in }
-import ./entries { filling, join, opening }
+import ./entries { filling, join, opening, seen_by, visit_tab }
 import ./main { play }
 import ./posting { monday, posted, posted_lobby, posted_station }
 
@@ -61,9 +62,50 @@ test "today's crates have nowhere to go from 3 pm, and the van starts empty the 
 test "another driver can't tell what's in a van" with scenarios {
   set_time_limit(5m)
   two_worlds.run(play, worlds => {
-    (_, ann, bo) = (posted_station(signed_in("admin")), joined("ann"), joined("bo"))
+    (station, ann, bo) = (posted_station(signed_in("admin")), joined("ann"), joined("bo"))
     _ = worlds.secretly(owner: ann, outsiders: [bo, anonymous()], () => ann.post_call(listing([
       0, 3, 0, 0, 0, 0, 0,
     ])))
+  })
+}
+
+// ## Through the page
+
+test "a driver lists their van, and follows the plan" with scenarios, test_tabs {
+  play(() => {
+    dispatcher = signed_in("admin")
+    _ = (posted_lobby(dispatcher), posted(dispatcher, "Kiosk", 2, 120))
+    tab = joined("ann").open_tab("/van")
+    expect tab.is_visible("You haven't joined a visit today.")
+    tab.type("Crates for tomorrow", "4")
+    tab.type("Crates for Friday", "2")
+    tab.click("Save and find sites")
+    expect tab.texts(css(".plan strong")) == ["Lobby", "Kiosk"]
+    expect tab.texts(css(".plan .badge")) == ["1 × Tue", "2 × Fri", "2 × Tue"]
+    expect tab.texts(css(".left-over .badge")) == ["1 × Tue"]
+
+    tab.click("Pledge to Lobby")
+    tab.click("Add them")
+    tab.click("Join")
+    expect tab.count(css(".from-van")) == 0
+    tab.click("My van")
+    expect tab.texts(css(".plan strong")) == ["Kiosk"]
+    expect tab.texts(css(".my-visits a")) == ["Lobby"]
+    expect tab.texts(css(".my-visits .load .badge")) == ["1 × Tue", "2 × Fri"]
+    expect tab.texts(css(".hint")).filter(hint => hint != "") == ["1 pledged", "2 pledged"]
+  })
+}
+
+test "crates from the van are added to those already pledged" with scenarios, test_tabs {
+  play(() => {
+    (station, ann) = (posted_station(signed_in("admin")), joined("ann"))
+    join(ann, station, opening(2, 1))
+    _ = ann.send(listing([0, 5, 0, 0, 0, 0, 0]))
+    tab = visit_tab(ann, station)
+    tab.click("Add them")
+    tab.click("Save changes")
+    expect seen_by(ann, station).crew[0].signup.entry == opening(5, 1)
+    tab.click("My van")
+    expect tab.is_visible("Every crate in your van is pledged.")
   })
 }

@@ -9,6 +9,7 @@ import ./reset_screens
 import ./roster_screen
 import ./sign_in { SignInForm }
 import ./sites_screen
+import ./van_screen
 import ./visit_screen
 
 // The page's settings, which an ordinary app leaves as they are.

@@ -6,12 +6,15 @@ import ../../src/entries { Entry }
 import ../../src/roster { ShownVisit }
 import ./crate_picker { CratePicker }
 import ./layout { Field }
+import ./visit_parts { LoadChips }
 
-pub view EntryForm(visit: ShownVisit) {
+// `suggested` is what else in their van would sell here.
+pub view EntryForm(visit: ShownVisit, suggested: Load) {
   live saved = visit.crew.first_where(member => member.is_me)?.signup.entry
   var draft = Draft.of(@saved).preset((edit new) => if @saved is none { new.set(Entry {}) })
   live chosen = @draft.load.value() else Load {}
   live room = visit.room_without_me.after(@chosen)
+  live with_suggested = suggested.plus(@saved?.load else Load {})
 
   <form
     class="card entry-form"
@@ -26,6 +29,20 @@ pub view EntryForm(visit: ShownVisit) {
       if @saved is none { "Join this visit" } else { "Your entry" }
     </h2>
     <DutyChoice visit={visit} duty={edit @draft.duty}/>
+    if not suggested.is_empty() {
+      <div class="alert success from-van">
+        <p>"In your van, these would sell here:"</p>
+        <LoadChips date={visit.date} load={suggested}/>
+        <button
+          type="button"
+          class="small end"
+          disabled={@chosen == @with_suggested}
+          on.click={@draft.load.set(@with_suggested)}
+        >
+          "Add them"
+        </button>
+      </div>
+    }
     <fieldset class="pickers">
       <legend>"Crates, by use-by day"</legend>
       for day in 0..day_count {

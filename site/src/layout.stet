@@ -47,6 +47,9 @@ pub view Shell(children: view()) in Layout {
         <a href="/" aria-current={if @section is "" | "days" { "page" }}>
           <Icon name={icons.layout_grid}/>"Roster"
         </a>
+        <a href="/van" aria-current={if @section == "van" { "page" }}>
+          <Icon name={icons.truck}/>"My van"
+        </a>
         if @me.is_dispatcher {
           <a href="/sites" aria-current={if @section == "sites" { "page" }}>
             <Icon name={icons.map_pin}/>"Sites"

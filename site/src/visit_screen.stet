@@ -5,9 +5,11 @@ import icons { Icon }
 import locale
 import time
 import widgets/dialog
+import ../../share/load { Load }
 import ../../src/account
 import ../../src/entries
 import ../../src/roster { CrewMember, ShownVisit }
+import ../../src/vans { Advice }
 import ./dispatch_tools { DispatchTools }
 import ./entry_form { EntryForm }
 import ./layout { Shell }
@@ -16,6 +18,7 @@ import ./visit_parts { KeyStatus, LoadChips }
 
 view VisitScreen(date: time.Date, site_id: Text) at "/days/{date}/{site_id}" in Shell {
   live me = await Server.account.me()
+  live advice = await Server.vans.advice()
   live visit = await Server.roster.one(date, site_id)
 
   <title>{@visit.name}</title>
@@ -32,7 +35,9 @@ view VisitScreen(date: time.Date, site_id: Text) at "/days/{date}/{site_id}" in 
       <KeyStatus visit={@visit}/>
     </header>
     <div class="panels">
-      if @visit.is_open { <EntryForm visit={@visit}/> }
+      if @visit.is_open {
+        <EntryForm visit={@visit} suggested={suggested_for(@advice, site_id)}/>
+      }
       <div class="stack">
         <Crew visit={@visit}/>
         <SalesChart visit={@visit}/>
@@ -40,6 +45,10 @@ view VisitScreen(date: time.Date, site_id: Text) at "/days/{date}/{site_id}" in 
       </div>
     </div>
   </main>
+}
+
+fn suggested_for(advice: Advice, site_id: Str) -> Load {
+  (advice.stops + advice.alternatives).first_where(it => it.site_id == site_id)?.load else Load {}
 }
 
 view Crew(visit: ShownVisit) {

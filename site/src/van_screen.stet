@@ -1,0 +1,130 @@
+// A driver's afternoon: what's in their van, where to take it, and where they're going already.
+import editing { Draft }
+import icons { Icon }
+import time
+import ../../share/load { day_count }
+import ../../share/wording
+import ../../src/roster { CrewMember, ShownVisit }
+import ../../src/vans { Advice, Suggestion }
+import ./crate_picker { CratePicker }
+import ./layout { Shell }
+import ./visit_parts { KeyStatus, LoadChips }
+
+view VanScreen() at "/van" in Shell {
+  live advice = await Server.vans.advice()
+  live today = await Server.roster.on_date(none)
+
+  <title>"My van"</title>
+  <main class="flow">
+    <hgroup>
+      <h1>"My van"</h1>
+      <p>"List your leftover crates, and see where they would sell in time."</p>
+    </hgroup>
+    <div class="panels">
+      <StockForm advice={@advice}/>
+      <div class="stack">
+        <Plan advice={@advice}/>
+        <MyVisits visits={@today.visits}/>
+      </div>
+    </div>
+  </main>
+}
+
+view StockForm(advice: Advice) {
+  var draft = Draft.of(advice.stock)
+
+  <form
+    class="card"
+    edits={edit @draft}
+    key={advice.date}
+    on.submit={
+      await Server.vans.save(advice.date, form)
+      Window.focus("plan")
+    }
+  >
+    <hgroup>
+      <h2>"Crates, by use-by day"</h2>
+      <p>"Count the ones that you've pledged too."</p>
+    </hgroup>
+    <div class="pickers">
+      for day in 0..day_count {
+        pledged = advice.stock.by_day[day] - advice.spare.by_day[day]
+        <CratePicker today={advice.date} day={day} crates={edit @draft.by_day[day]} may_add={true}>
+          if pledged > 0 { "{pledged} pledged" }
+        </CratePicker>
+      }
+    </div>
+    <button class="primary">"Save and find sites"</button>
+  </form>
+}
+
+view Plan(advice: Advice) {
+  <section id="plan" class="card stack" tabindex="-1">
+    <h2>"Where they'll sell"</h2>
+    if advice.stock.is_empty() {
+      <p class="muted">"Save what's in your van, and the best stops will be listed here."</p>
+    } else if advice.spare.is_empty() {
+      <p class="success">"Every crate in your van is pledged."</p>
+    }
+    if not advice.stops.is_empty() {
+      <ol class="list plan">
+        for stop in advice.stops { <PlannedStop date={advice.date} stop={stop}/> }
+      </ol>
+    }
+    if not advice.left_over.is_empty() {
+      <div class="alert warning left-over">
+        <p>
+          "No posted site can sell {wording.crates(advice.left_over.total())} in time. The dispatcher can see what you have left."
+        </p>
+        <LoadChips date={advice.date} load={advice.left_over}/>
+      </div>
+    }
+  </section>
+}
+
+view PlannedStop(date: time.Date, stop: Suggestion) {
+  <li>
+    <div>
+      <strong>{stop.site_name}</strong>
+      <small>
+        if stop.is_confirmed { "Has a key holder" } else { "Needs a key holder" }
+      </small>
+    </div>
+    <LoadChips date={date} load={stop.load}/>
+    <a
+      class="button small"
+      href="/days/{date}/{stop.site_id}"
+      aria-label="Pledge to {stop.site_name}"
+    >
+      "Pledge"
+      <Icon name={icons.chevron_right}/>
+    </a>
+  </li>
+}
+
+view MyVisits(visits: [ShownVisit]) {
+  <section class="card stack">
+    <h2>"Where you're going"</h2>
+    if visits.any(visit => visit.crew.any(member => member.is_me)) {
+      <ul class="list my-visits">
+        for visit in visits {
+          me = visit.crew.first_where(member => member.is_me) else continue
+          <MyVisit visit={visit} me={me}/>
+        }
+      </ul>
+    } else {
+      <p class="muted">"You haven't joined a visit today."</p>
+    }
+  </section>
+}
+
+view MyVisit(visit: ShownVisit, me: CrewMember) {
+  <li>
+    <div>
+      <a href="/days/{visit.date}/{visit.site_id}">{visit.name}</a>
+      <small>{visit.address}</small>
+    </div>
+    <LoadChips date={visit.date} load={me.signup.entry.load}/>
+    <KeyStatus visit={visit}/>
+  </li>
+}
