@@ -75,3 +75,8 @@ fieldset[name=code] { display: contents }
 /* A van */
 #plan:focus { outline: none }
 .from-van, .left-over { display: flex; flex-wrap: wrap; align-items: center; gap: 0.4rem 0.6rem }
+.van-summary { display: flex; align-items: center; gap: 0.75rem; padding: 0.6rem 0.9rem; border-radius: var(--radius); background: color-mix(in oklab, var(--primary) 10%, var(--background)) }
+.van-summary > :not(p) { flex: none }
+.van-fit.planned { padding: 0.3rem 0.6rem; border-radius: 1rem; background: var(--primary); color: var(--primary-foreground); font-weight: 600 }
+.spare-vans { display: grid; grid-template-columns: repeat(auto-fill, minmax(13rem, 1fr)); gap: 0.75rem; margin: 0; padding: 0 }
+.spare-vans li { --gap: 0.4rem; padding: 0.75rem }

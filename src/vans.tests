@@ -1,6 +1,6 @@
 import calls { ExportCall }
 import test_tabs { css }
-import server/scenarios { TestClient, anonymous, wait }
+import server/scenarios { TestClient, anonymous, becomes_true, wait }
 import server/two_worlds
 import ../share/load { Crates }
 import ./account { joined, signed_in }
@@ -107,5 +107,36 @@ test "crates from the van are added to those already pledged" with scenarios, te
     expect seen_by(ann, station).crew[0].signup.entry == opening(5, 1)
     tab.click("My van")
     expect tab.is_visible("Every crate in your van is pledged.")
+  })
+}
+
+test "the grid points each driver to where their own stock would sell" with scenarios, test_tabs {
+  play(() => {
+    (dispatcher, ann, bo) = (signed_in("admin"), joined("ann"), joined("bo"))
+    _ = (posted(dispatcher, "Gym", 3, 24), posted_lobby(dispatcher), posted_station(dispatcher))
+    _ = ann.send(listing([6, 0, 0, 0, 0, 0, 0]))
+    _ = bo.send(listing([0, 4, 0, 0, 0, 0, 0]))
+    (anns, bos) = (ann.open_tab("/"), bo.open_tab("/"))
+    expect anns.texts(css(".van-fit")) == ["Take 1 here", "No room", "Take 5 here"]
+    expect anns.texts(css(".my-van p"))
+      == ["You have 6 crates to place. Station can sell 5 in time."]
+    expect bos.texts(css(".van-fit")) == ["Could take 3", "Could take 1", "Take 4 here"]
+  })
+}
+
+test "only the dispatcher sees what's still in the vans" with scenarios, test_tabs {
+  play(() => {
+    (dispatcher, ann, bo) = (signed_in("admin"), joined("ann"), joined("bo"))
+    station = posted_station(dispatcher)
+    _ = ann.send(listing([0, 5, 0, 1, 0, 0, 0]))
+    _ = bo.send(listing([0, 2, 0, 0, 0, 0, 0]))
+    join(ann, station, filling(3, 1))
+    join(bo, station, filling(2, 1))
+    office = dispatcher.open_tab("/")
+    expect becomes_true(5s, () => office.texts(css(".spare-vans strong")) == ["ann"])
+    expect office.texts(css(".spare-vans .badge")) == ["2 × Tue", "1 × Thu"]
+    expect office.is_visible("Drivers have 3 crates that they haven't pledged.")
+    expect not bo.open_tab("/").is_visible("Still in vans")
+    expect bo.send(Server.vans.still_to_place()) fails e and e.kind is :forbidden
   })
 }

@@ -5,6 +5,7 @@ import extra/data_table { Column, FilterOption }
 import ../../share/load { day_count }
 import ../../share/wording
 import ../../src/roster { Roster, ShownVisit }
+import ../../src/vans { Advice }
 import ./layout { SiteLabel }
 import ./visit_parts { KeyStatus, SpaceBar }
 
@@ -26,27 +27,31 @@ fn row_for(visit: ShownVisit) -> Row {
   }
 }
 
-fn columns_for(day: Roster) -> List<Column> {
+fn columns_for(day: Roster, advice: Advice) -> List<Column> {
   statuses = [
     FilterOption { value: "needs_key_holder", label: "No key holder" },
     FilterOption { value: "confirmed", label: "Confirmed" },
   ]
   var columns: List<Column> = [
     data_table.column("name", "Site", also_shows: ["address"]),
-    data_table.column("status", "Visit", options: statuses),
+    data_table.column("status", "Status", options: statuses),
     data_table.column("crew", "Drivers", sortable: false, cell_class: "wrap"),
     data_table.column("pledged", "Pledged"),
   ]
   if day.is_today {
-    columns.push(data_table.column("room", "Room, by use-by day", has_data: false))
+    columns.push(data_table.column("room", "Room by use-by", has_data: false))
+  }
+
+  if day.is_today and not advice.spare.is_empty() {
+    columns.push(data_table.column("van", "For your van", has_data: false))
   }
 
   columns
 }
 
-pub view Grid(day: Roster) {
+pub view Grid(day: Roster, advice: Advice) {
   live rows = day.visits.map(row_for)
-  live columns = columns_for(day)
+  live columns = columns_for(day, advice)
   live table = data_table.table(
     @rows,
     row => row.site_id,
@@ -62,13 +67,13 @@ pub view Grid(day: Roster) {
   <data_table.Table table={@table} label="Roster" class="dispatch-grid">
     view cell(row, field) {
       if day.visits.first_where(visit => visit.site_id == row.site_id) is some(visit) {
-        <GridCell visit={visit} field={field}/>
+        <GridCell visit={visit} advice={advice} field={field}/>
       }
     }
   </data_table.Table>
 }
 
-view GridCell(visit: ShownVisit, field: Str) {
+view GridCell(visit: ShownVisit, advice: Advice, field: Str) {
   match field {
     "name" => {
       <a class="row-link" href="/days/{visit.date}/{visit.site_id}" aria-label={visit.name}>
@@ -78,7 +83,8 @@ view GridCell(visit: ShownVisit, field: Str) {
     "status" => <KeyStatus visit={visit}/>
     "crew" => <CrewChips visit={visit}/>
     "pledged" => <SpaceBar visit={visit}/>
-    else => <RoomStrip visit={visit}/>
+    "room" => <RoomStrip visit={visit}/>
+    else => <VanFit site_id={visit.site_id} advice={advice}/>
   }
 }
 
@@ -105,4 +111,14 @@ view RoomStrip(visit: ShownVisit) {
       </li>
     }
   </ol>
+}
+
+view VanFit(site_id: Str, advice: Advice) {
+  if advice.stops.first_where(it => it.site_id == site_id) is some(stop) {
+    <span class="van-fit planned">"Take {stop.load.total()} here"</span>
+  } else if advice.alternatives.first_where(it => it.site_id == site_id) is some(other) {
+    <span class="van-fit">"Could take {other.load.total()}"</span>
+  } else {
+    <span class="van-fit muted">"No room"</span>
+  }
 }

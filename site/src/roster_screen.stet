@@ -6,12 +6,15 @@ import ../../share/load { last_day }
 import ../../src/account
 import ../../src/roster { Roster }
 import ../../src/samples
+import ../../src/vans
 import ./grid { Grid }
 import ./layout { Shell }
+import ./van_summaries { MyVanSummary, StillInVans }
 
 // With no `date`, this is today's.
 view RosterScreen(date: time.Date? = none) at "/" in Shell {
   live me = await Server.account.me()
+  live advice = await Server.vans.advice()
   live day = await Server.roster.on_date(date)
 
   <title>"Roster"</title>
@@ -34,8 +37,12 @@ view RosterScreen(date: time.Date? = none) at "/" in Shell {
       <NothingPosted day={@day} is_dispatcher={@me.is_dispatcher}/>
     } else {
       <Totals day={@day}/>
-      <Grid day={@day} key={@day.date}/>
+      if @day.is_today and not (@me.is_dispatcher and @advice.stock.is_empty()) {
+        <MyVanSummary advice={@advice}/>
+      }
+      <Grid day={@day} advice={@advice} key={@day.date}/>
     }
+    if @day.is_today and @me.is_dispatcher { <StillInVans today={@day.date}/> }
   </main>
 }
 
