@@ -17,15 +17,20 @@ fieldset[name=code] { display: contents }
 .post-form > div { flex: none; width: 7.5rem }
 
 /* The dispatch grid */
+.stats + * { margin-top: 1.5rem }
+@media (max-width: 40rem) {
+  .stats { grid-template-columns: repeat(4, auto); gap: 0.75rem }
+  .stats dt { font-size: 0.75rem; line-height: 1.25 }
+  .stats dd { font-size: 1.25rem; white-space: nowrap }
+}
 .chips { display: flex; flex-wrap: wrap; gap: 0.25rem }
 .key-status { justify-items: start }
 .key-status small { display: flex; align-items: center; gap: 0.3rem }
-.space { display: grid; gap: 0.25rem; width: 5rem; text-align: start }
+.space { display: grid; gap: 0.25rem; min-width: 3.5rem }
 .bar { height: 0.375rem; border-radius: 1rem; background: var(--border); overflow: hidden }
 .bar > div { height: 100%; background: var(--primary) }
 
 .room-strip { display: flex; gap: 2px; margin: 0; padding: 0; list-style: none }
-@media (min-width: 48rem) { .room-strip { width: 16rem } }
 .room-strip li {
   display: grid; flex: 1; padding: 0.2rem 0; border-radius: 0.3rem;
   text-align: center; line-height: 1.2;
@@ -52,6 +57,8 @@ fieldset[name=code] { display: contents }
 .legend { display: flex; flex-wrap: wrap; gap: 0.25rem 1rem; font-size: 0.8rem; color: var(--muted-foreground) }
 .legend i { display: inline-block; width: 0.7rem; height: 0.7rem; margin-inline-end: 0.35rem; border-radius: 2px }
 
+.card > h2 { margin-bottom: 0 }
+
 /* Choosing crates */
 .duties { display: grid; grid-template-columns: 1fr 1fr; gap: 0.5rem }
 .duties label { display: flex; align-items: start; gap: 0.5rem; padding: 0.6rem 0.75rem; border: 1px solid var(--border); border-radius: var(--radius) }
@@ -66,10 +73,11 @@ fieldset[name=code] { display: contents }
 .crate-picker .field-error { grid-column: 1 / -1; order: 1 }
 
 /* Dispatch */
-.notice-list { display: grid; gap: 0.5rem; max-width: 71rem; margin-inline: auto }
+.notice-list { display: grid; gap: 0.5rem; width: min(71rem, 100% - 2rem); margin-inline: auto }
 .notice-list:has(.alert) { padding-top: 1rem }
 .notice-list .alert { display: flex; align-items: center; justify-content: space-between; gap: 1rem }
 .dispatch-tools, .dispatch-tools form { align-items: end }
+.dispatch-tools form > button { align-self: end }
 .dispatch-tools form > div { flex: none; width: 8rem }
 
 /* A van */
@@ -77,6 +85,11 @@ fieldset[name=code] { display: contents }
 .from-van, .left-over { display: flex; flex-wrap: wrap; align-items: center; gap: 0.4rem 0.6rem }
 .van-summary { display: flex; align-items: center; gap: 0.75rem; padding: 0.6rem 0.9rem; border-radius: var(--radius); background: color-mix(in oklab, var(--primary) 10%, var(--background)) }
 .van-summary > :not(p) { flex: none }
+.van-summary p { margin: 0 }
+.raised { background: var(--card); box-shadow: 0 0 0 1px var(--border) }
+.plan > li, .my-visits > li { align-items: center }
+.my-visits .key-status { flex: none; width: 9.5rem }
+.from-van .badge, .left-over .badge { background: var(--card) }
 .van-fit.planned { padding: 0.3rem 0.6rem; border-radius: 1rem; background: var(--primary); color: var(--primary-foreground); font-weight: 600 }
 .spare-vans { display: grid; grid-template-columns: repeat(auto-fill, minmax(13rem, 1fr)); gap: 0.75rem; margin: 0; padding: 0 }
 .spare-vans li { --gap: 0.4rem; padding: 0.75rem }

@@ -233,6 +233,17 @@ test "of two drivers who both see the key as free, the second can still join as 
   })
 }
 
+test "a dispatcher can join in their own name" with scenarios, test_tabs {
+  play(() => {
+    dispatcher = signed_in("admin")
+    tab = visit_tab(dispatcher, posted_station(dispatcher))
+    tab.click("Join this visit yourself")
+    tab.click("Key holder")
+    tab.click("Join")
+    expect tab.texts(css(".crew .load")) == ["No crates"] and tab.is_visible("Confirmed")
+  })
+}
+
 test "a pledge is made once, whatever the network does" with scenarios, test_tabs {
   play(() => {
     (station, ann) = (posted_station(signed_in("admin")), joined("ann"))

@@ -4,6 +4,7 @@ import ./account { joined, signed_in }
 import ./entries { Entry, filling, join, opening }
 import ./main { play }
 import ./posting { posted, posted_lobby, posted_station }
+import ./vans { listing }
 import ./samples
 
 // The station is confirmed, and has 5 of its 8 crates. The lobby has 3, but no key holder, and
@@ -41,6 +42,22 @@ test "the grid shows pledges, room and the sites that lack a key holder" with sc
   })
 }
 
+test "no day's room is cut off, on a desk or a phone" with scenarios, test_tabs {
+  play(() => {
+    ann = busy_monday()
+    _ = ann.send(listing([0, 2, 0, 0, 0, 0, 0]))
+    (tab, width) = (ann.open_tab("/"), each(1280, 360))
+    tab.resize(width, 800)
+    expect not tab.overflows_horizontally(css("body"))
+    cells = tab.bounding_boxes(css("td:has(.room-strip)"))
+    sundays = tab.bounding_boxes(css(".room-strip li:last-child"))
+    expect cells.size == 3
+    for i, cell in cells {
+      expect sundays[i].x + sundays[i].width <= cell.x + cell.width + 0.5 <= F64(width)
+    }
+  })
+}
+
 test "an open grid follows other drivers, the last call and midnight" with scenarios, test_tabs {
   play(() => {
     (station, ann, bo) = (posted_station(signed_in("admin")), joined("ann"), joined("bo"))
@@ -70,7 +87,9 @@ test "a visit shows who brings what, and what's due by each day" with scenarios,
       == ["2 of 5", "2 of 8", "5 of 8", "5 of 8", "5 of 8", "5 of 8", "5 of 8"]
     expect tab.count(css(`.limit[style*="height: 100%"]`)) == 6
     expect tab.count(css(`.due[style*="height: 25%"]`)) == 2
-    expect tab.is_visible("It has space for 8 crates of 12, and sells about 120 items a day.")
+    expect tab.is_visible(
+      "It has space for 8 crates, and sells about 120 items a day. A crate holds 12."
+    )
   })
 }
 

@@ -63,9 +63,9 @@ test "another driver can't tell what's in a van" with scenarios {
   set_time_limit(5m)
   two_worlds.run(play, worlds => {
     (station, ann, bo) = (posted_station(signed_in("admin")), joined("ann"), joined("bo"))
-    _ = worlds.secretly(owner: ann, outsiders: [bo, anonymous()], () => ann.post_call(listing([
-      0, 3, 0, 0, 0, 0, 0,
-    ])))
+    secret = listing([0, 3, 0, 0, 0, 0, 0])
+    _ = worlds.secretly(owner: ann, outsiders: [bo, anonymous()], () => ann.post_call(secret))
+    join(bo, station, filling(1, 1))
   })
 }
 

@@ -35,7 +35,7 @@ pub view EntryForm(visit: ShownVisit, suggested: Load) {
         <LoadChips date={visit.date} load={suggested}/>
         <button
           type="button"
-          class="small end"
+          class="small raised end"
           disabled={@chosen == @with_suggested}
           on.click={@draft.load.set(@with_suggested)}
         >

@@ -33,44 +33,44 @@ fn columns_for(day: Roster, advice: Advice) -> List<Column> {
     FilterOption { value: "confirmed", label: "Confirmed" },
   ]
   var columns: List<Column> = [
-    data_table.column("name", "Site", also_shows: ["address"]),
-    data_table.column("status", "Status", options: statuses),
+    data_table.column("name", "Site", cell_class: "wrap", also_shows: ["address"]),
+    data_table.column("status", "Status", options: statuses, width: 176),
     data_table.column("crew", "Drivers", sortable: false, cell_class: "wrap"),
-    data_table.column("pledged", "Pledged"),
+    data_table.column("pledged", "Pledged", width: 104),
   ]
   if day.is_today {
-    columns.push(data_table.column("room", "Room by use-by", has_data: false))
+    columns.push(data_table.column("room", "Room by use-by", width: 288, has_data: false))
   }
 
   if day.is_today and not advice.spare.is_empty() {
-    columns.push(data_table.column("van", "For your van", has_data: false))
+    columns.insert(1, data_table.column("van", "For your van", width: 128, has_data: false))
   }
 
   columns
 }
 
 pub view Grid(day: Roster, advice: Advice) {
-  live rows = day.visits.map(row_for)
+  live rows = day.visits.map(row_for).sorted_by(row => row.name[..])
   live columns = columns_for(day, advice)
-  live table = data_table.table(
-    @rows,
-    row => row.site_id,
-    @columns,
-    default_sort: "status,name",
-    is_paged: false,
-  )
+  live table =
+    data_table.table(@rows, row => row.site_id, @columns, default_sort: "status", is_paged: false)
 
   <div class="row grid-tools">
     <data_table.Search table={@table} label="Search sites or drivers"/>
     <data_table.Filter table={@table} field="status"/>
   </div>
-  <data_table.Table table={@table} label="Roster" class="dispatch-grid">
+  <data_table.Table table={@table} label="Roster">
     view cell(row, field) {
       if day.visits.first_where(visit => visit.site_id == row.site_id) is some(visit) {
         <GridCell visit={visit} advice={advice} field={field}/>
       }
     }
   </data_table.Table>
+  if day.is_today {
+    <small class="muted">
+      "Room is how many more crates a site would take if they all had that use-by day. Open a site to join it."
+    </small>
+  }
 }
 
 view GridCell(visit: ShownVisit, advice: Advice, field: Str) {

@@ -13,7 +13,7 @@ pub view SalesChart(visit: ShownVisit) {
     <hgroup>
       <h2>"What it can take"</h2>
       <p>
-        "It has space for {wording.crates(@space)} of {items_per_crate}, and sells about {@sales} a day."
+        "It has space for {wording.crates(@space)}, and sells about {@sales} a day. A crate holds {items_per_crate}."
       </p>
     </hgroup>
     <ol class="sales-chart">

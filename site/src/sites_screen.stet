@@ -12,7 +12,7 @@ import ./site_forms { NewSiteDialog, SiteEditor }
 view SitesScreen() at "/sites" in Shell {
   live list = await Server.sites.list()
   live columns = [
-    data_table.column("details.name", "Site", also_shows: ["details.address"]),
+    data_table.column("details.name", "Site", cell_class: "wrap", also_shows: ["details.address"]),
     data_table.column("details.daily_sales", "Items sold a day"),
     data_table.column("today", "Today's top-up", cell_class: "wrap", has_data: false),
     data_table.actions_column("Actions"),

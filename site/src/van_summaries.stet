@@ -24,7 +24,7 @@ pub view MyVanSummary(advice: Advice) {
     if advice.stock.is_empty() {
       <a class="button primary end" href="/van">"List my crates"</a>
     } else {
-      <a class="button end" href="/van">"See my plan"</a>
+      <a class="button raised end" href="/van">"See my plan"</a>
     }
   </div>
 }

@@ -21,6 +21,11 @@ view VisitScreen(date: time.Date, site_id: Text) at "/days/{date}/{site_id}" in 
   live advice = await Server.vans.advice()
   live visit = await Server.roster.one(date, site_id)
 
+  // A dispatcher seldom drives, so their form stays out of the way until they do.
+  var asked_to_join = false
+  live is_driving =
+    @asked_to_join or not @advice.stock.is_empty() or @visit.crew.any(member => member.is_me)
+
   <title>{@visit.name}</title>
   <main class="flow">
     if @visit.is_open {
@@ -36,12 +41,20 @@ view VisitScreen(date: time.Date, site_id: Text) at "/days/{date}/{site_id}" in 
     </header>
     <div class="panels">
       if @visit.is_open {
-        <EntryForm visit={@visit} suggested={suggested_for(@advice, site_id)}/>
+        <div class="stack">
+          if @me.is_dispatcher { <DispatchTools visit={@visit}/> }
+          if not @me.is_dispatcher or @is_driving {
+            <EntryForm visit={@visit} suggested={suggested_for(@advice, site_id)}/>
+          } else {
+            <button class="ghost" on.click={@asked_to_join = true}>
+              "Join this visit yourself"
+            </button>
+          }
+        </div>
       }
       <div class="stack">
         <Crew visit={@visit}/>
         <SalesChart visit={@visit}/>
-        if @me.is_dispatcher and @visit.is_open { <DispatchTools visit={@visit}/> }
       </div>
     </div>
   </main>
