@@ -4,6 +4,7 @@
 @palette { color: #2f7d32; gray: warm }
 
 .sign-in { width: 100%; max-width: 24rem; margin-inline: auto }
+.emblem { width: 3rem; height: 3rem; padding: 0.6rem; border-radius: 0.75rem; background: var(--primary); color: var(--primary-foreground) }
 .signed-out { visibility: hidden }
 .sign-in-again { width: 26rem; border: 0; background: none; box-shadow: none }
 .sign-in-again[open] { display: grid; gap: 1rem }
@@ -11,7 +12,7 @@
 .sign-in-again::backdrop { background: var(--background) }
 fieldset[name=code] { display: contents }
 
-.account { display: flex; align-items: center; gap: 0.5rem; color: inherit; text-decoration: none }
+.account, .person { display: flex; align-items: center; gap: 0.5rem; color: inherit; text-decoration: none }
 .two-lines { display: grid; line-height: 1.3 }
 .two-lines small { color: var(--muted-foreground); font-weight: 400 }
 .post-form > div { flex: none; width: 7.5rem }
