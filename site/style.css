@@ -15,13 +15,13 @@ fieldset[name=code] { display: contents }
 .account, .person { display: flex; align-items: center; gap: 0.5rem; color: inherit; text-decoration: none }
 .two-lines { display: grid; line-height: 1.3 }
 .two-lines small { color: var(--muted-foreground); font-weight: 400 }
-.post-form > div { flex: none; width: 7.5rem }
+.post-form > div { flex: none; width: 6.5rem }
 
 /* The dispatch grid */
 .stats + * { margin-top: 1.5rem }
 @media (max-width: 40rem) {
   .stats { grid-template-columns: repeat(4, auto); gap: 0.75rem }
-  .stats dt { font-size: 0.75rem; line-height: 1.25 }
+  .stats dt { font-size: 0.75rem; white-space: nowrap }
   .stats dd { font-size: 1.25rem; white-space: nowrap }
 }
 .chips { display: flex; flex-wrap: wrap; gap: 0.25rem }
@@ -53,7 +53,7 @@ fieldset[name=code] { display: contents }
 .sales-chart b { font-size: 0.75rem; font-weight: 500 }
 .sales-chart .column { position: relative; height: 6.5rem; border-bottom: 1px solid var(--border) }
 .sales-chart .column > div { position: absolute; inset: auto 0 0; border-radius: 0.3rem 0.3rem 0 0 }
-.limit { background: color-mix(in oklab, var(--primary) 20%, var(--background)) }
+.limit { background: color-mix(in oklab, var(--primary) 30%, var(--card)) }
 .due { background: var(--primary) }
 .legend { display: flex; flex-wrap: wrap; gap: 0.25rem 1rem; font-size: 0.8rem; color: var(--muted-foreground) }
 .legend i { display: inline-block; width: 0.7rem; height: 0.7rem; margin-inline-end: 0.35rem; border-radius: 2px }
@@ -89,7 +89,8 @@ fieldset[name=code] { display: contents }
 .van-summary p { margin: 0 }
 .raised { background: var(--card); box-shadow: 0 0 0 1px var(--border) }
 .plan > li, .my-visits > li { align-items: center }
-.my-visits .key-status { flex: none; width: 9.5rem }
+.my-visits .key-status { flex: none }
+.list .load { margin-top: 0.3rem }
 .from-van .badge, .left-over .badge { background: var(--card) }
 .van-fit.planned { padding: 0.3rem 0.6rem; border-radius: 1rem; background: var(--primary); color: var(--primary-foreground); font-weight: 600 }
 .spare-vans { display: grid; grid-template-columns: repeat(auto-fill, minmax(13rem, 1fr)); gap: 0.75rem; margin: 0; padding: 0 }

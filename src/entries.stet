@@ -91,5 +91,5 @@ fn explain_slow_sales(room: Room, offered: Load, today: time.Date) -> Text {
     return "{how_many} of your crates dated {wording.day_name(today, day)} would sell in time here."
   }
 
-  panic("a load that doesn't fit has a day that doesn't")
+  "This site already has more pledged than it can sell."
 }

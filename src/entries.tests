@@ -233,6 +233,20 @@ test "of two drivers who both see the key as free, the second can still join as 
   })
 }
 
+test "after 3 pm the form offers no more of today's crates than were pledged"
+    with scenarios, test_tabs {
+  play(() => {
+    (station, ann) = (posted_station(signed_in("admin")), joined("ann"))
+    join(ann, station, filling(2, 0))
+    wait(6h)
+    tab = visit_tab(ann, station)
+    expect tab.texts(css(".hint"))[..2] == ["Too late to sell", "Room for 6"]
+    tab.click("One fewer for today")
+    tab.click("One more for today")
+    expect tab.value("Crates for today") == "2" and tab.is_disabled("One more for today")
+  })
+}
+
 test "a dispatcher can join in their own name" with scenarios, test_tabs {
   play(() => {
     dispatcher = signed_in("admin")

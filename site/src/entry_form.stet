@@ -46,7 +46,8 @@ pub view EntryForm(visit: ShownVisit, suggested: Load) {
     <fieldset class="pickers">
       <legend>"Crates, by use-by day"</legend>
       for day in 0..day_count {
-        is_too_late = day < visit.first_day
+        already = @saved?.load.by_day[day] else 0
+        is_too_late = day < visit.first_day and @chosen.by_day[day] >= already
         more = @room.for_day(day)
         <CratePicker
           today={visit.date}

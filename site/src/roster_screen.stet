@@ -79,12 +79,12 @@ view Totals(day: Roster) {
   live lacking = day.visits.size - @confirmed
 
   <dl class="stats">
-    <div><dt>"Visits confirmed"</dt><dd>"{@confirmed} of {day.visits.size}"</dd></div>
-    <div><dt>"Without a key holder"</dt><dd class.warning={@lacking > 0}>"{@lacking}"</dd></div>
+    <div><dt>"Confirmed"</dt><dd>"{@confirmed} of {day.visits.size}"</dd></div>
+    <div><dt>"No key holder"</dt><dd class.warning={@lacking > 0}>"{@lacking}"</dd></div>
     <div><dt>"Crates pledged"</dt><dd>"{day.visits.sum(visit => visit.pledged)}"</dd></div>
     if day.is_today {
       <div>
-        <dt>"Room left, in crates"</dt>
+        <dt>"Room left"</dt>
         <dd>"{day.visits.sum(visit => visit.room.for_day(last_day))}"</dd>
       </div>
     }

@@ -89,8 +89,8 @@ view PlannedStop(date: time.Date, stop: Suggestion) {
       <small>
         if stop.is_confirmed { "Has a key holder" } else { "Needs a key holder" }
       </small>
+      <LoadChips date={date} load={stop.load}/>
     </div>
-    <LoadChips date={date} load={stop.load}/>
     <a
       class="button small"
       href="/days/{date}/{stop.site_id}"
@@ -123,8 +123,8 @@ view MyVisit(visit: ShownVisit, me: CrewMember) {
     <div>
       <a href="/days/{visit.date}/{visit.site_id}">{visit.name}</a>
       <small>{visit.address}</small>
+      <LoadChips date={visit.date} load={me.signup.entry.load}/>
     </div>
-    <LoadChips date={visit.date} load={me.signup.entry.load}/>
     <KeyStatus visit={visit}/>
   </li>
 }

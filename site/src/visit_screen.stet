@@ -103,8 +103,8 @@ view CrewRow(visit: ShownVisit, member: CrewMember) {
         if @entry.duty is :key_holder { "Key holder" } else { "Filler" }
         if @entry.arrives is some(arrives) { ", arriving {locale.time(arrives)}" }
       </small>
+      <LoadChips date={visit.date} load={@entry.load}/>
     </div>
-    <LoadChips date={visit.date} load={@entry.load}/>
     if member.may_remove {
       <button
         class="small"
