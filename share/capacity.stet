@@ -72,19 +72,3 @@ pub proof fn shown_room_is_exact(room: Room, crates: Crates, day: Day) {
   require room.fits(Load {})
   claim room.fits(Load.of(crates, day)) == (crates <= room.for_day(day))
 }
-
-// Whatever fits has space, and there are customers for it before it expires. This is worked out
-// from day to day, without the sums and limits above.
-pub proof fn nothing_that_fits_expires(capacity: Capacity, pledged: Load) {
-  require capacity.empty_room().fits(pledged)
-  claim every day: Day { customers_left(capacity.daily_sales, pledged, day) >= 0 }
-  claim pledged.by_day.sum(crates => Int(crates)) <= capacity.space
-}
-
-// The sales that are still to be had by the end of a day, once the food that's due has gone. It's
-// negative if some of that is unsold. It counts halves of an item, so that it never has to round.
-spec fn customers_left(daily_sales: Int, pledged: Load, day: Day) -> Int {
-  earlier = if day == 0 { 0 } else { customers_left(daily_sales, pledged, day - 1) }
-  arriving = if day == 0 { daily_sales } else { 2 * daily_sales }
-  earlier + arriving - 24 * pledged.by_day[day]
-}

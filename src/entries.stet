@@ -56,8 +56,17 @@ export mutation remove(
 
 // A driver who can no longer sign in mustn't keep a visit confirmed, or hold room that others need.
 pub fn release_everywhere(edit db: State, tx: Tx, today: time.Date, driver_id: Str) {
-  for key in db.visits.all().under(today).keys() {
-    visit = db.visits.get(key) else continue
+  original = copy db.visits
+  for key in original.all().under(today).keys() {
+    // Each visit is either as it was, or is still open and has lost just this driver.
+    invariant every any_key: (time.Date, Text) {
+      identical(db.visits.row(any_key), original.row(any_key))
+        or (original.row(any_key) is some(was)
+          and tx.now < was.hours.closes
+          and identical(db.visits.row(any_key), some(was.without(driver_id))))
+    }
+
+    visit = original.get(key) else continue
     if tx.now >= visit.hours.closes or not visit.entries.has(driver_id) { continue }
     db.visits.put(key, visit.without(driver_id))
     db.notices.put((driver_id, today, key.1), :released)

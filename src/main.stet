@@ -13,6 +13,7 @@ import server/http
 import server/private_rows
 import server/saved_state
 import ./access
+import ./no_waste  // so that its proof is part of every release
 import ./people
 import ./routes
 import ./state { database }

@@ -27,6 +27,15 @@ pub fn Visit.due_by(self, day: Day) -> Int {
 pub fn Visit.pledged(self) -> Int { @due_by(last_day) }
 
 pub fn Visit.key_holder_count(self) -> Int {
+  claim (result == 0) == every _, entry in @entries { entry.duty is :filler }
+  claim if result <= 1 {
+    every one, first in @entries {
+      every other, second in @entries {
+        one == other or first.duty is :filler or second.duty is :filler
+      }
+    }
+  }
+
   @entries.values().count(entry => entry.duty is :key_holder)
 }
 
@@ -58,6 +67,14 @@ pub fn Visit.room(self) -> Room {
 }
 
 pub fn Visit.without(self, driver_id: Str) -> Visit {
+  claim every id: Text {
+    result.entries.get(id) == if id == driver_id { none } else { @entries.get(id) }
+  }
+
+  claim result.capacity == @capacity and result.hours == @hours
+  claim if @is_within_caps() { result.is_within_caps() }
+  claim result.key_holder_count() <= @key_holder_count()
+
   var rest = copy self
   _ = rest.entries.swap_remove(driver_id)
   rest

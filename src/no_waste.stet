@@ -1,0 +1,41 @@
+// The harm that the caps are there to prevent: food that doesn't fit in the machines, or that
+// expires in them. This works from each driver's crates, and shares none of the sums in visit.stet.
+import ../share/load { Day }
+import ./visit { Entry, Visit }
+
+pub proof fn nothing_pledged_is_wasted(visit: Visit) {
+  require visit.is_within_caps()
+  claim every day: Day { customers_left(visit, day) >= 0 }
+  claim visit.entries.values().sum(entry => entry.load.by_day.sum(crates => Int(crates)))
+    <= visit.capacity.space
+
+  prove every day: Day {
+    visit.due_by(day) == crates_dated(visit, day) + if day == 0 { 0 } else { visit.due_by(day - 1) }
+  } by {
+    due_grows_by_one_day(visit.entries.values(), day)
+  }
+
+  prove every entry in visit.entries.values() {
+    entry.load.by_day.sum(crates => Int(crates)) == entry.load.due_by(6)
+  }
+}
+
+proof fn due_grows_by_one_day(entries: [Entry], day: Day) {
+  claim entries.sum(entry => entry.load.due_by(day))
+    == entries.sum(entry => Int(entry.load.by_day[day]))
+      + if day == 0 { 0 } else { entries.sum(entry => entry.load.due_by(day - 1)) }
+
+  if entries.size > 0 { due_grows_by_one_day(entries[1..], day) }
+}
+
+spec fn crates_dated(visit: Visit, day: Day) -> Int {
+  visit.entries.values().sum(entry => Int(entry.load.by_day[day]))
+}
+
+// The sales that are still to be had by the end of a day, once the food that's due has gone. It's
+// negative if some of that is unsold. It counts halves of an item, so that it never has to round.
+spec fn customers_left(visit: Visit, day: Day) -> Int {
+  sales = visit.capacity.daily_sales
+  available = if day == 0 { sales } else { customers_left(visit, day - 1) + 2 * sales }
+  available - 24 * crates_dated(visit, day)
+}
