@@ -50,6 +50,16 @@ test "a refused pledge says why, and changes nothing" with scenarios {
   })
 }
 
+test "a full site refuses more crates, but takes a key holder" with scenarios {
+  play(() => {
+    (station, ann, bo) = (posted_station(signed_in("admin")), joined("ann"), joined("bo"))
+    join(ann, station, filling(8, 2))
+    expect bo.send(joining(station, opening(1, 6))) fails e and e.message == "This site is full."
+    join(bo, station, opening(0, 6))
+    expect seen_by(ann, station).is_confirmed
+  })
+}
+
 test "of five drivers who pledge at once, only as many as fit get in" with scenarios {
   play(() => {
     dispatcher = signed_in("admin")

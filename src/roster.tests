@@ -3,7 +3,7 @@ import server/scenarios { TestClient, anonymous, becomes_true, wait }
 import ./account { joined, signed_in }
 import ./entries { Entry, filling, join, opening }
 import ./main { play }
-import ./posting { posted, posted_lobby, posted_station }
+import ./posting { add_site, posted, posted_lobby, posted_station, tuesday }
 import ./vans { listing }
 import ./samples
 
@@ -39,6 +39,20 @@ test "the grid shows pledges, room and the sites that lack a key holder" with sc
 
     tab.type("Search sites or drivers", "bo")
     expect becomes_true(2s, () => tab.texts(css(".site-name")) == ["Station"])
+  })
+}
+
+test "the sites that lack a key holder come first, and can be shown alone"
+    with scenarios, test_tabs {
+  play(() => {
+    (dispatcher, ann) = (signed_in("admin"), joined("ann"))
+    join(ann, posted_lobby(dispatcher), opening(0, 1))
+    join(ann, posted_station(dispatcher), filling(2, 1))
+    tab = ann.open_tab("/")
+    expect tab.texts(css(".site-name")) == ["Station", "Lobby"]
+    tab.click(css(".grid-tools button"))
+    tab.click(css("[role=menuitemcheckbox], label", showing: "No key holder"))
+    expect tab.texts(css(".site-name")) == ["Station"]
   })
 }
 
@@ -113,8 +127,13 @@ test "a driver withdraws, and the dispatcher releases the key holder" with scena
 test "an earlier day's roster can be read, and offers no room" with scenarios, test_tabs {
   play(() => {
     ann = busy_monday()
-    wait(72h)
+    wait(24h)
+    dispatcher = signed_in("admin")
+    dispatcher.send(Server.posting.post(tuesday, add_site(dispatcher, "Court", 20), 4))
+    wait(48h)
     tab = ann.open_tab("/")
+    tab.click("Mar 2")
+    expect tab.texts(css(".site-name")) == ["Court"]
     tab.click("Mar 1")
     expect tab.texts(css(".stats dd")) == ["1 of 3", "2", "8"]
     expect tab.texts(css(".key-status > span"))

@@ -29,6 +29,10 @@ test "no two sites have the same name, however it's typed" with scenarios {
     _ = dispatcher.send(Server.sites.add(lobby))
     expect dispatcher.send(Server.sites.add(SiteDetails { ..lobby, name: " LOBBY " })) fails e
       and e.message == "There's already a site called Lobby."
+    depot = SiteDetails { ..lobby, name: "Depot" }
+    id = dispatcher.send(Server.sites.add(depot))
+    expect dispatcher.send(Server.sites.update(id, Edit.of(depot, lobby))) fails e
+      and e.message == "There's already a site called Lobby."
   })
 }
 

@@ -90,6 +90,7 @@ test "a driver lists their van, and follows the plan" with scenarios, test_tabs 
     expect tab.count(css(".from-van")) == 0
     tab.click("My van")
     expect tab.texts(css(".plan strong")) == ["Kiosk"]
+    expect tab.texts(css(".plan small")) == ["Needs a key holder"]
     expect tab.texts(css(".my-visits a")) == ["Lobby"]
     expect tab.texts(css(".my-visits .load .badge")) == ["1 × Tue", "2 × Fri"]
     expect tab.texts(css(".hint")).filter(hint => hint != "") == ["1 pledged", "2 pledged"]
@@ -121,6 +122,8 @@ test "the grid points each driver to where their own stock would sell" with scen
     expect anns.texts(css(".my-van p"))
       == ["You have 6 crates to place. Station can sell 5 in time."]
     expect bos.texts(css(".van-fit")) == ["Could take 3", "Could take 1", "Take 4 here"]
+    bos.click("Gym")
+    expect bos.texts(css(".from-van .badge")) == ["3 × Tue"]
   })
 }
 
