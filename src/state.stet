@@ -64,14 +64,11 @@ pub State is saved_state.Stored {
   fn rules(before: State, after: State, edit tx: saved_state.Tx) {
     // A new table won't compile until it's listed here. Give it a rule, or write `name: _`.
     State { names, sites, visits, vans, notices } = after
+    is_dispatcher = tx.role >= Role.dispatcher.rank()
 
     only_own_name = names.all_changes(before.names, (member_id, _, _) => member_id == tx.user_id)
-    tx.guard_rule(
-      "only a dispatcher can set someone else's name",
-      only_own_name or tx.role >= Role.dispatcher.rank(),
-    )
+    tx.guard_rule("only a dispatcher can set someone else's name", only_own_name or is_dispatcher)
 
-    is_dispatcher = tx.role >= Role.dispatcher.rank()
     kept_sites = tx.keeps_rule(
       "only a dispatcher adds or changes a site, and nobody deletes one",
       sites.all_changes(before.sites, (_, _, site) => is_dispatcher and site is not none),
