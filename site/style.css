@@ -71,6 +71,7 @@ fieldset[name=code] { display: contents }
   align-items: start;
 }
 .panels > .stack { --gap: 1rem }
+.panels > .stack:only-child { display: contents }
 
 .sales-chart { display: flex; gap: 0.4rem; margin: 0; padding: 0; list-style: none }
 .sales-chart li { display: grid; flex: 1; gap: 0.25rem; text-align: center }
