@@ -2,6 +2,7 @@
 // expires in them. This works from each driver's crates, and shares none of the sums in visit.stet.
 import ../share/load { Day }
 import ./visit { Entry, Visit }
+import ./visit_rules
 
 pub proof fn nothing_pledged_is_wasted(visit: Visit) {
   require visit.is_within_caps()
@@ -18,6 +19,40 @@ pub proof fn nothing_pledged_is_wasted(visit: Visit) {
   prove every entry in visit.entries.values() {
     entry.load.by_day.sum(crates => Int(crates)) == entry.load.due_by(6)
   }
+}
+
+// Whatever the rule on caps lets through, no excess begins or grows.
+pub proof fn no_change_adds_to_an_excess(before: Visit?, after: Visit, day: Day) {
+  require visit_rules.stays_within_caps(before, after)
+  claim excess(after, day) <= if before is some(earlier) { excess(earlier, day) } else { 0 }
+
+  if before is some(earlier) and not after.is_within_caps() {
+    fewer_entries_have_no_more_due(after.entries, earlier.entries, day)
+  }
+}
+
+proof fn fewer_entries_have_no_more_due(fewer: Map<Text, Entry>, more: Map<Text, Entry>, day: Day) {
+  require every id, entry in fewer { more.get(id) == entry }
+  decreases fewer.size
+  claim fewer.values().sum(entry => entry.load.due_by(day))
+    <= more.values().sum(entry => entry.load.due_by(day))
+
+  if fewer.size > 0 {
+    id = fewer.key_at(0)
+    fewer_entries_have_no_more_due(lacking(fewer, id), lacking(more, id), day)
+  }
+}
+
+fn lacking(entries: Map<Text, Entry>, id: Str) -> Map<Text, Entry> {
+  var rest = copy entries
+  _ = rest.swap_remove(id)
+  rest
+}
+
+// The crates due by this day that wouldn't fit, or wouldn't sell.
+spec fn excess(visit: Visit, day: Day) -> Int {
+  due = visit.entries.values().sum(entry => entry.load.due_by(day))
+  max(0, max(due - visit.capacity.space, due - visit.capacity.sellable_by(day)))
 }
 
 proof fn due_grows_by_one_day(entries: [Entry], day: Day) {

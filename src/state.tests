@@ -24,7 +24,16 @@ fn sample_state() -> State {
 
 // Returns whether the rules let `user_id` make this edit to the sample.
 fn is_allowed(user_id: Str, role: Int = 0, at: Duration = 12h, make_edit: fn(edit State)) -> Bool {
-  before = sample_state()
+  is_allowed_from(sample_state(), user_id, role, at, make_edit)
+}
+
+fn is_allowed_from(
+  before: State,
+  user_id: Str,
+  role: Int,
+  at: Duration,
+  make_edit: fn(edit State),
+) -> Bool {
   var after = copy before, tx = saved_state.fake_tx(user_id, Moment.epoch() + at, role)
   make_edit(edit after)
   saved_state.run_rules(before, after, edit tx)
@@ -55,6 +64,31 @@ test "pledges never exceed a site's space, or what it can sell by their dates" {
   expect not may_edit_visit("bo", visit => { visit.entries["bo"] = filling(4, 6) })
   expect not may_edit_visit("bo", visit => { visit.entries["bo"] = filling(1, 1) })
   expect not may_edit_visit("dana", dispatcher, visit => { visit.capacity.daily_sales = 7 })
+}
+
+// Three drivers have pledged 4 crates into space for 2, so it's still over when Bo has left.
+fn may_edit_overfull_visit(user_id: Str, role: Int = 0, make_edit: fn(edit Visit)) -> Bool {
+  var overfull = sample_state()
+  _ = overfull.visits.update(key, visit => {
+    visit.capacity.space = 2
+    visit.entries["bo"] = filling(1, 6)
+    visit.entries["cy"] = filling(2, 6)
+  })
+
+  is_allowed_from(overfull, user_id, role, 12h, current => {
+    _ = current.visits.update(key, make_edit)
+  })
+}
+
+test "a visit that's over its caps can be left or put right, and nothing else" {
+  expect not may_edit_overfull_visit("di", visit => {
+    visit.entries["di"] = filling(each(1, 900), 6)
+  })
+
+  expect not may_edit_overfull_visit("cy", visit => { visit.entries["cy"] = filling(2, 1) })
+  expect not may_edit_overfull_visit("dana", dispatcher, visit => { visit.capacity.space = 1 })
+  expect may_edit_overfull_visit("bo", visit => { _ = visit.entries.swap_remove("bo") })
+  expect may_edit_overfull_visit("dana", dispatcher, visit => { visit.capacity.space = 4 })
 }
 
 test "a visit has at most one key holder" {

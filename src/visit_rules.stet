@@ -2,10 +2,16 @@
 // touches. `before` is none for one that's being posted, and `after` for one that's being canceled.
 import ./visit { Visit }
 
-// If the sales estimate is ever made stricter, drivers can still leave a visit that's over it.
+// If the sales estimate is ever made stricter, a visit may be over its caps. Drivers can still
+// leave it, but any other change has to bring it within them.
 pub fn stays_within_caps(before: Visit?, after: Visit?) -> Bool {
-  if before is some(earlier) and not earlier.is_within_caps() { return true }
-  if after is some(later) { later.is_within_caps() } else { true }
+  later = after else return true
+  later.is_within_caps() or (before is some(earlier) and only_loses_entries(earlier, later))
+}
+
+fn only_loses_entries(earlier: Visit, later: Visit) -> Bool {
+  later.capacity == earlier.capacity
+    and every id, entry in later.entries { earlier.entries.get(id) == entry }
 }
 
 pub fn gains_no_second_key_holder(before: Visit?, after: Visit?) -> Bool {
