@@ -1,13 +1,20 @@
 // The depot's days and hours, which are those of the server's time zone.
 import time
+import zone { LocalTime }
 import server/backend { ServerZone }
 import ./visit { Hours }
 
-pub fn today(zone: ServerZone, now: Moment) -> time.Date { zone.to_local(now).date }
+const three_pm = time.TimeOfDay { hour: 15, minute: 0, second: 0, ms: 0 }
 
-pub fn hours_on(zone: ServerZone, date: time.Date) -> Hours {
-  closes = zone.start_of_day(date.plus_days(1) else panic("the calendar has ended"))
+pub fn today(depot: ServerZone, now: Moment) -> time.Date { depot.to_local(now).date }
 
-  // Clocks change at night, so counting back from midnight gives 3 pm on those days too.
-  Hours { last_call: closes - 9h, closes }
+pub fn hours_on(depot: ServerZone, date: time.Date) -> Hours {
+  closes = depot.start_of_day(date.plus_days(1) else panic("the calendar has ended"))
+
+  // Some zones change their clocks late in the evening, so 3 pm isn't always 9 hours before that.
+  last_call = match depot.to_moment(LocalTime { date, time: three_pm }) {
+    :unique(moment) | :ambiguous(moment, _) | :skipped(moment, _) => moment
+  }
+
+  Hours { last_call, closes }
 }
