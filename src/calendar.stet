@@ -18,3 +18,13 @@ pub fn hours_on(depot: ServerZone, date: time.Date) -> Hours {
 
   Hours { last_call, closes }
 }
+
+// The hours for a visit that's being posted.
+pub fn hours_today(depot: ServerZone, now: Moment) -> Hours {
+  claim result.could_be_current(today(depot, now), now)
+
+  date = today(depot, now)
+  hours = hours_on(depot, date)
+  if not hours.could_be_current(date, now) { panic("TZ isn't a zone that's in use on Earth") }
+  hours
+}

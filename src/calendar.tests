@@ -25,5 +25,8 @@ test "on every day of a year, the last call is at 3 pm and the day closes as the
     expect depot.format("%F %T", hours.last_call) == "{date} 15:00:00"
     expect today(depot, hours.closes - 1ms) == date
     expect today(depot, hours.closes) == date.plus_days(1)
+    for now in [depot.start_of_day(date), hours.closes - 1ms] {
+      expect hours_today(depot, now) == hours
+    }
   }
 }

@@ -30,7 +30,7 @@ export mutation post(
 
   db.visits.insert((date, site_id), Visit {
     capacity: Capacity { space, daily_sales: site.details.daily_sales },
-    hours: calendar.hours_on(zone, date),
+    hours: calendar.hours_today(zone, now),
   })
 }
 

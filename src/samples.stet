@@ -51,7 +51,7 @@ export mutation load(_: Staff, edit db: State, edit tx: Tx, zone: ServerZone) {
   }
 
   today = calendar.today(zone, tx.now)
-  hours = calendar.hours_on(zone, today)
+  hours = calendar.hours_today(zone, tx.now)
   for sample in samples {
     Sample { name, address, daily_sales, .. } = sample
     id = tx.new_id()

@@ -107,8 +107,10 @@ pub State is saved_state.Stored {
     proved require kept_terms
 
     kept_history = tx.keeps_rule(
-      "once its day is over, a visit never changes",
-      visits.all_old_rows(before.visits, visit => tx.now < visit.hours.closes),
+      "a visit is only posted, changed or canceled during its own day, whose hours never move",
+      visits.all_changes(before.visits, (key, was, now) => {
+        visit_rules.keeps_to_its_day(key.0, was, now, tx.now)
+      }),
     )
     proved require kept_history
 

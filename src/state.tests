@@ -113,13 +113,45 @@ test "only a dispatcher posts, resizes or cancels a visit" {
   expect is_allowed("ann", role, current => current.visits.put((key.0, "more"), empty))
     == is_dispatcher
   expect may_edit_visit("ann", role, visit => { visit.capacity.space = 9 }) == is_dispatcher
-  expect may_edit_visit("ann", role, visit => { visit.hours.closes += 1h }) == is_dispatcher
   expect is_allowed("ann", role, current => current.visits.remove(key)) == is_dispatcher
 }
 
 test "once its day is over, a visit never changes" {
   expect is_allowed("dana", dispatcher, at: 24h - 1ms, current => current.visits.remove(key))
   expect not is_allowed("dana", dispatcher, at: 24h, current => current.visits.remove(key))
+}
+
+test "nobody moves a visit's last call or its closing time" {
+  (role, shift) = (each(0, dispatcher), each(-1h, 1h))
+  expect not may_edit_visit("ann", role, visit => { visit.hours.closes += shift })
+  expect not may_edit_visit("ann", role, visit => { visit.hours.last_call += shift })
+}
+
+fn may_post(posted_hours: Hours, at: Duration) -> Bool {
+  visit = Visit { capacity: Capacity { space: 1, daily_sales: 10 }, hours: posted_hours }
+  var unposted = sample_state()
+  unposted.visits.remove(key)
+  is_allowed_from(unposted, "dana", dispatcher, at, current => current.visits.put(key, visit))
+}
+
+fn moved_by(shift: Duration) -> Hours {
+  Hours { last_call: hours.last_call + shift, closes: hours.closes + shift }
+}
+
+test "a visit isn't posted once its day is over, or before it has come" {
+  expect may_post(hours, each(0s, 24h - 1ms))
+  expect not may_post(hours, each(-3h, 24h, 72h))
+}
+
+test "a visit isn't posted with another day's hours, or with no real last call" {
+  shift = each(-24h, 24h, 72h)
+  expect not may_post(moved_by(shift), 12h + shift)
+  expect not may_post(Hours { ..hours, last_call: Moment.epoch() + each(12h, 24h) }, 12h)
+}
+
+test "a visit can be posted at noon in the zones that are furthest from UTC" {
+  shift = each(-14h, 12h)
+  expect may_post(moved_by(shift), 12h + shift)
 }
 
 test "only a dispatcher leaves a notice, and only its driver removes it" {

@@ -1,5 +1,6 @@
 // What may happen to a visit. `State.rules` asks each of these about every visit that a change
 // touches. `before` is none for one that's being posted, and `after` for one that's being canceled.
+import time
 import ./visit { Visit }
 
 // If the sales estimate is ever made stricter, a visit may be over its caps. Drivers can still
@@ -16,6 +17,23 @@ fn only_loses_entries(earlier: Visit, later: Visit) -> Bool {
 
 pub fn gains_no_second_key_holder(before: Visit?, after: Visit?) -> Bool {
   (after?.key_holder_count() else 0) <= max(1, before?.key_holder_count() else 0)
+}
+
+// A visit is posted during its own day, and is only changed or canceled before that ends.
+pub fn keeps_to_its_day(date: time.Date, before: Visit?, after: Visit?, now: Moment) -> Bool {
+  if before is some(earlier) {
+    now < earlier.hours.closes and (after?.hours else earlier.hours) == earlier.hours
+  } else {
+    after?.hours.could_be_current(date, now) else true
+  }
+}
+
+// However a mutation dates a visit or sets its hours, it can't post one for a day that has ended
+// everywhere on Earth, or that's still a day away.
+pub proof fn no_visit_is_backdated(date: time.Date, visit: Visit, now: Moment) {
+  require keeps_to_its_day(date, none, visit, now)
+  claim now < visit.hours.closes
+  claim date.start_of_day() - 16h <= now < date.start_of_day() + 36h
 }
 
 pub fn keeps_its_terms(before: Visit?, after: Visit?) -> Bool {
