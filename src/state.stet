@@ -89,6 +89,22 @@ pub State is saved_state.Stored {
     )
     proved require kept_one_key
 
+    kept_fillers = tx.keeps_rule(
+      "a filler brings at least one crate",
+      visits.all_changes(before.visits, (_, was, now) => {
+        visit_rules.gains_no_empty_filler(was, now)
+      }),
+    )
+    proved require kept_fillers
+
+    kept_last_call = tx.keeps_rule(
+      "from the last call, no more crates that expire that day are pledged",
+      visits.all_changes(before.visits, (_, was, now) => {
+        visit_rules.heeds_the_last_call(was, now, tx.now)
+      }),
+    )
+    proved require kept_last_call
+
     kept_own_entries = tx.keeps_rule(
       "only its driver writes an entry, and only they or a dispatcher can remove it",
       visits.all_changes(before.visits, (_, was, now) => {

@@ -95,6 +95,34 @@ test "a visit has at most one key holder" {
   expect not may_edit_visit("bo", visit => { visit.entries["bo"] = Entry { duty: :key_holder } })
 }
 
+test "a filler brings at least one crate" {
+  expect not may_edit_visit("bo", visit => { visit.entries["bo"] = Entry {} })
+  expect not may_edit_visit("ann", visit => { visit.entries["ann"] = Entry {} })
+  expect may_edit_visit("ann", visit => { visit.entries["ann"] = Entry { duty: :key_holder } })
+}
+
+// The lobby has become busy, and Bo has pledged it two crates that expire today.
+fn may_pledge_at(at: Duration, driver_id: Str, entry: Entry) -> Bool {
+  var busy = sample_state()
+  _ = busy.sites.update("lobby", site => { site.details.daily_sales = 120 })
+  _ = busy.visits.update(key, visit => {
+    visit.capacity.daily_sales = 120
+    visit.entries["bo"] = filling(2, 0)
+  })
+
+  is_allowed_from(busy, driver_id, 0, at, current => {
+    _ = current.visits.update(key, visit => { visit.entries[driver_id] = entry })
+  })
+}
+
+test "from the last call, no more crates that expire that day are pledged" {
+  at = each(15h - 1ms, 15h)
+  expect may_pledge_at(at, "cy", filling(1, 0)) == (at < 15h)
+  expect may_pledge_at(at, "bo", filling(3, 0)) == (at < 15h)
+  expect may_pledge_at(at, "bo", Entry { load: Load { by_day: [2, 0, 1, 0, 0, 0, 0] } })
+  expect may_pledge_at(at, "bo", filling(1, 0)) and may_pledge_at(at, "cy", filling(1, 1))
+}
+
 test "only its driver writes an entry, and only they or a dispatcher can remove it" {
   expect may_edit_visit("ann", visit => { visit.entries["ann"] = filling(1, 6) })
   expect not may_edit_visit("bo", each(0, dispatcher), visit => {

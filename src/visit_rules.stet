@@ -19,6 +19,24 @@ pub fn gains_no_second_key_holder(before: Visit?, after: Visit?) -> Bool {
   (after?.key_holder_count() else 0) <= max(1, before?.key_holder_count() else 0)
 }
 
+pub fn gains_no_empty_filler(before: Visit?, after: Visit?) -> Bool {
+  later = after else return true
+  every id, entry in later.entries {
+    before?.entries.get(id) == entry
+      or entry.duty is :key_holder
+      or entry.load.by_day.any(crates => crates > 0)
+  }
+}
+
+// From the last call, nobody has more crates that expire that day than they had before.
+pub fn heeds_the_last_call(before: Visit?, after: Visit?, now: Moment) -> Bool {
+  later = after else return true
+  now < later.hours.last_call
+    or every id, entry in later.entries {
+      entry.load.by_day[0] <= (before?.entries.get(id)?.load.by_day[0] else 0)
+    }
+}
+
 // A visit is posted during its own day, and is only changed or canceled before that ends.
 pub fn keeps_to_its_day(date: time.Date, before: Visit?, after: Visit?, now: Moment) -> Bool {
   if before is some(earlier) {
