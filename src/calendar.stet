@@ -28,3 +28,13 @@ pub fn hours_today(depot: ServerZone, now: Moment) -> Hours {
   if not hours.could_be_current(date, now) { panic("TZ isn't a zone that's in use on Earth") }
   hours
 }
+
+// The dates that a visit may still be open on, whatever the depot's zone was when it was posted.
+pub fn possible_todays(now: Moment) -> [time.Date; 3] {
+  [time.date(now - 24h), time.date(now), time.date(now + 24h)]
+}
+
+pub proof fn no_open_visit_is_missed(date: time.Date, hours: Hours, posted: Moment, now: Moment) {
+  require hours.could_be_current(date, posted) and posted <= now < hours.closes
+  claim possible_todays(now).has(date)
+}

@@ -63,7 +63,6 @@ export mutation update(
   _: Staff,
   edit db: State,
   edit tx: Tx,
-  zone: ServerZone,
   id: Text,
   change: Edit<SiteDetails>,
 ) -> SiteDetails {
@@ -72,30 +71,27 @@ export mutation update(
   check_name_is_free(db, id, site.details.name)
   db.sites.put(id, site)
 
-  key = (calendar.today(zone, tx.now), id)
-  if db.visits.get(key) is some(saved) and tx.now < saved.hours.closes {
-    var visit = copy saved
+  for date in calendar.possible_todays(tx.now) {
+    var visit = db.visits.get((date, id)) else continue
+    if tx.now >= visit.hours.closes { continue }
     visit.capacity.daily_sales = site.details.daily_sales
     if not visit.is_within_caps() {
       fail calls.invalid("Today's pledges wouldn't sell at that rate. Release someone first.")
     }
 
-    db.visits.put(key, visit)
+    db.visits.put((date, id), visit)
   }
 
   site.details
 }
 
-export mutation set_retired(
-  _: Staff,
-  edit db: State,
-  now: Now,
-  zone: ServerZone,
-  id: Text,
-  is_retired: Bool,
-) {
+export mutation set_retired(_: Staff, edit db: State, now: Now, id: Text, is_retired: Bool) {
   site = access.site(db, id)
-  if is_retired and db.visits.has((calendar.today(zone, now), id)) {
+  is_posted = calendar.possible_todays(now).any(date => {
+    db.visits.get((date, id)) is some(visit) and now < visit.hours.closes
+  })
+
+  if is_retired and is_posted {
     fail calls.invalid("{site.details.name} is on today's roster. Cancel its visit first.")
   }
 

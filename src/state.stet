@@ -8,6 +8,7 @@ import server/store
 import ../share/capacity { DailySales }
 import ../share/load { Load }
 import ./roles { Role }
+import ./site_rules
 import ./visit { Visit }
 import ./visit_rules
 
@@ -80,6 +81,28 @@ pub State is saved_state.Stored {
       visits.all_changes(before.visits, (_, was, now) => visit_rules.stays_within_caps(was, now)),
     )
     proved require kept_caps
+
+    kept_sales = tx.keeps_rule(
+      "an open visit goes by its site's sales figure",
+      visits.all_changes(before.visits, (key, was, now) => {
+        site_rules.takes_its_sites_sales(sites.get(key.1), was, now)
+      })
+        and sites.all_changes(before.sites, (id, was, now) => {
+          site_rules.passes_on_new_sales(after, id, was, now, tx.now)
+        }),
+    )
+    proved require kept_sales
+
+    kept_retired = tx.keeps_rule(
+      "a retired site has no open visit",
+      visits.all_changes(before.visits, (key, was, now) => {
+        site_rules.is_not_posted_while_retired(sites.get(key.1), was, now)
+      })
+        and sites.all_changes(before.sites, (id, was, now) => {
+          site_rules.is_not_retired_while_posted(after, id, was, now, tx.now)
+        }),
+    )
+    proved require kept_retired
 
     kept_one_key = tx.keeps_rule(
       "a visit has at most one key holder",

@@ -12,11 +12,12 @@ const key = (time.Date { year: 1970, month: 1, day: 1 }, Text("lobby"))
 const hours = Hours { last_call: Moment.epoch() + 15h, closes: Moment.epoch() + 24h }
 
 // The lobby has space for 4 crates. Ann holds its key, and brings the one that it sells by day 1.
-// Cy has been released from it.
+// Cy has been released from it. The depot sells as much, and isn't posted.
 fn sample_state() -> State {
   var sample = State {}, visit = Visit { capacity: Capacity { space: 4, daily_sales: 10 }, hours }
   visit.entries["ann"] = Entry { duty: :key_holder, load: Load.of(1, 1) }
   sample.sites.insert("lobby", lobby)
+  sample.sites.insert("depot", Site { details: SiteDetails { ..lobby.details, name: "Depot" } })
   sample.visits.insert(key, visit)
   sample.notices.insert(("cy", key.0, key.1), :released)
   sample
@@ -44,6 +45,15 @@ fn may_edit_visit(user_id: Str, role: Int = 0, make_edit: fn(edit Visit)) -> Boo
   is_allowed(user_id, role, current => { _ = current.visits.update(key, make_edit) })
 }
 
+fn may_set_sales(site: DailySales = 10, visit: DailySales = 10, at: Duration = 12h) -> Bool {
+  is_allowed("dana", dispatcher, at, current => {
+    _ = current.sites.update("lobby", row => { row.details.daily_sales = site })
+    if visit != 10 {
+      _ = current.visits.update(key, row => { row.capacity.daily_sales = visit })
+    }
+  })
+}
+
 fn filling(crates: Int, day: Int) -> Entry { Entry { load: Load.of(crates, day) } }
 
 test "only a dispatcher can set someone else's name" {
@@ -53,9 +63,10 @@ test "only a dispatcher can set someone else's name" {
 }
 
 test "only a dispatcher adds or changes a site, and nobody deletes one" {
-  (id, retired) = (each("lobby", "another"), Site { ..lobby, is_retired: true })
-  expect is_allowed("dana", dispatcher, current => current.sites.put(id, retired))
-  expect not is_allowed("ann", current => current.sites.put(id, retired))
+  (id, foyer) =
+    (each("lobby", "another"), Site { details: SiteDetails { ..lobby.details, name: "Foyer" } })
+  expect is_allowed("dana", dispatcher, current => current.sites.put(id, foyer))
+  expect not is_allowed("ann", current => current.sites.put(id, foyer))
   expect not is_allowed("dana", dispatcher, current => current.sites.remove("lobby"))
 }
 
@@ -63,7 +74,7 @@ test "pledges never exceed a site's space, or what it can sell by their dates" {
   expect may_edit_visit("bo", visit => { visit.entries["bo"] = filling(3, 6) })
   expect not may_edit_visit("bo", visit => { visit.entries["bo"] = filling(4, 6) })
   expect not may_edit_visit("bo", visit => { visit.entries["bo"] = filling(1, 1) })
-  expect not may_edit_visit("dana", dispatcher, visit => { visit.capacity.daily_sales = 7 })
+  expect may_set_sales(site: 8, visit: 8) and not may_set_sales(site: 7, visit: 7)
 }
 
 // Three drivers have pledged 4 crates into space for 2, so it's still over when Bo has left.
@@ -89,6 +100,43 @@ test "a visit that's over its caps can be left or put right, and nothing else" {
   expect not may_edit_overfull_visit("dana", dispatcher, visit => { visit.capacity.space = 1 })
   expect may_edit_overfull_visit("bo", visit => { _ = visit.entries.swap_remove("bo") })
   expect may_edit_overfull_visit("dana", dispatcher, visit => { visit.capacity.space = 4 })
+}
+
+test "an open visit goes by its site's sales figure" {
+  expect may_set_sales(site: 20, visit: 20)
+  expect not may_set_sales(site: 20) and not may_set_sales(visit: 20)
+  expect may_set_sales(site: 20, at: 24h)
+
+  (site_id, daily_sales) = (each("depot", "nowhere"), each(10, 900))
+  visit = Visit { capacity: Capacity { space: 1, daily_sales }, hours }
+  expect is_allowed("dana", dispatcher, current => current.visits.put((key.0, site_id), visit))
+    == (site_id == "depot" and daily_sales == 10)
+}
+
+test "a site's open visit is found when it's another date in UTC" {
+  (shift, at) = each((-14h, -1h), (12h, 30h))
+  var far_away = sample_state()
+  _ = far_away.visits.update(key, visit => { visit.hours = moved_by(shift) })
+  expect not is_allowed_from(far_away, "dana", dispatcher, at, current => {
+    _ = current.sites.update("lobby", site => { site.details.daily_sales = 20 })
+  })
+}
+
+fn retire(edit current: State, site_id: Str) {
+  _ = current.sites.update(site_id, site => { site.is_retired = true })
+}
+
+test "a retired site has no open visit" {
+  expect is_allowed("dana", dispatcher, current => retire(edit current, "depot"))
+  expect not is_allowed("dana", dispatcher, current => retire(edit current, "lobby"))
+  expect is_allowed("dana", dispatcher, at: 24h, current => retire(edit current, "lobby"))
+
+  var without_depot = sample_state()
+  retire(edit without_depot, "depot")
+  visit = Visit { capacity: Capacity { space: 1, daily_sales: 10 }, hours }
+  expect not is_allowed_from(without_depot, "dana", dispatcher, 12h, current => {
+    current.visits.put((key.0, "depot"), visit)
+  })
 }
 
 test "a visit has at most one key holder" {
@@ -136,9 +184,9 @@ test "only its driver writes an entry, and only they or a dispatcher can remove 
 
 test "only a dispatcher posts, resizes or cancels a visit" {
   (role, empty) =
-    (each(0, dispatcher), Visit { capacity: Capacity { space: 1, daily_sales: 1 }, hours })
+    (each(0, dispatcher), Visit { capacity: Capacity { space: 1, daily_sales: 10 }, hours })
   is_dispatcher = role == dispatcher
-  expect is_allowed("ann", role, current => current.visits.put((key.0, "more"), empty))
+  expect is_allowed("ann", role, current => current.visits.put((key.0, "depot"), empty))
     == is_dispatcher
   expect may_edit_visit("ann", role, visit => { visit.capacity.space = 9 }) == is_dispatcher
   expect is_allowed("ann", role, current => current.visits.remove(key)) == is_dispatcher

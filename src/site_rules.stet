@@ -1,0 +1,40 @@
+// How a site and its open visit have to agree. Either can change, so `State.rules` asks about both.
+import ./calendar
+import ./state { Site, State }
+import ./visit { Visit }
+
+// A visit that's posted, or is given a new sales figure, has its site's.
+pub fn takes_its_sites_sales(site: Site?, before: Visit?, after: Visit?) -> Bool {
+  sales = after?.capacity.daily_sales else return true
+  sales == before?.capacity.daily_sales or sales == site?.details.daily_sales
+}
+
+pub fn passes_on_new_sales(db: State, id: Str, before: Site?, after: Site?, now: Moment) -> Bool {
+  (some(earlier), some(later)) = (before, after) else return true
+  sales = later.details.daily_sales
+  sales == earlier.details.daily_sales
+    or all_open_visits(db, id, now, visit => visit.capacity.daily_sales == sales)
+}
+
+pub fn is_not_posted_while_retired(site: Site?, before: Visit?, after: Visit?) -> Bool {
+  is_being_posted = before is none and after is not none
+  not is_being_posted or site?.is_retired == false
+}
+
+pub fn is_not_retired_while_posted(
+  db: State,
+  id: Str,
+  before: Site?,
+  after: Site?,
+  now: Moment,
+) -> Bool {
+  is_being_retired = before?.is_retired == false and after?.is_retired == true
+  not is_being_retired or all_open_visits(db, id, now, _ => false)
+}
+
+fn all_open_visits(db: State, site_id: Str, now: Moment, rule: fn(Visit) -> Bool) -> Bool {
+  calendar.possible_todays(now).all(date => {
+    visit = db.visits.get((date, site_id)) else return true
+    now >= visit.hours.closes or rule(visit)
+  })
+}
