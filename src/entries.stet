@@ -57,19 +57,25 @@ export mutation remove(
 // A driver who can no longer sign in mustn't keep a visit confirmed, or hold room that others need.
 pub fn release_everywhere(edit db: State, tx: Tx, today: time.Date, driver_id: Str) {
   original = copy db.visits
+  spec earlier_notices = db.notices
   for key in original.all().under(today).keys() {
-    // Each visit is either as it was, or is still open and has lost just this driver.
+    // Each visit is either as it was, or is still open and has lost just this driver, who is told.
     invariant every any_key: (time.Date, Text) {
       identical(db.visits.row(any_key), original.row(any_key))
         or (original.row(any_key) is some(was)
           and tx.now < was.hours.closes
-          and identical(db.visits.row(any_key), some(was.without(driver_id))))
+          and identical(db.visits.row(any_key), some(was.without(driver_id)))
+          and db.notices.row((driver_id, any_key.0, any_key.1)) is not none)
+    }
+
+    invariant every notice_key: (Text, time.Date, Text) {
+      earlier_notices.row(notice_key) is none or db.notices.row(notice_key) is not none
     }
 
     visit = original.get(key) else continue
     if tx.now >= visit.hours.closes or not visit.entries.has(driver_id) { continue }
     db.visits.put(key, visit.without(driver_id))
-    db.notices.put((driver_id, today, key.1), :released)
+    db.notices.put((driver_id, key.0, key.1), :released)
   }
 }
 

@@ -66,5 +66,14 @@ export mutation cancel(
   driver_ids = access.open_visit(db, date, site_id, now).entries.keys().sorted()
   drivers.check_unchanged(driver_ids)
   db.visits.remove((date, site_id))
-  for id in driver_ids { db.notices.put((id, date, site_id), :canceled) }
+  spec earlier_notices = db.notices
+  for done, id in driver_ids {
+    invariant every key: (Text, time.Date, Text) {
+      earlier_notices.row(key) is none or db.notices.row(key) is not none
+    }
+
+    invariant every told in driver_ids[..done] { db.notices.row((told, date, site_id)) is not none }
+
+    db.notices.put((id, date, site_id), :canceled)
+  }
 }

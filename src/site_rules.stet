@@ -1,7 +1,15 @@
-// How a site and its open visit have to agree. Either can change, so `State.rules` asks about both.
+// What may happen to a site. It has to agree with its open visit, and since either can change,
+// `State.rules` asks about both.
+import unicode
 import ./calendar
 import ./state { Site, State }
 import ./visit { Visit }
+
+// One site under two ids could be pledged twice what it can sell.
+pub fn count_named(db: State, name: Str) -> Int {
+  wanted = unicode.name_key(name)
+  db.sites.all().values().count(site => unicode.name_key(site.details.name) == wanted)
+}
 
 // A visit that's posted, or is given a new sales figure, has its site's.
 pub fn takes_its_sites_sales(site: Site?, before: Visit?, after: Visit?) -> Bool {

@@ -76,6 +76,15 @@ pub State is saved_state.Stored {
     )
     proved require kept_sites
 
+    tx.guard_rule(
+      "no two sites have the same name",
+      sites.all_new_values(
+        before.sites,
+        site => site.details.name,
+        name => { site_rules.count_named(after, name) == 1 },
+      ),
+    )
+
     kept_caps = tx.keeps_rule(
       "pledges never exceed a site's space, or what it can sell by their dates",
       visits.all_changes(before.visits, (_, was, now) => visit_rules.stays_within_caps(was, now)),
@@ -162,11 +171,23 @@ pub State is saved_state.Stored {
     )
     proved require kept_vans
 
-    tx.guard_rule(
+    kept_notices = tx.keeps_rule(
       "only a dispatcher leaves a notice, and only its driver removes it",
       notices.all_changes(before.notices, (key, _, notice) => {
         if notice is none { key.0 == tx.user_id } else { is_dispatcher }
       }),
     )
+    proved require kept_notices
+
+    kept_told = tx.keeps_rule(
+      "a driver whose entry someone else removes gets a notice",
+      visits.all_changes(before.visits, (key, was, now) => {
+        earlier = was else return true
+        every id, _ in earlier.entries {
+          id == tx.user_id or now?.entries.has(id) == true or notices.has((id, key.0, key.1))
+        }
+      }),
+    )
+    proved require kept_told
   }
 }

@@ -70,6 +70,16 @@ test "only a dispatcher adds or changes a site, and nobody deletes one" {
   expect not is_allowed("dana", dispatcher, current => current.sites.remove("lobby"))
 }
 
+test "no two sites have the same name" {
+  twin = Site { details: SiteDetails { ..lobby.details, name: " LOBBY" } }
+  expect not is_allowed(
+    "dana",
+    dispatcher,
+    current => current.sites.put(each("depot", "new"), twin),
+  )
+  expect is_allowed("dana", dispatcher, current => current.sites.put("lobby", twin))
+}
+
 test "pledges never exceed a site's space, or what it can sell by their dates" {
   expect may_edit_visit("bo", visit => { visit.entries["bo"] = filling(3, 6) })
   expect not may_edit_visit("bo", visit => { visit.entries["bo"] = filling(4, 6) })
@@ -178,8 +188,28 @@ test "only its driver writes an entry, and only they or a dispatcher can remove 
   })
 
   expect may_edit_visit("ann", visit => visit.entries.clear())
-  expect may_edit_visit("dana", dispatcher, visit => visit.entries.clear())
-  expect not may_edit_visit("bo", visit => visit.entries.clear())
+  expect is_allowed("dana", dispatcher, current => release_ann(edit current))
+
+  // She has a notice already, so that no other rule refuses this.
+  var told = sample_state()
+  told.notices.put(("ann", key.0, key.1), :released)
+  expect not is_allowed_from(told, "bo", 0, 12h, current => release_ann(edit current))
+}
+
+fn release_ann(edit current: State) {
+  _ = current.visits.update(key, visit => visit.entries.clear())
+  current.notices.put(("ann", key.0, key.1), :released)
+}
+
+fn cancel(edit current: State) {
+  current.visits.remove(key)
+  current.notices.put(("ann", key.0, key.1), :canceled)
+}
+
+test "a driver whose entry someone else removes gets a notice" {
+  expect not may_edit_visit("dana", dispatcher, visit => visit.entries.clear())
+  expect not is_allowed("dana", dispatcher, current => current.visits.remove(key))
+  expect is_allowed("dana", dispatcher, current => cancel(edit current))
 }
 
 test "only a dispatcher posts, resizes or cancels a visit" {
@@ -193,8 +223,9 @@ test "only a dispatcher posts, resizes or cancels a visit" {
 }
 
 test "once its day is over, a visit never changes" {
-  expect is_allowed("dana", dispatcher, at: 24h - 1ms, current => current.visits.remove(key))
-  expect not is_allowed("dana", dispatcher, at: 24h, current => current.visits.remove(key))
+  expect is_allowed("dana", dispatcher, at: 24h - 1ms, current => cancel(edit current))
+  expect not is_allowed("dana", dispatcher, at: 24h, current => cancel(edit current))
+  expect not is_allowed("dana", dispatcher, at: 24h, current => release_ann(edit current))
 }
 
 test "nobody moves a visit's last call or its closing time" {

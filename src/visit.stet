@@ -80,9 +80,9 @@ pub fn Visit.without(self, driver_id: Str) -> Visit {
   rest
 }
 
-// Whether some depot could have these hours on this date, with its day under way. `State.rules` can't
-// read the server's zone, so this allows for any from 12 hours behind UTC to 14 ahead, and for a
-// change of the clocks.
+// Whether some depot could have these hours on this date, with its day under way. `State.rules`
+// can't read the server's zone, so this allows for any from 12 hours behind UTC to 14 ahead, and
+// for a change of the clocks.
 pub fn Hours.could_be_current(self, date: time.Date, now: Moment) -> Bool {
   end_in_utc = date.start_of_day() + 24h
   end_in_utc - 14h <= @closes <= end_in_utc + 12h

@@ -31,10 +31,9 @@ pub fn gains_no_empty_filler(before: Visit?, after: Visit?) -> Bool {
 // From the last call, nobody has more crates that expire that day than they had before.
 pub fn heeds_the_last_call(before: Visit?, after: Visit?, now: Moment) -> Bool {
   later = after else return true
-  now < later.hours.last_call
-    or every id, entry in later.entries {
-      entry.load.by_day[0] <= (before?.entries.get(id)?.load.by_day[0] else 0)
-    }
+  now < later.hours.last_call or every id, entry in later.entries {
+    entry.load.by_day[0] <= (before?.entries.get(id)?.load.by_day[0] else 0)
+  }
 }
 
 // A visit is posted during its own day, and is only changed or canceled before that ends.
