@@ -8,7 +8,7 @@ import ./account
 import ./calendar
 import ./entries { Signup }
 import ./state { State }
-import ./visit { Visit }
+import ./visit { Entry, Visit }
 
 pub data CrewMember { signup: Signup, name: Text, is_me: Bool, may_remove: Bool }
 
@@ -20,6 +20,7 @@ pub data ShownVisit {
   capacity: Capacity,
   crew: List<CrewMember>,  // The key holder is first, and the rest are by name.
   is_confirmed: Bool,
+  key_holder: CrewMember?,
   pledged: Int,
   due_by: List<Int>,  // The crates that have to be sold by each day.
   room: Room,
@@ -44,10 +45,16 @@ export query on_date(
   zone: ServerZone,
   date: time.Date?,
 ) -> Roster {
+  claim if succeeds {
+    every sent in result.visits { sent.date == result.date and is_as_saved(db, sent) }
+  }
+
   today = calendar.today(zone, now)
   shown_date = if date is some(asked) and asked < today { asked } else { today }
   var visits = List<ShownVisit>()
   for row in db.visits.all().under(shown_date) {
+    invariant every sent in visits { sent.date == shown_date and is_as_saved(db, sent) }
+
     visits.push(shown(db, user, now, shown_date, row.key().1, row.value()))
   }
 
@@ -61,6 +68,10 @@ export query on_date(
 }
 
 export query one(user: User, db: State, now: Now, date: time.Date, site_id: Text) -> ShownVisit {
+  claim if succeeds {
+    result.date == date and result.site_id == site_id and is_as_saved(db, result)
+  }
+
   shown(db, user, now, date, site_id, access.visit(db, date, site_id))
 }
 
@@ -72,9 +83,8 @@ fn shown(
   site_id: Str,
   visit: Visit,
 ) -> ShownVisit {
-  claim if succeeds {
-    result.is_confirmed == any _, entry in visit.entries { entry.duty is :key_holder }
-  }
+  claim if succeeds { result.date == date and result.site_id == site_id }
+  claim if succeeds { is_true_to(db, result, visit) }
 
   site = access.site(db, site_id).details
   is_open = now < visit.hours.closes
@@ -85,7 +95,8 @@ fn shown(
     address: site.address,
     capacity: visit.capacity,
     crew: crew_of(db, user, visit, is_open),
-    is_confirmed: visit.key_holder() is not none,
+    is_confirmed: visit.is_confirmed(),
+    key_holder: visit.key_holder().map(id => crew_member(db, user, id, visit.entries[id], is_open)),
     pledged: visit.pledged(),
     due_by: List.filled_by(day_count, day => visit.due_by(day)),
     room: visit.room(),
@@ -96,12 +107,35 @@ fn shown(
 }
 
 fn crew_of(db: State, user: User, visit: Visit, is_open: Bool) -> List<CrewMember> {
-  crew = visit.entries.map((driver_id, entry) => CrewMember {
+  crew = visit.entries.map((driver_id, entry) => crew_member(db, user, driver_id, entry, is_open))
+  crew.sorted_by(member => (member.signup.entry.duty is :filler, member.name))
+}
+
+fn crew_member(db: State, user: User, driver_id: Str, entry: Entry, is_open: Bool) -> CrewMember {
+  CrewMember {
     signup: Signup { driver_id, entry },
     name: account.name_of(db, driver_id),
     is_me: driver_id == user.id,
     may_remove: is_open and access.may_remove(user.id, user.role, driver_id),
-  })
+  }
+}
 
-  crew.sorted_by(member => (member.signup.entry.duty is :filler, member.name))
+// What's sent agrees with the saved visit on who holds the key, what's pledged and what would fit.
+spec fn is_true_to(db: State, sent: ShownVisit, visit: Visit) -> Bool {
+  sent.is_confirmed == (any _, entry in visit.entries { entry.duty is :key_holder })
+    and sent.is_confirmed == (sent.key_holder is not none)
+    and (if sent.key_holder is some(holder) {
+      holder.signup.entry.duty is :key_holder
+        and visit.entries.get(holder.signup.driver_id) == holder.signup.entry
+        and holder.name == (db.names.row(holder.signup.driver_id) else "")
+    })
+    and sent.capacity == visit.capacity
+    and sent.pledged == visit.pledged()
+    and every day: Day {
+      sent.room.slack[day] == visit.capacity.limit(day) - visit.due_by(day)
+    }
+}
+
+spec fn is_as_saved(db: State, sent: ShownVisit) -> Bool {
+  db.visits.row((sent.date, sent.site_id)) is some(visit) and is_true_to(db, sent, visit)
 }

@@ -3,7 +3,7 @@ import server/scenarios { TestClient, anonymous, becomes_true, wait }
 import ./account { joined, signed_in }
 import ./entries { Entry, filling, join, opening }
 import ./main { play }
-import ./posting { add_site, posted, posted_lobby, posted_station, tuesday }
+import ./posting { add_site, monday, posted, posted_lobby, posted_station, tuesday }
 import ./vans { listing }
 import ./samples
 
@@ -39,6 +39,23 @@ test "the grid shows pledges, room and the sites that lack a key holder" with sc
 
     tab.type("Search sites or drivers", "bo")
     expect becomes_true(2s, () => tab.texts(css(".site-name")) == ["Station"])
+  })
+}
+
+test "every screen names whoever has the key now, and stops when they give it up"
+    with scenarios, test_tabs {
+  play(() => {
+    (station, ann, bo) = (posted_station(signed_in("admin")), joined("ann"), joined("bo"))
+    join(ann, station, opening(1, 1))
+    join(bo, station, filling(1, 1))
+    tab = bo.open_tab(each("/", "/van", "/days/{monday}/{station}"))
+    expect tab.texts(css(".key-status small")) == ["ann"]
+    join(ann, station, filling(1, 1), was: opening(1, 1))
+    expect becomes_true(15s, () => tab.texts(css(".key-status > span")) == ["Needs a key holder"])
+    expect tab.count(css(".key-status small")) == 0
+    join(bo, station, opening(1, 1), was: filling(1, 1))
+    expect becomes_true(15s, () => tab.texts(css(".key-status small")) == ["bo"])
+    expect tab.texts(css(".key-status > span")) == ["Confirmed"]
   })
 }
 

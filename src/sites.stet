@@ -45,7 +45,7 @@ fn crates_in_date(db: State, site_id: Str, today: time.Date) -> Int {
   for age in 1..day_count {
     date = today.plus_days(-age) else continue
     visit = db.visits.get((date, site_id)) else continue
-    if visit.key_holder() is not none { crates += visit.pledged() - visit.due_by(age - 1) }
+    if visit.is_confirmed() { crates += visit.pledged() - visit.due_by(age - 1) }
   }
 
   crates

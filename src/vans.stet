@@ -24,25 +24,29 @@ pub data Advice {
 }
 
 export query advice(user: User, db: State, now: Now, zone: ServerZone) -> Advice {
+  claim if succeeds { are_sound(db, result.date, result.stops) }
+  claim if succeeds { are_sound(db, result.date, result.alternatives) }
+
   date = calendar.today(zone, now)
   stock = stock_of(db, user, user.id, date)
   spare = unpledged(db, stock, user.id, date)
   var sellable = copy spare
   if calendar.hours_on(zone, date).first_day(now) > 0 { sellable.by_day[0] = 0 }
 
-  // On a tie, a site that they're going to anyway comes first, and then one that's confirmed.
-  var visits = db.visits.all().under(date).map(row => (row.key().1, row.value()))
-  visits.sort_by(((_, visit)) => (not visit.entries.has(user.id), visit.key_holder() is none))
-
+  visits = by_preference(db, date, user.id)
   var found = Advice { date, stock, spare, stops: [], alternatives: [], left_over: spare }
   stops = plan.stops_for(sellable, visits.map(((_, visit)) => visit.room()))
   for stop in stops {
+    invariant are_sound(db, date, found.stops)
+
     (site_id, visit) = visits[stop.site]
     found.stops.push(suggest(db, site_id, visit, stop.load))
     found.left_over = found.left_over.minus(stop.load)
   }
 
   for site, (site_id, visit) in visits {
+    invariant are_sound(db, date, found.alternatives)
+
     load = visit.room().share_of(sellable)
     if load.is_empty() or stops.any(stop => stop.site == site) { continue }
     found.alternatives.push(suggest(db, site_id, visit, load))
@@ -51,9 +55,29 @@ export query advice(user: User, db: State, now: Now, zone: ServerZone) -> Advice
   found
 }
 
+// The day's visits, each with its site's id. This order settles a tie in the plan, so a site that
+// the driver is going to anyway comes first, and then one that's confirmed.
+fn by_preference(db: State, date: time.Date, driver_id: Str) -> List<(Text, Visit)> {
+  claim every (site_id, visit) in result { identical(db.visits.row((date, site_id)), some(visit)) }
+
+  var visits = List<(Text, Visit)>()
+  for row in db.visits.all().under(date) { visits.push((row.key().1, row.value())) }
+  visits.sort_by(((_, visit)) => (not visit.entries.has(driver_id), not visit.is_confirmed()))
+  visits
+}
+
+// Each is for a visit on that day's roster, and is called confirmed exactly if that has a key
+// holder.
+spec fn are_sound(db: State, date: time.Date, suggestions: [Suggestion]) -> Bool {
+  every suggestion in suggestions {
+    db.visits.row((date, suggestion.site_id)) is some(visit)
+      and suggestion.is_confirmed == any _, entry in visit.entries { entry.duty is :key_holder }
+  }
+}
+
 fn suggest(db: State, site_id: Str, visit: Visit, load: Load) -> Suggestion {
   site_name = access.site(db, site_id).details.name
-  Suggestion { site_id, site_name, is_confirmed: visit.key_holder() is not none, load }
+  Suggestion { site_id, site_name, is_confirmed: visit.is_confirmed(), load }
 }
 
 export mutation save(

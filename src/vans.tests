@@ -97,6 +97,18 @@ test "a driver lists their van, and follows the plan" with scenarios, test_tabs 
   })
 }
 
+test "a stop in the plan says whether it has a key holder" with scenarios, test_tabs {
+  play(() => {
+    (station, ann, bo) = (posted_station(signed_in("admin")), joined("ann"), joined("bo"))
+    _ = ann.send(listing([0, 2, 0, 0, 0, 0, 0]))
+    join(bo, station, filling(1, 1))
+    tab = ann.open_tab("/van")
+    expect tab.texts(css(".plan small")) == ["Needs a key holder"]
+    join(bo, station, opening(1, 1), was: filling(1, 1))
+    expect becomes_true(15s, () => tab.texts(css(".plan small")) == ["Has a key holder"])
+  })
+}
+
 test "crates from the van are added to those already pledged" with scenarios, test_tabs {
   play(() => {
     (station, ann) = (posted_station(signed_in("admin")), joined("ann"))

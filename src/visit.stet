@@ -52,6 +52,12 @@ pub fn Visit.key_holder(self) -> Text? {
   none
 }
 
+pub fn Visit.is_confirmed(self) -> Bool {
+  claim result == any _, entry in @entries { entry.duty is :key_holder }
+
+  @key_holder() is not none
+}
+
 pub fn Visit.is_within_caps(self) -> Bool {
   @pledged() <= @capacity.space
     and every day in 0..day_count { @due_by(day) <= @capacity.sellable_by(day) }

@@ -67,8 +67,7 @@ pub view EntryForm(visit: ShownVisit, suggested: Load) {
 }
 
 view DutyChoice(visit: ShownVisit, edit duty: Draft<entries.Duty>) {
-  live other_holder =
-    visit.crew.first_where(member => member.signup.entry.duty is :key_holder and not member.is_me)
+  live other_holder = if visit.key_holder?.is_me == true { none } else { visit.key_holder }
 
   <fieldset class="duties" aria-label="Your part">
     <label>

@@ -8,7 +8,7 @@ import ../../src/roster { ShownVisit }
 
 pub view KeyStatus(visit: ShownVisit) {
   <div class="two-lines key-status">
-    if visit.is_confirmed and visit.crew.first() is some(holder) {
+    if visit.key_holder is some(holder) {
       <span class="status success">"Confirmed"</span>
       <small>
         <Icon name={icons.key_round}/>
