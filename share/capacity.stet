@@ -52,15 +52,37 @@ pub fn Room.for_day(self, day: Day) -> Int {
   least
 }
 
+// The same for a pledge, which gets no room on any day if the site is over one of its caps.
+pub fn Room.offered_for(self, day: Day) -> Int {
+  claim result >= 0
+  claim every crates: Crates {
+    crates == 0 or @fits(Load.of(crates, day)) == (crates <= result)
+  }
+
+  if @fits(Load {}) { @for_day(day) } else { 0 }
+}
+
 // As much of `offered` as fits. The food that expires first goes in first, since it's the hardest
 // to place anywhere else.
 pub fn Room.share_of(self, offered: Load) -> Load {
   claim every day: Day { result.by_day[day] <= offered.by_day[day] }
-  claim if @fits(Load {}) { @fits(result) }
+  claim if @fits(Load {}) { @fits(result) } else { result.is_empty() }
   claim if @fits(offered) { result == offered }
 
+  // A crate is only left out if the site is full for its day.
+  claim every day: Day {
+    result.by_day[day] == offered.by_day[day] or result.due_by(day) == @offered_for(day)
+  }
+
   var share = Load {}
+  if not @fits(share) { return share }
   for day in 0..day_count {
+    invariant @fits(share)
+    invariant every later in day..day_count { share.by_day[later] == 0 }
+    invariant every done in 0..day {
+      share.by_day[done] == offered.by_day[done] or share.due_by(done) == @for_day(done)
+    }
+
     share.by_day[day] = @after(share).for_day(day).clamp(0, offered.by_day[day])
   }
 

@@ -50,3 +50,9 @@ test "a load fits exactly if there's space and a day-by-day sale wastes none of 
   is_fine = crates.sum(count => Int(count)) <= space and not is_any_wasted(daily_sales, load)
   expect Capacity { space, daily_sales }.empty_room().fits(load) == is_fine
 }
+
+test "a site that's over one day's cap has no room for any day" {
+  overfull = lobby.empty_room().after(Load.of(2, 1))
+  expect every day in 0..7 { overfull.offered_for(day) == 0 }
+  expect overfull.share_of(Load.of(1, 6)).is_empty()
+}

@@ -88,6 +88,10 @@ fn explain(db: State, refusal: Refusal, others: Visit, offered: Load, today: tim
       "{holder} already holds the key. You can still join as a filler."
     }
     :no_room => {
+      if not others.is_within_caps() {
+        return "This site already has more pledged than it can take."
+      }
+
       space = others.capacity.space - others.pledged()
       if space == 0 { return "This site is full." }
       if offered.total() > space { return "There's only space for {wording.crates(space)}." }
@@ -106,5 +110,5 @@ fn explain_slow_sales(room: Room, offered: Load, today: time.Date) -> Text {
     return "{how_many} of your crates dated {wording.day_name(today, day)} would sell in time here."
   }
 
-  "This site already has more pledged than it can sell."
+  panic("crates that were refused for lack of room all fit")
 }

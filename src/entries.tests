@@ -2,10 +2,12 @@ import calls { ExportCall }
 import tasks
 import test_tabs { BrowserTab, css }
 import server/scenarios { TestClient, anonymous, becomes_true, kill, start, wait }
+import ../share/capacity { Capacity }
 import ./account { joined, signed_in }
 import ./main { play }
 import ./posting { monday, posted_lobby, posted_station }
 import ./roster { ShownVisit }
+import ./visit { Hours }
 
 pub fn filling(crates: Int, day: Int) -> Entry { Entry { load: Load.of(crates, day) } }
 
@@ -48,6 +50,14 @@ test "a refused pledge says why, and changes nothing" with scenarios {
       expect seen_by(bo, lobby) == before
     }
   })
+}
+
+test "a site that's over a cap says so, whatever is offered" {
+  hours = Hours { last_call: Moment.epoch(), closes: Moment.epoch() }
+  var others = Visit { capacity: Capacity { space: each(1, 6), daily_sales: 10 }, hours }
+  others.entries["ann"] = filling(2, 1)
+  expect explain(State {}, :no_room, others, Load.of(each(0, 1), 6), monday)
+    == "This site already has more pledged than it can take."
 }
 
 test "a full site refuses more crates, but takes a key holder" with scenarios {
