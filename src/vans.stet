@@ -3,7 +3,7 @@ import calls { Edit }
 import time
 import server/backend { Now, ServerZone, Staff, Tx, User }
 import server/private_rows { Private }
-import ../share/load { Load }
+import ../share/load { Day, Load }
 import ./access
 import ./account
 import ./calendar
@@ -66,11 +66,15 @@ fn by_preference(db: State, date: time.Date, driver_id: Str) -> List<(Text, Visi
   visits
 }
 
-// Each is for a visit on that day's roster, and is called confirmed exactly if that has a key
-// holder.
+// Each is for a visit on that day's roster, and has some crates, which would keep it within its
+// caps. It's called confirmed exactly if the visit has a key holder.
 spec fn are_sound(db: State, date: time.Date, suggestions: [Suggestion]) -> Bool {
   every suggestion in suggestions {
     db.visits.row((date, suggestion.site_id)) is some(visit)
+      and not suggestion.load.is_empty()
+      and (every day: Day {
+        visit.due_by(day) + suggestion.load.due_by(day) <= visit.capacity.limit(day)
+      })
       and suggestion.is_confirmed == any _, entry in visit.entries { entry.duty is :key_holder }
   }
 }
