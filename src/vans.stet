@@ -3,7 +3,7 @@ import calls { Edit }
 import time
 import server/backend { Now, ServerZone, Staff, Tx, User }
 import server/private_rows { Private }
-import ../share/load { Day, Load }
+import ../share/load { Day, Load, day_count }
 import ./access
 import ./account
 import ./calendar
@@ -27,6 +27,13 @@ export query advice(user: User, db: State, now: Now, zone: ServerZone) -> Advice
   claim if succeeds { are_sound(db, result.date, result.stops) }
   claim if succeeds { are_sound(db, result.date, result.alternatives) }
 
+  // This leaves out crates that expire today, which are also left over from the last call.
+  claim if succeeds {
+    every day in 1..day_count {
+      result.left_over.by_day[day] == 0 or fill_every_visit(db, result.date, result.stops, day)
+    }
+  }
+
   date = calendar.today(zone, now)
   stock = stock_of(db, user, user.id, date)
   spare = unpledged(db, stock, user.id, date)
@@ -36,8 +43,16 @@ export query advice(user: User, db: State, now: Now, zone: ServerZone) -> Advice
   visits = by_preference(db, date, user.id)
   var found = Advice { date, stock, spare, stops: [], alternatives: [], left_over: spare }
   stops = plan.stops_for(sellable, visits.map(((_, visit)) => visit.room()))
-  for stop in stops {
-    invariant are_sound(db, date, found.stops)
+  for done, stop in stops {
+    invariant are_sound(db, date, found.stops) and found.stops.size == done
+    invariant every i in 0..done {
+      found.stops[i].site_id == visits[stops[i].site].0 and found.stops[i].load == stops[i].load
+    }
+
+    invariant every day: Day {
+      found.left_over.by_day[day]
+        == max(0, found.spare.by_day[day] - stops[..done].sum(made => Int(made.load.by_day[day])))
+    }
 
     (site_id, visit) = visits[stop.site]
     found.stops.push(suggest(db, site_id, visit, stop.load))
@@ -60,6 +75,10 @@ export query advice(user: User, db: State, now: Now, zone: ServerZone) -> Advice
 fn by_preference(db: State, date: time.Date, driver_id: Str) -> List<(Text, Visit)> {
   claim every (site_id, visit) in result { identical(db.visits.row((date, site_id)), some(visit)) }
 
+  claim every site_id: Text {
+    db.visits.row((date, site_id)) is none or any listed in result { listed.0 == site_id }
+  }
+
   var visits = List<(Text, Visit)>()
   for row in db.visits.all().under(date) { visits.push((row.key().1, row.value())) }
   visits.sort_by(((_, visit)) => (not visit.entries.has(driver_id), not visit.is_confirmed()))
@@ -76,6 +95,17 @@ spec fn are_sound(db: State, date: time.Date, suggestions: [Suggestion]) -> Bool
         visit.due_by(day) + suggestion.load.due_by(day) <= visit.capacity.limit(day)
       })
       and suggestion.is_confirmed == any _, entry in visit.entries { entry.duty is :key_holder }
+  }
+}
+
+// After these stops, no visit on the roster has room for a crate with this use-by day.
+spec fn fill_every_visit(db: State, date: time.Date, stops: [Suggestion], day: Day) -> Bool {
+  every site_id: Text {
+    if db.visits.row((date, site_id)) is some(visit) {
+      visit.room().offered_for(day) == 0 or any stop in stops {
+        stop.site_id == site_id and stop.load.due_by(day) == visit.room().offered_for(day)
+      }
+    }
   }
 }
 
