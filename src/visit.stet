@@ -101,21 +101,22 @@ pub fn Hours.first_day(self, now: Moment) -> Day {
   if now < @last_call { 0 } else { 1 }
 }
 
+// Nothing is refused without one of these reasons, so whatever would sell is accepted.
+pub spec fn Visit.should_accept(self, driver_id: Str, entry: Entry, now: Moment) -> Bool {
+  others = @without(driver_id)
+  crates_for_today = @entries.get(driver_id)?.load.by_day[0] else 0
+  (entry.duty is :key_holder or entry.load.total() > 0)
+    and (now < @hours.last_call or entry.load.by_day[0] <= crates_for_today)
+    and (entry.duty is :filler or others.key_holder_count() == 0)
+    and every day: Day {
+      others.due_by(day) + entry.load.due_by(day)
+        <= min(@capacity.space, @capacity.sellable_by(day))
+    }
+}
+
 // Adds the driver's entry, or replaces the one that they have.
 pub fn Visit.sign_up(edit self, driver_id: Str, entry: Entry, now: Moment) {
-  spec others = (old self).without(driver_id)
-  spec crates_for_today = (old @entries).get(driver_id)?.load.by_day[0] else 0
-
-  // Nothing is refused without one of these reasons, so whatever would sell is accepted.
-  claim succeeds
-    == ((entry.duty is :key_holder or entry.load.total() > 0)
-      and (now < @hours.last_call or entry.load.by_day[0] <= crates_for_today)
-      and (entry.duty is :filler or others.key_holder_count() == 0)
-      and every day: Day {
-        others.due_by(day) + entry.load.due_by(day)
-          <= min(@capacity.space, @capacity.sellable_by(day))
-      })
-
+  claim succeeds == (old self).should_accept(driver_id, entry, now)
   claim if fails { identical(self, old self) } else { @entries.get(driver_id) == entry }
   claim if succeeds { @is_within_caps() }
   claim if succeeds and old @key_holder_count() <= 1 { @key_holder_count() <= 1 }
