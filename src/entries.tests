@@ -1,7 +1,7 @@
 import calls { ExportCall }
 import tasks
 import test_tabs { BrowserTab, css }
-import server/scenarios { TestClient, anonymous, becomes_true, kill, start, wait }
+import server/scenarios { Reply, TestClient, anonymous, becomes_true, kill, start, wait }
 import ../share/capacity { Capacity }
 import ./account { joined, signed_in }
 import ./main { play }
@@ -70,7 +70,18 @@ test "a full site refuses more crates, but takes a key holder" with scenarios {
   })
 }
 
-test "of five drivers who pledge at once, only as many as fit get in" with scenarios {
+// The milliseconds by which a caller in a race is late. A scene with no parameters is only tried in
+// a dozen orders or so, but one that takes these is run again for each choice of them.
+pub type Lag = Int where 0 <= it <= 3
+
+pub fn send_after<T: Owned>(lag: Lag, client: TestClient, call: ExportCall<T>) -> Reply {
+  if lag > 0 { wait(lag * 1ms) }
+  client.post_call(call)
+}
+
+test "of five drivers who pledge at once, only as many as fit get in" (lags: [Lag; 5])
+    with scenarios {
+  set_time_limit(2m)
   play(() => {
     dispatcher = signed_in("admin")
     (lobby, station) = (posted_lobby(dispatcher), posted_station(dispatcher))
@@ -78,21 +89,25 @@ test "of five drivers who pledge at once, only as many as fit get in" with scena
     (site, entry, winners) =
       each((lobby, filling(1, 2), 2), (station, filling(2, 6), 4), (station, opening(1, 6), 1))
     simulate(only: [], () => {
-      replies = tasks.map_index(drivers.size, i => drivers[i].post_call(joining(site, entry)))
+      replies =
+        tasks.map_index(drivers.size, i => send_after(lags[i], drivers[i], joining(site, entry)))
       expect replies.count(reply => reply.status() == 200) == winners
       expect seen_by(dispatcher, site).pledged == winners * entry.load.total()
     })
   })
 }
 
-test "of a pledge and a cut in space that arrive together, only one is saved" with scenarios {
+test "of a pledge and a cut in space that arrive together, only one is saved" (lags: [Lag; 2])
+    with scenarios {
+  set_time_limit(2m)
   play(() => {
     (dispatcher, ann) = (signed_in("admin"), joined("ann"))
     station = posted_station(dispatcher)
     simulate(only: [], () => {
       replies = tasks.map_index(2, i => match i {
-        0 => ann.post_call(joining(station, filling(6, 2)))
-        else => dispatcher.post_call(Server.posting.set_space(monday, station, Edit.of(8, 4)))
+        0 => send_after(lags[0], ann, joining(station, filling(6, 2)))
+        else =>
+          send_after(lags[1], dispatcher, Server.posting.set_space(monday, station, Edit.of(8, 4)))
       })
 
       expect replies.count(reply => reply.status() == 200) == 1
