@@ -1,4 +1,5 @@
-// Calls that arrive together. entries.tests has two more races.
+// Calls that arrive together. entries.tests has two more races, and test/races.py has some for the
+// built server.
 import random
 import tasks
 import server/scenarios
