@@ -1,4 +1,17 @@
+import calls { Edit }
 import tzdata
+import server/scenarios { kill, move_clock, start }
+import ../share/load { Load }
+import ./account { joined, signed_in }
+import ./entries { filling, join, joining, removing_first, seen_by }
+import ./main { play }
+import ./people { invited }
+import ./posting { add_site, monday, posted_station, tuesday }
+import ./state { SiteDetails }
+import ./vans { listing }
+import ./roster
+import ./sites
+import ./dispatch_notices
 
 fn at(text: Str) -> Moment { time.parse(text) else panic("not a time") }
 
@@ -29,4 +42,46 @@ test "on every day of a year, the last call is at 3 pm and the day closes as the
       expect hours_today(depot, now) == hours
     }
   }
+}
+
+test "every screen and change goes by the depot's clock, when it's the next day in UTC"
+    with scenarios {
+  play(() => {
+    kill()
+    start(["TZ=HST10"])
+    move_clock(15h)  // It's 2 pm on Monday in Hawaii.
+    (dispatcher, ann, (bo, bo_id)) = (signed_in("admin"), joined("ann"), invited("bo"))
+    station = posted_station(dispatcher)
+    join(ann, station, filling(1, 0))
+    join(bo, station, filling(1, 0))
+    _ = ann.send(listing([3, 0, 0, 0, 0, 0, 0]))
+    expect ann.send(Server.roster.on_date(none)).visits.size == 1
+    expect ann.send(Server.vans.advice()).stops.map(stop => stop.load) == [Load.of(2, 0)]
+    expect dispatcher.send(Server.vans.still_to_place()).size == 1
+    expect dispatcher.send(Server.sites.list()).sites[0].posted_space == 8
+
+    details = SiteDetails { name: "Station", address: "1 Quay Street", daily_sales: 120 }
+    busier = Edit.of(details, SiteDetails { ..details, daily_sales: 200 })
+    _ = dispatcher.send(Server.sites.update(station, busier))
+    expect seen_by(ann, station).capacity.daily_sales == 200
+    expect dispatcher.send(Server.sites.set_retired(station, true)) fails e and e.kind is :invalid
+    dispatcher.send(Server.people.set_disabled(bo_id, true))
+    expect seen_by(ann, station).pledged == 1
+
+    move_clock(1h)
+    expect ann.send(joining(station, filling(2, 0), was: filling(1, 0))) fails e
+      and e.message.contains("past 3 pm")
+    expect ann.send(Server.vans.advice()).stops.is_empty()
+
+    move_clock(9h - 1m)
+    dispatcher.send(removing_first(seen_by(ann, station)))
+    expect ann.send(Server.dispatch_notices.mine()).size == 1
+
+    move_clock(1m)
+    expect not seen_by(ann, station).is_open
+    expect ann.send(Server.roster.on_date(none)).date == tuesday
+    expect dispatcher.send(Server.posting.post(monday, add_site(dispatcher, "Gym", 16), 3)) fails e
+      and e.message == "A site can only be posted for today."
+    dispatcher.send(Server.sites.set_retired(station, true))
+  })
 }
