@@ -268,6 +268,18 @@ test "of two drivers who both see the key as free, the second can still join as 
   })
 }
 
+test "the key holder can choose to be a filler, and change their mind" with scenarios, test_tabs {
+  play(() => {
+    (station, ann, bo) = (posted_station(signed_in("admin")), joined("ann"), joined("bo"))
+    join(ann, station, opening(1, 1))
+    expect visit_tab(bo, station).is_disabled("Key holder")
+    tab = visit_tab(ann, station)
+    tab.click("Filler")
+    tab.click("Key holder")
+    expect tab.is_checked("Key holder") and not tab.is_visible("ann has the key.")
+  })
+}
+
 test "after 3 pm the form offers no more of today's crates than were pledged"
     with scenarios, test_tabs {
   play(() => {

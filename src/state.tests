@@ -115,7 +115,7 @@ test "a visit that's over its caps can be left or put right, and nothing else" {
 test "an open visit goes by its site's sales figure" {
   expect may_set_sales(site: 20, visit: 20)
   expect not may_set_sales(site: 20) and not may_set_sales(visit: 20)
-  expect may_set_sales(site: 20, at: 24h)
+  expect may_set_sales(site: 20, at: 24h) and not may_set_sales(site: 20, at: 24h - 1ms)
 
   (site_id, daily_sales) = (each("depot", "nowhere"), each(10, 900))
   visit = Visit { capacity: Capacity { space: 1, daily_sales }, hours }
@@ -251,7 +251,7 @@ test "a visit isn't posted once its day is over, or before it has come" {
 }
 
 test "a visit isn't posted with another day's hours, or with no real last call" {
-  shift = each(-24h, 24h, 72h)
+  shift = each(-24h, -14h - 1ms, 12h + 1ms, 24h, 72h)
   expect not may_post(moved_by(shift), 12h + shift)
   expect not may_post(Hours { ..hours, last_call: Moment.epoch() + each(12h, 24h) }, 12h)
 }
