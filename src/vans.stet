@@ -27,7 +27,16 @@ export query advice(user: User, db: State, now: Now, zone: ServerZone) -> Advice
   claim if succeeds { are_sound(db, result.date, result.stops) }
   claim if succeeds { are_sound(db, result.date, result.alternatives) }
 
-  // This leaves out crates that expire today, which are also left over from the last call.
+  // Every spare crate is either in a stop or left over.
+  claim if succeeds {
+    every day: Day {
+      result.stops.sum(stop => Int(stop.load.by_day[day])) + result.left_over.by_day[day]
+        == result.spare.by_day[day]
+    }
+  }
+
+  // A crate is only left over if there's no room for it, or it expires today, when it may be too
+  // late.
   claim if succeeds {
     every day in 1..day_count {
       result.left_over.by_day[day] == 0 or fill_every_visit(db, result.date, result.stops, day)
@@ -47,6 +56,11 @@ export query advice(user: User, db: State, now: Now, zone: ServerZone) -> Advice
     invariant are_sound(db, date, found.stops) and found.stops.size == done
     invariant every i in 0..done {
       found.stops[i].site_id == visits[stops[i].site].0 and found.stops[i].load == stops[i].load
+    }
+
+    invariant every day: Day {
+      found.stops.sum(made => Int(made.load.by_day[day]))
+        == stops[..done].sum(made => Int(made.load.by_day[day]))
     }
 
     invariant every day: Day {
