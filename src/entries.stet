@@ -25,21 +25,6 @@ export mutation save(
   site_id: Text,
   change: Edit<Entry?>,
 ) -> Entry? {
-  claim if fails { identical(db, old db) }
-  claim db.visits.differs_only_at((old db).visits, (date, site_id))
-
-  // If the screen was up to date, a valid entry for an open visit is saved just as it was sent.
-  claim if (old db).visits.row((date, site_id)) is some(was) {
-    if change.over(was.entries.get(tx.user_id)) returns sent {
-      succeeds
-          == (tx.now < was.hours.closes
-            and was.should_accept(tx.user_id, sent else Entry {}, tx.now))
-        and if succeeds {
-          db.visits.row((date, site_id))?.entries.get(tx.user_id) == (sent else Entry {})
-        }
-    }
-  }
-
   var visit = access.open_visit(db, date, site_id, tx.now)
   entry = change.over(visit.entries.get(tx.user_id)) else Entry {}
   visit.sign_up(tx.user_id, entry, tx.now) catch refusal {
@@ -60,10 +45,6 @@ export mutation remove(
   site_id: Text,
   seen: Seen<Signup>,
 ) {
-  claim if succeeds {
-    db.visits.row((date, site_id)) is some(left) and not left.entries.has(seen.value.driver_id)
-  }
-
   driver_id = seen.value.driver_id
   access.check_may_remove(tx, driver_id)
   visit = access.open_visit(db, date, site_id, tx.now)

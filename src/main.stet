@@ -13,7 +13,8 @@ import server/http
 import server/private_rows
 import server/saved_state
 import ./access
-import ./no_waste  // so that its proof is part of every release
+import ./entry_claims  // so that its proofs are part of every release
+import ./no_waste      // likewise
 import ./people
 import ./routes
 import ./state { database }

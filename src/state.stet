@@ -182,10 +182,10 @@ pub State is saved_state.Stored {
     kept_told = tx.keeps_rule(
       "a driver whose entry someone else removes gets a notice",
       visits.all_changes(before.visits, (key, was, now) => {
-        earlier = was else return true
-        every id, _ in earlier.entries {
-          id == tx.user_id or now?.entries.has(id) == true or notices.has((id, key.0, key.1))
-        }
+        visit_rules.removes_no_entry_but(tx.user_id, was, now)
+          or visit_rules.removes_only_those(was, now, id => {
+            id == tx.user_id or notices.has((id, key.0, key.1))
+          })
       }),
     )
     proved require kept_told

@@ -66,3 +66,8 @@ pub fn removes_no_entry_but(user_id: Str, before: Visit?, after: Visit?) -> Bool
   earlier = before else return true
   every id, _ in earlier.entries { id == user_id or after?.entries.has(id) == true }
 }
+
+pub fn removes_only_those(before: Visit?, after: Visit?, may_go: fn(Str) -> Bool) -> Bool {
+  earlier = before else return true
+  earlier.entries.all((id, _) => after?.entries.has(id) == true or may_go(id))
+}
