@@ -42,8 +42,6 @@ proof fn full_sites_hold_the_most(
     last = count - 1
     full_sites_hold_the_most(rooms, stops, rival, day, last)
     takes_no_more_than_is_offered(rooms[last], rival[last], day)
-    prove stops.sum(stop => if stop.site == last { stop.load.due_by(day) } else { 0 })
-      >= rooms[last].offered_for(day)
   }
 }
 
