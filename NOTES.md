@@ -13,8 +13,12 @@
 5. A visit has at most one key holder, and is confirmed only while it has one.
 6. A driver adds, changes and withdraws only their own entry. The dispatcher can release anyone's, but can't write one in their name.
 7. Only the dispatcher adds or changes a site, and posts, changes or cancels a visit.
-8. Once its day is over, a visit never changes.
+8. Once a day is over, its roster never changes: no visit is added to it, changed or canceled. A visit's hours never move.
 9. Only a driver can change the list of what's in their van, and only they and the dispatcher can see it.
+10. From 3 pm, no more crates that expire that day can be pledged. Those already pledged stand.
+11. A filler brings at least one crate.
+12. While a visit is open, it goes by its site's sales figure, and its site isn't retired. Earlier visits keep the figure that they had.
+13. A driver whose entry someone else removes, or whose visit is canceled, gets a notice.
 
 ## Who may see and do what
 - **A visitor** can only sign in, or ask for a link to reset their password. Drivers hold keys to machines, so people join by invitation.
@@ -25,14 +29,14 @@
 ## Other rules
 - A crate holds 12 items. A site is expected to sell half of its usual daily sales on the afternoon of the top-up, and all of them on each day after. Only whole crates count, and food may be sold on its use-by day.
 - A use-by day is today or one of the next six. Anything later is pledged as the sixth, which can only understate what will sell.
-- From 3 pm, no more crates that expire that day can be pledged. Those already pledged stand.
-- The day and the hour are the server's, in the zone that TZ names. A site is posted for today only, and at most once.
+- The day and the hour are the server's, in the zone that TZ names. Nothing can be posted unless that's from 12 hours behind UTC to 14 ahead, as every real zone is. A site is posted for today only, and at most once.
 - A driver has one entry at a site, which can hold crates with several use-by days. They may join several sites.
-- A key holder may come with no crates, so that a full site can still be opened. A filler brings at least one.
+- A key holder may come with no crates, so that a full site can still be opened.
 - When the key holder leaves, the fillers' pledges stand, and the visit waits for another.
 - A site's space or sales can't be lowered below what's been pledged. The dispatcher releases someone first.
-- A driver whose entry is released, or whose visit is canceled, sees a notice for the rest of that day, until they dismiss it or join that site again.
+- If a stricter sales estimate ever leaves a visit over its caps, it offers no room. Drivers can still leave or be released, but any other change has to bring it within them.
+- A driver sees a notice for the rest of that day, until they dismiss it or join that site again.
 - Disabling someone's account releases their entries for today.
 - The list of what's in a van only guides its driver, and doesn't limit what they pledge. It starts empty each day.
-- No two sites have the same name. A site is retired and never deleted, so that earlier rosters still make sense, and it can't be retired while it's posted.
+- No two sites have the same name. A site is retired and never deleted, so that earlier rosters still make sense.
 - The sample sites can be loaded only while there are no sites.

@@ -10,31 +10,46 @@ The dispatcher posts the sites that need a top-up. Drivers join one as its key h
 
 Open http://127.0.0.1:8081, sign in as that admin, and press **Load sample sites**. Invite drivers and dispatchers under **People**. `stet run` prints each invitation's link in place of mailing it. The server also starts with no settings, but then nobody can sign in. Any admin can demote or disable another.
 
-`stet test` runs the tests, and `stet prove` the proofs. The tests and `--watch` need Node 22.15 or later, and the page's tests need Chromium.
+`stet test` runs the tests, and `stet prove` the proofs. The tests and `--watch` need Node 22.15 or later, the page's tests need Chromium, and test/races.py needs Python 3.9 or later.
 
 ## What's proved
-These hold for every mutation, including any that's added later, and are also checked as each change is saved (src/state.stet):
+These hold for every mutation, including any that's added later, and are also checked as each change is saved (src/state.stet). No change may skip their proofs. They're about changes, so they say nothing of rows that an older release saved.
 - No change takes a site's pledges over its space, or over what it can sell by their dates. Within those caps, the estimated sales leave no pledged crate to expire (src/no_waste.stet).
-- No change gives a visit a second key holder.
-- Only its driver writes an entry, and only they or a dispatcher can remove it.
+- If a stricter estimate ever leaves a visit over its caps, it can only lose entries, be canceled or be brought within them. The excess never grows.
+- No change gives a visit a second key holder, or a filler with no crates.
+- From a visit's last call, no driver's crates that expire that day go up.
+- A visit is posted with its site's sales figure, and follows that figure while it's open. A retired site isn't posted, and a site with an open visit isn't retired.
+- Only its driver writes an entry, and only they or a dispatcher can remove it. If someone else removes it, or cancels the visit, a notice is saved for the driver. Only a dispatcher leaves a notice, and only its driver removes it.
 - Only a dispatcher adds or changes a site, and posts, resizes or cancels a visit.
-- A visit never changes after its closing time. That this is the depot's midnight is only tested.
+- No visit is posted, changed or canceled from its closing time on, and its hours never move.
 - Only its driver changes what's in a van.
 
-These are proved of the functions that decide. That the server calls them with the right values is only tested.
-- An entry is accepted unless it's over a cap, takes a key that's held, adds today's food after the last call, or is a filler's with no crates. A refused one leaves the visit as it was.
+Those rules can't read the server's time zone. That the last call and the closing time are the depot's own 3 pm and midnight is only tested.
+
+These are proved of the server's exports. They stop at the values that an export is given and returns.
+- From an up-to-date screen, an entry for an open visit is saved just as it was sent, unless it's over a cap, takes a key that's held, adds today's food after the last call, or is a filler's with no crates. A refused one changes nothing. A withdrawal or release that succeeds leaves the driver off the visit (src/entry_claims.stet).
+- Each visit on the roster is sent as confirmed exactly when it has a key holder, and with that person's name. Its pledged total and its room agree with what's saved. That every visit and every other driver is listed is only tested.
+- Each site that's suggested for a van is on the roster, has room for those crates, and is called confirmed exactly when it has a key holder.
+- Each of a van's spare crates is in one stop of the plan, or is left over. It's only left over if no site would have room for it, or if it expires today. Working out what's spare, and when today's crates can still be placed, is only tested.
+
+These are proved of the functions that decide. That they're called with the right values is only tested.
 - The room for a use-by day is exact: that many crates fit, and one more doesn't.
-- A visit is reported as confirmed exactly when it has a key holder.
-- A plan's stops each fit their site, and together use no more than the van has spare.
+- No other way of sharing the crates among the sites places more of them than the plan does (src/plan.stet). That doesn't say that it has the fewest stops.
 - A van's list can be opened only for its driver or a dispatcher.
 
+## What's checked at run time
+These are checked on every change that could break them, which isn't saved if it does. They have tests too, but no proof.
+- No two sites have the same name.
+- Only a dispatcher sets someone else's name.
+- A new visit's hours suit its date in some time zone on Earth. It's proved that no mutation gets around this check.
+
 ## What's only tested
-- Everything on the page, including its figures, its chart and its wording.
-- Pledges that arrive together. The store saves one change at a time, which the proofs take on trust, and the tests race five drivers.
+- Everything on the page, including its figures, its chart, its wording and the key holder that it names.
+- Calls that arrive together. The store saves one change at a time, which the proofs take on trust. Each simulated race runs some 200 times or more, and one checks that whatever four people do at once is as if they had taken turns (src/races.tests). test/races.py runs 200 races of twelve drivers against the built server on four cores, and then kills and restarts it.
+- That the dispatcher's valid changes and a driver's withdrawals are accepted. src/model.tests compares the server with a plain model, through a day of random steps.
 - Screens that are out of date, lost replies, crashes and restarts.
-- That a plan places as many crates as any could, against a search of every choice for small vans.
 - That no reply tells one driver what's in another's van.
-- Notices, the reminder of earlier top-ups, unique site names, accounts, and releasing a disabled driver's entries.
+- Showing notices, the reminder of earlier top-ups, accounts, and releasing a disabled driver's entries.
 
 Whether a site really sells as the estimate says is neither proved nor tested.
 
