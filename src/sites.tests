@@ -36,6 +36,15 @@ test "no two sites have the same name, however it's typed" with scenarios {
   })
 }
 
+test "a doubled space doesn't make a second site" with scenarios {
+  play(() => {
+    dispatcher = signed_in("admin")
+    _ = add_site(dispatcher, "Alder House", 10)
+    expect add_site(dispatcher, "Alder  House", 10) fails e
+      and e.message == "There's already a site called Alder House."
+  })
+}
+
 test "a dispatcher edits, retires, brings back and posts a site" with scenarios, test_tabs {
   play(() => {
     dispatcher = signed_in("admin")
