@@ -80,6 +80,36 @@ test "no two sites have the same name" {
   expect is_allowed("dana", dispatcher, current => current.sites.put("lobby", twin))
 }
 
+// Ways to type each part of "Ann's Café 2" that a reader wouldn't tell apart.
+const spellings: List<List<Text>> = [
+  ["Ann", "ANN", " ann", "A\u{ad}nn", "\u{200e}Ann"],
+  ["'s", "’s", "‘S", "'\u{200b}s"],
+  [" ", "  ", "\t", "\n", "\u{a0}", " \u{200b} ", "\u{3000}"],
+  ["Café", "CAFÉ", "Cafe\u{301}", "Ｃafé", "Cafe\u{2060}\u{301}"],
+  [" 2", "   2 ", "\u{202f}2", " 2\u{200f}", " 2 \u{200e}"],
+]
+
+fn spelled(choices: [u8; 5]) -> Text {
+  List.filled_by(5, part => spellings[part][Int(choices[part]) % spellings[part].size]).join("")
+}
+
+fn may_name_both(first: SiteName, second: SiteName) -> Bool {
+  is_allowed("dana", dispatcher, current => {
+    _ = current.sites.update("lobby", site => { site.details.name = first })
+    _ = current.sites.update("depot", site => { site.details.name = second })
+  })
+}
+
+test "two sites can't have names that read alike, but can have any others" (
+  one: [u8; 5],
+  other: [u8; 5],
+) {
+  expect not may_name_both(spelled(one), spelled(other))
+  for distinct in ["Ann's Café 3", "Ann's Café", "Ann's Cafe 2", "Ann's Café -2", "An n's Café 2"] {
+    expect may_name_both(spelled(one), distinct)
+  }
+}
+
 test "pledges never exceed a site's space, or what it can sell by their dates" {
   expect may_edit_visit("bo", visit => { visit.entries["bo"] = filling(3, 6) })
   expect not may_edit_visit("bo", visit => { visit.entries["bo"] = filling(4, 6) })
