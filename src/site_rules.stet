@@ -5,10 +5,22 @@ import ./calendar
 import ./state { Site, State }
 import ./visit { Visit }
 
+// Names that read alike have the same key. A browser draws a run of spaces as one, and a phone curls
+// an apostrophe as it's typed.
+pub fn name_key(name: Str) -> Text {
+  var visible = ""
+  for character in name.chars {
+    if not unicode.is_default_ignorable(character) { visible.push_char(character) }
+  }
+
+  plain = unicode.nfkc(visible).replace("‘", "'").replace("’", "'")
+  unicode.name_key(unicode.words(plain).join(" "))
+}
+
 // One site under two ids could be pledged twice what it can sell.
 pub fn count_named(db: State, name: Str) -> Int {
-  wanted = unicode.name_key(name)
-  db.sites.all().values().count(site => unicode.name_key(site.details.name) == wanted)
+  wanted = name_key(name)
+  db.sites.all().values().count(site => name_key(site.details.name) == wanted)
 }
 
 // A visit that's posted, or is given a new sales figure, has its site's.

@@ -2,11 +2,11 @@
 import calls { Edit }
 import fields
 import time
-import unicode
 import server/backend { Now, ServerZone, Staff, Tx }
 import ../share/load { day_count }
 import ./access
 import ./calendar
+import ./site_rules
 import ./state { Site, State }
 
 pub type SiteDetails = state.SiteDetails
@@ -100,9 +100,10 @@ export mutation set_retired(_: Staff, edit db: State, now: Now, id: Text, is_ret
 
 // One site under two ids could be posted twice, and so be pledged twice what it can sell.
 fn check_name_is_free(db: State, id: Str, name: Str) {
+  wanted = site_rules.name_key(name)
   for row in db.sites.all() {
     other = row.value().details.name
-    if row.key() != id and unicode.name_key(other) == unicode.name_key(name) {
+    if row.key() != id and site_rules.name_key(other) == wanted {
       fail calls.invalid("There's already a site called {other}.", field: "name")
     }
   }
