@@ -242,6 +242,17 @@ test "too many crates are pointed out, then refused, and what was typed stays"
   })
 }
 
+test "clearing one day's field doesn't free the room that the others take"
+    with scenarios, test_tabs {
+  play(() => {
+    tab = visit_tab(joined("ann"), posted_station(signed_in("admin")))
+    tab.type("Crates for Friday", "8")
+    tab.type("Crates for tomorrow", "")
+    expect tab.texts(css(".hint"))[3..5] == ["No room", "No more room"]
+    expect tab.is_disabled("One more for Friday")
+  })
+}
+
 test "of two drivers who both see the key as free, the second can still join as a filler"
     with scenarios, test_tabs {
   play(() => {
