@@ -5,7 +5,7 @@ import server/scenarios { Reply, TestClient, anonymous, becomes_true, kill, star
 import ../share/capacity { Capacity }
 import ./account { joined, signed_in }
 import ./main { play }
-import ./posting { monday, posted_lobby, posted_station }
+import ./posting { monday, posted, posted_lobby, posted_station }
 import ./roster { ShownVisit }
 import ./visit { Hours }
 
@@ -250,6 +250,36 @@ test "clearing one day's field doesn't free the room that the others take"
     tab.type("Crates for tomorrow", "")
     expect tab.texts(css(".hint"))[3..5] == ["No room", "No more room"]
     expect tab.is_disabled("One more for Friday")
+  })
+}
+
+// What a driver may have left in a field, and the crates that it stands for.
+pub table Typed | text: Str | crates: Int {
+  zero          | "0"       | 0
+  one           | "1"       | 1
+  three         | "3"       | 3
+  blank         | ""        | 0
+  mistyped      | "2x"      | 0
+}
+
+pub fn crates_field(day: Int) -> Text { "Crates for {wording.day_name(monday, day)}" }
+
+test "whatever is in the fields, the form offers one more crate just where it would fit" (
+  typed: [Typed; 7],
+) with scenarios, test_tabs {
+  set_time_limit(2m)
+  play(() => {
+    tab = visit_tab(joined("ann"), posted(signed_in("admin"), "Kiosk", 6, 60))
+    for day in 0..7 { tab.type(crates_field(day), typed[day].text) }
+
+    // The kiosk can sell 2 crates on Monday, and then runs out of space.
+    (for_today, total) = (typed[0].crates, typed.sum(field => field.crates))
+    is_too_many = for_today > 2 or total > 6
+    expect tab.texts(css(".hint")).any(hint => hint.ends_with("too many")) == is_too_many
+    for day in 0..7 {
+      has_room = total < 6 and (day > 0 or for_today < 2)
+      expect tab.is_disabled("One more for {wording.day_name(monday, day)}") == not has_room
+    }
   })
 }
 
