@@ -12,7 +12,9 @@ import ./visit_parts { LoadChips }
 pub view EntryForm(visit: ShownVisit, suggested: Load) {
   live saved = visit.crew.first_where(member => member.is_me)?.signup.entry
   var draft = Draft.of(@saved).preset((edit new) => if @saved is none { new.set(Entry {}) })
-  live chosen = @draft.load.value() else Load {}
+
+  // A field that's blank or mistyped stands for no crates, and the others still count.
+  live chosen = Load { by_day: @draft.load.by_day.map(crates => crates.value() else 0) }
   live room = visit.room_without_me.after(@chosen)
   live with_suggested = suggested.plus(@saved?.load else Load {})
 
