@@ -123,6 +123,18 @@ test "crates from the van are added to those already pledged" with scenarios, te
   })
 }
 
+test "adding crates from the van keeps those that were typed" with scenarios, test_tabs {
+  play(() => {
+    (station, ann) = (posted_station(signed_in("admin")), joined("ann"))
+    _ = ann.send(listing([0, 2, 0, 0, 0, 0, 0]))
+    tab = visit_tab(ann, station)
+    tab.type("Crates for Friday", "3")
+    tab.click("Add them")
+    tab.click("Join")
+    expect seen_by(ann, station).crew[0].signup.entry.load.by_day == [0, 2, 0, 0, 3, 0, 0]
+  })
+}
+
 test "the grid points each driver to where their own stock would sell" with scenarios, test_tabs {
   play(() => {
     (dispatcher, ann, bo) = (signed_in("admin"), joined("ann"), joined("bo"))
