@@ -4,7 +4,7 @@ import server/scenarios { TestClient, anonymous, becomes_true, wait }
 import server/two_worlds
 import ../share/load { Crates }
 import ./account { joined, signed_in }
-import ./entries { filling, join, opening, seen_by, visit_tab }
+import ./entries { Entry, Typed, crates_field, filling, join, opening, seen_by, visit_tab }
 import ./main { play }
 import ./posting { monday, posted, posted_lobby, posted_station }
 
@@ -132,6 +132,36 @@ test "adding crates from the van keeps those that were typed" with scenarios, te
     tab.click("Add them")
     tab.click("Join")
     expect seen_by(ann, station).crew[0].signup.entry.load.by_day == [0, 2, 0, 0, 3, 0, 0]
+  })
+}
+
+type Few = Int where 0 <= it <= 2
+
+test "whatever was typed, adding from the van only raises the days that have crates to spare" (
+  days: [(Few, Few, Typed); 3],
+) with scenarios, test_tabs {
+  set_time_limit(2m)
+  play(() => {
+    (depot, ann) = (posted(signed_in("admin"), "Depot", 99, 999), joined("ann"))
+    var pledged = Load {}, stock = Load.of(1, 6)
+    for day, (already, spare, _) in days {
+      pledged.by_day[day] = already
+      stock.by_day[day] = already + spare
+    }
+
+    join(ann, depot, Entry { duty: :key_holder, load: pledged })
+    _ = ann.send(listing(stock.by_day))
+    tab = visit_tab(ann, depot)
+    for day, (_, _, typed) in days { tab.type(crates_field(day), typed.text) }
+    tab.click("Add them")
+
+    for day, (already, spare, typed) in days {
+      is_raised = spare > 0 and typed.crates < already + spare
+      expect tab.value(crates_field(day))
+        == if is_raised { "{already + spare}" } else { typed.text }
+    }
+
+    expect tab.value(crates_field(6)) == "1" and tab.is_disabled("Add them")
   })
 }
 
