@@ -17,6 +17,13 @@ pub view EntryForm(visit: ShownVisit, suggested: Load) {
   live chosen = Load { by_day: @draft.load.by_day.map(crates => crates.value() else 0) }
   live room = visit.room_without_me.after(@chosen)
   live with_suggested = suggested.plus(@saved?.load else Load {})
+  live days_to_raise = List.filled_by(day_count, day => day).filter(day => {
+    suggested.by_day[day] > 0 and @chosen.by_day[day] < @with_suggested.by_day[day]
+  })
+
+  fn add_suggested() {
+    for day in @days_to_raise { @draft.load.by_day[day].set(@with_suggested.by_day[day]) }
+  }
 
   <form
     class="card entry-form"
@@ -38,8 +45,8 @@ pub view EntryForm(visit: ShownVisit, suggested: Load) {
         <button
           type="button"
           class="small raised end"
-          disabled={@chosen == @with_suggested}
-          on.click={@draft.load.set(@with_suggested)}
+          disabled={@days_to_raise.is_empty()}
+          on.click={add_suggested()}
         >
           "Add them"
         </button>
