@@ -77,6 +77,26 @@ test "a visit isn't canceled by a driver, or if someone has joined it unseen" wi
   })
 }
 
+test "a visit that's confirmed while the dispatcher is canceling it is kept, until they press again"
+    with scenarios, test_tabs {
+  play(() => {
+    (dispatcher, ann) = (signed_in("admin"), joined("ann"))
+    station = posted_station(dispatcher)
+    join(ann, station, filling(1, 1))
+    office = visit_tab(dispatcher, station)
+    office.click("Cancel visit")
+    join(ann, station, opening(8, 1), was: filling(1, 1))
+    wait(each(0s, 15s))
+    office.click("Cancel it")
+    expect seen_by(ann, station).is_confirmed
+
+    wait(15s)
+    office.click("Cancel visit")
+    office.click("Cancel it")
+    expect ann.send(Server.dispatch_notices.mine()).map(notice => notice.reason) == [:canceled]
+  })
+}
+
 test "disabling a driver releases their entries, and nobody else's" with scenarios {
   play(() => {
     (dispatcher, (ann, ann_id), bo) = (signed_in("admin"), invited("ann"), joined("bo"))
