@@ -33,6 +33,7 @@
 - A driver has one entry at a site, which can hold crates with several use-by days. They may join several sites.
 - A key holder may come with no crates, so that a full site can still be opened.
 - When the key holder leaves, the fillers' pledges stand, and the visit waits for another.
+- A release or a cancellation is stopped if an entry that it would remove has changed since the dispatcher's screen showed it. They can look, and press again.
 - A site's space or sales can't be lowered below what's been pledged. The dispatcher releases someone first.
 - If a stricter sales estimate ever leaves a visit over its caps, it offers no room. Drivers can still leave or be released, but any other change has to bring it within them.
 - A driver sees a notice for the rest of that day, until they dismiss it or join that site again.

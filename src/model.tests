@@ -24,7 +24,7 @@ pub type Step =
   | remove(by: Person, driver: Person, seen: Pledge)
   | resize(by: Person, seen: Int, space: Int)
   | set_sales(by: Person, seen: Int, sales: Int)
-  | cancel(by: Person, seen: List<Person>)
+  | cancel(by: Person, seen: Map<Person, Pledge>)
   | post(by: Person, space: Int)
 
 pub data Model {
@@ -35,8 +35,6 @@ pub data Model {
   sales: Int = 48,
   pledges: Map<Person, Pledge> = Map(),
 }
-
-fn Model.drivers(self) -> List<Person> { Person.all.filter(person => @pledges.has(person)) }
 
 // Sells the crates one at a time, oldest first, and says whether each goes by its day.
 fn Model.can_take_everything(self) -> Bool {
@@ -66,19 +64,19 @@ pub fn Model.after(self, step: Step) -> Model? {
       removed = next.pledges.swap_remove(driver)
       is_open and (by == driver or by is :dispatcher) and (removed else seen) == seen
     }
-    :resize(by, _, space) => {
+    :resize(by, seen, space) => {
       next.space = space
-      is_open and by is :dispatcher
+      is_open and by is :dispatcher and seen == @space
     }
-    :set_sales(by, _, sales) => {
+    :set_sales(by, seen, sales) => {
       next.site_sales = sales
       if is_open { next.sales = sales }
-      by is :dispatcher
+      by is :dispatcher and seen == @site_sales
     }
     :cancel(by, seen) => {
       next.is_posted = false
       next.pledges.clear()
-      is_open and by is :dispatcher and seen == @drivers()
+      is_open and by is :dispatcher and seen == @pledges
     }
     :post(by, space) => {
       next = Model { ..next, is_posted: true, space, sales: @site_sales }
@@ -96,7 +94,7 @@ pub fn Model.choose_step(self, by: Person, edit rng: random.Rng) -> Step {
   if runs_the_site {
     if not @is_posted and rng.below(4) > 0 { return :post(by, 1 + rng.below(8)) }
     return match rng.below(8) {
-      0 => :cancel(by, @drivers())
+      0 => :cancel(by, @pledges)
       1 => :post(by, 1 + rng.below(8))
       2..=4 => :resize(by, @space, 1 + rng.below(8))
       else => :set_sales(by, @site_sales, [7, 8, 16, 23, 24, 48, 120][rng.below(7)])
@@ -156,7 +154,7 @@ fn Depot.send(self, step: Step) -> Reply {
       @client(by).post_call(Server.sites.update(@site_id, Edit.of(details(seen), details(sales))))
     }
     :cancel(by, seen) => {
-      ids = seen.map(person => @id(person)).sorted()
+      ids = seen.map((person, _) => @id(person)).sorted()
       @client(by).post_call(Server.posting.cancel(monday, @site_id, Seen.of(ids)))
     }
     :post(by, space) => @client(by).post_call(Server.posting.post(monday, @site_id, space))
@@ -181,14 +179,16 @@ test "through a whole day, the server accepts and shows just what the model does
   set_time_limit(2m)
   play(() => {
     depot = open_depot()
-    var model = Model {}, rng = random.new(seed)
+    var model = Model {}, rng = random.new(seed), old_screen = Model {}
     for (hour, step_count) in [(9, 80), (15, 60), (24, 20)] {
       move_clock((hour - model.hour) * 1h)
       model.hour = hour
       kill()
       start([])
       for _ in 0..step_count {
-        step = model.choose_step(Person.all[rng.below(4)], edit rng)
+        if rng.below(6) == 0 { old_screen = model }
+        screen = if rng.below(3) == 0 { old_screen } else { model }
+        step = screen.choose_step(Person.all[rng.below(4)], edit rng)
         expected = model.after(step)
         expect depot.accepts(step) == (expected is not none)
         model = expected else model
