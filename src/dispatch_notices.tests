@@ -2,7 +2,7 @@ import calls { Seen }
 import test_tabs { css }
 import server/scenarios { becomes_true, wait }
 import ./account { joined, signed_in }
-import ./entries { filling, join, opening, removing_first, seen_by, visit_tab }
+import ./entries { Signup, filling, join, opening, removing_first, seen_by, visit_tab }
 import ./main { play }
 import ./people { invited }
 import ./posting { monday, posted_lobby, posted_station }
@@ -70,7 +70,7 @@ test "a visit isn't canceled by a driver, or if someone has joined it unseen" wi
   play(() => {
     (dispatcher, ann) = (signed_in("admin"), joined("ann"))
     station = posted_station(dispatcher)
-    canceling = Server.posting.cancel(monday, station, Seen.of(List<Text>()))
+    canceling = Server.posting.cancel(monday, station, Seen.of(List<Signup>()))
     expect ann.send(canceling) fails e and e.kind is :forbidden
     join(ann, station, filling(3, 1))
     expect dispatcher.send(canceling) fails e and e.code == "changed_elsewhere"

@@ -125,6 +125,10 @@ fn entry_for(pledge: Pledge) -> Entry {
   Entry { duty: if pledge.has_key { :key_holder } else { :filler }, load }
 }
 
+fn Depot.signup(self, driver: Person, pledge: Pledge) -> Signup {
+  Signup { driver_id: @id(driver), entry: entry_for(pledge) }
+}
+
 fn details(daily_sales: Int) -> SiteDetails {
   SiteDetails { name: "Lobby", address: "1 Quay Street", daily_sales }
 }
@@ -144,7 +148,7 @@ fn Depot.send(self, step: Step) -> Reply {
       @client(by).post_call(joining(@site_id, entry_for(wanted), was: seen.map(entry_for)))
     }
     :remove(by, driver, seen) => {
-      signup = Signup { driver_id: @id(driver), entry: entry_for(seen) }
+      signup = @signup(driver, seen)
       @client(by).post_call(Server.entries.remove(monday, @site_id, Seen.of(signup)))
     }
     :resize(by, seen, space) => {
@@ -154,8 +158,9 @@ fn Depot.send(self, step: Step) -> Reply {
       @client(by).post_call(Server.sites.update(@site_id, Edit.of(details(seen), details(sales))))
     }
     :cancel(by, seen) => {
-      ids = seen.map((person, _) => @id(person)).sorted()
-      @client(by).post_call(Server.posting.cancel(monday, @site_id, Seen.of(ids)))
+      signups = seen.map((driver, pledge) => @signup(driver, pledge))
+      crew = signups.sorted_by(signup => signup.driver_id[..])
+      @client(by).post_call(Server.posting.cancel(monday, @site_id, Seen.of(crew)))
     }
     :post(by, space) => @client(by).post_call(Server.posting.post(monday, @site_id, space))
   }

@@ -6,6 +6,7 @@ import ../share/capacity { Capacity, Space }
 import ../share/wording
 import ./access
 import ./calendar
+import ./entries { Signup }
 import ./state { State }
 import ./visit { Visit }
 
@@ -54,17 +55,18 @@ export mutation set_space(
   visit.capacity.space
 }
 
-// `drivers` has the sorted ids of those whom the dispatcher saw on the visit.
+// `crew` is the entries that the dispatcher saw on the visit, in the order of their drivers' ids.
 export mutation cancel(
   _: Staff,
   edit db: State,
   now: Now,
   date: time.Date,
   site_id: Text,
-  drivers: Seen<List<Text>>,
+  crew: Seen<List<Signup>>,
 ) {
-  driver_ids = access.open_visit(db, date, site_id, now).entries.keys().sorted()
-  drivers.check_unchanged(driver_ids)
+  saved = access.open_visit(db, date, site_id, now).entries
+  driver_ids = saved.keys().sorted()
+  crew.check_unchanged(driver_ids.map(driver_id => Signup { driver_id, entry: saved[driver_id] }))
   db.visits.remove((date, site_id))
   spec earlier_notices = db.notices
   for done, id in driver_ids {

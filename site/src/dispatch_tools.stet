@@ -36,7 +36,8 @@ view SpaceForm(visit: ShownVisit) {
 }
 
 view CancelButton(visit: ShownVisit) {
-  live decision = calls.deciding_on(visit.crew.map(member => member.signup.driver_id).sorted())
+  live signups = visit.crew.map(member => member.signup).sorted_by(signup => signup.driver_id[..])
+  live decision = calls.deciding_on(@signups)
   live effect = if visit.crew.is_empty() {
     "Nobody has joined it."
   } else {
