@@ -85,3 +85,22 @@ test "every screen and change goes by the depot's clock, when it's the next day 
     dispatcher.send(Server.sites.set_retired(station, true))
   })
 }
+
+test "after TZ is corrected, the plan and the grid only offer what a visit would still accept"
+    with scenarios {
+  play(() => {
+    (station, ann) = (posted_station(signed_in("admin")), joined("ann"))
+    _ = ann.send(listing([2, 1, 0, 0, 0, 0, 0]))
+    kill()
+    start(["TZ=EST5"])
+
+    move_clock(7h)  // It's 11 am in New York, and past the last call that the visit was given.
+    expect ann.send(joining(station, filling(2, 0))) fails e and e.kind is :invalid
+    expect ann.send(Server.vans.advice()).stops.map(stop => stop.load) == [Load.of(1, 1)]
+
+    move_clock(9h)  // It's still Monday there, but the visit has closed.
+    expect ann.send(joining(station, filling(1, 1))) fails e and e.kind is :forbidden
+    expect ann.send(Server.vans.advice()).stops.is_empty()
+    expect ann.send(Server.roster.on_date(none)).visits[0].room.offered_for(6) == 0
+  })
+}
