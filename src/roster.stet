@@ -2,7 +2,7 @@
 import time
 import server/backend { Now, ServerZone, User }
 import ../share/capacity { Capacity, Room }
-import ../share/load { Day, day_count }
+import ../share/load { Day, Load, day_count }
 import ./access
 import ./account
 import ./calendar
@@ -46,14 +46,14 @@ export query on_date(
   date: time.Date?,
 ) -> Roster {
   claim if succeeds {
-    every sent in result.visits { sent.date == result.date and is_as_saved(db, sent) }
+    every sent in result.visits { sent.date == result.date and is_as_saved(db, now, sent) }
   }
 
   today = calendar.today(zone, now)
   shown_date = if date is some(asked) and asked < today { asked } else { today }
   var visits = List<ShownVisit>()
   for row in db.visits.all().under(shown_date) {
-    invariant every sent in visits { sent.date == shown_date and is_as_saved(db, sent) }
+    invariant every sent in visits { sent.date == shown_date and is_as_saved(db, now, sent) }
 
     visits.push(shown(db, user, now, shown_date, row.key().1, row.value()))
   }
@@ -69,7 +69,7 @@ export query on_date(
 
 export query one(user: User, db: State, now: Now, date: time.Date, site_id: Text) -> ShownVisit {
   claim if succeeds {
-    result.date == date and result.site_id == site_id and is_as_saved(db, result)
+    result.date == date and result.site_id == site_id and is_as_saved(db, now, result)
   }
 
   shown(db, user, now, date, site_id, access.visit(db, date, site_id))
@@ -84,7 +84,7 @@ fn shown(
   visit: Visit,
 ) -> ShownVisit {
   claim if succeeds { result.date == date and result.site_id == site_id }
-  claim if succeeds { is_true_to(db, result, visit) }
+  claim if succeeds { is_true_to(db, now, result, visit) }
 
   site = access.site(db, site_id).details
   is_open = now < visit.hours.closes
@@ -120,8 +120,9 @@ fn crew_member(db: State, user: User, driver_id: Str, entry: Entry, is_open: Boo
   }
 }
 
-// What's sent agrees with the saved visit on who holds the key, what's pledged and what would fit.
-spec fn is_true_to(db: State, sent: ShownVisit, visit: Visit) -> Bool {
+// What's sent agrees with the saved visit on who holds the key and what's pledged. Its room is
+// never below none, and fits just the crates that the visit would take now.
+spec fn is_true_to(db: State, now: Moment, sent: ShownVisit, visit: Visit) -> Bool {
   sent.is_confirmed == (any _, entry in visit.entries { entry.duty is :key_holder })
     and sent.is_confirmed == (sent.key_holder is not none)
     and (if sent.key_holder is some(holder) {
@@ -131,11 +132,12 @@ spec fn is_true_to(db: State, sent: ShownVisit, visit: Visit) -> Bool {
     })
     and sent.capacity == visit.capacity
     and sent.pledged == visit.pledged()
-    and every day: Day {
-      sent.room.slack[day] == visit.capacity.limit(day) - visit.due_by(day)
+    and sent.room.fits(Load {})
+    and every load: Load {
+      load.is_empty() or sent.room.fits(load) == visit.would_take(load, now)
     }
 }
 
-spec fn is_as_saved(db: State, sent: ShownVisit) -> Bool {
-  db.visits.row((sent.date, sent.site_id)) is some(visit) and is_true_to(db, sent, visit)
+spec fn is_as_saved(db: State, now: Moment, sent: ShownVisit) -> Bool {
+  db.visits.row((sent.date, sent.site_id)) is some(visit) and is_true_to(db, now, sent, visit)
 }

@@ -24,8 +24,8 @@ pub data Advice {
 }
 
 export query advice(user: User, db: State, now: Now, zone: ServerZone) -> Advice {
-  claim if succeeds { are_sound(db, result.date, result.stops) }
-  claim if succeeds { are_sound(db, result.date, result.alternatives) }
+  claim if succeeds { are_sound(db, result.date, now, result.stops) }
+  claim if succeeds { are_sound(db, result.date, now, result.alternatives) }
 
   // Every spare crate is either in a stop or left over.
   claim if succeeds {
@@ -53,7 +53,7 @@ export query advice(user: User, db: State, now: Now, zone: ServerZone) -> Advice
   var found = Advice { date, stock, spare, stops: [], alternatives: [], left_over: spare }
   stops = plan.stops_for(sellable, visits.map(((_, visit)) => visit.room()))
   for done, stop in stops {
-    invariant are_sound(db, date, found.stops) and found.stops.size == done
+    invariant are_sound(db, date, now, found.stops) and found.stops.size == done
     invariant every i in 0..done {
       found.stops[i].site_id == visits[stops[i].site].0 and found.stops[i].load == stops[i].load
     }
@@ -74,7 +74,7 @@ export query advice(user: User, db: State, now: Now, zone: ServerZone) -> Advice
   }
 
   for site, (site_id, visit) in visits {
-    invariant are_sound(db, date, found.alternatives)
+    invariant are_sound(db, date, now, found.alternatives)
 
     load = visit.room().share_of(sellable)
     if load.is_empty() or stops.any(stop => stop.site == site) { continue }
@@ -99,15 +99,13 @@ fn by_preference(db: State, date: time.Date, driver_id: Str) -> List<(Text, Visi
   visits
 }
 
-// Each is for a visit on that day's roster, and has some crates, which would keep it within its
-// caps. It's called confirmed exactly if the visit has a key holder.
-spec fn are_sound(db: State, date: time.Date, suggestions: [Suggestion]) -> Bool {
+// Each is for a visit on that day's roster, and has some crates, which it would take now. It's
+// called confirmed exactly if the visit has a key holder.
+spec fn are_sound(db: State, date: time.Date, now: Moment, suggestions: [Suggestion]) -> Bool {
   every suggestion in suggestions {
     db.visits.row((date, suggestion.site_id)) is some(visit)
       and not suggestion.load.is_empty()
-      and (every day: Day {
-        visit.due_by(day) + suggestion.load.due_by(day) <= visit.capacity.limit(day)
-      })
+      and visit.would_take(suggestion.load, now)
       and suggestion.is_confirmed == any _, entry in visit.entries { entry.duty is :key_holder }
   }
 }

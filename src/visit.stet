@@ -101,6 +101,13 @@ pub fn Hours.first_day(self, now: Moment) -> Day {
   if now < @last_call { 0 } else { 1 }
 }
 
+// Whether these crates could still be pledged, on top of all the others.
+pub spec fn Visit.would_take(self, load: Load, now: Moment) -> Bool {
+  now < @hours.closes and (now < @hours.last_call or load.by_day[0] == 0) and every day: Day {
+    @due_by(day) + load.due_by(day) <= min(@capacity.space, @capacity.sellable_by(day))
+  }
+}
+
 // Nothing is refused without one of these reasons, so whatever would sell is accepted.
 pub spec fn Visit.should_accept(self, driver_id: Str, entry: Entry, now: Moment) -> Bool {
   others = @without(driver_id)
