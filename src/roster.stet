@@ -99,7 +99,7 @@ fn shown(
     key_holder: visit.key_holder().map(id => crew_member(db, user, id, visit.entries[id], is_open)),
     pledged: visit.pledged(),
     due_by: List.filled_by(day_count, day => visit.due_by(day)),
-    room: visit.room(),
+    room: visit.room_at(now),
     room_without_me: visit.without(user.id).room(),
     first_day: visit.hours.first_day(now),
     is_open,

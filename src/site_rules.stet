@@ -5,8 +5,8 @@ import ./calendar
 import ./state { Site, State }
 import ./visit { Visit }
 
-// Names that read alike have the same key. A browser draws a run of spaces as one, and a phone curls
-// an apostrophe as it's typed.
+// Names that read alike have the same key. A browser draws a run of spaces as one, and a phone
+// curls an apostrophe as it's typed.
 pub fn name_key(name: Str) -> Text {
   var visible = ""
   for character in name.chars {

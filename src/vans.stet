@@ -3,7 +3,7 @@ import calls { Edit }
 import time
 import server/backend { Now, ServerZone, Staff, Tx, User }
 import server/private_rows { Private }
-import ../share/load { Day, Load, day_count }
+import ../share/load { Day, Load }
 import ./access
 import ./account
 import ./calendar
@@ -35,23 +35,19 @@ export query advice(user: User, db: State, now: Now, zone: ServerZone) -> Advice
     }
   }
 
-  // A crate is only left over if there's no room for it, or it expires today, when it may be too
-  // late.
+  // A crate is only left over if no visit would take it.
   claim if succeeds {
-    every day in 1..day_count {
-      result.left_over.by_day[day] == 0 or fill_every_visit(db, result.date, result.stops, day)
+    every day: Day {
+      result.left_over.by_day[day] == 0 or fill_every_visit(db, result.date, now, result.stops, day)
     }
   }
 
   date = calendar.today(zone, now)
   stock = stock_of(db, user, user.id, date)
   spare = unpledged(db, stock, user.id, date)
-  var sellable = copy spare
-  if calendar.hours_on(zone, date).first_day(now) > 0 { sellable.by_day[0] = 0 }
-
   visits = by_preference(db, date, user.id)
   var found = Advice { date, stock, spare, stops: [], alternatives: [], left_over: spare }
-  stops = plan.stops_for(sellable, visits.map(((_, visit)) => visit.room()))
+  stops = plan.stops_for(spare, visits.map(((_, visit)) => visit.room_at(now)))
   for done, stop in stops {
     invariant are_sound(db, date, now, found.stops) and found.stops.size == done
     invariant every i in 0..done {
@@ -76,7 +72,7 @@ export query advice(user: User, db: State, now: Now, zone: ServerZone) -> Advice
   for site, (site_id, visit) in visits {
     invariant are_sound(db, date, now, found.alternatives)
 
-    load = visit.room().share_of(sellable)
+    load = visit.room_at(now).share_of(spare)
     if load.is_empty() or stops.any(stop => stop.site == site) { continue }
     found.alternatives.push(suggest(db, site_id, visit, load))
   }
@@ -111,11 +107,17 @@ spec fn are_sound(db: State, date: time.Date, now: Moment, suggestions: [Suggest
 }
 
 // After these stops, no visit on the roster has room for a crate with this use-by day.
-spec fn fill_every_visit(db: State, date: time.Date, stops: [Suggestion], day: Day) -> Bool {
+spec fn fill_every_visit(
+  db: State,
+  date: time.Date,
+  now: Moment,
+  stops: [Suggestion],
+  day: Day,
+) -> Bool {
   every site_id: Text {
     if db.visits.row((date, site_id)) is some(visit) {
-      visit.room().offered_for(day) == 0 or any stop in stops {
-        stop.site_id == site_id and stop.load.due_by(day) == visit.room().offered_for(day)
+      visit.room_at(now).offered_for(day) == 0 or any stop in stops {
+        stop.site_id == site_id and stop.load.due_by(day) == visit.room_at(now).offered_for(day)
       }
     }
   }

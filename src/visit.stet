@@ -72,6 +72,19 @@ pub fn Visit.room(self) -> Room {
   room
 }
 
+// The part of that which can still be pledged. Whatever offers drivers room goes by this.
+pub fn Visit.room_at(self, now: Moment) -> Room {
+  claim result.fits(Load {})
+  claim every load: Load {
+    load.is_empty() or result.fits(load) == @would_take(load, now)
+  }
+
+  var room = @room()
+  if now >= @hours.closes or not room.fits(Load {}) { return Room { slack: [0; day_count] } }
+  if now >= @hours.last_call { room.slack[0] = 0 }
+  room
+}
+
 pub fn Visit.without(self, driver_id: Str) -> Visit {
   claim every id: Text {
     result.entries.get(id) == if id == driver_id { none } else { @entries.get(id) }

@@ -56,3 +56,17 @@ test "after the last call, crates that expire today can be kept but not added" {
   visit.sign_up("ann", Entry { ..filling(2, 0), duty: :key_holder }, noon + 3h)
   visit.sign_up("bo", filling(1, 1), noon + 3h)
 }
+
+test "the room on offer shrinks at the last call, and goes at closing or if it's over a cap" {
+  var visit = lobby(daily_sales: 120)
+  visit.sign_up("ann", filling(2, 0), noon)
+  expect room_by_day(visit, noon + 3h - 1ms) == [3, 4, 4, 4, 4, 4, 4]
+  expect room_by_day(visit, noon + 3h) == [0, 4, 4, 4, 4, 4, 4]
+  expect room_by_day(visit, noon + 12h) == [0, 0, 0, 0, 0, 0, 0]
+  visit.capacity = each(Capacity { space: 1, daily_sales: 120 }, lobby().capacity)
+  expect room_by_day(visit, noon) == [0, 0, 0, 0, 0, 0, 0]
+}
+
+fn room_by_day(visit: Visit, now: Moment) -> List<Int> {
+  List.filled_by(7, day => visit.room_at(now).for_day(day))
+}

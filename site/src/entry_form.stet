@@ -57,7 +57,9 @@ pub view EntryForm(visit: ShownVisit, suggested: Load) {
       for day in 0..day_count {
         already = @saved?.load.by_day[day] else 0
         is_too_late = day < visit.first_day and @chosen.by_day[day] >= already
-        more = @room.for_day(day)
+
+        // If the others' pledges are over any cap, no day has room.
+        more = min(@room.for_day(day), visit.room_without_me.offered_for(day))
         <CratePicker
           today={visit.date}
           day={day}

@@ -104,7 +104,7 @@ view CrewChips(visit: ShownVisit) {
 view RoomStrip(visit: ShownVisit) {
   <ol class="room-strip">
     for day in 0..day_count {
-      room = if day < visit.first_day { 0 } else { visit.room.offered_for(day) }
+      room = visit.room.offered_for(day)
       <li class.none={room == 0} class.plenty={room >= 4}>
         <small>{wording.short_day_name(visit.date, day)}</small>
         <b>"{room}"</b>
