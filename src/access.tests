@@ -1,11 +1,12 @@
+import calls { Seen }
 import server/access_test { Customer }
 import server/scenarios { anonymous }
 import server/two_worlds
 import ./account { joined, signed_in }
-import ./entries { filling, join, removing_first, seen_by }
+import ./entries { Signup, filling, join, removing_first, seen_by }
 import ./main { play }
 import ./people { id_of, invited }
-import ./posting { posted }
+import ./posting { monday, posted }
 import ./vans { listing }
 
 // This fails if a user can see or change what's another's, or use what's only for staff. It finds
@@ -57,6 +58,8 @@ fn set_up_users(name: Str) -> Customer {
     (posted(admin, "{name}'s site", 20, 120), posted(admin, "{name}'s last", 9, 99))
   join(user, left_site, filling(1, 1))
   admin.send(removing_first(seen_by(admin, left_site)))
+  admin.send(Server.posting.cancel(monday, left_site, Seen.of(List<Signup>())))
+  admin.send(Server.posting.post(monday, left_site, 9))
   join(user, site, filling(1, 1))
   user.send(removing_first(seen_by(user, site)))
   join(user, site, filling(2, 1))
