@@ -3,7 +3,7 @@ import tzdata
 import server/scenarios { kill, move_clock, start }
 import ../share/load { Load }
 import ./account { joined, signed_in }
-import ./entries { filling, join, joining, removing_first, seen_by }
+import ./entries { Entry, filling, join, joining, opening, removing_first, seen_by }
 import ./main { play }
 import ./people { invited }
 import ./posting { add_site, monday, posted_station, tuesday }
@@ -102,5 +102,24 @@ test "after TZ is corrected, the plan and the grid only offer what a visit would
     expect ann.send(joining(station, filling(1, 1))) fails e and e.kind is :forbidden
     expect ann.send(Server.vans.advice()).stops.is_empty()
     expect ann.send(Server.roster.on_date(none)).visits[0].room.offered_for(6) == 0
+  })
+}
+
+test "after TZ is corrected, a disabled driver doesn't keep the key to an open visit"
+    with scenarios {
+  play(() => {
+    move_clock(16h)  // It's 1 am on Tuesday in UTC, and Monday evening in New York.
+    (dispatcher, (ann, ann_id)) = (signed_in("admin"), invited("ann"))
+    station = add_site(dispatcher, "Station", 120)
+    dispatcher.send(Server.posting.post(tuesday, station, 8))
+    _ = ann.send(Server.entries.save(tuesday, station, Edit<Entry?>.of(none, opening(8, 1))))
+    kill()
+    start(["TZ=EST5"])
+    dispatcher.send(Server.people.set_disabled(ann_id, true))
+
+    move_clock(12h)
+    expect dispatcher.send(Server.roster.on_date(none)).visits
+        .map(it => (it.is_confirmed, it.pledged))
+      == [(false, 0)]
   })
 }
