@@ -1,10 +1,11 @@
-// What the mutations in entries.stet do. Nothing calls these functions, which are only here to be
+// What the mutations do to entries. Nothing calls these functions, which are only here to be
 // proved. If the mutations had the claims themselves, the proofs of `State.rules` would go by those
 // and not by their code, and would be much harder to find.
 import calls { Edit, Seen }
 import time
-import server/backend { Tx }
+import server/backend { ServerZone, Staff, Tx }
 import ./entries { Entry, Signup }
+import ./people
 import ./state { State }
 
 pub fn save(edit db: State, edit tx: Tx, date: time.Date, site_id: Text, change: Edit<Entry?>) {
@@ -32,4 +33,17 @@ pub fn remove(edit db: State, edit tx: Tx, date: time.Date, site_id: Text, seen:
   }
 
   entries.remove(edit db, edit tx, date, site_id, seen)
+}
+
+// Someone who can't sign in is left on no visit that's under way, in whichever zone it was posted.
+pub fn disable(staff: Staff, edit db: State, edit tx: Tx, zone: ServerZone, id: Text) {
+  claim if succeeds {
+    every key: (time.Date, Text) {
+      if db.visits.row(key) is some(visit) and visit.hours.could_be_current(key.0, tx.now) {
+        not visit.entries.has(id)
+      }
+    }
+  }
+
+  people.set_disabled(staff, edit db, edit tx, zone, id, true)
 }
