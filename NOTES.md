@@ -29,7 +29,7 @@
 ## Other rules
 - A crate holds 12 items. A site is expected to sell half of its usual daily sales on the afternoon of the top-up, and all of them on each day after. Only whole crates count, and food may be sold on its use-by day.
 - A use-by day is today or one of the next six. Anything later is pledged as the sixth, which can only understate what will sell.
-- The day and the hour are the server's, in the zone that TZ names. Nothing can be posted unless that's from 12 hours behind UTC to 14 ahead, as every real zone is. A site is posted for today only, and at most once.
+- The day and the hour are the server's, in the zone that TZ names. Nothing can be posted unless that's from 12 hours behind UTC to 14 ahead, as every real zone is. A site is posted for today only, and at most once. If TZ is changed, visits that are posted already keep their hours.
 - A driver has one entry at a site, which can hold crates with several use-by days. They may join several sites.
 - A key holder may come with no crates, so that a full site can still be opened.
 - When the key holder leaves, the fillers' pledges stand, and the visit waits for another.
@@ -37,7 +37,7 @@
 - A site's space or sales can't be lowered below what's been pledged. The dispatcher releases someone first.
 - If a stricter sales estimate ever leaves a visit over its caps, it offers no room. Drivers can still leave or be released, but any other change has to bring it within them.
 - A driver sees a notice for the rest of that day, until they dismiss it or join that site again.
-- Disabling someone's account releases their entries for today.
+- Disabling someone's account releases their entries at every visit that's still open.
 - The list of what's in a van only guides its driver, and doesn't limit what they pledge. It starts empty each day.
 - No two sites have the same name, whatever its case, the spaces between its words, the shape of its apostrophes or any invisible characters. A site is retired and never deleted, so that earlier rosters still make sense.
 - The sample sites can be loaded only while there are no sites.

@@ -7,6 +7,7 @@ import ../share/load { Load, day_count }
 import ../share/wording
 import ./access
 import ./account
+import ./calendar
 import ./state { State }
 import ./visit { Refusal, Visit }
 
@@ -55,10 +56,27 @@ export mutation remove(
 }
 
 // A driver who can no longer sign in mustn't keep a visit confirmed, or hold room that others need.
-pub fn release_everywhere(edit db: State, tx: Tx, today: time.Date, driver_id: Str) {
+pub fn release_everywhere(edit db: State, tx: Tx, driver_id: Str) {
   original = copy db.visits
   spec earlier_notices = db.notices
-  for key in original.all().under(today).keys() {
+  keys = visits_on(db, calendar.possible_todays(tx.now))
+  prove every key: (time.Date, Text) {
+    if original.row(key) is some(visit) and visit.hours.could_be_current(key.0, tx.now) {
+      keys.has(key)
+    }
+  } by {
+    if original.row(key) is some(visit) and visit.hours.could_be_current(key.0, tx.now) {
+      calendar.no_open_visit_is_missed(key.0, visit.hours, tx.now, tx.now)
+    }
+  }
+
+  for done, key in keys {
+    invariant every seen in keys[..done] {
+      if db.visits.row(seen) is some(left) and tx.now < left.hours.closes {
+        not left.entries.has(driver_id)
+      }
+    }
+
     // Each visit is either as it was, or is still open and has lost just this driver, who is told.
     invariant every any_key: (time.Date, Text) {
       identical(db.visits.row(any_key), original.row(any_key))
@@ -77,6 +95,23 @@ pub fn release_everywhere(edit db: State, tx: Tx, today: time.Date, driver_id: S
     db.visits.put(key, visit.without(driver_id))
     db.notices.put((driver_id, key.0, key.1), :released)
   }
+}
+
+fn visits_on(db: State, dates: [time.Date]) -> List<(time.Date, Text)> {
+  claim every key: (time.Date, Text) {
+    db.visits.row(key) is none or not dates.has(key.0) or result.has(key)
+  }
+
+  var keys = List<(time.Date, Text)>()
+  for done, date in dates {
+    invariant every key: (time.Date, Text) {
+      db.visits.row(key) is none or not dates[..done].has(key.0) or keys.has(key)
+    }
+
+    keys.append(db.visits.all().under(date).keys())
+  }
+
+  keys
 }
 
 fn explain(db: State, refusal: Refusal, others: Visit, offered: Load, today: time.Date) -> Text {

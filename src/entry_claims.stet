@@ -3,7 +3,7 @@
 // and not by their code, and would be much harder to find.
 import calls { Edit, Seen }
 import time
-import server/backend { ServerZone, Staff, Tx }
+import server/backend { Staff, Tx }
 import ./entries { Entry, Signup }
 import ./people
 import ./state { State }
@@ -36,7 +36,7 @@ pub fn remove(edit db: State, edit tx: Tx, date: time.Date, site_id: Text, seen:
 }
 
 // Someone who can't sign in is left on no visit that's under way, in whichever zone it was posted.
-pub fn disable(staff: Staff, edit db: State, edit tx: Tx, zone: ServerZone, id: Text) {
+pub fn disable(staff: Staff, edit db: State, edit tx: Tx, id: Text) {
   claim if succeeds {
     every key: (time.Date, Text) {
       if db.visits.row(key) is some(visit) and visit.hours.could_be_current(key.0, tx.now) {
@@ -45,5 +45,5 @@ pub fn disable(staff: Staff, edit db: State, edit tx: Tx, zone: ServerZone, id: 
     }
   }
 
-  people.set_disabled(staff, edit db, edit tx, zone, id, true)
+  people.set_disabled(staff, edit db, edit tx, id, true)
 }

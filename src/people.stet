@@ -5,13 +5,12 @@
 // Nothing here sets a password or an address, since whoever can do that can sign in as anyone, and
 // read what's private to them. People choose their own passwords, by a link that's mailed to them.
 import fields
-import server/backend { After, ServerZone, Staff, Tx }
+import server/backend { After, Staff, Tx }
 import server/members
 import server/password_reset
 import ./account
 import ./account { UserName }
 import ./account_mail
-import ./calendar
 import ./entries
 import ./roles
 import ./roles { Role }
@@ -89,13 +88,12 @@ export mutation set_disabled(
   staff: Staff,
   edit db: State,
   edit tx: Tx,
-  zone: ServerZone,
   id: Text,
   is_disabled: Bool,
 ) {
   if is_disabled {
     members.disable(edit tx, id, members.as_staff(staff), database)
-    entries.release_everywhere(edit db, tx, calendar.today(zone, tx.now), id)
+    entries.release_everywhere(edit db, tx, id)
   } else {
     members.enable(edit tx, id, members.as_staff(staff), database)
   }
