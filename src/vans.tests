@@ -97,6 +97,25 @@ test "a driver lists their van, and follows the plan" with scenarios, test_tabs 
   })
 }
 
+test "crates that are counted but not saved outlast a reload, or a look at another screen"
+    with scenarios, test_tabs {
+  play(() => {
+    (station, ann) = (posted_station(signed_in("admin")), joined("ann"))
+    tab = ann.open_tab(each("/van", "/days/{monday}/{station}"))
+    tab.click("One more for Friday")
+    tab.type("Crates for tomorrow", "3")
+    wait(2s)
+    if each(true, false) {
+      tab.reload()
+    } else {
+      tab.click("Your account")
+      tab.back()
+    }
+
+    expect [1, 4].map(day => tab.value(crates_field(day))) == ["3", "1"]
+  })
+}
+
 test "a stop in the plan says whether it has a key holder" with scenarios, test_tabs {
   play(() => {
     (station, ann, bo) = (posted_station(signed_in("admin")), joined("ann"), joined("bo"))
