@@ -39,5 +39,6 @@
 - A driver sees a notice for the rest of that day, until they dismiss it or join that site again.
 - Disabling someone's account releases their entries at every visit that's still open.
 - The list of what's in a van only guides its driver, and doesn't limit what they pledge. It starts empty each day.
+- Crates that a driver has counted but not saved are kept on their device, and are marked as unsaved when they come back that day.
 - No two sites have the same name, whatever its case, the spaces between its words, the shape of its apostrophes or any invisible characters. A site is retired and never deleted, so that earlier rosters still make sense.
 - The sample sites can be loaded only while there are no sites.

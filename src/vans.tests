@@ -1,6 +1,6 @@
 import calls { ExportCall }
 import test_tabs { css }
-import server/scenarios { TestClient, anonymous, becomes_true, wait }
+import server/scenarios { TestClient, anonymous, becomes_true, move_clock, wait }
 import server/two_worlds
 import ../share/load { Crates }
 import ./account { joined, signed_in }
@@ -113,6 +113,17 @@ test "crates that are counted but not saved outlast a reload, or a look at anoth
     }
 
     expect [1, 4].map(day => tab.value(crates_field(day))) == ["3", "1"]
+  })
+}
+
+test "yesterday's unsaved counts don't come back as today's" with scenarios, test_tabs {
+  play(() => {
+    tab = joined("ann").open_tab("/van")
+    tab.click("One more for tomorrow")
+    wait(2s)
+    move_clock(24h)
+    if each(true, false) { tab.reload() } else { wait(2m) }
+    expect tab.value("Crates for tomorrow") == "0"
   })
 }
 

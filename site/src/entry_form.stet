@@ -1,4 +1,5 @@
 // The form in which a driver joins a visit, or changes their entry.
+import drafts
 import editing { Draft }
 import widgets/toasts
 import ../../share/load { Day, Load, day_count }
@@ -71,6 +72,7 @@ pub view EntryForm(visit: ShownVisit, suggested: Load) {
       }
     </fieldset>
     <Field label="Arriving at (optional)" type="time" value={edit @draft.arrives}/>
+    <drafts.Autosave name="entry"/>
     <button class="primary">
       if @saved is none { "Join" } else { "Save changes" }
     </button>

@@ -1,4 +1,5 @@
 // A driver's afternoon: what's in their van, where to take it, and where they're going already.
+import drafts
 import editing { Draft }
 import icons { Icon }
 import time
@@ -54,6 +55,8 @@ view StockForm(advice: Advice) {
         </CratePicker>
       }
     </div>
+    // Use-by days are counted from the date, so another day's draft mustn't come back.
+    <drafts.Autosave name="van {advice.date}"/>
     <button class="primary">"Save and find sites"</button>
   </form>
 }
