@@ -31,6 +31,18 @@ test "the advice allows for everyone's pledges, and says what can't be sold" wit
   })
 }
 
+test "what's spare is the van less the driver's pledges at every site" with scenarios {
+  play(() => {
+    (dispatcher, ann) = (signed_in("admin"), joined("ann"))
+    join(ann, posted_lobby(dispatcher), filling(1, 1))
+    join(ann, posted_station(dispatcher), opening(2, 1))
+    join(ann, posted(dispatcher, "Kiosk", 9, 99), filling(3, 2))
+    _ = ann.send(listing([0, 7, 1, 0, 0, 0, 0]))
+    expect ann.send(Server.vans.advice()).spare == Load.of(4, 1)
+    expect dispatcher.send(Server.vans.still_to_place()).map(van => van.load) == [Load.of(4, 1)]
+  })
+}
+
 test "of sites that take as much, their own comes first, and then a confirmed one" with scenarios {
   play(() => {
     (dispatcher, ann, bo) = (signed_in("admin"), joined("ann"), joined("bo"))
