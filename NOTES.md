@@ -1,13 +1,16 @@
 # Notes
 
 ## Open questions
-- **Should food from an earlier top-up count against today's cap?** It doesn't. The dispatcher posts a site because its machines stand empty, and the app can't see what has really sold. When a site is posted while an earlier top-up is still in date, the dispatcher is reminded of it, and can offer less space.
+The first two let through food that would expire by the app's own estimate, so they need the owner's answer before a release.
+- **Should food from an earlier top-up count against today's cap?** It doesn't, and the dispatcher is only reminded of it. So a lobby that sells 10 a day takes 5 crates dated Sunday on Monday, and 4 more on Tuesday. That's 108 items, of which it would sell 65. The alternative is to take what the estimate says is unsold off the new cap. But the app can't see what has really sold, so that would turn crates away from a machine that's empty, unless the dispatcher could say so.
+- **Should food that comes late still be credited with the afternoon's sales?** It is, and arrival times are only shown. At 11:50 pm, a site that sells 120 a day still takes 15 crates dated tomorrow, which is 60 items too many. Before 3 pm it takes 5 dated today from a driver who says that they'll arrive at 11:30 pm. The alternative is to refuse arrivals after 3 pm for today's food, and to count only whole days for pledges made after then. A lobby that sells 10 a day would then take nothing dated tomorrow after 3 pm.
+- **Should there be a limit on what one driver takes on?** There's none. One driver can hold every site's key and pledge all of its room, whatever is in their van, until the dispatcher releases them.
 - **Do sites sell less at weekends?** The brief gives a site one figure for its usual daily sales, so every day counts alike.
 - **Does the dispatcher confirm a visit by hand?** No. A visit is confirmed exactly while it has a key holder.
 
 ## Rules that must always hold
-1. A site is never pledged more crates than it has space for.
-2. A site is never pledged more than it can sell in time. For each use-by day, the crates that are due by then, from all drivers together, are no more than the site can sell by then.
+1. A visit is never pledged more crates than its site has space for.
+2. A visit is never pledged more than its site can sell in time. For each use-by day, the crates that are due by then, from all drivers together, are no more than the site can sell from that visit's noon until then.
 3. Those hold when two pledges arrive together, and when the dispatcher changes a site's figures.
 4. A refused pledge changes nothing.
 5. A visit has at most one key holder, and is confirmed only while it has one.

@@ -14,7 +14,7 @@ Open http://127.0.0.1:8081, sign in as that admin, and press **Load sample sites
 
 ## What's proved
 These hold for every mutation, including any that's added later, and are also checked as each change is saved (src/state.stet). No change may skip their proofs. They're about changes, so they say nothing of rows that an older release saved.
-- No change takes a site's pledges over its space, or over what it can sell by their dates. Within those caps, the estimated sales leave no pledged crate to expire (src/no_waste.stet).
+- No change takes a visit's pledges over its space, or over what it can sell by their dates. Within those caps, the estimated sales leave no pledged crate to expire, if the crates are on sale from noon and the site has no other food to sell (src/no_waste.stet). Nothing enforces either of those, and NOTES.md asks about both.
 - If a stricter estimate ever leaves a visit over its caps, it can only lose entries, be canceled or be brought within them. The excess never grows.
 - No change gives a visit a second key holder, or a filler with no crates.
 - From a visit's last call, no driver's crates that expire that day go up.
@@ -27,10 +27,10 @@ These hold for every mutation, including any that's added later, and are also ch
 Those rules can't read the server's time zone. That the last call and the closing time are the depot's own 3 pm and midnight is only tested.
 
 These are proved of the server's exports. They stop at the values that an export is given and returns.
-- From an up-to-date screen, an entry for an open visit is saved just as it was sent, unless it's over a cap, takes a key that's held, adds today's food after the last call, or is a filler's with no crates. A refused one changes nothing. A withdrawal or release that succeeds leaves the driver off the visit (src/entry_claims.stet).
-- Each visit on the roster is sent as confirmed exactly when it has a key holder, and with that person's name. Its pledged total and its room agree with what's saved. That every visit and every other driver is listed is only tested.
-- Each site that's suggested for a van is on the roster, has room for those crates, and is called confirmed exactly when it has a key holder.
-- Each of a van's spare crates is in one stop of the plan, or is left over. It's only left over if no site would have room for it, or if it expires today. Working out what's spare, and when today's crates can still be placed, is only tested.
+- From an up-to-date screen, an entry for an open visit is saved just as it was sent, unless it's over a cap, takes a key that's held, adds today's food after the last call, or is a filler's with no crates. A refused one changes nothing. A withdrawal or release that succeeds leaves the driver off the visit, and disabling a driver leaves them on no visit that's under way (src/entry_claims.stet).
+- Each visit on the roster is sent as confirmed exactly when it has a key holder, and with that person's name. Its pledged total agrees with what's saved, and the grid's room fits just the crates that it would take now. That every visit and every other driver is listed is only tested, and so is the room in the pledge form.
+- Each site that's suggested for a van is on the roster, would take those crates now, and is called confirmed exactly when it has a key holder.
+- Each of a van's spare crates is in one stop of the plan, or is left over. It's only left over if no site would take it after those stops. Working out what's spare is only tested.
 
 These are proved of the functions that decide. That they're called with the right values is only tested.
 - The room for a use-by day is exact: that many crates fit, and one more doesn't.
@@ -39,17 +39,18 @@ These are proved of the functions that decide. That they're called with the righ
 
 ## What's checked at run time
 These are checked on every change that could break them, which isn't saved if it does. They have tests too, but no proof.
-- No two sites have the same name.
+- No two sites have names that differ only in case, spacing, apostrophes or invisible characters. One site that's listed under two different names would get two caps.
 - Only a dispatcher sets someone else's name.
 - A new visit's hours suit its date in some time zone on Earth. It's proved that no mutation gets around this check.
 
 ## What's only tested
 - Everything on the page, including its figures, its chart, its wording and the key holder that it names.
 - Calls that arrive together. The store saves one change at a time, which the proofs take on trust. Each simulated race runs some 200 times or more, and one checks that whatever four people do at once is as if they had taken turns (src/races.tests). test/races.py runs 200 races of twelve drivers against the built server on four cores, and then kills and restarts it.
-- That the dispatcher's valid changes and a driver's withdrawals are accepted. src/model.tests compares the server with a plain model, through a day of random steps.
-- Screens that are out of date, lost replies, crashes and restarts.
+- That the dispatcher's valid changes and a driver's withdrawals are accepted. src/model.tests compares the server with a plain model, through a day of random steps, some from screens that are out of date.
+- That a screen that's out of date can't overwrite or remove what it hasn't shown.
+- Lost replies, crashes and restarts.
 - That no reply tells one driver what's in another's van.
-- Showing notices, the reminder of earlier top-ups, accounts, and releasing a disabled driver's entries.
+- Showing notices, the reminder of earlier top-ups, and accounts.
 
 Whether a site really sells as the estimate says is neither proved nor tested.
 
@@ -64,7 +65,7 @@ The page uses Stet's look, icons and avatars, its dialogs, toasts and menus, and
 For a hosting service, run `stet release --verify --target x86_64-linux-gnu` and then `stet deploy docker`, which adds a Dockerfile and out/backup. Ship everything in out/, and give it these settings. `stet doc DEPLOY BACKUPS` has the rest.
 - HOST=0.0.0.0 serves other machines, and PORT is 8080 by default. HOSTS lists the names that people call it by, separated by commas, such as notes.example.com or a router's nas.lan or nas.fritz.box. The server refuses any other, apart from an address or a local name such as localhost.
 - STET_BEHIND_PROXY=https says that a proxy in front of it handles TLS. With no proxy, as on a local network, set it to `none`. Passwords and cookies then travel unencrypted.
-- TZ is the depot's time zone, such as Europe/London. It decides when the day turns, and when it's 3 pm.
+- TZ is the depot's time zone, such as Europe/London. It decides when the day turns, and when it's 3 pm. Set it before posting a site, since a visit keeps the hours that it was posted with.
 - DATA is the folder that it saves in, which has to be on a disk that lasts. After the first start, set DATA_THERE=1, so that it won't start empty if that disk is missing. Back it up with `out/backup --from FOLDER --to NEW_FOLDER`, and never with cp.
 - ADMIN_EMAIL and ADMIN_PASSWORD add an admin. Use an address that's yours, since its mail can reset the password. If no admin can sign in, a new address adds another.
 - SMTP is the mail relay's HOST:PORT, and SMTP_LOGIN is user:password@HOST if it needs a login. MAIL_FROM is the sender's address, and SITE_URL is where a mail's links lead.

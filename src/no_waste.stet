@@ -1,5 +1,6 @@
 // The harm that the caps are there to prevent: food that doesn't fit in the machines, or that
 // expires in them. This works from each driver's crates, and shares none of the sums in visit.stet.
+// It takes the crates to be on sale from noon, and to be all the food that the site has.
 import ../share/load { Day }
 import ./visit { Entry, Visit }
 import ./visit_rules
