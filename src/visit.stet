@@ -72,7 +72,7 @@ pub fn Visit.room(self) -> Room {
   room
 }
 
-// The part of that which can still be pledged. Whatever offers drivers room goes by this.
+// The part of that which can still be pledged. The grid and the plan go by this.
 pub fn Visit.room_at(self, now: Moment) -> Room {
   claim result.fits(Load {})
   claim every load: Load {
@@ -132,6 +132,13 @@ pub spec fn Visit.should_accept(self, driver_id: Str, entry: Entry, now: Moment)
       others.due_by(day) + entry.load.due_by(day)
         <= min(@capacity.space, @capacity.sellable_by(day))
     }
+}
+
+// What's offered to a driver who hasn't joined is just what's then accepted from them.
+pub proof fn offers_are_honored(visit: Visit, driver_id: Text, load: Load, now: Moment) {
+  require not visit.entries.has(driver_id) and not load.is_empty()
+  claim visit.would_take(load, now)
+    == (now < visit.hours.closes and visit.should_accept(driver_id, Entry { load }, now))
 }
 
 // Adds the driver's entry, or replaces the one that they have.
