@@ -15,16 +15,21 @@ pub fn opening(crates: Int, day: Int) -> Entry {
   Entry { ..filling(crates, day), duty: :key_holder }
 }
 
-pub fn joining(site_id: Str, entry: Entry, was: Entry? = none) -> ExportCall<Entry?> {
-  Server.entries.save(monday, site_id, Edit<Entry?>.of(was, entry))
+pub fn joining(site_id: Str, entry: Entry, was: Entry? = none, date: time.Date = monday) -> ExportCall<Entry?> {
+  Server.entries.save(date, site_id, Edit<Entry?>.of(was, entry))
 }
 
-pub fn join(driver: TestClient, site_id: Str, entry: Entry, was: Entry? = none) {
-  _ = driver.send(joining(site_id, entry, was))
+pub fn join(driver: TestClient, site_id: Str, entry: Entry, was: Entry? = none, date: time.Date = monday) {
+  _ = driver.send(joining(site_id, entry, was, date))
 }
 
-pub fn seen_by(client: TestClient, site_id: Str) -> ShownVisit {
-  client.send(Server.roster.one(monday, site_id))
+pub fn seen_by(client: TestClient, site_id: Str, date: time.Date = monday) -> ShownVisit {
+  client.send(Server.roster.one(date, site_id))
+}
+
+// The room that the grid shows, for each use-by day.
+pub fn room_of(visit: ShownVisit) -> List<Int> {
+  List.filled_by(7, day => visit.room.offered_for(day))
 }
 
 // The call that removes whoever is listed first.
