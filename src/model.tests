@@ -1,11 +1,12 @@
-// Compares the server with a plain model of one site's Monday. The model is written from NOTES.md,
+// Compares the server with a plain model of one site. The model is written from NOTES.md,
 // and calls none of the server's code.
 import calls { Edit, Seen }
 import random
+import time
 import server/scenarios { Reply, TestClient, kill, move_clock, start }
 import ../share/load { Load }
 import ./account { signed_in }
-import ./entries { Entry, Signup, joining }
+import ./entries { Entry, Signup, joining, room_of }
 import ./main { play }
 import ./people { id_of, invited }
 import ./posting { monday, posted }
@@ -27,24 +28,75 @@ pub type Step =
   | cancel(by: Person, seen: Map<Person, Pledge>)
   | post(by: Person, space: Int)
 
+// The items in the machine, for each use-by day from today on.
+data Machine { items: List<F64> = List.filled(7, 0.0) }
+
+fn Machine.fill(edit self, crates: [Int]) {
+  for day in crates { @items[day] += 12.0 }
+}
+
+fn Machine.sell_for_half_a_day(edit self, daily_sales: Int) {
+  var customers = F64(daily_sales) / 2.0
+  for edit items in @items {
+    sold = min(items, customers)
+    items -= sold
+    customers -= sold
+  }
+}
+
+// Goes from one noon to the next, and returns the items that are thrown away at midnight.
+fn Machine.run_for_a_day(edit self, daily_sales: Int, delivered: [Pledge]) -> F64 {
+  for pledge in delivered { @fill(pledge.crates) }
+  @sell_for_half_a_day(daily_sales)
+  expired = @items.remove(0)
+  @items.push(0.0)
+  @sell_for_half_a_day(daily_sales)
+  expired
+}
+
 pub data Model {
+  machine: Machine = Machine {},  // at noon, before the top-up
   hour: Int = 9,
   site_sales: Int = 48,
   is_posted: Bool = true,
   space: Int = 6,
   sales: Int = 48,
+  previous_sales: Int = 48,  // at the last visit before today
   pledges: Map<Person, Pledge> = Map(),
 }
 
-// Sells the crates one at a time, oldest first, and says whether each goes by its day.
-fn Model.can_take_everything(self) -> Bool {
-  crates = @pledges.values().flat_map(pledge => pledge.crates).sorted()
-  for earlier, day in crates {
-    items_sold = F64(@sales) * (0.5 + F64(day))
-    if F64(12 * (earlier + 1)) > items_sold { return false }
+// The items that would be thrown away over the coming week.
+fn Model.waste(self, delivered: [Pledge]) -> F64 {
+  var machine = copy @machine
+  var wasted = machine.run_for_a_day(@sales, delivered)
+  for _ in 1..7 { wasted += machine.run_for_a_day(@sales, []) }
+  wasted
+}
+
+fn Model.can_take(self, pledges: [Pledge]) -> Bool {
+  pledges.sum(pledge => pledge.crates.size) <= @space and @waste(pledges) == @waste([])
+}
+
+// Whether a newcomer could bring this many crates with any one use-by day, and not one more.
+fn Model.has_just_this_room(self, room: [Int]) -> Bool {
+  for day, offered in room {
+    for count in max(1, offered)..=offered + 1 {
+      newcomer = Pledge { has_key: false, crates: List.filled(count, day) }
+      is_taken =
+        @hour < (if day == 0 { 15 } else { 24 }) and @can_take(@pledges.values() + [newcomer])
+      if is_taken != (count == offered) { return false }
+    }
   }
 
-  crates.size <= @space
+  true
+}
+
+fn Model.next_morning(self) -> Model {
+  sales = if @is_posted { @sales } else { @previous_sales }
+  is_confirmed = @pledges.any((_, pledge) => pledge.has_key)
+  var machine = copy @machine
+  _ = machine.run_for_a_day(sales, if is_confirmed { @pledges.values() } else { [] })
+  Model { machine, site_sales: @site_sales, is_posted: false, previous_sales: sales }
 }
 
 // Returns none if the step should be refused.
@@ -85,7 +137,7 @@ pub fn Model.after(self, step: Step) -> Model? {
   }
 
   has_one_key = next.pledges.count((_, pledge) => pledge.has_key) <= 1
-  if is_allowed and has_one_key and next.can_take_everything() { next } else { none }
+  if is_allowed and has_one_key and next.can_take(next.pledges.values()) { next } else { none }
 }
 
 // Most steps are ones that this person might really take.
@@ -108,7 +160,7 @@ pub fn Model.choose_step(self, by: Person, edit rng: random.Rng) -> Step {
 }
 
 // The running server, with a client and an id for each Person.
-pub data Depot { site_id: Text, people: List<(TestClient, Text)> }
+pub data Depot { site_id: Text, people: List<(TestClient, Text)>, date: time.Date = monday }
 
 pub fn open_depot() -> Depot {
   dispatcher = signed_in("admin")
@@ -145,14 +197,15 @@ fn Depot.client(self, person: Person) -> TestClient { @people[Int(person)].0 }
 fn Depot.send(self, step: Step) -> Reply {
   match step {
     :pledge(by, seen, wanted) => {
-      @client(by).post_call(joining(@site_id, entry_for(wanted), was: seen.map(entry_for)))
+      @client(by)
+        .post_call(joining(@site_id, entry_for(wanted), was: seen.map(entry_for), date: @date))
     }
     :remove(by, driver, seen) => {
       signup = @signup(driver, seen)
-      @client(by).post_call(Server.entries.remove(monday, @site_id, Seen.of(signup)))
+      @client(by).post_call(Server.entries.remove(@date, @site_id, Seen.of(signup)))
     }
     :resize(by, seen, space) => {
-      @client(by).post_call(Server.posting.set_space(monday, @site_id, Edit.of(seen, space)))
+      @client(by).post_call(Server.posting.set_space(@date, @site_id, Edit.of(seen, space)))
     }
     :set_sales(by, seen, sales) => {
       @client(by).post_call(Server.sites.update(@site_id, Edit.of(details(seen), details(sales))))
@@ -160,21 +213,22 @@ fn Depot.send(self, step: Step) -> Reply {
     :cancel(by, seen) => {
       signups = seen.map((driver, pledge) => @signup(driver, pledge))
       crew = signups.sorted_by(signup => signup.driver_id[..])
-      @client(by).post_call(Server.posting.cancel(monday, @site_id, Seen.of(crew)))
+      @client(by).post_call(Server.posting.cancel(@date, @site_id, Seen.of(crew)))
     }
-    :post(by, space) => @client(by).post_call(Server.posting.post(monday, @site_id, space))
+    :post(by, space) => @client(by).post_call(Server.posting.post(@date, @site_id, space))
   }
 }
 
-// Whether Monday's roster, as Ann sees it, is what the model says.
+// Whether the day's roster, as Ann sees it, is what the model says.
 pub fn Depot.shows(self, model: Model) -> Bool {
-  visits = @client(:ann).send(Server.roster.on_date(monday)).visits
+  visits = @client(:ann).send(Server.roster.on_date(@date)).visits
   visit = visits.first() else return not model.is_posted
   entries = Map.of(visit.crew, member => (member.signup.driver_id, member.signup.entry))
   holder = Person.all.first_where(person => model.pledges.get(person)?.has_key == true)
   model.is_posted
     and entries == Map.of_pairs(model.pledges.map((by, pledge) => (@id(by), entry_for(pledge))))
     and (visit.capacity.space, visit.capacity.daily_sales) == (model.space, model.sales)
+    and model.has_just_this_room(room_of(visit))
     and visit.is_confirmed == (holder is not none)
     and visit.key_holder?.signup.driver_id == holder.map(person => @id(person))
 }
@@ -199,6 +253,33 @@ test "through a whole day, the server accepts and shows just what the model does
         model = expected else model
         expect depot.shows(model)
       }
+    }
+  })
+}
+
+// Some days have no visit, and food from before the last seven still decides what has sold since.
+test "over ten days, a pledge is taken just if it makes no food expire" (seed: Int) with scenarios {
+  set_time_limit(2m)
+  play(() => {
+    var depot = open_depot(), model = Model {}, rng = random.new(seed)
+    for _ in 0..10 {
+      step_count = [0, 10, 20, 20][rng.below(4)]
+      for (hour, time_to_next) in [(9, 6h), (15, 18h)] {
+        model.hour = hour
+        for _ in 0..step_count {
+          by = if model.is_posted { Person.all[rng.below(4)] } else { :dispatcher }
+          step = model.choose_step(by, edit rng)
+          expected = model.after(step)
+          expect depot.accepts(step) == (expected is not none)
+          model = expected else model
+          expect depot.shows(model)
+        }
+
+        move_clock(time_to_next)
+      }
+
+      model = model.next_morning()
+      depot.date = depot.date.plus_days(1) else panic("no such date")
     }
   })
 }
