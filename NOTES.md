@@ -1,19 +1,14 @@
 # Notes
 
 ## Open questions
-The first two let through food that would expire by the app's own estimate, so they need the owner's answer before a release.
-- **Should food from an earlier top-up count against today's cap?** It doesn't, and the dispatcher is only reminded of it. So a lobby that sells 10 a day takes 5 crates dated Sunday on Monday, and 4 more on Tuesday. That's 108 items, of which it would sell 65. The alternative is to take what the estimate says is unsold off the new cap. But the app can't see what has really sold, so that would turn crates away from a machine that's empty, unless the dispatcher could say so.
 - **Should food that comes late still be credited with the afternoon's sales?** It is, and arrival times are only shown. At 11:50 pm, a site that sells 120 a day still takes 15 crates dated tomorrow, which is 60 items too many. Before 3 pm it takes 5 dated today from a driver who says that they'll arrive at 11:30 pm. The alternative is to refuse arrivals after 3 pm for today's food, and to count only whole days for pledges made after then. A lobby that sells 10 a day would then take nothing dated tomorrow after 3 pm.
-- **Should there be a limit on what one driver takes on?** There's none. One driver can hold every site's key and pledge all of its room, whatever is in their van, until the dispatcher releases them.
-- **Do sites sell less at weekends?** The brief gives a site one figure for its usual daily sales, so every day counts alike.
-- **Does the dispatcher confirm a visit by hand?** No. A visit is confirmed exactly while it has a key holder.
 
 ## Rules that must always hold
 1. A visit is never pledged more crates than its site has space for.
-2. A visit is never pledged more than its site can sell in time. For each use-by day, the crates that are due by then, from all drivers together, are no more than the site can sell from that visit's noon until then.
+2. A visit is never pledged more than its site can sell in time. For each use-by day, the crates that are due by then, from all drivers together, fit the sales from that visit's noon until then, along with its earlier food.
 3. Those hold when two pledges arrive together, and when the dispatcher changes a site's figures.
 4. A refused pledge changes nothing.
-5. A visit has at most one key holder, and is confirmed only while it has one.
+5. A visit has at most one key holder, and is confirmed exactly while it has one.
 6. A driver adds, changes and withdraws only their own entry. The dispatcher can release anyone's, but can't write one in their name.
 7. Only the dispatcher adds or changes a site, and posts, changes or cancels a visit.
 8. Once a day is over, its roster never changes: no visit is added to it, changed or canceled. A visit's hours never move.
@@ -30,10 +25,12 @@ The first two let through food that would expire by the app's own estimate, so t
 - **An admin** is a dispatcher who also gives out roles.
 
 ## Other rules
-- A crate holds 12 items. A site is expected to sell half of its usual daily sales on the afternoon of the top-up, and all of them on each day after. Only whole crates count, and food may be sold on its use-by day.
-- A use-by day is today or one of the next six. Anything later is pledged as the sixth, which can only understate what will sell.
+- A crate holds 12 items. A site is expected to sell half of its usual daily sales on the afternoon of the top-up, and all of them on each day after, weekends too. Only whole crates count, and food may be sold on its use-by day.
+- A use-by day is today or one of the next six. Anything later is pledged as the sixth, and counts as expiring then.
+- A visit's earlier food is what the estimate leaves at its noon from the site's earlier visits that ended confirmed. Between visits, the site sells at the previous visit's figure, whether or not that was confirmed: half before noon and half after, earliest date first. Expired food is dropped.
+- Earlier food that would expire anyway uses the sales up to its date, and none after. It takes none of the posted space, and never stops a posting.
 - The day and the hour are the server's, in the zone that TZ names. Nothing can be posted unless that's from 12 hours behind UTC to 14 ahead, as every real zone is. A site is posted for today only, and at most once. If TZ is changed, visits that are posted already keep their hours.
-- A driver has one entry at a site, which can hold crates with several use-by days. They may join several sites.
+- A driver has one entry at a site, which can hold crates with several use-by days. They may join any number of sites.
 - A key holder may come with no crates, so that a full site can still be opened.
 - When the key holder leaves, the fillers' pledges stand, and the visit waits for another.
 - A release or a cancellation is stopped if an entry that it would remove has changed since the dispatcher's screen showed it. They can look, and press again.

@@ -1,34 +1,41 @@
 // How much a site can take. The server holds pledges to this, and the page uses it to show the room
 // that's left while a driver is still choosing.
 import ./load { Crates, Day, Load, day_count, last_day }
+import ./shelf { Shelf }
 
 pub const items_per_crate = 12
+pub const halves_per_crate = 2 * items_per_crate
 
 pub type Space = Int where 1 <= it <= 999, "Enter the free space, from 1 to 999 crates."
 pub type DailySales = Int where 1 <= it <= 9_999, "Enter the items sold a day, from 1 to 9,999."
 
 pub data Capacity { space: Space, daily_sales: DailySales }
 
-// The whole crates that should sell by the end of this day. The top-up comes after noon, so its own
-// day counts for half.
-pub fn Capacity.sellable_by(self, day: Day) -> Int {
-  claim 2 * 12 * result <= @daily_sales + 2 * day * @daily_sales < 2 * 12 * (result + 1)
+// The whole crates that should sell by the end of this day, besides the earlier food. The top-up
+// comes after noon, so its own day counts for half.
+pub fn Capacity.sellable_by(self, day: Day, earlier: Shelf) -> Int {
+  // Earlier food that can't sell by its date is thrown away, so it takes no later day's sales.
+  var spare_halves = max(0, @daily_sales - earlier.halves[0])
+  for later in 1..=day {
+    spare_halves = max(0, spare_halves + 2 * @daily_sales - earlier.halves[later])
+  }
 
-  half_days = 1 + 2 * day
-  @daily_sales * half_days / (2 * items_per_crate)
+  spare_halves / halves_per_crate
 }
 
 // The most crates that may be due by this day.
-pub fn Capacity.limit(self, day: Day) -> Int { min(@space, @sellable_by(day)) }
+pub fn Capacity.limit(self, day: Day, earlier: Shelf) -> Int {
+  min(@space, @sellable_by(day, earlier))
+}
 
 // What a site has left. For each day, `slack` is how many more crates may be due by then.
 pub data Room { slack: [Int; day_count] }
 
-pub fn Capacity.empty_room(self) -> Room {
-  claim every day: Day { result.slack[day] == @limit(day) }
+pub fn Capacity.empty_room(self, earlier: Shelf) -> Room {
+  claim every day: Day { result.slack[day] == @limit(day, earlier) }
 
   var room = Room { slack: [0; day_count] }
-  for day in 0..day_count { room.slack[day] = @limit(day) }
+  for day in 0..day_count { room.slack[day] = @limit(day, earlier) }
   room
 }
 

@@ -4,19 +4,19 @@ const station = Capacity { space: 8, daily_sales: 120 }
 fn room_by_day(room: Room) -> List<Int> { List.filled_by(7, day => room.for_day(day)) }
 
 test "a slow lobby takes several long-dated crates, but only one that expires tomorrow" {
-  expect room_by_day(lobby.empty_room()) == [0, 1, 2, 2, 3, 4, 5]
+  expect room_by_day(lobby.empty_room(Shelf {})) == [0, 1, 2, 2, 3, 4, 5]
 }
 
 test "a busy site is limited by its space, except on the afternoon itself" {
-  expect room_by_day(station.empty_room()) == [5, 8, 8, 8, 8, 8, 8]
+  expect room_by_day(station.empty_room(Shelf {})) == [5, 8, 8, 8, 8, 8, 8]
 }
 
 test "a short-dated crate uses up sales that later ones would have had" {
-  expect room_by_day(lobby.empty_room().after(Load.of(1, 1))) == [0, 0, 1, 1, 2, 3, 4]
+  expect room_by_day(lobby.empty_room(Shelf {}).after(Load.of(1, 1))) == [0, 0, 1, 1, 2, 3, 4]
 }
 
 test "a short-dated crate can't push out later ones that were pledged first" {
-  expect room_by_day(lobby.empty_room().after(Load.of(3, 4))) == [0, 0, 0, 0, 0, 1, 2]
+  expect room_by_day(lobby.empty_room(Shelf {}).after(Load.of(3, 4))) == [0, 0, 0, 0, 0, 1, 2]
 }
 
 // Sells the food half a day at a time, oldest first, and says whether any is thrown away. It counts
@@ -48,11 +48,11 @@ test "a load fits exactly if there's space and a day-by-day sale wastes none of 
   var load = Load {}
   for day in 0..7 { load.by_day[day] = crates[day] }
   is_fine = crates.sum(count => Int(count)) <= space and not is_any_wasted(daily_sales, load)
-  expect Capacity { space, daily_sales }.empty_room().fits(load) == is_fine
+  expect Capacity { space, daily_sales }.empty_room(Shelf {}).fits(load) == is_fine
 }
 
 test "a site that's over one day's cap has no room for any day" {
-  overfull = lobby.empty_room().after(Load.of(2, 1))
+  overfull = lobby.empty_room(Shelf {}).after(Load.of(2, 1))
   expect every day in 0..7 { overfull.offered_for(day) == 0 }
   expect overfull.share_of(Load.of(1, 6)).is_empty()
 }

@@ -1,10 +1,15 @@
+import calls { Edit }
 import time
 import server/scenarios { TestClient, move_clock }
+import ../share/load { Load }
 import ./account { joined, signed_in }
 import ./entries { filling, join, joining, opening, room_of, seen_by }
 import ./main { play }
-import ./posting { monday, posted_lobby, tuesday }
+import ./posting { monday, posted, posted_lobby, tuesday }
 import ./roster
+import ./sites
+import ./state { SiteDetails }
+import ./vans
 
 // Goes on to this many days after Monday, and posts the site again.
 pub fn post_again(dispatcher: TestClient, site_id: Str, days: Int, space: Int = 6) -> time.Date {
@@ -25,5 +30,67 @@ test "sales that Monday's food needs aren't promised again on Tuesday" with scen
     expect seen_by(ann, lobby, tuesday) == before
     expect room_of(before) == [0, 0, 0, 0, 0, 0, 1]
     join(ann, lobby, filling(1, 6), date: tuesday)
+  })
+}
+
+// The lobby, after Ann has pledged it 5 crates dated Sunday on Monday.
+fn stocked_lobby(dispatcher: TestClient, ann: TestClient) -> Text {
+  lobby = posted_lobby(dispatcher)
+  join(ann, lobby, opening(5, 6))
+  lobby
+}
+
+fn set_sales(dispatcher: TestClient, site_id: Str, daily_sales: Int) {
+  details = dispatcher.send(Server.sites.list()).sites[0].details
+  _ = dispatcher.send(Server.sites.update(site_id, Edit.of(details, SiteDetails {
+    ..details,
+    daily_sales,
+  })))
+}
+
+test "no plan sends crates to where earlier food needs the sales" with scenarios {
+  play(() => {
+    (dispatcher, ann) = (signed_in("admin"), joined("ann"))
+    _ = post_again(dispatcher, stocked_lobby(dispatcher, ann), 1)
+    _ = ann.send(
+      Server.vans.save(tuesday, Edit.of(Load {}, Load { by_day: [0, 0, 0, 0, 0, 4, 1] }))
+    )
+    advice = ann.send(Server.vans.advice())
+    expect advice.stops.map(stop => stop.load) == [Load.of(1, 6)]
+    expect advice.left_over == Load.of(4, 5)
+  })
+}
+
+test "earlier food sells between visits, and only comes from a confirmed one" with scenarios {
+  play(() => {
+    (dispatcher, ann) = (signed_in("admin"), joined("ann"))
+    lobby = posted_lobby(dispatcher)
+    (entry, room) =
+      each((opening(5, 6), [0, 0, 0, 0, 1, 2, 2]), (filling(5, 6), [0, 1, 2, 2, 3, 4, 5]))
+    join(ann, lobby, entry)
+    thursday = post_again(dispatcher, lobby, 3)
+    expect room_of(seen_by(ann, lobby, thursday)) == room
+  })
+}
+
+test "earlier food that would expire anyway takes no sales after its date" with scenarios {
+  play(() => {
+    (dispatcher, ann) = (signed_in("admin"), joined("ann"))
+    station = posted(dispatcher, "Station", 30, 120)
+    join(ann, station, opening(15, 1))
+    move_clock(24h)
+    set_sales(dispatcher, station, 24)
+    visit = seen_by(ann, station, post_again(dispatcher, station, 1, space: 30))
+    expect room_of(visit) == [0, 2, 4, 6, 8, 10, 12]
+    join(ann, station, opening(0, 0), date: tuesday)
+  })
+}
+
+test "sales can't be lowered below what the earlier food and the pledges need" with scenarios {
+  play(() => {
+    (dispatcher, ann) = (signed_in("admin"), joined("ann"))
+    lobby = stocked_lobby(dispatcher, ann)
+    join(ann, lobby, filling(1, 6), date: post_again(dispatcher, lobby, 1))
+    expect set_sales(dispatcher, lobby, 9) fails e and e.message.contains("Release someone first")
   })
 }

@@ -4,10 +4,12 @@ import time
 import server/backend { Now, Tx, User }
 import ../share/capacity { Room }
 import ../share/load { Load, day_count }
+import ../share/shelf { Shelf }
 import ../share/wording
 import ./access
 import ./account
 import ./calendar
+import ./earlier_food
 import ./state { State }
 import ./visit { Refusal, Visit }
 
@@ -28,9 +30,10 @@ export mutation save(
 ) -> Entry? {
   var visit = access.open_visit(db, date, site_id, tx.now)
   entry = change.over(visit.entries.get(tx.user_id)) else Entry {}
-  visit.sign_up(tx.user_id, entry, tx.now) catch refusal {
+  earlier = earlier_food.at(db.visits, date, site_id, visit)
+  visit.sign_up(tx.user_id, entry, earlier, tx.now) catch refusal {
     others = visit.without(tx.user_id)
-    fail calls.invalid(explain(db, refusal, others, entry.load, date))
+    fail calls.invalid(explain(db, refusal, others, earlier, entry.load, date))
   }
 
   db.visits.put((date, site_id), visit)
@@ -114,7 +117,14 @@ fn visits_on(db: State, dates: [time.Date]) -> List<(time.Date, Text)> {
   keys
 }
 
-fn explain(db: State, refusal: Refusal, others: Visit, offered: Load, today: time.Date) -> Text {
+fn explain(
+  db: State,
+  refusal: Refusal,
+  others: Visit,
+  earlier: Shelf,
+  offered: Load,
+  today: time.Date,
+) -> Text {
   match refusal {
     :no_crates => "Pledge at least one crate, or join as the key holder."
     :too_late => "It's past 3 pm, which is too late to sell more food that expires today."
@@ -123,14 +133,14 @@ fn explain(db: State, refusal: Refusal, others: Visit, offered: Load, today: tim
       "{holder} already holds the key. You can still join as a filler."
     }
     :no_room => {
-      if not others.is_within_caps() {
+      if not others.is_within_caps(earlier) {
         return "This site already has more pledged than it can take."
       }
 
       space = others.capacity.space - others.pledged()
       if space == 0 { return "This site is full." }
       if offered.total() > space { return "There's only space for {wording.crates(space)}." }
-      explain_slow_sales(others.room(), offered, today)
+      explain_slow_sales(others.room(earlier), offered, today)
     }
   }
 }

@@ -15,11 +15,22 @@ pub fn opening(crates: Int, day: Int) -> Entry {
   Entry { ..filling(crates, day), duty: :key_holder }
 }
 
-pub fn joining(site_id: Str, entry: Entry, was: Entry? = none, date: time.Date = monday) -> ExportCall<Entry?> {
+pub fn joining(
+  site_id: Str,
+  entry: Entry,
+  was: Entry? = none,
+  date: time.Date = monday,
+) -> ExportCall<Entry?> {
   Server.entries.save(date, site_id, Edit<Entry?>.of(was, entry))
 }
 
-pub fn join(driver: TestClient, site_id: Str, entry: Entry, was: Entry? = none, date: time.Date = monday) {
+pub fn join(
+  driver: TestClient,
+  site_id: Str,
+  entry: Entry,
+  was: Entry? = none,
+  date: time.Date = monday,
+) {
   _ = driver.send(joining(site_id, entry, was, date))
 }
 
@@ -61,7 +72,7 @@ test "a site that's over a cap says so, whatever is offered" {
   hours = Hours { last_call: Moment.epoch(), closes: Moment.epoch() }
   var others = Visit { capacity: Capacity { space: each(1, 6), daily_sales: 10 }, hours }
   others.entries["ann"] = filling(2, 1)
-  expect explain(State {}, :no_room, others, Load.of(each(0, 1), 6), monday)
+  expect explain(State {}, :no_room, others, Shelf {}, Load.of(each(0, 1), 6), monday)
     == "This site already has more pledged than it can take."
 }
 

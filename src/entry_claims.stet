@@ -4,6 +4,7 @@
 import calls { Edit, Seen }
 import time
 import server/backend { Staff, Tx }
+import ./earlier_food
 import ./entries { Entry, Signup }
 import ./people
 import ./state { State }
@@ -17,7 +18,12 @@ pub fn save(edit db: State, edit tx: Tx, date: time.Date, site_id: Text, change:
     if change.over(was.entries.get(tx.user_id)) returns sent {
       succeeds
           == (tx.now < was.hours.closes
-            and was.should_accept(tx.user_id, sent else Entry {}, tx.now))
+            and was.should_accept(
+              tx.user_id,
+              sent else Entry {},
+              earlier_food.at((old db).visits, date, site_id, was),
+              tx.now,
+            ))
         and if succeeds {
           db.visits.row((date, site_id))?.entries.get(tx.user_id) == (sent else Entry {})
         }

@@ -1,13 +1,21 @@
 // The harm that the caps are there to prevent: food that doesn't fit in the machines, or that
 // expires in them. This works from each driver's crates, and shares none of the sums in visit.stet.
-// It takes the crates to be on sale from noon, and to be all the food that the site has.
+// It takes the crates to be on sale from noon.
+import time
 import ../share/load { Day }
+import ../share/shelf { Shelf }
+import ./earlier_food
+import ./earlier_food { Visits }
 import ./visit { Entry, Visit }
 import ./visit_rules
 
-pub proof fn nothing_pledged_is_wasted(visit: Visit) {
-  require visit.is_within_caps()
-  claim every day: Day { customers_left(visit, day) >= 0 }
+// Each day, just as much is thrown away as if nobody had pledged anything.
+pub proof fn pledges_waste_no_food(visit: Visit, earlier: Shelf) {
+  require visit.is_within_caps(earlier)
+  claim every day: Day {
+    waste(visit, earlier, day) == waste(Visit { ..visit, entries: Map() }, earlier, day)
+  }
+
   claim visit.entries.values().sum(entry => entry.load.by_day.sum(crates => Int(crates)))
     <= visit.capacity.space
 
@@ -23,12 +31,25 @@ pub proof fn nothing_pledged_is_wasted(visit: Visit) {
 }
 
 // Whatever the rule on caps lets through, no excess begins or grows.
-pub proof fn no_change_adds_to_an_excess(before: Visit?, after: Visit, day: Day) {
-  require visit_rules.stays_within_caps(before, after)
-  claim excess(after, day) <= if before is some(earlier) { excess(earlier, day) } else { 0 }
+pub proof fn no_change_adds_to_an_excess(
+  visits: Visits,
+  key: (time.Date, Text),
+  before: Visit?,
+  after: Visit,
+  day: Day,
+) {
+  require visit_rules.stays_within_caps(visits, key, before, after)
+  require visit_rules.saves_only_the_estimate(visits, key, before, after)
+  claim excess(after, earlier_food.at(visits, key.0, key.1, after), day)
+    <= if before is some(was) {
+      excess(was, earlier_food.at(visits, key.0, key.1, was), day)
+    } else {
+      0
+    }
 
-  if before is some(earlier) and not after.is_within_caps() {
-    fewer_entries_have_no_more_due(after.entries, earlier.entries, day)
+  if before is some(was)
+      and not after.is_within_caps(earlier_food.at(visits, key.0, key.1, after)) {
+    fewer_entries_have_no_more_due(after.entries, was.entries, day)
   }
 }
 
@@ -51,9 +72,9 @@ fn lacking(entries: Map<Text, Entry>, id: Str) -> Map<Text, Entry> {
 }
 
 // The crates due by this day that wouldn't fit, or wouldn't sell.
-spec fn excess(visit: Visit, day: Day) -> Int {
+spec fn excess(visit: Visit, earlier: Shelf, day: Day) -> Int {
   due = visit.entries.values().sum(entry => entry.load.due_by(day))
-  max(0, max(due - visit.capacity.space, due - visit.capacity.sellable_by(day)))
+  max(0, max(due - visit.capacity.space, due - visit.capacity.sellable_by(day, earlier)))
 }
 
 proof fn due_grows_by_one_day(entries: [Entry], day: Day) {
@@ -70,8 +91,17 @@ spec fn crates_dated(visit: Visit, day: Day) -> Int {
 
 // The sales that are still to be had by the end of a day, once the food that's due has gone. It's
 // negative if some of that is unsold. It counts halves of an item, so that it never has to round.
-spec fn customers_left(visit: Visit, day: Day) -> Int {
+spec fn customers_left(visit: Visit, earlier: Shelf, day: Day) -> Int {
   sales = visit.capacity.daily_sales
-  available = if day == 0 { sales } else { customers_left(visit, day - 1) + 2 * sales }
-  available - 24 * crates_dated(visit, day)
+  available = if day == 0 {
+    sales
+  } else {
+    max(0, customers_left(visit, earlier, day - 1)) + 2 * sales
+  }
+
+  available - earlier.halves[day] - 24 * crates_dated(visit, day)
+}
+
+spec fn waste(visit: Visit, earlier: Shelf, day: Day) -> Int {
+  max(0, -customers_left(visit, earlier, day))
 }

@@ -1,7 +1,8 @@
 import ../share/capacity { Capacity }
+import ../share/shelf { Shelf }
 
-const lobby = Capacity { space: 6, daily_sales: 10 }.empty_room()
-const kiosk = Capacity { space: 2, daily_sales: 120 }.empty_room()
+const lobby = Capacity { space: 6, daily_sales: 10 }.empty_room(Shelf {})
+const kiosk = Capacity { space: 2, daily_sales: 120 }.empty_room(Shelf {})
 
 test "short-dated crates go to the busy site, and long-dated ones to the slow one" {
   expect stops_for(Load { by_day: [2, 0, 0, 0, 0, 0, 4] }, [kiosk, lobby])
@@ -35,7 +36,7 @@ test "no other way of sharing out the crates places more of them" (
   use_by: [Day; 6],
   sites: [(Tight, Slow); 3],
 ) {
-  rooms = sites.map(((space, daily_sales)) => Capacity { space, daily_sales }.empty_room())
+  rooms = sites.map(((space, daily_sales)) => Capacity { space, daily_sales }.empty_room(Shelf {}))
   var spare = Load {}
   for day in use_by { spare.by_day[day] += 1 }
   expect stops_for(spare, rooms).sum(stop => stop.load.total())

@@ -6,6 +6,7 @@ import ../share/capacity { Capacity, Space }
 import ../share/wording
 import ./access
 import ./calendar
+import ./earlier_food
 import ./entries { Signup }
 import ./state { State }
 import ./visit { Visit }
@@ -32,6 +33,7 @@ export mutation post(
   db.visits.insert((date, site_id), Visit {
     capacity: Capacity { space, daily_sales: site.details.daily_sales },
     hours: calendar.hours_today(zone, now),
+    earlier_food: earlier_food.estimate(db.visits, date, site_id),
   })
 }
 
@@ -45,7 +47,7 @@ export mutation set_space(
 ) -> Space {
   var visit = access.open_visit(db, date, site_id, now)
   visit.capacity.space = space.over(visit.capacity.space)
-  if not visit.is_within_caps() {
+  if not visit.is_within_caps(earlier_food.at(db.visits, date, site_id, visit)) {
     fail calls.invalid(
       "Drivers have pledged {wording.crates(visit.pledged())}. Release someone first."
     )

@@ -6,6 +6,7 @@ import ../share/load { Day, Load, day_count }
 import ./access
 import ./account
 import ./calendar
+import ./earlier_food
 import ./entries { Signup }
 import ./state { State }
 import ./visit { Entry, Visit }
@@ -23,6 +24,7 @@ pub data ShownVisit {
   key_holder: CrewMember?,
   pledged: Int,
   due_by: List<Int>,  // The crates that have to be sold by each day.
+  limits: List<Int>,  // The most that there could be.
   room: Room,
   room_without_me: Room,
   first_day: Day,  // The earliest use-by day that can still be pledged.
@@ -88,6 +90,8 @@ fn shown(
 
   site = access.site(db, site_id).details
   is_open = now < visit.hours.closes
+  earlier = earlier_food.at(db.visits, date, site_id, visit)
+  limits = visit.capacity.empty_room(earlier)
   ShownVisit {
     site_id,
     date,
@@ -99,8 +103,9 @@ fn shown(
     key_holder: visit.key_holder().map(id => crew_member(db, user, id, visit.entries[id], is_open)),
     pledged: visit.pledged(),
     due_by: List.filled_by(day_count, day => visit.due_by(day)),
-    room: visit.room_at(now),
-    room_without_me: visit.without(user.id).room(),
+    limits: List.filled_by(day_count, day => limits.for_day(day)),
+    room: visit.room_at(earlier, now),
+    room_without_me: visit.without(user.id).room(earlier),
     first_day: visit.hours.first_day(now),
     is_open,
   }
@@ -123,6 +128,7 @@ fn crew_member(db: State, user: User, driver_id: Str, entry: Entry, is_open: Boo
 // What's sent agrees with the saved visit on who holds the key and what's pledged. Its room is
 // never below none, and fits just the crates that the visit would take now.
 spec fn is_true_to(db: State, now: Moment, sent: ShownVisit, visit: Visit) -> Bool {
+  earlier = earlier_food.at(db.visits, sent.date, sent.site_id, visit)
   sent.is_confirmed == (any _, entry in visit.entries { entry.duty is :key_holder })
     and sent.is_confirmed == (sent.key_holder is not none)
     and (if sent.key_holder is some(holder) {
@@ -134,7 +140,7 @@ spec fn is_true_to(db: State, now: Moment, sent: ShownVisit, visit: Visit) -> Bo
     and sent.pledged == visit.pledged()
     and sent.room.fits(Load {})
     and every load: Load {
-      load.is_empty() or sent.room.fits(load) == visit.would_take(load, now)
+      load.is_empty() or sent.room.fits(load) == visit.would_take(load, earlier, now)
     }
 }
 

@@ -6,6 +6,7 @@ import server/backend { Now, ServerZone, Staff, Tx }
 import ../share/load { day_count }
 import ./access
 import ./calendar
+import ./earlier_food
 import ./site_rules
 import ./state { Site, State }
 
@@ -71,11 +72,12 @@ export mutation update(
   check_name_is_free(db, id, site.details.name)
   db.sites.put(id, site)
 
+  original = copy db.visits
   for date in calendar.possible_todays(tx.now) {
     var visit = db.visits.get((date, id)) else continue
     if tx.now >= visit.hours.closes { continue }
     visit.capacity.daily_sales = site.details.daily_sales
-    if not visit.is_within_caps() {
+    if not visit.is_within_caps(earlier_food.at(original, date, id, visit)) {
       fail calls.invalid("Today's pledges wouldn't sell at that rate. Release someone first.")
     }
 

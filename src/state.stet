@@ -87,9 +87,19 @@ pub State is saved_state.Stored {
 
     kept_caps = tx.keeps_rule(
       "pledges never exceed a site's space, or what it can sell by their dates",
-      visits.all_changes(before.visits, (_, was, now) => visit_rules.stays_within_caps(was, now)),
+      visits.all_changes(before.visits, (key, was, now) => {
+        visit_rules.stays_within_caps(before.visits, key, was, now)
+      }),
     )
     proved require kept_caps
+
+    kept_estimate = tx.keeps_rule(
+      "a visit's earlier food is what the estimate leaves, and nobody edits it",
+      visits.all_changes(before.visits, (key, was, now) => {
+        visit_rules.saves_only_the_estimate(before.visits, key, was, now)
+      }),
+    )
+    proved require kept_estimate
 
     kept_sales = tx.keeps_rule(
       "an open visit goes by its site's sales figure",

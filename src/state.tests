@@ -3,6 +3,7 @@
 
 import ../share/capacity { Capacity }
 import ../share/load { Load }
+import ../share/shelf { Shelf }
 import ./visit { Entry, Hours }
 
 const lobby = Site { details: SiteDetails { name: "Lobby", address: "", daily_sales: 10 } }
@@ -115,6 +116,47 @@ test "pledges never exceed a site's space, or what it can sell by their dates" {
   expect not may_edit_visit("bo", visit => { visit.entries["bo"] = filling(4, 6) })
   expect not may_edit_visit("bo", visit => { visit.entries["bo"] = filling(1, 1) })
   expect may_set_sales(site: 8, visit: 8) and not may_set_sales(site: 7, visit: 7)
+}
+
+const next_key = (time.Date { year: 1970, month: 1, day: 2 }, Text("lobby"))
+
+// Ann's crate leaves 2 items at the next noon.
+const left_by_ann = Shelf { halves: [4, 0, 0, 0, 0, 0, 0] }
+
+fn next_visit(earlier_food: Shelf?) -> Visit {
+  Visit { capacity: Capacity { space: 4, daily_sales: 10 }, hours: moved_by(24h), earlier_food }
+}
+
+fn may_edit_next_visit(
+  saved: Shelf?,
+  user_id: Str,
+  role: Int = 0,
+  make_edit: fn(edit Visit),
+) -> Bool {
+  var posted_again = sample_state()
+  posted_again.visits.insert(next_key, next_visit(saved))
+  is_allowed_from(posted_again, user_id, role, 36h, current => {
+    _ = current.visits.update(next_key, make_edit)
+  })
+}
+
+test "pledges never take the sales that earlier food needs, whether or not that was saved" {
+  (saved, day) = (each(some(left_by_ann), none), each(2, 3))
+  expect may_edit_next_visit(saved, "bo", visit => { visit.entries["bo"] = filling(2, day) })
+    == (day == 3)
+}
+
+test "a visit's earlier food is what the estimate leaves, and nobody edits it" {
+  food = each(left_by_ann, Shelf {})
+  expect is_allowed(
+    "dana",
+    dispatcher,
+    at: 36h,
+    current => current.visits.put(next_key, next_visit(food)),
+  ) == (food == left_by_ann)
+  expect not may_edit_next_visit(left_by_ann, "bo", each(0, dispatcher), visit => {
+    visit.earlier_food = Shelf {}
+  })
 }
 
 // Three drivers have pledged 4 crates into space for 2, so it's still over when Bo has left.

@@ -3,10 +3,12 @@ import calls { Edit }
 import time
 import server/backend { Now, ServerZone, Staff, Tx, User }
 import server/private_rows { Private }
+import ../share/capacity { Room }
 import ../share/load { Day, Load }
 import ./access
 import ./account
 import ./calendar
+import ./earlier_food
 import ./plan
 import ./state { State, Van }
 import ./visit { Visit }
@@ -47,7 +49,8 @@ export query advice(user: User, db: State, now: Now, zone: ServerZone) -> Advice
   spare = unpledged(db, stock, user.id, date)
   visits = by_preference(db, date, user.id)
   var found = Advice { date, stock, spare, stops: [], alternatives: [], left_over: spare }
-  stops = plan.stops_for(spare, visits.map(((_, visit)) => visit.room_at(now)))
+  stops =
+    plan.stops_for(spare, visits.map(((site_id, visit)) => room_at(db, date, site_id, visit, now)))
   for done, stop in stops {
     invariant are_sound(db, date, now, found.stops) and found.stops.size == done
     invariant every i in 0..done {
@@ -72,12 +75,16 @@ export query advice(user: User, db: State, now: Now, zone: ServerZone) -> Advice
   for site, (site_id, visit) in visits {
     invariant are_sound(db, date, now, found.alternatives)
 
-    load = visit.room_at(now).share_of(spare)
+    load = room_at(db, date, site_id, visit, now).share_of(spare)
     if load.is_empty() or stops.any(stop => stop.site == site) { continue }
     found.alternatives.push(suggest(db, site_id, visit, load))
   }
 
   found
+}
+
+fn room_at(db: State, date: time.Date, site_id: Str, visit: Visit, now: Moment) -> Room {
+  visit.room_at(earlier_food.at(db.visits, date, site_id, visit), now)
 }
 
 // The day's visits, each with its site's id. This order settles a tie in the plan, so a site that
@@ -101,7 +108,11 @@ spec fn are_sound(db: State, date: time.Date, now: Moment, suggestions: [Suggest
   every suggestion in suggestions {
     db.visits.row((date, suggestion.site_id)) is some(visit)
       and not suggestion.load.is_empty()
-      and visit.would_take(suggestion.load, now)
+      and visit.would_take(
+        suggestion.load,
+        earlier_food.at(db.visits, date, suggestion.site_id, visit),
+        now,
+      )
       and suggestion.is_confirmed == any _, entry in visit.entries { entry.duty is :key_holder }
   }
 }
@@ -116,8 +127,9 @@ spec fn fill_every_visit(
 ) -> Bool {
   every site_id: Text {
     if db.visits.row((date, site_id)) is some(visit) {
-      visit.room_at(now).offered_for(day) == 0 or any stop in stops {
-        stop.site_id == site_id and stop.load.due_by(day) == visit.room_at(now).offered_for(day)
+      room_at(db, date, site_id, visit, now).offered_for(day) == 0 or any stop in stops {
+        stop.site_id == site_id
+          and stop.load.due_by(day) == room_at(db, date, site_id, visit, now).offered_for(day)
       }
     }
   }

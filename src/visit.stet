@@ -1,8 +1,9 @@
-// One day's top-up of one site, and the drivers who have joined it. Everything that the caps depend
-// on is in this one row, so a change to it is checked against all the rest.
+// One day's top-up of one site, and the drivers who have joined it. Its caps also depend on the
+// `earlier` food that's still there, which `earlier_food.at` gives.
 import time
 import ../share/capacity { Capacity, Room }
 import ../share/load { Day, Load, day_count, last_day }
+import ../share/shelf { Shelf }
 
 pub type Duty = filler | key_holder
 
@@ -15,6 +16,10 @@ pub data Visit {
   capacity: Capacity,
   hours: Hours,
   entries: Map<Text, Entry> = Map(),  // by driver id
+
+  // `earlier_food.estimate`, saved at posting so that no query has to go through the site's whole
+  // history. If it's none, as in a visit from an older release, it's worked out when it's needed.
+  earlier_food: Shelf? = none,
 }
 
 pub type Refusal = no_crates | too_late | key_taken | no_room
@@ -58,28 +63,30 @@ pub fn Visit.is_confirmed(self) -> Bool {
   @key_holder() is not none
 }
 
-pub fn Visit.is_within_caps(self) -> Bool {
+pub fn Visit.is_within_caps(self, earlier: Shelf) -> Bool {
   @pledged() <= @capacity.space
-    and every day in 0..day_count { @due_by(day) <= @capacity.sellable_by(day) }
+    and every day in 0..day_count { @due_by(day) <= @capacity.sellable_by(day, earlier) }
 }
 
 // What's left after everyone's pledges.
-pub fn Visit.room(self) -> Room {
-  claim every day: Day { result.slack[day] == @capacity.limit(day) - @due_by(day) }
+pub fn Visit.room(self, earlier: Shelf) -> Room {
+  claim every day: Day {
+    result.slack[day] == @capacity.limit(day, earlier) - @due_by(day)
+  }
 
-  var room = @capacity.empty_room()
+  var room = @capacity.empty_room(earlier)
   for day in 0..day_count { room.slack[day] -= @due_by(day) }
   room
 }
 
 // The part of that which can still be pledged. The grid and the plan go by this.
-pub fn Visit.room_at(self, now: Moment) -> Room {
+pub fn Visit.room_at(self, earlier: Shelf, now: Moment) -> Room {
   claim result.fits(Load {})
   claim every load: Load {
-    load.is_empty() or result.fits(load) == @would_take(load, now)
+    load.is_empty() or result.fits(load) == @would_take(load, earlier, now)
   }
 
-  var room = @room()
+  var room = @room(earlier)
   if now >= @hours.closes or not room.fits(Load {}) { return Room { slack: [0; day_count] } }
   if now >= @hours.last_call { room.slack[0] = 0 }
   room
@@ -91,7 +98,10 @@ pub fn Visit.without(self, driver_id: Str) -> Visit {
   }
 
   claim result.capacity == @capacity and result.hours == @hours
-  claim if @is_within_caps() { result.is_within_caps() }
+  claim every earlier: Shelf {
+    if @is_within_caps(earlier) { result.is_within_caps(earlier) }
+  }
+
   claim result.key_holder_count() <= @key_holder_count()
 
   var rest = copy self
@@ -115,14 +125,20 @@ pub fn Hours.first_day(self, now: Moment) -> Day {
 }
 
 // Whether these crates could still be pledged, on top of all the others.
-pub spec fn Visit.would_take(self, load: Load, now: Moment) -> Bool {
+pub spec fn Visit.would_take(self, load: Load, earlier: Shelf, now: Moment) -> Bool {
   now < @hours.closes and (now < @hours.last_call or load.by_day[0] == 0) and every day: Day {
-    @due_by(day) + load.due_by(day) <= min(@capacity.space, @capacity.sellable_by(day))
+    @due_by(day) + load.due_by(day) <= min(@capacity.space, @capacity.sellable_by(day, earlier))
   }
 }
 
 // Nothing is refused without one of these reasons, so whatever would sell is accepted.
-pub spec fn Visit.should_accept(self, driver_id: Str, entry: Entry, now: Moment) -> Bool {
+pub spec fn Visit.should_accept(
+  self,
+  driver_id: Str,
+  entry: Entry,
+  earlier: Shelf,
+  now: Moment,
+) -> Bool {
   others = @without(driver_id)
   crates_for_today = @entries.get(driver_id)?.load.by_day[0] else 0
   (entry.duty is :key_holder or entry.load.total() > 0)
@@ -130,22 +146,28 @@ pub spec fn Visit.should_accept(self, driver_id: Str, entry: Entry, now: Moment)
     and (entry.duty is :filler or others.key_holder_count() == 0)
     and every day: Day {
       others.due_by(day) + entry.load.due_by(day)
-        <= min(@capacity.space, @capacity.sellable_by(day))
+        <= min(@capacity.space, @capacity.sellable_by(day, earlier))
     }
 }
 
 // What's offered to a driver who hasn't joined is just what's then accepted from them.
-pub proof fn offers_are_honored(visit: Visit, driver_id: Text, load: Load, now: Moment) {
+pub proof fn offers_are_honored(
+  visit: Visit,
+  driver_id: Text,
+  load: Load,
+  earlier: Shelf,
+  now: Moment,
+) {
   require not visit.entries.has(driver_id) and not load.is_empty()
-  claim visit.would_take(load, now)
-    == (now < visit.hours.closes and visit.should_accept(driver_id, Entry { load }, now))
+  claim visit.would_take(load, earlier, now)
+    == (now < visit.hours.closes and visit.should_accept(driver_id, Entry { load }, earlier, now))
 }
 
 // Adds the driver's entry, or replaces the one that they have.
-pub fn Visit.sign_up(edit self, driver_id: Str, entry: Entry, now: Moment) {
-  claim succeeds == (old self).should_accept(driver_id, entry, now)
+pub fn Visit.sign_up(edit self, driver_id: Str, entry: Entry, earlier: Shelf, now: Moment) {
+  claim succeeds == (old self).should_accept(driver_id, entry, earlier, now)
   claim if fails { identical(self, old self) } else { @entries.get(driver_id) == entry }
-  claim if succeeds { @is_within_caps() }
+  claim if succeeds { @is_within_caps(earlier) }
   claim if succeeds and old @key_holder_count() <= 1 { @key_holder_count() <= 1 }
   claim every id: Text {
     id == driver_id or @entries.get(id) == (old @entries).get(id)
@@ -158,7 +180,7 @@ pub fn Visit.sign_up(edit self, driver_id: Str, entry: Entry, now: Moment) {
   if entry.duty is :filler and entry.load.is_empty() { fail Refusal.no_crates }
   if now >= @hours.last_call and entry.load.by_day[0] > had_for_today { fail Refusal.too_late }
   if entry.duty is :key_holder and rest.key_holder_count() > 0 { fail Refusal.key_taken }
-  if not rest.room().fits(entry.load) { fail Refusal.no_room }
+  if not rest.room(earlier).fits(entry.load) { fail Refusal.no_room }
   @entries[driver_id] = entry
   prove every day: Day { @due_by(day) == rest.due_by(day) + entry.load.due_by(day) }
 }

@@ -1,18 +1,37 @@
 // What may happen to a visit. `State.rules` asks each of these about every visit that a change
 // touches. `before` is none for one that's being posted, and `after` for one that's being canceled.
 import time
+import ./earlier_food
+import ./earlier_food { Visits }
 import ./visit { Visit }
 
 // If the sales estimate is ever made stricter, a visit may be over its caps. Drivers can still
 // leave it, but any other change has to bring it within them.
-pub fn stays_within_caps(before: Visit?, after: Visit?) -> Bool {
+pub fn stays_within_caps(
+  visits: Visits,
+  key: (time.Date, Text),
+  before: Visit?,
+  after: Visit?,
+) -> Bool {
   later = after else return true
-  later.is_within_caps() or (before is some(earlier) and only_loses_entries(earlier, later))
+  later.is_within_caps(earlier_food.at(visits, key.0, key.1, later))
+    or (before is some(earlier) and only_loses_entries(earlier, later))
 }
 
 fn only_loses_entries(earlier: Visit, later: Visit) -> Bool {
   later.capacity == earlier.capacity
     and every id, entry in later.entries { earlier.entries.get(id) == entry }
+}
+
+pub fn saves_only_the_estimate(
+  visits: Visits,
+  key: (time.Date, Text),
+  before: Visit?,
+  after: Visit?,
+) -> Bool {
+  later = after else return true
+  if before is some(earlier) { return later.earlier_food == earlier.earlier_food }
+  later.earlier_food is none or later.earlier_food == earlier_food.estimate(visits, key.0, key.1)
 }
 
 pub fn gains_no_second_key_holder(before: Visit?, after: Visit?) -> Bool {

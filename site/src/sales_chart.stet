@@ -18,7 +18,7 @@ pub view SalesChart(visit: ShownVisit) {
     </hgroup>
     <ol class="sales-chart">
       for day in 0..day_count {
-        (due, limit) = (visit.due_by[day], visit.capacity.limit(day))
+        (due, limit) = (visit.due_by[day], visit.limits[day])
         <li>
           <b>"{due} of {limit}"</b>
           <div class="column">

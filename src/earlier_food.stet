@@ -1,0 +1,61 @@
+// What's left at a site from its earlier top-ups, by the sales estimate.
+import time
+import server/store
+import ../share/capacity { halves_per_crate }
+import ../share/load { Load, day_count }
+import ../share/shelf { Shelf }
+import ./visit { Visit }
+
+pub type Visits = store.Table<(time.Date, Text), Visit>
+
+// The earlier food that this visit's pledges have to share the sales with.
+pub fn at(visits: Visits, date: time.Date, site_id: Str, visit: Visit) -> Shelf {
+  visit.earlier_food else estimate(visits, date, site_id)
+}
+
+// What the site's earlier visits leave at noon on this date.
+pub fn estimate(visits: Visits, date: time.Date, site_id: Str) -> Shelf {
+  history = deciding_visits(visits, date, site_id)
+  var shelf = history.last()?.visit.earlier_food else Shelf {}
+  for past in reverse history { run_until_next_visit(edit shelf, past) }
+  shelf
+}
+
+data PastVisit { visit: Visit, days_to_next: Int }
+
+// The visits that the estimate depends on, latest first. Food that has expired by now still took
+// sales from newer food, so they go back to one that saved its own earlier food, or to a gap that
+// no food outlasts.
+fn deciding_visits(visits: Visits, date: time.Date, site_id: Str) -> List<PastVisit> {
+  var history = List<PastVisit>(), looked_at = date, days_to_next = 1
+  while days_to_next < day_count {
+    looked_at = looked_at.plus_days(-1) else break
+    if visits.get((looked_at, site_id)) is some(visit) {
+      history.push(PastVisit { visit, days_to_next })
+      if visit.earlier_food is not none { break }
+      days_to_next = 0
+    }
+
+    days_to_next += 1
+  }
+
+  history
+}
+
+// Goes from this visit's noon to the next one's.
+fn run_until_next_visit(edit shelf: Shelf, past: PastVisit) {
+  daily_sales = past.visit.capacity.daily_sales
+  if past.visit.is_confirmed() {
+    for _, entry in past.visit.entries { stock(edit shelf, entry.load) }
+  }
+
+  for _ in 0..past.days_to_next {
+    shelf.sell_for_half_a_day(daily_sales)
+    shelf.pass_midnight()
+    shelf.sell_for_half_a_day(daily_sales)
+  }
+}
+
+fn stock(edit shelf: Shelf, load: Load) {
+  for day in 0..day_count { shelf.halves[day] += halves_per_crate * load.by_day[day] }
+}
