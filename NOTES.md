@@ -29,6 +29,7 @@
 - A use-by day is today or one of the next six. Anything later is pledged as the sixth, and counts as expiring then.
 - A visit's earlier food is what the estimate leaves at its noon from the site's earlier visits that ended confirmed. Between visits, the site sells at the previous visit's figure, whether or not that was confirmed: half before noon and half after, earliest date first. Expired food is dropped.
 - Earlier food that would expire anyway uses the sales up to its date, and none after. It takes none of the posted space, and never stops a posting.
+- The dispatcher sees a site's earlier items when posting it, and everyone sees them by use-by day on the visit's screen. Each day's part item is rounded up, and the total adds those up.
 - The day and the hour are the server's, in the zone that TZ names. Nothing can be posted unless that's from 12 hours behind UTC to 14 ahead, as every real zone is. A site is posted for today only, and at most once. If TZ is changed, visits that are posted already keep their hours.
 - A driver has one entry at a site, which can hold crates with several use-by days. They may join any number of sites.
 - A key holder may come with no crates, so that a full site can still be opened.

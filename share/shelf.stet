@@ -21,3 +21,6 @@ pub fn Shelf.pass_midnight(edit self) {
   for day in 1..day_count { @halves[day - 1] = @halves[day] }
   @halves[day_count - 1] = 0
 }
+
+// For each use-by day. A part of an item counts as a whole one.
+pub fn Shelf.items(self) -> List<Int> { @halves.map(halves => halves.ceil_div(2)) }

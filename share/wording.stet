@@ -22,3 +22,5 @@ pub fn short_day_name(date: time.Date, day: Day) -> Text {
 }
 
 pub fn crates(count: Int) -> Text { count.with_noun("crate", "crates") }
+
+pub fn items(count: Int) -> Text { count.with_noun("item", "items") }

@@ -1,9 +1,10 @@
 import calls { Edit }
+import test_tabs { css }
 import time
 import server/scenarios { TestClient, move_clock }
 import ../share/load { Load }
 import ./account { joined, signed_in }
-import ./entries { filling, join, joining, opening, room_of, seen_by }
+import ./entries { filling, join, joining, opening, room_of, seen_by, visit_tab }
 import ./main { play }
 import ./posting { monday, posted, posted_lobby, tuesday }
 import ./roster
@@ -65,11 +66,11 @@ test "earlier food sells between visits, and only comes from a confirmed one" wi
   play(() => {
     (dispatcher, ann) = (signed_in("admin"), joined("ann"))
     lobby = posted_lobby(dispatcher)
-    (entry, room) =
-      each((opening(5, 6), [0, 0, 0, 0, 1, 2, 2]), (filling(5, 6), [0, 1, 2, 2, 3, 4, 5]))
+    (entry, items, room) =
+      each((opening(5, 6), 30, [0, 0, 0, 0, 1, 2, 2]), (filling(5, 6), 0, [0, 1, 2, 2, 3, 4, 5]))
     join(ann, lobby, entry)
-    thursday = post_again(dispatcher, lobby, 3)
-    expect room_of(seen_by(ann, lobby, thursday)) == room
+    visit = seen_by(ann, lobby, post_again(dispatcher, lobby, 3))
+    expect visit.earlier_items == [0, 0, 0, items, 0, 0, 0] and room_of(visit) == room
   })
 }
 
@@ -81,6 +82,7 @@ test "earlier food that would expire anyway takes no sales after its date" with 
     move_clock(24h)
     set_sales(dispatcher, station, 24)
     visit = seen_by(ann, station, post_again(dispatcher, station, 1, space: 30))
+    expect visit.earlier_items == [60, 0, 0, 0, 0, 0, 0]
     expect room_of(visit) == [0, 2, 4, 6, 8, 10, 12]
     join(ann, station, opening(0, 0), date: tuesday)
   })
@@ -92,5 +94,26 @@ test "sales can't be lowered below what the earlier food and the pledges need" w
     lobby = stocked_lobby(dispatcher, ann)
     join(ann, lobby, filling(1, 6), date: post_again(dispatcher, lobby, 1))
     expect set_sales(dispatcher, lobby, 9) fails e and e.message.contains("Release someone first")
+  })
+}
+
+// ## Through the page
+
+test "the dispatcher sees the earlier items when posting, and everyone does on the visit"
+    with scenarios, test_tabs {
+  play(() => {
+    (dispatcher, ann) = (signed_in("admin"), joined("ann"))
+    lobby = stocked_lobby(dispatcher, ann)
+    move_clock(24h)
+    office = dispatcher.open_tab("/sites")
+    expect office.texts(css(".post-form small")) == ["Earlier food at noon: 50 items"]
+    office.type("Free space at Lobby", "6")
+    office.click("Post Lobby")
+
+    tab = visit_tab(ann, lobby, tuesday)
+    expect tab.texts(css(".earlier-food .badge")) == ["50 items dated Sun"]
+    expect tab.texts(css(".hint")) == List.filled(6, Text("No room")) + ["Room for 1"]
+    expect tab.texts(css(".sales-chart b")) == List.filled(6, Text("0 of 0")) + ["0 of 1"]
+    expect not visit_tab(ann, lobby).is_visible("Earlier food")
   })
 }

@@ -209,8 +209,8 @@ test "a pledge is saved once, even if the server crashes or its disk fails" with
 
 // ## Through the page
 
-pub fn visit_tab(client: TestClient, site_id: Str) -> BrowserTab {
-  client.open_tab("/days/{monday}/{site_id}")
+pub fn visit_tab(client: TestClient, site_id: Str, date: time.Date = monday) -> BrowserTab {
+  client.open_tab("/days/{date}/{site_id}")
 }
 
 test "a driver joins as the key holder, and sees the room shrink as they choose"

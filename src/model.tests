@@ -228,6 +228,8 @@ pub fn Depot.shows(self, model: Model) -> Bool {
   model.is_posted
     and entries == Map.of_pairs(model.pledges.map((by, pledge) => (@id(by), entry_for(pledge))))
     and (visit.capacity.space, visit.capacity.daily_sales) == (model.space, model.sales)
+    and visit.earlier_items.map(items => F64(items))
+      == model.machine.items.map(items => items.ceil())
     and model.has_just_this_room(room_of(visit))
     and visit.is_confirmed == (holder is not none)
     and visit.key_holder?.signup.driver_id == holder.map(person => @id(person))

@@ -19,7 +19,8 @@ pub data ShownVisit {
   name: Text,
   address: Text,
   capacity: Capacity,
-  crew: List<CrewMember>,  // The key holder is first, and the rest are by name.
+  earlier_items: List<Int>,  // by use-by day
+  crew: List<CrewMember>,    // The key holder is first, and the rest are by name.
   is_confirmed: Bool,
   key_holder: CrewMember?,
   pledged: Int,
@@ -98,6 +99,7 @@ fn shown(
     name: site.name,
     address: site.address,
     capacity: visit.capacity,
+    earlier_items: earlier.items(),
     crew: crew_of(db, user, visit, is_open),
     is_confirmed: visit.is_confirmed(),
     key_holder: visit.key_holder().map(id => crew_member(db, user, id, visit.entries[id], is_open)),

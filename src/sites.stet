@@ -3,7 +3,6 @@ import calls { Edit }
 import fields
 import time
 import server/backend { Now, ServerZone, Staff, Tx }
-import ../share/load { day_count }
 import ./access
 import ./calendar
 import ./earlier_food
@@ -16,8 +15,8 @@ pub data ListedSite {
   key id: Text,
   details: SiteDetails,
   is_retired: Bool,
-  posted_space: Int?,   // This is none unless the site is on today's roster.
-  crates_in_date: Int,  // from the top-ups of earlier days
+  posted_space: Int?,  // This is none unless the site is on today's roster.
+  earlier_items: Int,  // What earlier top-ups leave at noon today.
 }
 
 pub ListedSite is fields.Fields
@@ -33,23 +32,11 @@ export query list(_: Staff, db: State, now: Now, zone: ServerZone) -> SiteList {
       details: site.details,
       is_retired: site.is_retired,
       posted_space: db.visits.get((today, id)).map(visit => Int(visit.capacity.space)),
-      crates_in_date: crates_in_date(db, id, today),
+      earlier_items: earlier_food.estimate(db.visits, today, id).items().sum(),
     }
   })
 
   SiteList { today, sites }
-}
-
-// The crates from earlier confirmed visits that haven't expired, and so may still be on sale.
-fn crates_in_date(db: State, site_id: Str, today: time.Date) -> Int {
-  var crates = 0
-  for age in 1..day_count {
-    date = today.plus_days(-age) else continue
-    visit = db.visits.get((date, site_id)) else continue
-    if visit.is_confirmed() { crates += visit.pledged() - visit.due_by(age - 1) }
-  }
-
-  crates
 }
 
 export mutation add(_: Staff, edit db: State, edit tx: Tx, details: SiteDetails) -> Text {

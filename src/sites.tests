@@ -3,7 +3,7 @@ import server/scenarios { anonymous, wait }
 import ./account { joined, signed_in }
 import ./entries { filling, join, opening, seen_by }
 import ./main { play }
-import ./posting { add_site, monday, posted_lobby, posted_station }
+import ./posting { add_site, monday, posted, posted_lobby, posted_station }
 
 const lobby = SiteDetails { name: "Lobby", address: "1 Quay Street", daily_sales: 10 }
 
@@ -90,16 +90,19 @@ test "new sales apply to today's visit, unless its pledges wouldn't then sell" w
   })
 }
 
-test "the dispatcher is reminded of a confirmed top-up until it expires" with scenarios, test_tabs {
+test "the dispatcher is only told of confirmed top-ups that haven't sold"
+    with scenarios, test_tabs {
   play(() => {
     (dispatcher, ann, bo) = (signed_in("admin"), joined("ann"), joined("bo"))
     (unconfirmed, station) = (posted_lobby(dispatcher), posted_station(dispatcher))
+    gym = posted(dispatcher, "Gym", 8, 25)
     join(ann, unconfirmed, filling(1, 6))
-    join(ann, station, opening(3, 1))
-    join(bo, station, filling(2, 2))
+    join(ann, station, opening(3, 6))
+    join(ann, gym, opening(3, 1))
+    join(bo, gym, filling(2, 2))
     wait(48h)
     expect dispatcher.open_tab("/sites").texts(css(".post-form small"))
-      == ["Still in date from earlier top-ups: 2 crates"]
+      == ["Earlier food at noon: 10 items"]
   })
 }
 

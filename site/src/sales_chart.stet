@@ -7,7 +7,7 @@ import ../../src/roster { ShownVisit }
 
 pub view SalesChart(visit: ShownVisit) {
   live space = visit.capacity.space
-  live sales = visit.capacity.daily_sales.with_noun("item", "items")
+  live sales = wording.items(visit.capacity.daily_sales)
 
   <section class="card stack">
     <hgroup>

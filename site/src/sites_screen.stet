@@ -73,10 +73,8 @@ view TodayCell(site: ListedSite, today: time.Date) {
         />
       </div>
       <button aria-label="Post {site.details.name}">"Post"</button>
-      if site.crates_in_date > 0 {
-        <small class="muted">
-          "Still in date from earlier top-ups: {wording.crates(site.crates_in_date)}"
-        </small>
+      if site.earlier_items > 0 {
+        <small class="muted">"Earlier food at noon: {wording.items(site.earlier_items)}"</small>
       }
     </form>
   }

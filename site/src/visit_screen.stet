@@ -5,7 +5,8 @@ import icons { Icon }
 import locale
 import time
 import widgets/dialog
-import ../../share/load { Load }
+import ../../share/load { Load, day_count }
+import ../../share/wording
 import ../../src/account
 import ../../src/entries
 import ../../src/roster { CrewMember, ShownVisit }
@@ -54,6 +55,7 @@ view VisitScreen(date: time.Date, site_id: Text) at "/days/{date}/{site_id}" in 
       }
       <div class="stack">
         <Crew visit={@visit}/>
+        <EarlierFood visit={@visit}/>
         <SalesChart visit={@visit}/>
       </div>
     </div>
@@ -62,6 +64,24 @@ view VisitScreen(date: time.Date, site_id: Text) at "/days/{date}/{site_id}" in 
 
 fn suggested_for(advice: Advice, site_id: Str) -> Load {
   (advice.stops + advice.alternatives).first_where(it => it.site_id == site_id)?.load else Load {}
+}
+
+view EarlierFood(visit: ShownVisit) {
+  if visit.earlier_items.sum() > 0 {
+    <section class="card stack earlier-food">
+      <hgroup>
+        <h2>"Earlier food"</h2>
+        <p>"By the estimate, this is left from earlier top-ups at noon, and has to sell too."</p>
+      </hgroup>
+      <span class="chips">
+        for day in 0..day_count if visit.earlier_items[day] > 0 {
+          <span class="badge">
+            "{wording.items(visit.earlier_items[day])} dated {wording.short_day_name(visit.date, day)}"
+          </span>
+        }
+      </span>
+    </section>
+  }
 }
 
 view Crew(visit: ShownVisit) {
