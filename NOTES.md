@@ -10,7 +10,7 @@
 4. A refused pledge changes nothing.
 5. A visit has at most one key holder, and is confirmed exactly while it has one.
 6. A driver adds, changes and withdraws only their own entry. The dispatcher can release anyone's, but can't write one in their name.
-7. Only the dispatcher adds or changes a site, and posts, changes or cancels a visit.
+7. Only the dispatcher adds or changes a site, posts, changes or cancels a visit, and sets earlier food aside.
 8. Once a day is over, its roster never changes: no visit is added to it, changed or canceled. A visit's hours never move.
 9. Only a driver can change the list of what's in their van, and only they and the dispatcher can see it.
 10. From 3 pm, no more crates that expire that day can be pledged. Those already pledged stand.
@@ -30,13 +30,14 @@
 - A visit's earlier food is what the estimate leaves at its noon from the site's earlier visits that ended confirmed. Between visits, the site sells at the previous visit's figure, whether or not that was confirmed: half before noon and half after, earliest date first. Expired food is dropped.
 - Earlier food that would expire anyway uses the sales up to its date, and none after. It takes none of the posted space, and never stops a posting.
 - The dispatcher sees a site's earlier items when posting it, and everyone sees them by use-by day on the visit's screen. Each day's part item is rounded up, and the total adds those up.
+- The dispatcher can mark an open visit **Earlier food has sold out**, which everyone sees. That food then counts neither there nor at later visits, even if the marked visit ends unconfirmed. The mark can be undone while the visit is open, unless the pledges would no longer fit. Canceling a visit removes its mark.
 - The day and the hour are the server's, in the zone that TZ names. Nothing can be posted unless that's from 12 hours behind UTC to 14 ahead, as every real zone is. A site is posted for today only, and at most once. If TZ is changed, visits that are posted already keep their hours.
 - A driver has one entry at a site, which can hold crates with several use-by days. They may join any number of sites.
 - A key holder may come with no crates, so that a full site can still be opened.
 - When the key holder leaves, the fillers' pledges stand, and the visit waits for another.
 - A release or a cancellation is stopped if an entry that it would remove has changed since the dispatcher's screen showed it. They can look, and press again.
 - A site's space or sales can't be lowered below what's been pledged. The dispatcher releases someone first.
-- If a stricter sales estimate ever leaves a visit over its caps, it offers no room. Drivers can still leave or be released, but any other change has to bring it within them.
+- If a visit that was saved under a looser estimate is over its caps, its pledges stand and it offers no room. Drivers can still leave or be released, and it can be marked sold out, but any other change has to bring it within them.
 - A driver sees a notice for the rest of that day, until they dismiss it or join that site again.
 - Disabling someone's account releases their entries at every visit that's still open.
 - The list of what's in a van only guides its driver, and doesn't limit what they pledge. It starts empty each day.

@@ -10,13 +10,18 @@ pub type Visits = store.Table<(time.Date, Text), Visit>
 
 // The earlier food that this visit's pledges have to share the sales with.
 pub fn at(visits: Visits, date: time.Date, site_id: Str, visit: Visit) -> Shelf {
-  visit.earlier_food else estimate(visits, date, site_id)
+  as_saved(visit) else estimate(visits, date, site_id)
+}
+
+fn as_saved(visit: Visit) -> Shelf? {
+  if visit.is_sold_out { Shelf {} } else { visit.earlier_food }
 }
 
 // What the site's earlier visits leave at noon on this date.
 pub fn estimate(visits: Visits, date: time.Date, site_id: Str) -> Shelf {
   history = deciding_visits(visits, date, site_id)
-  var shelf = history.last()?.visit.earlier_food else Shelf {}
+  oldest = history.last() else return Shelf {}
+  var shelf = as_saved(oldest.visit) else Shelf {}
   for past in reverse history { run_until_next_visit(edit shelf, past) }
   shelf
 }
@@ -32,7 +37,7 @@ fn deciding_visits(visits: Visits, date: time.Date, site_id: Str) -> List<PastVi
     looked_at = looked_at.plus_days(-1) else break
     if visits.get((looked_at, site_id)) is some(visit) {
       history.push(PastVisit { visit, days_to_next })
-      if visit.earlier_food is not none { break }
+      if as_saved(visit) is not none { break }
       days_to_next = 0
     }
 

@@ -1,10 +1,11 @@
-import calls { Edit }
+import calls { Edit, ExportCall }
+import tasks
 import test_tabs { css }
 import time
-import server/scenarios { TestClient, move_clock }
+import server/scenarios { TestClient, becomes_true, move_clock }
 import ../share/load { Load }
 import ./account { joined, signed_in }
-import ./entries { filling, join, joining, opening, room_of, seen_by, visit_tab }
+import ./entries { Lag, filling, join, joining, opening, room_of, seen_by, send_after, visit_tab }
 import ./main { play }
 import ./posting { monday, posted, posted_lobby, tuesday }
 import ./roster
@@ -97,6 +98,50 @@ test "sales can't be lowered below what the earlier food and the pledges need" w
   })
 }
 
+fn marking(site_id: Str, is_sold_out: Bool) -> ExportCall<()> {
+  Server.posting.set_sold_out(tuesday, site_id, is_sold_out)
+}
+
+test "food that the dispatcher marks as sold out counts neither there nor later" with scenarios {
+  play(() => {
+    (dispatcher, ann) = (signed_in("admin"), joined("ann"))
+    lobby = stocked_lobby(dispatcher, ann)
+    _ = post_again(dispatcher, lobby, 1)
+    expect ann.send(marking(lobby, true)) fails e and e.kind is :forbidden
+    dispatcher.send(marking(lobby, true))
+    expect room_of(seen_by(ann, lobby, tuesday)) == [0, 1, 2, 2, 3, 4, 5]
+    join(ann, lobby, opening(4, 5), date: tuesday)
+    expect dispatcher.send(marking(lobby, false)) fails e
+      and e.message.contains("Release someone first")
+
+    expect seen_by(ann, lobby, post_again(dispatcher, lobby, 2)).earlier_items
+      == [0, 0, 0, 0, 38, 0, 0]
+    expect dispatcher.send(marking(lobby, each(true, false))) fails e
+      and e.message.contains("day is over")
+  })
+}
+
+test "of a pledge and an undone mark that arrive together, only one is saved" (lags: [Lag; 2])
+    with scenarios {
+  set_time_limit(2m)
+  play(() => {
+    (dispatcher, ann) = (signed_in("admin"), joined("ann"))
+    lobby = stocked_lobby(dispatcher, ann)
+    _ = post_again(dispatcher, lobby, 1)
+    dispatcher.send(marking(lobby, true))
+    simulate(only: [], () => {
+      replies = tasks.map_index(2, i => match i {
+        0 => send_after(lags[0], ann, joining(lobby, filling(4, 5), date: tuesday))
+        else => send_after(lags[1], dispatcher, marking(lobby, false))
+      })
+
+      expect replies.map(reply => reply.status()).sorted() == [200, 400]
+      visit = seen_by(ann, lobby, tuesday)
+      expect (visit.pledged, visit.is_sold_out) is (4, true) | (0, false)
+    })
+  })
+}
+
 // ## Through the page
 
 test "the dispatcher sees the earlier items when posting, and everyone does on the visit"
@@ -115,5 +160,24 @@ test "the dispatcher sees the earlier items when posting, and everyone does on t
     expect tab.texts(css(".hint")) == List.filled(6, Text("No room")) + ["Room for 1"]
     expect tab.texts(css(".sales-chart b")) == List.filled(6, Text("0 of 0")) + ["0 of 1"]
     expect not visit_tab(ann, lobby).is_visible("Earlier food")
+  })
+}
+
+test "the dispatcher marks a visit sold out and undoes it, and a driver sees both"
+    with scenarios, test_tabs {
+  play(() => {
+    (dispatcher, ann) = (signed_in("admin"), joined("ann"))
+    lobby = stocked_lobby(dispatcher, ann)
+    _ = post_again(dispatcher, lobby, 1)
+    (office, tab) = (visit_tab(dispatcher, lobby, tuesday), visit_tab(ann, lobby, tuesday))
+    expect not tab.is_visible("Earlier food has sold out")
+    office.click("Earlier food has sold out")
+    expect becomes_true(
+      15s,
+      () => tab.texts(css(".earlier-food h2")) == ["Earlier food has sold out"],
+    )
+    expect tab.count(css(".earlier-food .badge")) == 0 and tab.is_visible("0 of 5")
+    office.click("Undo the sold-out mark")
+    expect becomes_true(15s, () => tab.is_visible("50 items dated Sun"))
   })
 }

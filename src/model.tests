@@ -27,6 +27,7 @@ pub type Step =
   | set_sales(by: Person, seen: Int, sales: Int)
   | cancel(by: Person, seen: Map<Person, Pledge>)
   | post(by: Person, space: Int)
+  | mark(by: Person, is_sold_out: Bool)
 
 // The items in the machine, for each use-by day from today on.
 data Machine { items: List<F64> = List.filled(7, 0.0) }
@@ -59,15 +60,20 @@ pub data Model {
   hour: Int = 9,
   site_sales: Int = 48,
   is_posted: Bool = true,
+  is_sold_out: Bool = false,
   space: Int = 6,
   sales: Int = 48,
   previous_sales: Int = 48,  // at the last visit before today
   pledges: Map<Person, Pledge> = Map(),
 }
 
+fn Model.earlier_food(self) -> Machine {
+  if @is_sold_out { Machine {} } else { @machine }
+}
+
 // The items that would be thrown away over the coming week.
 fn Model.waste(self, delivered: [Pledge]) -> F64 {
-  var machine = copy @machine
+  var machine = @earlier_food()
   var wasted = machine.run_for_a_day(@sales, delivered)
   for _ in 1..7 { wasted += machine.run_for_a_day(@sales, []) }
   wasted
@@ -94,7 +100,7 @@ fn Model.has_just_this_room(self, room: [Int]) -> Bool {
 fn Model.next_morning(self) -> Model {
   sales = if @is_posted { @sales } else { @previous_sales }
   is_confirmed = @pledges.any((_, pledge) => pledge.has_key)
-  var machine = copy @machine
+  var machine = @earlier_food()
   _ = machine.run_for_a_day(sales, if is_confirmed { @pledges.values() } else { [] })
   Model { machine, site_sales: @site_sales, is_posted: false, previous_sales: sales }
 }
@@ -127,12 +133,17 @@ pub fn Model.after(self, step: Step) -> Model? {
     }
     :cancel(by, seen) => {
       next.is_posted = false
+      next.is_sold_out = false
       next.pledges.clear()
       is_open and by is :dispatcher and seen == @pledges
     }
     :post(by, space) => {
       next = Model { ..next, is_posted: true, space, sales: @site_sales }
       not @is_posted and @hour < 24 and by is :dispatcher
+    }
+    :mark(by, is_sold_out) => {
+      next.is_sold_out = is_sold_out
+      is_open and by is :dispatcher
     }
   }
 
@@ -145,10 +156,11 @@ pub fn Model.choose_step(self, by: Person, edit rng: random.Rng) -> Step {
   runs_the_site = rng.below(10) < if by is :dispatcher { 6 } else { 1 }
   if runs_the_site {
     if not @is_posted and rng.below(4) > 0 { return :post(by, 1 + rng.below(8)) }
-    return match rng.below(8) {
+    return match rng.below(10) {
       0 => :cancel(by, @pledges)
       1 => :post(by, 1 + rng.below(8))
       2..=4 => :resize(by, @space, 1 + rng.below(8))
+      5 | 6 => :mark(by, rng.below(3) == 0)
       else => :set_sales(by, @site_sales, [7, 8, 16, 23, 24, 48, 120][rng.below(7)])
     }
   }
@@ -216,6 +228,9 @@ fn Depot.send(self, step: Step) -> Reply {
       @client(by).post_call(Server.posting.cancel(@date, @site_id, Seen.of(crew)))
     }
     :post(by, space) => @client(by).post_call(Server.posting.post(@date, @site_id, space))
+    :mark(by, is_sold_out) => {
+      @client(by).post_call(Server.posting.set_sold_out(@date, @site_id, is_sold_out))
+    }
   }
 }
 
@@ -229,7 +244,7 @@ pub fn Depot.shows(self, model: Model) -> Bool {
     and entries == Map.of_pairs(model.pledges.map((by, pledge) => (@id(by), entry_for(pledge))))
     and (visit.capacity.space, visit.capacity.daily_sales) == (model.space, model.sales)
     and visit.earlier_items.map(items => F64(items))
-      == model.machine.items.map(items => items.ceil())
+      == model.earlier_food().items.map(items => items.ceil())
     and model.has_just_this_room(room_of(visit))
     and visit.is_confirmed == (holder is not none)
     and visit.key_holder?.signup.driver_id == holder.map(person => @id(person))

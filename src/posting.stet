@@ -57,6 +57,28 @@ export mutation set_space(
   visit.capacity.space
 }
 
+// Marks the site's earlier food as sold out, or undoes that.
+export mutation set_sold_out(
+  _: Staff,
+  edit db: State,
+  now: Now,
+  date: time.Date,
+  site_id: Text,
+  is_sold_out: Bool,
+) {
+  var visit = access.open_visit(db, date, site_id, now)
+  if visit.is_sold_out == is_sold_out { return }
+  visit.is_sold_out = is_sold_out
+  if not is_sold_out
+      and not visit.is_within_caps(earlier_food.at(db.visits, date, site_id, visit)) {
+    fail calls.invalid(
+      "The pledges wouldn't sell along with the earlier food. Release someone first."
+    )
+  }
+
+  db.visits.put((date, site_id), visit)
+}
+
 // `crew` is the entries that the dispatcher saw on the visit, in the order of their drivers' ids.
 export mutation cancel(
   _: Staff,

@@ -20,7 +20,8 @@ pub data ShownVisit {
   address: Text,
   capacity: Capacity,
   earlier_items: List<Int>,  // by use-by day
-  crew: List<CrewMember>,    // The key holder is first, and the rest are by name.
+  is_sold_out: Bool,
+  crew: List<CrewMember>,  // The key holder is first, and the rest are by name.
   is_confirmed: Bool,
   key_holder: CrewMember?,
   pledged: Int,
@@ -100,6 +101,7 @@ fn shown(
     address: site.address,
     capacity: visit.capacity,
     earlier_items: earlier.items(),
+    is_sold_out: visit.is_sold_out,
     crew: crew_of(db, user, visit, is_open),
     is_confirmed: visit.is_confirmed(),
     key_holder: visit.key_holder().map(id => crew_member(db, user, id, visit.entries[id], is_open)),

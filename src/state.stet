@@ -164,6 +164,14 @@ pub State is saved_state.Stored {
     )
     proved require kept_terms
 
+    kept_mark = tx.keeps_rule(
+      "only a dispatcher says whether earlier food has sold out",
+      visits.all_changes(before.visits, (_, was, now) => {
+        is_dispatcher or visit_rules.keeps_its_sold_out_mark(was, now)
+      }),
+    )
+    proved require kept_mark
+
     kept_history = tx.keeps_rule(
       "a visit is only posted, changed or canceled during its own day, whose hours never move",
       visits.all_changes(before.visits, (key, was, now) => {

@@ -159,6 +159,24 @@ test "a visit's earlier food is what the estimate leaves, and nobody edits it" {
   })
 }
 
+test "only a dispatcher says whether earlier food has sold out" {
+  role = each(0, dispatcher)
+  expect may_edit_next_visit(left_by_ann, "bo", role, visit => { visit.is_sold_out = true })
+    == (role == dispatcher)
+}
+
+test "the sold-out mark stays while the pledges need it" {
+  var marked = sample_state(), visit = Visit { ..next_visit(left_by_ann), is_sold_out: true }
+  day = each(2, 3)
+  visit.entries["bo"] = filling(2, day)
+  marked.visits.insert(next_key, visit)
+  may_undo = is_allowed_from(marked, "dana", dispatcher, 36h, current => {
+    _ = current.visits.update(next_key, row => { row.is_sold_out = false })
+  })
+
+  expect may_undo == (day == 3)
+}
+
 // Three drivers have pledged 4 crates into space for 2, so it's still over when Bo has left.
 fn may_edit_overfull_visit(user_id: Str, role: Int = 0, make_edit: fn(edit Visit)) -> Bool {
   var overfull = sample_state()
@@ -173,7 +191,7 @@ fn may_edit_overfull_visit(user_id: Str, role: Int = 0, make_edit: fn(edit Visit
   })
 }
 
-test "a visit that's over its caps can be left or put right, and nothing else" {
+test "a visit that's over its caps can be left, marked sold out or put right, and nothing else" {
   expect not may_edit_overfull_visit("di", visit => {
     visit.entries["di"] = filling(each(1, 900), 6)
   })
@@ -182,6 +200,7 @@ test "a visit that's over its caps can be left or put right, and nothing else" {
   expect not may_edit_overfull_visit("dana", dispatcher, visit => { visit.capacity.space = 1 })
   expect may_edit_overfull_visit("bo", visit => { _ = visit.entries.swap_remove("bo") })
   expect may_edit_overfull_visit("dana", dispatcher, visit => { visit.capacity.space = 4 })
+  expect may_edit_overfull_visit("dana", dispatcher, visit => { visit.is_sold_out = true })
 }
 
 test "an open visit goes by its site's sales figure" {

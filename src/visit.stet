@@ -20,6 +20,7 @@ pub data Visit {
   // `earlier_food.estimate`, saved at posting so that no query has to go through the site's whole
   // history. If it's none, as in a visit from an older release, it's worked out when it's needed.
   earlier_food: Shelf? = none,
+  is_sold_out: Bool = false,  // The dispatcher has said that the earlier food is gone.
 }
 
 pub type Refusal = no_crates | too_late | key_taken | no_room

@@ -5,8 +5,8 @@ import ./earlier_food
 import ./earlier_food { Visits }
 import ./visit { Visit }
 
-// If the sales estimate is ever made stricter, a visit may be over its caps. Drivers can still
-// leave it, but any other change has to bring it within them.
+// A visit that was saved under a looser estimate may be over its caps. Drivers can still leave it,
+// and it can be marked sold out, but any other change has to bring it within them.
 pub fn stays_within_caps(
   visits: Visits,
   key: (time.Date, Text),
@@ -15,11 +15,12 @@ pub fn stays_within_caps(
 ) -> Bool {
   later = after else return true
   later.is_within_caps(earlier_food.at(visits, key.0, key.1, later))
-    or (before is some(earlier) and only_loses_entries(earlier, later))
+    or (before is some(earlier) and only_loses_food(earlier, later))
 }
 
-fn only_loses_entries(earlier: Visit, later: Visit) -> Bool {
+fn only_loses_food(earlier: Visit, later: Visit) -> Bool {
   later.capacity == earlier.capacity
+    and (later.is_sold_out or not earlier.is_sold_out)
     and every id, entry in later.entries { earlier.entries.get(id) == entry }
 }
 
@@ -74,6 +75,10 @@ pub proof fn no_visit_is_backdated(date: time.Date, visit: Visit, now: Moment) {
 
 pub fn keeps_its_terms(before: Visit?, after: Visit?) -> Bool {
   before?.capacity == after?.capacity and before?.hours == after?.hours
+}
+
+pub fn keeps_its_sold_out_mark(before: Visit?, after: Visit?) -> Bool {
+  (before?.is_sold_out else false) == (after?.is_sold_out else false)
 }
 
 pub fn writes_no_entry_but(user_id: Str, before: Visit?, after: Visit?) -> Bool {

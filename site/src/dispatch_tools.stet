@@ -15,7 +15,16 @@ pub view DispatchTools(visit: ShownVisit) {
       <SpaceForm visit={visit}/>
       <CancelButton visit={visit}/>
     </div>
+    if visit.is_sold_out or visit.earlier_items.sum() > 0 { <SoldOutButton visit={visit}/> }
   </section>
+}
+
+view SoldOutButton(visit: ShownVisit) {
+  <button
+    on.click={await Server.posting.set_sold_out(visit.date, visit.site_id, not visit.is_sold_out)}
+  >
+    if visit.is_sold_out { "Undo the sold-out mark" } else { "Earlier food has sold out" }
+  </button>
 }
 
 view SpaceForm(visit: ShownVisit) {

@@ -67,7 +67,14 @@ fn suggested_for(advice: Advice, site_id: Str) -> Load {
 }
 
 view EarlierFood(visit: ShownVisit) {
-  if visit.earlier_items.sum() > 0 {
+  if visit.is_sold_out {
+    <section class="card earlier-food">
+      <hgroup>
+        <h2>"Earlier food has sold out"</h2>
+        <p>"The dispatcher has said so, and that food no longer counts against the caps."</p>
+      </hgroup>
+    </section>
+  } else if visit.earlier_items.sum() > 0 {
     <section class="card stack earlier-food">
       <hgroup>
         <h2>"Earlier food"</h2>
