@@ -123,3 +123,21 @@ test "after TZ is corrected, a disabled driver doesn't keep the key to an open v
       == [(false, 0)]
   })
 }
+
+test "after TZ is corrected, two open visits can't be promised the same sales" with scenarios {
+  play(() => {
+    move_clock(16h)  // It's 1 am on Tuesday in UTC, and Monday evening in New York.
+    (dispatcher, ann) = (signed_in("admin"), joined("ann"))
+    lobby = add_site(dispatcher, "Lobby", 10)
+    zones: List<(Text, time.Date)> = [("TZ=EST5", monday), ("TZ=UTC0", tuesday)]
+    var accepted = List<Bool>()
+    for (setting, date) in each(zones, zones.reversed()) {
+      kill()
+      start([setting])
+      _ = dispatcher.post_call(Server.posting.post(date, lobby, 6))
+      accepted.push(ann.post_call(joining(lobby, opening(5, 6), date: date)).status() == 200)
+    }
+
+    expect accepted == [true, false]
+  })
+}
