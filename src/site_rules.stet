@@ -1,5 +1,6 @@
 // What may happen to a site. It has to agree with its open visit, and since either can change,
 // `State.rules` asks about both.
+import time
 import unicode
 import ./calendar
 import ./state { Site, State }
@@ -50,6 +51,14 @@ pub fn is_not_retired_while_posted(
 ) -> Bool {
   is_being_retired = before?.is_retired == false and after?.is_retired == true
   not is_being_retired or all_open_visits(db, id, now, _ => false)
+}
+
+// A visit's earlier food is settled when it's posted, so it has to come after all the site's other
+// visits. Only a change of TZ, or of the clock, can leave one that's open or is dated later.
+pub fn visit_in_the_way(db: State, date: time.Date, site_id: Str, now: Moment) -> time.Date? {
+  calendar.possible_todays(now).first_where(other => {
+    db.visits.get((other, site_id)) is some(visit) and (now < visit.hours.closes or other > date)
+  })
 }
 
 fn all_open_visits(db: State, site_id: Str, now: Moment, rule: fn(Visit) -> Bool) -> Bool {

@@ -101,6 +101,13 @@ pub State is saved_state.Stored {
     )
     proved require kept_estimate
 
+    tx.guard_rule(
+      "a site's visits follow one another",
+      visits.all_changes(before.visits, (key, was, _) => {
+        was is not none or site_rules.visit_in_the_way(before, key.0, key.1, tx.now) is none
+      }),
+    )
+
     kept_sales = tx.keeps_rule(
       "an open visit goes by its site's sales figure",
       visits.all_changes(before.visits, (key, was, now) => {

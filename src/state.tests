@@ -159,6 +159,21 @@ test "a visit's earlier food is what the estimate leaves, and nobody edits it" {
   })
 }
 
+test "a visit isn't posted while the site's last one is open" {
+  (at, visit) = (each(24h - 1ms, 24h), Visit { ..next_visit(none), hours: moved_by(20h) })
+  expect is_allowed("dana", dispatcher, at, current => current.visits.put(next_key, visit))
+    == (at == 24h)
+}
+
+test "a visit isn't posted behind a later one, even if that has closed" {
+  var ahead = sample_state()
+  ahead.visits.remove(key)
+  ahead.visits.insert(next_key, Visit { ..next_visit(none), hours: moved_by(10h) })
+  expect not is_allowed_from(ahead, "dana", dispatcher, 35h, current => {
+    current.visits.put(key, Visit { ..next_visit(none), hours: moved_by(12h) })
+  })
+}
+
 test "only a dispatcher says whether earlier food has sold out" {
   role = each(0, dispatcher)
   expect may_edit_next_visit(left_by_ann, "bo", role, visit => { visit.is_sold_out = true })
