@@ -1,6 +1,7 @@
 # Notes
 
 ## Open questions
+- **May a site have two open visits after TZ is changed?** It may not, since both would be promised the same sales. So the new day's posting is refused until the other visit has closed or been canceled. The alternative is to post it, and have one of the two take no more crates.
 - **Should food that comes late still be credited with the afternoon's sales?** It is, and arrival times are only shown. At 11:50 pm, a site that sells 120 a day still takes 15 crates dated tomorrow, which is 60 items too many. Before 3 pm it takes 5 dated today from a driver who says that they'll arrive at 11:30 pm. The alternative is to refuse arrivals after 3 pm for today's food, and to count only whole days for pledges made after then. A lobby that sells 10 a day would then take nothing dated tomorrow after 3 pm.
 
 ## Rules that must always hold
@@ -17,6 +18,7 @@
 11. A filler brings at least one crate.
 12. While a visit is open, it goes by its site's sales figure, and its site isn't retired. Earlier visits keep the figure that they had.
 13. A driver whose entry someone else removes, or whose visit is canceled, gets a notice.
+14. A site is only posted once all its other visits have closed, and never behind a later one.
 
 ## Who may see and do what
 - **A visitor** can only sign in, or ask for a link to reset their password. Drivers hold keys to machines, so people join by invitation.

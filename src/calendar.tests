@@ -134,7 +134,8 @@ test "after TZ is corrected, two open visits can't be promised the same sales" w
     for (setting, date) in each(zones, zones.reversed()) {
       kill()
       start([setting])
-      _ = dispatcher.post_call(Server.posting.post(date, lobby, 6))
+      posting = dispatcher.post_call(Server.posting.post(date, lobby, 6))
+      expect posting.contains("whose day overlaps this one") == not accepted.is_empty()
       accepted.push(ann.post_call(joining(lobby, opening(5, 6), date: date)).status() == 200)
     }
 

@@ -8,6 +8,7 @@ import ./access
 import ./calendar
 import ./earlier_food
 import ./entries { Signup }
+import ./site_rules
 import ./state { State }
 import ./visit { Visit }
 
@@ -29,6 +30,9 @@ export mutation post(
 
   if site.is_retired { fail calls.invalid("{name} has been retired.") }
   if db.visits.has((date, site_id)) { fail calls.invalid("{name} is already on today's roster.") }
+  if site_rules.visit_in_the_way(db, date, site_id, now) is some(other) {
+    fail calls.invalid("{name} has a visit dated {other}, whose day overlaps this one.")
+  }
 
   db.visits.insert((date, site_id), Visit {
     capacity: Capacity { space, daily_sales: site.details.daily_sales },
