@@ -16,8 +16,32 @@ import ./state { SiteDetails }
 
 pub type Person = ann | bo | cy | dispatcher
 
-// `crates` has each crate's use-by day, in order.
-pub data Pledge { has_key: Bool, crates: List<Int> }
+// `crates` has each crate's use-by day, in order. The model works out which of those are `late`.
+pub data Pledge {
+  has_key: Bool,
+  crates: List<Int>,
+  arrival_hour: Int? = none,
+  late: List<Int> = [],
+}
+
+fn without(crates: [Int], taken: [Int]) -> List<Int> {
+  var rest = crates.list()
+  for day in taken {
+    if rest.find(day) is some(position) { _ = rest.remove(position) }
+  }
+
+  rest
+}
+
+// Takes off and adds one crate at a time, and returns those that end up late.
+fn late_crates(was: Pledge?, wanted: Pledge, hour: Int) -> List<Int> {
+  if (wanted.arrival_hour else 0) >= 15 { return wanted.crates }
+  if hour < 15 { return [] }
+  earlier = was else return wanted.crates
+  (taken_off, added) =
+    (without(earlier.crates, wanted.crates), without(wanted.crates, earlier.crates))
+  without(earlier.late, taken_off) + added
+}
 
 // Each step says what its caller's screen was showing, which may be out of date.
 pub type Step =
@@ -47,8 +71,9 @@ fn Machine.sell_for_half_a_day(edit self, daily_sales: Int) {
 
 // Goes from one noon to the next, and returns the items that are thrown away at midnight.
 fn Machine.run_for_a_day(edit self, daily_sales: Int, delivered: [Pledge]) -> F64 {
-  for pledge in delivered { @fill(pledge.crates) }
+  for pledge in delivered { @fill(without(pledge.crates, pledge.late)) }
   @sell_for_half_a_day(daily_sales)
+  for pledge in delivered { @fill(pledge.late) }
   expired = @items.remove(0)
   @items.push(0.0)
   @sell_for_half_a_day(daily_sales)
@@ -65,6 +90,11 @@ pub data Model {
   sales: Int = 48,
   previous_sales: Int = 48,  // at the last visit before today
   pledges: Map<Person, Pledge> = Map(),
+}
+
+// A screen doesn't show which crates are late.
+fn Model.on_screen(self) -> Map<Person, Pledge> {
+  Map.of_pairs(@pledges.map((by, pledge) => (by, Pledge { ..pledge, late: [] })))
 }
 
 fn Model.earlier_food(self) -> Machine {
@@ -87,9 +117,9 @@ fn Model.can_take(self, pledges: [Pledge]) -> Bool {
 fn Model.has_just_this_room(self, room: [Int]) -> Bool {
   for day, offered in room {
     for count in max(1, offered)..=offered + 1 {
-      newcomer = Pledge { has_key: false, crates: List.filled(count, day) }
-      is_taken =
-        @hour < (if day == 0 { 15 } else { 24 }) and @can_take(@pledges.values() + [newcomer])
+      crates = List.filled(count, day)
+      newcomer = Pledge { has_key: false, crates, late: if @hour < 15 { [] } else { crates } }
+      is_taken = @hour < 24 and @can_take(@pledges.values() + [newcomer])
       if is_taken != (count == offered) { return false }
     }
   }
@@ -111,16 +141,14 @@ pub fn Model.after(self, step: Step) -> Model? {
   is_open = @is_posted and @hour < 24
   is_allowed = match step {
     :pledge(by, seen, wanted) => {
-      next.pledges[by] = wanted
-      for_today = wanted.crates.count(day => day == 0)
-      is_open
-        and @pledges.get(by) == seen
-        and (wanted.has_key or not wanted.crates.is_empty())
-        and (@hour < 15 or for_today <= (seen?.crates.count(day => day == 0) else 0))
+      next.pledges[by] = Pledge { ..wanted, late: late_crates(@pledges.get(by), wanted, @hour) }
+      is_open and @on_screen().get(by) == seen and (wanted.has_key or not wanted.crates.is_empty())
     }
     :remove(by, driver, seen) => {
-      removed = next.pledges.swap_remove(driver)
-      is_open and (by == driver or by is :dispatcher) and (removed else seen) == seen
+      _ = next.pledges.swap_remove(driver)
+      is_open
+        and (by == driver or by is :dispatcher)
+        and (@on_screen().get(driver) else seen) == seen
     }
     :resize(by, seen, space) => {
       next.space = space
@@ -135,7 +163,7 @@ pub fn Model.after(self, step: Step) -> Model? {
       next.is_posted = false
       next.is_sold_out = false
       next.pledges.clear()
-      is_open and by is :dispatcher and seen == @pledges
+      is_open and by is :dispatcher and seen == @on_screen()
     }
     :post(by, space) => {
       next = Model { ..next, is_posted: true, space, sales: @site_sales }
@@ -157,7 +185,7 @@ pub fn Model.choose_step(self, by: Person, edit rng: random.Rng) -> Step {
   if runs_the_site {
     if not @is_posted and rng.below(4) > 0 { return :post(by, 1 + rng.below(8)) }
     return match rng.below(10) {
-      0 => :cancel(by, @pledges)
+      0 => :cancel(by, @on_screen())
       1 => :post(by, 1 + rng.below(8))
       2..=4 => :resize(by, @space, 1 + rng.below(8))
       5 | 6 => :mark(by, rng.below(3) == 0)
@@ -166,9 +194,24 @@ pub fn Model.choose_step(self, by: Person, edit rng: random.Rng) -> Step {
   }
 
   driver = Person.all[rng.below(4)]
-  if @pledges.get(driver) is some(seen) and rng.below(2) == 0 { return :remove(by, driver, seen) }
-  crates = List.filled_by(rng.below(4), _ => [0, 0, 1, 1, 2, 3, 4, 5, 6][rng.below(9)]).sorted()
-  :pledge(by, @pledges.get(by), Pledge { has_key: rng.below(3) == 0, crates })
+  if @on_screen().get(driver) is some(seen) and rng.below(2) == 0 {
+    return :remove(by, driver, seen)
+  }
+
+  added = List.filled_by(rng.below(4), _ => [0, 0, 1, 1, 2, 3, 4, 5, 6][rng.below(9)])
+  seen = @on_screen().get(by)
+  kept = if seen is some(own) and rng.below(2) == 0 {
+    own.crates[..rng.below(own.crates.size + 1)].list()
+  } else {
+    []
+  }
+
+  arrival_hour = if rng.below(3) == 0 { some([14, 15, 23][rng.below(3)]) } else { none }
+  :pledge(by, seen, Pledge {
+    has_key: rng.below(3) == 0,
+    crates: (kept + added).sorted(),
+    arrival_hour,
+  })
 }
 
 // The running server, with a client and an id for each Person.
@@ -186,7 +229,8 @@ fn Depot.id(self, person: Person) -> Text { @people[Int(person)].1 }
 fn entry_for(pledge: Pledge) -> Entry {
   var load = Load {}
   for day in pledge.crates { load.by_day[day] += 1 }
-  Entry { duty: if pledge.has_key { :key_holder } else { :filler }, load }
+  arrives = if pledge.arrival_hour is some(hour) { time.TimeOfDay.of(hour, 0, 0) } else { none }
+  Entry { duty: if pledge.has_key { :key_holder } else { :filler }, load, arrives }
 }
 
 fn Depot.signup(self, driver: Person, pledge: Pledge) -> Signup {
