@@ -2,7 +2,6 @@
 
 ## Open questions
 - **May a site have two open visits after TZ is changed?** It may not, since both would be promised the same sales. So the new day's posting is refused until the other visit has closed or been canceled. The alternative is to post it, and have one of the two take no more crates.
-- **Should food that comes late still be credited with the afternoon's sales?** It is, and arrival times are only shown. At 11:50 pm, a site that sells 120 a day still takes 15 crates dated tomorrow, which is 60 items too many. Before 3 pm it takes 5 dated today from a driver who says that they'll arrive at 11:30 pm. The alternative is to refuse arrivals after 3 pm for today's food, and to count only whole days for pledges made after then. A lobby that sells 10 a day would then take nothing dated tomorrow after 3 pm.
 
 ## Rules that must always hold
 1. A visit is never pledged more crates than its site has space for.
@@ -14,11 +13,13 @@
 7. Only the dispatcher adds or changes a site, posts, changes or cancels a visit, and sets earlier food aside.
 8. Once a day is over, its roster never changes: no visit is added to it, changed or canceled. A visit's hours never move.
 9. Only a driver can change the list of what's in their van, and only they and the dispatcher can see it.
-10. From 3 pm, no more crates that expire that day can be pledged. Those already pledged stand.
+10. Late crates go on sale the next morning. For each use-by day, all drivers' late crates that are due by then also fit the sales from that morning until then, so none is dated today. Crates that were pledged on time stand after 3 pm.
 11. A filler brings at least one crate.
 12. While a visit is open, it goes by its site's sales figure, and its site isn't retired. Earlier visits keep the figure that they had.
 13. A driver whose entry someone else removes, or whose visit is canceled, gets a notice.
 14. A site is only posted once all its other visits have closed, and never behind a later one.
+15. No pledge is accepted that, by the estimate, makes any food expire, whether its own, another driver's or an earlier top-up's.
+16. The room that's offered is the room that's accepted.
 
 ## Who may see and do what
 - **A visitor** can only sign in, or ask for a link to reset their password. Drivers hold keys to machines, so people join by invitation.
@@ -33,6 +34,10 @@
 - Earlier food that would expire anyway uses the sales up to its date, and none after. It takes none of the posted space, and never stops a posting.
 - The dispatcher sees a site's earlier items when posting it, and everyone sees them by use-by day on the visit's screen. Each day's part item is rounded up, and the total adds those up.
 - The dispatcher can mark an open visit **Earlier food has sold out**, which everyone sees. That food then counts neither there nor at later visits, even if the marked visit ends unconfirmed. The mark can be undone while the visit is open, unless the pledges would no longer fit. Canceling a visit removes its mark.
+- A crate is late if it's added from 3 pm on, or while its entry's arrival is 3 pm or later. Setting such an arrival makes all of the entry's crates late. Before 3 pm, an earlier or blank arrival makes them on time again, but from 3 pm a late crate stays late. Lowering a day's count takes its late crates off first.
+- Late crates miss their first afternoon when earlier food is worked out, too. A change that breaks their cap is told that lateness is why, even if it breaks another cap as well.
+- In an entry that an older release saved, the crates are late just if its arrival is, since the time that they were added wasn't kept.
+- The grid shows the room for a new entry with no arrival time. A driver's plan allows for their saved arrivals.
 - The day and the hour are the server's, in the zone that TZ names. Nothing can be posted unless that's from 12 hours behind UTC to 14 ahead, as every real zone is. A site is posted for today only, and at most once. If TZ is changed, visits that are posted already keep their hours.
 - A driver has one entry at a site, which can hold crates with several use-by days. They may join any number of sites.
 - A key holder may come with no crates, so that a full site can still be opened.

@@ -23,6 +23,13 @@ pub fn Capacity.sellable_by(self, day: Day, earlier: Shelf) -> Int {
   spare_halves / halves_per_crate
 }
 
+// The whole crates that should sell from tomorrow morning until the end of this day.
+pub fn Capacity.sellable_late_by(self, day: Day) -> Int {
+  claim 12 * result <= day * @daily_sales < 12 * (result + 1)
+
+  day * @daily_sales / items_per_crate
+}
+
 // The most crates that may be due by this day.
 pub fn Capacity.limit(self, day: Day, earlier: Shelf) -> Int {
   min(@space, @sellable_by(day, earlier))
@@ -44,6 +51,15 @@ pub fn Room.after(self, pledged: Load) -> Room {
 
   var room = copy self
   for day in 0..day_count { room.slack[day] = @slack[day] - pledged.due_by(day) }
+  room
+}
+
+// The room for crates that have to fit both.
+pub fn Room.within(self, other: Room) -> Room {
+  claim every day: Day { result.slack[day] == min(@slack[day], other.slack[day]) }
+
+  var room = copy self
+  for day in 0..day_count { room.slack[day] = min(@slack[day], other.slack[day]) }
   room
 }
 

@@ -2,9 +2,8 @@
 import time
 import zone { LocalTime }
 import server/backend { ServerZone }
+import ../share/lateness { three_pm }
 import ./visit { Hours }
-
-const three_pm = time.TimeOfDay { hour: 15, minute: 0, second: 0, ms: 0 }
 
 pub fn today(depot: ServerZone, now: Moment) -> time.Date { depot.to_local(now).date }
 

@@ -50,12 +50,14 @@ fn deciding_visits(visits: Visits, date: time.Date, site_id: Str) -> List<PastVi
 // Goes from this visit's noon to the next one's.
 fn run_until_next_visit(edit shelf: Shelf, past: PastVisit) {
   daily_sales = past.visit.capacity.daily_sales
-  if past.visit.is_confirmed() {
-    for _, entry in past.visit.entries { stock(edit shelf, entry.load) }
-  }
-
-  for _ in 0..past.days_to_next {
+  delivered = if past.visit.is_confirmed() { past.visit.entries.values() } else { [] }
+  for entry in delivered { stock(edit shelf, entry.on_time()) }
+  for day in 0..past.days_to_next {
     shelf.sell_for_half_a_day(daily_sales)
+    if day == 0 {
+      for entry in delivered { stock(edit shelf, entry.late()) }
+    }
+
     shelf.pass_midnight()
     shelf.sell_for_half_a_day(daily_sales)
   }

@@ -3,6 +3,7 @@ import calls { Edit, Seen }
 import time
 import server/backend { Now, Tx, User }
 import ../share/capacity { Room }
+import ../share/lateness
 import ../share/load { Load, day_count }
 import ../share/shelf { Shelf }
 import ../share/wording
@@ -11,7 +12,7 @@ import ./account
 import ./calendar
 import ./earlier_food
 import ./state { State }
-import ./visit { Refusal, Visit }
+import ./visit { Refusal, SavedEntry, Visit }
 
 pub type Duty = visit.Duty
 pub type Entry = visit.Entry
@@ -29,11 +30,13 @@ export mutation save(
   change: Edit<Entry?>,
 ) -> Entry? {
   var visit = access.open_visit(db, date, site_id, tx.now)
-  entry = change.over(visit.entries.get(tx.user_id)) else Entry {}
+  entry = change.over(visit.entries.get(tx.user_id)?.entry()) else Entry {}
   earlier = earlier_food.at(db.visits, date, site_id, visit)
   visit.sign_up(tx.user_id, entry, earlier, tx.now) catch refusal {
     others = visit.without(tx.user_id)
-    fail calls.invalid(explain(db, refusal, others, earlier, entry.load, date))
+    fail calls.invalid(
+      explain(db, refusal, others, earlier, visit.to_save(tx.user_id, entry, tx.now), date)
+    )
   }
 
   db.visits.put((date, site_id), visit)
@@ -52,7 +55,7 @@ export mutation remove(
   driver_id = seen.value.driver_id
   access.check_may_remove(tx, driver_id)
   visit = access.open_visit(db, date, site_id, tx.now)
-  entry = visit.entries.get(driver_id) else return
+  entry = visit.entries.get(driver_id)?.entry() else return
   seen.check_unchanged(Signup { driver_id, entry })
   db.visits.put((date, site_id), visit.without(driver_id))
   if driver_id != tx.user_id { db.notices.put((driver_id, date, site_id), :released) }
@@ -122,37 +125,45 @@ fn explain(
   refusal: Refusal,
   others: Visit,
   earlier: Shelf,
-  offered: Load,
+  offered: SavedEntry,
   today: time.Date,
 ) -> Text {
   match refusal {
     :no_crates => "Pledge at least one crate, or join as the key holder."
-    :too_late => "It's past 3 pm, which is too late to sell more food that expires today."
     :key_taken => {
       holder = account.name_of(db, others.key_holder() else "")
       "{holder} already holds the key. You can still join as a filler."
     }
-    :no_room => {
-      if not others.is_within_caps(earlier) {
-        return "This site already has more pledged than it can take."
+    :too_late | :no_room if not others.is_within_caps(earlier) =>
+      "This site already has more pledged than it can take."
+    :too_late => {
+      cause = if lateness.is_late_arrival(offered.arrives) {
+        "Crates that arrive from 3 pm on are late"
+      } else {
+        "It's past 3 pm, so added crates are late"
       }
 
+      room = others.room(earlier).within(others.late_room())
+      shortfall = explain_slow_sales(room, offered.late(), "late crates", today)
+      "{cause}, and don't go on sale until tomorrow. {shortfall}"
+    }
+    :no_room => {
       space = others.capacity.space - others.pledged()
       if space == 0 { return "This site is full." }
-      if offered.total() > space { return "There's only space for {wording.crates(space)}." }
-      explain_slow_sales(others.room(earlier), offered, today)
+      if offered.load.total() > space { return "There's only space for {wording.crates(space)}." }
+      explain_slow_sales(others.room(earlier), offered.load, "crates", today)
     }
   }
 }
 
 // Names the first use-by day whose crates wouldn't all sell.
-fn explain_slow_sales(room: Room, offered: Load, today: time.Date) -> Text {
+fn explain_slow_sales(room: Room, offered: Load, noun: Str, today: time.Date) -> Text {
   share = room.share_of(offered)
   for day in 0..day_count {
     fitting = share.by_day[day]
     if fitting == offered.by_day[day] { continue }
     how_many = if fitting == 0 { "None" } else { "Only {fitting}" }
-    return "{how_many} of your crates dated {wording.day_name(today, day)} would sell in time here."
+    return "{how_many} of your {noun} dated {wording.day_name(today, day)} would sell in time here."
   }
 
   panic("crates that were refused for lack of room all fit")

@@ -71,8 +71,9 @@ test "a refused pledge says why, and changes nothing" with scenarios {
 test "a site that's over a cap says so, whatever is offered" {
   hours = Hours { last_call: Moment.epoch(), closes: Moment.epoch() }
   var others = Visit { capacity: Capacity { space: each(1, 6), daily_sales: 10 }, hours }
-  others.entries["ann"] = filling(2, 1)
-  expect explain(State {}, :no_room, others, Shelf {}, Load.of(each(0, 1), 6), monday)
+  others.entries["ann"] = SavedEntry { load: Load.of(2, 1) }
+  offered = SavedEntry { load: Load.of(each(0, 1), 6) }
+  expect explain(State {}, each(:no_room, :too_late), others, Shelf {}, offered, monday)
     == "This site already has more pledged than it can take."
 }
 

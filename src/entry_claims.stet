@@ -15,7 +15,7 @@ pub fn save(edit db: State, edit tx: Tx, date: time.Date, site_id: Text, change:
 
   // If the screen was up to date, a valid entry for an open visit is saved just as it was sent.
   claim if (old db).visits.row((date, site_id)) is some(was) {
-    if change.over(was.entries.get(tx.user_id)) returns sent {
+    if change.over(was.entries.get(tx.user_id)?.entry()) returns sent {
       succeeds
           == (tx.now < was.hours.closes
             and was.should_accept(
@@ -25,7 +25,7 @@ pub fn save(edit db: State, edit tx: Tx, date: time.Date, site_id: Text, change:
               tx.now,
             ))
         and if succeeds {
-          db.visits.row((date, site_id))?.entries.get(tx.user_id) == (sent else Entry {})
+          db.visits.row((date, site_id))?.entries.get(tx.user_id)?.entry() == (sent else Entry {})
         }
     }
   }

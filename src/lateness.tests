@@ -1,9 +1,12 @@
 import time
 import server/scenarios { move_clock }
+import ../share/load { Load }
 import ./account { joined, signed_in }
-import ./entries { Entry, filling, join, joining, room_of, seen_by }
+import ./earlier_food { post_again }
+import ./entries { Entry, filling, join, joining, opening, removing_first, room_of, seen_by }
 import ./main { play }
-import ./posting { posted }
+import ./posting { posted, posted_lobby }
+import ./vans { listing }
 
 fn big_station() -> Text { posted(signed_in("admin"), "Station", 30, 120) }
 
@@ -33,5 +36,86 @@ test "crates that arrive from 3 pm can't be dated today" with scenarios {
     expect ann.send(joining(station, late)) fails e and e.message.contains("late")
     join(ann, station, in_time)
     expect ann.send(joining(station, late, was: in_time)) fails e and e.message.contains("late")
+  })
+}
+
+test "a refusal says why the crates are late, and how many would sell" with scenarios {
+  play(() => {
+    (station, ann) = (big_station(), joined("ann"))
+    expect ann.send(joining(station, arriving(18, 0, filling(1, 0)))) fails e
+      and e.message
+        == "Crates that arrive from 3 pm on are late, and don't go on sale until tomorrow. "
+          + "None of your late crates dated today would sell in time here."
+    move_clock(6h)
+    expect ann.send(joining(station, filling(each(11, 31), 1))) fails e
+      and e.message
+        == "It's past 3 pm, so added crates are late, and don't go on sale until tomorrow. "
+          + "Only 10 of your late crates dated tomorrow would sell in time here."
+  })
+}
+
+test "crates that were on time still are after 3 pm" with scenarios {
+  play(() => {
+    (station, ann, bo) = (big_station(), joined("ann"), joined("bo"))
+    join(ann, station, filling(15, 1))
+    move_clock(7h)
+    with_key = Entry { duty: :key_holder, load: Load { by_day: [0, 15, 0, 0, 0, 0, 1] } }
+    join(ann, station, with_key, was: filling(15, 1))
+    join(
+      ann,
+      station,
+      Entry { ..with_key, load: Load { by_day: [0, 5, 0, 0, 0, 0, 1] } },
+      was: with_key,
+    )
+    join(bo, station, filling(10, 1))
+  })
+}
+
+test "late crates come off first, and on-time ones that come off can't be put back" with scenarios {
+  play(() => {
+    (station, ann) = (big_station(), joined("ann"))
+    var pledged = 2
+    join(ann, station, filling(pledged, 1))
+    move_clock(6h)
+    for (crates, room) in [(8, 4), (3, 9), (1, 10), (2, 9)] {
+      join(ann, station, filling(crates, 1), was: filling(pledged, 1))
+      pledged = crates
+      expect room_of(seen_by(ann, station))[1] == room
+    }
+  })
+}
+
+test "an earlier or blank arrival makes crates on time again, but only before 3 pm" with scenarios {
+  play(() => {
+    (station, ann) = (big_station(), joined("ann"))
+    late = arriving(18, 0, filling(10, 1))
+    join(ann, station, late)
+    (delay, room) = each((5h, 5), (6h, 0))
+    move_clock(delay)
+    join(ann, station, each(filling(10, 1), arriving(14, 0, filling(10, 1))), was: late)
+    move_clock(1h)
+    expect room_of(seen_by(ann, station))[1] == room
+  })
+}
+
+test "late crates leave more earlier food" with scenarios {
+  play(() => {
+    (dispatcher, ann) = (signed_in("admin"), joined("ann"))
+    lobby = posted_lobby(dispatcher)
+    move_clock(7h)
+    join(ann, lobby, opening(5, 6))
+    expect seen_by(ann, lobby, post_again(dispatcher, lobby, 3)).earlier_items
+      == [0, 0, 0, 35, 0, 0, 0]
+  })
+}
+
+test "a driver's plan allows for their own saved arrival" with scenarios {
+  play(() => {
+    (station, ann, bo) = (big_station(), joined("ann"), joined("bo"))
+    join(ann, station, arriving(18, 0, opening(0, 0)))
+    for (driver, planned) in [(ann, [0, 10]), (bo, [2, 12])] {
+      _ = driver.send(listing([2, 12, 0, 0, 0, 0, 0]))
+      expect driver.send(Server.vans.advice()).stops[0].load.by_day[..2] == planned
+    }
   })
 }

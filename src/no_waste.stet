@@ -1,12 +1,11 @@
 // The harm that the caps are there to prevent: food that doesn't fit in the machines, or that
 // expires in them. This works from each driver's crates, and shares none of the sums in visit.stet.
-// It takes the crates to be on sale from noon.
 import time
 import ../share/load { Day }
 import ../share/shelf { Shelf }
 import ./earlier_food
 import ./earlier_food { Visits }
-import ./visit { Entry, Visit }
+import ./visit { SavedEntry, Visit }
 import ./visit_rules
 
 // Each day, just as much is thrown away as if nobody had pledged anything.
@@ -53,7 +52,11 @@ pub proof fn no_change_adds_to_an_excess(
   }
 }
 
-proof fn fewer_entries_have_no_more_due(fewer: Map<Text, Entry>, more: Map<Text, Entry>, day: Day) {
+proof fn fewer_entries_have_no_more_due(
+  fewer: Map<Text, SavedEntry>,
+  more: Map<Text, SavedEntry>,
+  day: Day,
+) {
   require every id, entry in fewer { more.get(id) == entry }
   decreases fewer.size
   claim fewer.values().sum(entry => entry.load.due_by(day))
@@ -65,7 +68,7 @@ proof fn fewer_entries_have_no_more_due(fewer: Map<Text, Entry>, more: Map<Text,
   }
 }
 
-fn lacking(entries: Map<Text, Entry>, id: Str) -> Map<Text, Entry> {
+fn lacking(entries: Map<Text, SavedEntry>, id: Str) -> Map<Text, SavedEntry> {
   var rest = copy entries
   _ = rest.swap_remove(id)
   rest
@@ -74,10 +77,13 @@ fn lacking(entries: Map<Text, Entry>, id: Str) -> Map<Text, Entry> {
 // The crates due by this day that wouldn't fit, or wouldn't sell.
 spec fn excess(visit: Visit, earlier: Shelf, day: Day) -> Int {
   due = visit.entries.values().sum(entry => entry.load.due_by(day))
-  max(0, max(due - visit.capacity.space, due - visit.capacity.sellable_by(day, earlier)))
+  late = visit.entries.values().sum(entry => entry.late().due_by(day))
+  unsold =
+    max(due - visit.capacity.sellable_by(day, earlier), late - visit.capacity.sellable_late_by(day))
+  max(0, max(due - visit.capacity.space, unsold))
 }
 
-proof fn due_grows_by_one_day(entries: [Entry], day: Day) {
+proof fn due_grows_by_one_day(entries: [SavedEntry], day: Day) {
   claim entries.sum(entry => entry.load.due_by(day))
     == entries.sum(entry => Int(entry.load.by_day[day]))
       + if day == 0 { 0 } else { entries.sum(entry => entry.load.due_by(day - 1)) }
@@ -89,17 +95,37 @@ spec fn crates_dated(visit: Visit, day: Day) -> Int {
   visit.entries.values().sum(entry => Int(entry.load.by_day[day]))
 }
 
-// The sales that are still to be had by the end of a day, once the food that's due has gone. It's
-// negative if some of that is unsold. It counts halves of an item, so that it never has to round.
+spec fn late_crates_dated(visit: Visit, day: Day) -> Int {
+  visit.entries.values().sum(entry => Int(entry.late().by_day[day]))
+}
+
+// The rest sells the food, earliest date first. It counts halves of an item, so that it never has
+// to round. This is what's on sale at noon with one use-by day.
+spec fn on_sale_at_noon(visit: Visit, earlier: Shelf, day: Day) -> Int {
+  earlier.halves[day] + 24 * (crates_dated(visit, day) - late_crates_dated(visit, day))
+}
+
+// The afternoon's sales that food with an earlier date than this doesn't take.
+spec fn afternoon_customers(visit: Visit, earlier: Shelf, day: Day) -> Int {
+  if day == 0 { return visit.capacity.daily_sales }
+  max(0, afternoon_customers(visit, earlier, day - 1) - on_sale_at_noon(visit, earlier, day - 1))
+}
+
+spec fn left_at_midnight(visit: Visit, earlier: Shelf, day: Day) -> Int {
+  unsold = max(0, on_sale_at_noon(visit, earlier, day) - afternoon_customers(visit, earlier, day))
+  unsold + 24 * late_crates_dated(visit, day)
+}
+
+// The sales from tomorrow on that are still to be had by the end of a day, once the food that's due
+// has gone. It's negative if some of that is unsold.
 spec fn customers_left(visit: Visit, earlier: Shelf, day: Day) -> Int {
-  sales = visit.capacity.daily_sales
   available = if day == 0 {
-    sales
+    0
   } else {
-    max(0, customers_left(visit, earlier, day - 1)) + 2 * sales
+    max(0, customers_left(visit, earlier, day - 1)) + 2 * visit.capacity.daily_sales
   }
 
-  available - earlier.halves[day] - 24 * crates_dated(visit, day)
+  available - left_at_midnight(visit, earlier, day)
 }
 
 spec fn waste(visit: Visit, earlier: Shelf, day: Day) -> Int {

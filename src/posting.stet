@@ -94,7 +94,11 @@ export mutation cancel(
 ) {
   saved = access.open_visit(db, date, site_id, now).entries
   driver_ids = saved.keys().sorted()
-  crew.check_unchanged(driver_ids.map(driver_id => Signup { driver_id, entry: saved[driver_id] }))
+  crew.check_unchanged(driver_ids.map(driver_id => Signup {
+    driver_id,
+    entry: saved[driver_id].entry(),
+  }))
+
   db.visits.remove((date, site_id))
   spec earlier_notices = db.notices
   for done, id in driver_ids {

@@ -9,7 +9,7 @@ import ./calendar
 import ./earlier_food
 import ./entries { Signup }
 import ./state { State }
-import ./visit { Entry, Visit }
+import ./visit { SavedEntry, Visit }
 
 pub data CrewMember { signup: Signup, name: Text, is_me: Bool, may_remove: Bool }
 
@@ -27,7 +27,7 @@ pub data ShownVisit {
   pledged: Int,
   due_by: List<Int>,  // The crates that have to be sold by each day.
   limits: List<Int>,  // The most that there could be.
-  room: Room,
+  room: Room,         // for a new entry with no arrival time
   room_without_me: Room,
   first_day: Day,  // The earliest use-by day that can still be pledged.
   is_open: Bool,
@@ -108,7 +108,7 @@ fn shown(
     pledged: visit.pledged(),
     due_by: List.filled_by(day_count, day => visit.due_by(day)),
     limits: List.filled_by(day_count, day => limits.for_day(day)),
-    room: visit.room_at(earlier, now),
+    room: visit.room_at(none, earlier, now),
     room_without_me: visit.without(user.id).room(earlier),
     first_day: visit.hours.first_day(now),
     is_open,
@@ -120,9 +120,15 @@ fn crew_of(db: State, user: User, visit: Visit, is_open: Bool) -> List<CrewMembe
   crew.sorted_by(member => (member.signup.entry.duty is :filler, member.name))
 }
 
-fn crew_member(db: State, user: User, driver_id: Str, entry: Entry, is_open: Bool) -> CrewMember {
+fn crew_member(
+  db: State,
+  user: User,
+  driver_id: Str,
+  saved: SavedEntry,
+  is_open: Bool,
+) -> CrewMember {
   CrewMember {
-    signup: Signup { driver_id, entry },
+    signup: Signup { driver_id, entry: saved.entry() },
     name: account.name_of(db, driver_id),
     is_me: driver_id == user.id,
     may_remove: is_open and access.may_remove(user.id, user.role, driver_id),
@@ -137,14 +143,14 @@ spec fn is_true_to(db: State, now: Moment, sent: ShownVisit, visit: Visit) -> Bo
     and sent.is_confirmed == (sent.key_holder is not none)
     and (if sent.key_holder is some(holder) {
       holder.signup.entry.duty is :key_holder
-        and visit.entries.get(holder.signup.driver_id) == holder.signup.entry
+        and visit.entries.get(holder.signup.driver_id)?.entry() == holder.signup.entry
         and holder.name == (db.names.row(holder.signup.driver_id) else "")
     })
     and sent.capacity == visit.capacity
     and sent.pledged == visit.pledged()
     and sent.room.fits(Load {})
     and every load: Load {
-      load.is_empty() or sent.room.fits(load) == visit.would_take(load, earlier, now)
+      load.is_empty() or sent.room.fits(load) == visit.would_take(load, none, earlier, now)
     }
 }
 

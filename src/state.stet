@@ -154,6 +154,14 @@ pub State is saved_state.Stored {
     )
     proved require kept_last_call
 
+    kept_lateness = tx.keeps_rule(
+      "from the last call, no crate becomes on time",
+      visits.all_changes(before.visits, (_, was, now) => {
+        visit_rules.gains_no_on_time_crates(was, now, tx.now)
+      }),
+    )
+    proved require kept_lateness
+
     kept_own_entries = tx.keeps_rule(
       "only its driver writes an entry, and only they or a dispatcher can remove it",
       visits.all_changes(before.visits, (_, was, now) => {

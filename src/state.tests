@@ -4,7 +4,7 @@
 import ../share/capacity { Capacity }
 import ../share/load { Load }
 import ../share/shelf { Shelf }
-import ./visit { Entry, Hours }
+import ./visit { SavedEntry, Hours }
 
 const lobby = Site { details: SiteDetails { name: "Lobby", address: "", daily_sales: 10 } }
 const dispatcher = Role.dispatcher.rank()
@@ -16,7 +16,7 @@ const hours = Hours { last_call: Moment.epoch() + 15h, closes: Moment.epoch() + 
 // Cy has been released from it. The depot sells as much, and isn't posted.
 fn sample_state() -> State {
   var sample = State {}, visit = Visit { capacity: Capacity { space: 4, daily_sales: 10 }, hours }
-  visit.entries["ann"] = Entry { duty: :key_holder, load: Load.of(1, 1) }
+  visit.entries["ann"] = SavedEntry { duty: :key_holder, load: Load.of(1, 1) }
   sample.sites.insert("lobby", lobby)
   sample.sites.insert("depot", Site { details: SiteDetails { ..lobby.details, name: "Depot" } })
   sample.visits.insert(key, visit)
@@ -55,7 +55,11 @@ fn may_set_sales(site: DailySales = 10, visit: DailySales = 10, at: Duration = 1
   })
 }
 
-fn filling(crates: Int, day: Int) -> Entry { Entry { load: Load.of(crates, day) } }
+fn filling(crates: Int, day: Int) -> SavedEntry { SavedEntry { load: Load.of(crates, day) } }
+
+fn filling_late(crates: Int, day: Int) -> SavedEntry {
+  SavedEntry { ..filling(crates, day), on_time_limit: Load {} }
+}
 
 test "only a dispatcher can set someone else's name" {
   expect is_allowed("ann", current => current.names.put("ann", "Ann"))
@@ -256,21 +260,23 @@ test "a retired site has no open visit" {
 }
 
 test "a visit has at most one key holder" {
-  expect not may_edit_visit("bo", visit => { visit.entries["bo"] = Entry { duty: :key_holder } })
+  expect not may_edit_visit("bo", visit => {
+    visit.entries["bo"] = SavedEntry { duty: :key_holder }
+  })
 }
 
 test "a filler brings at least one crate" {
-  expect not may_edit_visit("bo", visit => { visit.entries["bo"] = Entry {} })
-  expect not may_edit_visit("ann", visit => { visit.entries["ann"] = Entry {} })
-  expect may_edit_visit("ann", visit => { visit.entries["ann"] = Entry { duty: :key_holder } })
+  expect not may_edit_visit("bo", visit => { visit.entries["bo"] = SavedEntry {} })
+  expect not may_edit_visit("ann", visit => { visit.entries["ann"] = SavedEntry {} })
+  expect may_edit_visit("ann", visit => { visit.entries["ann"] = SavedEntry { duty: :key_holder } })
 }
 
 // The lobby has become busy, and Bo has pledged it two crates that expire today.
-fn may_pledge_at(at: Duration, driver_id: Str, entry: Entry) -> Bool {
+fn may_pledge_at(at: Duration, driver_id: Str, entry: SavedEntry) -> Bool {
   var busy = sample_state()
   _ = busy.sites.update("lobby", site => { site.details.daily_sales = 120 })
   _ = busy.visits.update(key, visit => {
-    visit.capacity.daily_sales = 120
+    visit.capacity = Capacity { space: 30, daily_sales: 120 }
     visit.entries["bo"] = filling(2, 0)
   })
 
@@ -283,8 +289,20 @@ test "from the last call, no more crates that expire that day are pledged" {
   at = each(15h - 1ms, 15h)
   expect may_pledge_at(at, "cy", filling(1, 0)) == (at < 15h)
   expect may_pledge_at(at, "bo", filling(3, 0)) == (at < 15h)
-  expect may_pledge_at(at, "bo", Entry { load: Load { by_day: [2, 0, 1, 0, 0, 0, 0] } })
-  expect may_pledge_at(at, "bo", filling(1, 0)) and may_pledge_at(at, "cy", filling(1, 1))
+  with_more = Load { by_day: [2, 0, 1, 0, 0, 0, 0] }
+  expect may_pledge_at(at, "bo", SavedEntry { load: with_more, on_time_limit: Load.of(2, 0) })
+  expect may_pledge_at(at, "bo", filling(1, 0)) and may_pledge_at(at, "cy", filling_late(1, 1))
+}
+
+test "from the last call, no crate becomes on time" {
+  at = each(15h - 1ms, 15h)
+  expect may_pledge_at(at, each("bo", "cy"), filling(1, 1)) == (at < 15h)
+}
+
+test "late crates never exceed the sales from tomorrow morning" {
+  crates = each(10, 11)
+  arriving_late = SavedEntry { ..filling(crates, 1), arrives: time.TimeOfDay.of(15, 0, 0) }
+  expect may_pledge_at(12h, "cy", each(filling_late(crates, 1), arriving_late)) == (crates == 10)
 }
 
 test "only its driver writes an entry, and only they or a dispatcher can remove it" {

@@ -26,8 +26,10 @@ pub data Advice {
 }
 
 export query advice(user: User, db: State, now: Now, zone: ServerZone) -> Advice {
-  claim if succeeds { are_sound(db, result.date, now, result.stops) }
-  claim if succeeds { are_sound(db, result.date, now, result.alternatives) }
+  claim if succeeds { are_sound(db, user.id, result.date, now, result.stops) }
+  claim if succeeds {
+    are_sound(db, user.id, result.date, now, result.alternatives)
+  }
 
   // Every spare crate is either in a stop or left over.
   claim if succeeds {
@@ -40,7 +42,8 @@ export query advice(user: User, db: State, now: Now, zone: ServerZone) -> Advice
   // A crate is only left over if no visit would take it.
   claim if succeeds {
     every day: Day {
-      result.left_over.by_day[day] == 0 or fill_every_visit(db, result.date, now, result.stops, day)
+      result.left_over.by_day[day] == 0
+        or fill_every_visit(db, user.id, result.date, now, result.stops, day)
     }
   }
 
@@ -49,10 +52,12 @@ export query advice(user: User, db: State, now: Now, zone: ServerZone) -> Advice
   spare = unpledged(db, stock, user.id, date)
   visits = by_preference(db, date, user.id)
   var found = Advice { date, stock, spare, stops: [], alternatives: [], left_over: spare }
-  stops =
-    plan.stops_for(spare, visits.map(((site_id, visit)) => room_at(db, date, site_id, visit, now)))
+  stops = plan.stops_for(
+    spare,
+    visits.map(((site_id, visit)) => room_at(db, user.id, date, site_id, visit, now)),
+  )
   for done, stop in stops {
-    invariant are_sound(db, date, now, found.stops) and found.stops.size == done
+    invariant are_sound(db, user.id, date, now, found.stops) and found.stops.size == done
     invariant every i in 0..done {
       found.stops[i].site_id == visits[stops[i].site].0 and found.stops[i].load == stops[i].load
     }
@@ -73,9 +78,9 @@ export query advice(user: User, db: State, now: Now, zone: ServerZone) -> Advice
   }
 
   for site, (site_id, visit) in visits {
-    invariant are_sound(db, date, now, found.alternatives)
+    invariant are_sound(db, user.id, date, now, found.alternatives)
 
-    load = room_at(db, date, site_id, visit, now).share_of(spare)
+    load = room_at(db, user.id, date, site_id, visit, now).share_of(spare)
     if load.is_empty() or stops.any(stop => stop.site == site) { continue }
     found.alternatives.push(suggest(db, site_id, visit, load))
   }
@@ -83,8 +88,20 @@ export query advice(user: User, db: State, now: Now, zone: ServerZone) -> Advice
   found
 }
 
-fn room_at(db: State, date: time.Date, site_id: Str, visit: Visit, now: Moment) -> Room {
-  visit.room_at(earlier_food.at(db.visits, date, site_id, visit), now)
+// What this driver could add, with the arrival that they've saved there.
+fn room_at(
+  db: State,
+  driver_id: Str,
+  date: time.Date,
+  site_id: Str,
+  visit: Visit,
+  now: Moment,
+) -> Room {
+  visit.room_at(
+    visit.entries.get(driver_id)?.arrives,
+    earlier_food.at(db.visits, date, site_id, visit),
+    now,
+  )
 }
 
 // The day's visits, each with its site's id. This order settles a tie in the plan, so a site that
@@ -104,12 +121,19 @@ fn by_preference(db: State, date: time.Date, driver_id: Str) -> List<(Text, Visi
 
 // Each is for a visit on that day's roster, and has some crates, which it would take now. It's
 // called confirmed exactly if the visit has a key holder.
-spec fn are_sound(db: State, date: time.Date, now: Moment, suggestions: [Suggestion]) -> Bool {
+spec fn are_sound(
+  db: State,
+  driver_id: Str,
+  date: time.Date,
+  now: Moment,
+  suggestions: [Suggestion],
+) -> Bool {
   every suggestion in suggestions {
     db.visits.row((date, suggestion.site_id)) is some(visit)
       and not suggestion.load.is_empty()
       and visit.would_take(
         suggestion.load,
+        visit.entries.get(driver_id)?.arrives,
         earlier_food.at(db.visits, date, suggestion.site_id, visit),
         now,
       )
@@ -120,6 +144,7 @@ spec fn are_sound(db: State, date: time.Date, now: Moment, suggestions: [Suggest
 // After these stops, no visit on the roster has room for a crate with this use-by day.
 spec fn fill_every_visit(
   db: State,
+  driver_id: Str,
   date: time.Date,
   now: Moment,
   stops: [Suggestion],
@@ -127,9 +152,10 @@ spec fn fill_every_visit(
 ) -> Bool {
   every site_id: Text {
     if db.visits.row((date, site_id)) is some(visit) {
-      room_at(db, date, site_id, visit, now).offered_for(day) == 0 or any stop in stops {
+      room_at(db, driver_id, date, site_id, visit, now).offered_for(day) == 0 or any stop in stops {
         stop.site_id == site_id
-          and stop.load.due_by(day) == room_at(db, date, site_id, visit, now).offered_for(day)
+          and stop.load.due_by(day)
+            == room_at(db, driver_id, date, site_id, visit, now).offered_for(day)
       }
     }
   }

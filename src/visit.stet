@@ -2,6 +2,7 @@
 // `earlier` food that's still there, which `earlier_food.at` gives.
 import time
 import ../share/capacity { Capacity, Room }
+import ../share/lateness
 import ../share/load { Day, Load, day_count, last_day }
 import ../share/shelf { Shelf }
 
@@ -9,13 +10,31 @@ pub type Duty = filler | key_holder
 
 pub data Entry { duty: Duty = :filler, load: Load = Load {}, arrives: time.TimeOfDay? = none }
 
-// After `last_call` it's too late to sell food that expires that day. `closes` is the day's end.
+// An entry, and which of its crates are on time. That's never the driver's to say.
+pub data SavedEntry {
+  duty: Duty = :filler,
+  load: Load = Load {},
+  arrives: time.TimeOfDay? = none,
+  on_time_limit: Load? = none,  // Any crates beyond these are late.
+}
+
+pub fn SavedEntry.entry(self) -> Entry { Entry { duty: @duty, load: @load, arrives: @arrives } }
+
+pub fn SavedEntry.late(self) -> Load {
+  // An older release saved a late arrival with no limit.
+  if lateness.is_late_arrival(@arrives) { return @load }
+  @load.minus(@on_time_limit else @load)
+}
+
+pub fn SavedEntry.on_time(self) -> Load { @load.minus(@late()) }
+
+// A crate that's added from `last_call` on is late. `closes` is the day's end.
 pub data Hours { last_call: Moment, closes: Moment }
 
 pub data Visit {
   capacity: Capacity,
   hours: Hours,
-  entries: Map<Text, Entry> = Map(),  // by driver id
+  entries: Map<Text, SavedEntry> = Map(),  // by driver id
 
   // `earlier_food.estimate`, saved at posting so that no query has to go through the site's whole
   // history. If it's none, as in a visit from an older release, it's worked out when it's needed.
@@ -28,6 +47,14 @@ pub type Refusal = no_crates | too_late | key_taken | no_room
 // The crates that all the drivers together have to have sold by this day.
 pub fn Visit.due_by(self, day: Day) -> Int {
   @entries.values().sum(entry => entry.load.due_by(day))
+}
+
+pub fn Visit.late_due_by(self, day: Day) -> Int {
+  @entries.values().sum(entry => entry.late().due_by(day))
+}
+
+pub fn Visit.on_time_from(self, driver_id: Str) -> Load {
+  @entries.get(driver_id)?.on_time() else Load {}
 }
 
 pub fn Visit.pledged(self) -> Int { @due_by(last_day) }
@@ -67,6 +94,7 @@ pub fn Visit.is_confirmed(self) -> Bool {
 pub fn Visit.is_within_caps(self, earlier: Shelf) -> Bool {
   @pledged() <= @capacity.space
     and every day in 0..day_count { @due_by(day) <= @capacity.sellable_by(day, earlier) }
+    and every day in 0..day_count { @late_due_by(day) <= @capacity.sellable_late_by(day) }
 }
 
 // What's left after everyone's pledges.
@@ -80,17 +108,30 @@ pub fn Visit.room(self, earlier: Shelf) -> Room {
   room
 }
 
-// The part of that which can still be pledged. The grid and the plan go by this.
-pub fn Visit.room_at(self, earlier: Shelf, now: Moment) -> Room {
-  claim result.fits(Load {})
-  claim every load: Load {
-    load.is_empty() or result.fits(load) == @would_take(load, earlier, now)
+// Late crates have to fit this as well.
+pub fn Visit.late_room(self) -> Room {
+  claim every day: Day {
+    result.slack[day] == @capacity.sellable_late_by(day) - @late_due_by(day)
   }
 
-  var room = @room(earlier)
-  if now >= @hours.closes or not room.fits(Load {}) { return Room { slack: [0; day_count] } }
-  if now >= @hours.last_call { room.slack[0] = 0 }
+  var room = Room { slack: [0; day_count] }
+  for day in 0..day_count {
+    room.slack[day] = @capacity.sellable_late_by(day) - @late_due_by(day)
+  }
+
   room
+}
+
+// What can still be added to an entry with this arrival. The grid and the plan go by this.
+pub fn Visit.room_at(self, arrives: time.TimeOfDay?, earlier: Shelf, now: Moment) -> Room {
+  claim result.fits(Load {})
+  claim every load: Load {
+    load.is_empty() or result.fits(load) == @would_take(load, arrives, earlier, now)
+  }
+
+  if now >= @hours.closes or not @is_within_caps(earlier) { return Room { slack: [0; day_count] } }
+  is_late = now >= @hours.last_call or lateness.is_late_arrival(arrives)
+  if is_late { @room(earlier).within(@late_room()) } else { @room(earlier) }
 }
 
 pub fn Visit.without(self, driver_id: Str) -> Visit {
@@ -98,7 +139,7 @@ pub fn Visit.without(self, driver_id: Str) -> Visit {
     result.entries.get(id) == if id == driver_id { none } else { @entries.get(id) }
   }
 
-  claim result.capacity == @capacity and result.hours == @hours
+  claim identical(result, Visit { ..self, entries: result.entries })
   claim every earlier: Shelf {
     if @is_within_caps(earlier) { result.is_within_caps(earlier) }
   }
@@ -125,10 +166,38 @@ pub fn Hours.first_day(self, now: Moment) -> Day {
   if now < @last_call { 0 } else { 1 }
 }
 
-// Whether these crates could still be pledged, on top of all the others.
-pub spec fn Visit.would_take(self, load: Load, earlier: Shelf, now: Moment) -> Bool {
-  now < @hours.closes and (now < @hours.last_call or load.by_day[0] == 0) and every day: Day {
+// The driver's entry as it would be saved now, in place of any that they have.
+pub fn Visit.to_save(self, driver_id: Str, entry: Entry, now: Moment) -> SavedEntry {
+  claim result.duty == entry.duty and result.load == entry.load and result.arrives == entry.arrives
+  claim every day: Day {
+    result.late().by_day[day]
+      == if (entry.arrives?.hour else 0) >= 15 {
+        entry.load.by_day[day]
+      } else if now < @hours.last_call {
+        0
+      } else {
+        max(0, entry.load.by_day[day] - @on_time_from(driver_id).by_day[day])
+      }
+  }
+
+  Entry { duty, load, arrives } = entry
+  on_time_limit = lateness.on_time_limit(arrives, now >= @hours.last_call, @on_time_from(driver_id))
+  SavedEntry { duty, load, arrives, on_time_limit }
+}
+
+// Whether these crates could still be pledged with this arrival, on top of all the others.
+pub spec fn Visit.would_take(
+  self,
+  load: Load,
+  arrives: time.TimeOfDay?,
+  earlier: Shelf,
+  now: Moment,
+) -> Bool {
+  is_late = now >= @hours.last_call or (arrives?.hour else 0) >= 15
+  now < @hours.closes and every day: Day {
     @due_by(day) + load.due_by(day) <= min(@capacity.space, @capacity.sellable_by(day, earlier))
+      and @late_due_by(day) + (if is_late { load.due_by(day) } else { 0 })
+        <= @capacity.sellable_late_by(day)
   }
 }
 
@@ -141,13 +210,13 @@ pub spec fn Visit.should_accept(
   now: Moment,
 ) -> Bool {
   others = @without(driver_id)
-  crates_for_today = @entries.get(driver_id)?.load.by_day[0] else 0
+  late = @to_save(driver_id, entry, now).late()
   (entry.duty is :key_holder or entry.load.total() > 0)
-    and (now < @hours.last_call or entry.load.by_day[0] <= crates_for_today)
     and (entry.duty is :filler or others.key_holder_count() == 0)
     and every day: Day {
       others.due_by(day) + entry.load.due_by(day)
-        <= min(@capacity.space, @capacity.sellable_by(day, earlier))
+          <= min(@capacity.space, @capacity.sellable_by(day, earlier))
+        and others.late_due_by(day) + late.due_by(day) <= @capacity.sellable_late_by(day)
     }
 }
 
@@ -156,32 +225,38 @@ pub proof fn offers_are_honored(
   visit: Visit,
   driver_id: Text,
   load: Load,
+  arrives: time.TimeOfDay?,
   earlier: Shelf,
   now: Moment,
 ) {
   require not visit.entries.has(driver_id) and not load.is_empty()
-  claim visit.would_take(load, earlier, now)
-    == (now < visit.hours.closes and visit.should_accept(driver_id, Entry { load }, earlier, now))
+  claim visit.would_take(load, arrives, earlier, now)
+    == (now < visit.hours.closes
+      and visit.should_accept(driver_id, Entry { load, arrives }, earlier, now))
 }
 
 // Adds the driver's entry, or replaces the one that they have.
 pub fn Visit.sign_up(edit self, driver_id: Str, entry: Entry, earlier: Shelf, now: Moment) {
   claim succeeds == (old self).should_accept(driver_id, entry, earlier, now)
-  claim if fails { identical(self, old self) } else { @entries.get(driver_id) == entry }
+  claim if fails { identical(self, old self) }
+  claim if succeeds {
+    @entries.get(driver_id) == (old self).to_save(driver_id, entry, now)
+  }
+
   claim if succeeds { @is_within_caps(earlier) }
   claim if succeeds and old @key_holder_count() <= 1 { @key_holder_count() <= 1 }
   claim every id: Text {
     id == driver_id or @entries.get(id) == (old @entries).get(id)
   }
 
-  claim @capacity == old @capacity and @hours == old @hours
+  claim identical(self, Visit { ..old self, entries: @entries })
 
-  had_for_today = @entries.get(driver_id)?.load.by_day[0] else 0
+  saved = @to_save(driver_id, entry, now)
   rest = @without(driver_id)
   if entry.duty is :filler and entry.load.is_empty() { fail Refusal.no_crates }
-  if now >= @hours.last_call and entry.load.by_day[0] > had_for_today { fail Refusal.too_late }
+  if not rest.late_room().fits(saved.late()) { fail Refusal.too_late }
   if entry.duty is :key_holder and rest.key_holder_count() > 0 { fail Refusal.key_taken }
   if not rest.room(earlier).fits(entry.load) { fail Refusal.no_room }
-  @entries[driver_id] = entry
+  @entries[driver_id] = saved
   prove every day: Day { @due_by(day) == rest.due_by(day) + entry.load.due_by(day) }
 }

@@ -31,7 +31,7 @@ test "a driver's new pledge takes the place of their old one, and a refused one 
   visit.sign_up("ann", filling(4, 6), bare, noon)
   visit.sign_up("ann", filling(5, 6), bare, noon)
   expect visit.sign_up("ann", filling(5, 5), bare, noon) fails Refusal.no_room
-  expect visit.entries.values() == [filling(5, 6)]
+  expect visit.entries.values().map(saved => saved.entry()) == [filling(5, 6)]
 }
 
 test "a full site can still get a key holder, but only one" {
@@ -69,5 +69,5 @@ test "the room on offer shrinks at the last call, and goes at closing or if it's
 }
 
 fn room_by_day(visit: Visit, now: Moment) -> List<Int> {
-  List.filled_by(7, day => visit.room_at(bare, now).for_day(day))
+  List.filled_by(7, day => visit.room_at(none, bare, now).for_day(day))
 }

@@ -1,6 +1,7 @@
 // What may happen to a visit. `State.rules` asks each of these about every visit that a change
 // touches. `before` is none for one that's being posted, and `after` for one that's being canceled.
 import time
+import ../share/load { day_count }
 import ./earlier_food
 import ./earlier_food { Visits }
 import ./visit { Visit }
@@ -53,6 +54,16 @@ pub fn heeds_the_last_call(before: Visit?, after: Visit?, now: Moment) -> Bool {
   later = after else return true
   now < later.hours.last_call or every id, entry in later.entries {
     entry.load.by_day[0] <= (before?.entries.get(id)?.load.by_day[0] else 0)
+  }
+}
+
+// From the last call, whatever is added is late, and a late crate stays late.
+pub fn gains_no_on_time_crates(before: Visit?, after: Visit?, now: Moment) -> Bool {
+  later = after else return true
+  now < later.hours.last_call or every id, entry in later.entries {
+    every day in 0..day_count {
+      entry.on_time().by_day[day] <= (before?.on_time_from(id).by_day[day] else 0)
+    }
   }
 }
 
