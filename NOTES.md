@@ -37,7 +37,7 @@
 - A crate is late if it's added from 3 pm on, or while its entry's arrival is 3 pm or later. Setting such an arrival makes all of the entry's crates late. Before 3 pm, an earlier or blank arrival makes them on time again, but from 3 pm a late crate stays late. Lowering a day's count takes its late crates off first.
 - Late crates miss their first afternoon when earlier food is worked out, too. A change that breaks their cap is told that lateness is why, even if it breaks another cap as well.
 - In an entry that an older release saved, the crates are late just if its arrival is, since the time that they were added wasn't kept.
-- The grid shows the room for a new entry with no arrival time. A driver's plan allows for their saved arrivals.
+- The grid shows the room for a new entry with no arrival time, and the chart goes by that too. The form's room, and what it suggests from the van, follow the arrival that's typed. A driver's plan allows for their saved arrivals.
 - The day and the hour are the server's, in the zone that TZ names. Nothing can be posted unless that's from 12 hours behind UTC to 14 ahead, as every real zone is. A site is posted for today only, and at most once. If TZ is changed, visits that are posted already keep their hours.
 - A driver has one entry at a site, which can hold crates with several use-by days. They may join any number of sites.
 - A key holder may come with no crates, so that a full site can still be opened.

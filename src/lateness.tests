@@ -1,12 +1,18 @@
+import test_tabs { BrowserTab, css }
 import time
 import server/scenarios { move_clock }
+import ../share/capacity { Capacity }
 import ../share/load { Load }
+import ../share/shelf { Shelf }
 import ./account { joined, signed_in }
 import ./earlier_food { post_again }
-import ./entries { Entry, filling, join, joining, opening, removing_first, room_of, seen_by }
+import ./entries {
+  Entry, crates_field, filling, join, joining, opening, removing_first, room_of, seen_by, visit_tab,
+}
 import ./main { play }
 import ./posting { posted, posted_lobby }
 import ./vans { listing }
+import ./visit { Hours, Visit }
 
 fn big_station() -> Text { posted(signed_in("admin"), "Station", 30, 120) }
 
@@ -116,6 +122,117 @@ test "a driver's plan allows for their own saved arrival" with scenarios {
     for (driver, planned) in [(ann, [0, 10]), (bo, [2, 12])] {
       _ = driver.send(listing([2, 12, 0, 0, 0, 0, 0]))
       expect driver.send(Server.vans.advice()).stops[0].load.by_day[..2] == planned
+    }
+  })
+}
+
+// ## Through the page
+
+const arrival_field = "Arriving at (optional)"
+
+// How many more crates the form offers, for each use-by day.
+pub fn room_in_form(tab: BrowserTab) -> List<Int> {
+  tab.texts(css(".hint")).map(hint => {
+    rest = hint.strip_prefix("Room for ") else return 0
+    rest.cut(' ').0.to_int() else panic("no number")
+  })
+}
+
+test "the grid's room is for no arrival, and the form's follows the one that's typed"
+    with scenarios, test_tabs {
+  play(() => {
+    (station, ann, bo) = (big_station(), joined("ann"), joined("bo"))
+    join(ann, station, arriving(14, 59, filling(5, 0)))
+    join(bo, station, arriving(18, 0, filling(10, 1)))
+    ann.send(removing_first(seen_by(ann, station)))
+    expect ann.open_tab("/").texts(css(".room-strip b")).join(" ") == "5 5 15 20 20 20 20"
+    tab = visit_tab(ann, station)
+    tab.type(arrival_field, "18:00")
+    expect room_in_form(tab) == [0, 0, 10, 20, 20, 20, 20]
+    expect tab.is_visible("Too late to sell") and tab.is_disabled("One more for tomorrow")
+    tab.type(arrival_field, each("", "14:59"))
+    expect room_in_form(tab) == [5, 5, 15, 20, 20, 20, 20]
+  })
+}
+
+test "a late arrival that's typed cuts down what's suggested from the van"
+    with scenarios, test_tabs {
+  play(() => {
+    (station, ann) = (big_station(), joined("ann"))
+    _ = ann.send(listing([2, 12, 0, 0, 0, 0, 0]))
+    tab = visit_tab(ann, station)
+    tab.type(arrival_field, "18:00")
+    expect tab.texts(css(".from-van .badge")) == ["10 × Tue"]
+    tab.click("Add them")
+    tab.click("Join")
+    expect seen_by(ann, station).pledged == 10
+  })
+}
+
+test "from 3 pm, the chart only leaves room for late crates" with scenarios, test_tabs {
+  play(() => {
+    (station, ann, bo) = (big_station(), joined("ann"), joined("bo"))
+    join(ann, station, filling(2, 0))
+    move_clock(6h)
+    join(bo, station, filling(3, 1))
+    tab = visit_tab(ann, station)
+    expect tab.texts(css(".sales-chart b"))[..4] == ["2 of 2", "5 of 12", "5 of 22", "5 of 30"]
+    expect tab.is_visible("Late, and on sale from the next morning: 3 crates")
+  })
+}
+
+type Few = Int where 0 <= it <= 2
+
+// Crates for today and the next two days.
+data Choice { crates: [Few; 3], arrives_late: Bool }
+
+fn Choice.entry(self) -> Entry {
+  var entry = Entry {}
+  for day, count in @crates { entry.load.by_day[day] = count }
+  if @arrives_late { arriving(18, 0, entry) } else { entry }
+}
+
+fn is_signed_up(edit visit: Visit, name: Str, entry: Entry, now: Moment) -> Bool {
+  visit.sign_up(name, entry, Shelf {}, now) catch _ { return false }
+  true
+}
+
+fn would_accept(take visit: Visit, entry: Entry, now: Moment) -> Bool {
+  is_signed_up(edit visit, "ann", Entry { ..entry, duty: :key_holder }, now)
+}
+
+// Saving an entry would change which of its crates are late, so each offer is tried on a twin.
+test "whatever is saved and typed, the form offers just what would be accepted" (
+  anns: Choice,
+  bos: Choice,
+  typed: Choice,
+  is_evening: Bool,
+) with scenarios, test_tabs {
+  set_time_limit(2m)
+  play(() => {
+    (kiosk, ann) = (posted(signed_in("admin"), "Kiosk", 9, 36), joined("ann"))
+    morning = Moment.epoch()
+    hours = Hours { last_call: morning + 6h, closes: morning + 15h }
+    var twin = Visit { capacity: Capacity { space: 9, daily_sales: 36 }, hours }
+    for (name, driver, entry) in [("ann", ann, anns.entry()), ("bo", joined("bo"), bos.entry())] {
+      if is_signed_up(edit twin, name, entry, morning) { join(driver, kiosk, entry) }
+    }
+
+    delay = if is_evening { 7h } else { 1h }
+    move_clock(delay)
+    tab = visit_tab(ann, kiosk)
+    for day, count in typed.crates { tab.type(crates_field(day), "{count}") }
+    tab.type(arrival_field, if typed.arrives_late { "18:00" } else { "" })
+
+    is_too_many = tab.texts(css(".hint")).any(hint => hint.ends_with("too many"))
+    expect is_too_many != would_accept(twin, typed.entry(), morning + delay)
+    if is_too_many { return }
+    for day, offered in room_in_form(tab) {
+      for more in [offered, offered + 1] {
+        var entry = typed.entry()
+        entry.load.by_day[day] += more
+        expect would_accept(twin, entry, morning + delay) == (more == offered)
+      }
     }
   })
 }

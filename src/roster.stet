@@ -2,7 +2,7 @@
 import time
 import server/backend { Now, ServerZone, User }
 import ../share/capacity { Capacity, Room }
-import ../share/load { Day, Load, day_count }
+import ../share/load { Load, day_count, last_day }
 import ./access
 import ./account
 import ./calendar
@@ -25,11 +25,14 @@ pub data ShownVisit {
   is_confirmed: Bool,
   key_holder: CrewMember?,
   pledged: Int,
+  pledged_late: Int,
   due_by: List<Int>,  // The crates that have to be sold by each day.
   limits: List<Int>,  // The most that there could be.
   room: Room,         // for a new entry with no arrival time
   room_without_me: Room,
-  first_day: Day,  // The earliest use-by day that can still be pledged.
+  late_room_without_me: Room,
+  my_on_time: Load,
+  is_past_last_call: Bool,
   is_open: Bool,
 }
 
@@ -93,7 +96,8 @@ fn shown(
   site = access.site(db, site_id).details
   is_open = now < visit.hours.closes
   earlier = earlier_food.at(db.visits, date, site_id, visit)
-  limits = visit.capacity.empty_room(earlier)
+  limits = visit.limits_at(earlier, now)
+  others = visit.without(user.id)
   ShownVisit {
     site_id,
     date,
@@ -106,11 +110,14 @@ fn shown(
     is_confirmed: visit.is_confirmed(),
     key_holder: visit.key_holder().map(id => crew_member(db, user, id, visit.entries[id], is_open)),
     pledged: visit.pledged(),
+    pledged_late: visit.late_due_by(last_day),
     due_by: List.filled_by(day_count, day => visit.due_by(day)),
     limits: List.filled_by(day_count, day => limits.for_day(day)),
     room: visit.room_at(none, earlier, now),
-    room_without_me: visit.without(user.id).room(earlier),
-    first_day: visit.hours.first_day(now),
+    room_without_me: others.room(earlier),
+    late_room_without_me: others.late_room(),
+    my_on_time: visit.on_time_from(user.id),
+    is_past_last_call: now >= visit.hours.last_call,
     is_open,
   }
 }

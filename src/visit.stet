@@ -134,6 +134,25 @@ pub fn Visit.room_at(self, arrives: time.TimeOfDay?, earlier: Shelf, now: Moment
   if is_late { @room(earlier).within(@late_room()) } else { @room(earlier) }
 }
 
+// The most crates that may now be due by each day. From the last call, only late ones can be added.
+// Once the day is over, these are the caps that it began with.
+pub fn Visit.limits_at(self, earlier: Shelf, now: Moment) -> Room {
+  claim if now < @hours.closes and @is_within_caps(earlier) {
+    every day: Day {
+      result.slack[day] == @due_by(day) + @room_at(none, earlier, now).slack[day]
+    }
+  }
+
+  var limits = @capacity.empty_room(earlier)
+  if now < @hours.last_call or now >= @hours.closes { return limits }
+  late_room = @late_room()
+  for day in 0..day_count {
+    limits.slack[day] = min(limits.slack[day], @due_by(day) + late_room.slack[day])
+  }
+
+  limits
+}
+
 pub fn Visit.without(self, driver_id: Str) -> Visit {
   claim every id: Text {
     result.entries.get(id) == if id == driver_id { none } else { @entries.get(id) }
@@ -159,11 +178,6 @@ pub fn Hours.could_be_current(self, date: time.Date, now: Moment) -> Bool {
   end_in_utc - 14h <= @closes <= end_in_utc + 12h
     and @closes - 10h <= @last_call <= @closes - 8h
     and @closes - 26h <= now < @closes
-}
-
-// The earliest use-by day that can still be pledged.
-pub fn Hours.first_day(self, now: Moment) -> Day {
-  if now < @last_call { 0 } else { 1 }
 }
 
 // The driver's entry as it would be saved now, in place of any that they have.

@@ -2,6 +2,7 @@
 import drafts
 import editing { Draft }
 import widgets/toasts
+import ../../share/lateness
 import ../../share/load { Day, Load, day_count }
 import ../../src/entries { Entry }
 import ../../src/roster { ShownVisit }
@@ -9,18 +10,37 @@ import ./crate_picker { CratePicker }
 import ./layout { Field }
 import ./visit_parts { LoadChips }
 
-// `suggested` is what else in their van would sell here.
-pub view EntryForm(visit: ShownVisit, suggested: Load) {
+// `planned` is what else in their van would sell here, with the arrival that they've saved.
+pub view EntryForm(visit: ShownVisit, planned: Load) {
   live saved = visit.crew.first_where(member => member.is_me)?.signup.entry
   var draft = Draft.of(@saved).preset((edit new) => if @saved is none { new.set(Entry {}) })
 
   // A field that's blank or mistyped stands for no crates, and the others still count.
   live chosen = Load { by_day: @draft.load.by_day.map(crates => crates.value() else 0) }
   live room = visit.room_without_me.after(@chosen)
-  live with_suggested = suggested.plus(@saved?.load else Load {})
+  live arrives = @draft.arrives.value() else none
+  live on_time_limit = lateness.on_time_limit(@arrives, visit.is_past_last_call, visit.my_on_time)
+  live late = @chosen.minus(@on_time_limit else @chosen)
+  live suggested = if lateness.is_late_arrival(@arrives) {
+    visit.late_room_without_me.after(@saved?.load else Load {}).share_of(planned)
+  } else {
+    planned
+  }
+
+  live with_suggested = @suggested.plus(@saved?.load else Load {})
   live days_to_raise = List.filled_by(day_count, day => day).filter(day => {
-    suggested.by_day[day] > 0 and @chosen.by_day[day] < @with_suggested.by_day[day]
+    @suggested.by_day[day] > 0 and @chosen.by_day[day] < @with_suggested.by_day[day]
   })
+
+  // How much of this room is left once the late crates have to fit their own cap.
+  fn allowing_for_lateness(more: Int, day: Day) -> Int {
+    if not visit.late_room_without_me.fits(Load {}) { return min(more, 0) }
+    limit = @on_time_limit else return more
+
+    // A day can't have more late crates too many than it has late crates.
+    more_late = max(visit.late_room_without_me.after(@late).for_day(day), -@late.by_day[day])
+    min(more, limit.minus(@chosen).by_day[day] + more_late)
+  }
 
   fn add_suggested() {
     for day in @days_to_raise { @draft.load.by_day[day].set(@with_suggested.by_day[day]) }
@@ -39,10 +59,10 @@ pub view EntryForm(visit: ShownVisit, suggested: Load) {
       if @saved is none { "Join this visit" } else { "Your entry" }
     </h2>
     <DutyChoice visit={visit} duty={edit @draft.duty}/>
-    if not suggested.is_empty() {
+    if not @suggested.is_empty() {
       <div class="alert success from-van">
         <p>"In your van, these would sell here:"</p>
-        <LoadChips date={visit.date} load={suggested}/>
+        <LoadChips date={visit.date} load={@suggested}/>
         <button
           type="button"
           class="small raised end"
@@ -56,11 +76,12 @@ pub view EntryForm(visit: ShownVisit, suggested: Load) {
     <fieldset class="pickers">
       <legend>"Crates, by use-by day"</legend>
       for day in 0..day_count {
-        already = @saved?.load.by_day[day] else 0
-        is_too_late = day < visit.first_day and @chosen.by_day[day] >= already
+        is_too_late =
+          day == 0 and @on_time_limit is some(limit) and @chosen.by_day[0] >= limit.by_day[0]
 
         // If the others' pledges are over any cap, no day has room.
-        more = min(@room.for_day(day), visit.room_without_me.offered_for(day))
+        more_if_on_time = min(@room.for_day(day), visit.room_without_me.offered_for(day))
+        more = allowing_for_lateness(more_if_on_time, day)
         <CratePicker
           today={visit.date}
           day={day}

@@ -33,5 +33,10 @@ pub view SalesChart(visit: ShownVisit) {
       <span><i class="due"></i>"Pledged, to sell by that day"</span>
       <span><i class="limit"></i>"The most that would fit and sell"</span>
     </p>
+    if visit.pledged_late > 0 {
+      <small class="muted">
+        "Late, and on sale from the next morning: {wording.crates(visit.pledged_late)}"
+      </small>
+    }
   </section>
 }

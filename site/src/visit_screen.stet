@@ -45,7 +45,7 @@ view VisitScreen(date: time.Date, site_id: Text) at "/days/{date}/{site_id}" in 
         <div class="stack">
           if @me.is_dispatcher { <DispatchTools visit={@visit}/> }
           if not @me.is_dispatcher or @is_driving {
-            <EntryForm visit={@visit} suggested={suggested_for(@advice, site_id)}/>
+            <EntryForm visit={@visit} planned={suggested_for(@advice, site_id)}/>
           } else {
             <button class="ghost" on.click={@asked_to_join = true}>
               "Join this visit yourself"
