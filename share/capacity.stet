@@ -11,16 +11,28 @@ pub type DailySales = Int where 1 <= it <= 9_999, "Enter the items sold a day, f
 
 pub data Capacity { space: Space, daily_sales: DailySales }
 
-// The whole crates that should sell by the end of this day, besides the earlier food. The top-up
-// comes after noon, so its own day counts for half.
-pub fn Capacity.sellable_by(self, day: Day, earlier: Shelf) -> Int {
-  // Earlier food that can't sell by its date is thrown away, so it takes no later day's sales.
-  var spare_halves = max(0, @daily_sales - earlier.halves[0])
-  for later in 1..=day {
-    spare_halves = max(0, spare_halves + 2 * @daily_sales - earlier.halves[later])
+// The sales from noon until the end of each day that the earlier food doesn't take, in halves of an
+// item. Earlier food that can't sell by its date is thrown away, so it takes no later day's sales.
+pub fn Capacity.spare_sales(self, earlier: Shelf) -> [Int; day_count] {
+  claim result[0] == max(0, @daily_sales - earlier.halves[0])
+  claim every day in 1..day_count {
+    result[day] == max(0, result[day - 1] + 2 * @daily_sales - earlier.halves[day])
   }
 
-  spare_halves / halves_per_crate
+  var spare = [0; day_count]
+  for day in 0..day_count {
+    available = if day == 0 { @daily_sales } else { spare[day - 1] + 2 * @daily_sales }
+    spare[day] = max(0, available - earlier.halves[day])
+  }
+
+  spare
+}
+
+// The whole crates that should sell by the end of this day, besides the earlier food.
+pub fn Capacity.sellable_by(self, day: Day, earlier: Shelf) -> Int {
+  claim 2 * 12 * result <= @spare_sales(earlier)[day] < 2 * 12 * (result + 1)
+
+  @spare_sales(earlier)[day] / halves_per_crate
 }
 
 // The whole crates that should sell from tomorrow morning until the end of this day.

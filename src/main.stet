@@ -15,6 +15,7 @@ import server/saved_state
 import ./access
 import ./entry_claims  // so that its proofs are part of every release
 import ./no_waste      // likewise
+import ./offers        // likewise
 import ./people
 import ./routes
 import ./state { database }

@@ -1,6 +1,7 @@
 // The harm that the caps are there to prevent: food that doesn't fit in the machines, or that
 // expires in them. This works from each driver's crates, and shares none of the sums in visit.stet.
 import time
+import ../share/capacity { Capacity }
 import ../share/load { Day }
 import ../share/shelf { Shelf }
 import ./earlier_food
@@ -18,14 +19,53 @@ pub proof fn pledges_waste_no_food(visit: Visit, earlier: Shelf) {
   claim visit.entries.values().sum(entry => entry.load.by_day.sum(crates => Int(crates)))
     <= visit.capacity.space
 
-  prove every day: Day {
-    visit.due_by(day) == crates_dated(visit, day) + if day == 0 { 0 } else { visit.due_by(day - 1) }
-  } by {
-    due_grows_by_one_day(visit.entries.values(), day)
+  unpledged = Visit { ..visit, entries: Map() }
+  prove every day: Day { waste(visit, earlier, day) == waste(unpledged, earlier, day) } by {
+    wastes_only_earlier_food(visit, earlier, day)
+    wastes_only_earlier_food(unpledged, earlier, day)
   }
 
   prove every entry in visit.entries.values() {
     entry.load.by_day.sum(crates => Int(crates)) == entry.load.due_by(6)
+  }
+}
+
+// The first claim gives each day's waste without the pledges. The others carry the induction.
+proof fn wastes_only_earlier_food(visit: Visit, earlier: Shelf, day: Day) {
+  require visit.is_within_caps(earlier)
+  decreases day
+
+  spec sales = visit.capacity.daily_sales
+  spec spare = visit.capacity.spare_sales(earlier)
+  spec turned_away =
+    max(0, afternoon_customers(visit, earlier, day) - on_sale_at_noon(visit, earlier, day))
+  claim waste(visit, earlier, day)
+    == max(0, earlier.halves[day] - if day == 0 { sales } else { spare[day - 1] + 2 * sales })
+  claim turned_away + max(0, customers_left(visit, earlier, day))
+    == spare[day] - 24 * visit.due_by(day)
+  claim if turned_away > 0 {
+    customers_left(visit, earlier, day) == 2 * day * sales - 24 * visit.late_due_by(day)
+  }
+
+  if day > 0 { wastes_only_earlier_food(visit, earlier, day - 1) }
+  due_grows_by_one_day(visit.entries.values(), day)
+  late_grows_by_one_day(visit.entries.values(), day)
+  prove 0 <= late_crates_dated(visit, day) <= crates_dated(visit, day)
+  prove 24 * visit.due_by(day) <= spare[day]
+  prove 12 * visit.late_due_by(day) <= day * sales
+  prove visit.due_by(day)
+    == crates_dated(visit, day) + if day == 0 { 0 } else { visit.due_by(day - 1) }
+  prove visit.late_due_by(day)
+    == late_crates_dated(visit, day) + if day == 0 { 0 } else { visit.late_due_by(day - 1) }
+  if day > 0 {
+    prove 0 <= 24 * visit.due_by(day - 1) <= spare[day - 1]
+    prove spare[day] == max(0, spare[day - 1] + 2 * sales - earlier.halves[day])
+    if afternoon_customers(visit, earlier, day) > 0 {
+      prove 12 * visit.late_due_by(day - 1) <= (day - 1) * sales
+      prove customers_left(visit, earlier, day - 1) >= 0
+      prove customers_left(visit, earlier, day - 1) + 2 * sales
+        >= 24 * late_crates_dated(visit, day)
+    }
   }
 }
 
@@ -49,7 +89,15 @@ pub proof fn no_change_adds_to_an_excess(
   if before is some(was)
       and not after.is_within_caps(earlier_food.at(visits, key.0, key.1, after)) {
     fewer_entries_have_no_more_due(after.entries, was.entries, day)
+    bare_shelves_sell_the_most(was.capacity, earlier_food.at(visits, key.0, key.1, was), day)
   }
+}
+
+proof fn bare_shelves_sell_the_most(capacity: Capacity, earlier: Shelf, day: Day) {
+  decreases day
+  claim capacity.spare_sales(earlier)[day] <= capacity.spare_sales(Shelf {})[day]
+
+  if day > 0 { bare_shelves_sell_the_most(capacity, earlier, day - 1) }
 }
 
 proof fn fewer_entries_have_no_more_due(
@@ -61,6 +109,8 @@ proof fn fewer_entries_have_no_more_due(
   decreases fewer.size
   claim fewer.values().sum(entry => entry.load.due_by(day))
     <= more.values().sum(entry => entry.load.due_by(day))
+  claim fewer.values().sum(entry => entry.late().due_by(day))
+    <= more.values().sum(entry => entry.late().due_by(day))
 
   if fewer.size > 0 {
     id = fewer.key_at(0)
@@ -89,6 +139,14 @@ proof fn due_grows_by_one_day(entries: [SavedEntry], day: Day) {
       + if day == 0 { 0 } else { entries.sum(entry => entry.load.due_by(day - 1)) }
 
   if entries.size > 0 { due_grows_by_one_day(entries[1..], day) }
+}
+
+proof fn late_grows_by_one_day(entries: [SavedEntry], day: Day) {
+  claim entries.sum(entry => entry.late().due_by(day))
+    == entries.sum(entry => Int(entry.late().by_day[day]))
+      + if day == 0 { 0 } else { entries.sum(entry => entry.late().due_by(day - 1)) }
+
+  if entries.size > 0 { late_grows_by_one_day(entries[1..], day) }
 }
 
 spec fn crates_dated(visit: Visit, day: Day) -> Int {

@@ -92,9 +92,10 @@ pub fn Visit.is_confirmed(self) -> Bool {
 }
 
 pub fn Visit.is_within_caps(self, earlier: Shelf) -> Bool {
-  @pledged() <= @capacity.space
-    and every day in 0..day_count { @due_by(day) <= @capacity.sellable_by(day, earlier) }
-    and every day in 0..day_count { @late_due_by(day) <= @capacity.sellable_late_by(day) }
+  every day in 0..day_count {
+    @due_by(day) <= min(@capacity.space, @capacity.sellable_by(day, earlier))
+      and @late_due_by(day) <= @capacity.sellable_late_by(day)
+  }
 }
 
 // What's left after everyone's pledges.
@@ -234,21 +235,6 @@ pub spec fn Visit.should_accept(
     }
 }
 
-// What's offered to a driver who hasn't joined is just what's then accepted from them.
-pub proof fn offers_are_honored(
-  visit: Visit,
-  driver_id: Text,
-  load: Load,
-  arrives: time.TimeOfDay?,
-  earlier: Shelf,
-  now: Moment,
-) {
-  require not visit.entries.has(driver_id) and not load.is_empty()
-  claim visit.would_take(load, arrives, earlier, now)
-    == (now < visit.hours.closes
-      and visit.should_accept(driver_id, Entry { load, arrives }, earlier, now))
-}
-
 // Adds the driver's entry, or replaces the one that they have.
 pub fn Visit.sign_up(edit self, driver_id: Str, entry: Entry, earlier: Shelf, now: Moment) {
   claim succeeds == (old self).should_accept(driver_id, entry, earlier, now)
@@ -258,7 +244,11 @@ pub fn Visit.sign_up(edit self, driver_id: Str, entry: Entry, earlier: Shelf, no
   }
 
   claim if succeeds { @is_within_caps(earlier) }
-  claim if succeeds and old @key_holder_count() <= 1 { @key_holder_count() <= 1 }
+  claim if succeeds and now >= @hours.last_call {
+    entry.load.by_day[0] <= ((old @entries).get(driver_id)?.load.by_day[0] else 0)
+  }
+
+  claim if succeeds { @key_holder_count() <= max(1, old @key_holder_count()) }
   claim every id: Text {
     id == driver_id or @entries.get(id) == (old @entries).get(id)
   }
@@ -266,11 +256,20 @@ pub fn Visit.sign_up(edit self, driver_id: Str, entry: Entry, earlier: Shelf, no
   claim identical(self, Visit { ..old self, entries: @entries })
 
   saved = @to_save(driver_id, entry, now)
+  late = saved.late()
   rest = @without(driver_id)
+  prove rest.late_room().fits(late) == every day: Day {
+    rest.late_due_by(day) + late.due_by(day) <= @capacity.sellable_late_by(day)
+  }
+
   if entry.duty is :filler and entry.load.is_empty() { fail Refusal.no_crates }
-  if not rest.late_room().fits(saved.late()) { fail Refusal.too_late }
+  if not rest.late_room().fits(late) { fail Refusal.too_late }
   if entry.duty is :key_holder and rest.key_holder_count() > 0 { fail Refusal.key_taken }
   if not rest.room(earlier).fits(entry.load) { fail Refusal.no_room }
+  prove late.due_by(0) == 0
   @entries[driver_id] = saved
   prove every day: Day { @due_by(day) == rest.due_by(day) + entry.load.due_by(day) }
+  prove every day: Day {
+    @late_due_by(day) == rest.late_due_by(day) + late.due_by(day)
+  }
 }
