@@ -1,5 +1,5 @@
 // The harm that the caps are there to prevent: food that doesn't fit in the machines, or that
-// expires in them. This works from each driver's crates, and shares none of the sums in visit.stet.
+// expires in them. `waste` works from each driver's crates, and shares no sum with visit.stet.
 import time
 import ../share/capacity { Capacity }
 import ../share/load { Day }
