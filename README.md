@@ -6,7 +6,7 @@ The dispatcher posts the sites that need a top-up. Drivers join one as its key h
 
 ## What the caps can't know
 The caps allow for food that's left from earlier top-ups, and for crates that come from 3 pm on, but they go by an estimate.
-- The app can't see real sales, or any stock that didn't come through this roster. If a machine is really empty, the dispatcher can mark its visit **Earlier food has sold out**.
+- The app can't see real sales, or any stock that didn't come through this roster. If a machine is really empty, the dispatcher can press **Mark earlier food sold out** on its visit.
 - An on-time crate gets the whole afternoon's sales, even if it arrives at 2:59 pm.
 
 ## Starting it

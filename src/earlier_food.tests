@@ -171,7 +171,8 @@ test "the dispatcher marks a visit sold out and undoes it, and a driver sees bot
     _ = post_again(dispatcher, lobby, 1)
     (office, tab) = (visit_tab(dispatcher, lobby, tuesday), visit_tab(ann, lobby, tuesday))
     expect not tab.is_visible("Earlier food has sold out")
-    office.click("Earlier food has sold out")
+    expect not tab.is_visible("Mark earlier food sold out")
+    office.click("Mark earlier food sold out")
     expect becomes_true(
       15s,
       () => tab.texts(css(".earlier-food h2")) == ["Earlier food has sold out"],

@@ -23,7 +23,7 @@ view SoldOutButton(visit: ShownVisit) {
   <button
     on.click={await Server.posting.set_sold_out(visit.date, visit.site_id, not visit.is_sold_out)}
   >
-    if visit.is_sold_out { "Undo the sold-out mark" } else { "Earlier food has sold out" }
+    if visit.is_sold_out { "Undo the sold-out mark" } else { "Mark earlier food sold out" }
   </button>
 }
 
