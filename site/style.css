@@ -132,6 +132,18 @@ fieldset[name=code] { display: contents }
 .crate-picker.chosen input { color: inherit; font-weight: 700; border-color: var(--primary) }
 .crate-picker .field-error { grid-column: 1 / -1; order: 1 }
 
+/* Join stays in view while its form is, above a phone's nav. */
+.entry-form > .save-bar {
+  position: sticky;
+  bottom: var(--look-bottom-bar, 0px);
+  display: grid;
+  margin-block: -0.5rem;
+  padding-block: 0.5rem;
+  background: var(--card);
+}
+/* Neither of those may cover a refusal, or the field that has the focus. */
+html:has(.entry-form) { scroll-padding-bottom: calc(var(--look-bars) + 1rem) }
+
 /* Dispatch */
 .notice-list { display: grid; gap: 0.5rem; width: min(71rem, 100% - 2rem); margin-inline: auto }
 .notice-list:has(.alert) { padding-top: 1rem }

@@ -7,6 +7,7 @@ import ./account { joined, signed_in }
 import ./main { play }
 import ./posting { monday, posted, posted_lobby, posted_station }
 import ./roster { ShownVisit }
+import ./vans { listing }
 import ./visit { Hours }
 
 pub fn filling(crates: Int, day: Int) -> Entry { Entry { load: Load.of(crates, day) } }
@@ -387,5 +388,31 @@ test "a driver who has withdrawn gets an empty form, and can join again" with sc
     tab.click("One more for Friday")
     tab.click("Join")
     expect seen_by(ann, station).crew[0].signup.entry == filling(1, 4)
+  })
+}
+
+fn bottom_of(tab: BrowserTab, target: Str) -> F64 {
+  box = tab.bounding_box(target)
+  box.y + box.height
+}
+
+// A dispatcher's tools and a van's suggestion push the form furthest down.
+test "Join is in view without scrolling, and covers no refusal or field, on a desk or a phone"
+    with scenarios, test_tabs {
+  set_time_limit(2m)
+  play(() => {
+    dispatcher = signed_in("admin")
+    (lobby, driver) = (posted_lobby(dispatcher), each(joined("ann"), dispatcher))
+    _ = driver.send(listing([0, 1, 0, 0, 0, 0, 0]))
+    (tab, (width, height)) = (visit_tab(driver, lobby), each((1280, 800), (375, 667)))
+    tab.resize(width, height)
+    fold = if width == 1280 { 800.0 } else { tab.bounding_box(css(".shell nav")).y }
+    expect 0.0 < bottom_of(tab, "Join") <= fold
+
+    tab.focus("Arriving at (optional)")
+    expect bottom_of(tab, "Arriving at (optional)") <= tab.bounding_box("Join").y
+    tab.reload()
+    tab.click("Join")
+    expect bottom_of(tab, css(".form-error")) <= fold
   })
 }

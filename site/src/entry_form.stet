@@ -94,9 +94,11 @@ pub view EntryForm(visit: ShownVisit, planned: Load) {
     </fieldset>
     <Field label="Arriving at (optional)" type="time" value={edit @draft.arrives}/>
     <drafts.Autosave name="entry"/>
-    <button class="primary">
-      if @saved is none { "Join" } else { "Save changes" }
-    </button>
+    <div class="save-bar">
+      <button class="primary">
+        if @saved is none { "Join" } else { "Save changes" }
+      </button>
+    </div>
   </form>
 }
 
