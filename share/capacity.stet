@@ -1,27 +1,41 @@
 // How much a site can take. The server holds pledges to this, and the page uses it to show the room
 // that's left while a driver is still choosing.
+import bytes { Bytes }
 import ./load { Crates, Day, Load, day_count, last_day }
 import ./shelf { Shelf }
+import ./week { Outlook, SingleFigure }
 
 pub const items_per_crate = 12
 pub const halves_per_crate = 2 * items_per_crate
 
 pub type Space = Int where 1 <= it <= 999, "Enter the free space, from 1 to 999 crates."
-pub type DailySales = Int where 1 <= it <= 9_999, "Enter the items sold a day, from 1 to 9,999."
 
-pub data Capacity { space: Space, daily_sales: DailySales }
+pub data Capacity { space: Space, outlook: Outlook }
+
+pub Capacity is Bytes {
+  version = 2
+
+  fn upgrade(take old: CapacityV1) -> Capacity {
+    Capacity { space: old.space, outlook: Outlook.all_alike(old.daily_sales) }
+  }
+}
+
+data CapacityV1 { space: Space, daily_sales: SingleFigure }
+
+pub CapacityV1 is Bytes
 
 // The sales from noon until the end of each day that the earlier food doesn't take, in halves of an
 // item. Earlier food that can't sell by its date is thrown away, so it takes no later day's sales.
 pub fn Capacity.spare_sales(self, earlier: Shelf) -> [Int; day_count] {
-  claim result[0] == max(0, @daily_sales - earlier.halves[0])
+  claim result[0] == max(0, @outlook.sales_on(0) - earlier.halves[0])
   claim every day in 1..day_count {
-    result[day] == max(0, result[day - 1] + 2 * @daily_sales - earlier.halves[day])
+    result[day] == max(0, result[day - 1] + 2 * @outlook.sales_on(day) - earlier.halves[day])
   }
 
   var spare = [0; day_count]
   for day in 0..day_count {
-    available = if day == 0 { @daily_sales } else { spare[day - 1] + 2 * @daily_sales }
+    sales = @outlook.sales_on(day)
+    available = if day == 0 { sales } else { spare[day - 1] + 2 * sales }
     spare[day] = max(0, available - earlier.halves[day])
   }
 
@@ -35,11 +49,21 @@ pub fn Capacity.sellable_by(self, day: Day, earlier: Shelf) -> Int {
   @spare_sales(earlier)[day] / halves_per_crate
 }
 
+// The items that sell from tomorrow morning until the end of each day.
+pub fn Capacity.late_sales(self) -> [Int; day_count] {
+  claim result[0] == 0
+  claim every day in 1..day_count { result[day] == result[day - 1] + @outlook.sales_on(day) }
+
+  var sold = [0; day_count]
+  for day in 1..day_count { sold[day] = sold[day - 1] + @outlook.sales_on(day) }
+  sold
+}
+
 // The whole crates that should sell from tomorrow morning until the end of this day.
 pub fn Capacity.sellable_late_by(self, day: Day) -> Int {
-  claim 12 * result <= day * @daily_sales < 12 * (result + 1)
+  claim 12 * result <= @late_sales()[day] < 12 * (result + 1)
 
-  day * @daily_sales / items_per_crate
+  @late_sales()[day] / items_per_crate
 }
 
 // The most crates that may be due by this day.

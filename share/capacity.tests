@@ -1,5 +1,5 @@
-const lobby = Capacity { space: 6, daily_sales: 10 }
-const station = Capacity { space: 8, daily_sales: 120 }
+const lobby = Capacity { space: 6, outlook: Outlook.all_alike(10) }
+const station = Capacity { space: 8, outlook: Outlook.all_alike(120) }
 
 fn room_by_day(room: Room) -> List<Int> { List.filled_by(7, day => room.for_day(day)) }
 
@@ -48,7 +48,8 @@ test "a load fits exactly if there's space and a day-by-day sale wastes none of 
   var load = Load {}
   for day in 0..7 { load.by_day[day] = crates[day] }
   is_fine = crates.sum(count => Int(count)) <= space and not is_any_wasted(daily_sales, load)
-  expect Capacity { space, daily_sales }.empty_room(Shelf {}).fits(load) == is_fine
+  expect Capacity { space, outlook: Outlook.all_alike(daily_sales) }.empty_room(Shelf {}).fits(load)
+    == is_fine
 }
 
 test "a site that's over one day's cap has no room for any day" {

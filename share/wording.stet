@@ -1,8 +1,9 @@
 // Words for crates and use-by days, which the page and the server's refusals share.
 import time
 import ./load { Day, last_day }
+import ./week { DailySales }
 
-const weekdays: [Str; 7] = [
+pub const weekdays: [Str; 7] = [
   "Monday", "Tuesday", "Wednesday", "Thursday", "Friday", "Saturday", "Sunday",
 ]
 
@@ -19,6 +20,21 @@ pub fn day_name(today: time.Date, day: Day) -> Text {
 pub fn short_day_name(date: time.Date, day: Day) -> Text {
   name = weekday(date, day).first_bytes(3)
   if day == last_day { "{name}+" } else { name }
+}
+
+// A week's figures from Monday on, as in "Mon–Fri 28, Sat–Sun shut", or just "28" if they're alike.
+pub fn week_in_brief(sales: [DailySales]) -> Text {
+  if sales.all(figure => figure == sales[0]) { return "{sales[0]}" }
+  var runs = List<Text>(), first = 0
+  for last, figure in sales {
+    if sales.get(last + 1) == figure { continue }
+    (from, to) = (weekdays[first].first_bytes(3), weekdays[last].first_bytes(3))
+    days = if first == last { "{from}" } else { "{from}–{to}" }
+    runs.push(if figure == 0 { "{days} shut" } else { "{days} {figure}" })
+    first = last + 1
+  }
+
+  runs.join(", ")
 }
 
 pub fn crates(count: Int) -> Text { count.with_noun("crate", "crates") }

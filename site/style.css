@@ -29,6 +29,12 @@ fieldset[name=code] { display: contents }
 .two-lines { display: grid; line-height: 1.3 }
 .two-lines small { color: var(--muted-foreground); font-weight: 400 }
 .post-form > div { flex: none; width: 6.5rem }
+.week-fields { position: relative; display: grid; grid-template-columns: repeat(7, 1fr); gap: 0.25rem }
+.week-fields label { display: block; text-align: center }
+.week-fields input { width: 100%; min-width: 0; padding-inline: 0; text-align: center }
+.week-fields .field-error { grid-column: 1 / -1; order: 1 }
+/* One mistyped figure fills all seven fields, and its message need only be seen once. */
+.week-fields .field-error ~ .field-error { position: absolute; clip-path: inset(50%) }
 
 /* The dispatch grid */
 .stats + * { margin-top: 1.5rem }

@@ -1,13 +1,16 @@
-import calls { Seen }
+import calls { Edit, Seen }
 import server/access_test { Customer }
 import server/scenarios { anonymous }
 import server/two_worlds
+import ../share/week { Week }
 import ./account { joined, signed_in }
 import ./entries { Signup, filling, join, removing_first, seen_by }
 import ./main { play }
 import ./people { id_of, invited }
 import ./posting { monday, posted }
+import ./state { SiteDetails }
 import ./vans { listing }
+import ./sites
 
 // This fails if a user can see or change what's another's, or use what's only for staff. It finds
 // each export by itself, so whatever is meant to be shared has to be listed here.
@@ -38,6 +41,13 @@ test "only staff can tell what a member's email address is" with scenarios {
       () => admin.post_call(Server.people.invite("Ann", "ann@example.com", :driver)),
       () => admin.post_call(Server.people.invite("Ann", "amy@example.com", :driver)),
     )
+
+    // The test can't make up a valid week, so it's shown these calls.
+    details = SiteDetails { name: "Lobby", address: "", week: Week.all_alike(10) }
+    for outsider in [bo, anonymous()] {
+      _ = outsider.post_call(Server.sites.add(details))
+      _ = outsider.post_call(Server.sites.update("lobby", Edit.of(details, details)))
+    }
   })
 }
 

@@ -2,6 +2,7 @@ import calls { Edit }
 import tzdata
 import server/scenarios { kill, move_clock, start }
 import ../share/load { Load }
+import ../share/week { Outlook, Week }
 import ./account { joined, signed_in }
 import ./entries { Entry, filling, join, joining, opening, removing_first, seen_by }
 import ./main { play }
@@ -60,10 +61,10 @@ test "every screen and change goes by the depot's clock, when it's the next day 
     expect dispatcher.send(Server.vans.still_to_place()).size == 1
     expect dispatcher.send(Server.sites.list()).sites[0].posted_space == 8
 
-    details = SiteDetails { name: "Station", address: "1 Quay Street", daily_sales: 120 }
-    busier = Edit.of(details, SiteDetails { ..details, daily_sales: 200 })
+    details = SiteDetails { name: "Station", address: "1 Quay Street", week: Week.all_alike(120) }
+    busier = Edit.of(details, SiteDetails { ..details, week: Week.all_alike(200) })
     _ = dispatcher.send(Server.sites.update(station, busier))
-    expect seen_by(ann, station).capacity.daily_sales == 200
+    expect seen_by(ann, station).capacity.outlook == Outlook.all_alike(200)
     expect dispatcher.send(Server.sites.set_retired(station, true)) fails e and e.kind is :invalid
     dispatcher.send(Server.people.set_disabled(bo_id, true))
     expect seen_by(ann, station).pledged == 1

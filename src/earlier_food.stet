@@ -49,17 +49,17 @@ fn deciding_visits(visits: Visits, date: time.Date, site_id: Str) -> List<PastVi
 
 // Goes from this visit's noon to the next one's.
 fn run_until_next_visit(edit shelf: Shelf, past: PastVisit) {
-  daily_sales = past.visit.capacity.daily_sales
+  outlook = past.visit.capacity.outlook
   delivered = if past.visit.is_confirmed() { past.visit.entries.values() } else { [] }
   for entry in delivered { stock(edit shelf, entry.on_time()) }
   for day in 0..past.days_to_next {
-    shelf.sell_for_half_a_day(daily_sales)
+    shelf.sell_for_half_a_day(outlook.sales_on(day))
     if day == 0 {
       for entry in delivered { stock(edit shelf, entry.late()) }
     }
 
     shelf.pass_midnight()
-    shelf.sell_for_half_a_day(daily_sales)
+    shelf.sell_for_half_a_day(outlook.sales_on(day + 1))
   }
 }
 

@@ -4,6 +4,7 @@ import test_tabs { css }
 import time
 import server/scenarios { TestClient, becomes_true, move_clock }
 import ../share/load { Load }
+import ../share/week { Week }
 import ./account { joined, signed_in }
 import ./entries { Lag, filling, join, joining, opening, room_of, seen_by, send_after, visit_tab }
 import ./main { play }
@@ -46,7 +47,7 @@ fn set_sales(dispatcher: TestClient, site_id: Str, daily_sales: Int) {
   details = dispatcher.send(Server.sites.list()).sites[0].details
   _ = dispatcher.send(Server.sites.update(site_id, Edit.of(details, SiteDetails {
     ..details,
-    daily_sales,
+    week: Week.all_alike(daily_sales),
   })))
 }
 

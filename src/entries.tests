@@ -3,6 +3,7 @@ import tasks
 import test_tabs { BrowserTab, css }
 import server/scenarios { Reply, TestClient, anonymous, becomes_true, kill, start, wait }
 import ../share/capacity { Capacity }
+import ../share/week { Outlook }
 import ./account { joined, signed_in }
 import ./main { play }
 import ./posting { monday, posted, posted_lobby, posted_station }
@@ -71,7 +72,11 @@ test "a refused pledge says why, and changes nothing" with scenarios {
 
 test "a site that's over a cap says so, whatever is offered" {
   hours = Hours { last_call: Moment.epoch(), closes: Moment.epoch() }
-  var others = Visit { capacity: Capacity { space: each(1, 6), daily_sales: 10 }, hours }
+  var others = Visit {
+    capacity: Capacity { space: each(1, 6), outlook: Outlook.all_alike(10) },
+    hours,
+  }
+
   others.entries["ann"] = SavedEntry { load: Load.of(2, 1) }
   offered = SavedEntry { load: Load.of(each(0, 1), 6) }
   expect explain(State {}, each(:no_room, :too_late), others, Shelf {}, offered, monday)

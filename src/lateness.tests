@@ -4,6 +4,7 @@ import server/scenarios { move_clock }
 import ../share/capacity { Capacity }
 import ../share/load { Load }
 import ../share/shelf { Shelf }
+import ../share/week { Outlook }
 import ./account { joined, signed_in }
 import ./earlier_food { post_again }
 import ./entries {
@@ -213,7 +214,7 @@ test "whatever is saved and typed, the form offers just what would be accepted" 
     (kiosk, ann) = (posted(signed_in("admin"), "Kiosk", 9, 36), joined("ann"))
     morning = Moment.epoch()
     hours = Hours { last_call: morning + 6h, closes: morning + 15h }
-    var twin = Visit { capacity: Capacity { space: 9, daily_sales: 36 }, hours }
+    var twin = Visit { capacity: Capacity { space: 9, outlook: Outlook.all_alike(36) }, hours }
     for (name, driver, entry) in [("ann", ann, anns.entry()), ("bo", joined("bo"), bos.entry())] {
       if is_signed_up(edit twin, name, entry, morning) { join(driver, kiosk, entry) }
     }

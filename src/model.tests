@@ -5,6 +5,7 @@ import random
 import time
 import server/scenarios { Reply, TestClient, kill, move_clock, start }
 import ../share/load { Load }
+import ../share/week { Outlook, Week }
 import ./account { signed_in }
 import ./entries { Entry, Signup, joining, room_of }
 import ./main { play }
@@ -238,7 +239,7 @@ fn Depot.signup(self, driver: Person, pledge: Pledge) -> Signup {
 }
 
 fn details(daily_sales: Int) -> SiteDetails {
-  SiteDetails { name: "Lobby", address: "1 Quay Street", daily_sales }
+  SiteDetails { name: "Lobby", address: "1 Quay Street", week: Week.all_alike(daily_sales) }
 }
 
 // Returns whether the server accepted the step. A broken rule in `State.rules` would give 500.
@@ -286,7 +287,8 @@ pub fn Depot.shows(self, model: Model) -> Bool {
   holder = Person.all.first_where(person => model.pledges.get(person)?.has_key == true)
   model.is_posted
     and entries == Map.of_pairs(model.pledges.map((by, pledge) => (@id(by), entry_for(pledge))))
-    and (visit.capacity.space, visit.capacity.daily_sales) == (model.space, model.sales)
+    and (visit.capacity.space, visit.capacity.outlook)
+      == (model.space, Outlook.all_alike(model.sales))
     and visit.earlier_items.map(items => F64(items))
       == model.earlier_food().items.map(items => items.ceil())
     and model.has_just_this_room(room_of(visit))

@@ -35,7 +35,8 @@ proof fn wastes_only_earlier_food(visit: Visit, earlier: Shelf, day: Day) {
   require visit.is_within_caps(earlier)
   decreases day
 
-  spec sales = visit.capacity.daily_sales
+  spec sales = visit.capacity.outlook.sales_on(day)
+  spec late_sales = visit.capacity.late_sales()
   spec spare = visit.capacity.spare_sales(earlier)
   spec turned_away =
     max(0, afternoon_customers(visit, earlier, day) - on_sale_at_noon(visit, earlier, day))
@@ -44,7 +45,7 @@ proof fn wastes_only_earlier_food(visit: Visit, earlier: Shelf, day: Day) {
   claim turned_away + max(0, customers_left(visit, earlier, day))
     == spare[day] - 24 * visit.due_by(day)
   claim if turned_away > 0 {
-    customers_left(visit, earlier, day) == 2 * day * sales - 24 * visit.late_due_by(day)
+    customers_left(visit, earlier, day) == 2 * late_sales[day] - 24 * visit.late_due_by(day)
   }
 
   if day > 0 { wastes_only_earlier_food(visit, earlier, day - 1) }
@@ -52,7 +53,7 @@ proof fn wastes_only_earlier_food(visit: Visit, earlier: Shelf, day: Day) {
   late_grows_by_one_day(visit.entries.values(), day)
   prove 0 <= late_crates_dated(visit, day) <= crates_dated(visit, day)
   prove 24 * visit.due_by(day) <= spare[day]
-  prove 12 * visit.late_due_by(day) <= day * sales
+  prove 12 * visit.late_due_by(day) <= late_sales[day]
   prove visit.due_by(day)
     == crates_dated(visit, day) + if day == 0 { 0 } else { visit.due_by(day - 1) }
   prove visit.late_due_by(day)
@@ -61,7 +62,7 @@ proof fn wastes_only_earlier_food(visit: Visit, earlier: Shelf, day: Day) {
     prove 0 <= 24 * visit.due_by(day - 1) <= spare[day - 1]
     prove spare[day] == max(0, spare[day - 1] + 2 * sales - earlier.halves[day])
     if afternoon_customers(visit, earlier, day) > 0 {
-      prove 12 * visit.late_due_by(day - 1) <= (day - 1) * sales
+      prove 12 * visit.late_due_by(day - 1) <= late_sales[day - 1]
       prove customers_left(visit, earlier, day - 1) >= 0
       prove customers_left(visit, earlier, day - 1) + 2 * sales
         >= 24 * late_crates_dated(visit, day)
@@ -165,7 +166,7 @@ spec fn on_sale_at_noon(visit: Visit, earlier: Shelf, day: Day) -> Int {
 
 // The afternoon's sales that food with an earlier date than this doesn't take.
 spec fn afternoon_customers(visit: Visit, earlier: Shelf, day: Day) -> Int {
-  if day == 0 { return visit.capacity.daily_sales }
+  if day == 0 { return visit.capacity.outlook.sales_on(0) }
   max(0, afternoon_customers(visit, earlier, day - 1) - on_sale_at_noon(visit, earlier, day - 1))
 }
 
@@ -180,7 +181,7 @@ spec fn customers_left(visit: Visit, earlier: Shelf, day: Day) -> Int {
   available = if day == 0 {
     0
   } else {
-    max(0, customers_left(visit, earlier, day - 1)) + 2 * visit.capacity.daily_sales
+    max(0, customers_left(visit, earlier, day - 1)) + 2 * visit.capacity.outlook.sales_on(day)
   }
 
   available - left_at_midnight(visit, earlier, day)

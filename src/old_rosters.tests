@@ -1,12 +1,11 @@
-// Rosters that were saved before earlier food and lateness counted. No mutation can make one that's
-// over a cap, so these scenes first write them to a store that has no rules.
+// Rosters that were saved before earlier food, lateness and weekdays counted. No mutation can make
+// one that's over a cap, so these scenes first write them to a store that has no rules.
 import test_tabs { css }
 import time
 import server/rules
 import server/saved_state
 import server/scenarios
 import server/store
-import ../share/capacity { Capacity }
 import ../share/load { Load }
 import ./account { joined, signed_in }
 import ./earlier_food { post_again }
@@ -14,8 +13,15 @@ import ./entries { filling, joining, removing_first, room_of, seen_by, visit_tab
 import ./lateness { room_in_form }
 import ./main
 import ./posting { monday }
-import ./state { Site, SiteDetails, store_options }
-import ./visit { Hours, SavedEntry, Visit }
+import ./sites
+import ./state { store_options }
+import ./visit { Hours, SavedEntry }
+
+// These are as those releases saved them.
+data SiteDetails { name: Text, address: Text, daily_sales: Int }
+data Site { details: SiteDetails, is_retired: Bool = false }
+data Capacity { space: Int, daily_sales: Int }
+data Visit { capacity: Capacity, hours: Hours, entries: Map<Text, SavedEntry> = Map() }
 
 type Unruled {
   sites: store.Table<Text, Site> = store.Table(),
@@ -104,5 +110,16 @@ test "earlier food is worked out from a saved site's whole history" with scenari
     _ = ann.send(joining("Gym", filling(3, 6)))
     expect seen_by(ann, "Gym", post_again(dispatcher, "Gym", 1)).earlier_items
       == [0, 0, 0, 0, 8, 36, 0]
+  })
+}
+
+test "a saved site and its visit have their one figure on all seven days" with scenarios {
+  play(() => {
+    dispatcher = signed_in("admin")
+    dispatcher.send(removing_first(seen_by(dispatcher, "Lobby")))
+    (site, visit) = (dispatcher.send(Server.sites.list()).sites[1], seen_by(dispatcher, "Lobby"))
+    expect site.details.name == "Lobby" and site.details.week.sales == [10, 10, 10, 10, 10, 10, 10]
+    expect visit.capacity.outlook.usual == [10, 10, 10, 10, 10, 10, 10]
+    expect room_of(visit) == [0, 1, 2, 2, 3, 4, 5]
   })
 }

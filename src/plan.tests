@@ -1,8 +1,10 @@
+import ../share/week { Outlook }
+
 import ../share/capacity { Capacity }
 import ../share/shelf { Shelf }
 
-const lobby = Capacity { space: 6, daily_sales: 10 }.empty_room(Shelf {})
-const kiosk = Capacity { space: 2, daily_sales: 120 }.empty_room(Shelf {})
+const lobby = Capacity { space: 6, outlook: Outlook.all_alike(10) }.empty_room(Shelf {})
+const kiosk = Capacity { space: 2, outlook: Outlook.all_alike(120) }.empty_room(Shelf {})
 
 test "short-dated crates go to the busy site, and long-dated ones to the slow one" {
   expect stops_for(Load { by_day: [2, 0, 0, 0, 0, 0, 4] }, [kiosk, lobby])
@@ -36,7 +38,12 @@ test "no other way of sharing out the crates places more of them" (
   use_by: [Day; 6],
   sites: [(Tight, Slow); 3],
 ) {
-  rooms = sites.map(((space, daily_sales)) => Capacity { space, daily_sales }.empty_room(Shelf {}))
+  rooms = sites.map(
+    ((space, daily_sales)) => Capacity {
+      space,
+      outlook: Outlook.all_alike(daily_sales),
+    }.empty_room(Shelf {})
+  )
   var spare = Load {}
   for day in use_by { spare.by_day[day] += 1 }
   expect stops_for(spare, rooms).sum(stop => stop.load.total())

@@ -35,7 +35,7 @@ export mutation post(
   }
 
   db.visits.insert((date, site_id), Visit {
-    capacity: Capacity { space, daily_sales: site.details.daily_sales },
+    capacity: Capacity { space, outlook: site.outlook_from(date) },
     hours: calendar.hours_today(zone, now),
     earlier_food: earlier_food.estimate(db.visits, date, site_id),
   })

@@ -1,4 +1,5 @@
 import server/scenarios { TestClient, wait }
+import ../share/week { Week }
 import ./account { joined, signed_in }
 import ./main { play }
 import ./state { SiteDetails }
@@ -9,7 +10,11 @@ pub const monday = time.Date { year: 2027, month: 3, day: 1 }
 pub const tuesday = time.Date { year: 2027, month: 3, day: 2 }
 
 pub fn add_site(dispatcher: TestClient, name: Str, daily_sales: Int) -> Text {
-  dispatcher.send(Server.sites.add(SiteDetails { name, address: "1 Quay Street", daily_sales }))
+  dispatcher.send(Server.sites.add(SiteDetails {
+    name,
+    address: "1 Quay Street",
+    week: Week.all_alike(daily_sales),
+  }))
 }
 
 // Adds a site, posts it for Monday, and returns its id.

@@ -1,48 +1,49 @@
 // Sample sites, for trying the app out.
 import calls
 import server/backend { ServerZone, Staff, Tx }
-import ../share/capacity { Capacity, DailySales, Space }
+import ../share/capacity { Capacity, Space }
+import ../share/week { Week }
 import ./calendar
 import ./state { Address, Site, SiteDetails, SiteName, State }
 import ./visit { Visit }
 
 // Those that have a `space` are posted for today.
-data Sample { name: SiteName, address: Address, daily_sales: DailySales, space: Space? = none }
+data Sample { name: SiteName, address: Address, week: Week, space: Space? = none }
 
 const samples: List<Sample> = [
   Sample {
     name: "Central Station",
     address: "Concourse, by platform 4",
-    daily_sales: 120,
+    week: Week.all_alike(120),
     space: 10,
   },
   Sample {
     name: "St. Mary's Hospital",
     address: "Emergency waiting room",
-    daily_sales: 72,
+    week: Week.all_alike(72),
     space: 8,
   },
   Sample {
     name: "University Library",
     address: "College Road, ground floor",
-    daily_sales: 40,
+    week: Week.all_alike(40),
     space: 6,
   },
   Sample {
     name: "Northgate Warehouse",
     address: "Unit 7, staff canteen",
-    daily_sales: 28,
+    week: Week.all_alike(28),
     space: 7,
   },
-  Sample { name: "Riverside Gym", address: "18 Towpath Lane", daily_sales: 16, space: 3 },
+  Sample { name: "Riverside Gym", address: "18 Towpath Lane", week: Week.all_alike(16), space: 3 },
   Sample {
     name: "Alder House Offices",
     address: "2 Alder Square, lobby",
-    daily_sales: 10,
+    week: Week.all_alike(10),
     space: 6,
   },
-  Sample { name: "Bus Interchange", address: "Market Street, bay C", daily_sales: 54 },
-  Sample { name: "County Court", address: "Jurors' lounge", daily_sales: 20 },
+  Sample { name: "Bus Interchange", address: "Market Street, bay C", week: Week.all_alike(54) },
+  Sample { name: "County Court", address: "Jurors' lounge", week: Week.all_alike(20) },
 ]
 
 export mutation load(_: Staff, edit db: State, edit tx: Tx, zone: ServerZone) {
@@ -53,10 +54,14 @@ export mutation load(_: Staff, edit db: State, edit tx: Tx, zone: ServerZone) {
   today = calendar.today(zone, tx.now)
   hours = calendar.hours_today(zone, tx.now)
   for sample in samples {
-    Sample { name, address, daily_sales, .. } = sample
+    Sample { name, address, week, .. } = sample
     id = tx.new_id()
-    db.sites.insert(id, Site { details: SiteDetails { name, address, daily_sales } })
+    site = Site { details: SiteDetails { name, address, week } }
+    db.sites.insert(id, site)
     space = sample.space else continue
-    db.visits.insert((today, id), Visit { capacity: Capacity { space, daily_sales }, hours })
+    db.visits.insert((today, id), Visit {
+      capacity: Capacity { space, outlook: site.outlook_from(today) },
+      hours,
+    })
   }
 }

@@ -24,17 +24,21 @@ pub fn count_named(db: State, name: Str) -> Int {
   db.sites.all().values().count(site => name_key(site.details.name) == wanted)
 }
 
-// A visit that's posted, or is given a new sales figure, has its site's.
-pub fn takes_its_sites_sales(site: Site?, before: Visit?, after: Visit?) -> Bool {
-  sales = after?.capacity.daily_sales else return true
-  sales == before?.capacity.daily_sales or sales == site?.details.daily_sales
+// A visit that's posted, or is given a new outlook, has its site's.
+pub fn takes_its_sites_sales(site: Site?, date: time.Date, before: Visit?, after: Visit?) -> Bool {
+  outlook = after?.capacity.outlook else return true
+  outlook == before?.capacity.outlook or outlook == site?.outlook_from(date)
 }
 
 pub fn passes_on_new_sales(db: State, id: Str, before: Site?, after: Site?, now: Moment) -> Bool {
   (some(earlier), some(later)) = (before, after) else return true
-  sales = later.details.daily_sales
-  sales == earlier.details.daily_sales
-    or all_open_visits(db, id, now, visit => visit.capacity.daily_sales == sales)
+  later.details.week == earlier.details.week
+    or all_open_visits(
+      db,
+      id,
+      now,
+      (date, visit) => visit.capacity.outlook == later.outlook_from(date),
+    )
 }
 
 pub fn is_not_posted_while_retired(site: Site?, before: Visit?, after: Visit?) -> Bool {
@@ -50,7 +54,7 @@ pub fn is_not_retired_while_posted(
   now: Moment,
 ) -> Bool {
   is_being_retired = before?.is_retired == false and after?.is_retired == true
-  not is_being_retired or all_open_visits(db, id, now, _ => false)
+  not is_being_retired or all_open_visits(db, id, now, (_, _) => false)
 }
 
 // A visit's earlier food is settled when it's posted, so it has to come after all the site's other
@@ -61,9 +65,14 @@ pub fn visit_in_the_way(db: State, date: time.Date, site_id: Str, now: Moment) -
   })
 }
 
-fn all_open_visits(db: State, site_id: Str, now: Moment, rule: fn(Visit) -> Bool) -> Bool {
+fn all_open_visits(
+  db: State,
+  site_id: Str,
+  now: Moment,
+  rule: fn(time.Date, Visit) -> Bool,
+) -> Bool {
   calendar.possible_todays(now).all(date => {
     visit = db.visits.get((date, site_id)) else return true
-    now >= visit.hours.closes or rule(visit)
+    now >= visit.hours.closes or rule(date, visit)
   })
 }

@@ -3,6 +3,7 @@ import calls { Edit }
 import fields
 import time
 import server/backend { Now, ServerZone, Staff, Tx }
+import ../share/wording
 import ./access
 import ./calendar
 import ./earlier_food
@@ -14,6 +15,8 @@ pub type SiteDetails = state.SiteDetails
 pub data ListedSite {
   key id: Text,
   details: SiteDetails,
+  weekly_sales: Int,
+  week_in_brief: Text,
   is_retired: Bool,
   posted_space: Int?,  // This is none unless the site is on today's roster.
   earlier_items: Int,  // What earlier top-ups leave at noon today.
@@ -30,6 +33,8 @@ export query list(_: Staff, db: State, now: Now, zone: ServerZone) -> SiteList {
     ListedSite {
       id,
       details: site.details,
+      weekly_sales: site.details.week.sales.sum(items => Int(items)),
+      week_in_brief: wording.week_in_brief(site.details.week.sales),
       is_retired: site.is_retired,
       posted_space: db.visits.get((today, id)).map(visit => Int(visit.capacity.space)),
       earlier_items: earlier_food.estimate(db.visits, today, id).items().sum(),
@@ -46,7 +51,7 @@ export mutation add(_: Staff, edit db: State, edit tx: Tx, details: SiteDetails)
   id
 }
 
-// A new sales figure applies to today's visit too. Earlier ones keep the figure that they had.
+// A new week applies to today's visit too. Earlier ones keep the figures that they had.
 export mutation update(
   _: Staff,
   edit db: State,
@@ -63,7 +68,7 @@ export mutation update(
   for date in calendar.possible_todays(tx.now) {
     var visit = db.visits.get((date, id)) else continue
     if tx.now >= visit.hours.closes { continue }
-    visit.capacity.daily_sales = site.details.daily_sales
+    visit.capacity.outlook = site.outlook_from(date)
     if not visit.is_within_caps(earlier_food.at(original, date, id, visit)) {
       fail calls.invalid("Today's pledges wouldn't sell at that rate. Release someone first.")
     }

@@ -1,11 +1,12 @@
 import test_tabs { css }
 import server/scenarios { anonymous, wait }
+import ../share/week { Outlook, Week }
 import ./account { joined, signed_in }
 import ./entries { filling, join, opening, seen_by }
 import ./main { play }
 import ./posting { add_site, monday, posted, posted_lobby, posted_station }
 
-const lobby = SiteDetails { name: "Lobby", address: "1 Quay Street", daily_sales: 10 }
+const lobby = SiteDetails { name: "Lobby", address: "1 Quay Street", week: Week.all_alike(10) }
 
 test "a dispatcher adds a site, and is told of a mistake" with scenarios, test_tabs {
   play(() => {
@@ -15,11 +16,33 @@ test "a dispatcher adds a site, and is told of a mistake" with scenarios, test_t
     tab.type("Address", "1 Quay Street")
     tab.type("Usual daily sales", "0")
     tab.click("Save site")
-    expect tab.is_visible("Enter the items sold a day, from 1 to 9,999.")
+    expect tab.is_visible("At least one day has to sell something.")
+    tab.type("Usual daily sales", "10000")
+    tab.click("Save site")
+    expect tab.is_visible("Enter the items sold a day, from 0 to 9,999.")
     tab.type("Usual daily sales", "10")
     tab.click("Save site")
     expect tab.texts(css("tbody .site-name")) == ["Lobby"]
     expect tab.texts(css("tbody .sales")) == ["10"]
+  })
+}
+
+test "a dispatcher types one figure for the week, and then changes some days"
+    with scenarios, test_tabs {
+  play(() => {
+    dispatcher = signed_in("admin")
+    _ = add_site(dispatcher, "Lobby", 10)
+    tab = dispatcher.open_tab("/sites")
+    tab.click("More for Lobby")
+    tab.click("Edit")
+    expect tab.value("Usual daily sales") == "10"
+    tab.type("Usual daily sales", "28")
+    tab.type("Friday's sales", "9999")
+    tab.type("Saturday's sales", "0")
+    tab.type("Sunday's sales", "0")
+    expect tab.value("Usual daily sales") == ""
+    tab.click("Save site")
+    expect tab.texts(css("tbody .sales")) == ["Mon–Thu 28, Fri 9999, Sat–Sun shut"]
   })
 }
 
@@ -66,7 +89,7 @@ test "a dispatcher edits, retires, brings back and posts a site" with scenarios,
     tab.type("Free space at Lobby", "6")
     tab.click("Post Lobby")
     expect tab.is_visible("Posted with space for 6 crates")
-    expect seen_by(dispatcher, id).capacity.daily_sales == 14
+    expect seen_by(dispatcher, id).capacity.outlook == Outlook.all_alike(14)
     expect dispatcher.send(Server.sites.set_retired(id, true)) fails e
       and e.message == "Lobby is on today's roster. Cancel its visit first."
   })
@@ -77,16 +100,18 @@ test "new sales apply to today's visit, unless its pledges wouldn't then sell" w
     (dispatcher, ann) = (signed_in("admin"), joined("ann"))
     id = posted_lobby(dispatcher)
     join(ann, id, filling(1, 1))
-    (too_slow, just_enough) =
-      (SiteDetails { ..lobby, daily_sales: 7 }, SiteDetails { ..lobby, daily_sales: 8 })
+    (too_slow, just_enough) = (
+      SiteDetails { ..lobby, week: Week.all_alike(7) },
+      SiteDetails { ..lobby, week: Week.all_alike(8) },
+    )
     expect dispatcher.send(Server.sites.update(id, Edit.of(lobby, too_slow))) fails e
       and e.message.contains("Release someone first")
     _ = dispatcher.send(Server.sites.update(id, Edit.of(lobby, just_enough)))
-    expect seen_by(ann, id).capacity.daily_sales == 8
+    expect seen_by(ann, id).capacity.outlook == Outlook.all_alike(8)
 
     wait(24h)
     _ = dispatcher.send(Server.sites.update(id, Edit.of(just_enough, too_slow)))
-    expect seen_by(ann, id).capacity.daily_sales == 8
+    expect seen_by(ann, id).capacity.outlook == Outlook.all_alike(8)
   })
 }
 

@@ -1,12 +1,14 @@
 // What the server saves, and the rules that it follows. Rows are held in memory, and each change is
 // synced to a log on disk before the reply is sent.
+import bytes { Bytes }
 import time
 import server/members
 import server/private_rows { Private }
 import server/saved_state
 import server/store
-import ../share/capacity { DailySales }
-import ../share/load { Load }
+import ../share/load { Load, day_count }
+import ../share/week
+import ../share/week { Outlook, SingleFigure, Week }
 import ./roles { Role }
 import ./site_rules
 import ./visit { Visit }
@@ -21,8 +23,26 @@ pub type SiteName = Text
 
 pub type Address = Text where it.char_count() <= 120, "Keep the address to 120 characters."
 
-pub data SiteDetails { name: SiteName, address: Address, daily_sales: DailySales }
+pub data SiteDetails { name: SiteName, address: Address, week: Week }
+
+pub SiteDetails is Bytes {
+  version = 2
+
+  fn upgrade(take old: SiteDetailsV1) -> SiteDetails {
+    SiteDetails { name: old.name, address: old.address, week: Week.all_alike(old.daily_sales) }
+  }
+}
+
+data SiteDetailsV1 { name: SiteName, address: Address, daily_sales: SingleFigure }
+
+pub SiteDetailsV1 is Bytes
+
 pub data Site { details: SiteDetails, is_retired: Bool = false }
+
+// What a visit on this date goes by.
+pub fn Site.outlook_from(self, date: time.Date) -> Outlook {
+  Outlook { usual: List.filled_by(day_count, day => @details.week.on(week.date_of(date, day))) }
+}
 
 // What a driver had left over on one day.
 pub data Van { date: time.Date, stock: Load }
@@ -109,9 +129,9 @@ pub State is saved_state.Stored {
     )
 
     kept_sales = tx.keeps_rule(
-      "an open visit goes by its site's sales figure",
+      "an open visit goes by its site's week",
       visits.all_changes(before.visits, (key, was, now) => {
-        site_rules.takes_its_sites_sales(sites.get(key.1), was, now)
+        site_rules.takes_its_sites_sales(sites.get(key.1), key.0, was, now)
       })
         and sites.all_changes(before.sites, (id, was, now) => {
           site_rules.passes_on_new_sales(after, id, was, now, tx.now)

@@ -6,7 +6,7 @@ import ../share/load { Load }
 import ../share/shelf { Shelf }
 import ./visit { SavedEntry, Hours }
 
-const lobby = Site { details: SiteDetails { name: "Lobby", address: "", daily_sales: 10 } }
+const lobby = Site { details: SiteDetails { name: "Lobby", address: "", week: Week.all_alike(10) } }
 const dispatcher = Role.dispatcher.rank()
 
 const key = (time.Date { year: 1970, month: 1, day: 1 }, Text("lobby"))
@@ -15,7 +15,8 @@ const hours = Hours { last_call: Moment.epoch() + 15h, closes: Moment.epoch() + 
 // The lobby has space for 4 crates. Ann holds its key, and brings the one that it sells by day 1.
 // Cy has been released from it. The depot sells as much, and isn't posted.
 fn sample_state() -> State {
-  var sample = State {}, visit = Visit { capacity: Capacity { space: 4, daily_sales: 10 }, hours }
+  var sample = State {}
+  var visit = Visit { capacity: Capacity { space: 4, outlook: Outlook.all_alike(10) }, hours }
   visit.entries["ann"] = SavedEntry { duty: :key_holder, load: Load.of(1, 1) }
   sample.sites.insert("lobby", lobby)
   sample.sites.insert("depot", Site { details: SiteDetails { ..lobby.details, name: "Depot" } })
@@ -46,11 +47,11 @@ fn may_edit_visit(user_id: Str, role: Int = 0, make_edit: fn(edit Visit)) -> Boo
   is_allowed(user_id, role, current => { _ = current.visits.update(key, make_edit) })
 }
 
-fn may_set_sales(site: DailySales = 10, visit: DailySales = 10, at: Duration = 12h) -> Bool {
+fn may_set_sales(site: SingleFigure = 10, visit: SingleFigure = 10, at: Duration = 12h) -> Bool {
   is_allowed("dana", dispatcher, at, current => {
-    _ = current.sites.update("lobby", row => { row.details.daily_sales = site })
+    _ = current.sites.update("lobby", row => { row.details.week = Week.all_alike(site) })
     if visit != 10 {
-      _ = current.visits.update(key, row => { row.capacity.daily_sales = visit })
+      _ = current.visits.update(key, row => { row.capacity.outlook = Outlook.all_alike(visit) })
     }
   })
 }
@@ -128,7 +129,11 @@ const next_key = (time.Date { year: 1970, month: 1, day: 2 }, Text("lobby"))
 const left_by_ann = Shelf { halves: [4, 0, 0, 0, 0, 0, 0] }
 
 fn next_visit(earlier_food: Shelf?) -> Visit {
-  Visit { capacity: Capacity { space: 4, daily_sales: 10 }, hours: moved_by(24h), earlier_food }
+  Visit {
+    capacity: Capacity { space: 4, outlook: Outlook.all_alike(10) },
+    hours: moved_by(24h),
+    earlier_food,
+  }
 }
 
 fn may_edit_next_visit(
@@ -222,13 +227,13 @@ test "a visit that's over its caps can be left, marked sold out or put right, an
   expect may_edit_overfull_visit("dana", dispatcher, visit => { visit.is_sold_out = true })
 }
 
-test "an open visit goes by its site's sales figure" {
+test "an open visit goes by its site's week" {
   expect may_set_sales(site: 20, visit: 20)
   expect not may_set_sales(site: 20) and not may_set_sales(visit: 20)
   expect may_set_sales(site: 20, at: 24h) and not may_set_sales(site: 20, at: 24h - 1ms)
 
   (site_id, daily_sales) = (each("depot", "nowhere"), each(10, 900))
-  visit = Visit { capacity: Capacity { space: 1, daily_sales }, hours }
+  visit = Visit { capacity: Capacity { space: 1, outlook: Outlook.all_alike(daily_sales) }, hours }
   expect is_allowed("dana", dispatcher, current => current.visits.put((key.0, site_id), visit))
     == (site_id == "depot" and daily_sales == 10)
 }
@@ -238,7 +243,7 @@ test "a site's open visit is found when it's another date in UTC" {
   var far_away = sample_state()
   _ = far_away.visits.update(key, visit => { visit.hours = moved_by(shift) })
   expect not is_allowed_from(far_away, "dana", dispatcher, at, current => {
-    _ = current.sites.update("lobby", site => { site.details.daily_sales = 20 })
+    _ = current.sites.update("lobby", site => { site.details.week = Week.all_alike(20) })
   })
 }
 
@@ -253,7 +258,7 @@ test "a retired site has no open visit" {
 
   var without_depot = sample_state()
   retire(edit without_depot, "depot")
-  visit = Visit { capacity: Capacity { space: 1, daily_sales: 10 }, hours }
+  visit = Visit { capacity: Capacity { space: 1, outlook: Outlook.all_alike(10) }, hours }
   expect not is_allowed_from(without_depot, "dana", dispatcher, 12h, current => {
     current.visits.put((key.0, "depot"), visit)
   })
@@ -274,9 +279,9 @@ test "a filler brings at least one crate" {
 // The lobby has become busy, and Bo has pledged it two crates that expire today.
 fn may_pledge_at(at: Duration, driver_id: Str, entry: SavedEntry) -> Bool {
   var busy = sample_state()
-  _ = busy.sites.update("lobby", site => { site.details.daily_sales = 120 })
+  _ = busy.sites.update("lobby", site => { site.details.week = Week.all_alike(120) })
   _ = busy.visits.update(key, visit => {
-    visit.capacity = Capacity { space: 30, daily_sales: 120 }
+    visit.capacity = Capacity { space: 30, outlook: Outlook.all_alike(120) }
     visit.entries["bo"] = filling(2, 0)
   })
 
@@ -337,8 +342,10 @@ test "a driver whose entry someone else removes gets a notice" {
 }
 
 test "only a dispatcher posts, resizes or cancels a visit" {
-  (role, empty) =
-    (each(0, dispatcher), Visit { capacity: Capacity { space: 1, daily_sales: 10 }, hours })
+  (role, empty) = (
+    each(0, dispatcher),
+    Visit { capacity: Capacity { space: 1, outlook: Outlook.all_alike(10) }, hours },
+  )
   is_dispatcher = role == dispatcher
   expect is_allowed("ann", role, current => current.visits.put((key.0, "depot"), empty))
     == is_dispatcher
@@ -359,7 +366,11 @@ test "nobody moves a visit's last call or its closing time" {
 }
 
 fn may_post(posted_hours: Hours, at: Duration) -> Bool {
-  visit = Visit { capacity: Capacity { space: 1, daily_sales: 10 }, hours: posted_hours }
+  visit = Visit {
+    capacity: Capacity { space: 1, outlook: Outlook.all_alike(10) },
+    hours: posted_hours,
+  }
+
   var unposted = sample_state()
   unposted.visits.remove(key)
   is_allowed_from(unposted, "dana", dispatcher, at, current => current.visits.put(key, visit))

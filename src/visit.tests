@@ -1,10 +1,12 @@
+import ../share/week { Outlook }
+
 const noon = Moment.epoch() + 12h
 const bare = Shelf {}
 
 // An office lobby, which can sell 0, 1, 2, 2, 3, 4 and 5 crates by each day.
 fn lobby(space: Int = 6, daily_sales: Int = 10) -> Visit {
   hours = Hours { last_call: noon + 3h, closes: noon + 12h }
-  Visit { capacity: Capacity { space, daily_sales }, hours }
+  Visit { capacity: Capacity { space, outlook: Outlook.all_alike(daily_sales) }, hours }
 }
 
 fn filling(crates: Int, day: Day) -> Entry { Entry { load: Load.of(crates, day) } }
@@ -64,7 +66,7 @@ test "the room on offer shrinks at the last call, and goes at closing or if it's
   expect room_by_day(visit, noon + 3h - 1ms) == [3, 4, 4, 4, 4, 4, 4]
   expect room_by_day(visit, noon + 3h) == [0, 4, 4, 4, 4, 4, 4]
   expect room_by_day(visit, noon + 12h) == [0, 0, 0, 0, 0, 0, 0]
-  visit.capacity = each(Capacity { space: 1, daily_sales: 120 }, lobby().capacity)
+  visit.capacity = each(Capacity { space: 1, outlook: Outlook.all_alike(120) }, lobby().capacity)
   expect room_by_day(visit, noon) == [0, 0, 0, 0, 0, 0, 0]
 }
 

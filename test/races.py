@@ -117,7 +117,7 @@ RACES = [
 def run_race(pool, dispatcher, drivers, date, number, race):
     """Returns the site's id, and the space and the entries that the replies say it has."""
     kind, space, daily_sales, wanted, fitting = race
-    details = {"name": f"{kind} {number}", "address": "", "daily_sales": daily_sales}
+    details = {"name": f"{kind} {number}", "address": "", "week": {"sales": [daily_sales] * 7}}
     visit = {"date": date, "site_id": dispatcher.send("sites/add", details=details)}
     dispatcher.send("posting/post", space=space, **visit)
 

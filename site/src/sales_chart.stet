@@ -7,13 +7,18 @@ import ../../src/roster { ShownVisit }
 
 pub view SalesChart(visit: ShownVisit) {
   live space = visit.capacity.space
-  live sales = wording.items(visit.capacity.daily_sales)
+  live week = visit.capacity.outlook.by_weekday(visit.date)
+  live sales = if @week.all(items => items == @week[0]) {
+    "about {wording.items(@week[0])} a day"
+  } else {
+    "about this many items a day: {wording.week_in_brief(@week)}"
+  }
 
   <section class="card stack">
     <hgroup>
       <h2>"What it can take"</h2>
       <p>
-        "It has space for {wording.crates(@space)}, and sells about {@sales} a day. A crate holds {items_per_crate}."
+        "It has space for {wording.crates(@space)}, and sells {@sales}. A crate holds {items_per_crate}."
       </p>
     </hgroup>
     <ol class="sales-chart">

@@ -13,7 +13,9 @@ view SitesScreen() at "/sites" in Shell {
   live list = await Server.sites.list()
   live columns = [
     data_table.column("details.name", "Site", cell_class: "wrap", also_shows: ["details.address"]),
-    data_table.column("details.daily_sales", "Items sold a day"),
+    data_table.column("weekly_sales", "Items sold a day", cell_class: "wrap", also_shows: [
+      "week_in_brief",
+    ]),
     data_table.column("today", "Today's top-up", cell_class: "wrap", has_data: false),
     data_table.actions_column("Actions"),
   ]
@@ -41,7 +43,7 @@ view SitesScreen() at "/sites" in Shell {
       view cell(site, field) {
         match field {
           "details.name" => <SiteLabel name={site.details.name} address={site.details.address}/>
-          "details.daily_sales" => <span class="sales">"{site.details.daily_sales}"</span>
+          "weekly_sales" => <span class="sales">{site.week_in_brief}</span>
           "today" => <TodayCell site={site} today={@list.today}/>
           else => <SiteMenu site={site} on.edit={@edited_id = site.id}/>
         }
