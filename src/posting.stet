@@ -29,6 +29,7 @@ export mutation post(
   }
 
   if site.is_retired { fail calls.invalid("{name} has been retired.") }
+  if site.is_shut_on(date) { fail calls.invalid("{name} is shut today.") }
   if db.visits.has((date, site_id)) { fail calls.invalid("{name} is already on today's roster.") }
   if site_rules.visit_in_the_way(db, date, site_id, now) is some(other) {
     fail calls.invalid("{name} has a visit dated {other}, whose day overlaps this one.")

@@ -41,6 +41,16 @@ pub fn passes_on_new_sales(db: State, id: Str, before: Site?, after: Site?, now:
     )
 }
 
+pub fn is_not_posted_while_shut(site: Site?, date: time.Date, before: Visit?, after: Visit?) -> Bool {
+  is_being_posted = before is none and after is not none
+  not is_being_posted or site?.is_shut_on(date) == false
+}
+
+pub fn is_not_shut_while_posted(db: State, id: Str, before: Site?, after: Site?, now: Moment) -> Bool {
+  (some(earlier), some(later)) = (before, after) else return true
+  all_open_visits(db, id, now, (date, _) => earlier.is_shut_on(date) or not later.is_shut_on(date))
+}
+
 pub fn is_not_posted_while_retired(site: Site?, before: Visit?, after: Visit?) -> Bool {
   is_being_posted = before is none and after is not none
   not is_being_posted or site?.is_retired == false

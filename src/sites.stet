@@ -18,6 +18,7 @@ pub data ListedSite {
   weekly_sales: Int,
   week_in_brief: Text,
   is_retired: Bool,
+  is_shut_today: Bool,
   posted_space: Int?,  // This is none unless the site is on today's roster.
   earlier_items: Int,  // What earlier top-ups leave at noon today.
 }
@@ -36,6 +37,7 @@ export query list(_: Staff, db: State, now: Now, zone: ServerZone) -> SiteList {
       weekly_sales: site.details.week.sales.sum(items => Int(items)),
       week_in_brief: wording.week_in_brief(site.details.week.sales),
       is_retired: site.is_retired,
+      is_shut_today: site.is_shut_on(today),
       posted_space: db.visits.get((today, id)).map(visit => Int(visit.capacity.space)),
       earlier_items: earlier_food.estimate(db.visits, today, id).items().sum(),
     }
@@ -62,21 +64,33 @@ export mutation update(
   var site = access.site(db, id)
   site.details = change.over(site.details)
   check_name_is_free(db, id, site.details.name)
-  db.sites.put(id, site)
+  save_and_pass_on(edit db, id, site, tx.now)
+  site.details
+}
 
+// Saves the site, and has its open visit follow it.
+fn save_and_pass_on(edit db: State, id: Str, site: Site, now: Moment) {
   original = copy db.visits
-  for date in calendar.possible_todays(tx.now) {
-    var visit = db.visits.get((date, id)) else continue
-    if tx.now >= visit.hours.closes { continue }
-    visit.capacity.outlook = site.outlook_from(date)
-    if not visit.is_within_caps(earlier_food.at(original, date, id, visit)) {
-      fail calls.invalid("Today's pledges wouldn't sell at that rate. Release someone first.")
+  db.sites.put(id, site)
+  for date in calendar.possible_todays(now) {
+    var visit = original.get((date, id)) else continue
+    if now >= visit.hours.closes { continue }
+    if site.is_shut_on(date) {
+      fail calls.invalid("{site.details.name} is on today's roster. Cancel its visit first.")
+    }
+
+    outlook = site.outlook_from(date)
+    if outlook == visit.capacity.outlook { continue }
+    visit.capacity.outlook = outlook
+    if visit.first_day_over_caps(earlier_food.at(original, date, id, visit)) is some(day) {
+      use_by = wording.day_name(date, day)
+      fail calls.invalid(
+        "With today's pledges, the food dated {use_by} wouldn't all sell. Release someone first."
+      )
     }
 
     db.visits.put((date, id), visit)
   }
-
-  site.details
 }
 
 export mutation set_retired(_: Staff, edit db: State, now: Now, id: Text, is_retired: Bool) {

@@ -39,6 +39,8 @@ pub SiteDetailsV1 is Bytes
 
 pub data Site { details: SiteDetails, is_retired: Bool = false }
 
+pub fn Site.is_shut_on(self, date: time.Date) -> Bool { @details.week.on(date) == 0 }
+
 // What a visit on this date goes by.
 pub fn Site.outlook_from(self, date: time.Date) -> Outlook {
   Outlook { usual: List.filled_by(day_count, day => @details.week.on(week.date_of(date, day))) }
@@ -138,6 +140,17 @@ pub State is saved_state.Stored {
         }),
     )
     proved require kept_sales
+
+    kept_shut = tx.keeps_rule(
+      "a site has no open visit on a day that it's shut",
+      visits.all_changes(before.visits, (key, was, now) => {
+        site_rules.is_not_posted_while_shut(sites.get(key.1), key.0, was, now)
+      })
+        and sites.all_changes(before.sites, (id, was, now) => {
+          site_rules.is_not_shut_while_posted(after, id, was, now, tx.now)
+        }),
+    )
+    proved require kept_shut
 
     kept_retired = tx.keeps_rule(
       "a retired site has no open visit",

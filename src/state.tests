@@ -247,6 +247,29 @@ test "a site's open visit is found when it's another date in UTC" {
   })
 }
 
+// The sample's visit is on a Thursday.
+const shut_on_thursday = Week { sales: [10, 10, 10, 0, 10, 10, 10] }
+
+test "a site has no open visit on a day that it's shut" {
+  weekly = each(shut_on_thursday, Week { sales: [10, 10, 0, 10, 10, 10, 10] })
+  var with_depot = sample_state()
+  var depot = Site { details: SiteDetails { ..lobby.details, week: weekly } }
+  depot.details.name = "Depot"
+  with_depot.sites.put("depot", depot)
+  visit = Visit { capacity: Capacity { space: 1, outlook: depot.outlook_from(key.0) }, hours }
+  may_post_it = is_allowed_from(with_depot, "dana", dispatcher, 12h, current => {
+    current.visits.put((key.0, "depot"), visit)
+  })
+
+  may_set_week = is_allowed("dana", dispatcher, current => {
+    _ = current.sites.update("lobby", site => { site.details.week = weekly })
+    _ = current.visits.update(key, row => { row.capacity = visit.capacity })
+    release_ann(edit current)
+  })
+
+  expect may_post_it == (weekly != shut_on_thursday) and may_set_week == may_post_it
+}
+
 fn retire(edit current: State, site_id: Str) {
   _ = current.sites.update(site_id, site => { site.is_retired = true })
 }

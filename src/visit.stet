@@ -98,6 +98,18 @@ pub fn Visit.is_within_caps(self, earlier: Shelf) -> Bool {
   }
 }
 
+// The first use-by day whose food wouldn't all fit and sell, with these pledges.
+pub fn Visit.first_day_over_caps(self, earlier: Shelf) -> Day? {
+  claim (result is none) == @is_within_caps(earlier)
+
+  room = @room(earlier).within(@late_room())
+  for day in 0..day_count {
+    if room.slack[day] < 0 { return day }
+  }
+
+  none
+}
+
 // What's left after everyone's pledges.
 pub fn Visit.room(self, earlier: Shelf) -> Room {
   claim every day: Day {

@@ -63,6 +63,8 @@ view TodayCell(site: ListedSite, today: time.Date) {
     <a class="status success" href="/days/{today}/{site.id}">
       "Posted with space for {wording.crates(space)}"
     </a>
+  } else if site.is_shut_today {
+    <span class="badge">"Shut today"</span>
   } else {
     <form class="row post-form" on.submit={await Server.posting.post(today, site.id, form)}>
       <div>

@@ -1,0 +1,121 @@
+// Sites whose sales differ by weekday.
+import calls { Edit }
+import test_tabs { css }
+import time
+import server/scenarios { TestClient, move_clock }
+import ../share/load { Load }
+import ../share/week { Week }
+import ./account { joined, signed_in }
+import ./earlier_food { post_again }
+import ./entries { filling, join, joining, opening, room_of, seen_by, visit_tab }
+import ./main { play }
+import ./posting { monday }
+import ./sites
+import ./state { SiteDetails }
+import ./vans
+
+pub fn march(day: Int) -> time.Date { time.Date.of(2027, 3, day) else panic("no such date") }
+
+pub fn add_weekly(dispatcher: TestClient, name: Str, sales: [Int; 7]) -> Text {
+  week = Week { sales: sales.map(items => items) }
+  dispatcher.send(Server.sites.add(SiteDetails { name, address: "", week }))
+}
+
+// It's posted at noon on this day of March, whose 1st is a Monday.
+pub fn posted_warehouse(dispatcher: TestClient, day: Int) -> Text {
+  id = add_weekly(dispatcher, "Warehouse", [28, 28, 28, 28, 28, 0, 0])
+  move_clock(3h)
+  _ = post_again(dispatcher, id, day - 1, space: 12)
+  id
+}
+
+// Changes one figure at the only site. Monday is weekday 0.
+pub fn set_figure(dispatcher: TestClient, weekday: Int, sales: Int) {
+  site = dispatcher.send(Server.sites.list()).sites[0]
+  var details = copy site.details
+  details.week.sales[weekday] = sales
+  _ = dispatcher.send(Server.sites.update(site.id, Edit.of(site.details, details)))
+}
+
+test "on a Friday, a site that's shut at weekends has no more room until Monday" with scenarios {
+  play(() => {
+    (warehouse, ann) = (posted_warehouse(signed_in("admin"), 5), joined("ann"))
+    expect room_of(seen_by(ann, warehouse, march(5))) == [1, 1, 1, 3, 5, 8, 10]
+    expect ann.send(joining(warehouse, filling(2, 2), date: march(5))) fails e
+      and e.message.starts_with("Only 1 of your crates dated Sunday would sell in time here.")
+    join(ann, warehouse, filling(1, 2), date: march(5))
+  })
+}
+
+test "late crates get each later day's own sales, and none of today's" with scenarios {
+  play(() => {
+    (warehouse, ann) = (posted_warehouse(signed_in("admin"), 5), joined("ann"))
+    move_clock(3h)
+    expect room_of(seen_by(ann, warehouse, march(5))) == [0, 0, 0, 2, 4, 7, 9]
+  })
+}
+
+test "a van is sent to where the weekend's sales are" with scenarios, test_tabs {
+  play(() => {
+    (dispatcher, ann) = (signed_in("admin"), joined("ann"))
+    _ = posted_warehouse(dispatcher, 5)
+    gym = add_weekly(dispatcher, "Gym", [16, 16, 16, 16, 16, 30, 30])
+    dispatcher.send(Server.posting.post(march(5), gym, 6))
+    expect room_of(seen_by(ann, gym, march(5))) == [0, 3, 5, 6, 6, 6, 6]
+    _ = ann.send(Server.vans.save(march(5), Edit.of(Load {}, Load.of(7, 2))))
+    advice = ann.send(Server.vans.advice())
+    expect advice.stops.map(stop => (stop.site_name, stop.load))
+      == [("Gym", Load.of(5, 2)), ("Warehouse", Load.of(1, 2))]
+    expect advice.left_over == Load.of(1, 2)
+    expect visit_tab(ann, gym, march(5)).is_visible(
+      "It has space for 6 crates, and sells about this many items a day: Mon–Fri 16, Sat–Sun 30. A crate holds 12."
+    )
+  })
+}
+
+test "a site isn't posted while it's shut, and its food waits until it opens"
+    with scenarios, test_tabs {
+  play(() => {
+    (dispatcher, ann) = (signed_in("admin"), joined("ann"))
+    warehouse = posted_warehouse(dispatcher, 5)
+    join(ann, warehouse, opening(5, 4), date: march(5))
+    move_clock(24h)
+    office = dispatcher.open_tab("/sites")
+    expect office.is_visible("Shut today") and office.count(css(".post-form")) == 0
+    office.close()
+    expect post_again(dispatcher, warehouse, 5) fails e and e.message == "Warehouse is shut today."
+    visit = seen_by(ann, warehouse, post_again(dispatcher, warehouse, 7, space: 12))
+    expect visit.earlier_items == [0, 32, 0, 0, 0, 0, 0]
+    expect room_of(visit) == [0, 0, 3, 5, 7, 7, 7]
+  })
+}
+
+test "a figure can't be lowered past the pledges, or to 0 on an open visit's day" with scenarios {
+  play(() => {
+    (dispatcher, ann) = (signed_in("admin"), joined("ann"))
+    warehouse = posted_warehouse(dispatcher, 1)
+    expect set_figure(dispatcher, 0, 0) fails e
+      and e.message == "Warehouse is on today's roster. Cancel its visit first."
+    join(ann, warehouse, opening(5, 2))
+    expect set_figure(dispatcher, 2, 17) fails e
+      and e.message
+        == "With today's pledges, the food dated Wednesday wouldn't all sell. Release someone first."
+    expect dispatcher.send(Server.sites.list()).sites[0].week_in_brief == "Mon–Fri 28, Sat–Sun shut"
+    set_figure(dispatcher, 2, 18)
+    expect room_of(seen_by(ann, warehouse, monday)) == [0, 0, 0, 2, 4, 4, 4]
+  })
+}
+
+test "the server refuses a week of zeros, a figure of 10,000 and a missing day" with scenarios {
+  play(() => {
+    (sales, status) = each(
+      ("0,0,0,0,0,0,9999", 200),
+      ("0,0,0,0,0,0,0", 400),
+      ("1,1,1,1,1,1,10000", 400),
+      ("1,1,1,1,1,1,-1", 400),
+      ("1,1,1,1,1,1", 400),
+    )
+    body = `{"details":{"name":"Gym","address":"","week":{"sales":[` + sales + "]}}}"
+    expect signed_in("admin").post("/_calls/sites/add", body).status() == status
+  })
+}
