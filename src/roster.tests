@@ -168,7 +168,7 @@ test "only a dispatcher loads the samples, and only once" with scenarios, test_t
     expect ann.send(Server.samples.load()) fails e and e.kind is :forbidden
     tab = dispatcher.open_tab("/")
     tab.click("Load sample sites")
-    expect tab.texts(css(".stats dd")) == ["0 of 6", "6", "0", "39"]
+    expect tab.texts(css(".stats dd")) == ["0 of 6", "6", "0", "37"]
     expect dispatcher.send(Server.samples.load()) fails e and e.message.contains("no sites")
   })
 }

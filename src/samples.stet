@@ -2,13 +2,17 @@
 import calls
 import server/backend { ServerZone, Staff, Tx }
 import ../share/capacity { Capacity, Space }
-import ../share/week { Week }
+import ../share/week { SingleFigure, Week }
 import ./calendar
 import ./state { Address, Site, SiteDetails, SiteName, State }
 import ./visit { Visit }
 
-// Those that have a `space` are posted for today.
+// Those that have a `space` are posted for today, unless they're shut.
 data Sample { name: SiteName, address: Address, week: Week, space: Space? = none }
+
+fn shut_at_weekends(sales: SingleFigure) -> Week {
+  Week { sales: [sales, sales, sales, sales, sales, 0, 0] }
+}
 
 const samples: List<Sample> = [
   Sample {
@@ -32,18 +36,18 @@ const samples: List<Sample> = [
   Sample {
     name: "Northgate Warehouse",
     address: "Unit 7, staff canteen",
-    week: Week.all_alike(28),
+    week: shut_at_weekends(28),
     space: 7,
   },
   Sample { name: "Riverside Gym", address: "18 Towpath Lane", week: Week.all_alike(16), space: 3 },
   Sample {
     name: "Alder House Offices",
     address: "2 Alder Square, lobby",
-    week: Week.all_alike(10),
+    week: shut_at_weekends(10),
     space: 6,
   },
   Sample { name: "Bus Interchange", address: "Market Street, bay C", week: Week.all_alike(54) },
-  Sample { name: "County Court", address: "Jurors' lounge", week: Week.all_alike(20) },
+  Sample { name: "County Court", address: "Jurors' lounge", week: shut_at_weekends(20) },
 ]
 
 export mutation load(_: Staff, edit db: State, edit tx: Tx, zone: ServerZone) {
@@ -59,6 +63,7 @@ export mutation load(_: Staff, edit db: State, edit tx: Tx, zone: ServerZone) {
     site = Site { details: SiteDetails { name, address, week } }
     db.sites.insert(id, site)
     space = sample.space else continue
+    if site.is_shut_on(today) { continue }
     db.visits.insert((today, id), Visit {
       capacity: Capacity { space, outlook: site.outlook_from(today) },
       hours,

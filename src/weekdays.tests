@@ -10,6 +10,8 @@ import ./earlier_food { post_again }
 import ./entries { filling, join, joining, opening, room_of, seen_by, visit_tab }
 import ./main { play }
 import ./posting { monday }
+import ./roster
+import ./samples
 import ./sites
 import ./state { SiteDetails }
 import ./vans
@@ -117,5 +119,24 @@ test "the server refuses a week of zeros, a figure of 10,000 and a missing day" 
     )
     body = `{"details":{"name":"Gym","address":"","week":{"sales":[` + sales + "]}}}"
     expect signed_in("admin").post("/_calls/sites/add", body).status() == status
+  })
+}
+
+test "on a Saturday, the samples add eight sites and post four" with scenarios {
+  play(() => {
+    move_clock(5 * 24h + 3h)
+    dispatcher = signed_in("admin")
+    dispatcher.send(Server.samples.load())
+    listed = dispatcher.send(Server.sites.list()).sites
+    expect listed.size == 8 and dispatcher.send(Server.roster.on_date(none)).visits.size == 4
+    expect listed
+        .filter(site => site.is_shut_today)
+        .map(site => (site.details.name, site.week_in_brief))
+        .sorted()
+      == [
+        ("Alder House Offices", "Mon–Fri 10, Sat–Sun shut"),
+        ("County Court", "Mon–Fri 20, Sat–Sun shut"),
+        ("Northgate Warehouse", "Mon–Fri 28, Sat–Sun shut"),
+      ]
   })
 }
