@@ -15,14 +15,20 @@ pub fn Week.all_alike(sales: SingleFigure) -> Week { Week { sales: List.filled(7
 
 pub fn Week.on(self, date: time.Date) -> DailySales { @sales[date.weekday() - 1] }
 
-// What a site sells on a visit's seven use-by days, which take in each weekday once.
-pub data Outlook { usual: List<DailySales> } where usual.size == day_count
+// What a site sells on a visit's seven use-by days, which take in each weekday once. A closed date
+// keeps its usual figure, since it may be reopened after the visit.
+pub data Outlook {
+  usual: List<DailySales>,
+  is_closed: List<Bool> = [false, false, false, false, false, false, false],
+} where usual.size == day_count and is_closed.size == day_count
 
 pub fn Outlook.all_alike(sales: SingleFigure) -> Outlook {
   Outlook { usual: List.filled(day_count, sales) }
 }
 
-pub fn Outlook.sales_on(self, day: Day) -> DailySales { @usual[day] }
+pub fn Outlook.sales_on(self, day: Day) -> DailySales {
+  if @is_closed[day] { 0 } else { @usual[day] }
+}
 
 // The figures in a week's order, for a visit on this date.
 pub fn Outlook.by_weekday(self, date: time.Date) -> List<DailySales> {

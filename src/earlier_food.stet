@@ -1,16 +1,15 @@
 // What's left at a site from its earlier top-ups, by the sales estimate.
 import time
-import server/store
 import ../share/capacity { halves_per_crate }
 import ../share/load { Load, day_count }
 import ../share/shelf { Shelf }
+import ../share/week
+import ./state { State }
 import ./visit { Visit }
 
-pub type Visits = store.Table<(time.Date, Text), Visit>
-
 // The earlier food that this visit's pledges have to share the sales with.
-pub fn at(visits: Visits, date: time.Date, site_id: Str, visit: Visit) -> Shelf {
-  as_saved(visit) else estimate(visits, date, site_id)
+pub fn at(db: State, date: time.Date, site_id: Str, visit: Visit) -> Shelf {
+  as_saved(visit) else estimate(db, date, site_id)
 }
 
 fn as_saved(visit: Visit) -> Shelf? {
@@ -18,25 +17,26 @@ fn as_saved(visit: Visit) -> Shelf? {
 }
 
 // What the site's earlier visits leave at noon on this date.
-pub fn estimate(visits: Visits, date: time.Date, site_id: Str) -> Shelf {
-  history = deciding_visits(visits, date, site_id)
+pub fn estimate(db: State, date: time.Date, site_id: Str) -> Shelf {
+  history = deciding_visits(db, date, site_id)
   oldest = history.last() else return Shelf {}
   var shelf = as_saved(oldest.visit) else Shelf {}
-  for past in reverse history { run_until_next_visit(edit shelf, past) }
+  closed = db.sites.get(site_id)?.closed else Set<time.Date>()
+  for past in reverse history { run_until_next_visit(edit shelf, past, closed) }
   shelf
 }
 
-data PastVisit { visit: Visit, days_to_next: Int }
+data PastVisit { date: time.Date, visit: Visit, days_to_next: Int }
 
 // The visits that the estimate depends on, latest first. Food that has expired by now still took
 // sales from newer food, so they go back to one that saved its own earlier food, or to a gap that
 // no food outlasts.
-fn deciding_visits(visits: Visits, date: time.Date, site_id: Str) -> List<PastVisit> {
+fn deciding_visits(db: State, date: time.Date, site_id: Str) -> List<PastVisit> {
   var history = List<PastVisit>(), looked_at = date, days_to_next = 1
   while days_to_next < day_count {
     looked_at = looked_at.plus_days(-1) else break
-    if visits.get((looked_at, site_id)) is some(visit) {
-      history.push(PastVisit { visit, days_to_next })
+    if db.visits.get((looked_at, site_id)) is some(visit) {
+      history.push(PastVisit { date: looked_at, visit, days_to_next })
       if as_saved(visit) is not none { break }
       days_to_next = 0
     }
@@ -47,19 +47,27 @@ fn deciding_visits(visits: Visits, date: time.Date, site_id: Str) -> List<PastVi
   history
 }
 
-// Goes from this visit's noon to the next one's.
-fn run_until_next_visit(edit shelf: Shelf, past: PastVisit) {
-  outlook = past.visit.capacity.outlook
+// Goes from this visit's noon to the next one's, at its own figures but by the dates that turned
+// out to be closed.
+fn run_until_next_visit(edit shelf: Shelf, past: PastVisit, closed: Set<time.Date>) {
+  sales = List.filled_by(day_count, day => {
+    if closed.has(week.date_of(past.date, day)) {
+      0
+    } else {
+      past.visit.capacity.outlook.usual[day]
+    }
+  })
+
   delivered = if past.visit.is_confirmed() { past.visit.entries.values() } else { [] }
   for entry in delivered { stock(edit shelf, entry.on_time()) }
   for day in 0..past.days_to_next {
-    shelf.sell_for_half_a_day(outlook.sales_on(day))
+    shelf.sell_for_half_a_day(sales[day])
     if day == 0 {
       for entry in delivered { stock(edit shelf, entry.late()) }
     }
 
     shelf.pass_midnight()
-    shelf.sell_for_half_a_day(outlook.sales_on(day + 1))
+    shelf.sell_for_half_a_day(sales[day + 1])
   }
 }
 

@@ -31,7 +31,7 @@ export mutation save(
 ) -> Entry? {
   var visit = access.open_visit(db, date, site_id, tx.now)
   entry = change.over(visit.entries.get(tx.user_id)?.entry()) else Entry {}
-  earlier = earlier_food.at(db.visits, date, site_id, visit)
+  earlier = earlier_food.at(db, date, site_id, visit)
   visit.sign_up(tx.user_id, entry, earlier, tx.now) catch refusal {
     others = visit.without(tx.user_id)
     fail calls.invalid(

@@ -21,7 +21,7 @@ pub fn save(edit db: State, edit tx: Tx, date: time.Date, site_id: Text, change:
             and was.should_accept(
               tx.user_id,
               sent else Entry {},
-              earlier_food.at((old db).visits, date, site_id, was),
+              earlier_food.at(old db, date, site_id, was),
               tx.now,
             ))
         and if succeeds {

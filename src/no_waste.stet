@@ -5,7 +5,7 @@ import ../share/capacity { Capacity }
 import ../share/load { Day }
 import ../share/shelf { Shelf }
 import ./earlier_food
-import ./earlier_food { Visits }
+import ./state { State }
 import ./visit { SavedEntry, Visit }
 import ./visit_rules
 
@@ -72,25 +72,24 @@ proof fn wastes_only_earlier_food(visit: Visit, earlier: Shelf, day: Day) {
 
 // Whatever the rule on caps lets through, no excess begins or grows.
 pub proof fn no_change_adds_to_an_excess(
-  visits: Visits,
+  db: State,
   key: (time.Date, Text),
   before: Visit?,
   after: Visit,
   day: Day,
 ) {
-  require visit_rules.stays_within_caps(visits, key, before, after)
-  require visit_rules.saves_only_the_estimate(visits, key, before, after)
-  claim excess(after, earlier_food.at(visits, key.0, key.1, after), day)
+  require visit_rules.stays_within_caps(db, key, before, after)
+  require visit_rules.saves_only_the_estimate(db, key, before, after)
+  claim excess(after, earlier_food.at(db, key.0, key.1, after), day)
     <= if before is some(was) {
-      excess(was, earlier_food.at(visits, key.0, key.1, was), day)
+      excess(was, earlier_food.at(db, key.0, key.1, was), day)
     } else {
       0
     }
 
-  if before is some(was)
-      and not after.is_within_caps(earlier_food.at(visits, key.0, key.1, after)) {
+  if before is some(was) and not after.is_within_caps(earlier_food.at(db, key.0, key.1, after)) {
     fewer_entries_have_no_more_due(after.entries, was.entries, day)
-    bare_shelves_sell_the_most(was.capacity, earlier_food.at(visits, key.0, key.1, was), day)
+    bare_shelves_sell_the_most(was.capacity, earlier_food.at(db, key.0, key.1, was), day)
   }
 }
 

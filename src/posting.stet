@@ -38,7 +38,7 @@ export mutation post(
   db.visits.insert((date, site_id), Visit {
     capacity: Capacity { space, outlook: site.outlook_from(date) },
     hours: calendar.hours_today(zone, now),
-    earlier_food: earlier_food.estimate(db.visits, date, site_id),
+    earlier_food: earlier_food.estimate(db, date, site_id),
   })
 }
 
@@ -52,7 +52,7 @@ export mutation set_space(
 ) -> Space {
   var visit = access.open_visit(db, date, site_id, now)
   visit.capacity.space = space.over(visit.capacity.space)
-  if not visit.is_within_caps(earlier_food.at(db.visits, date, site_id, visit)) {
+  if not visit.is_within_caps(earlier_food.at(db, date, site_id, visit)) {
     fail calls.invalid(
       "Drivers have pledged {wording.crates(visit.pledged())}. Release someone first."
     )
@@ -74,8 +74,7 @@ export mutation set_sold_out(
   var visit = access.open_visit(db, date, site_id, now)
   if visit.is_sold_out == is_sold_out { return }
   visit.is_sold_out = is_sold_out
-  if not is_sold_out
-      and not visit.is_within_caps(earlier_food.at(db.visits, date, site_id, visit)) {
+  if not is_sold_out and not visit.is_within_caps(earlier_food.at(db, date, site_id, visit)) {
     fail calls.invalid(
       "The pledges wouldn't sell along with the earlier food. Release someone first."
     )

@@ -95,7 +95,7 @@ fn shown(
 
   site = access.site(db, site_id).details
   is_open = now < visit.hours.closes
-  earlier = earlier_food.at(db.visits, date, site_id, visit)
+  earlier = earlier_food.at(db, date, site_id, visit)
   limits = visit.limits_at(earlier, now)
   others = visit.without(user.id)
   ShownVisit {
@@ -145,7 +145,7 @@ fn crew_member(
 // What's sent agrees with the saved visit on who holds the key and what's pledged. Its room is
 // never below none, and fits just the crates that the visit would take now.
 spec fn is_true_to(db: State, now: Moment, sent: ShownVisit, visit: Visit) -> Bool {
-  earlier = earlier_food.at(db.visits, sent.date, sent.site_id, visit)
+  earlier = earlier_food.at(db, sent.date, sent.site_id, visit)
   sent.is_confirmed == (any _, entry in visit.entries { entry.duty is :key_holder })
     and sent.is_confirmed == (sent.key_holder is not none)
     and (if sent.key_holder is some(holder) {

@@ -32,7 +32,7 @@ pub fn takes_its_sites_sales(site: Site?, date: time.Date, before: Visit?, after
 
 pub fn passes_on_new_sales(db: State, id: Str, before: Site?, after: Site?, now: Moment) -> Bool {
   (some(earlier), some(later)) = (before, after) else return true
-  later.details.week == earlier.details.week
+  (later.details.week == earlier.details.week and later.closed == earlier.closed)
     or all_open_visits(
       db,
       id,
@@ -41,14 +41,46 @@ pub fn passes_on_new_sales(db: State, id: Str, before: Site?, after: Site?, now:
     )
 }
 
-pub fn is_not_posted_while_shut(site: Site?, date: time.Date, before: Visit?, after: Visit?) -> Bool {
+pub fn is_not_posted_while_shut(
+  site: Site?,
+  date: time.Date,
+  before: Visit?,
+  after: Visit?,
+) -> Bool {
   is_being_posted = before is none and after is not none
   not is_being_posted or site?.is_shut_on(date) == false
 }
 
-pub fn is_not_shut_while_posted(db: State, id: Str, before: Site?, after: Site?, now: Moment) -> Bool {
+pub fn is_not_shut_while_posted(
+  db: State,
+  id: Str,
+  before: Site?,
+  after: Site?,
+  now: Moment,
+) -> Bool {
   (some(earlier), some(later)) = (before, after) else return true
   all_open_visits(db, id, now, (date, _) => earlier.is_shut_on(date) or not later.is_shut_on(date))
+}
+
+pub fn leaves_past_dates_alone(
+  db: State,
+  id: Str,
+  before: Site?,
+  after: Site?,
+  now: Moment,
+) -> Bool {
+  (was, is_now) = (before?.closed else Set<time.Date>(), after?.closed else Set<time.Date>())
+  (was.all(date => is_now.has(date) or not is_over(db, id, date, now)))
+    and is_now.all(date => was.has(date) or not is_over(db, id, date, now))
+}
+
+// Whether this date is over at the site, whatever the depot's zone is now. It is once it has ended
+// everywhere on Earth, its visit has closed, or a later visit has settled its earlier food.
+pub fn is_over(db: State, site_id: Str, date: time.Date, now: Moment) -> Bool {
+  now >= date.start_of_day() + 36h or calendar.possible_todays(now).any(other => {
+    db.visits.get((other, site_id)) is some(visit)
+      and (other > date or (other == date and now >= visit.hours.closes))
+  })
 }
 
 pub fn is_not_posted_while_retired(site: Site?, before: Visit?, after: Visit?) -> Bool {

@@ -10,6 +10,8 @@ import ./earlier_food
 import ./site_rules
 import ./state { Site, State }
 
+const max_days_ahead = 365
+
 pub type SiteDetails = state.SiteDetails
 
 pub data ListedSite {
@@ -19,11 +21,15 @@ pub data ListedSite {
   week_in_brief: Text,
   is_retired: Bool,
   is_shut_today: Bool,
+  closed: List<Run>,   // from today on
   posted_space: Int?,  // This is none unless the site is on today's roster.
   earlier_items: Int,  // What earlier top-ups leave at noon today.
 }
 
 pub ListedSite is fields.Fields
+
+// Closed dates in a row, from `first` to `last` inclusive.
+pub data Run { first: time.Date, last: time.Date }
 
 pub data SiteList { today: time.Date, sites: List<ListedSite> }
 
@@ -38,12 +44,26 @@ export query list(_: Staff, db: State, now: Now, zone: ServerZone) -> SiteList {
       week_in_brief: wording.week_in_brief(site.details.week.sales),
       is_retired: site.is_retired,
       is_shut_today: site.is_shut_on(today),
+      closed: runs_of(site.closed.filter(date => date >= today).keys().sorted()),
       posted_space: db.visits.get((today, id)).map(visit => Int(visit.capacity.space)),
-      earlier_items: earlier_food.estimate(db.visits, today, id).items().sum(),
+      earlier_items: earlier_food.estimate(db, today, id).items().sum(),
     }
   })
 
   SiteList { today, sites }
+}
+
+fn runs_of(sorted_dates: [time.Date]) -> List<Run> {
+  var runs = List<Run>()
+  for date in sorted_dates {
+    if runs.last()?.last.plus_days(1) == date {
+      runs[runs.size - 1].last = date
+    } else {
+      runs.push(Run { first: date, last: date })
+    }
+  }
+
+  runs
 }
 
 export mutation add(_: Staff, edit db: State, edit tx: Tx, details: SiteDetails) -> Text {
@@ -68,12 +88,44 @@ export mutation update(
   site.details
 }
 
+// Closes or reopens the site from `first` to `last`, including both.
+export mutation set_closed(
+  _: Staff,
+  edit db: State,
+  now: Now,
+  zone: ServerZone,
+  id: Text,
+  first: time.Date,
+  last: time.Date,
+  is_closed: Bool,
+) {
+  var site = access.site(db, id)
+  today = calendar.today(zone, now)
+  if last < first {
+    fail calls.invalid("The last date can't be before the first.")
+  }
+
+  if first < today or site_rules.is_over(db, id, first, now) {
+    fail calls.invalid("A day that's over can't be closed or reopened.")
+  }
+
+  if last.day_number() - today.day_number() > max_days_ahead {
+    fail calls.invalid("The last date can be at most {max_days_ahead} days ahead.")
+  }
+
+  for date in first.through(last) {
+    if is_closed { site.closed.add(date) } else { site.closed.swap_remove(date) }
+  }
+
+  save_and_pass_on(edit db, id, site, now)
+}
+
 // Saves the site, and has its open visit follow it.
 fn save_and_pass_on(edit db: State, id: Str, site: Site, now: Moment) {
-  original = copy db.visits
+  original = copy db
   db.sites.put(id, site)
   for date in calendar.possible_todays(now) {
-    var visit = original.get((date, id)) else continue
+    var visit = original.visits.get((date, id)) else continue
     if now >= visit.hours.closes { continue }
     if site.is_shut_on(date) {
       fail calls.invalid("{site.details.name} is on today's roster. Cancel its visit first.")

@@ -37,13 +37,22 @@ data SiteDetailsV1 { name: SiteName, address: Address, daily_sales: SingleFigure
 
 pub SiteDetailsV1 is Bytes
 
-pub data Site { details: SiteDetails, is_retired: Bool = false }
+pub data Site {
+  details: SiteDetails,
+  is_retired: Bool = false,
+  closed: Set<time.Date> = Set(),  // Past dates stay, since earlier food is worked out from them.
+}
 
-pub fn Site.is_shut_on(self, date: time.Date) -> Bool { @details.week.on(date) == 0 }
+pub fn Site.is_shut_on(self, date: time.Date) -> Bool {
+  @closed.has(date) or @details.week.on(date) == 0
+}
 
 // What a visit on this date goes by.
 pub fn Site.outlook_from(self, date: time.Date) -> Outlook {
-  Outlook { usual: List.filled_by(day_count, day => @details.week.on(week.date_of(date, day))) }
+  Outlook {
+    usual: List.filled_by(day_count, day => @details.week.on(week.date_of(date, day))),
+    is_closed: List.filled_by(day_count, day => @closed.has(week.date_of(date, day))),
+  }
 }
 
 // What a driver had left over on one day.
@@ -110,7 +119,7 @@ pub State is saved_state.Stored {
     kept_caps = tx.keeps_rule(
       "pledges never exceed a site's space, or what it can sell by their dates",
       visits.all_changes(before.visits, (key, was, now) => {
-        visit_rules.stays_within_caps(before.visits, key, was, now)
+        visit_rules.stays_within_caps(before, key, was, now)
       }),
     )
     proved require kept_caps
@@ -118,7 +127,7 @@ pub State is saved_state.Stored {
     kept_estimate = tx.keeps_rule(
       "a visit's earlier food is what the estimate leaves, and nobody edits it",
       visits.all_changes(before.visits, (key, was, now) => {
-        visit_rules.saves_only_the_estimate(before.visits, key, was, now)
+        visit_rules.saves_only_the_estimate(before, key, was, now)
       }),
     )
     proved require kept_estimate
@@ -131,7 +140,7 @@ pub State is saved_state.Stored {
     )
 
     kept_sales = tx.keeps_rule(
-      "an open visit goes by its site's week",
+      "an open visit goes by its site's week and closed dates",
       visits.all_changes(before.visits, (key, was, now) => {
         site_rules.takes_its_sites_sales(sites.get(key.1), key.0, was, now)
       })
@@ -151,6 +160,14 @@ pub State is saved_state.Stored {
         }),
     )
     proved require kept_shut
+
+    kept_past_dates = tx.keeps_rule(
+      "a day that's over is never closed or reopened",
+      sites.all_changes(before.sites, (id, was, now) => {
+        site_rules.leaves_past_dates_alone(before, id, was, now, tx.now)
+      }),
+    )
+    proved require kept_past_dates
 
     kept_retired = tx.keeps_rule(
       "a retired site has no open visit",

@@ -227,7 +227,7 @@ test "a visit that's over its caps can be left, marked sold out or put right, an
   expect may_edit_overfull_visit("dana", dispatcher, visit => { visit.is_sold_out = true })
 }
 
-test "an open visit goes by its site's week" {
+test "an open visit goes by its site's week and closed dates" {
   expect may_set_sales(site: 20, visit: 20)
   expect not may_set_sales(site: 20) and not may_set_sales(visit: 20)
   expect may_set_sales(site: 20, at: 24h) and not may_set_sales(site: 20, at: 24h - 1ms)
@@ -268,6 +268,48 @@ test "a site has no open visit on a day that it's shut" {
   })
 
   expect may_post_it == (weekly != shut_on_thursday) and may_set_week == may_post_it
+}
+
+fn january(day: Int) -> time.Date { time.Date { year: 1970, month: 1, day } }
+
+fn close(edit current: State, site_id: Str, date: time.Date) {
+  _ = current.sites.update(site_id, site => { site.closed.add(date) })
+}
+
+// Closes the lobby on this day of January. Its visit is on the 1st, with a crate dated the 2nd.
+fn may_close_lobby(day: Int, visit_follows: Bool = true) -> Bool {
+  is_allowed("dana", dispatcher, current => {
+    close(edit current, "lobby", january(day))
+    if visit_follows {
+      _ = current.visits.update(key, visit => { visit.capacity.outlook.is_closed[day - 1] = true })
+    }
+  })
+}
+
+test "a closing reaches the open visit, and leaves its pledges the sales that they need" {
+  expect may_close_lobby(3) and not may_close_lobby(2)
+  expect not may_close_lobby(7, visit_follows: false) and may_close_lobby(8, visit_follows: false)
+}
+
+test "an open visit's own date isn't closed" {
+  expect not is_allowed("dana", dispatcher, current => {
+    close(edit current, "lobby", key.0)
+    _ = current.visits.update(key, visit => { visit.capacity.outlook.is_closed[0] = true })
+    release_ann(edit current)
+  })
+}
+
+test "a day that's over is never closed or reopened" {
+  at = each(36h - 1ms, 36h)
+  var closed = sample_state()
+  close(edit closed, "depot", key.0)
+  may_close = is_allowed("dana", dispatcher, at, current => close(edit current, "depot", key.0))
+  may_reopen = is_allowed_from(closed, "dana", dispatcher, at, current => {
+    _ = current.sites.update("depot", site => site.closed.clear())
+  })
+
+  expect may_close == (at < 36h) and may_reopen == may_close
+  expect not is_allowed("dana", dispatcher, 24h, current => close(edit current, "lobby", key.0))
 }
 
 fn retire(edit current: State, site_id: Str) {

@@ -99,7 +99,7 @@ fn room_at(
 ) -> Room {
   visit.room_at(
     visit.entries.get(driver_id)?.arrives,
-    earlier_food.at(db.visits, date, site_id, visit),
+    earlier_food.at(db, date, site_id, visit),
     now,
   )
 }
@@ -134,7 +134,7 @@ spec fn are_sound(
       and visit.would_take(
         suggestion.load,
         visit.entries.get(driver_id)?.arrives,
-        earlier_food.at(db.visits, date, suggestion.site_id, visit),
+        earlier_food.at(db, date, suggestion.site_id, visit),
         now,
       )
       and suggestion.is_confirmed == any _, entry in visit.entries { entry.duty is :key_holder }

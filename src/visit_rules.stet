@@ -3,19 +3,14 @@
 import time
 import ../share/load { day_count }
 import ./earlier_food
-import ./earlier_food { Visits }
+import ./state { State }
 import ./visit { Visit }
 
 // A visit that was saved under a looser estimate may be over its caps. Drivers can still leave it,
 // and it can be marked sold out, but any other change has to bring it within them.
-pub fn stays_within_caps(
-  visits: Visits,
-  key: (time.Date, Text),
-  before: Visit?,
-  after: Visit?,
-) -> Bool {
+pub fn stays_within_caps(db: State, key: (time.Date, Text), before: Visit?, after: Visit?) -> Bool {
   later = after else return true
-  later.is_within_caps(earlier_food.at(visits, key.0, key.1, later))
+  later.is_within_caps(earlier_food.at(db, key.0, key.1, later))
     or (before is some(earlier) and only_loses_food(earlier, later))
 }
 
@@ -26,14 +21,14 @@ fn only_loses_food(earlier: Visit, later: Visit) -> Bool {
 }
 
 pub fn saves_only_the_estimate(
-  visits: Visits,
+  db: State,
   key: (time.Date, Text),
   before: Visit?,
   after: Visit?,
 ) -> Bool {
   later = after else return true
   if before is some(earlier) { return later.earlier_food == earlier.earlier_food }
-  later.earlier_food is none or later.earlier_food == earlier_food.estimate(visits, key.0, key.1)
+  later.earlier_food is none or later.earlier_food == earlier_food.estimate(db, key.0, key.1)
 }
 
 pub fn gains_no_second_key_holder(before: Visit?, after: Visit?) -> Bool {
