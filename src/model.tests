@@ -5,7 +5,7 @@ import random
 import time
 import server/scenarios { Reply, TestClient, kill, move_clock, start }
 import ../share/load { Load }
-import ../share/week { Outlook, Week }
+import ../share/week { Week }
 import ./account { signed_in }
 import ./entries { Entry, Signup, joining, room_of }
 import ./main { play }
@@ -44,12 +44,14 @@ fn late_crates(was: Pledge?, wanted: Pledge, hour: Int) -> List<Int> {
   without(earlier.late, taken_off) + added
 }
 
-// Each step says what its caller's screen was showing, which may be out of date.
+// Each step says what its caller's screen was showing, which may be out of date. A date is counted
+// from the first Monday, which is 0.
 pub type Step =
   | pledge(by: Person, seen: Pledge?, wanted: Pledge)
   | remove(by: Person, driver: Person, seen: Pledge)
   | resize(by: Person, seen: Int, space: Int)
-  | set_sales(by: Person, seen: Int, sales: Int)
+  | set_week(by: Person, seen: List<Int>, week: List<Int>)
+  | set_closed(by: Person, first: Int, last: Int, is_closed: Bool)
   | cancel(by: Person, seen: Map<Person, Pledge>)
   | post(by: Person, space: Int)
   | mark(by: Person, is_sold_out: Bool)
@@ -71,25 +73,34 @@ fn Machine.sell_for_half_a_day(edit self, daily_sales: Int) {
 }
 
 // Goes from one noon to the next, and returns the items that are thrown away at midnight.
-fn Machine.run_for_a_day(edit self, daily_sales: Int, delivered: [Pledge]) -> F64 {
+fn Machine.run_for_a_day(
+  edit self,
+  today_sales: Int,
+  tomorrow_sales: Int,
+  delivered: [Pledge],
+) -> F64 {
   for pledge in delivered { @fill(without(pledge.crates, pledge.late)) }
-  @sell_for_half_a_day(daily_sales)
+  @sell_for_half_a_day(today_sales)
   for pledge in delivered { @fill(pledge.late) }
   expired = @items.remove(0)
   @items.push(0.0)
-  @sell_for_half_a_day(daily_sales)
+  @sell_for_half_a_day(tomorrow_sales)
   expired
 }
 
 pub data Model {
-  machine: Machine = Machine {},  // at noon, before the top-up
+  date: Int = 0,
   hour: Int = 9,
-  site_sales: Int = 48,
+  site_week: List<Int> = List.filled(7, 48),
+  site_closed: List<Int> = [],
   is_posted: Bool = true,
   is_sold_out: Bool = false,
   space: Int = 6,
-  sales: Int = 48,
-  previous_sales: Int = 48,  // at the last visit before today
+  week: List<Int> = List.filled(7, 48),
+  closed: List<Int> = [],
+  previous_week: List<Int> = List.filled(7, 48),  // at the last visit before today
+  noon_before: Machine = Machine {},              // yesterday's, before its top-up
+  delivered_before: List<Pledge> = [],
   pledges: Map<Person, Pledge> = Map(),
 }
 
@@ -98,15 +109,30 @@ fn Model.on_screen(self) -> Map<Person, Pledge> {
   Map.of_pairs(@pledges.map((by, pledge) => (by, Pledge { ..pledge, late: [] })))
 }
 
-fn Model.earlier_food(self) -> Machine {
-  if @is_sold_out { Machine {} } else { @machine }
+fn sales_on(date: Int, week: [Int], closed: [Int]) -> Int {
+  if closed.has(date) { 0 } else { week[date % 7] }
 }
 
-// The items that would be thrown away over the coming week.
-fn Model.waste(self, delivered: [Pledge]) -> F64 {
-  var machine = @earlier_food()
-  var wasted = machine.run_for_a_day(@sales, delivered)
-  for _ in 1..7 { wasted += machine.run_for_a_day(@sales, []) }
+// At noon, before the top-up. This morning may yet be closed or reopened, so it's run afresh.
+fn Model.earlier_food(self) -> Machine {
+  if @is_sold_out or @date == 0 { return Machine {} }
+  var machine = copy @noon_before
+  _ = machine.run_for_a_day(
+    sales_on(@date - 1, @previous_week, @site_closed),
+    sales_on(@date, @previous_week, @site_closed),
+    @delivered_before,
+  )
+  machine
+}
+
+// The items that would be thrown away on each day of the coming week.
+fn Model.waste(self, delivered: [Pledge]) -> List<F64> {
+  var machine = @earlier_food(), wasted = List<F64>()
+  for date in @date..@date + 7 {
+    (today, tomorrow) = (sales_on(date, @week, @closed), sales_on(date + 1, @week, @closed))
+    wasted.push(machine.run_for_a_day(today, tomorrow, if date == @date { delivered } else { [] }))
+  }
+
   wasted
 }
 
@@ -129,11 +155,16 @@ fn Model.has_just_this_room(self, room: [Int]) -> Bool {
 }
 
 fn Model.next_morning(self) -> Model {
-  sales = if @is_posted { @sales } else { @previous_sales }
   is_confirmed = @pledges.any((_, pledge) => pledge.has_key)
-  var machine = @earlier_food()
-  _ = machine.run_for_a_day(sales, if is_confirmed { @pledges.values() } else { [] })
-  Model { machine, site_sales: @site_sales, is_posted: false, previous_sales: sales }
+  Model {
+    date: @date + 1,
+    site_week: @site_week,
+    site_closed: @site_closed,
+    is_posted: false,
+    previous_week: if @is_posted { @week } else { @previous_week },
+    noon_before: @earlier_food(),
+    delivered_before: if is_confirmed { @pledges.values() } else { [] },
+  }
 }
 
 // Returns none if the step should be refused.
@@ -155,10 +186,20 @@ pub fn Model.after(self, step: Step) -> Model? {
       next.space = space
       is_open and by is :dispatcher and seen == @space
     }
-    :set_sales(by, seen, sales) => {
-      next.site_sales = sales
-      if is_open { next.sales = sales }
-      by is :dispatcher and seen == @site_sales
+    :set_week(by, seen, week) => {
+      next.site_week = week
+      if is_open { next.week = week }
+      by is :dispatcher and seen == @site_week
+    }
+    :set_closed(by, first, last, is_closed) => {
+      next.site_closed.retain(date => date < first or date > last)
+      for date in first..=last {
+        if is_closed { next.site_closed.push(date) }
+      }
+
+      if is_open { next.closed = next.site_closed }
+      today = @date + @hour / 24
+      by is :dispatcher and today <= first <= last <= today + 365
     }
     :cancel(by, seen) => {
       next.is_posted = false
@@ -167,7 +208,7 @@ pub fn Model.after(self, step: Step) -> Model? {
       is_open and by is :dispatcher and seen == @on_screen()
     }
     :post(by, space) => {
-      next = Model { ..next, is_posted: true, space, sales: @site_sales }
+      next = Model { ..next, is_posted: true, space, week: @site_week, closed: @site_closed }
       not @is_posted and @hour < 24 and by is :dispatcher
     }
     :mark(by, is_sold_out) => {
@@ -177,7 +218,17 @@ pub fn Model.after(self, step: Step) -> Model? {
   }
 
   has_one_key = next.pledges.count((_, pledge) => pledge.has_key) <= 1
-  if is_allowed and has_one_key and next.can_take(next.pledges.values()) { next } else { none }
+  is_posted_while_shut = next.is_posted and sales_on(@date, next.week, next.closed) == 0
+  if not is_allowed or not has_one_key or is_posted_while_shut { return none }
+  if next.can_take(next.pledges.values()) { next } else { none }
+}
+
+// Some weeks sell alike every day, and the others have any figures, with some days shut.
+fn choose_week(edit rng: random.Rng) -> List<Int> {
+  figures = [7, 8, 16, 23, 24, 48, 120, 0, 0]
+  var week = List.filled(7, figures[rng.below(7)])
+  for _ in 0..[0, 2, 6][rng.below(3)] { week[rng.below(7)] = figures[rng.below(9)] }
+  week
 }
 
 // Most steps are ones that this person might really take.
@@ -185,12 +236,16 @@ pub fn Model.choose_step(self, by: Person, edit rng: random.Rng) -> Step {
   runs_the_site = rng.below(10) < if by is :dispatcher { 6 } else { 1 }
   if runs_the_site {
     if not @is_posted and rng.below(4) > 0 { return :post(by, 1 + rng.below(8)) }
-    return match rng.below(10) {
+    return match rng.below(14) {
       0 => :cancel(by, @on_screen())
       1 => :post(by, 1 + rng.below(8))
       2..=4 => :resize(by, @space, 1 + rng.below(8))
       5 | 6 => :mark(by, rng.below(3) == 0)
-      else => :set_sales(by, @site_sales, [7, 8, 16, 23, 24, 48, 120][rng.below(7)])
+      7..=9 => :set_week(by, @site_week, choose_week(edit rng))
+      else => {
+        first = @date - 1 + rng.below(9)
+        :set_closed(by, first, first - 1 + rng.below(5), rng.below(2) == 0)
+      }
     }
   }
 
@@ -238,8 +293,14 @@ fn Depot.signup(self, driver: Person, pledge: Pledge) -> Signup {
   Signup { driver_id: @id(driver), entry: entry_for(pledge) }
 }
 
-fn details(daily_sales: Int) -> SiteDetails {
-  SiteDetails { name: "Lobby", address: "1 Quay Street", week: Week.all_alike(daily_sales) }
+fn date_for(date: Int) -> time.Date { monday.plus_days(date) else panic("no such date") }
+
+fn details(week: [Int]) -> SiteDetails {
+  SiteDetails {
+    name: "Lobby",
+    address: "1 Quay Street",
+    week: Week { sales: week.map(items => items) },
+  }
 }
 
 // Returns whether the server accepted the step. A broken rule in `State.rules` would give 500.
@@ -264,8 +325,12 @@ fn Depot.send(self, step: Step) -> Reply {
     :resize(by, seen, space) => {
       @client(by).post_call(Server.posting.set_space(@date, @site_id, Edit.of(seen, space)))
     }
-    :set_sales(by, seen, sales) => {
-      @client(by).post_call(Server.sites.update(@site_id, Edit.of(details(seen), details(sales))))
+    :set_week(by, seen, week) => {
+      @client(by).post_call(Server.sites.update(@site_id, Edit.of(details(seen), details(week))))
+    }
+    :set_closed(by, first, last, is_closed) => {
+      @client(by)
+        .post_call(Server.sites.set_closed(@site_id, date_for(first), date_for(last), is_closed))
     }
     :cancel(by, seen) => {
       signups = seen.map((driver, pledge) => @signup(driver, pledge))
@@ -287,8 +352,10 @@ pub fn Depot.shows(self, model: Model) -> Bool {
   holder = Person.all.first_where(person => model.pledges.get(person)?.has_key == true)
   model.is_posted
     and entries == Map.of_pairs(model.pledges.map((by, pledge) => (@id(by), entry_for(pledge))))
-    and (visit.capacity.space, visit.capacity.outlook)
-      == (model.space, Outlook.all_alike(model.sales))
+    and visit.capacity.space == model.space
+    and (every day in 0..7 {
+      visit.capacity.outlook.sales_on(day) == sales_on(model.date + day, model.week, model.closed)
+    })
     and visit.earlier_items.map(items => F64(items))
       == model.earlier_food().items.map(items => items.ceil())
     and model.has_just_this_room(room_of(visit))
