@@ -1,6 +1,7 @@
 // Closing a site for some dates, and reopening it.
 import calls { ExportCall, Seen }
 import tasks
+import test_tabs { BrowserTab, css }
 import time
 import server/scenarios { TestClient, anonymous, kill, move_clock, start }
 import ./account { joined, signed_in }
@@ -172,5 +173,40 @@ test "after TZ is corrected, a date that a site's visits have moved past stays a
       and e.message.contains("that's over")
     expect dispatcher.send(closing(ahead, 2, 2)) fails e and e.message.contains("Cancel its visit")
     dispatcher.send(closing(unposted, 1, 1))
+  })
+}
+
+// ## Through the page
+
+fn enter_run(tab: BrowserTab, first: Str, last: Str, button: Str) {
+  tab.click("More for Lobby")
+  tab.click("Close or reopen")
+  tab.type("First date", first)
+  tab.type("Last date (blank for one day)", last)
+  tab.click(button)
+}
+
+test "the dispatcher closes and reopens dates, and sees those to come as runs"
+    with scenarios, test_tabs {
+  play(() => {
+    dispatcher = signed_in("admin")
+    _ = add_site(dispatcher, "Lobby", 10)
+    tab = dispatcher.open_tab("/sites")
+    expect tab.texts(css(".closed-runs")) == ["None"]
+    enter_run(tab, "2027-12-24", "2028-01-02", "Close these dates")
+    enter_run(tab, "2027-03-04", "2027-03-07", "Close these dates")
+    enter_run(tab, "2027-03-02", "2027-03-03", "Close these dates")
+    enter_run(tab, "2027-03-06", "", "Reopen them")
+    expect tab.texts(css(".closed-runs .badge"))
+      == ["Mar 2 to Mar 5", "Mar 7", "Dec 24 to Jan 2, 2028"]
+    expect tab.is_visible("Post Lobby")
+    enter_run(tab, "2027-03-12", "2027-03-11", "Close these dates")
+    expect tab.is_visible("The last date can't be before the first.")
+
+    tab.close()
+    move_clock(72h)
+    later = dispatcher.open_tab("/sites")
+    expect later.texts(css(".closed-runs .badge"))[0] == "Mar 4 to Mar 5"
+    expect later.is_visible("Shut today") and not later.is_visible("Post Lobby")
   })
 }

@@ -6,6 +6,7 @@ import widgets/menus
 import ../../share/wording
 import ../../src/posting
 import ../../src/sites { ListedSite }
+import ./closed_dates { ClosedRuns, ClosingDialog }
 import ./layout { Shell, SiteLabel }
 import ./site_forms { NewSiteDialog, SiteEditor }
 
@@ -16,6 +17,7 @@ view SitesScreen() at "/sites" in Shell {
     data_table.column("weekly_sales", "Items sold a day", cell_class: "wrap", also_shows: [
       "week_in_brief",
     ]),
+    data_table.column("closed_dates", "Closed dates", cell_class: "wrap", has_data: false),
     data_table.column("today", "Today's top-up", cell_class: "wrap", has_data: false),
     data_table.actions_column("Actions"),
   ]
@@ -28,6 +30,7 @@ view SitesScreen() at "/sites" in Shell {
   )
   var is_adding = false
   var edited_id: Text? = none
+  var closing_id: Text? = none
 
   <title>"Sites"</title>
   <main class="flow">
@@ -44,8 +47,9 @@ view SitesScreen() at "/sites" in Shell {
         match field {
           "details.name" => <SiteLabel name={site.details.name} address={site.details.address}/>
           "weekly_sales" => <span class="sales">{site.week_in_brief}</span>
+          "closed_dates" => <ClosedRuns runs={site.closed} today={@list.today}/>
           "today" => <TodayCell site={site} today={@list.today}/>
-          else => <SiteMenu site={site} on.edit={@edited_id = site.id}/>
+          else => <SiteMenu site={site} on.edit={@edited_id = site.id} on.closing={@closing_id = site.id}/>
         }
       }
     </data_table.Table>
@@ -53,6 +57,9 @@ view SitesScreen() at "/sites" in Shell {
   if @is_adding { <NewSiteDialog on.close={@is_adding = false}/> }
   if @list.sites.first_where(site => site.id == @edited_id) is some(site) {
     <SiteEditor site={site} on.close={@edited_id = none}/>
+  }
+  if @list.sites.first_where(site => site.id == @closing_id) is some(site) {
+    <ClosingDialog site={site} today={@list.today} on.close={@closing_id = none}/>
   }
 }
 
@@ -84,10 +91,11 @@ view TodayCell(site: ListedSite, today: time.Date) {
   }
 }
 
-view SiteMenu(site: ListedSite, on.edit) {
+view SiteMenu(site: ListedSite, on.edit, on.closing) {
   <menus.Menu class="ghost icon" aria-label="More for {site.details.name}">
     view label() { <Icon name={icons.ellipsis}/> }
     <menus.MenuItem on.click={on.edit()}>"Edit"</menus.MenuItem>
+    <menus.MenuItem on.click={on.closing()}>"Close or reopen"</menus.MenuItem>
     <menus.MenuItem on.click={Server.sites.set_retired(site.id, not site.is_retired)}>
       if site.is_retired { "Bring back" } else { "Retire" }
     </menus.MenuItem>
