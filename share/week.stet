@@ -30,6 +30,8 @@ pub fn Outlook.sales_on(self, day: Day) -> DailySales {
   if @is_closed[day] { 0 } else { @usual[day] }
 }
 
+pub fn Outlook.is_shut_on(self, day: Day) -> Bool { @sales_on(day) == 0 }
+
 // The figures in a week's order, for a visit on this date.
 pub fn Outlook.by_weekday(self, date: time.Date) -> List<DailySales> {
   List.filled_by(7, weekday => @usual[(weekday + 8 - date.weekday()) % 7])

@@ -52,13 +52,18 @@ fieldset[name=code] { display: contents }
 
 .room-strip { display: flex; gap: 2px; margin: 0; padding: 0; list-style: none }
 .room-strip li {
-  display: grid; flex: 1; padding: 0.2rem 0; border-radius: 0.3rem;
+  display: grid; flex: 1; align-content: start; padding: 0.2rem 0; border-radius: 0.3rem;
   text-align: center; line-height: 1.2;
   background: color-mix(in oklab, var(--primary) 13%, var(--background));
 }
 .room-strip li.plenty { background: color-mix(in oklab, var(--primary) 30%, var(--background)) }
 .room-strip li.none { background: var(--muted); color: var(--muted-foreground) }
 .room-strip li.none b { font-weight: 400 }
+.room-strip li.shut, .sales-chart .shut .limit {
+  background-image: repeating-linear-gradient(
+    135deg, transparent 0 4px, color-mix(in oklab, var(--background) 60%, transparent) 4px 7px
+  );
+}
 .room-strip small { font-size: 0.68rem; color: inherit }
 
 /* A visit */
@@ -80,7 +85,7 @@ fieldset[name=code] { display: contents }
 .panels > .stack:only-child { display: contents }
 
 .sales-chart { display: flex; gap: 0.4rem; margin: 0; padding: 0; list-style: none }
-.sales-chart li { display: grid; flex: 1; gap: 0.25rem; text-align: center }
+.sales-chart li { display: grid; flex: 1; align-content: start; gap: 0.25rem; text-align: center }
 .sales-chart b { font-size: 0.75rem; font-weight: 500 }
 .sales-chart .column { position: relative; height: 6.5rem; border-bottom: 1px solid var(--border) }
 .sales-chart .column > div { position: absolute; inset: auto 0 0; border-radius: 0.3rem 0.3rem 0 0 }

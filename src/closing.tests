@@ -3,12 +3,13 @@ import calls { ExportCall, Seen }
 import tasks
 import test_tabs { BrowserTab, css }
 import time
-import server/scenarios { TestClient, anonymous, kill, move_clock, start }
+import server/scenarios { TestClient, anonymous, becomes_true, kill, move_clock, start }
 import ./account { joined, signed_in }
 import ./earlier_food { post_again }
 import ./entries {
-  Lag, Signup, join, joining, opening, removing_first, room_of, seen_by, send_after,
+  Lag, Signup, join, joining, opening, removing_first, room_of, seen_by, send_after, visit_tab,
 }
+import ./lateness { room_in_form }
 import ./main { play }
 import ./posting { add_site, monday, posted_lobby, tuesday }
 import ./sites
@@ -208,5 +209,26 @@ test "the dispatcher closes and reopens dates, and sees those to come as runs"
     later = dispatcher.open_tab("/sites")
     expect later.texts(css(".closed-runs .badge"))[0] == "Mar 4 to Mar 5"
     expect later.is_visible("Shut today") and not later.is_visible("Post Lobby")
+  })
+}
+
+test "the grid, the form and the chart say which days are shut" with scenarios, test_tabs {
+  play(() => {
+    (dispatcher, ann) = (signed_in("admin"), joined("ann"))
+    warehouse = posted_warehouse(dispatcher, 5)
+    (grid, tab) = (ann.open_tab("/"), visit_tab(ann, warehouse, march(5)))
+    expect grid.texts(css(".room-strip b")) == ["1", "1", "1", "3", "5", "8", "10"]
+    expect grid.texts(css(".room-strip .shut small")) == ["Sat", "shut", "Sun", "shut"]
+    expect tab.texts(css(".crate-picker:has(.badge) strong")) == ["Tomorrow", "Sunday"]
+
+    dispatcher.send(closing(warehouse, 9, 9))
+    marks: List<Text> = ["Sat", "shut", "Sun", "shut", "Tue", "shut"]
+    expect becomes_true(15s, () => grid.texts(css(".room-strip .shut small")) == marks)
+    expect becomes_true(15s, () => tab.texts(css(".sales-chart .shut small")) == marks)
+    expect tab.texts(css(".crate-picker .badge")) == ["Shut", "Shut", "Shut"]
+    expect room_in_form(tab) == [1, 1, 1, 3, 3, 5, 8]
+    expect tab.texts(css(".sales-chart b"))
+      == ["0 of 1", "0 of 1", "0 of 1", "0 of 3", "0 of 3", "0 of 5", "0 of 8"]
+    expect tab.screen().contains("items a day: Mon–Fri 28, Sat–Sun shut.")
   })
 }

@@ -12,6 +12,7 @@ pub view CratePicker(
   day: Day,
   edit crates: Draft<Crates>,
   may_add: Bool,
+  is_shut: Bool = false,
   children: view(),
 ) {
   live name = wording.day_name(today, day)
@@ -21,13 +22,14 @@ pub view CratePicker(
     if Crates.of(@count + by) is some(next) { @crates.set(next) }
   }
 
-  <div class="crate-picker" class.chosen={@count > 0}>
+  <div class="crate-picker" class.chosen={@count > 0} class.shut={is_shut}>
     <div class="two-lines">
       <span>
         <strong>{@name}</strong>
         if today.plus_days(day) is some(date) {
           <small>" {locale.date(date, :month_and_day)}"</small>
         }
+        if is_shut { " " <span class="badge">"Shut"</span> }
       </span>
       <small class="hint">children()</small>
     </div>

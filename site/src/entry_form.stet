@@ -87,6 +87,7 @@ pub view EntryForm(visit: ShownVisit, planned: Load) {
           day={day}
           crates={edit @draft.load.by_day[day]}
           may_add={more > 0 and not is_too_late}
+          is_shut={visit.capacity.outlook.is_shut_on(day)}
         >
           <RoomHint more={more} chosen={@chosen.by_day[day]} is_too_late={is_too_late}/>
         </CratePicker>

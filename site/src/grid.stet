@@ -68,7 +68,7 @@ pub view Grid(day: Roster, advice: Advice) {
   </data_table.Table>
   if day.is_today {
     <small class="muted">
-      "Room is how many more crates a site would take if they all had that use-by day. Open a site to join it."
+      "Room is how many more crates a site would take if they all had that use-by day. A shut day's crates have to sell before it. Open a site to join it."
     </small>
   }
 }
@@ -105,9 +105,11 @@ view RoomStrip(visit: ShownVisit) {
   <ol class="room-strip">
     for day in 0..day_count {
       room = visit.room.offered_for(day)
-      <li class.none={room == 0} class.plenty={room >= 4}>
+      is_shut = visit.capacity.outlook.is_shut_on(day)
+      <li class.none={room == 0} class.plenty={room >= 4} class.shut={is_shut}>
         <small>{wording.short_day_name(visit.date, day)}</small>
         <b>"{room}"</b>
+        if is_shut { <small>"shut"</small> }
       </li>
     }
   </ol>

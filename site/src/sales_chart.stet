@@ -24,13 +24,15 @@ pub view SalesChart(visit: ShownVisit) {
     <ol class="sales-chart">
       for day in 0..day_count {
         (due, limit) = (visit.due_by[day], visit.limits[day])
-        <li>
+        is_shut = visit.capacity.outlook.is_shut_on(day)
+        <li class.shut={is_shut}>
           <b>"{due} of {limit}"</b>
           <div class="column">
             <div class="limit" style.height="{100 * limit / @space}%"></div>
             <div class="due" style.height="{100 * due / @space}%"></div>
           </div>
           <small>{wording.short_day_name(visit.date, day)}</small>
+          if is_shut { <small>"shut"</small> }
         </li>
       }
     </ol>
