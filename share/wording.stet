@@ -16,6 +16,13 @@ pub fn day_name(today: time.Date, day: Day) -> Text {
   if day == last_day { "{weekday(today, day)} or later" } else { weekday(today, day) }
 }
 
+// As in "Saturday, Sunday and Monday".
+pub fn weekday_list(date: time.Date, days: [Day]) -> Text {
+  var names = days.map(day => Text(weekday(date, day)))
+  last = names.pop() else return ""
+  if names.is_empty() { last } else { "{names.join(", ")} and {last}" }
+}
+
 // For a column's heading, as in "Tue".
 pub fn short_day_name(date: time.Date, day: Day) -> Text {
   name = weekday(date, day).first_bytes(3)

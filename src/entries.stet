@@ -4,8 +4,9 @@ import time
 import server/backend { Now, Tx, User }
 import ../share/capacity { Room }
 import ../share/lateness
-import ../share/load { Load, day_count }
+import ../share/load { Day, Load, day_count }
 import ../share/shelf { Shelf }
+import ../share/week { Outlook }
 import ../share/wording
 import ./access
 import ./account
@@ -144,27 +145,41 @@ fn explain(
       }
 
       room = others.room(earlier).within(others.late_room())
-      shortfall = explain_slow_sales(room, offered.late(), "late crates", today)
+      shortfall =
+        explain_slow_sales(room, others.capacity.outlook, offered.late(), "late crates", today)
       "{cause}, and don't go on sale until tomorrow. {shortfall}"
     }
     :no_room => {
       space = others.capacity.space - others.pledged()
       if space == 0 { return "This site is full." }
       if offered.load.total() > space { return "There's only space for {wording.crates(space)}." }
-      explain_slow_sales(others.room(earlier), offered.load, "crates", today)
+      explain_slow_sales(
+        others.room(earlier),
+        others.capacity.outlook,
+        offered.load,
+        "crates",
+        today,
+      )
     }
   }
 }
 
-// Names the first use-by day whose crates wouldn't all sell.
-fn explain_slow_sales(room: Room, offered: Load, noun: Str, today: time.Date) -> Text {
+// Names the first use-by day whose crates wouldn't all sell, and any shut days up to the last.
+fn explain_slow_sales(
+  room: Room,
+  outlook: Outlook,
+  offered: Load,
+  noun: Str,
+  today: time.Date,
+) -> Text {
   share = room.share_of(offered)
-  for day in 0..day_count {
-    fitting = share.by_day[day]
-    if fitting == offered.by_day[day] { continue }
-    how_many = if fitting == 0 { "None" } else { "Only {fitting}" }
-    return "{how_many} of your {noun} dated {wording.day_name(today, day)} would sell in time here."
-  }
-
-  panic("crates that were refused for lack of room all fit")
+  days = List.filled_by(day_count, day => Day(day))
+  unsold = days.filter(day => share.by_day[day] < offered.by_day[day])
+  first = unsold.first() else panic("crates that were refused for lack of room all fit")
+  how_many = if share.by_day[first] == 0 { "None" } else { "Only {share.by_day[first]}" }
+  shortfall =
+    "{how_many} of your {noun} dated {wording.day_name(today, first)} would sell in time here."
+  shut = days.filter(day => outlook.is_shut_on(day) and unsold.any(use_by => day <= use_by))
+  if shut.is_empty() { return shortfall }
+  "{shortfall} The site is shut on {wording.weekday_list(today, shut)}."
 }

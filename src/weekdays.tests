@@ -44,7 +44,8 @@ test "on a Friday, a site that's shut at weekends has no more room until Monday"
     (warehouse, ann) = (posted_warehouse(signed_in("admin"), 5), joined("ann"))
     expect room_of(seen_by(ann, warehouse, march(5))) == [1, 1, 1, 3, 5, 8, 10]
     expect ann.send(joining(warehouse, filling(2, 2), date: march(5))) fails e
-      and e.message.starts_with("Only 1 of your crates dated Sunday would sell in time here.")
+      and e.message
+        == "Only 1 of your crates dated Sunday would sell in time here. The site is shut on Saturday and Sunday."
     join(ann, warehouse, filling(1, 2), date: march(5))
   })
 }
