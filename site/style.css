@@ -143,17 +143,21 @@ fieldset[name=code] { display: contents }
 .crate-picker.chosen input { color: inherit; font-weight: 700; border-color: var(--primary) }
 .crate-picker .field-error { grid-column: 1 / -1; order: 1 }
 
-/* Join stays in view while its form is, above a phone's nav. */
+/* Join and the arrival stay in view while their form is, above a phone's nav. */
 .entry-form > .save-bar {
   position: sticky;
   bottom: var(--look-bottom-bar, 0px);
   display: grid;
+  grid-template-columns: 1fr 1fr;
+  align-items: end;
+  gap: 0.5rem;
   margin-block: -0.5rem;
   padding-block: 0.5rem;
   background: var(--card);
+  box-shadow: 0 -0.5rem 0.5rem -0.5rem rgb(0 0 0 / 35%);
 }
-/* Neither of those may cover a refusal, or the field that has the focus. */
-html:has(.entry-form) { scroll-padding-bottom: calc(var(--look-bars) + 1rem) }
+/* Neither bar may cover a refusal, or the field that has the focus. */
+html:has(.entry-form) { scroll-padding-bottom: 11rem }
 
 /* Dispatch */
 .notice-list { display: grid; gap: 0.5rem; width: min(71rem, 100% - 2rem); margin-inline: auto }

@@ -414,8 +414,13 @@ test "Join is in view without scrolling, and covers no refusal or field, on a de
     fold = if width == 1280 { 800.0 } else { tab.bounding_box(css(".shell nav")).y }
     expect 0.0 < bottom_of(tab, "Join") <= fold
 
-    tab.focus("Arriving at (optional)")
-    expect bottom_of(tab, "Arriving at (optional)") <= tab.bounding_box("Join").y
+    expect bottom_of(tab, "Arriving at (optional)") <= fold
+    tab.focus(crates_field(0))
+    for day in 1..7 {
+      while not tab.is_focused(crates_field(day)) { tab.press("tab") }
+      expect bottom_of(tab, crates_field(day)) <= tab.bounding_box(css(".save-bar")).y
+    }
+
     tab.reload()
     tab.click("Join")
     expect bottom_of(tab, css(".form-error")) <= fold

@@ -93,9 +93,9 @@ pub view EntryForm(visit: ShownVisit, planned: Load) {
         </CratePicker>
       }
     </fieldset>
-    <Field label="Arriving at (optional)" type="time" value={edit @draft.arrives}/>
     <drafts.Autosave name="entry"/>
     <div class="save-bar">
+      <Field label="Arriving at (optional)" type="time" value={edit @draft.arrives}/>
       <button class="primary">
         if @saved is none { "Join" } else { "Save changes" }
       </button>
