@@ -1,9 +1,8 @@
 // What's left at a site from its earlier top-ups, by the sales estimate.
 import time
 import ../share/capacity { halves_per_crate }
-import ../share/load { Load, day_count }
+import ../share/load { Day, Load, day_count }
 import ../share/shelf { Shelf }
-import ../share/week
 import ./state { State }
 import ./visit { Visit }
 
@@ -26,7 +25,7 @@ pub fn estimate(db: State, date: time.Date, site_id: Str) -> Shelf {
   shelf
 }
 
-data PastVisit { date: time.Date, visit: Visit, days_to_next: Int }
+data PastVisit { date: time.Date, visit: Visit, days_to_next: Day }
 
 // The visits that the estimate depends on, latest first. Food that has expired by now still took
 // sales from newer food, so they go back to one that saved its own earlier food, or to a gap that
@@ -50,13 +49,10 @@ fn deciding_visits(db: State, date: time.Date, site_id: Str) -> List<PastVisit> 
 // Goes from this visit's noon to the next one's, at its own figures but by the dates that turned
 // out to be closed.
 fn run_until_next_visit(edit shelf: Shelf, past: PastVisit, closed: Set<time.Date>) {
-  sales = List.filled_by(day_count, day => {
-    if closed.has(week.date_of(past.date, day)) {
-      0
-    } else {
-      past.visit.capacity.outlook.usual[day]
-    }
-  })
+  var sales = copy past.visit.capacity.outlook.usual
+  for day in 0..day_count {
+    if past.date.plus_days(day) is some(date) and closed.has(date) { sales[day] = 0 }
+  }
 
   delivered = if past.visit.is_confirmed() { past.visit.entries.values() } else { [] }
   for entry in delivered { stock(edit shelf, entry.on_time()) }

@@ -1,5 +1,6 @@
 // Sample sites, for trying the app out.
 import calls
+import time
 import server/backend { ServerZone, Staff, Tx }
 import ../share/capacity { Capacity, Space }
 import ../share/week { SingleFigure, Week }
@@ -57,7 +58,21 @@ export mutation load(_: Staff, edit db: State, edit tx: Tx, zone: ServerZone) {
 
   today = calendar.today(zone, tx.now)
   hours = calendar.hours_today(zone, tx.now)
+  spec original = db.visits
   for sample in samples {
+    // Each visit is either as it was, or is a new and empty one at a site that's open today.
+    invariant every key: (time.Date, Text) {
+      identical(db.visits.row(key), original.row(key))
+        or (original.row(key) is none
+          and key.0 == today
+          and db.sites.row(key.1) is some(added)
+          and not added.is_retired
+          and not added.is_shut_on(today)
+          and db.visits.row(key) is some(visit)
+          and visit.capacity.outlook == added.outlook_from(today)
+          and identical(visit, Visit { capacity: visit.capacity, hours }))
+    }
+
     Sample { name, address, week, .. } = sample
     id = tx.new_id()
     site = Site { details: SiteDetails { name, address, week } }

@@ -6,7 +6,7 @@ import server/members
 import server/private_rows { Private }
 import server/saved_state
 import server/store
-import ../share/load { Load, day_count }
+import ../share/load { Day, Load, day_count }
 import ../share/week
 import ../share/week { Outlook, SingleFigure, Week }
 import ./roles { Role }
@@ -49,6 +49,12 @@ pub fn Site.is_shut_on(self, date: time.Date) -> Bool {
 
 // What a visit on this date goes by.
 pub fn Site.outlook_from(self, date: time.Date) -> Outlook {
+  claim every day: Day {
+    date.plus_days(day) is some(later)
+      and result.usual[day] == @details.week.sales[later.weekday() - 1]
+      and result.is_closed[day] == @closed.has(later)
+  }
+
   Outlook {
     usual: List.filled_by(day_count, day => @details.week.on(week.date_of(date, day))),
     is_closed: List.filled_by(day_count, day => @closed.has(week.date_of(date, day))),

@@ -279,9 +279,23 @@ pub fn Visit.sign_up(edit self, driver_id: Str, entry: Entry, earlier: Shelf, no
   if entry.duty is :key_holder and rest.key_holder_count() > 0 { fail Refusal.key_taken }
   if not rest.room(earlier).fits(entry.load) { fail Refusal.no_room }
   prove late.due_by(0) == 0
+  proof entry_replaces_the_old_one(self, driver_id, saved)
   @entries[driver_id] = saved
   prove every day: Day { @due_by(day) == rest.due_by(day) + entry.load.due_by(day) }
   prove every day: Day {
     @late_due_by(day) == rest.late_due_by(day) + late.due_by(day)
+  }
+}
+
+fn Visit.having(self, driver_id: Str, saved: SavedEntry) -> Visit {
+  var next = copy self
+  next.entries[driver_id] = saved
+  next
+}
+
+proof fn entry_replaces_the_old_one(visit: Visit, driver_id: Str, saved: SavedEntry) {
+  claim every day: Day {
+    visit.having(driver_id, saved).late_due_by(day)
+      == visit.without(driver_id).late_due_by(day) + saved.late().due_by(day)
   }
 }

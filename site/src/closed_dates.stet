@@ -14,7 +14,11 @@ pub view ClosedRuns(runs: [Run], today: time.Date) {
     if runs.is_empty() { <span class="muted">"None"</span> }
     for run in runs key run.first {
       <span class="badge">
-        if run.first == run.last { {named(run.first)} } else { "{named(run.first)} to {named(run.last)}" }
+        if run.first == run.last {
+          {named(run.first)}
+        } else {
+          "{named(run.first)} to {named(run.last)}"
+        }
       </span>
     }
   </span>

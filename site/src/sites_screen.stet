@@ -49,7 +49,11 @@ view SitesScreen() at "/sites" in Shell {
           "weekly_sales" => <span class="sales">{site.week_in_brief}</span>
           "closed_dates" => <ClosedRuns runs={site.closed} today={@list.today}/>
           "today" => <TodayCell site={site} today={@list.today}/>
-          else => <SiteMenu site={site} on.edit={@edited_id = site.id} on.closing={@closing_id = site.id}/>
+          else => <SiteMenu
+            site={site}
+            on.edit={@edited_id = site.id}
+            on.closing={@closing_id = site.id}
+          />
         }
       }
     </data_table.Table>
