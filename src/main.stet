@@ -18,6 +18,7 @@ import ./no_waste      // likewise
 import ./offers        // likewise
 import ./people
 import ./routes
+import ./shut_claims  // likewise
 import ./state { database }
 
 // Only access.van can look inside a van.

@@ -113,7 +113,14 @@ export mutation set_closed(
     fail calls.invalid("The last date can be at most {max_days_ahead} days ahead.")
   }
 
-  for date in first.through(last) {
+  spec was_closed = site.closed
+  run = first.through(last)
+  for done, date in run {
+    invariant every any_date: time.Date {
+      site.closed.has(any_date)
+        == if run[..done].has(any_date) { is_closed } else { was_closed.has(any_date) }
+    }
+
     if is_closed { site.closed.add(date) } else { site.closed.swap_remove(date) }
   }
 
