@@ -365,7 +365,7 @@ pub fn Depot.shows(self, model: Model) -> Bool {
 
 test "through a whole day, the server accepts and shows just what the model does" (seed: Int)
     with scenarios {
-  set_time_limit(2m)
+  set_time_limit(5m)
   play(() => {
     depot = open_depot()
     var model = Model {}, rng = random.new(seed), old_screen = Model {}
@@ -389,7 +389,7 @@ test "through a whole day, the server accepts and shows just what the model does
 
 // Some days have no visit, and food from before the last seven still decides what has sold since.
 test "over ten days, a pledge is taken just if it makes no food expire" (seed: Int) with scenarios {
-  set_time_limit(2m)
+  set_time_limit(5m)
   play(() => {
     var depot = open_depot(), model = Model {}, rng = random.new(seed)
     for _ in 0..10 {

@@ -100,6 +100,15 @@ test "such a visit can be marked sold out, and has room again after a release" w
   })
 }
 
+test "such a visit only stops a closing that falls in its seven days" with scenarios {
+  play(() => {
+    (dispatcher, (day, status)) = (signed_in("admin"), each((7, 400), (8, 200)))
+    date = time.Date { ..monday, day }
+    expect dispatcher.post_call(Server.sites.set_closed("Lobby", date, date, true)).status()
+      == status
+  })
+}
+
 // The gym was given 2 items more than it sold on each of nine days.
 test "earlier food is worked out from a saved site's whole history" with scenarios, test_tabs {
   play(() => {

@@ -1,6 +1,7 @@
 #!/usr/bin/env python3
 # Races real clients against the built server on four cores, and then kills it, to see that it has
 # saved just the pledges that it accepted. stet runs this in an empty folder, with PROGRAM and PORT.
+import datetime
 import http.client
 import json
 import os
@@ -105,12 +106,13 @@ def entry(duty, crates, day):
 
 
 # Each race has a site's space and daily sales, everyone's entry, and how many of those fit. In the
-# last, the dispatcher also tries to cut the space to 4, and then only 2 fit.
+# last two, the dispatcher also tries to cut the space to 4 or to close tomorrow, and then only 2 fit.
 RACES = [
     ("space", 8, 120, entry("filler", 2, 6), 4),
     ("sales", 20, 10, entry("filler", 1, 4), 3),
     ("key", 20, 120, entry("key_holder", 1, 6), 1),
     ("cut", 8, 120, entry("filler", 2, 6), 4),
+    ("close", 20, 48, entry("filler", 1, 1), 6),
 ]
 
 
@@ -121,7 +123,7 @@ def run_race(pool, dispatcher, drivers, date, number, race):
     visit = {"date": date, "site_id": dispatcher.send("sites/add", details=details)}
     dispatcher.send("posting/post", space=space, **visit)
 
-    start_line = threading.Barrier(len(drivers) + (kind == "cut"))
+    start_line = threading.Barrier(len(drivers) + (kind in ("cut", "close")))
     pledges = {
         name: pool.submit(driver.call, "entries/save", start_line, change={"now": wanted}, **visit)
         for name, driver in drivers.items()
@@ -132,6 +134,13 @@ def run_race(pool, dispatcher, drivers, date, number, race):
         assert status in (200, 400), reply
         if status == 200:
             space, fitting = 4, 2
+    if kind == "close":
+        tomorrow = str(datetime.date.fromisoformat(date) + datetime.timedelta(days=1))
+        run = {"id": visit["site_id"], "first": tomorrow, "last": tomorrow, "is_closed": True}
+        status, reply = dispatcher.call("sites/set_closed", start_line, **run)
+        assert status in (200, 400), reply
+        if status == 200:
+            fitting = 2
 
     statuses = {name: pledge.result()[0] for name, pledge in pledges.items()}
     expected = [200] * fitting + [400] * (len(drivers) - fitting)
