@@ -34,7 +34,7 @@
 ## Other rules
 - A crate holds 12 items. Each day counts for its own sales: half of them on the afternoon of the top-up, and all of them on each day after. Only whole crates count, and food may be sold on its use-by day.
 - A site has a figure for each weekday, from 0 to 9,999, with at least one above 0. One figure can be typed for all seven. A site or a visit that an older release saved has its one figure on every day.
-- The dispatcher closes or reopens a site for a run of dates, first to last inclusive, from today to 365 days ahead. Any other run is refused whole. Closing a closed date, or reopening an open one, is harmless.
+- The dispatcher closes or reopens a site for a run of dates, first to last inclusive, from today to 365 days ahead. Any other run is refused whole. Closing a closed date, or reopening an open one, is harmless. In the form, a blank last date means one day.
 - A site is **shut** on a closed date, and on a weekday whose figure is 0. It then sells nothing, but its food still expires. A shut day can still have room, for crates that sell before it.
 - A site isn't posted on a day that it's shut, and an open visit's day can't be made shut. The dispatcher cancels first.
 - After TZ is changed, a date also counts as over at a site once its visit there has closed, or a later one has been posted.
@@ -56,7 +56,7 @@
 - When crates are refused because they wouldn't sell, the refusal also names any shut days up to the last date that has such crates.
 - The list of sites shows each week briefly, and sorts by the week's total. It shows the closed dates from today on as runs, and "Shut today" in place of Post.
 - The grid's room, the form and the chart mark shut days in words. A visit's screen gives the week's figures.
-- The button that saves an entry stays in view while its form is, on a phone too.
+- Join and the arrival time stay in view while their form is, on a phone too.
 - If a visit that was saved under a looser estimate is over its caps, its pledges stand and it offers no room. Drivers can still leave or be released, and it can be marked sold out, but any other change has to bring it within them. A change to its site that leaves its seven days as they were isn't stopped.
 - A driver sees a notice for the rest of that day, until they dismiss it or join that site again.
 - Disabling someone's account releases their entries at every visit that's still open.

@@ -2,12 +2,13 @@
 
 Vending drivers sign up to refill sites with their leftover fresh food, capped by what each site can sell before it expires.
 
-The dispatcher posts the sites that need a top-up. Drivers join one as its key holder or as a filler, and pledge crates by use-by day. One grid shows the pledges, the room that's left for each day, and the sites that lack a key holder. A driver who lists what's in their van gets a plan of where it would sell in time. NOTES.md has the rules, the sales estimate and the open questions.
+The dispatcher keeps each site's sales by weekday and the dates that it's closed, and posts the sites that need a top-up. Drivers join one as its key holder or as a filler, and pledge crates by use-by day. One grid shows the pledges, the room that's left for each day, and the sites that lack a key holder. A driver who lists what's in their van gets a plan of where it would sell in time. NOTES.md has the rules, the sales estimate and the open questions.
 
 ## What the caps can't know
-The caps allow for food that's left from earlier top-ups, and for crates that come from 3 pm on, but they go by an estimate.
+The caps allow for shut days, for food that's left from earlier top-ups, and for crates that come from 3 pm on, but they go by an estimate.
 - The app can't see real sales, or any stock that didn't come through this roster. If a machine is really empty, the dispatcher can press **Mark earlier food sold out** on its visit.
 - An on-time crate gets the whole afternoon's sales, even if it arrives at 2:59 pm.
+- Between visits, earlier food sells at the previous visit's figures. If a site stops opening on a weekday, close the next such date too.
 
 ## Starting it
 
@@ -24,9 +25,12 @@ These hold for every mutation, including any that's added later, and are also ch
 - No change gives a visit a second key holder, or a filler with no crates.
 - From a visit's last call, no driver's crates that expire that day go up, and nor do their on-time crates for any day.
 - Only a dispatcher sets or removes the sold-out mark. The earlier food that's saved with a visit is the estimate's, and nobody edits it.
-- A visit is posted with its site's sales figure, and follows that figure while it's open. A retired site isn't posted, and a site with an open visit isn't retired.
+- A visit is posted with its site's week and closed dates, and follows those while it's open. A day that's shut adds no room, for late crates or others, and any other day counts for its own weekday's figure (src/shut_claims.stet).
+- No site is posted on a day that it's shut, and no open visit's day is made shut.
+- No date is closed or reopened once it has ended everywhere on Earth, or the site's visit on it has closed.
+- A retired site isn't posted, and a site with an open visit isn't retired.
 - Only its driver writes an entry, and only they or a dispatcher can remove it. If someone else removes it, or cancels the visit, a notice is saved for the driver. Only a dispatcher leaves a notice, and only its driver removes it.
-- Only a dispatcher adds or changes a site, and posts, resizes or cancels a visit.
+- Only a dispatcher adds or changes a site, which includes its week and closed dates, and posts, resizes or cancels a visit.
 - No visit is posted, changed or canceled from its closing time on, and its hours never move.
 - Only its driver changes what's in a van.
 
@@ -34,11 +38,13 @@ Those rules can't read the server's time zone. That the last call and the closin
 
 These are proved of the server's exports. They stop at the values that an export is given and returns.
 - From an up-to-date screen, an entry for an open visit is saved just as it was sent, unless it's over a cap, which includes the one on late crates, takes a key that's held, or is a filler's with no crates. A refused one changes nothing. A withdrawal or release that succeeds leaves the driver off the visit, and disabling a driver leaves them on no visit that's under way (src/entry_claims.stet).
+- A closing or reopening that's accepted runs from the depot's today to at most 365 days ahead, and changes just those dates at that site. That a valid run is accepted, and that a refused one saves nothing, is only tested.
 - Each visit on the roster is sent as confirmed exactly when it has a key holder, and with that person's name. Its pledged total agrees with what's saved, and the grid's room fits just the crates that it would take now with no arrival time. That every visit and every other driver is listed is only tested, and so is the room in the pledge form.
 - Each site that's suggested for a van is on the roster, would take those crates now with the driver's saved arrival, and is called confirmed exactly when it has a key holder.
 - Each of a van's spare crates is in one stop of the plan, or is left over. It's only left over if no site would take it after those stops. Working out what's spare is only tested.
 
 These are proved of the functions that decide. That they're called with the right values is only tested.
+- A visit with no pledges is within its caps, whatever its earlier food.
 - The room for a use-by day is exact: that many crates fit, and one more doesn't.
 - The crates that a visit would take are just those that are then accepted, in a new entry or added to a driver's own (src/offers.stet). For the second, it's only tested that a saved entry has no late crates before 3 pm unless its arrival is late.
 - As an entry is saved, all its crates are late if it arrives from 3 pm. Otherwise none are before the last call, and from then it's those beyond the ones that were on time.
@@ -53,10 +59,11 @@ These are checked on every change that could break them, which isn't saved if it
 - A new visit's hours suit its date in some time zone on Earth. It's proved that no mutation gets around this check.
 
 ## What's only tested
-- Working out a visit's earlier food. src/model.tests compares it with a machine that sells half a day at a time, through ten days of random steps.
-- That rosters from before earlier food and lateness counted keep their pledges (src/old_rosters.tests).
-- Everything on the page, including its figures, its chart, its wording and the key holder that it names.
-- Calls that arrive together. The store saves one change at a time, which the proofs take on trust. Each simulated race runs some 200 times or more, and one checks that whatever four people do at once is as if they had taken turns (src/races.tests). test/races.py runs 200 races of twelve drivers against the built server on four cores, and then kills and restarts it.
+- Working out a visit's earlier food, including the dates that turned out closed. src/model.tests compares it with a machine that sells half a day at a time, through ten days of random steps.
+- That rosters from before earlier food and lateness counted keep their pledges, and that saved sites and visits get their one figure on every day (src/old_rosters.tests).
+- The day that a refusal names, and the shut days that it lists.
+- Everything on the page, including its figures, its chart, its marks on shut days, its wording and the key holder that it names.
+- Calls that arrive together. The store saves one change at a time, which the proofs take on trust. Each simulated race runs some 200 times or more, and one checks that whatever four people do at once is as if they had taken turns (src/races.tests). test/races.py runs 250 races of twelve drivers against the built server on four cores, and then kills and restarts it.
 - That the dispatcher's valid changes and a driver's withdrawals are accepted. src/model.tests compares the server with a plain model, through a day of random steps, some from screens that are out of date.
 - That a screen that's out of date can't overwrite or remove what it hasn't shown.
 - Lost replies, crashes and restarts.
@@ -66,7 +73,7 @@ These are checked on every change that could break them, which isn't saved if it
 Whether a site really sells as the estimate says is neither proved nor tested.
 
 ## Where things are
-- share/ has the arithmetic of crates and caps, which the server and the page both use.
+- share/ has the arithmetic of crates, weeks and caps, which the server and the page both use.
 - src/ is the server. Start at visit.stet and earlier_food.stet, then state.stet for the saved data and its rules, and access.stet for who may do what.
 - site/ is the page, which starts in site/src/app.stet.
 
