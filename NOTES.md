@@ -1,8 +1,7 @@
 # Notes
 
 ## Open questions
-- **May a closing go through if the pledges would still sell, but only by leaving earlier food to expire?** It may not, by rules 2 and 3, and nor may a lower figure. The refusal names the earlier food's day. "Never stops a change by itself" is read as: earlier food that would expire with nothing pledged stops nothing.
-- **If a weekday's figure is set to 0 between two visits, does earlier food still sell on that day?** It does, at the previous visit's figure, as the ticket says. That overstates the sales, so close the date too. The alternative is to keep a history of each site's weeks.
+- **Should drivers see "Could bring more"?** The ticket doesn't say who sees it, and its lines show what's in other people's vans, which rule 9 forbids. So only a dispatcher gets the list, and a driver still sees their own crates in their form. Showing it to drivers means changing rule 9.
 
 ## Rules that must always hold
 1. A visit is never pledged more crates than its site has space for.
@@ -24,11 +23,13 @@
 17. An open visit's pledges never count on a shut day's sales, even when a pledge and a closing arrive together.
 18. A site never has an open visit on a day that it's shut.
 19. A day that's over is never closed or reopened, and a new week doesn't apply to it.
+20. If a driver who is listed under "Could bring more" adds just their line's crates, and nothing else has changed, they're accepted.
+21. That list holds no room for anyone, and looking at it changes nothing.
 
 ## Who may see and do what
 - **A visitor** can only sign in, or ask for a link to reset their password. Drivers hold keys to machines, so people join by invitation.
 - **A driver** sees every day's roster, with each entry and its driver's name. They join sites, and keep a list of what's in their van.
-- **A dispatcher** can do all that, and also keeps the list of sites, closes and reopens them, posts them, releases entries, sees what's left in the vans, and invites and disables drivers.
+- **A dispatcher** can do all that, and also keeps the list of sites, closes and reopens them, posts them, releases entries, sees what's left in the vans and who could bring more to a site, and invites and disables drivers.
 - **An admin** is a dispatcher who also gives out roles.
 
 ## Other rules
@@ -52,7 +53,7 @@
 - A key holder may come with no crates, so that a full site can still be opened.
 - When the key holder leaves, the fillers' pledges stand, and the visit waits for another.
 - A release or a cancellation is stopped if an entry that it would remove has changed since the dispatcher's screen showed it. They can look, and press again.
-- A site's space can't be lowered below what's been pledged. New figures or a closing that would leave an open visit's pledges unsold are refused whole, with the first use-by day that wouldn't sell. The dispatcher releases someone first.
+- A site's space can't be lowered below what's been pledged. New figures or a closing that would leave an open visit's pledges unsold, or sell them only by leaving earlier food to expire, are refused whole, with the first use-by day that wouldn't sell. The dispatcher releases someone first.
 - When crates are refused because they wouldn't sell, the refusal also names any shut days up to the last date that has such crates.
 - The list of sites shows each week briefly, and sorts by the week's total. It shows the closed dates from today on as runs, and "Shut today" in place of Post.
 - The grid's room, the form and the chart mark shut days in words. A visit's screen gives the week's figures.
@@ -61,6 +62,10 @@
 - A driver sees a notice for the rest of that day, until they dismiss it or join that site again.
 - Disabling someone's account releases their entries at every visit that's still open.
 - The list of what's in a van only guides its driver, and doesn't limit what they pledge. It starts empty each day.
+- Under Drivers, an open visit shows the dispatcher **Could bring more**. It has a line for each driver whose van has unpledged crates that the site would take now, whether or not they've joined it, unless their account is disabled. With no lines, it says "No listed crates would fit and sell here." A finished visit has no list.
+- A line has the driver's name, the total, and the crates by use-by day. Those are as many as fit, earliest date first, with the arrival that the driver has saved at that visit. Each line stands alone, as if nobody else added anything, so the same crates may show at several sites.
+- The largest total is first, and ties go by name, whatever its case. The list follows vans, pledges, accounts and the site without a reload, and 3 pm within a minute, as the grid does.
+- A visit's list goes by the vans that were listed on its own date, even after TZ is changed.
 - Crates that a driver has counted but not saved are kept on their device, and are marked as unsaved when they come back that day.
 - No two sites have the same name, whatever its case, the spaces between its words, the shape of its apostrophes or any invisible characters. A site is retired and never deleted, so that earlier rosters still make sense.
 - The sample sites can be loaded only while there are no sites. Alder House Offices, Northgate Warehouse and County Court are shut at weekends, and a sample that's shut that day isn't posted.
