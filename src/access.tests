@@ -81,7 +81,7 @@ fn set_up_users(name: Str) -> Customer {
     staff: [copy admin, copy clerk],  // They may see every user's data.
     staff_only: [
       "/_calls/people/*", "/_calls/posting/*", "/_calls/samples/*", "/_calls/sites/*",
-      "/_calls/vans/still_to_place",
+      "/_calls/vans/still_to_place", "/_calls/vans/could_bring_more",
     ],
     refused: [(signed_out, "/_calls/account/me"), (clerk, only_for_admins)],
     leavers: [(leaver, admin.new_call(Server.people.set_disabled(leaver_id, true)))],

@@ -17,7 +17,7 @@ import ./visit { Hours, Visit }
 
 fn big_station() -> Text { posted(signed_in("admin"), "Station", 30, 120) }
 
-fn arriving(hour: Int, minute: Int, entry: Entry) -> Entry {
+pub fn arriving(hour: Int, minute: Int, entry: Entry) -> Entry {
   Entry { ..entry, arrives: time.TimeOfDay.of(hour, minute, 0) }
 }
 

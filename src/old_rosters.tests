@@ -15,6 +15,7 @@ import ./main
 import ./posting { monday }
 import ./sites
 import ./state { store_options }
+import ./vans { listing }
 import ./visit { Hours, SavedEntry }
 
 // These are as those releases saved them.
@@ -87,6 +88,16 @@ test "a saved visit that's over a cap offers another driver no room" with scenar
 
     // The pledges stand, and all of the room that's left is the gym's.
     expect ann.open_tab("/").texts(css(".stats dd")) == ["3 of 3", "0", "7", "3"]
+  })
+}
+
+test "nobody is listed as able to bring more to such a visit" with scenarios {
+  play(() => {
+    _ = joined("ann").send(listing([0, 0, 0, 0, 0, 0, 1]))
+    dispatcher = signed_in("admin")
+    expect ["Lobby", "Station", "Gym"].map(
+      site => dispatcher.send(Server.vans.could_bring_more(monday, site)).size
+    ) == [0, 0, 1]
   })
 }
 

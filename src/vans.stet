@@ -1,7 +1,8 @@
 // What's in each driver's van today, and where it would sell.
 import calls { Edit }
 import time
-import server/backend { Now, ServerZone, Staff, Tx, User }
+import extra/text_order
+import server/backend { Now, Request, ServerZone, Staff, Tx, User }
 import server/private_rows { Private }
 import ../share/capacity { Room }
 import ../share/load { Day, Load }
@@ -10,7 +11,7 @@ import ./account
 import ./calendar
 import ./earlier_food
 import ./plan
-import ./state { State, Van }
+import ./state { database, State, Van }
 import ./visit { Visit }
 
 // Some of a driver's spare crates, which would sell at this site.
@@ -201,6 +202,42 @@ export query still_to_place(
   }
 
   vans.sorted_by(van => van.name[..])
+}
+
+// Tells the dispatcher whom to ring about this visit. A query that takes `db` can't read the
+// accounts, so this one takes the request, and a screen asks it again every 2 seconds.
+export query could_bring_more(
+  staff: Staff,
+  request: Request,
+  now: Now,
+  date: time.Date,
+  site_id: Text,
+) -> List<SpareCrates> {
+  enabled = database.members().list().items.filter(it => not it.disabled).map(it => it.id)
+  database.read(request, db => lines_for(db, User.of_staff(staff), enabled, date, site_id, now))
+}
+
+// Each line stands alone, as if nobody else added anything.
+fn lines_for(
+  db: State,
+  reader: User,
+  driver_ids: [Text],
+  date: time.Date,
+  site_id: Str,
+  now: Moment,
+) -> List<SpareCrates> {
+  visit = access.visit(db, date, site_id)
+  var lines = List<SpareCrates>()
+  for driver_id in driver_ids {
+    stock = stock_of(db, reader, driver_id, date)
+    if stock.is_empty() { continue }
+    spare = unpledged(db, stock, driver_id, date)
+    load = room_at(db, driver_id, date, site_id, visit, now).share_of(spare)
+    if load.is_empty() { continue }
+    lines.push(SpareCrates { driver_id, name: account.name_of(db, driver_id), load })
+  }
+
+  lines.sorted_by(line => (-line.load.total(), text_order.sort_key(line.name)))
 }
 
 // A list from an earlier day counts as empty.

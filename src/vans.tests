@@ -8,8 +8,8 @@ import ./entries { Entry, Typed, crates_field, filling, join, opening, seen_by, 
 import ./main { play }
 import ./posting { monday, posted, posted_lobby, posted_station }
 
-pub fn listing(by_day: List<Crates>) -> ExportCall<Load> {
-  Server.vans.save(monday, Edit.of(Load {}, Load { by_day }))
+pub fn listing(by_day: List<Crates>, date: time.Date = monday) -> ExportCall<Load> {
+  Server.vans.save(date, Edit.of(Load {}, Load { by_day }))
 }
 
 fn summary(suggestions: [Suggestion]) -> List<Text> {
