@@ -64,7 +64,7 @@
 - The list of what's in a van only guides its driver, and doesn't limit what they pledge. It starts empty each day.
 - Under Drivers, an open visit shows the dispatcher **Could bring more**. It has a line for each driver whose van has unpledged crates that the site would take now, whether or not they've joined it, unless their account is disabled. With no lines, it says "No listed crates would fit and sell here." A finished visit has no list.
 - A line has the driver's name, the total, and the crates by use-by day. Those are as many as fit, earliest date first, with the arrival that the driver has saved at that visit. Each line stands alone, as if nobody else added anything, so the same crates may show at several sites.
-- The largest total is first, and ties go by name, whatever its case. The list follows vans, pledges, accounts and the site without a reload, and 3 pm within a minute, as the grid does.
+- The largest total is first, and ties go by name, whatever its case. The list follows vans, pledges, accounts, the site and 3 pm within a few seconds, without a reload.
 - A visit's list goes by the vans that were listed on its own date, even after TZ is changed.
 - Crates that a driver has counted but not saved are kept on their device, and are marked as unsaved when they come back that day.
 - No two sites have the same name, whatever its case, the spaces between its words, the shape of its apostrophes or any invisible characters. A site is retired and never deleted, so that earlier rosters still make sense.

@@ -1,4 +1,5 @@
-// What the roster says about vans: the user's own, and for a dispatcher everyone's.
+// What the roster and its visits say about vans: the user's own, and for a dispatcher everyone's.
+import avatar { Avatar }
 import icons { Icon }
 import time
 import ../../share/wording
@@ -50,4 +51,32 @@ pub view StillInVans(today: time.Date) {
       </ul>
     </section>
   }
+}
+
+pub view CouldBringMore(date: time.Date, site_id: Text) {
+  live found = Server.vans.could_bring_more(date, site_id)
+
+  <section class="card stack could-bring-more">
+    <h2>"Could bring more"</h2>
+    if @found is some(lines) {
+      if lines.is_empty() {
+        <p class="muted">"No listed crates would fit and sell here."</p>
+      } else {
+        <ul class="list">
+          for line in lines {
+            <li>
+              <Avatar name={line.name}/>
+              <div>
+                <strong>{line.name}</strong>
+                <small>{wording.crates(line.load.total())}</small>
+                <LoadChips date={date} load={line.load}/>
+              </div>
+            </li>
+          }
+        </ul>
+      }
+    } else if @found.failure is some(error) {
+      <p class="danger">{error.message}</p>
+    }
+  </section>
 }

@@ -15,6 +15,7 @@ import ./dispatch_tools { DispatchTools }
 import ./entry_form { EntryForm }
 import ./layout { Shell }
 import ./sales_chart { SalesChart }
+import ./van_summaries { CouldBringMore }
 import ./visit_parts { KeyStatus, LoadChips }
 
 view VisitScreen(date: time.Date, site_id: Text) at "/days/{date}/{site_id}" in Shell {
@@ -55,6 +56,7 @@ view VisitScreen(date: time.Date, site_id: Text) at "/days/{date}/{site_id}" in 
       }
       <div class="stack">
         <Crew visit={@visit}/>
+        if @visit.is_open and @me.is_dispatcher { <CouldBringMore date={date} site_id={site_id}/> }
         <EarlierFood visit={@visit}/>
         <SalesChart visit={@visit}/>
       </div>
