@@ -14,6 +14,7 @@ import ./posting { monday, posted }
 import ./roster
 import ./sites
 import ./state { SiteDetails }
+import ./vans
 
 pub type Person = ann | bo | cy | dispatcher
 
@@ -55,6 +56,7 @@ pub type Step =
   | cancel(by: Person, seen: Map<Person, Pledge>)
   | post(by: Person, space: Int)
   | mark(by: Person, is_sold_out: Bool)
+  | list_van(by: Person, seen: List<Int>, crates: List<Int>)
 
 // The items in the machine, for each use-by day from today on.
 data Machine { items: List<F64> = List.filled(7, 0.0) }
@@ -102,6 +104,7 @@ pub data Model {
   noon_before: Machine = Machine {},              // yesterday's, before its top-up
   delivered_before: List<Pledge> = [],
   pledges: Map<Person, Pledge> = Map(),
+  vans: Map<Person, List<Int>> = Map(),
 }
 
 // A screen doesn't show which crates are late.
@@ -152,6 +155,23 @@ fn Model.has_just_this_room(self, room: [Int]) -> Bool {
   }
 
   true
+}
+
+// The step in which a driver adds these crates to their entry, and changes nothing else.
+fn Model.adding(self, by: Person, more: [Int]) -> Step {
+  seen = @on_screen().get(by)
+  own = seen else Pledge { has_key: false, crates: [] }
+  :pledge(by, seen, Pledge { ..own, crates: (own.crates + more).sorted() })
+}
+
+// Tries each unpledged crate in turn, earliest first, and keeps it if it would be accepted too.
+fn Model.could_bring(self, by: Person) -> List<Int> {
+  var taken = List<Int>()
+  for day in without(@vans.get(by) else [], @pledges.get(by)?.crates else []) {
+    if @after(@adding(by, taken + [day])) is not none { taken.push(day) }
+  }
+
+  taken
 }
 
 fn Model.next_morning(self) -> Model {
@@ -215,6 +235,10 @@ pub fn Model.after(self, step: Step) -> Model? {
       next.is_sold_out = is_sold_out
       is_open and by is :dispatcher
     }
+    :list_van(by, seen, crates) => {
+      next.vans[by] = crates
+      @hour < 24 and seen == (@vans.get(by) else [])
+    }
   }
 
   has_one_key = next.pledges.count((_, pledge) => pledge.has_key) <= 1
@@ -231,8 +255,18 @@ fn choose_week(edit rng: random.Rng) -> List<Int> {
   week
 }
 
+fn choose_crates(count: Int, edit rng: random.Rng) -> List<Int> {
+  List.filled_by(count, _ => [0, 0, 1, 1, 2, 3, 4, 5, 6][rng.below(9)])
+}
+
 // Most steps are ones that this person might really take.
 pub fn Model.choose_step(self, by: Person, edit rng: random.Rng) -> Step {
+  if rng.below(8) == 0 {
+    line = @could_bring(by)
+    if not line.is_empty() and rng.below(2) == 0 { return @adding(by, line) }
+    return :list_van(by, @vans.get(by) else [], choose_crates(rng.below(7), edit rng).sorted())
+  }
+
   runs_the_site = rng.below(10) < if by is :dispatcher { 6 } else { 1 }
   if runs_the_site {
     if not @is_posted and rng.below(4) > 0 { return :post(by, 1 + rng.below(8)) }
@@ -254,7 +288,7 @@ pub fn Model.choose_step(self, by: Person, edit rng: random.Rng) -> Step {
     return :remove(by, driver, seen)
   }
 
-  added = List.filled_by(rng.below(4), _ => [0, 0, 1, 1, 2, 3, 4, 5, 6][rng.below(9)])
+  added = choose_crates(rng.below(4), edit rng)
   seen = @on_screen().get(by)
   kept = if seen is some(own) and rng.below(2) == 0 {
     own.crates[..rng.below(own.crates.size + 1)].list()
@@ -282,9 +316,14 @@ pub fn open_depot() -> Depot {
 
 fn Depot.id(self, person: Person) -> Text { @people[Int(person)].1 }
 
-fn entry_for(pledge: Pledge) -> Entry {
+fn load_of(crates: [Int]) -> Load {
   var load = Load {}
-  for day in pledge.crates { load.by_day[day] += 1 }
+  for day in crates { load.by_day[day] += 1 }
+  load
+}
+
+fn entry_for(pledge: Pledge) -> Entry {
+  load = load_of(pledge.crates)
   arrives = if pledge.arrival_hour is some(hour) { time.TimeOfDay.of(hour, 0, 0) } else { none }
   Entry { duty: if pledge.has_key { :key_holder } else { :filler }, load, arrives }
 }
@@ -341,10 +380,21 @@ fn Depot.send(self, step: Step) -> Reply {
     :mark(by, is_sold_out) => {
       @client(by).post_call(Server.posting.set_sold_out(@date, @site_id, is_sold_out))
     }
+    :list_van(by, seen, crates) => {
+      @client(by).post_call(Server.vans.save(@date, Edit.of(load_of(seen), load_of(crates))))
+    }
   }
 }
 
-// Whether the day's roster, as Ann sees it, is what the model says.
+fn Depot.lists_who_could_bring_more(self, model: Model) -> Bool {
+  by_name: List<Person> = [:dispatcher, :ann, :bo, :cy]  // The dispatcher's name is Admin.
+  lines = by_name.map(by => (@id(by), load_of(model.could_bring(by))))
+  sent = @client(:dispatcher).send(Server.vans.could_bring_more(@date, @site_id))
+  sent.map(line => (line.driver_id, line.load))
+    == lines.filter(line => line.1.total() > 0).sorted_by(line => -line.1.total())
+}
+
+// Whether the day's roster, as Ann sees it, and the dispatcher's list are what the model says.
 pub fn Depot.shows(self, model: Model) -> Bool {
   visits = @client(:ann).send(Server.roster.on_date(@date)).visits
   visit = visits.first() else return not model.is_posted
@@ -361,6 +411,7 @@ pub fn Depot.shows(self, model: Model) -> Bool {
     and model.has_just_this_room(room_of(visit))
     and visit.is_confirmed == (holder is not none)
     and visit.key_holder?.signup.driver_id == holder.map(person => @id(person))
+    and @lists_who_could_bring_more(model)
 }
 
 test "through a whole day, the server accepts and shows just what the model does" (seed: Int)
@@ -369,7 +420,7 @@ test "through a whole day, the server accepts and shows just what the model does
   play(() => {
     depot = open_depot()
     var model = Model {}, rng = random.new(seed), old_screen = Model {}
-    for (hour, step_count) in [(9, 80), (15, 60), (24, 20)] {
+    for (hour, step_count) in [(9, 92), (15, 69), (24, 23)] {
       move_clock((hour - model.hour) * 1h)
       model.hour = hour
       kill()
@@ -393,7 +444,7 @@ test "over ten days, a pledge is taken just if it makes no food expire" (seed: I
   play(() => {
     var depot = open_depot(), model = Model {}, rng = random.new(seed)
     for _ in 0..10 {
-      step_count = [0, 10, 20, 20][rng.below(4)]
+      step_count = [0, 12, 23, 23][rng.below(4)]
       for (hour, time_to_next) in [(9, 6h), (15, 18h)] {
         model.hour = hour
         for _ in 0..step_count {

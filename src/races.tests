@@ -30,7 +30,7 @@ test "whatever four people do at once, it's as if they had taken turns" (seed: I
     depot = open_depot()
     var model = Model {}, rng = random.new(seed)
     simulate(only: [], () => {
-      for _ in 0..40 {
+      for _ in 0..46 {
         steps = Person.all.map(person => model.choose_step(person, edit rng))
         answers = tasks.map(steps, step => (step, depot.accepts(step)))
         possible = outcomes(model, answers).first_where(outcome => depot.shows(outcome))
