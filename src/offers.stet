@@ -60,6 +60,38 @@ pub proof fn offers_to_add_are_honored(
   entries_add_up(visit, driver_id, saved)
 }
 
+// So a driver who adds just what's offered, and changes nothing else, is accepted, whether or not
+// they've joined, and whichever of their crates were late.
+pub proof fn adding_an_offer_is_accepted(
+  visit: Visit,
+  driver_id: Text,
+  more: Load,
+  total: Load,
+  earlier: Shelf,
+  now: Moment,
+) {
+  spec saved = visit.entries.get(driver_id) else SavedEntry {}
+
+  require visit.key_holder_count() <= 1 and not more.is_empty()
+  require visit.would_take(more, visit.entries.get(driver_id)?.arrives, earlier, now)
+  require every day: Day {
+    total.by_day[day] == saved.load.by_day[day] + more.by_day[day]
+  }
+
+  spec entry = Entry { ..saved.entry(), load: total }
+  claim now < visit.hours.closes and visit.should_accept(driver_id, entry, earlier, now)
+
+  loads_add_up(total, saved.load, more)
+  if not visit.entries.has(driver_id) {
+    offers_are_honored(visit, driver_id, total, none, earlier, now)
+  } else if now >= visit.hours.last_call or (saved.arrives?.hour else 0) >= 15 {
+    offers_to_add_are_honored(visit, driver_id, saved, more, total, earlier, now)
+  } else {
+    prove every day: Day { visit.to_save(driver_id, entry, now).late().due_by(day) == 0 }
+    entries_add_up(visit, driver_id, saved)
+  }
+}
+
 proof fn loads_add_up(total: Load, one: Load, other: Load) {
   require every day: Day { total.by_day[day] == one.by_day[day] + other.by_day[day] }
   claim every day: Day { total.due_by(day) == one.due_by(day) + other.due_by(day) }
