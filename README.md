@@ -2,7 +2,7 @@
 
 Vending drivers sign up to refill sites with their leftover fresh food, capped by what each site can sell before it expires.
 
-The dispatcher keeps each site's sales by weekday and the dates that it's closed, and posts the sites that need a top-up. Drivers join one as its key holder or as a filler, and pledge crates by use-by day. One grid shows the pledges, the room that's left for each day, and the sites that lack a key holder. A driver who lists what's in their van gets a plan of where it would sell in time. NOTES.md has the rules, the sales estimate and the open questions.
+The dispatcher keeps each site's sales by weekday and the dates that it's closed, and posts the sites that need a top-up. Drivers join one as its key holder or as a filler, and pledge crates by use-by day. One grid shows the pledges, the room that's left for each day, and the sites that lack a key holder. A driver who lists what's in their van gets a plan of where it would sell in time, and an open visit's screen shows the dispatcher who could bring more to it. NOTES.md has the rules, the sales estimate and the open questions.
 
 ## What the caps can't know
 The caps allow for shut days, for food that's left from earlier top-ups, and for crates that come from 3 pm on, but they go by an estimate.
@@ -47,6 +47,7 @@ These are proved of the functions that decide. That they're called with the righ
 - A visit with no pledges is within its caps, whatever its earlier food.
 - The room for a use-by day is exact: that many crates fit, and one more doesn't.
 - The crates that a visit would take are just those that are then accepted, in a new entry or added to a driver's own (src/offers.stet). For the second, it's only tested that a saved entry has no late crates before 3 pm unless its arrival is late.
+- Each line of **Could bring more** has crates that its driver has spare, and that the visit would take now with their saved arrival. Adding just those to their entry, or joining with them, is accepted (src/offers.stet). A spare crate is only left out if the line's crates that are due by its day fill the room, and a driver only if none of theirs would fit. The largest total is first (src/vans.stet). Working out what's spare, leaving out disabled accounts, the names and the order of ties are only tested.
 - As an entry is saved, all its crates are late if it arrives from 3 pm. Otherwise none are before the last call, and from then it's those beyond the ones that were on time.
 - No other way of sharing the crates among the sites places more of them than the plan does (src/plan.stet). That doesn't say that it has the fewest stops.
 - A van's list can be opened only for its driver or a dispatcher.
@@ -68,6 +69,7 @@ These are checked on every change that could break them, which isn't saved if it
 - That a screen that's out of date can't overwrite or remove what it hasn't shown.
 - Lost replies, crashes and restarts.
 - That no reply tells one driver what's in another's van.
+- That **Could bring more** holds no room, and that looking at it changes nothing. src/model.tests also compares it, after every step, with trying each van's crates one at a time.
 - Showing notices, and accounts.
 
 Whether a site really sells as the estimate says is neither proved nor tested.
