@@ -7,7 +7,8 @@ The dispatcher keeps each site's sales by weekday and the dates that it's closed
 ## What the caps can't know
 The caps allow for shut days, for food that's left from earlier top-ups, and for crates that come from 3 pm on, but they go by an estimate.
 - The app can't see real sales, or any stock that didn't come through this roster. If a machine is really empty, the dispatcher can press **Mark earlier food sold out** on its visit.
-- An on-time crate gets the whole afternoon's sales, even if it arrives at 2:59 pm.
+- An on-time crate gets the whole afternoon's sales, even if it arrives at 2:59 pm, or the key holder doesn't come until the evening.
+- A visit's food only counts on later days if it still has a key holder at midnight. If they withdraw or are disabled after the delivery, or the visit is canceled then, that food is forgotten.
 - Between visits, earlier food sells at the previous visit's figures. If a site stops opening on a weekday, close the next such date too.
 
 ## Starting it
@@ -19,37 +20,50 @@ Open http://127.0.0.1:8081, sign in as that admin, and press **Load sample sites
 `stet test` runs the tests, and `stet prove` the proofs. The tests and `--watch` need Node 22.15 or later, the page's tests need Chromium, and test/races.py needs Python 3.9 or later.
 
 ## What's proved
-These hold for every mutation, including any that's added later, and are also checked as each change is saved (src/state.stet). No change may skip their proofs. They're about changes, so they say nothing of rows that an older release saved.
-- No change takes a visit's pledges over its space, or over what it can sell by their dates. Within those caps, the estimated sales leave just as much to expire each day as if nothing had been pledged, with the earlier food on sale too and late crates from the next morning (src/no_waste.stet). Working out that earlier food is only tested.
-- If a visit was saved over its caps, it can only lose entries, be marked sold out, be canceled or be brought within them. The excess never grows.
+A visit's **caps** are its site's space and what the site can sell by each use-by day. **Earlier food** is what's left there from earlier top-ups. A crate is **late** if it's added or arrives from 3 pm on, and then goes on sale the next morning.
+
+The proofs below take four things as given, which are only tested:
+- how much earlier food a visit has
+- which of a van's crates are spare, meaning not yet pledged
+- that a visit's 3 pm and midnight are the depot's own
+- who is signed in, and with what role.
+
+### Every change that's saved
+These hold for any change, including kinds that are added later, and are checked again as each is saved (src/state.stet). They say nothing of what an older release saved.
+- No change takes a visit's pledges over its caps.
+- By the estimate, pledges that are within the caps make no more food expire on any day, whether it's their own or earlier food (src/no_waste.stet). The estimate has the limits under "What the caps can't know".
+- A visit that an older release left over its caps never gets further over them. It can only lose entries, be marked sold out, be canceled or be brought within them.
 - No change gives a visit a second key holder, or a filler with no crates.
-- From a visit's last call, no driver's crates that expire that day go up, and nor do their on-time crates for any day.
-- Only a dispatcher sets or removes the sold-out mark. The earlier food that's saved with a visit is the estimate's, and nobody edits it.
-- A visit is posted with its site's week and closed dates, and follows those while it's open. A day that's shut adds no room, for late crates or others, and any other day counts for its own weekday's figure (src/shut_claims.stet).
+- From 3 pm, no driver adds crates that expire that day, and no more of their crates count as on time.
+- Nobody edits a visit's earlier food, and only a dispatcher marks it sold out or undoes that.
+- A visit goes by its site's week and closed dates for as long as it's open. A shut day adds no room, and any other day counts for its own weekday's figure (src/shut_claims.stet).
 - No site is posted on a day that it's shut, and no open visit's day is made shut.
-- No date is closed or reopened once it has ended everywhere on Earth, or the site's visit on it has closed.
+- No date is closed or reopened once it has ended everywhere on Earth, or the site's visit on it is over.
 - A retired site isn't posted, and a site with an open visit isn't retired.
-- Only its driver writes an entry, and only they or a dispatcher can remove it. If someone else removes it, or cancels the visit, a notice is saved for the driver. Only a dispatcher leaves a notice, and only its driver removes it.
-- Only a dispatcher adds or changes a site, which includes its week and closed dates, and posts, resizes or cancels a visit.
-- No visit is posted, changed or canceled from its closing time on, and its hours never move.
+- Only its driver writes an entry, and only they or a dispatcher can remove it.
+- If someone else removes a driver's entry, or cancels the visit, a notice is saved for them. Only a dispatcher leaves a notice, and only its driver removes it. That the driver is shown it is only tested.
+- Only a dispatcher adds or changes a site, its week or its closed dates, and posts, resizes or cancels a visit.
+- Once a visit's day is over, it isn't posted, changed or canceled. Its 3 pm and midnight never move.
 - Only its driver changes what's in a van.
 
-Those rules can't read the server's time zone. That the last call and the closing time are the depot's own 3 pm and midnight is only tested.
+### The server's answers
+These are about what the server is sent and what it replies, and not about what the page shows.
+- From an up-to-date screen, an entry for an open visit is saved just as it was sent. It's refused only if it's over a cap, has more late crates than would sell, takes a key that's held, or is a filler's with no crates. A refused entry changes nothing (src/entry_claims.stet).
+- A withdrawal or a release that succeeds takes the driver off the visit, and disabling a driver takes them off every open visit. That a release or a disabling leaves the other drivers on is only tested.
+- A closing or reopening that's accepted changes just its own dates at its own site, from today to at most 365 days ahead. That a valid one is accepted, and that a refused one saves nothing, is only tested.
+- The roster calls a visit confirmed exactly when it has a key holder, and gives that person's name. Its pledged total is what's saved, and the grid's room is just what the visit would take now from someone who gives no arrival time. That every visit and every other driver is listed is only tested.
+- Each site that a driver's plan suggests is on the roster, and would take those crates now, with the arrival that they've saved there. It's called confirmed exactly when it has a key holder.
+- The plan puts each spare crate in one stop, or leaves it over. A crate is only left over if no site would take it after those stops.
 
-These are proved of the server's exports. They stop at the values that an export is given and returns.
-- From an up-to-date screen, an entry for an open visit is saved just as it was sent, unless it's over a cap, which includes the one on late crates, takes a key that's held, or is a filler's with no crates. A refused one changes nothing. A withdrawal or release that succeeds leaves the driver off the visit, and disabling a driver leaves them on no visit that's under way (src/entry_claims.stet).
-- A closing or reopening that's accepted runs from the depot's today to at most 365 days ahead, and changes just those dates at that site. That a valid run is accepted, and that a refused one saves nothing, is only tested.
-- Each visit on the roster is sent as confirmed exactly when it has a key holder, and with that person's name. Its pledged total agrees with what's saved, and the grid's room fits just the crates that it would take now with no arrival time. That every visit and every other driver is listed is only tested, and so is the room in the pledge form.
-- Each site that's suggested for a van is on the roster, would take those crates now with the driver's saved arrival, and is called confirmed exactly when it has a key holder.
-- Each of a van's spare crates is in one stop of the plan, or is left over. It's only left over if no site would take it after those stops. Working out what's spare is only tested.
-
-These are proved of the functions that decide. That they're called with the right values is only tested.
+### The calculations
+These are proved of the code that works them out. That the server gives it the right values, and passes on its answers, is only tested.
 - A visit with no pledges is within its caps, whatever its earlier food.
 - The room for a use-by day is exact: that many crates fit, and one more doesn't.
-- The crates that a visit would take are just those that are then accepted, in a new entry or added to a driver's own (src/offers.stet). For the second, it's only tested that a saved entry has no late crates before 3 pm unless its arrival is late.
-- Each line of **Could bring more** has crates that its driver has spare, and that the visit would take now with their saved arrival. Adding just those to their entry, or joining with them, is accepted (src/offers.stet). A spare crate is only left out if the line's crates that are due by its day fill the room, and a driver only if none of theirs would fit. The largest total is first (src/vans.stet). Working out what's spare, leaving out disabled accounts, the names and the order of ties are only tested.
-- As an entry is saved, all its crates are late if it arrives from 3 pm. Otherwise none are before the last call, and from then it's those beyond the ones that were on time.
-- No other way of sharing the crates among the sites places more of them than the plan does (src/plan.stet). That doesn't say that it has the fewest stops.
+- The room that's offered is accepted, in a new entry or added to a driver's own, if nothing else has changed (src/offers.stet). That no more is accepted is proved too, except that for an addition before 3 pm it's partly only tested.
+- Each line of **Could bring more** has only its driver's spare crates, and as many as the visit would take now, earliest date first. It goes by their saved arrival. A driver has no line only if none of their spare crates would fit, and the largest total is first (src/vans.stet). Leaving out disabled accounts, the names and the order of ties are only tested.
+- A driver who adds just their line's crates is accepted, if nothing else has changed (src/offers.stet). That's for one line at a time, so two drivers' lines may not both fit.
+- When an entry is saved with an arrival of 3 pm or later, all its crates are late. Otherwise only those that were added from 3 pm, or were still late then, are.
+- No other way of sharing a van's spare crates among the sites places more of them than the plan does (src/plan.stet). The plan may not have the fewest stops, and it counts sites that have no key holder yet.
 - A van's list can be opened only for its driver or a dispatcher.
 
 ## What's checked at run time
