@@ -1,11 +1,11 @@
 import calls { Seen }
 import test_tabs { css }
-import server/scenarios { becomes_true, wait }
+import server/scenarios { becomes_true, kill, move_clock, start, wait }
 import ./account { joined, signed_in }
 import ./entries { Signup, filling, join, opening, removing_first, seen_by, visit_tab }
 import ./main { play }
 import ./people { invited }
-import ./posting { monday, posted_lobby, posted_station }
+import ./posting { add_site, monday, posted_lobby, posted_station, tuesday }
 
 test "a released driver is told, until they dismiss the notice" with scenarios, test_tabs {
   play(() => {
@@ -107,5 +107,54 @@ test "disabling a driver releases their entries, and nobody else's" with scenari
     dispatcher.send(Server.people.set_disabled(ann_id, true))
     expect seen_by(bo, lobby).pledged == 0
     expect seen_by(bo, station).pledged == 2 and not seen_by(bo, station).is_confirmed
+  })
+}
+
+// ## After TZ is corrected
+
+fn restart_in(zone: Str) {
+  kill()
+  start(["TZ={zone}"])
+}
+
+test "a driver is told that yesterday's open visit is canceled, until they join today's"
+    with scenarios, test_tabs {
+  play(() => {
+    move_clock(13h)  // It's 10 pm on Monday in UTC, and 8 am on Tuesday in Brisbane.
+    (dispatcher, ann) = (signed_in("admin"), joined("ann"))
+    station = posted_station(dispatcher)
+    join(ann, station, opening(2, 1))
+    restart_in("AEST-10")
+    tab = ann.open_tab("/")
+    crew = Seen.of([seen_by(dispatcher, station).crew[0].signup].list())
+    dispatcher.send(Server.posting.cancel(monday, station, crew))
+    expect becomes_true(15s, () => tab.is_visible("The dispatcher canceled the visit to Station."))
+
+    dispatcher.send(Server.posting.post(tuesday, station, 8))
+    join(ann, station, opening(2, 1), date: tuesday)
+    expect becomes_true(15s, () => tab.count(css(".notice-list .alert")) == 0)
+  })
+}
+
+test "a driver who is released from tomorrow's open visit is told at once, and only once"
+    with scenarios, test_tabs {
+  play(() => {
+    move_clock(16h)  // It's 1 am on Tuesday in UTC, and 8 pm on Monday in New York.
+    (dispatcher, ann, bo) = (signed_in("admin"), joined("ann"), joined("bo"))
+    station = add_site(dispatcher, "Station", 120)
+    dispatcher.send(Server.posting.post(tuesday, station, 8))
+    join(ann, station, opening(2, 1), date: tuesday)
+    restart_in("EST5")
+    tab = ann.open_tab("/")
+    signup = Seen.of(seen_by(dispatcher, station, tuesday).crew[0].signup)
+    dispatcher.send(Server.entries.remove(tuesday, station, signup))
+    expect becomes_true(15s, () => tab.is_visible("The dispatcher released you from Station."))
+    expect bo.open_tab("/").count(css(".notice-list .alert")) == 0
+
+    tab.click("Dismiss the notice about Station")
+    expect tab.count(css(".notice-list .alert")) == 0
+    move_clock(12h)
+    tab.reload()
+    expect tab.is_visible("Tuesday, March 2, 2027") and tab.count(css(".notice-list .alert")) == 0
   })
 }
