@@ -1,11 +1,12 @@
 import calls { Seen }
 import test_tabs { css }
-import server/scenarios { becomes_true, kill, move_clock, start, wait }
+import server/scenarios { TestClient, becomes_true, kill, move_clock, start, wait }
 import ./account { joined, signed_in }
 import ./entries { Signup, filling, join, opening, removing_first, seen_by, visit_tab }
 import ./main { play }
 import ./people { invited }
 import ./posting { add_site, monday, posted_lobby, posted_station, tuesday }
+import ./roster
 
 test "a released driver is told, until they dismiss the notice" with scenarios, test_tabs {
   play(() => {
@@ -156,5 +157,71 @@ test "a driver who is released from tomorrow's open visit is told at once, and o
     move_clock(12h)
     tab.reload()
     expect tab.is_visible("Tuesday, March 2, 2027") and tab.count(css(".notice-list .alert")) == 0
+  })
+}
+
+type HoursAhead = Int where -12 <= it <= 14
+type Hour = Int where 0 <= it <= 23
+type Loss = released | canceled | disabled
+type Ending = left_alone | dismissed | joined_again
+
+fn restart_ahead_by(hours: HoursAhead) { restart_in("DEPOT{-hours}") }
+
+fn today_for(client: TestClient) -> time.Date { client.send(Server.roster.on_date(none)).date }
+
+fn notices_of(name: Str) -> List<Notice> { signed_in(name).send(Server.dispatch_notices.mine()) }
+
+test "in any zones, a driver who loses their entry is told for as long as the visit would be open" (
+  zones: [HoursAhead; 3],
+  posted_after: Hour,
+  loss: Loss,
+  ending: Ending,
+  is_zone_changed: Bool,
+) with scenarios {
+  set_time_limit(2m)
+  play(() => {
+    restart_ahead_by(zones[0])
+    move_clock(posted_after * 1h)
+    hours_left = 24 - (9 + posted_after + zones[0]).floor_mod(24)
+    (dispatcher, (ann, ann_id), _) = (signed_in("admin"), invited("ann"), joined("bo"))
+    (date, station) = (today_for(dispatcher), add_site(dispatcher, "Station", 120))
+    dispatcher.send(Server.posting.post(date, station, 8))
+    join(ann, station, opening(0, 1), date: date)
+    signup = seen_by(dispatcher, station, date).crew[0].signup
+
+    if is_zone_changed { restart_ahead_by(zones[1]) }
+    match loss {
+      :released => dispatcher.send(Server.entries.remove(date, station, Seen.of(signup)))
+      :canceled => dispatcher.send(Server.posting.cancel(date, station, Seen.of([signup].list())))
+      :disabled => {
+        dispatcher.send(Server.people.set_disabled(ann_id, true))
+        dispatcher.send(Server.people.set_disabled(ann_id, false))
+      }
+    }
+
+    reason: Reason = if loss is :canceled { :canceled } else { :released }
+    notice = Notice { site_id: station, date, site_name: "Station", reason }
+    expect notices_of("ann") == [notice] and notices_of("bo").is_empty()
+
+    match ending {
+      // Joining another site doesn't count.
+      :left_alone => {
+        (today, gym) = (today_for(dispatcher), add_site(dispatcher, "Gym", 120))
+        dispatcher.send(Server.posting.post(today, gym, 8))
+        join(signed_in("ann"), gym, opening(0, 1), date: today)
+      }
+      :dismissed => signed_in("ann").send(Server.dispatch_notices.dismiss(date, station))
+      :joined_again => {
+        open_date = if loss is :canceled { today_for(dispatcher) } else { date }
+        if loss is :canceled { dispatcher.send(Server.posting.post(open_date, station, 8)) }
+        join(signed_in("ann"), station, opening(0, 1), date: open_date)
+      }
+    }
+
+    if is_zone_changed { restart_ahead_by(zones[2]) }
+    move_clock(hours_left * 1h - 1m)
+    expect notices_of("ann") == if ending is :left_alone { [notice].list() } else { [] }
+    move_clock(1m)
+    if not is_zone_changed { expect notices_of("ann").is_empty() }
   })
 }
