@@ -16,7 +16,7 @@
 10. Late crates go on sale the next morning. For each use-by day, all drivers' late crates that are due by then also fit the sales from that morning until then, so none is dated today. Crates that were pledged on time stand after 3 pm.
 11. A filler brings at least one crate.
 12. While a visit is open, it goes by its site's week and closed dates, and its site isn't retired. A finished visit keeps the figures, the shut days and the chart that it had.
-13. A driver whose entry someone else removes, or whose visit is canceled, gets a notice.
+13. A driver whose entry someone else removes, or whose visit is canceled, is shown a notice, even after TZ is changed.
 14. A site is only posted once all its other visits have closed, and never behind a later one, even after TZ is changed.
 15. No pledge is accepted that, by the estimate, makes any food expire, whether its own, another driver's or an earlier top-up's.
 16. The room that's offered is the room that's accepted.
@@ -59,7 +59,7 @@
 - The grid's room, the form and the chart mark shut days in words. A visit's screen gives the week's figures.
 - Join and the arrival time stay in view while their form is, on a phone too.
 - If a visit that was saved under a looser estimate is over its caps, its pledges stand and it offers no room. Drivers can still leave or be released, and it can be marked sold out, but any other change has to bring it within them. A change to its site that leaves its seven days as they were isn't stopped.
-- A driver sees a notice for the rest of that day, until they dismiss it or join that site again.
+- A notice shows at once, whatever its visit's date. It goes when the driver dismisses it or joins that site again, on any date. Otherwise it lasts until its date is over and its visit would have closed, which are both at midnight unless TZ has changed. One that an older release saved goes by its date alone.
 - Disabling someone's account releases their entries at every visit that's still open.
 - The list of what's in a van only guides its driver, and doesn't limit what they pledge. It starts empty each day.
 - Under Drivers, an open visit shows the dispatcher **Could bring more**. It has a line for each driver whose van has unpledged crates that the site would take now, whether or not they've joined it, unless their account is disabled. With no lines, it says "No listed crates would fit and sell here." A finished visit has no list.

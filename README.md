@@ -41,7 +41,7 @@ These hold for any change, including kinds that are added later, and are checked
 - No date is closed or reopened once it has ended everywhere on Earth, or the site's visit on it is over.
 - A retired site isn't posted, and a site with an open visit isn't retired.
 - Only its driver writes an entry, and only they or a dispatcher can remove it.
-- If someone else removes a driver's entry, or cancels the visit, a notice is saved for them. Only a dispatcher leaves a notice, and only its driver removes it. That the driver is shown it is only tested.
+- If someone else removes a driver's entry, or cancels the visit, a notice is saved for them, with the time that the visit closes. Only a dispatcher leaves a notice, and only its driver removes it.
 - Only a dispatcher adds or changes a site, its week or its closed dates, and posts, resizes or cancels a visit.
 - Once a visit's day is over, it isn't posted, changed or canceled. Its 3 pm and midnight never move.
 - Only its driver changes what's in a van.
@@ -51,6 +51,7 @@ These are about what the server is sent and what it replies, and not about what 
 - From an up-to-date screen, an entry for an open visit is saved just as it was sent. It's refused only if it's over a cap, has more late crates than would sell, takes a key that's held, or is a filler's with no crates. A refused entry changes nothing (src/entry_claims.stet).
 - A withdrawal or a release that succeeds takes the driver off the visit, and disabling a driver takes them off every open visit. That a release or a disabling leaves the other drivers on is only tested.
 - A closing or reopening that's accepted changes just its own dates at its own site, from today to at most 365 days ahead. That a valid one is accepted, and that a refused one saves nothing, is only tested.
+- A saved notice is sent to its driver at least until its visit would have closed, whatever TZ is (src/dispatch_notices.stet). When it goes is only tested.
 - The roster calls a visit confirmed exactly when it has a key holder, and gives that person's name. Its pledged total is what's saved, and the grid's room is just what the visit would take now from someone who gives no arrival time. That every visit and every other driver is listed is only tested.
 - Each site that a driver's plan suggests is on the roster, and would take those crates now, with the arrival that they've saved there. It's called confirmed exactly when it has a key holder.
 - The plan puts each spare crate in one stop, or leaves it over. A crate is only left over if no site would take it after those stops.
@@ -75,7 +76,7 @@ These are checked on every change that could break them, which isn't saved if it
 
 ## What's only tested
 - Working out a visit's earlier food, including the dates that turned out closed. src/model.tests compares it with a machine that sells half a day at a time, through ten days of random steps.
-- That rosters from before earlier food and lateness counted keep their pledges, and that saved sites and visits get their one figure on every day (src/old_rosters.tests).
+- That rosters from before earlier food and lateness counted keep their pledges, that older notices still show, and that saved sites and visits get their one figure on every day (src/old_rosters.tests).
 - The day that a refusal names, and the shut days that it lists.
 - Everything on the page, including its figures, its chart, its marks on shut days, its wording and the key holder that it names.
 - Calls that arrive together. The store saves one change at a time, which the proofs take on trust. Each simulated race runs some 200 times or more, and one checks that whatever four people do at once is as if they had taken turns (src/races.tests). test/races.py runs 250 races of twelve drivers against the built server on four cores, and then kills and restarts it.
@@ -84,7 +85,8 @@ These are checked on every change that could break them, which isn't saved if it
 - Lost replies, crashes and restarts.
 - That no reply tells one driver what's in another's van.
 - That **Could bring more** holds no room, and that looking at it changes nothing. src/model.tests also compares it, after every step, with trying each van's crates one at a time.
-- Showing notices, and accounts.
+- That the page shows a notice, and that it goes at midnight, or when its driver dismisses it or joins that site again. src/dispatch_notices.tests draws the time zones.
+- Accounts.
 
 Whether a site really sells as the estimate says is neither proved nor tested.
 

@@ -160,6 +160,20 @@ test "a driver who is released from tomorrow's open visit is told at once, and o
   })
 }
 
+test "a notice that's showing outlasts the depot's new midnight" with scenarios {
+  play(() => {
+    (dispatcher, ann) = (signed_in("admin"), joined("ann"))
+    station = posted_station(dispatcher)
+    join(ann, station, filling(3, 1))
+    dispatcher.send(removing_first(seen_by(dispatcher, station)))
+    restart_in("CET-1")
+    move_clock(15h - 1m)
+    expect ann.send(Server.dispatch_notices.mine()).size == 1
+    move_clock(1m)
+    expect ann.send(Server.dispatch_notices.mine()).is_empty()
+  })
+}
+
 type HoursAhead = Int where -12 <= it <= 14
 type Hour = Int where 0 <= it <= 23
 type Loss = released | canceled | disabled

@@ -12,7 +12,7 @@ import ./access
 import ./account
 import ./calendar
 import ./earlier_food
-import ./state { State }
+import ./state { SavedNotice, State }
 import ./visit { Refusal, SavedEntry, Visit }
 
 pub type Duty = visit.Duty
@@ -41,7 +41,18 @@ export mutation save(
   }
 
   db.visits.put((date, site_id), visit)
-  db.notices.remove((tx.user_id, date, site_id))
+
+  // After TZ is changed, a notice about this site may have another date.
+  spec earlier_notices = db.notices
+  for key in db.notices.all().under(tx.user_id).keys() {
+    invariant every any_key: (Text, time.Date, Text) {
+      identical(db.notices.row(any_key), earlier_notices.row(any_key))
+        or (any_key.0 == tx.user_id and db.notices.row(any_key) is none)
+    }
+
+    if key.2 == site_id { db.notices.remove(key) }
+  }
+
   entry
 }
 
@@ -59,7 +70,13 @@ export mutation remove(
   entry = visit.entries.get(driver_id)?.entry() else return
   seen.check_unchanged(Signup { driver_id, entry })
   db.visits.put((date, site_id), visit.without(driver_id))
-  if driver_id != tx.user_id { db.notices.put((driver_id, date, site_id), :released) }
+  if driver_id != tx.user_id {
+    db.notices.put((driver_id, date, site_id), release_from(visit))
+  }
+}
+
+fn release_from(visit: Visit) -> SavedNotice {
+  SavedNotice { reason: :released, closes: visit.hours.closes }
 }
 
 // A driver who can no longer sign in mustn't keep a visit confirmed, or hold room that others need.
@@ -90,7 +107,7 @@ pub fn release_everywhere(edit db: State, tx: Tx, driver_id: Str) {
         or (original.row(any_key) is some(was)
           and tx.now < was.hours.closes
           and identical(db.visits.row(any_key), some(was.without(driver_id)))
-          and db.notices.row((driver_id, any_key.0, any_key.1)) is not none)
+          and db.notices.row((driver_id, any_key.0, any_key.1)) == release_from(was))
     }
 
     invariant every notice_key: (Text, time.Date, Text) {
@@ -100,7 +117,7 @@ pub fn release_everywhere(edit db: State, tx: Tx, driver_id: Str) {
     visit = original.get(key) else continue
     if tx.now >= visit.hours.closes or not visit.entries.has(driver_id) { continue }
     db.visits.put(key, visit.without(driver_id))
-    db.notices.put((driver_id, key.0, key.1), :released)
+    db.notices.put((driver_id, key.0, key.1), release_from(visit))
   }
 }
 

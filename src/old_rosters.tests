@@ -2,19 +2,22 @@
 // one that's over a cap, so these scenes first write them to a store that has no rules.
 import test_tabs { css }
 import time
+import server/members
 import server/rules
 import server/saved_state
 import server/scenarios
 import server/store
 import ../share/load { Load }
 import ./account { joined, signed_in }
+import ./dispatch_notices
 import ./earlier_food { post_again }
 import ./entries { filling, joining, removing_first, room_of, seen_by, visit_tab }
 import ./lateness { room_in_form }
 import ./main
 import ./posting { monday }
+import ./roles { Role }
 import ./sites
-import ./state { store_options }
+import ./state { Reason, store_options }
 import ./vans { listing }
 import ./visit { Hours, SavedEntry }
 
@@ -27,6 +30,7 @@ data Visit { capacity: Capacity, hours: Hours, entries: Map<Text, SavedEntry> = 
 type Unruled {
   sites: store.Table<Text, Site> = store.Table(),
   visits: store.Table<(time.Date, Text), Visit> = store.Table(),
+  notices: store.Table<(Text, time.Date, Text), Reason> = store.Table(),
 }
 
 Unruled is store.Tables
@@ -64,6 +68,21 @@ fn save_old_rosters() {
 
       saved.add("Gym", 10, 0, SavedEntry {})
     })
+
+    rank = Role.admin.rank()
+    members.add_admin_from_env_with(
+      "ADMIN_EMAIL",
+      "ADMIN_PASSWORD",
+      database,
+      rank,
+      (draft, admin) => {
+        draft.state.notices.put(
+          (admin.id, time.Date { year: 2027, month: 2, day: 28 }, "Gym"),
+          :released,
+        )
+        draft.state.notices.put((admin.id, monday, "Lobby"), :canceled)
+      },
+    )
   }
 }
 
@@ -141,5 +160,16 @@ test "a saved site and its visit have their one figure on all seven days" with s
     expect site.details.name == "Lobby" and site.details.week.sales == [10, 10, 10, 10, 10, 10, 10]
     expect visit.capacity.outlook.usual == [10, 10, 10, 10, 10, 10, 10]
     expect room_of(visit) == [0, 1, 2, 2, 3, 4, 5]
+  })
+}
+
+test "a saved notice keeps its reason, and goes at midnight" with scenarios {
+  play(() => {
+    scenarios.move_clock(15h - 1m)
+    admin = signed_in("admin")
+    expect admin.send(Server.dispatch_notices.mine()).map(it => (it.site_name, it.reason))
+      == [("Lobby", :canceled)]
+    scenarios.move_clock(1m)
+    expect admin.send(Server.dispatch_notices.mine()).is_empty()
   })
 }

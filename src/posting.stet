@@ -9,7 +9,7 @@ import ./calendar
 import ./earlier_food
 import ./entries { Signup }
 import ./site_rules
-import ./state { State }
+import ./state { SavedNotice, State }
 import ./visit { Visit }
 
 // `date` is the day that the dispatcher's screen was showing, which may be over by now.
@@ -92,22 +92,23 @@ export mutation cancel(
   site_id: Text,
   crew: Seen<List<Signup>>,
 ) {
-  saved = access.open_visit(db, date, site_id, now).entries
-  driver_ids = saved.keys().sorted()
+  visit = access.open_visit(db, date, site_id, now)
+  driver_ids = visit.entries.keys().sorted()
   crew.check_unchanged(driver_ids.map(driver_id => Signup {
     driver_id,
-    entry: saved[driver_id].entry(),
+    entry: visit.entries[driver_id].entry(),
   }))
 
   db.visits.remove((date, site_id))
+  notice = SavedNotice { reason: :canceled, closes: visit.hours.closes }
   spec earlier_notices = db.notices
   for done, id in driver_ids {
     invariant every key: (Text, time.Date, Text) {
       earlier_notices.row(key) is none or db.notices.row(key) is not none
     }
 
-    invariant every told in driver_ids[..done] { db.notices.row((told, date, site_id)) is not none }
+    invariant every told in driver_ids[..done] { db.notices.row((told, date, site_id)) == notice }
 
-    db.notices.put((id, date, site_id), :canceled)
+    db.notices.put((id, date, site_id), notice)
   }
 }

@@ -67,6 +67,16 @@ pub data Van { date: time.Date, stock: Load }
 // Why a driver is no longer wanted at a site.
 pub type Reason = released | canceled
 
+// `closes` is its visit's, and is kept here since a canceled visit is gone. An older release didn't
+// save it.
+pub data SavedNotice { reason: Reason, closes: Moment? }
+
+pub SavedNotice is Bytes {
+  version = 2
+
+  fn upgrade(take old: Reason) -> SavedNotice { SavedNotice { reason: old, closes: none } }
+}
+
 pub type State {
   // By user id. Show these to others, and not email addresses.
   pub names: store.Table<Text, UserName> = store.Table(),
@@ -75,7 +85,7 @@ pub type State {
   pub vans: store.Table<Text, Private<Van>> = store.Table(),          // by driver id
 
   // By driver id, date and site id.
-  pub notices: store.Table<(Text, time.Date, Text), Reason> = store.Table(),
+  pub notices: store.Table<(Text, time.Date, Text), SavedNotice> = store.Table(),
 }
 
 pub State is store.Tables
@@ -269,11 +279,11 @@ pub State is saved_state.Stored {
     proved require kept_notices
 
     kept_told = tx.keeps_rule(
-      "a driver whose entry someone else removes gets a notice",
+      "a driver whose entry someone else removes gets a notice, for the rest of the visit's day",
       visits.all_changes(before.visits, (key, was, now) => {
         visit_rules.removes_no_entry_but(tx.user_id, was, now)
           or visit_rules.removes_only_those(was, now, id => {
-            id == tx.user_id or notices.has((id, key.0, key.1))
+            id == tx.user_id or notices.get((id, key.0, key.1))?.closes == was?.hours.closes
           })
       }),
     )

@@ -11,6 +11,7 @@ const dispatcher = Role.dispatcher.rank()
 
 const key = (time.Date { year: 1970, month: 1, day: 1 }, Text("lobby"))
 const hours = Hours { last_call: Moment.epoch() + 15h, closes: Moment.epoch() + 24h }
+const notice = SavedNotice { reason: :released, closes: hours.closes }
 
 // The lobby has space for 4 crates. Ann holds its key, and brings the one that it sells by day 1.
 // Cy has been released from it. The depot sells as much, and isn't posted.
@@ -21,7 +22,7 @@ fn sample_state() -> State {
   sample.sites.insert("lobby", lobby)
   sample.sites.insert("depot", Site { details: SiteDetails { ..lobby.details, name: "Depot" } })
   sample.visits.insert(key, visit)
-  sample.notices.insert(("cy", key.0, key.1), :released)
+  sample.notices.insert(("cy", key.0, key.1), notice)
   sample
 }
 
@@ -386,24 +387,32 @@ test "only its driver writes an entry, and only they or a dispatcher can remove 
 
   // She has a notice already, so that no other rule refuses this.
   var told = sample_state()
-  told.notices.put(("ann", key.0, key.1), :released)
+  told.notices.put(("ann", key.0, key.1), notice)
   expect not is_allowed_from(told, "bo", 0, 12h, current => release_ann(edit current))
 }
 
 fn release_ann(edit current: State) {
   _ = current.visits.update(key, visit => visit.entries.clear())
-  current.notices.put(("ann", key.0, key.1), :released)
+  current.notices.put(("ann", key.0, key.1), notice)
 }
 
 fn cancel(edit current: State) {
   current.visits.remove(key)
-  current.notices.put(("ann", key.0, key.1), :canceled)
+  current.notices.put(("ann", key.0, key.1), SavedNotice { ..notice, reason: :canceled })
 }
 
 test "a driver whose entry someone else removes gets a notice" {
   expect not may_edit_visit("dana", dispatcher, visit => visit.entries.clear())
   expect not is_allowed("dana", dispatcher, current => current.visits.remove(key))
   expect is_allowed("dana", dispatcher, current => cancel(edit current))
+}
+
+test "such a notice lasts until the visit would have closed" {
+  cut_short = SavedNotice { ..notice, closes: each(none, some(hours.closes - 1ms)) }
+  expect not is_allowed("dana", dispatcher, current => {
+    if each(true, false) { cancel(edit current) } else { release_ann(edit current) }
+    current.notices.put(("ann", key.0, key.1), cut_short)
+  })
 }
 
 test "only a dispatcher posts, resizes or cancels a visit" {
@@ -463,8 +472,8 @@ test "a visit can be posted at noon in the zones that are furthest from UTC" {
 
 test "only a dispatcher leaves a notice, and only its driver removes it" {
   for_bo = (Text("bo"), key.0, key.1)
-  expect is_allowed("dana", dispatcher, current => current.notices.put(for_bo, :released))
-  expect not is_allowed("ann", current => current.notices.put(for_bo, :released))
+  expect is_allowed("dana", dispatcher, current => current.notices.put(for_bo, notice))
+  expect not is_allowed("ann", current => current.notices.put(for_bo, notice))
   expect is_allowed("cy", current => current.notices.remove(("cy", key.0, key.1)))
   expect not is_allowed("ann", current => current.notices.remove(("cy", key.0, key.1)))
 }

@@ -1,9 +1,9 @@
-// What the dispatcher has done to the user's entries today. It's above every screen.
+// What the dispatcher has done to the user's entries. It's above every screen.
 import ../../src/dispatch_notices { Notice }
 
 pub view NoticeList(notices: [Notice]) {
   <div class="notice-list" role="status">
-    for notice in notices {
+    for notice in notices key (notice.date, notice.site_id) {
       <div class="alert warning">
         <p>
           match notice.reason {
