@@ -11,7 +11,7 @@ import ./entries {
   Entry, crates_field, filling, join, joining, opening, removing_first, room_of, seen_by, visit_tab,
 }
 import ./main { play }
-import ./posting { posted, posted_lobby }
+import ./posting { posted, posted_lobby, posted_station }
 import ./vans { listing }
 import ./visit { Hours, Visit }
 
@@ -167,6 +167,51 @@ test "a late arrival that's typed cuts down what's suggested from the van"
     tab.click("Add them")
     tab.click("Join")
     expect seen_by(ann, station).pledged == 10
+  })
+}
+
+fn suggested_in(tab: BrowserTab) -> List<Text> { tab.texts(css(".from-van .badge")) }
+
+test "a late arrival that's typed swaps today's crates for later ones" with scenarios, test_tabs {
+  play(() => {
+    (station, ann) = (posted(signed_in("admin"), "Station", 3, 120), joined("ann"))
+    _ = ann.send(listing([3, 3, 0, 0, 0, 0, 0]))
+    tab = visit_tab(ann, station)
+    expect suggested_in(tab) == ["3 × Mon"]
+    tab.type(arrival_field, "16:00")
+    expect suggested_in(tab) == ["3 × Tue"]
+    tab.click("Add them")
+    tab.click("Join")
+    expect seen_by(ann, station).crew[0].signup.entry == arriving(16, 0, filling(3, 1))
+  })
+}
+
+test "an earlier arrival that's typed brings in today's crates, before it's saved"
+    with scenarios, test_tabs {
+  play(() => {
+    (station, ann) = (posted_station(signed_in("admin")), joined("ann"))
+    _ = ann.send(listing([3, 0, 0, 0, 0, 0, 0]))
+    join(ann, station, arriving(16, 0, opening(0, 0)))
+    tab = visit_tab(ann, station)
+    expect suggested_in(tab).is_empty()
+    tab.type(arrival_field, "13:00")
+    expect suggested_in(tab) == ["3 × Mon"]
+    tab.click("Add them")
+    tab.click("Save changes")
+    expect seen_by(ann, station).crew[0].signup.entry == arriving(13, 0, opening(3, 0))
+  })
+}
+
+test "an arrival that makes no difference leaves the suggestion to the plan"
+    with scenarios, test_tabs {
+  play(() => {
+    (dispatcher, ann) = (signed_in("admin"), joined("ann"))
+    (_, gym) = (posted(dispatcher, "Station", 4, 120), posted(dispatcher, "Gym", 3, 120))
+    _ = ann.send(listing([0, 0, 0, 0, 0, 0, 6]))
+    tab = visit_tab(ann, gym)
+    expect suggested_in(tab) == ["2 × Sun+"]
+    tab.type(arrival_field, "16:00")
+    expect suggested_in(tab) == ["2 × Sun+"]
   })
 }
 
