@@ -1,17 +1,18 @@
 import test_tabs { BrowserTab, css }
 import time
-import server/scenarios { move_clock }
+import server/scenarios { TestClient, move_clock }
 import ../share/capacity { Capacity }
 import ../share/load { Load }
 import ../share/shelf { Shelf }
 import ../share/week { Outlook }
+import ../share/wording
 import ./account { joined, signed_in }
 import ./earlier_food { post_again }
 import ./entries {
   Entry, crates_field, filling, join, joining, opening, removing_first, room_of, seen_by, visit_tab,
 }
 import ./main { play }
-import ./posting { posted, posted_lobby, posted_station }
+import ./posting { monday, posted, posted_lobby, posted_station }
 import ./vans { listing }
 import ./visit { Hours, Visit }
 
@@ -247,7 +248,21 @@ fn would_accept(take visit: Visit, entry: Entry, now: Moment) -> Bool {
   is_signed_up(edit visit, "ann", Entry { ..entry, duty: :key_holder }, now)
 }
 
-// Saving an entry would change which of its crates are late, so each offer is tried on a twin.
+const morning = Moment.epoch()
+
+// Posts a kiosk, pledges whichever of these fit, and returns its id and a twin of its visit. Saving
+// an entry would change which of its crates are late, so each offer is tried on the twin.
+fn kiosk_with(ann: TestClient, anns: Choice, bos: Choice) -> (Text, Visit) {
+  kiosk = posted(signed_in("admin"), "Kiosk", 9, 36)
+  hours = Hours { last_call: morning + 6h, closes: morning + 15h }
+  var twin = Visit { capacity: Capacity { space: 9, outlook: Outlook.all_alike(36) }, hours }
+  for (name, driver, entry) in [("ann", ann, anns.entry()), ("bo", joined("bo"), bos.entry())] {
+    if is_signed_up(edit twin, name, entry, morning) { join(driver, kiosk, entry) }
+  }
+
+  (kiosk, twin)
+}
+
 test "whatever is saved and typed, the form offers just what would be accepted" (
   anns: Choice,
   bos: Choice,
@@ -256,14 +271,8 @@ test "whatever is saved and typed, the form offers just what would be accepted" 
 ) with scenarios, test_tabs {
   set_time_limit(2m)
   play(() => {
-    (kiosk, ann) = (posted(signed_in("admin"), "Kiosk", 9, 36), joined("ann"))
-    morning = Moment.epoch()
-    hours = Hours { last_call: morning + 6h, closes: morning + 15h }
-    var twin = Visit { capacity: Capacity { space: 9, outlook: Outlook.all_alike(36) }, hours }
-    for (name, driver, entry) in [("ann", ann, anns.entry()), ("bo", joined("bo"), bos.entry())] {
-      if is_signed_up(edit twin, name, entry, morning) { join(driver, kiosk, entry) }
-    }
-
+    ann = joined("ann")
+    (kiosk, twin) = kiosk_with(ann, anns, bos)
     delay = if is_evening { 7h } else { 1h }
     move_clock(delay)
     tab = visit_tab(ann, kiosk)
@@ -279,6 +288,57 @@ test "whatever is saved and typed, the form offers just what would be accepted" 
         entry.load.by_day[day] += more
         expect would_accept(twin, entry, morning + delay) == (more == offered)
       }
+    }
+  })
+}
+
+// Adds each spare crate to Ann's entry in turn, earliest first, and keeps it if it's accepted.
+fn taken_one_by_one(twin: Visit, entry: Entry, spare: Load, now: Moment) -> Load {
+  var taken = Load {}
+  for day, count in spare.by_day {
+    for _ in 0..count {
+      more = taken.plus(Load.of(1, day))
+      if would_accept(twin, Entry { ..entry, load: entry.load.plus(more) }, now) { taken = more }
+    }
+  }
+
+  taken
+}
+
+test "whatever arrival is saved and typed, the form suggests crates if and as they'd be accepted" (
+  anns: Choice,
+  bos: Choice,
+  spare_by_day: [Few; 7],
+  has_rival_site: Bool,
+  is_evening: Bool,
+) with scenarios, test_tabs {
+  set_time_limit(2m)
+  play(() => {
+    ann = joined("ann")
+    (kiosk, twin) = kiosk_with(ann, anns, bos)
+    if has_rival_site { _ = posted_station(signed_in("admin")) }
+    saved = twin.entries.get("ann")?.entry() else Entry {}
+    spare = Load { by_day: spare_by_day.map(count => count) }
+    _ = ann.send(listing(saved.load.plus(spare).by_day))
+    delay = if is_evening { 7h } else { 1h }
+    move_clock(delay)
+    advice = ann.send(Server.vans.advice())
+    planned = (advice.stops + advice.alternatives).first_where(it => it.site_id == kiosk)?.load
+    as_saved = taken_one_by_one(twin, saved, spare, morning + delay)
+
+    tab = visit_tab(ann, kiosk)
+    for typed in ["15:00", "14:59", "18:00", ""] {
+      tab.type(arrival_field, typed)
+      entry = Entry { ..saved, arrives: time.TimeOfDay.parse("{typed}:00") }
+      as_typed = taken_one_by_one(twin, entry, spare, morning + delay)
+      expected = if as_typed == as_saved { planned else Load {} } else { as_typed }
+      days = [0, 1, 2, 3, 4, 5, 6].filter(day => expected.by_day[day] > 0)
+      expect suggested_in(tab)
+        == days.map(day => "{expected.by_day[day]} × {wording.short_day_name(monday, day)}")
+
+      expect expected.is_empty() == as_typed.is_empty()
+      raised = Entry { ..entry, load: saved.load.plus(expected) }
+      expect expected.is_empty() or would_accept(twin, raised, morning + delay)
     }
   })
 }
