@@ -25,6 +25,7 @@
 19. A day that's over is never closed or reopened, and a new week doesn't apply to it.
 20. If a driver who is listed under "Could bring more" adds just their line's crates, and nothing else has changed, they're accepted.
 21. That list holds no room for anyone, and looking at it changes nothing.
+22. The crates that the form suggests would be accepted with the typed arrival, on top of the driver's saved entry. It suggests some whenever an unpledged crate in the van would be.
 
 ## Who may see and do what
 - **A visitor** can only sign in, or ask for a link to reset their password. Drivers hold keys to machines, so people join by invitation.
@@ -47,7 +48,8 @@
 - A crate is late if it's added from 3 pm on, or while its entry's arrival is 3 pm or later. Setting such an arrival makes all of the entry's crates late. Before 3 pm, an earlier or blank arrival makes them on time again, but from 3 pm a late crate stays late. Lowering a day's count takes its late crates off first.
 - Late crates miss their first afternoon when earlier food is worked out, too. A change that breaks their cap is told that lateness is why, even if it breaks another cap as well.
 - In an entry that an older release saved, the crates are late just if its arrival is, since the time that they were added wasn't kept.
-- The grid shows the room for a new entry with no arrival time, and the chart goes by that too. The form's room, and what it suggests from the van, follow the arrival that's typed. A driver's plan allows for their saved arrivals.
+- The grid shows the room for a new entry with no arrival time, and the chart goes by that too. The form's room follows the arrival that's typed. A driver's plan allows for their saved arrivals.
+- The form suggests what the plan has for that site. But if the typed arrival changes which of the van's unpledged crates the site would take, it suggests as many as would then fit, earliest date first. A van's list is for today's visits, so nothing is suggested at one that a change of TZ has left open on another date.
 - The day and the hour are the server's, in the zone that TZ names. Nothing can be posted unless that's from 12 hours behind UTC to 14 ahead, as every real zone is. A site is posted for today only, and at most once. If TZ is changed, visits that are posted already keep their hours.
 - A driver has one entry at a site, which can hold crates with several use-by days. They may join any number of sites.
 - A key holder may come with no crates, so that a full site can still be opened.

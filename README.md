@@ -63,6 +63,7 @@ These are proved of the code that works them out. That the server gives it the r
 - The room that's offered is accepted, in a new entry or added to a driver's own, if nothing else has changed (src/offers.stet). That no more is accepted is proved too, except that for an addition before 3 pm it's partly only tested.
 - Each line of **Could bring more** has only its driver's spare crates, and as many as the visit would take now, earliest date first. It goes by their saved arrival. A driver has no line only if none of their spare crates would fit, and the largest total is first (src/vans.stet). Leaving out disabled accounts, the names and the order of ties are only tested.
 - A driver who adds just their line's crates is accepted, if nothing else has changed (src/offers.stet). That's for one line at a time, so two drivers' lines may not both fit.
+- Given a sound plan, the form suggests only spare crates that would be accepted with the typed arrival, on top of the driver's saved ones. It suggests some whenever one would be (share/suggestion.stet, src/offers.stet). Which ones it suggests is only tested.
 - When an entry is saved with an arrival of 3 pm or later, all its crates are late. Otherwise only those that were added from 3 pm, or were still late then, are.
 - No other way of sharing a van's spare crates among the sites places more of them than the plan does (src/plan.stet). The plan may not have the fewest stops, and it counts sites that have no key holder yet.
 - A van's list can be opened only for its driver or a dispatcher.

@@ -1,6 +1,6 @@
 import test_tabs { BrowserTab, css }
 import time
-import server/scenarios { TestClient, move_clock }
+import server/scenarios { TestClient, kill, move_clock, start }
 import ../share/capacity { Capacity }
 import ../share/load { Load }
 import ../share/shelf { Shelf }
@@ -12,7 +12,7 @@ import ./entries {
   Entry, crates_field, filling, join, joining, opening, removing_first, room_of, seen_by, visit_tab,
 }
 import ./main { play }
-import ./posting { monday, posted, posted_lobby, posted_station }
+import ./posting { monday, posted, posted_lobby, posted_station, tuesday }
 import ./vans { listing }
 import ./visit { Hours, Visit }
 
@@ -213,6 +213,20 @@ test "an arrival that makes no difference leaves the suggestion to the plan"
     expect suggested_in(tab) == ["2 × Sun+"]
     tab.type(arrival_field, "16:00")
     expect suggested_in(tab) == ["2 × Sun+"]
+  })
+}
+
+test "today's van isn't suggested at a visit that has another date" with scenarios, test_tabs {
+  play(() => {
+    move_clock(13h)  // It's 10 pm on Monday in UTC, and 8 am on Tuesday in Brisbane.
+    (station, ann) = (big_station(), joined("ann"))
+    join(ann, station, opening(1, 1))
+    kill()
+    start(["TZ=AEST-10"])
+    _ = ann.send(listing([0, 12, 0, 0, 0, 0, 0], tuesday))
+    tab = visit_tab(ann, station)
+    tab.type(arrival_field, each("", "23:00"))
+    expect tab.is_visible("Save changes") and suggested_in(tab).is_empty()
   })
 }
 

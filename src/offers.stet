@@ -1,7 +1,9 @@
 // The proof that the room that's offered is the room that's accepted.
 import time
+import ../share/lateness
 import ../share/load { Day, Load }
 import ../share/shelf { Shelf }
+import ../share/suggestion { Standing }
 import ./visit { Entry, SavedEntry, Visit }
 
 // What's offered to a driver who hasn't joined is just what's then accepted from them.
@@ -89,6 +91,53 @@ pub proof fn adding_an_offer_is_accepted(
   } else {
     prove every day: Day { visit.to_save(driver_id, entry, now).late().due_by(day) == 0 }
     entries_add_up(visit, driver_id, saved)
+  }
+}
+
+// The room that the form's suggestion goes by is just what's accepted on top of the driver's saved
+// crates, whichever arrival they've saved and whichever they type.
+pub proof fn room_to_add_is_exact(
+  visit: Visit,
+  driver_id: Text,
+  more: Load,
+  entry: Entry,
+  earlier: Shelf,
+  now: Moment,
+) {
+  spec others = visit.without(driver_id)
+  spec standing = Standing {
+    room: others.room(earlier),
+    late_room: others.late_room(),
+    saved: visit.entries.get(driver_id)?.load else Load {},
+    on_time: visit.on_time_from(driver_id),
+    is_past_last_call: now >= visit.hours.last_call,
+  }
+
+  require not more.is_empty() and (entry.duty is :filler or others.key_holder_count() == 0)
+  require every day: Day {
+    entry.load.by_day[day] == standing.saved.by_day[day] + more.by_day[day]
+  }
+
+  claim standing.room_to_add(entry.arrives).fits(more)
+    == visit.should_accept(driver_id, entry, earlier, now)
+
+  late = visit.to_save(driver_id, entry, now).late()
+  loads_add_up(entry.load, standing.saved, more)
+  if lateness.on_time_limit(entry.arrives, standing.is_past_last_call, standing.on_time)
+      is some(limit) {
+    loads_add_up(late, standing.saved.minus(limit), more)
+  } else {
+    prove every day: Day { late.due_by(day) == 0 }
+    prove every day: Day { more.due_by(day) >= 0 and Load {}.due_by(day) == 0 }
+    prove standing.late_room.fits(Load {}) == standing.late_room.fits(late)
+    prove standing.late_room.fits(Load {}) or not standing.late_room.fits(more)
+    prove standing.room.after(standing.saved).fits(more) == standing.room.fits(entry.load)
+  }
+
+  prove standing.room_to_add(entry.arrives).fits(more)
+    == (standing.room.fits(entry.load) and standing.late_room.fits(late))
+  prove standing.late_room.fits(late) == every day: Day {
+    others.late_due_by(day) + late.due_by(day) <= visit.capacity.sellable_late_by(day)
   }
 }
 

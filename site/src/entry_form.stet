@@ -1,17 +1,19 @@
 // The form in which a driver joins a visit, or changes their entry.
 import drafts
 import editing { Draft }
+import time
 import widgets/toasts
 import ../../share/lateness
 import ../../share/load { Day, Load, day_count }
+import ../../share/suggestion { Standing }
 import ../../src/entries { Entry }
 import ../../src/roster { ShownVisit }
+import ../../src/vans { Advice }
 import ./crate_picker { CratePicker }
 import ./layout { Field }
 import ./visit_parts { LoadChips }
 
-// `planned` is what else in their van would sell here, with the arrival that they've saved.
-pub view EntryForm(visit: ShownVisit, planned: Load) {
+pub view EntryForm(visit: ShownVisit, advice: Advice) {
   live saved = visit.crew.first_where(member => member.is_me)?.signup.entry
   var draft = Draft.of(@saved).preset((edit new) => if @saved is none { new.set(Entry {}) })
 
@@ -21,12 +23,7 @@ pub view EntryForm(visit: ShownVisit, planned: Load) {
   live arrives = @draft.arrives.value() else none
   live on_time_limit = lateness.on_time_limit(@arrives, visit.is_past_last_call, visit.my_on_time)
   live late = @chosen.minus(@on_time_limit else @chosen)
-  live suggested = if lateness.is_late_arrival(@arrives) {
-    visit.late_room_without_me.after(@saved?.load else Load {}).share_of(planned)
-  } else {
-    planned
-  }
-
+  live suggested = suggested_for(visit, advice, @saved else Entry {}, @arrives)
   live with_suggested = @suggested.plus(@saved?.load else Load {})
   live days_to_raise = List.filled_by(day_count, day => day).filter(day => {
     @suggested.by_day[day] > 0 and @chosen.by_day[day] < @with_suggested.by_day[day]
@@ -101,6 +98,29 @@ pub view EntryForm(visit: ShownVisit, planned: Load) {
       </button>
     </div>
   </form>
+}
+
+// What else in their van would sell here, with the arrival that they've typed.
+fn suggested_for(
+  visit: ShownVisit,
+  advice: Advice,
+  saved: Entry,
+  arrives: time.TimeOfDay?,
+) -> Load {
+  // After TZ is changed, an open visit may count its use-by days from another date than the van.
+  if advice.date != visit.date { return Load {} }
+  sites = advice.stops + advice.alternatives
+  planned = sites.first_where(it => it.site_id == visit.site_id)?.load else Load {}
+  standing = Standing {
+    room: visit.room_without_me,
+    late_room: visit.late_room_without_me,
+    saved: saved.load,
+    on_time: visit.my_on_time,
+    is_past_last_call: visit.is_past_last_call,
+  }
+
+  (as_saved, as_typed) = (standing.room_to_add(saved.arrives), standing.room_to_add(arrives))
+  suggestion.for_arrival(advice.spare, planned, as_saved, as_typed)
 }
 
 view DutyChoice(visit: ShownVisit, edit duty: Draft<entries.Duty>) {

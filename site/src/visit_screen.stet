@@ -5,12 +5,12 @@ import icons { Icon }
 import locale
 import time
 import widgets/dialog
-import ../../share/load { Load, day_count }
+import ../../share/load { day_count }
 import ../../share/wording
 import ../../src/account
 import ../../src/entries
 import ../../src/roster { CrewMember, ShownVisit }
-import ../../src/vans { Advice }
+import ../../src/vans
 import ./dispatch_tools { DispatchTools }
 import ./entry_form { EntryForm }
 import ./layout { Shell }
@@ -46,7 +46,7 @@ view VisitScreen(date: time.Date, site_id: Text) at "/days/{date}/{site_id}" in 
         <div class="stack">
           if @me.is_dispatcher { <DispatchTools visit={@visit}/> }
           if not @me.is_dispatcher or @is_driving {
-            <EntryForm visit={@visit} planned={suggested_for(@advice, site_id)}/>
+            <EntryForm visit={@visit} advice={@advice}/>
           } else {
             <button class="ghost" on.click={@asked_to_join = true}>
               "Join this visit yourself"
@@ -62,10 +62,6 @@ view VisitScreen(date: time.Date, site_id: Text) at "/days/{date}/{site_id}" in 
       </div>
     </div>
   </main>
-}
-
-fn suggested_for(advice: Advice, site_id: Str) -> Load {
-  (advice.stops + advice.alternatives).first_where(it => it.site_id == site_id)?.load else Load {}
 }
 
 view EarlierFood(visit: ShownVisit) {
