@@ -62,6 +62,23 @@ test "a refusal says why the crates are late, and how many would sell" with scen
   })
 }
 
+test "a refusal only counts the late crates that would sell along with the on-time ones"
+    with scenarios {
+  play(() => {
+    (kiosk, ann) = (posted(signed_in("admin"), "Kiosk", 10, 24), joined("ann"))
+    (on_time, how_many) = each((3, "None"), (2, "Only 1"))
+    was = filling(on_time, 1)
+    join(ann, kiosk, was)
+    move_clock(6h + 5m)
+    expect ann.send(joining(kiosk, filling(6, 1), was)) fails e
+      and e.message
+        == "It's past 3 pm, so added crates are late, and don't go on sale until tomorrow. "
+          + "{how_many} of your late crates dated tomorrow would sell in time here."
+    expect ann.send(joining(kiosk, filling(4, 1), was)) fails e and e.kind is :invalid
+    join(ann, kiosk, filling(3, 1), was)
+  })
+}
+
 test "crates that were on time still are after 3 pm" with scenarios {
   play(() => {
     (station, ann, bo) = (big_station(), joined("ann"), joined("bo"))
