@@ -83,6 +83,79 @@ test "a site that's over a cap says so, whatever is offered" {
     == "This site already has more pledged than it can take."
 }
 
+type Count = Int where 0 <= it <= 3
+type HalfCrates = Int where 0 <= it <= 6
+
+fn drawn_entry(crates: [Count; 4], arrives_late: Bool) -> Entry {
+  var entry = Entry { arrives: if arrives_late { time.TimeOfDay.of(18, 0, 0) } else { none } }
+  for day, count in crates { entry.load.by_day[day] = count }
+  entry
+}
+
+// What Ann is told if she sends this entry as the key holder, or none if it's accepted.
+fn refusal_of(take visit: Visit, entry: Entry, earlier: Shelf, now: Moment) -> Text? {
+  visit.sign_up("ann", Entry { ..entry, duty: :key_holder }, earlier, now) catch refusal {
+    offered = visit.to_save("ann", entry, now)
+    return explain(State {}, refusal, visit.without("ann"), earlier, offered, monday)
+  }
+
+  none
+}
+
+// The use-by day that a refusal names, and the number that it gives for that day.
+fn day_and_number(refusal: Str) -> (Day, Int)? {
+  day = try [0, 1, 2, 3].first_where(
+    day => refusal.contains("dated {wording.day_name(monday, day)}")
+  )
+  rest = refusal.cut_text("Only ").1 else return (day, 0)
+  (day, rest.cut(' ').0.to_int() else panic("no number"))
+}
+
+test "the number that a refusal gives for a day is the most that's accepted for it" (
+  sales: [HalfCrates; 7],
+  earlier_crates: [Count; 2],
+  morning_entries: [([Count; 4], Bool); 2],
+  added: [Count; 4],
+) {
+  morning = Moment.epoch()
+  outlook = Outlook { usual: sales.map(halves => 12 + 6 * halves) }
+  var visit = Visit {
+    capacity: Capacity { space: each(5, 99), outlook },
+    hours: Hours { last_call: morning + 6h, closes: morning + 15h },
+  }
+
+  // An older release took pledges with no regard for the earlier food.
+  earlier = Shelf { halves: [0, 12 * earlier_crates[0], 24 * earlier_crates[1], 0, 0, 0, 0] }
+  heeded = each(earlier, Shelf {})
+  for i, (crates, arrives_late) in morning_entries {
+    _ = visit.sign_up(
+      ["ann", "bo"][i],
+      drawn_entry(crates, arrives_late),
+      heeded,
+      morning,
+    ) catch _ {}
+  }
+
+  (now, arrives_late) = each((morning, false), (morning, true), (morning + 7h, false))
+  var entry = drawn_entry(added, arrives_late)
+  entry.load = entry.load.plus(visit.entries.get("ann")?.load else Load {})
+  while refusal_of(visit, entry, earlier, now) is some(refusal) {
+    (day, number) = day_and_number(refusal) else return
+    is_about_late = refusal.contains("your late crates")
+    uncounted = if is_about_late { visit.to_save("ann", entry, now).on_time() } else { Load {} }
+    entry.load.by_day[day] = uncounted.by_day[day] + number
+    if refusal_of(visit, entry, earlier, now) is some(next) {
+      expect (day_and_number(next)?.0 else day_count) > day
+    }
+
+    var trial = copy entry
+    for later in day + 1..day_count { trial.load.by_day[later] = uncounted.by_day[later] }
+    expect refusal_of(visit, trial, earlier, now) is none
+    trial.load.by_day[day] += 1
+    expect refusal_of(visit, trial, earlier, now) is not none
+  }
+}
+
 test "a full site refuses more crates, but takes a key holder" with scenarios {
   play(() => {
     (station, ann, bo) = (posted_station(signed_in("admin")), joined("ann"), joined("bo"))
