@@ -26,6 +26,7 @@
 20. If a driver who is listed under "Could bring more" adds just their line's crates, and nothing else has changed, they're accepted.
 21. That list holds no room for anyone, and looking at it changes nothing.
 22. The crates that the form suggests would be accepted with the typed arrival, on top of the driver's saved entry. It suggests some whenever an unpledged crate in the van would be.
+23. A driver who cuts a day's crates to the number that a refusal gives for that day isn't refused for it again, if nothing else has changed.
 
 ## Who may see and do what
 - **A visitor** can only sign in, or ask for a link to reset their password. Drivers hold keys to machines, so people join by invitation.
@@ -46,7 +47,7 @@
 - The dispatcher sees a site's earlier items when posting it, and everyone sees them by use-by day on the visit's screen. Each day's part item is rounded up, and the total adds those up.
 - The dispatcher can **Mark earlier food sold out** at an open visit, which everyone sees. That food then counts neither there nor at later visits, even if the marked visit ends unconfirmed. The mark can be undone while the visit is open, unless the pledges would no longer fit. Canceling a visit removes its mark.
 - A crate is late if it's added from 3 pm on, or while its entry's arrival is 3 pm or later. Setting such an arrival makes all of the entry's crates late. Before 3 pm, an earlier or blank arrival makes them on time again, but from 3 pm a late crate stays late. Lowering a day's count takes its late crates off first.
-- Late crates miss their first afternoon when earlier food is worked out, too. A change that breaks their cap is told that lateness is why, even if it breaks another cap as well.
+- Late crates miss their first afternoon when earlier food is worked out, too. A change that breaks their cap is told that lateness is why, even if it breaks another cap as well. The number that it's given counts just the late crates that would be accepted along with its on-time ones.
 - In an entry that an older release saved, the crates are late just if its arrival is, since the time that they were added wasn't kept.
 - The grid shows the room for a new entry with no arrival time, and the chart goes by that too. The form's room follows the arrival that's typed. A driver's plan allows for their saved arrivals.
 - The form suggests what the plan has for that site. But if the typed arrival changes which of the van's unpledged crates the site would take, it suggests as many as would then fit, earliest date first. A van's list is for today's visits, so nothing is suggested at one that a change of TZ has left open on another date.
@@ -60,7 +61,7 @@
 - The list of sites shows each week briefly, and sorts by the week's total. It shows the closed dates from today on as runs, and "Shut today" in place of Post.
 - The grid's room, the form and the chart mark shut days in words. A visit's screen gives the week's figures.
 - Join and the arrival time stay in view while their form is, on a phone too.
-- If a visit that was saved under a looser estimate is over its caps, its pledges stand and it offers no room. Drivers can still leave or be released, and it can be marked sold out, but any other change has to bring it within them. A change to its site that leaves its seven days as they were isn't stopped.
+- If a visit that was saved under a looser estimate is over its caps, its pledges stand and it offers no room. Drivers can still leave or be released, and it can be marked sold out, but any other change has to bring it within them. A driver who adds late crates there is told that it's over, unless their on-time ones would fit. A change to its site that leaves its seven days as they were isn't stopped.
 - A notice shows at once, whatever its visit's date. It goes when the driver dismisses it or joins that site again, on any date. Otherwise it lasts until its date is over and its visit would have closed, which are both at midnight unless TZ has changed. One that an older release saved goes by its date alone.
 - Disabling someone's account releases their entries at every visit that's still open.
 - The list of what's in a van only guides its driver, and doesn't limit what they pledge. It starts empty each day.

@@ -138,6 +138,8 @@ fn visits_on(db: State, dates: [time.Date]) -> List<(time.Date, Text)> {
   keys
 }
 
+const over_caps = "This site already has more pledged than it can take."
+
 fn explain(
   db: State,
   refusal: Refusal,
@@ -152,8 +154,11 @@ fn explain(
       holder = account.name_of(db, others.key_holder() else "")
       "{holder} already holds the key. You can still join as a filler."
     }
-    :too_late | :no_room if not others.is_within_caps(earlier) =>
-      "This site already has more pledged than it can take."
+    :too_late | :no_room if not others.is_within_caps(earlier) => over_caps
+
+    // An older release may have taken more on-time crates than fit, and then no cut in the late
+    // ones would help.
+    :too_late if not others.room(earlier).fits(offered.on_time()) => over_caps
     :too_late => {
       cause = if lateness.is_late_arrival(offered.arrives) {
         "Crates that arrive from 3 pm on are late"
@@ -161,7 +166,7 @@ fn explain(
         "It's past 3 pm, so added crates are late"
       }
 
-      room = others.room(earlier).within(others.late_room())
+      room = others.room(earlier).after(offered.on_time()).within(others.late_room())
       shortfall =
         explain_slow_sales(room, others.capacity.outlook, offered.late(), "late crates", today)
       "{cause}, and don't go on sale until tomorrow. {shortfall}"

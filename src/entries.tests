@@ -83,6 +83,14 @@ test "a site that's over a cap says so, whatever is offered" {
     == "This site already has more pledged than it can take."
 }
 
+test "a driver whose on-time crates are over a cap isn't told to cut their late ones" {
+  hours = Hours { last_call: Moment.epoch(), closes: Moment.epoch() + 9h }
+  var visit = Visit { capacity: Capacity { space: 6, outlook: Outlook.all_alike(10) }, hours }
+  visit.entries["ann"] = SavedEntry { load: Load.of(2, 1) }
+  expect refusal_of(visit, filling(3, 1), Shelf {}, hours.last_call)
+    == "This site already has more pledged than it can take."
+}
+
 type Count = Int where 0 <= it <= 3
 type HalfCrates = Int where 0 <= it <= 6
 
