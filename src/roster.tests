@@ -1,9 +1,12 @@
-import test_tabs { BrowserTab, css }
-import server/scenarios { TestClient, anonymous, becomes_true, wait }
-import ./account { joined, signed_in }
+import test_tabs { BoundingBox, BrowserTab, css }
+import server/scenarios { TestClient, anonymous, becomes_true, checkpoint, wait }
+import ./account { joined, mailed_code, signed_in }
 import ./entries { Entry, filling, join, opening }
+import ./lateness { arriving }
 import ./main { play }
+import ./people
 import ./posting { add_site, monday, posted, posted_lobby, posted_station, tuesday }
+import ./reset
 import ./vans { listing }
 import ./samples
 
@@ -85,6 +88,42 @@ test "no day's room is cut off, on a desk or a phone" with scenarios, test_tabs 
     expect cells.size == 3
     for i, cell in cells {
       expect sundays[i].x + sundays[i].width <= cell.x + cell.width + 0.5 <= F64(width)
+    }
+  })
+}
+
+// Someone whose name couldn't be part of an email address.
+fn driver_named(name: Str) -> TestClient {
+  since = checkpoint()
+  signed_in("admin").send(Server.people.invite(name, "cy@example.com", :driver))
+  anonymous().send(Server.reset.set_password(mailed_code("cy", since), "a-password"))
+  signed_in("cy")
+}
+
+fn is_inside(inner: BoundingBox, outer: BoundingBox, window_width: Int) -> Bool {
+  outer.x <= inner.x
+    and inner.x + inner.width <= min(outer.x + outer.width, F64(window_width)) + 0.5
+    and outer.y <= inner.y
+    and inner.y + inner.height <= outer.y + outer.height + 0.5
+}
+
+const status_cell = css("td:has(.key-status)")
+const drivers_cell = css("td:has(.driver)")
+
+test "a long name doesn't cut off the key holder's arrival or their crates"
+    with scenarios, test_tabs {
+  set_time_limit(2m)
+  play(() => {
+    (station, ann) = (posted(signed_in("admin"), "Central Station", 20, 400), joined("ann"))
+    holder = driver_named(each("Christopher Montgomery", "W".repeat(100)))
+    join(holder, station, arriving(16, 30, opening(12, 2)))
+    _ = ann.send(listing([0, 0, 3, 0, 0, 0, 0]))
+    tab = ann.open_tab("/")
+    for width in [1440, 1024, 820, 360] {
+      tab.resize(width, 900)
+      expect tab.has_text(status_cell, "4:30 PM") and not tab.overflows_horizontally(status_cell)
+      count = tab.bounding_box(css(".driver b", text: "12"))
+      expect is_inside(count, tab.bounding_box(drivers_cell), width)
     }
   })
 }
