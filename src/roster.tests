@@ -128,6 +128,48 @@ test "a long name doesn't cut off the key holder's arrival or their crates"
   })
 }
 
+// The widest time and count, with each way that a name of the greatest length can break, or can't.
+test "on every screen, at any width, no name pushes an arrival or a count out of sight"
+    with scenarios, test_tabs {
+  set_time_limit(3m)
+  play(() => {
+    (depot, ann) = (posted(signed_in("admin"), "Depot", 999, 9_999), joined("ann"))
+    name = each("W", "Ana María ", "王", "مريم ")
+    holder = driver_named(name.repeat(100 / name.char_count()))
+    join(holder, depot, arriving(22, 48, opening(888, 2)))
+    join(ann, depot, filling(100, 2))
+    viewer = each(ann, holder)
+    _ = viewer.send(listing([0, 0, 0, 3, 0, 0, 0]))
+    tab = viewer.open_tab("/")
+    for address in ["/", "/van", "/days/{monday}/{depot}"] {
+      tab.visit(address)
+      for width in 360..=1440 by 60 {
+        tab.resize(width, 900)
+        expect tab.has_text(css(".key-status"), "10:48 PM")
+        expect not tab.overflows_horizontally(css("html, .card, .key-status, .key-status small"))
+        if address != "/" { continue }
+        cell = tab.bounding_box(status_cell)
+        expect is_inside(tab.bounding_box(css(".key-status small")), cell, width)
+        for count in ["888", "100"] {
+          box = tab.bounding_box(css(".driver b", text: count))
+          expect is_inside(box, tab.bounding_box(drivers_cell), width)
+        }
+      }
+    }
+  })
+}
+
+test "a short name's row is no taller than one with no drivers" with scenarios, test_tabs {
+  play(() => {
+    tab = busy_monday().open_tab("/")
+    for width in [1440, 1024, 820] {
+      tab.resize(width, 900)
+      heights = tab.bounding_boxes(css("tr:has(.site-name)")).map(row => row.height)
+      expect heights == List.filled(3, heights[0])
+    }
+  })
+}
+
 test "an open grid follows other drivers, the last call and midnight" with scenarios, test_tabs {
   play(() => {
     (station, ann, bo) = (posted_station(signed_in("admin")), joined("ann"), joined("bo"))
