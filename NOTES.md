@@ -60,6 +60,7 @@
 - When crates are refused because they wouldn't sell, the refusal also names any shut days up to the last date that has such crates.
 - The list of sites shows each week briefly, and sorts by the week's total. It shows the closed dates from today on as runs, and "Shut today" in place of Post.
 - The grid's room, the form and the chart mark shut days in words. A visit's screen gives the week's figures.
+- From 360 to 1,440 pixels wide, the key holder's arrival and each driver's count show whole. A long name wraps beside the arrival, and ends in an ellipsis beside a count or in the header.
 - Join and the arrival time stay in view while their form is, on a phone too.
 - If a visit that was saved under a looser estimate is over its caps, its pledges stand and it offers no room. Drivers can still leave or be released, and it can be marked sold out, but any other change has to bring it within them. A driver who adds late crates there is told that it's over, unless their on-time ones would fit. A change to its site that leaves its seven days as they were isn't stopped.
 - A notice shows at once, whatever its visit's date. It goes when the driver dismisses it or joins that site again, on any date. Otherwise it lasts until its date is over and its visit would have closed, which are both at midnight unless TZ has changed. One that an older release saved goes by its date alone.

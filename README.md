@@ -79,7 +79,7 @@ These are checked on every change that could break them, which isn't saved if it
 - Working out a visit's earlier food, including the dates that turned out closed. src/model.tests compares it with a machine that sells half a day at a time, through ten days of random steps.
 - That rosters from before earlier food and lateness counted keep their pledges, that older notices still show, and that saved sites and visits get their one figure on every day (src/old_rosters.tests).
 - The day that a refusal names, the shut days that it lists, and that its number for that day is the most that's accepted. src/entries.tests follows each refusal as a driver would.
-- Everything on the page, including its figures, its chart, its marks on shut days, its wording and the key holder that it names.
+- Everything on the page, including its figures, its chart, its marks on shut days, its wording and the key holder that it names. Arrivals and counts are measured in Chromium, with the longest names, from 360 to 1,440 pixels wide.
 - Calls that arrive together. The store saves one change at a time, which the proofs take on trust. Each simulated race runs some 200 times or more, and one checks that whatever four people do at once is as if they had taken turns (src/races.tests). test/races.py runs 250 races of twelve drivers against the built server on four cores, and then kills and restarts it.
 - That the dispatcher's valid changes and a driver's withdrawals are accepted. src/model.tests compares the server with a plain model, through a day of random steps, some from screens that are out of date.
 - That a screen that's out of date can't overwrite or remove what it hasn't shown.

@@ -26,6 +26,8 @@ fieldset[name=code] { display: contents }
   color: inherit;
   text-decoration: none;
 }
+.account .ellipsis { max-width: 20vw }
+.ellipsis { overflow: hidden; text-overflow: ellipsis; white-space: nowrap }
 .two-lines { display: grid; line-height: 1.3 }
 .two-lines small { color: var(--muted-foreground); font-weight: 400 }
 .post-form > div { flex: none; width: 6.5rem }
@@ -46,6 +48,10 @@ fieldset[name=code] { display: contents }
 .chips { display: flex; flex-wrap: wrap; gap: 0.25rem }
 .key-status { justify-items: start }
 .key-status small { display: flex; align-items: center; gap: 0.3rem }
+/* A long name wraps or is cut short, so that the arrival or the count after it shows whole. */
+.key-status small, .duties small { white-space: normal; overflow-wrap: anywhere }
+.arrival { white-space: nowrap }
+.badge.driver { display: grid; grid-template-columns: minmax(0, auto) max-content; max-width: 100% }
 .space { display: grid; gap: 0.25rem; min-width: 3.5rem }
 .bar { height: 0.375rem; border-radius: 1rem; background: var(--border); overflow: hidden }
 .bar > div { height: 100%; background: var(--primary) }
@@ -187,7 +193,7 @@ html:has(.entry-form) { scroll-padding-bottom: 11rem }
 .van-summary p { margin: 0 }
 .raised { background: var(--card); box-shadow: 0 0 0 1px var(--border) }
 .plan > li, .my-visits > li { align-items: center }
-.my-visits .key-status { flex: none }
+.my-visits .key-status { flex: none; max-width: 100% }
 .list .load { margin-top: 0.3rem }
 .from-van .badge, .left-over .badge { background: var(--card) }
 .van-fit.planned {

@@ -131,7 +131,7 @@ test "a long name doesn't cut off the key holder's arrival or their crates"
 // The widest time and count, with each way that a name of the greatest length can break, or can't.
 test "on every screen, at any width, no name pushes an arrival or a count out of sight"
     with scenarios, test_tabs {
-  set_time_limit(3m)
+  set_time_limit(5m)
   play(() => {
     (depot, ann) = (posted(signed_in("admin"), "Depot", 999, 9_999), joined("ann"))
     name = each("W", "Ana María ", "王", "مريم ")
@@ -145,7 +145,8 @@ test "on every screen, at any width, no name pushes an arrival or a count out of
       tab.visit(address)
       for width in 360..=1440 by 60 {
         tab.resize(width, 900)
-        expect tab.has_text(css(".key-status"), "10:48 PM")
+        arrival = tab.bounding_box(css(".arrival", text: "10:48 PM"))
+        expect is_inside(arrival, tab.bounding_box(css(".key-status")), width)
         expect not tab.overflows_horizontally(css("html, .card, .key-status, .key-status small"))
         if address != "/" { continue }
         cell = tab.bounding_box(status_cell)

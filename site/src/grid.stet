@@ -93,7 +93,9 @@ view CrewChips(visit: ShownVisit) {
     if visit.crew.is_empty() { <span class="muted">"Nobody"</span> }
     for member in visit.crew key member.signup.driver_id {
       <span class="badge driver" class.primary={member.is_me}>
-        if member.is_me { "You " } else { "{member.name} " }
+        <span class="ellipsis">
+          if member.is_me { "You " } else { "{member.name} " }
+        </span>
         <b>"{member.signup.entry.load.total()}"</b>
       </span>
     }

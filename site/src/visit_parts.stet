@@ -12,8 +12,12 @@ pub view KeyStatus(visit: ShownVisit) {
       <span class="status success">"Confirmed"</span>
       <small>
         <Icon name={icons.key_round}/>
-        {holder.name}
-        if holder.signup.entry.arrives is some(arrives) { ", {locale.time(arrives)}" }
+        <span>
+          <bdi>{holder.name}</bdi>
+          if holder.signup.entry.arrives is some(arrives) {
+            ", " <span class="arrival">{locale.time(arrives)}</span>
+          }
+        </span>
       </small>
     } else {
       <span class="badge warning">
