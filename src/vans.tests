@@ -109,6 +109,28 @@ test "a driver lists their van, and follows the plan" with scenarios, test_tabs 
   })
 }
 
+test "My van gives all that's pledged, whether it lists none, fewer or more"
+    with scenarios, test_tabs {
+  play(() => {
+    (dispatcher, ann) = (signed_in("admin"), joined("ann"))
+    join(ann, posted_station(dispatcher), filling(3, 1))
+    join(ann, posted(dispatcher, "Kiosk", 10, 24), filling(2, 1))
+    tab = ann.open_tab("/van")
+    five_for_tomorrow: List<Text> = ["", "5 pledged", "", "", "", "", ""]
+    expect tab.texts(css(".hint")) == five_for_tomorrow
+
+    tab.type("Crates for tomorrow", "3")
+    tab.click("Save and find sites")
+    expect tab.texts(css(".hint")) == five_for_tomorrow
+    expect tab.is_visible("Every crate in your van is pledged.") and tab.count(css(".plan")) == 0
+
+    tab.type("Crates for tomorrow", "7")
+    tab.click("Save and find sites")
+    expect tab.texts(css(".hint")) == five_for_tomorrow
+    expect tab.texts(css(".plan strong, .plan .badge")) == ["Station", "2 × Tue"]
+  })
+}
+
 test "crates that are counted but not saved outlast a reload, or a look at another screen"
     with scenarios, test_tabs {
   play(() => {
