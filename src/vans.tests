@@ -229,6 +229,31 @@ test "whatever was typed, adding from the van only raises the days that have cra
   })
 }
 
+// Two sites together can take more of a day's crates than a van's list can hold.
+test "whatever is listed, each row of My van adds up the driver's own pledges for that day" (
+  pledges: [[Few; 7]; 2],
+  listed: [Few; 7]?,
+  is_huge: Bool,
+) with scenarios, test_tabs {
+  set_time_limit(2m)
+  play(() => {
+    (dispatcher, ann, bo) = (signed_in("admin"), joined("ann"), joined("bo"))
+    var totals = [0; 7]
+    for i, crates in pledges {
+      var load = Load { by_day: crates.map(count => count) }
+      if is_huge { load.by_day[6] += 900 }
+      depot = posted(dispatcher, "Depot {i}", 999, 9_999)
+      join(ann, depot, Entry { duty: :key_holder, load })
+      join(bo, depot, filling(1, i))
+      for day in 0..7 { totals[day] += load.by_day[day] }
+    }
+
+    if listed is some(crates) { _ = ann.send(listing(crates.map(count => count))) }
+    expect ann.open_tab("/van").texts(css(".hint"))
+      == totals.map(total => if total == 0 { Text("") } else { "{total} pledged" })
+  })
+}
+
 test "the grid points each driver to where their own stock would sell" with scenarios, test_tabs {
   play(() => {
     (dispatcher, ann, bo) = (signed_in("admin"), joined("ann"), joined("bo"))
