@@ -65,7 +65,7 @@
 - If a visit that was saved under a looser estimate is over its caps, its pledges stand and it offers no room. Drivers can still leave or be released, and it can be marked sold out, but any other change has to bring it within them. A driver who adds late crates there is told that it's over, unless their on-time ones would fit. A change to its site that leaves its seven days as they were isn't stopped.
 - A notice shows at once, whatever its visit's date. It goes when the driver dismisses it or joins that site again, on any date. Otherwise it lasts until its date is over and its visit would have closed, which are both at midnight unless TZ has changed. One that an older release saved goes by its date alone.
 - Disabling someone's account releases their entries at every visit that's still open.
-- The list of what's in a van only guides its driver, and doesn't limit what they pledge. It starts empty each day.
+- The list of what's in a van only guides its driver, and doesn't limit what they pledge. It starts empty each day. Each row of My van gives all that they've pledged for that use-by day at today's visits, whatever they've listed.
 - Under Drivers, an open visit shows the dispatcher **Could bring more**. It has a line for each driver whose van has unpledged crates that the site would take now, whether or not they've joined it, unless their account is disabled. With no lines, it says "No listed crates would fit and sell here." A finished visit has no list.
 - A line has the driver's name, the total, and the crates by use-by day. Those are as many as fit, earliest date first, with the arrival that the driver has saved at that visit. Each line stands alone, as if nobody else added anything, so the same crates may show at several sites.
 - The largest total is first, and ties go by name, whatever its case. The list follows vans, pledges, accounts, the site and 3 pm within a few seconds, without a reload.

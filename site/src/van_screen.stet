@@ -22,7 +22,7 @@ view VanScreen() at "/van" in Shell {
       <p>"List your leftover crates, and see where they would sell in time."</p>
     </hgroup>
     <div class="panels">
-      <StockForm advice={@advice}/>
+      <StockForm advice={@advice} visits={@today.visits}/>
       <div class="stack">
         <Plan advice={@advice}/>
         <MyVisits visits={@today.visits}/>
@@ -31,8 +31,9 @@ view VanScreen() at "/van" in Shell {
   </main>
 }
 
-view StockForm(advice: Advice) {
+view StockForm(advice: Advice, visits: [ShownVisit]) {
   var draft = Draft.of(advice.stock)
+  live pledges = visits.filter_map(visit => visit.crew.first_where(it => it.is_me)?.signup.entry.load)
 
   <form
     class="card"
@@ -49,7 +50,7 @@ view StockForm(advice: Advice) {
     </hgroup>
     <div class="pickers">
       for day in 0..day_count {
-        pledged = advice.stock.by_day[day] - advice.spare.by_day[day]
+        pledged = @pledges.sum(load => Int(load.by_day[day]))
         <CratePicker today={advice.date} day={day} crates={edit @draft.by_day[day]} may_add={true}>
           if pledged > 0 { "{pledged} pledged" }
         </CratePicker>
