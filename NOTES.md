@@ -1,8 +1,5 @@
 # Notes
 
-## Open questions
-- **Should drivers see "Could bring more"?** The ticket doesn't say who sees it, and its lines show what's in other people's vans, which rule 9 forbids. So only a dispatcher gets the list, and a driver still sees their own crates in their form. Showing it to drivers means changing rule 9.
-
 ## Rules that must always hold
 1. A visit is never pledged more crates than its site has space for.
 2. A visit is never pledged more than its site can sell in time. For each use-by day, the crates that are due by then, from all drivers together, fit the sales from that visit's noon until then, along with its earlier food.
@@ -57,6 +54,7 @@
 - When the key holder leaves, the fillers' pledges stand, and the visit waits for another.
 - A release or a cancellation is stopped if an entry that it would remove has changed since the dispatcher's screen showed it. They can look, and press again.
 - A site's space can't be lowered below what's been pledged. New figures or a closing that would leave an open visit's pledges unsold, or sell them only by leaving earlier food to expire, are refused whole, with the first use-by day that wouldn't sell. The dispatcher releases someone first.
+- A refusal for lack of space names no day, and gives the space that's left for all days together. That many crates may still be refused because they wouldn't sell.
 - When crates are refused because they wouldn't sell, the refusal also names any shut days up to the last date that has such crates.
 - The list of sites shows each week briefly, and sorts by the week's total. It shows the closed dates from today on as runs, and "Shut today" in place of Post.
 - The grid's room, the form and the chart mark shut days in words. A visit's screen gives the week's figures.
@@ -71,5 +69,5 @@
 - The largest total is first, and ties go by name, whatever its case. The list follows vans, pledges, accounts, the site and 3 pm within a few seconds, without a reload.
 - A visit's list goes by the vans that were listed on its own date, even after TZ is changed.
 - Crates that a driver has counted but not saved are kept on their device, and are marked as unsaved when they come back that day.
-- No two sites have the same name, whatever its case, the spaces between its words, the shape of its apostrophes or any invisible characters. A site is retired and never deleted, so that earlier rosters still make sense.
+- No two sites have the same name, whatever its case, the spaces between its words or any invisible characters. Straight and curly apostrophes count as the same. A site is retired and never deleted, so that earlier rosters still make sense.
 - The sample sites can be loaded only while there are no sites. Alder House Offices, Northgate Warehouse and County Court are shut at weekends, and a sample that's shut that day isn't posted.

@@ -2,13 +2,15 @@
 
 Vending drivers sign up to refill sites with their leftover fresh food, capped by what each site can sell before it expires.
 
-The dispatcher keeps each site's sales by weekday and the dates that it's closed, and posts the sites that need a top-up. Drivers join one as its key holder or as a filler, and pledge crates by use-by day. One grid shows the pledges, the room that's left for each day, and the sites that lack a key holder. A driver who lists what's in their van gets a plan of where it would sell in time, and an open visit's screen shows the dispatcher who could bring more to it. NOTES.md has the rules, the sales estimate and the open questions.
+The dispatcher keeps each site's sales by weekday and the dates that it's closed, and posts the sites that need a top-up. Drivers join one as its key holder or as a filler, and pledge crates by use-by day. One grid shows the pledges, the room that's left for each day, and the sites that lack a key holder. A driver who lists what's in their van gets a plan of where it would sell in time, and an open visit's screen shows the dispatcher who could bring more to it. Drivers don't see that list, since vans are private. NOTES.md has the rules and the sales estimate.
 
 ## What the caps can't know
 The caps allow for shut days, for food that's left from earlier top-ups, and for crates that come from 3 pm on, but they go by an estimate.
 - The app can't see real sales, or any stock that didn't come through this roster. If a machine is really empty, the dispatcher can press **Mark earlier food sold out** on its visit.
-- An on-time crate gets the whole afternoon's sales, even if it arrives at 2:59 pm, or the key holder doesn't come until the evening.
-- A visit's food only counts on later days if it still has a key holder at midnight. If they withdraw or are disabled after the delivery, or the visit is canceled then, that food is forgotten.
+- An on-time crate gets the whole afternoon's sales, even if it arrives at 2:59 pm. A filler's crates go by their own arrival, even if the key holder doesn't come until the evening.
+- An arrival that has already passed is accepted, as a blank one is.
+- A visit's food only counts on later days if it ends confirmed, with a key holder at midnight. If they withdraw or are disabled after the delivery, or the visit is canceled then, that food is forgotten.
+- A closing gives no warning about food that's already in the machines, which may then expire.
 - Between visits, earlier food sells at the previous visit's figures. If a site stops opening on a weekday, close the next such date too.
 
 ## Starting it
@@ -70,7 +72,7 @@ These are proved of the code that works them out. That the server gives it the r
 
 ## What's checked at run time
 These are checked on every change that could break them, which isn't saved if it does. They have tests too, but no proof.
-- No two sites have names that differ only in case, spacing, apostrophes or invisible characters. One site that's listed under two different names would get two caps.
+- No two sites have names that differ only in case, spacing, invisible characters, or whether their apostrophes are straight or curly. One site that's listed under two different names would get two caps.
 - Only a dispatcher sets someone else's name.
 - A site is only posted once its other visits have closed, and never behind a later one. That keeps a visit's earlier food from going out of date.
 - A new visit's hours suit its date in some time zone on Earth. It's proved that no mutation gets around this check.
