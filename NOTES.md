@@ -22,7 +22,7 @@
 19. A day that's over is never closed or reopened, and a new week doesn't apply to it.
 20. If a driver who is listed under "Could bring more" adds just their line's crates, and nothing else has changed, they're accepted.
 21. That list holds no room for anyone, and looking at it changes nothing.
-22. The crates that the form suggests would be accepted with the typed arrival, on top of the driver's saved entry. It suggests some whenever an unpledged crate in the van would be.
+22. At today's visits, the crates that the form suggests would be accepted with the typed arrival, on top of the driver's saved entry. It suggests some whenever an unpledged crate in the van would be.
 23. A driver who cuts a day's crates to the number that a refusal gives for that day isn't refused for it again, if nothing else has changed.
 
 ## Who may see and do what

@@ -128,17 +128,11 @@ pub proof fn room_to_add_is_exact(
     loads_add_up(late, standing.saved.minus(limit), more)
   } else {
     prove every day: Day { late.due_by(day) == 0 }
-    prove every day: Day { more.due_by(day) >= 0 and Load {}.due_by(day) == 0 }
-    prove standing.late_room.fits(Load {}) == standing.late_room.fits(late)
     prove standing.late_room.fits(Load {}) or not standing.late_room.fits(more)
-    prove standing.room.after(standing.saved).fits(more) == standing.room.fits(entry.load)
   }
 
   prove standing.room_to_add(entry.arrives).fits(more)
     == (standing.room.fits(entry.load) and standing.late_room.fits(late))
-  prove standing.late_room.fits(late) == every day: Day {
-    others.late_due_by(day) + late.due_by(day) <= visit.capacity.sellable_late_by(day)
-  }
 }
 
 proof fn loads_add_up(total: Load, one: Load, other: Load) {

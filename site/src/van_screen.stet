@@ -33,7 +33,8 @@ view VanScreen() at "/van" in Shell {
 
 view StockForm(advice: Advice, visits: [ShownVisit]) {
   var draft = Draft.of(advice.stock)
-  live pledges = visits.filter_map(visit => visit.crew.first_where(it => it.is_me)?.signup.entry.load)
+  live pledges =
+    visits.filter_map(visit => visit.crew.first_where(it => it.is_me)?.signup.entry.load)
 
   <form
     class="card"
