@@ -53,7 +53,7 @@ These are about what the server is sent and what it replies, and not about what 
 - From an up-to-date screen, an entry for an open visit is saved just as it was sent. It's refused only if it's over a cap, has more late crates than would sell, takes a key that's held, or is a filler's with no crates. A refused entry changes nothing (src/entry_claims.stet).
 - A withdrawal or a release that succeeds takes the driver off the visit, and disabling a driver takes them off every open visit. That a release or a disabling leaves the other drivers on is only tested.
 - A closing or reopening that's accepted changes just its own dates at its own site, from today to at most 365 days ahead. That a valid one is accepted, and that a refused one saves nothing, is only tested.
-- A saved notice is sent to its driver at least until its visit would have closed, whatever TZ is (src/dispatch_notices.stet). When it goes is only tested.
+- While a notice is saved, its driver is sent it at least until its visit would have closed, whatever TZ is (src/dispatch_notices.stet). That leaves out an older release's notices. That only dismissing it or joining that site again removes it is only tested.
 - The roster calls a visit confirmed exactly when it has a key holder, and gives that person's name. Its pledged total is what's saved, and the grid's room is just what the visit would take now from someone who gives no arrival time. That every visit and every other driver is listed is only tested.
 - Each site that a driver's plan suggests is on the roster, and would take those crates now, with the arrival that they've saved there. It's called confirmed exactly when it has a key holder.
 - The plan puts each spare crate in one stop, or leaves it over. A crate is only left over if no site would take it after those stops.
@@ -65,7 +65,7 @@ These are proved of the code that works them out. That the server gives it the r
 - The room that's offered is accepted, in a new entry or added to a driver's own, if nothing else has changed (src/offers.stet). That no more is accepted is proved too, except that for an addition before 3 pm it's partly only tested.
 - Each line of **Could bring more** has only its driver's spare crates, and as many as the visit would take now, earliest date first. It goes by their saved arrival. A driver has no line only if none of their spare crates would fit, and the largest total is first (src/vans.stet). Leaving out disabled accounts, the names and the order of ties are only tested.
 - A driver who adds just their line's crates is accepted, if nothing else has changed (src/offers.stet). That's for one line at a time, so two drivers' lines may not both fit.
-- Given a sound plan, the form suggests only spare crates that would be accepted with the typed arrival, on top of the driver's saved ones. It suggests some whenever one would be (share/suggestion.stet, src/offers.stet). Which ones it suggests is only tested.
+- The form suggests only spare crates that would be accepted with the typed arrival, on top of the driver's saved ones, and suggests some whenever one would be (share/suggestion.stet, src/offers.stet). The proof takes it that the plan does the same for the saved arrival. That, and which crates are suggested, is only tested.
 - When an entry is saved with an arrival of 3 pm or later, all its crates are late. Otherwise only those that were added from 3 pm, or were still late then, are.
 - No other way of sharing a van's spare crates among the sites places more of them than the plan does (src/plan.stet). The plan may not have the fewest stops, and it counts sites that have no key holder yet.
 - A van's list can be opened only for its driver or a dispatcher.
