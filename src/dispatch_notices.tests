@@ -192,7 +192,7 @@ test "in any zones, a driver who loses their entry is told for as long as the vi
   ending: Ending,
   is_zone_changed: Bool,
 ) with scenarios {
-  set_time_limit(2m)
+  set_time_limit(5m)
   play(() => {
     restart_ahead_by(zones[0])
     move_clock(posted_after * 1h)

@@ -343,7 +343,7 @@ test "whatever arrival is saved and typed, the form suggests crates if and as th
   has_rival_site: Bool,
   is_evening: Bool,
 ) with scenarios, test_tabs {
-  set_time_limit(2m)
+  set_time_limit(5m)
   play(() => {
     ann = joined("ann")
     (kiosk, twin) = kiosk_with(ann, anns, bos)

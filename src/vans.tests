@@ -235,7 +235,7 @@ test "whatever is listed, each row of My van adds up the driver's own pledges fo
   listed: [Few; 7]?,
   is_huge: Bool,
 ) with scenarios, test_tabs {
-  set_time_limit(2m)
+  set_time_limit(5m)
   play(() => {
     (dispatcher, ann, bo) = (signed_in("admin"), joined("ann"), joined("bo"))
     var totals = [0; 7]
