@@ -2,16 +2,28 @@
 
 Vending drivers sign up to refill sites with their leftover fresh food, capped by what each site can sell before it expires.
 
-The dispatcher keeps each site's sales by weekday and the dates that it's closed, and posts the sites that need a top-up. Drivers join one as its key holder or as a filler, and pledge crates by use-by day. One grid shows the pledges, the room that's left for each day, and the sites that lack a key holder. A driver who lists what's in their van gets a plan of where it would sell in time, and an open visit's screen shows the dispatcher who could bring more to it. Drivers don't see that list, since vans are private. NOTES.md has the rules and the sales estimate.
+The dispatcher keeps each site's sales by weekday and the dates that it's closed, and posts the sites that need a top-up. Drivers join one as its key holder or as a filler, and pledge crates by use-by day. One grid shows the pledges, the room that's left for each day, and the sites that lack a key holder. A driver who lists what's in their van gets a plan of where it would sell in time, and an open visit's screen shows the dispatcher who could bring more to it. Drivers don't see that list, since vans are private. NOTES.md has the rules in full.
 
-## What the caps can't know
-The caps allow for shut days, for food that's left from earlier top-ups, and for crates that come from 3 pm on, but they go by an estimate.
+## How much a site takes
+A **visit** is one day's top-up of one site. It's open until midnight, and confirmed while it has a key holder. Its **caps** are the site's free space, and what the site can sell by each use-by day.
+
+The sales are an estimate, from the dispatcher's figure for each weekday. A crate holds 12 items. A site sells half of a day's figure on the afternoon of the top-up, and the whole figure on each day after. Three things leave less to sell:
+- A site is **shut** on a date that the dispatcher has closed, and on a weekday whose figure is 0. It sells nothing then.
+- **Earlier food** is what's left in the machines from earlier top-ups, and it has to sell too.
+- A crate is **late** if it's added from 3 pm on, or its driver arrives then. It goes on sale the next morning.
+
+## Limits
+The caps go by that estimate, so there are things that they can't know.
 - The app can't see real sales, or any stock that didn't come through this roster. If a machine is really empty, the dispatcher can press **Mark earlier food sold out** on its visit.
 - An on-time crate gets the whole afternoon's sales, even if it arrives at 2:59 pm. A filler's crates go by their own arrival, even if the key holder doesn't come until the evening.
 - An arrival that has already passed is accepted, as a blank one is.
 - A visit's food only counts on later days if it ends confirmed, with a key holder at midnight. If they withdraw or are disabled after the delivery, or the visit is canceled then, that food is forgotten.
 - A closing gives no warning about food that's already in the machines, which may then expire.
 - Between visits, earlier food sells at the previous visit's figures. If a site stops opening on a weekday, close the next such date too.
+
+Two small bugs are known.
+- Names that differ only by a rare apostrophe, such as ʼ, ´ or ′, count as two sites. A site that's listed twice gets two sets of caps, and so can be pledged twice what it sells.
+- **Usual daily sales** refuses a figure that has a comma, such as "1,200", or a space after it, though a weekday's own field accepts "1,200". Type 1200.
 
 ## Starting it
 
@@ -22,8 +34,6 @@ Open http://127.0.0.1:8081, sign in as that admin, and press **Load sample sites
 `stet test` runs the tests, and `stet prove` the proofs. The tests and `--watch` need Node 22.15 or later, the page's tests need Chromium, and test/races.py needs Python 3.9 or later.
 
 ## What's proved
-A visit's **caps** are its site's space and what the site can sell by each use-by day. **Earlier food** is what's left there from earlier top-ups. A crate is **late** if it's added or arrives from 3 pm on, and then goes on sale the next morning.
-
 The proofs below take four things as given, which are only tested:
 - how much earlier food a visit has
 - which of a van's crates are spare, meaning not yet pledged
@@ -33,7 +43,7 @@ The proofs below take four things as given, which are only tested:
 ### Every change that's saved
 These hold for any change, including kinds that are added later, and are checked again as each is saved (src/state.stet). They say nothing of what an older release saved.
 - No change takes a visit's pledges over its caps.
-- By the estimate, pledges that are within the caps make no more food expire on any day, whether it's their own or earlier food (src/no_waste.stet). The estimate has the limits under "What the caps can't know".
+- By the estimate, pledges that are within the caps make no more food expire on any day, whether it's their own or earlier food (src/no_waste.stet). The estimate has the limits under "Limits".
 - A visit that an older release left over its caps never gets further over them. It can only lose entries, be marked sold out, be canceled or be brought within them.
 - No change gives a visit a second key holder, or a filler with no crates.
 - From 3 pm, no driver adds crates that expire that day, and no more of their crates count as on time.
