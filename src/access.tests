@@ -3,14 +3,16 @@ import server/access_test { Customer }
 import server/scenarios { anonymous }
 import server/two_worlds
 import ../share/week { Week }
-import ./account { joined, signed_in }
-import ./entries { Signup, filling, join, removing_first, seen_by }
+import ./entries { Signup }
 import ./main { play }
-import ./people { id_of, invited }
-import ./posting { monday, posted }
-import ./state { SiteDetails }
-import ./vans { listing }
+import ./people
+import ./posting
+import ./scenes {
+  filling, id_of, invited, join, joined, listing, monday, posted, removing_first, seen_by,
+  signed_in,
+}
 import ./sites
+import ./state { SiteDetails }
 
 // This fails if a user can see or change what's another's, or use what's only for staff. It finds
 // each export by itself, so whatever is meant to be shared has to be listed here.

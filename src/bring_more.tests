@@ -1,19 +1,19 @@
 // The list of who could bring more to a visit.
-import calls { Edit }
 import test_tabs { BrowserTab, css }
 import time
 import server/scenarios { TestClient, becomes_true, kill, move_clock, start, wait }
 import ../share/load { Load }
-import ./account { joined, signed_in }
-import ./earlier_food { post_again }
-import ./entries { Entry, filling, join, opening, seen_by, visit_tab }
-import ./lateness { arriving }
+import ./entries { Entry }
 import ./main { play }
-import ./people { invited }
-import ./posting { monday, posted, posted_lobby, posted_station, tuesday }
-import ./vans { listing }
-import ./weekdays { add_weekly, march, posted_warehouse, set_figure }
+import ./people
+import ./posting
+import ./scenes {
+  add_weekly, arriving, filling, invited, join, joined, listing, march, monday, opening, post_again,
+  posted, posted_lobby, posted_station, posted_warehouse, seen_by, set_figure, signed_in, tuesday,
+  visit_tab,
+}
 import ./sites
+import ./vans
 
 // Each is a name, and then a digit for each use-by day.
 fn lines(dispatcher: TestClient, site_id: Str, date: time.Date = monday) -> List<Text> {

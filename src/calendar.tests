@@ -3,16 +3,19 @@ import tzdata
 import server/scenarios { kill, move_clock, start }
 import ../share/load { Load }
 import ../share/week { Outlook, Week }
-import ./account { joined, signed_in }
-import ./entries { Entry, filling, join, joining, opening, removing_first, seen_by }
-import ./main { play }
-import ./people { invited }
-import ./posting { add_site, monday, posted_station, tuesday }
-import ./state { SiteDetails }
-import ./vans { listing }
-import ./roster
-import ./sites
 import ./dispatch_notices
+import ./entries { Entry }
+import ./main { play }
+import ./people
+import ./posting
+import ./roster
+import ./scenes {
+  add_site, filling, invited, join, joined, joining, listing, monday, opening, posted_station,
+  removing_first, seen_by, signed_in, tuesday,
+}
+import ./sites
+import ./state { SiteDetails }
+import ./vans
 
 fn at(text: Str) -> Moment { time.parse(text) else panic("not a time") }
 

@@ -5,17 +5,15 @@ import test_tabs { BrowserTab, css }
 import time
 import server/scenarios { TestClient, anonymous, becomes_true, kill, move_clock, start }
 import ../share/load { Load }
-import ./account { joined, signed_in }
-import ./earlier_food { post_again }
-import ./entries {
-  Entry, Lag, Signup, join, joining, opening, removing_first, room_of, seen_by, send_after,
+import ./entries { Entry, Signup }
+import ./main { play }
+import ./posting
+import ./scenes {
+  Lag, add_site, join, joined, joining, march, monday, opening, post_again, posted_lobby,
+  posted_warehouse, removing_first, room_in_form, room_of, seen_by, send_after, signed_in, tuesday,
   visit_tab,
 }
-import ./lateness { room_in_form }
-import ./main { play }
-import ./posting { add_site, monday, posted_lobby, tuesday }
 import ./sites
-import ./weekdays { march, posted_warehouse }
 
 // These take days of March.
 fn closing(site_id: Str, first: Int, last: Int) -> ExportCall<()> {

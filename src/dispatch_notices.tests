@@ -1,12 +1,14 @@
 import calls { Seen }
 import test_tabs { css }
-import server/scenarios { TestClient, becomes_true, kill, move_clock, start, wait }
-import ./account { joined, signed_in }
-import ./entries { Signup, filling, join, opening, removing_first, seen_by, visit_tab }
+import server/scenarios { becomes_true, move_clock, wait }
+import ./entries { Signup }
 import ./main { play }
-import ./people { invited }
-import ./posting { add_site, monday, posted_lobby, posted_station, tuesday }
-import ./roster
+import ./people
+import ./posting
+import ./scenes {
+  add_site, filling, invited, join, joined, monday, opening, posted_lobby, posted_station,
+  removing_first, restart_in, seen_by, signed_in, today_for, tuesday, visit_tab,
+}
 
 test "a released driver is told, until they dismiss the notice" with scenarios, test_tabs {
   play(() => {
@@ -113,11 +115,6 @@ test "disabling a driver releases their entries, and nobody else's" with scenari
 
 // ## After TZ is corrected
 
-fn restart_in(zone: Str) {
-  kill()
-  start(["TZ={zone}"])
-}
-
 test "a driver is told that yesterday's open visit is canceled, until they join today's"
     with scenarios, test_tabs {
   play(() => {
@@ -180,8 +177,6 @@ type Loss = released | canceled | disabled
 type Ending = left_alone | dismissed | joined_again
 
 fn restart_ahead_by(hours: HoursAhead) { restart_in("DEPOT{-hours}") }
-
-fn today_for(client: TestClient) -> time.Date { client.send(Server.roster.on_date(none)).date }
 
 fn notices_of(name: Str) -> List<Notice> { signed_in(name).send(Server.dispatch_notices.mine()) }
 

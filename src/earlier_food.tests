@@ -1,26 +1,18 @@
 import calls { Edit, ExportCall }
 import tasks
 import test_tabs { css }
-import time
 import server/scenarios { TestClient, becomes_true, move_clock }
 import ../share/load { Load }
 import ../share/week { Week }
-import ./account { joined, signed_in }
-import ./entries { Lag, filling, join, joining, opening, room_of, seen_by, send_after, visit_tab }
 import ./main { play }
-import ./posting { monday, posted, posted_lobby, tuesday }
-import ./roster
+import ./posting
+import ./scenes {
+  Lag, filling, join, joined, joining, opening, post_again, posted, posted_lobby, room_of, seen_by,
+  send_after, signed_in, tuesday, visit_tab,
+}
 import ./sites
 import ./state { SiteDetails }
 import ./vans
-
-// Goes on to this many days after Monday, and posts the site again.
-pub fn post_again(dispatcher: TestClient, site_id: Str, days: Int, space: Int = 6) -> time.Date {
-  date = monday.plus_days(days) else panic("no such date")
-  while dispatcher.send(Server.roster.on_date(none)).date < date { move_clock(24h) }
-  dispatcher.send(Server.posting.post(date, site_id, space))
-  date
-}
 
 test "sales that Monday's food needs aren't promised again on Tuesday" with scenarios {
   play(() => {

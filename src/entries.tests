@@ -1,54 +1,15 @@
-import calls { ExportCall }
 import tasks
 import test_tabs { BrowserTab, css }
-import server/scenarios { Reply, TestClient, anonymous, becomes_true, kill, start, wait }
+import server/scenarios { anonymous, becomes_true, kill, start, wait }
 import ../share/capacity { Capacity }
 import ../share/week { Outlook }
-import ./account { joined, signed_in }
 import ./main { play }
-import ./posting { monday, posted, posted_lobby, posted_station }
-import ./roster { ShownVisit }
-import ./vans { listing }
+import ./posting
+import ./scenes {
+  Lag, Typed, crates_field, filling, join, joined, joining, listing, monday, opening, posted,
+  posted_lobby, posted_station, removing_first, seen_by, send_after, signed_in, visit_tab,
+}
 import ./visit { Hours }
-
-pub fn filling(crates: Int, day: Int) -> Entry { Entry { load: Load.of(crates, day) } }
-
-pub fn opening(crates: Int, day: Int) -> Entry {
-  Entry { ..filling(crates, day), duty: :key_holder }
-}
-
-pub fn joining(
-  site_id: Str,
-  entry: Entry,
-  was: Entry? = none,
-  date: time.Date = monday,
-) -> ExportCall<Entry?> {
-  Server.entries.save(date, site_id, Edit<Entry?>.of(was, entry))
-}
-
-pub fn join(
-  driver: TestClient,
-  site_id: Str,
-  entry: Entry,
-  was: Entry? = none,
-  date: time.Date = monday,
-) {
-  _ = driver.send(joining(site_id, entry, was, date))
-}
-
-pub fn seen_by(client: TestClient, site_id: Str, date: time.Date = monday) -> ShownVisit {
-  client.send(Server.roster.one(date, site_id))
-}
-
-// The room that the grid shows, for each use-by day.
-pub fn room_of(visit: ShownVisit) -> List<Int> {
-  List.filled_by(7, day => visit.room.offered_for(day))
-}
-
-// The call that removes whoever is listed first.
-pub fn removing_first(visit: ShownVisit) -> ExportCall<()> {
-  Server.entries.remove(monday, visit.site_id, Seen.of(visit.crew[0].signup))
-}
 
 test "a refused pledge says why, and changes nothing" with scenarios {
   play(() => {
@@ -174,15 +135,6 @@ test "a full site refuses more crates, but takes a key holder" with scenarios {
   })
 }
 
-// The milliseconds by which a caller in a race is late. A scene with no parameters is only tried in
-// a dozen orders or so, but one that takes these is run again for each choice of them.
-pub type Lag = Int where 0 <= it <= 3
-
-pub fn send_after<T: Owned>(lag: Lag, client: TestClient, call: ExportCall<T>) -> Reply {
-  if lag > 0 { wait(lag * 1ms) }
-  client.post_call(call)
-}
-
 test "of five drivers who pledge at once, only as many as fit get in" (lags: [Lag; 5])
     with scenarios {
   set_time_limit(2m)
@@ -297,10 +249,6 @@ test "a pledge is saved once, even if the server crashes or its disk fails" with
 
 // ## Through the page
 
-pub fn visit_tab(client: TestClient, site_id: Str, date: time.Date = monday) -> BrowserTab {
-  client.open_tab("/days/{date}/{site_id}")
-}
-
 test "a driver joins as the key holder, and sees the room shrink as they choose"
     with scenarios, test_tabs {
   play(() => {
@@ -356,17 +304,6 @@ test "clearing one day's field doesn't free the room that the others take"
     expect tab.is_disabled("One more for Friday")
   })
 }
-
-// What a driver may have left in a field, and the crates that it stands for.
-pub table Typed | text: Str | crates: Int {
-  zero          | "0"       | 0
-  one           | "1"       | 1
-  three         | "3"       | 3
-  blank         | ""        | 0
-  mistyped      | "2x"      | 0
-}
-
-pub fn crates_field(day: Int) -> Text { "Crates for {wording.day_name(monday, day)}" }
 
 test "whatever is in the fields, the form offers one more crate just where it would fit" (
   typed: [Typed; 7],

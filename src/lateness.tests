@@ -6,21 +6,17 @@ import ../share/load { Load }
 import ../share/shelf { Shelf }
 import ../share/week { Outlook }
 import ../share/wording
-import ./account { joined, signed_in }
-import ./earlier_food { post_again }
-import ./entries {
-  Entry, crates_field, filling, join, joining, opening, removing_first, room_of, seen_by, visit_tab,
-}
+import ./entries { Entry }
 import ./main { play }
-import ./posting { monday, posted, posted_lobby, posted_station, tuesday }
-import ./vans { listing }
+import ./scenes {
+  arriving, crates_field, filling, join, joined, joining, listing, monday, opening, post_again,
+  posted, posted_lobby, posted_station, removing_first, room_in_form, room_of, seen_by, signed_in,
+  tuesday, visit_tab,
+}
+import ./vans
 import ./visit { Hours, Visit }
 
 fn big_station() -> Text { posted(signed_in("admin"), "Station", 30, 120) }
-
-pub fn arriving(hour: Int, minute: Int, entry: Entry) -> Entry {
-  Entry { ..entry, arrives: time.TimeOfDay.of(hour, minute, 0) }
-}
 
 test "crates that are added from 3 pm get none of the afternoon's sales" with scenarios {
   play(() => {
@@ -148,14 +144,6 @@ test "a driver's plan allows for their own saved arrival" with scenarios {
 // ## Through the page
 
 const arrival_field = "Arriving at (optional)"
-
-// How many more crates the form offers, for each use-by day.
-pub fn room_in_form(tab: BrowserTab) -> List<Int> {
-  tab.texts(css(".hint")).map(hint => {
-    rest = hint.strip_prefix("Room for ") else return 0
-    rest.cut(' ').0.to_int() else panic("no number")
-  })
-}
 
 test "the grid's room is for no arrival, and the form's follows the one that's typed"
     with scenarios, test_tabs {

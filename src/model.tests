@@ -6,12 +6,11 @@ import time
 import server/scenarios { Reply, TestClient, kill, move_clock, start }
 import ../share/load { Load }
 import ../share/week { Week }
-import ./account { signed_in }
-import ./entries { Entry, Signup, joining, room_of }
+import ./entries { Entry, Signup }
 import ./main { play }
-import ./people { id_of, invited }
-import ./posting { monday, posted }
+import ./posting
 import ./roster
+import ./scenes { id_of, invited, joining, monday, posted, room_of, signed_in }
 import ./sites
 import ./state { SiteDetails }
 import ./vans

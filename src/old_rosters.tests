@@ -8,17 +8,17 @@ import server/saved_state
 import server/scenarios
 import server/store
 import ../share/load { Load }
-import ./account { joined, signed_in }
 import ./dispatch_notices
-import ./earlier_food { post_again }
-import ./entries { filling, joining, removing_first, room_of, seen_by, visit_tab }
-import ./lateness { room_in_form }
 import ./main
-import ./posting { monday }
+import ./posting
 import ./roles { Role }
+import ./scenes {
+  filling, joined, joining, listing, monday, post_again, removing_first, room_in_form, room_of,
+  seen_by, signed_in, visit_tab,
+}
 import ./sites
 import ./state { Reason, store_options }
-import ./vans { listing }
+import ./vans
 import ./visit { Hours, SavedEntry }
 
 // These are as those releases saved them.

@@ -1,34 +1,6 @@
-import server/scenarios { TestClient, wait }
-import ../share/week { Week }
-import ./account { joined, signed_in }
+import server/scenarios { wait }
 import ./main { play }
-import ./state { SiteDetails }
-import ./sites
-
-// Every scene starts just after 9 am on this day.
-pub const monday = time.Date { year: 2027, month: 3, day: 1 }
-pub const tuesday = time.Date { year: 2027, month: 3, day: 2 }
-
-pub fn add_site(dispatcher: TestClient, name: Str, daily_sales: Int) -> Text {
-  dispatcher.send(Server.sites.add(SiteDetails {
-    name,
-    address: "1 Quay Street",
-    week: Week.all_alike(daily_sales),
-  }))
-}
-
-// Adds a site, posts it for Monday, and returns its id.
-pub fn posted(dispatcher: TestClient, name: Str, space: Int, daily_sales: Int) -> Text {
-  id = add_site(dispatcher, name, daily_sales)
-  dispatcher.send(Server.posting.post(monday, id, space))
-  id
-}
-
-// It can sell 0, 1, 2, 2, 3, 4 and 5 crates by each day.
-pub fn posted_lobby(dispatcher: TestClient) -> Text { posted(dispatcher, "Lobby", 6, 10) }
-
-// It can sell 5 crates on Monday, and then runs out of space.
-pub fn posted_station(dispatcher: TestClient) -> Text { posted(dispatcher, "Station", 8, 120) }
+import ./scenes { add_site, joined, monday, posted_lobby, signed_in, tuesday }
 
 test "a site is posted once a day, and only for that day" with scenarios {
   play(() => {

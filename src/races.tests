@@ -3,12 +3,10 @@
 import random
 import tasks
 import server/scenarios
-import ./account { signed_in }
-import ./entries { Lag, joining, opening, seen_by, send_after }
 import ./main { play }
 import ./model { Model, Person, Step, open_depot }
-import ./people { invited }
-import ./posting { posted_station }
+import ./people
+import ./scenes { Lag, invited, joining, opening, posted_station, seen_by, send_after, signed_in }
 
 // Where the model could end up, after taking the steps in any order that gives these answers.
 fn outcomes(model: Model, answers: [(Step, Bool)]) -> List<Model> {

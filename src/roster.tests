@@ -1,14 +1,15 @@
 import test_tabs { BoundingBox, BrowserTab, css }
 import server/scenarios { TestClient, anonymous, becomes_true, checkpoint, wait }
-import ./account { joined, mailed_code, signed_in }
-import ./entries { Entry, filling, join, opening }
-import ./lateness { arriving }
+import ./entries { Entry }
 import ./main { play }
 import ./people
-import ./posting { add_site, monday, posted, posted_lobby, posted_station, tuesday }
+import ./posting
 import ./reset
-import ./vans { listing }
 import ./samples
+import ./scenes {
+  add_site, arriving, filling, join, joined, listing, mailed_code, monday, opening, posted,
+  posted_lobby, posted_station, signed_in, tuesday,
+}
 
 // The station is confirmed, and has 5 of its 8 crates. The lobby has 3, but no key holder, and
 // nobody has joined the gym. This returns Ann.

@@ -1,10 +1,12 @@
 import test_tabs { css }
 import server/scenarios { anonymous, wait }
 import ../share/week { Outlook, Week }
-import ./account { joined, signed_in }
-import ./entries { filling, join, opening, seen_by }
 import ./main { play }
-import ./posting { add_site, monday, posted, posted_lobby, posted_station }
+import ./posting
+import ./scenes {
+  add_site, filling, join, joined, monday, opening, posted, posted_lobby, posted_station, seen_by,
+  signed_in,
+}
 
 const lobby = SiteDetails { name: "Lobby", address: "1 Quay Street", week: Week.all_alike(10) }
 

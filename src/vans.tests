@@ -1,15 +1,11 @@
-import calls { ExportCall }
 import test_tabs { css }
-import server/scenarios { TestClient, anonymous, becomes_true, move_clock, wait }
+import server/scenarios { anonymous, becomes_true, move_clock, wait }
 import server/two_worlds
-import ../share/load { Crates }
-import ./account { joined, signed_in }
-import ./entries { Entry, Typed, crates_field, filling, join, opening, seen_by, visit_tab }
+import ./entries { Entry }
 import ./main { play }
-import ./posting { monday, posted, posted_lobby, posted_station }
-
-pub fn listing(by_day: List<Crates>, date: time.Date = monday) -> ExportCall<Load> {
-  Server.vans.save(date, Edit.of(Load {}, Load { by_day }))
+import ./scenes {
+  Typed, crates_field, filling, join, joined, listing, monday, opening, posted, posted_lobby,
+  posted_station, seen_by, signed_in, visit_tab,
 }
 
 fn summary(suggestions: [Suggestion]) -> List<Text> {

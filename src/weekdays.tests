@@ -1,43 +1,18 @@
 // Sites whose sales differ by weekday.
 import calls { Edit }
 import test_tabs { css }
-import time
-import server/scenarios { TestClient, move_clock }
+import server/scenarios { move_clock }
 import ../share/load { Load }
-import ../share/week { Week }
-import ./account { joined, signed_in }
-import ./earlier_food { post_again }
-import ./entries { filling, join, joining, opening, room_of, seen_by, visit_tab }
 import ./main { play }
-import ./posting { monday }
+import ./posting
 import ./roster
 import ./samples
+import ./scenes {
+  add_weekly, filling, join, joined, joining, march, monday, opening, post_again, posted_warehouse,
+  room_of, seen_by, set_figure, signed_in, visit_tab,
+}
 import ./sites
-import ./state { SiteDetails }
 import ./vans
-
-pub fn march(day: Int) -> time.Date { time.Date.of(2027, 3, day) else panic("no such date") }
-
-pub fn add_weekly(dispatcher: TestClient, name: Str, sales: [Int; 7]) -> Text {
-  week = Week { sales: sales.map(items => items) }
-  dispatcher.send(Server.sites.add(SiteDetails { name, address: "", week }))
-}
-
-// It's posted at noon on this day of March, whose 1st is a Monday.
-pub fn posted_warehouse(dispatcher: TestClient, day: Int) -> Text {
-  id = add_weekly(dispatcher, "Warehouse", [28, 28, 28, 28, 28, 0, 0])
-  move_clock(3h)
-  _ = post_again(dispatcher, id, day - 1, space: 12)
-  id
-}
-
-// Changes one figure at the only site. Monday is weekday 0.
-pub fn set_figure(dispatcher: TestClient, weekday: Int, sales: Int) {
-  site = dispatcher.send(Server.sites.list()).sites[0]
-  var details = copy site.details
-  details.week.sales[weekday] = sales
-  _ = dispatcher.send(Server.sites.update(site.id, Edit.of(site.details, details)))
-}
 
 test "on a Friday, a site that's shut at weekends has no more room until Monday" with scenarios {
   play(() => {
