@@ -1,16 +1,17 @@
 // The list of who could bring more to a visit.
 import test_tabs { BrowserTab, css }
 import time
-import server/scenarios { TestClient, becomes_true, kill, move_clock, start, wait }
+import server/scenarios { TestClient, becomes_true, move_clock, wait }
 import ../share/load { Load }
+import ../share/week { Week }
 import ./entries { Entry }
 import ./main { play }
 import ./people
 import ./posting
 import ./scenes {
-  add_weekly, arriving, filling, invited, join, joined, listing, march, monday, opening, post_again,
-  posted, posted_lobby, posted_station, posted_warehouse, seen_by, set_figure, signed_in, tuesday,
-  visit_tab,
+  add_site, arriving, filling, invited, join, joined, listing, march, monday, opening, post_again,
+  posted, posted_lobby, posted_station, posted_warehouse, restart_in, seen_by, set_sales, signed_in,
+  tuesday, visit_tab,
 }
 import ./sites
 import ./vans
@@ -87,8 +88,7 @@ test "after TZ is corrected, a visit goes by the vans that were listed on its ow
     (dispatcher, ann, bo) = (signed_in("admin"), joined("ann"), joined("bo"))
     station = posted_station(dispatcher)
     _ = ann.send(listing([0, 0, 2, 0, 0, 0, 0]))
-    kill()
-    start(["TZ=AEST-10"])
+    restart_in("AEST-10")
     move_clock(5h + 30m)  // It's Tuesday in Brisbane, and Monday's visit is still open.
     _ = bo.send(listing([0, 0, 3, 0, 0, 0, 0], tuesday))
     expect lines(dispatcher, station) == ["ann 0020000"]
@@ -132,7 +132,8 @@ test "the same crates show at two sites, until they're pledged at either"
   play(() => {
     (dispatcher, friday) = (signed_in("admin"), march(5))
     warehouse = posted_warehouse(dispatcher, 5)
-    (gym, ann) = (add_weekly(dispatcher, "Gym", [16, 16, 16, 16, 16, 30, 30]), joined("Ann"))
+    (gym, ann) =
+      (add_site(dispatcher, "Gym", Week { sales: [16, 16, 16, 16, 16, 30, 30] }), joined("Ann"))
     dispatcher.send(Server.posting.post(friday, gym, 6))
     _ = ann.send(listing([0, 0, 0, 3, 0, 0, 0], friday))
     tabs = [warehouse, gym].map(site => visit_tab(dispatcher, site, friday))
@@ -204,7 +205,7 @@ test "the list follows the site's figures and closed dates, and an account that'
     expect shown(tab) == no_lines
     dispatcher.send(Server.people.set_disabled(ann_id, false))
     expect soon_shows(tab, "Ann, 3 crates, 3 × Tue")
-    set_figure(dispatcher, 1, 60)
+    set_sales(dispatcher, 60, weekdays: [1])
     expect soon_shows(tab, "Ann, 6 crates, 6 × Tue")
     dispatcher.send(Server.sites.set_closed(warehouse, tuesday, tuesday, true))
     expect soon_shows(tab, "Ann, 1 crate, 1 × Tue")

@@ -1,17 +1,16 @@
 import calls { Edit }
 import tzdata
-import server/scenarios { kill, move_clock, start }
+import server/scenarios { move_clock }
 import ../share/load { Load }
 import ../share/week { Outlook, Week }
 import ./dispatch_notices
-import ./entries { Entry }
 import ./main { play }
 import ./people
 import ./posting
 import ./roster
 import ./scenes {
   add_site, filling, invited, join, joined, joining, listing, monday, opening, posted_station,
-  removing_first, seen_by, signed_in, tuesday,
+  removing_first, restart_in, seen_by, signed_in, tuesday,
 }
 import ./sites
 import ./state { SiteDetails }
@@ -51,8 +50,7 @@ test "on every day of a year, the last call is at 3 pm and the day closes as the
 test "every screen and change goes by the depot's clock, when it's the next day in UTC"
     with scenarios {
   play(() => {
-    kill()
-    start(["TZ=HST10"])
+    restart_in("HST10")
     move_clock(15h)  // It's 2 pm on Monday in Hawaii.
     (dispatcher, ann, (bo, bo_id)) = (signed_in("admin"), joined("ann"), invited("bo"))
     station = posted_station(dispatcher)
@@ -84,7 +82,8 @@ test "every screen and change goes by the depot's clock, when it's the next day 
     move_clock(1m)
     expect not seen_by(ann, station).is_open
     expect ann.send(Server.roster.on_date(none)).date == tuesday
-    expect dispatcher.send(Server.posting.post(monday, add_site(dispatcher, "Gym", 16), 3)) fails e
+    gym = add_site(dispatcher, "Gym", Week.all_alike(16))
+    expect dispatcher.send(Server.posting.post(monday, gym, 3)) fails e
       and e.message == "A site can only be posted for today."
     dispatcher.send(Server.sites.set_retired(station, true))
   })
@@ -95,8 +94,7 @@ test "after TZ is corrected, the plan and the grid only offer what a visit would
   play(() => {
     (station, ann) = (posted_station(signed_in("admin")), joined("ann"))
     _ = ann.send(listing([2, 1, 0, 0, 0, 0, 0]))
-    kill()
-    start(["TZ=EST5"])
+    restart_in("EST5")
 
     move_clock(7h)  // It's 11 am in New York, and past the last call that the visit was given.
     expect ann.send(joining(station, filling(2, 0))) fails e and e.kind is :invalid
@@ -114,11 +112,10 @@ test "after TZ is corrected, a disabled driver doesn't keep the key to an open v
   play(() => {
     move_clock(16h)  // It's 1 am on Tuesday in UTC, and Monday evening in New York.
     (dispatcher, (ann, ann_id)) = (signed_in("admin"), invited("ann"))
-    station = add_site(dispatcher, "Station", 120)
+    station = add_site(dispatcher, "Station", Week.all_alike(120))
     dispatcher.send(Server.posting.post(tuesday, station, 8))
-    _ = ann.send(Server.entries.save(tuesday, station, Edit<Entry?>.of(none, opening(8, 1))))
-    kill()
-    start(["TZ=EST5"])
+    join(ann, station, opening(8, 1), date: tuesday)
+    restart_in("EST5")
     dispatcher.send(Server.people.set_disabled(ann_id, true))
 
     move_clock(12h)
@@ -132,12 +129,11 @@ test "after TZ is corrected, two open visits can't be promised the same sales" w
   play(() => {
     move_clock(16h)  // It's 1 am on Tuesday in UTC, and Monday evening in New York.
     (dispatcher, ann) = (signed_in("admin"), joined("ann"))
-    lobby = add_site(dispatcher, "Lobby", 10)
-    zones: List<(Text, time.Date)> = [("TZ=EST5", monday), ("TZ=UTC0", tuesday)]
+    lobby = add_site(dispatcher, "Lobby", Week.all_alike(10))
+    zones: List<(Text, time.Date)> = [("EST5", monday), ("UTC0", tuesday)]
     var accepted = List<Bool>()
-    for (setting, date) in each(zones, zones.reversed()) {
-      kill()
-      start([setting])
+    for (zone_name, date) in each(zones, zones.reversed()) {
+      restart_in(zone_name)
       posting = dispatcher.post_call(Server.posting.post(date, lobby, 6))
       expect posting.contains("whose day overlaps this one") == not accepted.is_empty()
       accepted.push(ann.post_call(joining(lobby, opening(5, 6), date: date)).status() == 200)

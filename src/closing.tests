@@ -3,15 +3,16 @@ import calls { ExportCall, Seen }
 import tasks
 import test_tabs { BrowserTab, css }
 import time
-import server/scenarios { TestClient, anonymous, becomes_true, kill, move_clock, start }
+import server/scenarios { TestClient, anonymous, becomes_true, move_clock }
 import ../share/load { Load }
+import ../share/week { Week }
 import ./entries { Entry, Signup }
 import ./main { play }
 import ./posting
 import ./scenes {
   Lag, add_site, join, joined, joining, march, monday, opening, post_again, posted_lobby,
-  posted_warehouse, removing_first, room_in_form, room_of, seen_by, send_after, signed_in, tuesday,
-  visit_tab,
+  posted_warehouse, removing_first, restart_in, room_in_form, room_of, seen_by, send_after,
+  signed_in, tuesday, visit_tab,
 }
 import ./sites
 
@@ -163,13 +164,15 @@ test "after TZ is corrected, a date that a site's visits have moved past stays a
     with scenarios {
   play(() => {
     dispatcher = signed_in("admin")
-    (finished, ahead, unposted) =
-      (posted_lobby(dispatcher), add_site(dispatcher, "Gym", 10), add_site(dispatcher, "Court", 10))
+    (finished, ahead, unposted) = (
+      posted_lobby(dispatcher),
+      add_site(dispatcher, "Gym", Week.all_alike(10)),
+      add_site(dispatcher, "Court", Week.all_alike(10)),
+    )
     move_clock(16h)  // It's 1 am on Tuesday in UTC, and Monday evening in New York.
     dispatcher.send(Server.posting.post(tuesday, ahead, 6))
     expect dispatcher.send(closing(unposted, 1, 1)) fails e and e.message.contains("that's over")
-    kill()
-    start(["TZ=EST5"])
+    restart_in("EST5")
     expect dispatcher.send(closing(each(finished, ahead), 1, 1)) fails e
       and e.message.contains("that's over")
     expect dispatcher.send(closing(ahead, 2, 2)) fails e and e.message.contains("Cancel its visit")
@@ -214,7 +217,7 @@ test "the dispatcher closes and reopens dates, and sees those to come as runs"
     with scenarios, test_tabs {
   play(() => {
     dispatcher = signed_in("admin")
-    _ = add_site(dispatcher, "Lobby", 10)
+    _ = add_site(dispatcher, "Lobby", Week.all_alike(10))
     tab = dispatcher.open_tab("/sites")
     expect tab.texts(css(".closed-runs")) == ["None"]
     enter_run(tab, "2027-12-24", "2028-01-02", "Close these dates")

@@ -1,6 +1,7 @@
 import calls { Seen }
 import test_tabs { css }
 import server/scenarios { becomes_true, move_clock, wait }
+import ../share/week { Week }
 import ./entries { Signup }
 import ./main { play }
 import ./people
@@ -139,7 +140,7 @@ test "a driver who is released from tomorrow's open visit is told at once, and o
   play(() => {
     move_clock(16h)  // It's 1 am on Tuesday in UTC, and 8 pm on Monday in New York.
     (dispatcher, ann, bo) = (signed_in("admin"), joined("ann"), joined("bo"))
-    station = add_site(dispatcher, "Station", 120)
+    station = add_site(dispatcher, "Station", Week.all_alike(120))
     dispatcher.send(Server.posting.post(tuesday, station, 8))
     join(ann, station, opening(2, 1), date: tuesday)
     restart_in("EST5")
@@ -193,7 +194,7 @@ test "in any zones, a driver who loses their entry is told for as long as the vi
     move_clock(posted_after * 1h)
     hours_left = 24 - (9 + posted_after + zones[0]).floor_mod(24)
     (dispatcher, (ann, ann_id), _) = (signed_in("admin"), invited("ann"), joined("bo"))
-    (date, station) = (today_for(dispatcher), add_site(dispatcher, "Station", 120))
+    (date, station) = (today_for(dispatcher), add_site(dispatcher, "Station", Week.all_alike(120)))
     dispatcher.send(Server.posting.post(date, station, 8))
     join(ann, station, opening(0, 1), date: date)
     signup = seen_by(dispatcher, station, date).crew[0].signup
@@ -215,7 +216,7 @@ test "in any zones, a driver who loses their entry is told for as long as the vi
     match ending {
       // Joining another site doesn't count.
       :left_alone => {
-        (today, gym) = (today_for(dispatcher), add_site(dispatcher, "Gym", 120))
+        (today, gym) = (today_for(dispatcher), add_site(dispatcher, "Gym", Week.all_alike(120)))
         dispatcher.send(Server.posting.post(today, gym, 8))
         join(signed_in("ann"), gym, opening(0, 1), date: today)
       }

@@ -1,17 +1,14 @@
-import calls { Edit, ExportCall }
+import calls { ExportCall }
 import tasks
 import test_tabs { css }
 import server/scenarios { TestClient, becomes_true, move_clock }
 import ../share/load { Load }
-import ../share/week { Week }
 import ./main { play }
 import ./posting
 import ./scenes {
-  Lag, filling, join, joined, joining, opening, post_again, posted, posted_lobby, room_of, seen_by,
-  send_after, signed_in, tuesday, visit_tab,
+  Lag, filling, join, joined, joining, listing, opening, post_again, posted, posted_lobby, room_of,
+  seen_by, send_after, set_sales, signed_in, tuesday, visit_tab,
 }
-import ./sites
-import ./state { SiteDetails }
 import ./vans
 
 test "sales that Monday's food needs aren't promised again on Tuesday" with scenarios {
@@ -35,21 +32,11 @@ fn stocked_lobby(dispatcher: TestClient, ann: TestClient) -> Text {
   lobby
 }
 
-fn set_sales(dispatcher: TestClient, site_id: Str, daily_sales: Int) {
-  details = dispatcher.send(Server.sites.list()).sites[0].details
-  _ = dispatcher.send(Server.sites.update(site_id, Edit.of(details, SiteDetails {
-    ..details,
-    week: Week.all_alike(daily_sales),
-  })))
-}
-
 test "no plan sends crates to where earlier food needs the sales" with scenarios {
   play(() => {
     (dispatcher, ann) = (signed_in("admin"), joined("ann"))
     _ = post_again(dispatcher, stocked_lobby(dispatcher, ann), 1)
-    _ = ann.send(
-      Server.vans.save(tuesday, Edit.of(Load {}, Load { by_day: [0, 0, 0, 0, 0, 4, 1] }))
-    )
+    _ = ann.send(listing([0, 0, 0, 0, 0, 4, 1], tuesday))
     advice = ann.send(Server.vans.advice())
     expect advice.stops.map(stop => stop.load) == [Load.of(1, 6)]
     expect advice.left_over == Load.of(4, 5)
@@ -74,7 +61,7 @@ test "earlier food that would expire anyway takes no sales after its date" with 
     station = posted(dispatcher, "Station", 30, 120)
     join(ann, station, opening(15, 1))
     move_clock(24h)
-    set_sales(dispatcher, station, 24)
+    set_sales(dispatcher, 24)
     visit = seen_by(ann, station, post_again(dispatcher, station, 1, space: 30))
     expect visit.earlier_items == [60, 0, 0, 0, 0, 0, 0]
     expect room_of(visit) == [0, 2, 4, 6, 8, 10, 12]
@@ -87,7 +74,7 @@ test "sales can't be lowered below what the earlier food and the pledges need" w
     (dispatcher, ann) = (signed_in("admin"), joined("ann"))
     lobby = stocked_lobby(dispatcher, ann)
     join(ann, lobby, filling(1, 6), date: post_again(dispatcher, lobby, 1))
-    expect set_sales(dispatcher, lobby, 9) fails e and e.message.contains("Release someone first")
+    expect set_sales(dispatcher, 9) fails e and e.message.contains("Release someone first")
   })
 }
 

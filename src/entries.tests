@@ -6,8 +6,8 @@ import ../share/week { Outlook }
 import ./main { play }
 import ./posting
 import ./scenes {
-  Lag, Typed, crates_field, filling, join, joined, joining, listing, monday, opening, posted,
-  posted_lobby, posted_station, removing_first, seen_by, send_after, signed_in, visit_tab,
+  Lag, Typed, crates_field, drawn_entry, filling, join, joined, joining, listing, monday, opening,
+  posted, posted_lobby, posted_station, removing_first, seen_by, send_after, signed_in, visit_tab,
 }
 import ./visit { Hours }
 
@@ -55,12 +55,6 @@ test "a driver whose on-time crates are over a cap isn't told to cut their late 
 type Count = Int where 0 <= it <= 3
 type HalfCrates = Int where 0 <= it <= 6
 
-fn drawn_entry(crates: [Count; 4], arrives_late: Bool) -> Entry {
-  var entry = Entry { arrives: if arrives_late { time.TimeOfDay.of(18, 0, 0) } else { none } }
-  for day, count in crates { entry.load.by_day[day] = count }
-  entry
-}
-
 // What Ann is told if she sends this entry as the key holder, or none if it's accepted.
 fn refusal_of(take visit: Visit, entry: Entry, earlier: Shelf, now: Moment) -> Text? {
   visit.sign_up("ann", Entry { ..entry, duty: :key_holder }, earlier, now) catch refusal {
@@ -97,16 +91,12 @@ test "the number that a refusal gives for a day is the most that's accepted for 
   earlier = Shelf { halves: [0, 12 * earlier_crates[0], 24 * earlier_crates[1], 0, 0, 0, 0] }
   heeded = each(earlier, Shelf {})
   for i, (crates, arrives_late) in morning_entries {
-    _ = visit.sign_up(
-      ["ann", "bo"][i],
-      drawn_entry(crates, arrives_late),
-      heeded,
-      morning,
-    ) catch _ {}
+    pledged = drawn_entry(crates.map(count => count), arrives_late)
+    _ = visit.sign_up(["ann", "bo"][i], pledged, heeded, morning) catch _ {}
   }
 
   (now, arrives_late) = each((morning, false), (morning, true), (morning + 7h, false))
-  var entry = drawn_entry(added, arrives_late)
+  var entry = drawn_entry(added.map(count => count), arrives_late)
   entry.load = entry.load.plus(visit.entries.get("ann")?.load else Load {})
   while refusal_of(visit, entry, earlier, now) is some(refusal) {
     (day, number) = day_and_number(refusal) else return

@@ -1,6 +1,6 @@
 import test_tabs { BrowserTab, css }
 import time
-import server/scenarios { TestClient, kill, move_clock, start }
+import server/scenarios { TestClient, move_clock }
 import ../share/capacity { Capacity }
 import ../share/load { Load }
 import ../share/shelf { Shelf }
@@ -9,9 +9,9 @@ import ../share/wording
 import ./entries { Entry }
 import ./main { play }
 import ./scenes {
-  arriving, crates_field, filling, join, joined, joining, listing, monday, opening, post_again,
-  posted, posted_lobby, posted_station, removing_first, room_in_form, room_of, seen_by, signed_in,
-  tuesday, visit_tab,
+  arriving, crates_field, drawn_entry, filling, join, joined, joining, listing, monday, opening,
+  post_again, posted, posted_lobby, posted_station, removing_first, restart_in, room_in_form,
+  room_of, seen_by, signed_in, tuesday, visit_tab,
 }
 import ./vans
 import ./visit { Hours, Visit }
@@ -226,8 +226,7 @@ test "today's van isn't suggested at a visit that has another date" with scenari
     move_clock(13h)  // It's 10 pm on Monday in UTC, and 8 am on Tuesday in Brisbane.
     (station, ann) = (big_station(), joined("ann"))
     join(ann, station, opening(1, 1))
-    kill()
-    start(["TZ=AEST-10"])
+    restart_in("AEST-10")
     _ = ann.send(listing([0, 12, 0, 0, 0, 0, 0], tuesday))
     tab = visit_tab(ann, station)
     tab.type(arrival_field, each("", "23:00"))
@@ -252,12 +251,6 @@ type Few = Int where 0 <= it <= 2
 // Crates for today and the next two days.
 data Choice { crates: [Few; 3], arrives_late: Bool }
 
-fn Choice.entry(self) -> Entry {
-  var entry = Entry {}
-  for day, count in @crates { entry.load.by_day[day] = count }
-  if @arrives_late { arriving(18, 0, entry) } else { entry }
-}
-
 fn is_signed_up(edit visit: Visit, name: Str, entry: Entry, now: Moment) -> Bool {
   visit.sign_up(name, entry, Shelf {}, now) catch _ { return false }
   true
@@ -275,7 +268,8 @@ fn kiosk_with(ann: TestClient, anns: Choice, bos: Choice) -> (Text, Visit) {
   kiosk = posted(signed_in("admin"), "Kiosk", 9, 36)
   hours = Hours { last_call: morning + 6h, closes: morning + 15h }
   var twin = Visit { capacity: Capacity { space: 9, outlook: Outlook.all_alike(36) }, hours }
-  for (name, driver, entry) in [("ann", ann, anns.entry()), ("bo", joined("bo"), bos.entry())] {
+  for (name, driver, choice) in [("ann", ann, anns), ("bo", joined("bo"), bos)] {
+    entry = drawn_entry(choice.crates.map(count => count), choice.arrives_late)
     if is_signed_up(edit twin, name, entry, morning) { join(driver, kiosk, entry) }
   }
 
@@ -298,12 +292,13 @@ test "whatever is saved and typed, the form offers just what would be accepted" 
     for day, count in typed.crates { tab.type(crates_field(day), "{count}") }
     tab.type(arrival_field, if typed.arrives_late { "18:00" } else { "" })
 
+    chosen = drawn_entry(typed.crates.map(count => count), typed.arrives_late)
     is_too_many = tab.texts(css(".hint")).any(hint => hint.ends_with("too many"))
-    expect is_too_many != would_accept(twin, typed.entry(), morning + delay)
+    expect is_too_many != would_accept(twin, chosen, morning + delay)
     if is_too_many { return }
     for day, offered in room_in_form(tab) {
       for more in [offered, offered + 1] {
-        var entry = typed.entry()
+        var entry = copy chosen
         entry.load.by_day[day] += more
         expect would_accept(twin, entry, morning + delay) == (more == offered)
       }

@@ -1,4 +1,5 @@
 import server/scenarios { wait }
+import ../share/week { Week }
 import ./main { play }
 import ./scenes { add_site, joined, monday, posted_lobby, signed_in, tuesday }
 
@@ -32,7 +33,7 @@ test "the space can be corrected, but not over someone else's change or after mi
 test "a driver can't post a site or change its space" with scenarios {
   play(() => {
     (dispatcher, ann) = (signed_in("admin"), joined("ann"))
-    (lobby, depot) = (posted_lobby(dispatcher), add_site(dispatcher, "Depot", 30))
+    (lobby, depot) = (posted_lobby(dispatcher), add_site(dispatcher, "Depot", Week.all_alike(30)))
     expect ann.send(Server.posting.post(monday, depot, 9)) fails e and e.kind is :forbidden
     expect ann.send(Server.posting.set_space(monday, lobby, Edit.of(6, 9))) fails e
       and e.kind is :forbidden

@@ -1,5 +1,6 @@
 import test_tabs { BoundingBox, BrowserTab, css }
 import server/scenarios { TestClient, anonymous, becomes_true, checkpoint, wait }
+import ../share/week { Week }
 import ./entries { Entry }
 import ./main { play }
 import ./people
@@ -229,7 +230,8 @@ test "an earlier day's roster can be read, and offers no room" with scenarios, t
     ann = busy_monday()
     wait(24h)
     dispatcher = signed_in("admin")
-    dispatcher.send(Server.posting.post(tuesday, add_site(dispatcher, "Court", 20), 4))
+    court = add_site(dispatcher, "Court", Week.all_alike(20))
+    dispatcher.send(Server.posting.post(tuesday, court, 4))
     wait(48h)
     tab = ann.open_tab("/")
     tab.click("Mar 2")

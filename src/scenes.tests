@@ -81,30 +81,21 @@ pub fn restart_in(zone: Str) {
 
 // ## Sites
 
-pub fn add_site(dispatcher: TestClient, name: Str, daily_sales: Int) -> Text {
-  dispatcher.send(Server.sites.add(SiteDetails {
-    name,
-    address: "1 Quay Street",
-    week: Week.all_alike(daily_sales),
-  }))
+pub fn add_site(dispatcher: TestClient, name: Str, week: Week) -> Text {
+  dispatcher.send(Server.sites.add(SiteDetails { name, address: "1 Quay Street", week }))
 }
 
-pub fn add_weekly(dispatcher: TestClient, name: Str, sales: [Int; 7]) -> Text {
-  week = Week { sales: sales.map(items => items) }
-  dispatcher.send(Server.sites.add(SiteDetails { name, address: "", week }))
-}
-
-// Changes one figure at the only site. Monday is weekday 0.
-pub fn set_figure(dispatcher: TestClient, weekday: Int, sales: Int) {
+// Changes the only site's figure on these weekdays, of which Monday is 0.
+pub fn set_sales(dispatcher: TestClient, sales: Int, weekdays: List<Int> = [0, 1, 2, 3, 4, 5, 6]) {
   site = dispatcher.send(Server.sites.list()).sites[0]
   var details = copy site.details
-  details.week.sales[weekday] = sales
+  for weekday in weekdays { details.week.sales[weekday] = sales }
   _ = dispatcher.send(Server.sites.update(site.id, Edit.of(site.details, details)))
 }
 
 // Adds a site, posts it for Monday, and returns its id.
 pub fn posted(dispatcher: TestClient, name: Str, space: Int, daily_sales: Int) -> Text {
-  id = add_site(dispatcher, name, daily_sales)
+  id = add_site(dispatcher, name, Week.all_alike(daily_sales))
   dispatcher.send(Server.posting.post(monday, id, space))
   id
 }
@@ -117,7 +108,7 @@ pub fn posted_station(dispatcher: TestClient) -> Text { posted(dispatcher, "Stat
 
 // It's posted at noon on this day of March, whose 1st is a Monday.
 pub fn posted_warehouse(dispatcher: TestClient, day: Int) -> Text {
-  id = add_weekly(dispatcher, "Warehouse", [28, 28, 28, 28, 28, 0, 0])
+  id = add_site(dispatcher, "Warehouse", Week { sales: [28, 28, 28, 28, 28, 0, 0] })
   move_clock(3h)
   _ = post_again(dispatcher, id, day - 1, space: 12)
   id
@@ -126,7 +117,7 @@ pub fn posted_warehouse(dispatcher: TestClient, day: Int) -> Text {
 // Goes on to this many days after Monday, and posts the site again.
 pub fn post_again(dispatcher: TestClient, site_id: Str, days: Int, space: Int = 6) -> time.Date {
   date = monday.plus_days(days) else panic("no such date")
-  while dispatcher.send(Server.roster.on_date(none)).date < date { move_clock(24h) }
+  while today_for(dispatcher) < date { move_clock(24h) }
   dispatcher.send(Server.posting.post(date, site_id, space))
   date
 }
@@ -141,6 +132,13 @@ pub fn opening(crates: Int, day: Int) -> Entry {
 
 pub fn arriving(hour: Int, minute: Int, entry: Entry) -> Entry {
   Entry { ..entry, arrives: time.TimeOfDay.of(hour, minute, 0) }
+}
+
+// A filler's entry, from a test's generated values. The crates are for today and the days after.
+pub fn drawn_entry(crates: List<Crates>, arrives_late: Bool) -> Entry {
+  var entry = Entry {}
+  for day, count in crates { entry.load.by_day[day] = count }
+  if arrives_late { arriving(18, 0, entry) } else { entry }
 }
 
 pub fn joining(

@@ -33,7 +33,7 @@ test "a dispatcher types one figure for the week, and then changes some days"
     with scenarios, test_tabs {
   play(() => {
     dispatcher = signed_in("admin")
-    _ = add_site(dispatcher, "Lobby", 10)
+    _ = add_site(dispatcher, "Lobby", Week.all_alike(10))
     tab = dispatcher.open_tab("/sites")
     tab.click("More for Lobby")
     tab.click("Edit")
@@ -64,8 +64,8 @@ test "no two sites have the same name, however it's typed" with scenarios {
 test "a doubled space doesn't make a second site" with scenarios {
   play(() => {
     dispatcher = signed_in("admin")
-    _ = add_site(dispatcher, "Alder House", 10)
-    expect add_site(dispatcher, "Alder  House", 10) fails e
+    _ = add_site(dispatcher, "Alder House", Week.all_alike(10))
+    expect add_site(dispatcher, "Alder  House", Week.all_alike(10)) fails e
       and e.message == "There's already a site called Alder House."
   })
 }
@@ -73,7 +73,7 @@ test "a doubled space doesn't make a second site" with scenarios {
 test "a dispatcher edits, retires, brings back and posts a site" with scenarios, test_tabs {
   play(() => {
     dispatcher = signed_in("admin")
-    id = add_site(dispatcher, "Lobby", 10)
+    id = add_site(dispatcher, "Lobby", Week.all_alike(10))
     tab = dispatcher.open_tab("/sites")
     tab.click("More for Lobby")
     tab.click("Edit")
@@ -135,7 +135,7 @@ test "the dispatcher is only told of confirmed top-ups that haven't sold"
 
 test "a driver or a stranger can't add or change a site" with scenarios {
   play(() => {
-    (id, ann) = (add_site(signed_in("admin"), "Depot", 30), joined("ann"))
+    (id, ann) = (add_site(signed_in("admin"), "Depot", Week.all_alike(30)), joined("ann"))
     expect ann.send(Server.sites.add(lobby)) fails e and e.kind is :forbidden
     expect ann.send(Server.sites.update(id, Edit.of(lobby, lobby))) fails e and e.kind is :forbidden
     expect ann.send(Server.sites.set_retired(id, true)) fails e and e.kind is :forbidden

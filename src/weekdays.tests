@@ -1,15 +1,15 @@
 // Sites whose sales differ by weekday.
-import calls { Edit }
 import test_tabs { css }
 import server/scenarios { move_clock }
 import ../share/load { Load }
+import ../share/week { Week }
 import ./main { play }
 import ./posting
 import ./roster
 import ./samples
 import ./scenes {
-  add_weekly, filling, join, joined, joining, march, monday, opening, post_again, posted_warehouse,
-  room_of, seen_by, set_figure, signed_in, visit_tab,
+  add_site, filling, join, joined, joining, listing, march, monday, opening, post_again,
+  posted_warehouse, room_of, seen_by, set_sales, signed_in, visit_tab,
 }
 import ./sites
 import ./vans
@@ -37,10 +37,10 @@ test "a van is sent to where the weekend's sales are" with scenarios, test_tabs 
   play(() => {
     (dispatcher, ann) = (signed_in("admin"), joined("ann"))
     _ = posted_warehouse(dispatcher, 5)
-    gym = add_weekly(dispatcher, "Gym", [16, 16, 16, 16, 16, 30, 30])
+    gym = add_site(dispatcher, "Gym", Week { sales: [16, 16, 16, 16, 16, 30, 30] })
     dispatcher.send(Server.posting.post(march(5), gym, 6))
     expect room_of(seen_by(ann, gym, march(5))) == [0, 3, 5, 6, 6, 6, 6]
-    _ = ann.send(Server.vans.save(march(5), Edit.of(Load {}, Load.of(7, 2))))
+    _ = ann.send(listing([0, 0, 7, 0, 0, 0, 0], march(5)))
     advice = ann.send(Server.vans.advice())
     expect advice.stops.map(stop => (stop.site_name, stop.load))
       == [("Gym", Load.of(5, 2)), ("Warehouse", Load.of(1, 2))]
@@ -72,14 +72,14 @@ test "a figure can't be lowered past the pledges, or to 0 on an open visit's day
   play(() => {
     (dispatcher, ann) = (signed_in("admin"), joined("ann"))
     warehouse = posted_warehouse(dispatcher, 1)
-    expect set_figure(dispatcher, 0, 0) fails e
+    expect set_sales(dispatcher, 0, weekdays: [0]) fails e
       and e.message == "Warehouse is on today's roster. Cancel its visit first."
     join(ann, warehouse, opening(5, 2))
-    expect set_figure(dispatcher, 2, 17) fails e
+    expect set_sales(dispatcher, 17, weekdays: [2]) fails e
       and e.message
         == "With today's pledges, the food dated Wednesday wouldn't all sell. Release someone first."
     expect dispatcher.send(Server.sites.list()).sites[0].week_in_brief == "Mon–Fri 28, Sat–Sun shut"
-    set_figure(dispatcher, 2, 18)
+    set_sales(dispatcher, 18, weekdays: [2])
     expect room_of(seen_by(ann, warehouse, monday)) == [0, 0, 0, 2, 4, 4, 4]
   })
 }
