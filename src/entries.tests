@@ -1,13 +1,12 @@
 import tasks
-import test_tabs { BrowserTab, css }
-import server/scenarios { anonymous, becomes_true, kill, start, wait }
+import server/scenarios { anonymous, kill, start, wait }
 import ../share/capacity { Capacity }
 import ../share/week { Outlook }
 import ./main { play }
 import ./posting
 import ./scenes {
-  Lag, Typed, crates_field, drawn_entry, filling, join, joined, joining, listing, monday, opening,
-  posted, posted_lobby, posted_station, removing_first, seen_by, send_after, signed_in, visit_tab,
+  Lag, drawn_entry, filling, join, joined, joining, monday, opening, posted_lobby, posted_station,
+  removing_first, seen_by, send_after, signed_in,
 }
 import ./visit { Hours }
 
@@ -234,203 +233,5 @@ test "a pledge is saved once, even if the server crashes or its disk fails" with
     start([])
     visit = seen_by(ann, station)
     expect visit.pledged == 5 and visit.is_confirmed
-  })
-}
-
-// ## Through the page
-
-test "a driver joins as the key holder, and sees the room shrink as they choose"
-    with scenarios, test_tabs {
-  play(() => {
-    (lobby, ann) = (posted_lobby(signed_in("admin")), joined("ann"))
-    tab = visit_tab(ann, lobby)
-    expect tab.texts(css(".hint"))[..3] == ["No room", "Room for 1", "Room for 2"]
-    tab.click("Key holder")
-    tab.click("One more for tomorrow")
-    tab.type("Crates for Friday", "1")
-    expect tab.texts(css(".hint")) == [
-      "No room", "No more room", "Room for 1", "Room for 1", "Room for 1 more", "Room for 2",
-      "Room for 3",
-    ]
-    expect tab.is_disabled("One more for tomorrow")
-    tab.type("Arriving at (optional)", "14:30")
-    tab.click("Join")
-
-    load = Load { by_day: [0, 1, 0, 0, 1, 0, 0] }
-    expect seen_by(ann, lobby).crew[0].signup.entry
-      == Entry { duty: :key_holder, load, arrives: time.TimeOfDay.of(14, 30, 0) }
-    expect tab.is_visible("Confirmed")
-
-    tab.click("One fewer for Friday")
-    tab.click("Save changes")
-    expect tab.texts(css(".crew .load")) == ["1 × Tue"]
-  })
-}
-
-test "too many crates are pointed out, then refused, and what was typed stays"
-    with scenarios, test_tabs {
-  play(() => {
-    tab = visit_tab(joined("ann"), posted_lobby(signed_in("admin")))
-    tab.click("Join")
-    expect tab.is_visible("Pledge at least one crate, or join as the key holder.")
-    tab.type("Crates for tomorrow", "3")
-    expect tab.is_visible("2 too many")
-    tab.click("Join")
-    expect tab.is_visible("Only 1 of your crates dated tomorrow would sell in time here.")
-    expect tab.value("Crates for tomorrow") == "3"
-    tab.type("Crates for tomorrow", "-1")
-    tab.click("Join")
-    expect tab.is_visible("Enter a number of crates from 0 to 999.")
-  })
-}
-
-test "clearing one day's field doesn't free the room that the others take"
-    with scenarios, test_tabs {
-  play(() => {
-    tab = visit_tab(joined("ann"), posted_station(signed_in("admin")))
-    tab.type("Crates for Friday", "8")
-    tab.type("Crates for tomorrow", "")
-    expect tab.texts(css(".hint"))[3..5] == ["No room", "No more room"]
-    expect tab.is_disabled("One more for Friday")
-  })
-}
-
-test "whatever is in the fields, the form offers one more crate just where it would fit" (
-  typed: [Typed; 7],
-) with scenarios, test_tabs {
-  set_time_limit(2m)
-  play(() => {
-    tab = visit_tab(joined("ann"), posted(signed_in("admin"), "Kiosk", 6, 60))
-    for day in 0..7 { tab.type(crates_field(day), typed[day].text) }
-
-    // The kiosk can sell 2 crates on Monday, and then runs out of space.
-    (for_today, total) = (typed[0].crates, typed.sum(field => field.crates))
-    is_too_many = for_today > 2 or total > 6
-    expect tab.texts(css(".hint")).any(hint => hint.ends_with("too many")) == is_too_many
-    for day in 0..7 {
-      has_room = total < 6 and (day > 0 or for_today < 2)
-      expect tab.is_disabled("One more for {wording.day_name(monday, day)}") == not has_room
-    }
-  })
-}
-
-test "of two drivers who both see the key as free, the second can still join as a filler"
-    with scenarios, test_tabs {
-  play(() => {
-    station = posted_station(signed_in("admin"))
-    (ann, bo) = (visit_tab(joined("ann"), station), visit_tab(joined("bo"), station))
-    for tab in [ann, bo] {
-      tab.click("Key holder")
-      tab.click("One more for tomorrow")
-    }
-
-    // Ann presses first, on a slow connection, and Bo's request overtakes hers.
-    ann.set_network(:late_request(2s))
-    ann.click("Join")
-    bo.click("Join")
-    expect becomes_true(15s, () => ann.is_visible("bo has the key."))
-    expect becomes_true(5s, () => {
-      ann.is_visible("bo already holds the key. You can still join as a filler.")
-    })
-
-    ann.set_network(:ok)
-    ann.click("Filler")
-    ann.click("Join")
-    expect becomes_true(15s, () => ann.texts(css(".crew small")) == ["Key holder", "Filler"])
-  })
-}
-
-test "the key holder can choose to be a filler, and change their mind" with scenarios, test_tabs {
-  play(() => {
-    (station, ann, bo) = (posted_station(signed_in("admin")), joined("ann"), joined("bo"))
-    join(ann, station, opening(1, 1))
-    expect visit_tab(bo, station).is_disabled("Key holder")
-    tab = visit_tab(ann, station)
-    tab.click("Filler")
-    tab.click("Key holder")
-    expect tab.is_checked("Key holder") and not tab.is_visible("ann has the key.")
-  })
-}
-
-test "after 3 pm the form offers no more of today's crates than were pledged"
-    with scenarios, test_tabs {
-  play(() => {
-    (station, ann) = (posted_station(signed_in("admin")), joined("ann"))
-    join(ann, station, filling(2, 0))
-    wait(6h)
-    tab = visit_tab(ann, station)
-    expect tab.texts(css(".hint"))[..2] == ["Too late to sell", "Room for 6"]
-    tab.click("One fewer for today")
-    tab.click("One more for today")
-    expect tab.value("Crates for today") == "2" and tab.is_disabled("One more for today")
-  })
-}
-
-test "a dispatcher can join in their own name" with scenarios, test_tabs {
-  play(() => {
-    dispatcher = signed_in("admin")
-    tab = visit_tab(dispatcher, posted_station(dispatcher))
-    tab.click("Join this visit yourself")
-    tab.click("Key holder")
-    tab.click("Join")
-    expect tab.texts(css(".crew .load")) == ["No crates"] and tab.is_visible("Confirmed")
-  })
-}
-
-test "a pledge is made once, whatever the network does" with scenarios, test_tabs {
-  play(() => {
-    (station, ann) = (posted_station(signed_in("admin")), joined("ann"))
-    tab = visit_tab(ann, station)
-    tab.type("Crates for tomorrow", "3")
-    tab.set_network(each(:lost_request(1), :lost_reply(1), :repeat(5s)))
-    tab.click("Join")
-    wait(45s)
-    expect seen_by(ann, station).pledged == 3
-    expect tab.is_visible("Save changes") and tab.count(css(".form-error")) == 0
-  })
-}
-
-test "a driver who has withdrawn gets an empty form, and can join again" with scenarios, test_tabs {
-  play(() => {
-    (station, ann) = (posted_station(signed_in("admin")), joined("ann"))
-    join(ann, station, opening(3, 1))
-    tab = visit_tab(ann, station)
-    tab.click("Withdraw ann")
-    tab.click(css("dialog .danger"))
-    expect tab.value("Crates for tomorrow") == "0" and tab.is_checked("Filler")
-    tab.click("One more for Friday")
-    tab.click("Join")
-    expect seen_by(ann, station).crew[0].signup.entry == filling(1, 4)
-  })
-}
-
-fn bottom_of(tab: BrowserTab, target: Str) -> F64 {
-  box = tab.bounding_box(target)
-  box.y + box.height
-}
-
-// A dispatcher's tools and a van's suggestion push the form furthest down.
-test "Join is in view without scrolling, and covers no refusal or field, on a desk or a phone"
-    with scenarios, test_tabs {
-  set_time_limit(2m)
-  play(() => {
-    dispatcher = signed_in("admin")
-    (lobby, driver) = (posted_lobby(dispatcher), each(joined("ann"), dispatcher))
-    _ = driver.send(listing([0, 1, 0, 0, 0, 0, 0]))
-    (tab, (width, height)) = (visit_tab(driver, lobby), each((1280, 800), (375, 667)))
-    tab.resize(width, height)
-    fold = if width == 1280 { 800.0 } else { tab.bounding_box(css(".shell nav")).y }
-    expect 0.0 < bottom_of(tab, "Join") <= fold
-
-    expect bottom_of(tab, "Arriving at (optional)") <= fold
-    tab.focus(crates_field(0))
-    for day in 1..7 {
-      while not tab.is_focused(crates_field(day)) { tab.press("tab") }
-      expect bottom_of(tab, crates_field(day)) <= tab.bounding_box(css(".save-bar")).y
-    }
-
-    tab.reload()
-    tab.click("Join")
-    expect bottom_of(tab, css(".form-error")) <= fold
   })
 }

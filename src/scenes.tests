@@ -106,6 +106,9 @@ pub fn posted_lobby(dispatcher: TestClient) -> Text { posted(dispatcher, "Lobby"
 // It can sell 5 crates on Monday, and then runs out of space.
 pub fn posted_station(dispatcher: TestClient) -> Text { posted(dispatcher, "Station", 8, 120) }
 
+// It can sell 5, 15 and 25 crates by the first three days, and has space for 30.
+pub fn posted_big_station(dispatcher: TestClient) -> Text { posted(dispatcher, "Station", 30, 120) }
+
 // It's posted at noon on this day of March, whose 1st is a Monday.
 pub fn posted_warehouse(dispatcher: TestClient, day: Int) -> Text {
   id = add_site(dispatcher, "Warehouse", Week { sales: [28, 28, 28, 28, 28, 0, 0] })
@@ -185,15 +188,6 @@ pub fn visit_tab(client: TestClient, site_id: Str, date: time.Date = monday) -> 
 }
 
 pub fn crates_field(day: Int) -> Text { "Crates for {wording.day_name(monday, day)}" }
-
-// What a driver may have left in a field, and the crates that it stands for.
-pub table Typed | text: Str | crates: Int {
-  zero          | "0"       | 0
-  one           | "1"       | 1
-  three         | "3"       | 3
-  blank         | ""        | 0
-  mistyped      | "2x"      | 0
-}
 
 // How many more crates the form offers, for each use-by day.
 pub fn room_in_form(tab: BrowserTab) -> List<Int> {

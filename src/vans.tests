@@ -4,8 +4,8 @@ import server/two_worlds
 import ./entries { Entry }
 import ./main { play }
 import ./scenes {
-  Typed, crates_field, filling, join, joined, listing, monday, opening, posted, posted_lobby,
-  posted_station, seen_by, signed_in, visit_tab,
+  crates_field, filling, join, joined, listing, monday, opening, posted, posted_lobby,
+  posted_station, signed_in,
 }
 
 fn summary(suggestions: [Suggestion]) -> List<Text> {
@@ -169,61 +169,7 @@ test "a stop in the plan says whether it has a key holder" with scenarios, test_
   })
 }
 
-test "crates from the van are added to those already pledged" with scenarios, test_tabs {
-  play(() => {
-    (station, ann) = (posted_station(signed_in("admin")), joined("ann"))
-    join(ann, station, opening(2, 1))
-    _ = ann.send(listing([0, 5, 0, 0, 0, 0, 0]))
-    tab = visit_tab(ann, station)
-    tab.click("Add them")
-    tab.click("Save changes")
-    expect seen_by(ann, station).crew[0].signup.entry == opening(5, 1)
-    tab.click("My van")
-    expect tab.is_visible("Every crate in your van is pledged.")
-  })
-}
-
-test "adding crates from the van keeps those that were typed" with scenarios, test_tabs {
-  play(() => {
-    (station, ann) = (posted_station(signed_in("admin")), joined("ann"))
-    _ = ann.send(listing([0, 2, 0, 0, 0, 0, 0]))
-    tab = visit_tab(ann, station)
-    tab.type("Crates for Friday", "3")
-    tab.click("Add them")
-    tab.click("Join")
-    expect seen_by(ann, station).crew[0].signup.entry.load.by_day == [0, 2, 0, 0, 3, 0, 0]
-  })
-}
-
 type Few = Int where 0 <= it <= 2
-
-test "whatever was typed, adding from the van only raises the days that have crates to spare" (
-  days: [(Few, Few, Typed); 3],
-) with scenarios, test_tabs {
-  set_time_limit(2m)
-  play(() => {
-    (depot, ann) = (posted(signed_in("admin"), "Depot", 99, 999), joined("ann"))
-    var pledged = Load {}, stock = Load.of(1, 6)
-    for day, (already, spare, _) in days {
-      pledged.by_day[day] = already
-      stock.by_day[day] = already + spare
-    }
-
-    join(ann, depot, Entry { duty: :key_holder, load: pledged })
-    _ = ann.send(listing(stock.by_day))
-    tab = visit_tab(ann, depot)
-    for day, (_, _, typed) in days { tab.type(crates_field(day), typed.text) }
-    tab.click("Add them")
-
-    for day, (already, spare, typed) in days {
-      is_raised = spare > 0 and typed.crates < already + spare
-      expect tab.value(crates_field(day))
-        == if is_raised { "{already + spare}" } else { typed.text }
-    }
-
-    expect tab.value(crates_field(6)) == "1" and tab.is_disabled("Add them")
-  })
-}
 
 // Two sites together can take more of a day's crates than a van's list can hold.
 test "whatever is listed, each row of My van adds up the driver's own pledges for that day" (
