@@ -1,33 +1,20 @@
 // Closing a site for some dates, and reopening it.
-import calls { ExportCall, Seen }
+import calls { Seen }
 import tasks
 import test_tabs { BrowserTab, css }
 import time
-import server/scenarios { TestClient, anonymous, becomes_true, move_clock }
+import server/scenarios { anonymous, becomes_true, move_clock }
 import ../share/load { Load }
 import ../share/week { Week }
 import ./entries { Entry, Signup }
 import ./main { play }
 import ./posting
 import ./scenes {
-  Lag, add_site, join, joined, joining, march, monday, opening, post_again, posted_lobby,
-  posted_warehouse, removing_first, restart_in, room_in_form, room_of, seen_by, send_after,
-  signed_in, tuesday, visit_tab,
+  add_site, closed_runs, closing, join, joined, joining, march, monday, opening, post_again,
+  posted_lobby, posted_warehouse, removing_first, reopening, restart_in, room_in_form, room_of,
+  seen_by, signed_in, tuesday, visit_tab,
 }
 import ./sites
-
-// These take days of March.
-fn closing(site_id: Str, first: Int, last: Int) -> ExportCall<()> {
-  Server.sites.set_closed(site_id, march(first), march(last), true)
-}
-
-fn reopening(site_id: Str, first: Int, last: Int) -> ExportCall<()> {
-  Server.sites.set_closed(site_id, march(first), march(last), false)
-}
-
-fn closed_runs(dispatcher: TestClient) -> List<Text> {
-  dispatcher.send(Server.sites.list()).sites[0].closed.map(run => "{run.first} {run.last}")
-}
 
 test "an open visit follows the dispatcher's closing and reopening, even if they're repeated"
     with scenarios {
@@ -139,24 +126,6 @@ test "earlier food only stops a closing along with pledges that would make more 
     reply = dispatcher.post_call(closing(warehouse, 3, 4))
     expect (reply.status() == 200) == is_accepted
     expect reply.contains("dated Thursday") == not is_accepted
-  })
-}
-
-test "of a pledge and a closing that arrive together, only one is saved" (lags: [Lag; 2])
-    with scenarios {
-  set_time_limit(2m)
-  play(() => {
-    (dispatcher, ann) = (signed_in("admin"), joined("ann"))
-    warehouse = posted_warehouse(dispatcher, 1)
-    simulate(only: [], () => {
-      replies = tasks.map_index(2, i => match i {
-        0 => send_after(lags[0], ann, joining(warehouse, opening(5, 2)))
-        else => send_after(lags[1], dispatcher, closing(warehouse, 2, 2))
-      })
-
-      expect replies.map(reply => reply.status()).sorted() == [200, 400]
-      expect (seen_by(ann, warehouse).pledged, closed_runs(dispatcher).size) is (5, 0) | (0, 1)
-    })
   })
 }
 

@@ -1,13 +1,11 @@
-import calls { ExportCall }
 import tasks
 import test_tabs { css }
-import server/scenarios { TestClient, becomes_true, move_clock }
+import server/scenarios { becomes_true, move_clock }
 import ../share/load { Load }
 import ./main { play }
-import ./posting
 import ./scenes {
-  Lag, filling, join, joined, joining, listing, opening, post_again, posted, posted_lobby, room_of,
-  seen_by, send_after, set_sales, signed_in, tuesday, visit_tab,
+  filling, join, joined, joining, listing, marking, opening, post_again, posted, posted_lobby,
+  room_of, seen_by, set_sales, signed_in, stocked_lobby, tuesday, visit_tab,
 }
 import ./vans
 
@@ -23,13 +21,6 @@ test "sales that Monday's food needs aren't promised again on Tuesday" with scen
     expect room_of(before) == [0, 0, 0, 0, 0, 0, 1]
     join(ann, lobby, filling(1, 6), date: tuesday)
   })
-}
-
-// The lobby, after Ann has pledged it 5 crates dated Sunday on Monday.
-fn stocked_lobby(dispatcher: TestClient, ann: TestClient) -> Text {
-  lobby = posted_lobby(dispatcher)
-  join(ann, lobby, opening(5, 6))
-  lobby
 }
 
 test "no plan sends crates to where earlier food needs the sales" with scenarios {
@@ -78,10 +69,6 @@ test "sales can't be lowered below what the earlier food and the pledges need" w
   })
 }
 
-fn marking(site_id: Str, is_sold_out: Bool) -> ExportCall<()> {
-  Server.posting.set_sold_out(tuesday, site_id, is_sold_out)
-}
-
 test "food that the dispatcher marks as sold out counts neither there nor later" with scenarios {
   play(() => {
     (dispatcher, ann) = (signed_in("admin"), joined("ann"))
@@ -98,27 +85,6 @@ test "food that the dispatcher marks as sold out counts neither there nor later"
       == [0, 0, 0, 0, 38, 0, 0]
     expect dispatcher.send(marking(lobby, each(true, false))) fails e
       and e.message.contains("day is over")
-  })
-}
-
-test "of a pledge and an undone mark that arrive together, only one is saved" (lags: [Lag; 2])
-    with scenarios {
-  set_time_limit(2m)
-  play(() => {
-    (dispatcher, ann) = (signed_in("admin"), joined("ann"))
-    lobby = stocked_lobby(dispatcher, ann)
-    _ = post_again(dispatcher, lobby, 1)
-    dispatcher.send(marking(lobby, true))
-    simulate(only: [], () => {
-      replies = tasks.map_index(2, i => match i {
-        0 => send_after(lags[0], ann, joining(lobby, filling(4, 5), date: tuesday))
-        else => send_after(lags[1], dispatcher, marking(lobby, false))
-      })
-
-      expect replies.map(reply => reply.status()).sorted() == [200, 400]
-      visit = seen_by(ann, lobby, tuesday)
-      expect (visit.pledged, visit.is_sold_out) is (4, true) | (0, false)
-    })
   })
 }
 

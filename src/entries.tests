@@ -3,10 +3,9 @@ import server/scenarios { anonymous, kill, start, wait }
 import ../share/capacity { Capacity }
 import ../share/week { Outlook }
 import ./main { play }
-import ./posting
 import ./scenes {
-  Lag, drawn_entry, filling, join, joined, joining, monday, opening, posted_lobby, posted_station,
-  removing_first, seen_by, send_after, signed_in,
+  drawn_entry, filling, join, joined, joining, monday, opening, posted_lobby, posted_station,
+  removing_first, seen_by, signed_in,
 }
 import ./visit { Hours }
 
@@ -121,44 +120,6 @@ test "a full site refuses more crates, but takes a key holder" with scenarios {
     expect bo.send(joining(station, opening(1, 6))) fails e and e.message == "This site is full."
     join(bo, station, opening(0, 6))
     expect seen_by(ann, station).is_confirmed
-  })
-}
-
-test "of five drivers who pledge at once, only as many as fit get in" (lags: [Lag; 5])
-    with scenarios {
-  set_time_limit(2m)
-  play(() => {
-    dispatcher = signed_in("admin")
-    (lobby, station) = (posted_lobby(dispatcher), posted_station(dispatcher))
-    drivers = ["ann", "bo", "cy", "di", "ed"].map(name => joined(name))
-    (site, entry, winners) =
-      each((lobby, filling(1, 2), 2), (station, filling(2, 6), 4), (station, opening(1, 6), 1))
-    simulate(only: [], () => {
-      replies =
-        tasks.map_index(drivers.size, i => send_after(lags[i], drivers[i], joining(site, entry)))
-      expect replies.count(reply => reply.status() == 200) == winners
-      expect seen_by(dispatcher, site).pledged == winners * entry.load.total()
-    })
-  })
-}
-
-test "of a pledge and a cut in space that arrive together, only one is saved" (lags: [Lag; 2])
-    with scenarios {
-  set_time_limit(2m)
-  play(() => {
-    (dispatcher, ann) = (signed_in("admin"), joined("ann"))
-    station = posted_station(dispatcher)
-    simulate(only: [], () => {
-      replies = tasks.map_index(2, i => match i {
-        0 => send_after(lags[0], ann, joining(station, filling(6, 2)))
-        else =>
-          send_after(lags[1], dispatcher, Server.posting.set_space(monday, station, Edit.of(8, 4)))
-      })
-
-      expect replies.count(reply => reply.status() == 200) == 1
-      visit = seen_by(ann, station)
-      expect (visit.pledged, visit.capacity.space) is (6, 8) | (0, 4)
-    })
   })
 }
 

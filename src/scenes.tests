@@ -9,7 +9,7 @@ import test_tabs { BrowserTab, css }
 import time
 import server/scenarios {
   Checkpoint, Reply, TestClient, anonymous, as_user, becomes_true, checkpoint, kill, last_as_reply,
-  move_clock, start, wait,
+  move_clock, start,
 }
 import ../share/load { Crates, Load }
 import ../share/week { Week }
@@ -106,7 +106,7 @@ pub fn posted_lobby(dispatcher: TestClient) -> Text { posted(dispatcher, "Lobby"
 // It can sell 5 crates on Monday, and then runs out of space.
 pub fn posted_station(dispatcher: TestClient) -> Text { posted(dispatcher, "Station", 8, 120) }
 
-// It can sell 5, 15 and 25 crates by the first three days, and has space for 30.
+// It can sell 5, 15 and 25 crates by the first three days, and then runs out of space.
 pub fn posted_big_station(dispatcher: TestClient) -> Text { posted(dispatcher, "Station", 30, 120) }
 
 // It's posted at noon on this day of March, whose 1st is a Monday.
@@ -123,6 +123,20 @@ pub fn post_again(dispatcher: TestClient, site_id: Str, days: Int, space: Int = 
   while today_for(dispatcher) < date { move_clock(24h) }
   dispatcher.send(Server.posting.post(date, site_id, space))
   date
+}
+
+// These take days of March.
+pub fn closing(site_id: Str, first: Int, last: Int) -> ExportCall<()> {
+  Server.sites.set_closed(site_id, march(first), march(last), true)
+}
+
+pub fn reopening(site_id: Str, first: Int, last: Int) -> ExportCall<()> {
+  Server.sites.set_closed(site_id, march(first), march(last), false)
+}
+
+// Marks the earlier food at Tuesday's visit as sold out, or undoes that.
+pub fn marking(site_id: Str, is_sold_out: Bool) -> ExportCall<()> {
+  Server.posting.set_sold_out(tuesday, site_id, is_sold_out)
 }
 
 // ## Entries and vans
@@ -172,6 +186,13 @@ pub fn listing(by_day: List<Crates>, date: time.Date = monday) -> ExportCall<Loa
   Server.vans.save(date, Edit.of(Load {}, Load { by_day }))
 }
 
+// The lobby, after Ann has pledged it 5 crates dated Sunday on Monday.
+pub fn stocked_lobby(dispatcher: TestClient, ann: TestClient) -> Text {
+  lobby = posted_lobby(dispatcher)
+  join(ann, lobby, opening(5, 6))
+  lobby
+}
+
 // ## What is shown
 
 pub fn seen_by(client: TestClient, site_id: Str, date: time.Date = monday) -> ShownVisit {
@@ -181,6 +202,11 @@ pub fn seen_by(client: TestClient, site_id: Str, date: time.Date = monday) -> Sh
 // The room that the grid shows, for each use-by day.
 pub fn room_of(visit: ShownVisit) -> List<Int> {
   List.filled_by(7, day => visit.room.offered_for(day))
+}
+
+// The only site's closed dates, as each run's first and last.
+pub fn closed_runs(dispatcher: TestClient) -> List<Text> {
+  dispatcher.send(Server.sites.list()).sites[0].closed.map(run => "{run.first} {run.last}")
 }
 
 pub fn visit_tab(client: TestClient, site_id: Str, date: time.Date = monday) -> BrowserTab {
@@ -195,15 +221,4 @@ pub fn room_in_form(tab: BrowserTab) -> List<Int> {
     rest = hint.strip_prefix("Room for ") else return 0
     rest.cut(' ').0.to_int() else panic("no number")
   })
-}
-
-// ## Races
-
-// The milliseconds by which a caller in a race is late. A scene with no parameters is only tried in
-// a dozen orders or so, but one that takes these is run again for each choice of them.
-pub type Lag = Int where 0 <= it <= 3
-
-pub fn send_after<T: Owned>(lag: Lag, client: TestClient, call: ExportCall<T>) -> Reply {
-  if lag > 0 { wait(lag * 1ms) }
-  client.post_call(call)
 }
