@@ -1,4 +1,4 @@
-import test_tabs { open_tab }
+import test_tabs { css, open_tab }
 import server/scenarios { Reply, anonymous, checkpoint }
 import ./main { play }
 import ./scenes { joined, mailed_code, sign_in_by_form }
@@ -29,5 +29,20 @@ test "nobody joins without the code that was mailed to their address" with scena
     refusal = if anyone_may_join { "That code is wrong" } else { "You need an invitation" }
     expect post_join("bo", code).contains(refusal)
     expect anonymous().send(Server.account.sign_in("bo@example.com", "a-password")) fails _
+  })
+}
+
+test "a visitor can sign in or ask for a link, and is told to ask for an invitation"
+    with scenarios, test_tabs {
+  play(() => {
+    tab = open_tab("/")
+    expect tab.texts(css("label, button, a, small")) == [
+      "Email",
+      "Password",
+      "Sign in",
+      "Forgot your password?",
+      "New here? Ask your dispatcher for an invitation.",
+    ]
+    expect tab.count(css("input")) == 2
   })
 }

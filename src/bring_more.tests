@@ -222,3 +222,22 @@ test "a driver's screen has their own crates in the form, and no list" with scen
     expect not tab.is_visible("Could bring more") and not tab.screen().contains("Ann")
   })
 }
+
+test "this list ignores a name's case, but Still in vans and Drivers put capitals first"
+    with scenarios, test_tabs {
+  play(() => {
+    dispatcher = signed_in("admin")
+    station = posted_station(dispatcher)
+    for driver in ["bo", "Zed", "Ann"].map(name => joined(name)) {
+      _ = driver.send(listing([0, 3, 0, 0, 0, 0, 0]))
+      join(driver, station, filling(1, 1))
+    }
+
+    tab = visit_tab(dispatcher, station)
+    expect shown(tab) == "Ann, 2 crates, 2 × Tue, bo, 2 crates, 2 × Tue, Zed, 2 crates, 2 × Tue"
+    expect tab.texts(css(".crew strong")) == ["Ann", "Zed", "bo"]
+    tab.visit("/")
+    expect becomes_true(5s, () => tab.texts(css(".spare-vans strong")) == ["Ann", "Zed", "bo"])
+    expect tab.texts(css(".spare-vans .badge")) == ["2 × Tue", "2 × Tue", "2 × Tue"]
+  })
+}

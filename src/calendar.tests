@@ -10,7 +10,7 @@ import ./posting
 import ./roster
 import ./scenes {
   add_site, filling, invited, join, joined, joining, listing, monday, opening, posted_station,
-  removing_first, restart_in, seen_by, signed_in, tuesday,
+  removing_first, restart_in, room_of, seen_by, set_sales, signed_in, tuesday,
 }
 import ./sites
 import ./state { SiteDetails }
@@ -140,5 +140,22 @@ test "after TZ is corrected, two open visits can't be promised the same sales" w
     }
 
     expect accepted == [true, false]
+  })
+}
+
+test "after TZ is corrected, yesterday's open visit follows its site, and stops it being retired"
+    with scenarios {
+  play(() => {
+    move_clock(13h)  // It's 10 pm on Monday in UTC, and 8 am on Tuesday in Brisbane.
+    dispatcher = signed_in("admin")
+    station = posted_station(dispatcher)
+    restart_in("AEST-10")
+    expect dispatcher.send(Server.sites.set_retired(station, true)) fails e
+      and e.message == "Station is on today's roster. Cancel its visit first."
+    expect room_of(seen_by(dispatcher, station)) == [0, 8, 8, 8, 8, 8, 8]
+    set_sales(dispatcher, 24, weekdays: [1])
+    expect room_of(seen_by(dispatcher, station)) == [0, 2, 8, 8, 8, 8, 8]
+    move_clock(2h)
+    dispatcher.send(Server.sites.set_retired(station, true))
   })
 }

@@ -7,9 +7,11 @@ import ./main { play }
 import ./people
 import ./posting
 import ./scenes {
-  add_site, filling, invited, join, joined, monday, opening, posted_lobby, posted_station,
-  removing_first, restart_in, seen_by, signed_in, today_for, tuesday, visit_tab,
+  add_site, filling, invited, join, joined, joining, monday, opening, posted, posted_lobby,
+  posted_station, removing_first, restart_in, seen_by, signed_in, today_for, tuesday, visit_tab,
 }
+
+fn notices_of(name: Str) -> List<Notice> { signed_in(name).send(Server.dispatch_notices.mine()) }
 
 test "a released driver is told, until they dismiss the notice" with scenarios, test_tabs {
   play(() => {
@@ -42,6 +44,22 @@ test "a notice goes if they join again or the day ends, and withdrawing brings n
     }
 
     expect ann.send(Server.dispatch_notices.mine()).is_empty()
+  })
+}
+
+test "a refused entry clears no notice, and an accepted one only its own site's" with scenarios {
+  play(() => {
+    (dispatcher, ann) = (signed_in("admin"), joined("ann"))
+    (station, kiosk) = (posted_station(dispatcher), posted(dispatcher, "Kiosk", 10, 24))
+    for site in [station, kiosk] {
+      join(ann, site, filling(1, 1))
+      dispatcher.send(removing_first(seen_by(dispatcher, site)))
+    }
+
+    expect ann.send(joining(station, filling(9, 1))) fails e and e.kind is :invalid
+    expect notices_of("ann").map(notice => notice.site_name).sorted() == ["Kiosk", "Station"]
+    join(ann, station, filling(8, 1))
+    expect notices_of("ann").map(notice => notice.site_name) == ["Kiosk"]
   })
 }
 
@@ -178,8 +196,6 @@ type Loss = released | canceled | disabled
 type Ending = left_alone | dismissed | joined_again
 
 fn restart_ahead_by(hours: HoursAhead) { restart_in("DEPOT{-hours}") }
-
-fn notices_of(name: Str) -> List<Notice> { signed_in(name).send(Server.dispatch_notices.mine()) }
 
 test "in any zones, a driver who loses their entry is told for as long as the visit would be open" (
   zones: [HoursAhead; 3],

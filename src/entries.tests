@@ -4,8 +4,8 @@ import ../share/capacity { Capacity }
 import ../share/week { Outlook }
 import ./main { play }
 import ./scenes {
-  drawn_entry, filling, join, joined, joining, monday, opening, posted_lobby, posted_station,
-  removing_first, seen_by, signed_in,
+  arriving, drawn_entry, filling, join, joined, joining, monday, opening, posted_lobby,
+  posted_station, removing_first, seen_by, signed_in,
 }
 import ./visit { Hours }
 
@@ -26,6 +26,29 @@ test "a refused pledge says why, and changes nothing" with scenarios {
       expect bo.send(joining(lobby, entry, was: filling(1, 6))) fails e and e.message == reason
       expect seen_by(bo, lobby) == before
     }
+  })
+}
+
+test "an entry with several faults is told of lateness, then the key, the space and the sales"
+    with scenarios {
+  play(() => {
+    (lobby, ann, bo) = (posted_lobby(signed_in("admin")), joined("Ann"), joined("Bo"))
+    join(bo, lobby, opening(0, 0))
+    refusals: List<(Entry, Text)> = [
+      (
+        arriving(16, 0, opening(7, 4)),
+        "Crates that arrive from 3 pm on are late, and don't go on sale until tomorrow. "
+          + "Only 3 of your late crates dated Friday would sell in time here.",
+      ),
+      (opening(7, 4), "Bo already holds the key. You can still join as a filler."),
+      (filling(7, 4), "There's only space for 6 crates."),
+      (filling(6, 4), "Only 3 of your crates dated Friday would sell in time here."),
+    ]
+    for (entry, reason) in refusals {
+      expect ann.send(joining(lobby, entry)) fails e and e.message == reason
+    }
+
+    join(ann, lobby, filling(3, 4))
   })
 }
 

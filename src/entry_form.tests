@@ -248,6 +248,26 @@ test "the grid's room is for no arrival, and the form's follows the one that's t
   })
 }
 
+test "after 3 pm the hints count only the added crates as late, until a late arrival is typed"
+    with scenarios, test_tabs {
+  play(() => {
+    (kiosk, ann) = (posted(signed_in("admin"), "Kiosk", 10, 24), joined("ann"))
+    join(ann, kiosk, filling(2, 1))
+    move_clock(6h + 5m)
+    tab = visit_tab(ann, kiosk)
+    tab.type("Crates for tomorrow", "6")
+    expect tab.texts(css(".hint")) == [
+      "Too late to sell", "3 too many", "No room", "Room for 1", "Room for 3", "Room for 4",
+      "Room for 4",
+    ]
+    tab.type(arrival_field, "16:00")
+    expect tab.texts(css(".hint")) == [
+      "Too late to sell", "4 too many", "No room", "No room", "Room for 2", "Room for 4",
+      "Room for 4",
+    ]
+  })
+}
+
 // ## What is suggested from the van
 
 fn suggested_in(tab: BrowserTab) -> List<Text> { tab.texts(css(".from-van .badge")) }
