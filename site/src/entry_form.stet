@@ -11,10 +11,10 @@ import ../../src/roster { ShownVisit }
 import ../../src/vans { Advice }
 import ./crate_picker { CratePicker }
 import ./layout { Field }
-import ./visit_parts { LoadChips }
+import ./visit_parts { LoadChips, my_entry }
 
 pub view EntryForm(visit: ShownVisit, advice: Advice) {
-  live saved = visit.crew.first_where(member => member.is_me)?.signup.entry
+  live saved = my_entry(visit)
   var draft = Draft.of(@saved).preset((edit new) => if @saved is none { new.set(Entry {}) })
 
   // A field that's blank or mistyped stands for no crates, and the others still count.

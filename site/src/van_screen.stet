@@ -3,13 +3,13 @@ import drafts
 import editing { Draft }
 import icons { Icon }
 import time
-import ../../share/load { day_count }
+import ../../share/load { Load, day_count }
 import ../../share/wording
-import ../../src/roster { CrewMember, ShownVisit }
+import ../../src/roster { ShownVisit }
 import ../../src/vans { Advice, Suggestion }
 import ./crate_picker { CratePicker }
 import ./layout { Shell }
-import ./visit_parts { KeyStatus, LoadChips }
+import ./visit_parts { KeyStatus, LoadChips, my_entry }
 
 view VanScreen() at "/van" in Shell {
   live advice = await Server.vans.advice()
@@ -33,8 +33,7 @@ view VanScreen() at "/van" in Shell {
 
 view StockForm(advice: Advice, visits: [ShownVisit]) {
   var draft = Draft.of(advice.stock)
-  live pledges =
-    visits.filter_map(visit => visit.crew.first_where(it => it.is_me)?.signup.entry.load)
+  live pledges = visits.filter_map(visit => my_entry(visit)?.load)
 
   <form
     class="card"
@@ -110,11 +109,11 @@ view PlannedStop(date: time.Date, stop: Suggestion) {
 view MyVisits(visits: [ShownVisit]) {
   <section class="card stack">
     <h2>"Where you're going"</h2>
-    if visits.any(visit => visit.crew.any(member => member.is_me)) {
+    if visits.any(visit => my_entry(visit) is not none) {
       <ul class="list my-visits">
         for visit in visits {
-          me = visit.crew.first_where(member => member.is_me) else continue
-          <MyVisit visit={visit} me={me}/>
+          entry = my_entry(visit) else continue
+          <MyVisit visit={visit} load={entry.load}/>
         }
       </ul>
     } else {
@@ -123,12 +122,12 @@ view MyVisits(visits: [ShownVisit]) {
   </section>
 }
 
-view MyVisit(visit: ShownVisit, me: CrewMember) {
+view MyVisit(visit: ShownVisit, load: Load) {
   <li>
     <div>
       <a href="/days/{visit.date}/{visit.site_id}">{visit.name}</a>
       <small>{visit.address}</small>
-      <LoadChips date={visit.date} load={me.signup.entry.load}/>
+      <LoadChips date={visit.date} load={load}/>
     </div>
     <KeyStatus visit={visit}/>
   </li>

@@ -4,7 +4,13 @@ import locale
 import time
 import ../../share/load { Load, day_count }
 import ../../share/wording
+import ../../src/entries { Entry }
 import ../../src/roster { ShownVisit }
+
+// The user's own entry, or none if they haven't joined.
+pub fn my_entry(visit: ShownVisit) -> Entry? {
+  visit.crew.first_where(member => member.is_me)?.signup.entry
+}
 
 pub view KeyStatus(visit: ShownVisit) {
   <div class="two-lines key-status">

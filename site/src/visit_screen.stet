@@ -16,7 +16,7 @@ import ./entry_form { EntryForm }
 import ./layout { Shell }
 import ./sales_chart { SalesChart }
 import ./van_summaries { CouldBringMore }
-import ./visit_parts { KeyStatus, LoadChips }
+import ./visit_parts { KeyStatus, LoadChips, my_entry }
 
 view VisitScreen(date: time.Date, site_id: Text) at "/days/{date}/{site_id}" in Shell {
   live me = await Server.account.me()
@@ -25,8 +25,7 @@ view VisitScreen(date: time.Date, site_id: Text) at "/days/{date}/{site_id}" in 
 
   // A dispatcher seldom drives, so their form stays out of the way until they do.
   var asked_to_join = false
-  live is_driving =
-    @asked_to_join or not @advice.stock.is_empty() or @visit.crew.any(member => member.is_me)
+  live is_driving = @asked_to_join or not @advice.stock.is_empty() or my_entry(@visit) is not none
 
   <title>{@visit.name}</title>
   <main class="flow">
