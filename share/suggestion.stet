@@ -1,31 +1,9 @@
 // Which of a van's spare crates the form suggests, while its driver is still choosing an arrival.
-import time
 import ./capacity { Room }
-import ./lateness
 import ./load { Day, Load, last_day }
 
-// Where a driver stands at a visit. The two rooms are what the other drivers leave.
-pub data Standing {
-  room: Room,
-  late_room: Room,
-  saved: Load,
-  on_time: Load,
-  is_past_last_call: Bool,
-}
-
-// What they could add to their saved crates, which may themselves be late with this arrival.
-pub fn Standing.room_to_add(self, arrives: time.TimeOfDay?) -> Room {
-  room = @room.after(@saved)
-  if lateness.on_time_limit(arrives, @is_past_last_call, @on_time) is some(limit) {
-    return room.within(@late_room.after(@saved.minus(limit)))
-  }
-
-  // On-time crates take none of the late room, but none are accepted if it's already overfull.
-  if @late_room.fits(Load {}) { room } else { @late_room }
-}
-
-// The rooms are those for the saved arrival and the typed one. The plan went by the first, and it
-// stands unless the second takes different crates.
+// The rooms are `Standing.room_to_add` for the saved arrival and the typed one. The plan went by
+// the first, and it stands unless the second takes different crates.
 pub fn for_arrival(spare: Load, planned: Load, as_saved: Room, as_typed: Room) -> Load {
   claim if is_good_advice(planned, spare, as_saved) { is_good_advice(result, spare, as_typed) }
 

@@ -3,7 +3,7 @@ import time
 import ../share/lateness
 import ../share/load { Day, Load }
 import ../share/shelf { Shelf }
-import ../share/suggestion { Standing }
+import ../share/standing { Standing }
 import ./visit { Entry, SavedEntry, Visit }
 
 // What's offered to a driver who hasn't joined is just what's then accepted from them.

@@ -3,9 +3,9 @@ import drafts
 import editing { Draft }
 import time
 import widgets/toasts
-import ../../share/lateness
-import ../../share/load { Day, Load, day_count }
-import ../../share/suggestion { Standing }
+import ../../share/load { Load, day_count }
+import ../../share/standing { Hint, Standing }
+import ../../share/suggestion
 import ../../src/entries { Entry }
 import ../../src/roster { ShownVisit }
 import ../../src/vans { Advice }
@@ -19,25 +19,13 @@ pub view EntryForm(visit: ShownVisit, advice: Advice) {
 
   // A field that's blank or mistyped stands for no crates, and the others still count.
   live chosen = Load { by_day: @draft.load.by_day.map(crates => crates.value() else 0) }
-  live room = visit.room_without_me.after(@chosen)
   live arrives = @draft.arrives.value() else none
-  live on_time_limit = lateness.on_time_limit(@arrives, visit.is_past_last_call, visit.my_on_time)
-  live late = @chosen.minus(@on_time_limit else @chosen)
-  live suggested = suggested_for(visit, advice, @saved else Entry {}, @arrives)
-  live with_suggested = @suggested.plus(@saved?.load else Load {})
+  live standing = standing_at(visit)
+  live suggested = suggested_for(visit, advice, @standing, @arrives)
+  live with_suggested = @suggested.plus(@standing.saved)
   live days_to_raise = List.filled_by(day_count, day => day).filter(day => {
     @suggested.by_day[day] > 0 and @chosen.by_day[day] < @with_suggested.by_day[day]
   })
-
-  // How much of this room is left once the late crates have to fit their own cap.
-  fn allowing_for_lateness(more: Int, day: Day) -> Int {
-    if not visit.late_room_without_me.fits(Load {}) { return min(more, 0) }
-    limit = @on_time_limit else return more
-
-    // A day can't have more late crates too many than it has late crates.
-    more_late = max(visit.late_room_without_me.after(@late).for_day(day), -@late.by_day[day])
-    min(more, limit.minus(@chosen).by_day[day] + more_late)
-  }
 
   fn add_suggested() {
     for day in @days_to_raise { @draft.load.by_day[day].set(@with_suggested.by_day[day]) }
@@ -73,20 +61,15 @@ pub view EntryForm(visit: ShownVisit, advice: Advice) {
     <fieldset class="pickers">
       <legend>"Crates, by use-by day"</legend>
       for day in 0..day_count {
-        is_too_late =
-          day == 0 and @on_time_limit is some(limit) and @chosen.by_day[0] >= limit.by_day[0]
-
-        // If the others' pledges are over any cap, no day has room.
-        more_if_on_time = min(@room.for_day(day), visit.room_without_me.offered_for(day))
-        more = allowing_for_lateness(more_if_on_time, day)
+        hint = @standing.hint(day, @chosen, @arrives)
         <CratePicker
           today={visit.date}
           day={day}
           crates={edit @draft.load.by_day[day]}
-          may_add={more > 0 and not is_too_late}
+          may_add={hint is :room_for(_)}
           is_shut={visit.capacity.outlook.is_shut_on(day)}
         >
-          <RoomHint more={more} chosen={@chosen.by_day[day]} is_too_late={is_too_late}/>
+          <RoomHint hint={hint} has_crates={@chosen.by_day[day] > 0}/>
         </CratePicker>
       }
     </fieldset>
@@ -100,27 +83,29 @@ pub view EntryForm(visit: ShownVisit, advice: Advice) {
   </form>
 }
 
+fn standing_at(visit: ShownVisit) -> Standing {
+  Standing {
+    room: visit.room_without_me,
+    late_room: visit.late_room_without_me,
+    saved: my_entry(visit)?.load else Load {},
+    on_time: visit.my_on_time,
+    is_past_last_call: visit.is_past_last_call,
+  }
+}
+
 // What else in their van would sell here, with the arrival that they've typed.
 fn suggested_for(
   visit: ShownVisit,
   advice: Advice,
-  saved: Entry,
+  standing: Standing,
   arrives: time.TimeOfDay?,
 ) -> Load {
   // After TZ is changed, an open visit may count its use-by days from another date than the van.
   if advice.date != visit.date { return Load {} }
   sites = advice.stops + advice.alternatives
   planned = sites.first_where(it => it.site_id == visit.site_id)?.load else Load {}
-  standing = Standing {
-    room: visit.room_without_me,
-    late_room: visit.late_room_without_me,
-    saved: saved.load,
-    on_time: visit.my_on_time,
-    is_past_last_call: visit.is_past_last_call,
-  }
-
-  (as_saved, as_typed) = (standing.room_to_add(saved.arrives), standing.room_to_add(arrives))
-  suggestion.for_arrival(advice.spare, planned, as_saved, as_typed)
+  as_saved = standing.room_to_add(my_entry(visit)?.arrives)
+  suggestion.for_arrival(advice.spare, planned, as_saved, standing.room_to_add(arrives))
 }
 
 view DutyChoice(visit: ShownVisit, edit duty: Draft<entries.Duty>) {
@@ -153,17 +138,15 @@ view DutyChoice(visit: ShownVisit, edit duty: Draft<entries.Duty>) {
   </fieldset>
 }
 
-// `more` is the room that's left after all that the driver has chosen, so it may be negative.
-view RoomHint(more: Int, chosen: Int, is_too_late: Bool) {
-  if more < 0 and chosen > 0 {
-    <span class="danger">"{min(-more, chosen)} too many"</span>
-  } else if is_too_late {
-    "Too late to sell"
-  } else if more <= 0 {
-    if chosen > 0 { "No more room" } else { "No room" }
-  } else {
-    <span class="success">
-      if chosen > 0 { "Room for {more} more" } else { "Room for {more}" }
-    </span>
+view RoomHint(hint: Hint, has_crates: Bool) {
+  match hint {
+    :too_many(excess) => <span class="danger">"{excess} too many"</span>
+    :too_late => "Too late to sell"
+    :no_room => if has_crates { "No more room" } else { "No room" }
+    :room_for(more) => {
+      <span class="success">
+        if has_crates { "Room for {more} more" } else { "Room for {more}" }
+      </span>
+    }
   }
 }
