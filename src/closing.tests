@@ -1,18 +1,16 @@
 // Closing a site for some dates, and reopening it.
 import calls { Seen }
-import tasks
 import test_tabs { BrowserTab, css }
 import time
 import server/scenarios { anonymous, becomes_true, move_clock }
-import ../share/load { Load }
 import ../share/week { Week }
-import ./entries { Entry, Signup }
+import ./entries { Signup }
 import ./main { play }
 import ./posting
 import ./scenes {
-  add_site, closed_runs, closing, join, joined, joining, march, monday, opening, post_again,
-  posted_lobby, posted_warehouse, removing_first, reopening, restart_in, room_in_form, room_of,
-  seen_by, signed_in, tuesday, visit_tab,
+  add_site, closed_runs, closing, join, joined, march, monday, opening, post_again, posted_lobby,
+  posted_warehouse, removing_first, reopening, restart_in, room_in_form, room_of, seen_by,
+  signed_in, tuesday, visit_tab,
 }
 import ./sites
 
@@ -146,29 +144,6 @@ test "after TZ is corrected, a date that a site's visits have moved past stays a
       and e.message.contains("that's over")
     expect dispatcher.send(closing(ahead, 2, 2)) fails e and e.message.contains("Cancel its visit")
     dispatcher.send(closing(unposted, 1, 1))
-  })
-}
-
-test "crates that wouldn't sell are told of the shut days up to their date" with scenarios {
-  play(() => {
-    (dispatcher, ann) = (signed_in("admin"), joined("ann"))
-    warehouse = posted_warehouse(dispatcher, 5)
-    dispatcher.send(closing(warehouse, 9, 9))
-    late = Entry { ..opening(1, 1), arrives: time.TimeOfDay.of(16, 0, 0) }
-    mixed = Entry { load: Load { by_day: [2, 0, 0, 3, 0, 0, 0] } }
-    refusals: List<(Entry, Text)> = [
-      (opening(2, 0), "dated today would sell in time here."),
-      (opening(2, 1), "dated tomorrow would sell in time here. The site is shut on Saturday."),
-      (opening(4, 3), "The site is shut on Saturday and Sunday."),
-      (opening(9, 6), "The site is shut on Saturday, Sunday and Tuesday."),
-      (late, "late crates dated tomorrow would sell in time here. The site is shut on Saturday."),
-      (mixed, "dated today would sell in time here. The site is shut on Saturday and Sunday."),
-      (opening(13, 6), "There's only space for 12 crates."),
-    ]
-    for (entry, ending) in refusals {
-      expect ann.send(joining(warehouse, entry, date: march(5))) fails e
-        and e.message.ends_with(ending)
-    }
   })
 }
 

@@ -1,19 +1,13 @@
 // Joining a visit, and leaving it.
 import calls { Edit, Seen }
 import time
-import server/backend { Now, Tx, User }
-import ../share/capacity { Room }
-import ../share/lateness
-import ../share/load { Day, Load, day_count }
-import ../share/shelf { Shelf }
-import ../share/week { Outlook }
-import ../share/wording
+import server/backend { Tx }
 import ./access
-import ./account
 import ./calendar
 import ./earlier_food
+import ./refusals
 import ./state { SavedNotice, State }
-import ./visit { Refusal, SavedEntry, Visit }
+import ./visit { Visit }
 
 pub type Duty = visit.Duty
 pub type Entry = visit.Entry
@@ -35,9 +29,8 @@ export mutation save(
   earlier = earlier_food.at(db, date, site_id, visit)
   visit.sign_up(tx.user_id, entry, earlier, tx.now) catch refusal {
     others = visit.without(tx.user_id)
-    fail calls.invalid(
-      explain(db, refusal, others, earlier, visit.to_save(tx.user_id, entry, tx.now), date)
-    )
+    offered = visit.to_save(tx.user_id, entry, tx.now)
+    fail calls.invalid(refusals.explain(db, refusal, others, earlier, offered, date))
   }
 
   db.visits.put((date, site_id), visit)
@@ -136,72 +129,4 @@ fn visits_on(db: State, dates: [time.Date]) -> List<(time.Date, Text)> {
   }
 
   keys
-}
-
-const over_caps = "This site already has more pledged than it can take."
-
-fn explain(
-  db: State,
-  refusal: Refusal,
-  others: Visit,
-  earlier: Shelf,
-  offered: SavedEntry,
-  today: time.Date,
-) -> Text {
-  match refusal {
-    :no_crates => "Pledge at least one crate, or join as the key holder."
-    :key_taken => {
-      holder = account.name_of(db, others.key_holder() else "")
-      "{holder} already holds the key. You can still join as a filler."
-    }
-    :too_late | :no_room if not others.is_within_caps(earlier) => over_caps
-
-    // An older release may have taken more on-time crates than fit, and then no cut in the late
-    // ones would help.
-    :too_late if not others.room(earlier).fits(offered.on_time()) => over_caps
-    :too_late => {
-      cause = if lateness.is_late_arrival(offered.arrives) {
-        "Crates that arrive from 3 pm on are late"
-      } else {
-        "It's past 3 pm, so added crates are late"
-      }
-
-      room = others.room(earlier).after(offered.on_time()).within(others.late_room())
-      shortfall =
-        explain_slow_sales(room, others.capacity.outlook, offered.late(), "late crates", today)
-      "{cause}, and don't go on sale until tomorrow. {shortfall}"
-    }
-    :no_room => {
-      space = others.capacity.space - others.pledged()
-      if space == 0 { return "This site is full." }
-      if offered.load.total() > space { return "There's only space for {wording.crates(space)}." }
-      explain_slow_sales(
-        others.room(earlier),
-        others.capacity.outlook,
-        offered.load,
-        "crates",
-        today,
-      )
-    }
-  }
-}
-
-// Names the first use-by day whose crates wouldn't all sell, and any shut days up to the last.
-fn explain_slow_sales(
-  room: Room,
-  outlook: Outlook,
-  offered: Load,
-  noun: Str,
-  today: time.Date,
-) -> Text {
-  share = room.share_of(offered)
-  days = List.filled_by(day_count, day => Day(day))
-  unsold = days.filter(day => share.by_day[day] < offered.by_day[day])
-  first = unsold.first() else panic("crates that were refused for lack of room all fit")
-  how_many = if share.by_day[first] == 0 { "None" } else { "Only {share.by_day[first]}" }
-  shortfall =
-    "{how_many} of your {noun} dated {wording.day_name(today, first)} would sell in time here."
-  shut = days.filter(day => outlook.is_shut_on(day) and unsold.any(use_by => day <= use_by))
-  if shut.is_empty() { return shortfall }
-  "{shortfall} The site is shut on {wording.weekday_list(today, shut)}."
 }

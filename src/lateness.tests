@@ -4,8 +4,8 @@ import ../share/load { Load }
 import ./entries { Entry }
 import ./main { play }
 import ./scenes {
-  arriving, filling, join, joined, joining, listing, opening, post_again, posted,
-  posted_big_station, posted_lobby, room_of, seen_by, signed_in, visit_tab,
+  arriving, filling, join, joined, joining, listing, opening, post_again, posted_big_station,
+  posted_lobby, room_of, seen_by, signed_in, visit_tab,
 }
 import ./vans
 
@@ -31,38 +31,6 @@ test "crates that arrive from 3 pm can't be dated today" with scenarios {
     expect ann.send(joining(station, late)) fails e and e.message.contains("late")
     join(ann, station, in_time)
     expect ann.send(joining(station, late, was: in_time)) fails e and e.message.contains("late")
-  })
-}
-
-test "a refusal says why the crates are late, and how many would sell" with scenarios {
-  play(() => {
-    (station, ann) = (posted_big_station(signed_in("admin")), joined("ann"))
-    expect ann.send(joining(station, arriving(18, 0, filling(1, 0)))) fails e
-      and e.message
-        == "Crates that arrive from 3 pm on are late, and don't go on sale until tomorrow. "
-          + "None of your late crates dated today would sell in time here."
-    move_clock(6h)
-    expect ann.send(joining(station, filling(each(11, 31), 1))) fails e
-      and e.message
-        == "It's past 3 pm, so added crates are late, and don't go on sale until tomorrow. "
-          + "Only 10 of your late crates dated tomorrow would sell in time here."
-  })
-}
-
-test "a refusal only counts the late crates that would sell along with the on-time ones"
-    with scenarios {
-  play(() => {
-    (kiosk, ann) = (posted(signed_in("admin"), "Kiosk", 10, 24), joined("ann"))
-    (on_time, how_many) = each((3, "None"), (2, "Only 1"))
-    was = filling(on_time, 1)
-    join(ann, kiosk, was)
-    move_clock(6h + 5m)
-    expect ann.send(joining(kiosk, filling(6, 1), was)) fails e
-      and e.message
-        == "It's past 3 pm, so added crates are late, and don't go on sale until tomorrow. "
-          + "{how_many} of your late crates dated tomorrow would sell in time here."
-    expect ann.send(joining(kiosk, filling(4, 1), was)) fails e and e.kind is :invalid
-    join(ann, kiosk, filling(3, 1), was)
   })
 }
 
