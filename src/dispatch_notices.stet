@@ -1,13 +1,49 @@
-// Tells a driver that they're no longer wanted at a site, so that they don't drive there.
+// Tells a driver that they're no longer wanted at a site, so that they don't drive there. A
+// notice's whole life is here: how it's left, how long it's shown, and the two ways to remove it.
 import time
 import server/backend { Now, ServerZone, User }
 import ./access
 import ./calendar
 import ./state { SavedNotice, State }
+import ./visit { Visit }
 
 pub type Reason = state.Reason
 
 pub data Notice { site_id: Text, date: time.Date, site_name: Text, reason: Reason }
+
+pub fn tell_of_release(
+  edit db: State,
+  driver_id: Str,
+  date: time.Date,
+  site_id: Str,
+  visit: Visit,
+) {
+  db.notices.put((driver_id, date, site_id), notice_about(visit, :released))
+}
+
+pub fn tell_of_cancellation(
+  edit db: State,
+  driver_ids: [Text],
+  date: time.Date,
+  site_id: Str,
+  visit: Visit,
+) {
+  notice = notice_about(visit, :canceled)
+  spec old_notices = db.notices
+  for done, id in driver_ids {
+    invariant every key: (Text, time.Date, Text) {
+      old_notices.row(key) is none or db.notices.row(key) is not none
+    }
+
+    invariant every told in driver_ids[..done] { db.notices.row((told, date, site_id)) == notice }
+
+    db.notices.put((id, date, site_id), notice)
+  }
+}
+
+fn notice_about(visit: Visit, reason: Reason) -> SavedNotice {
+  SavedNotice { reason, closes: visit.hours.closes }
+}
 
 // A notice lasts until its date is over and its visit would have closed. Those are both at
 // midnight, unless TZ has been changed.
@@ -53,4 +89,18 @@ spec fn is_told(
 
 export mutation dismiss(user: User, edit db: State, date: time.Date, site_id: Text) {
   db.notices.remove((user.id, date, site_id))
+}
+
+// A driver who joins a site again is wanted there. After TZ is changed, their notice about it may
+// have another date than the visit that they've joined.
+pub fn clear_on_joining(edit db: State, driver_id: Str, site_id: Str) {
+  spec old_notices = db.notices
+  for key in db.notices.all().under(driver_id).keys() {
+    invariant every any_key: (Text, time.Date, Text) {
+      identical(db.notices.row(any_key), old_notices.row(any_key))
+        or (any_key.0 == driver_id and db.notices.row(any_key) is none)
+    }
+
+    if key.2 == site_id { db.notices.remove(key) }
+  }
 }

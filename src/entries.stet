@@ -4,9 +4,10 @@ import time
 import server/backend { Tx }
 import ./access
 import ./calendar
+import ./dispatch_notices
 import ./earlier_food
 import ./refusals
-import ./state { SavedNotice, State }
+import ./state { State }
 import ./visit { Visit }
 
 pub type Duty = visit.Duty
@@ -34,18 +35,7 @@ export mutation save(
   }
 
   db.visits.put((date, site_id), visit)
-
-  // After TZ is changed, a notice about this site may have another date.
-  spec earlier_notices = db.notices
-  for key in db.notices.all().under(tx.user_id).keys() {
-    invariant every any_key: (Text, time.Date, Text) {
-      identical(db.notices.row(any_key), earlier_notices.row(any_key))
-        or (any_key.0 == tx.user_id and db.notices.row(any_key) is none)
-    }
-
-    if key.2 == site_id { db.notices.remove(key) }
-  }
-
+  dispatch_notices.clear_on_joining(edit db, tx.user_id, site_id)
   entry
 }
 
@@ -64,18 +54,14 @@ export mutation remove(
   seen.check_unchanged(Signup { driver_id, entry })
   db.visits.put((date, site_id), visit.without(driver_id))
   if driver_id != tx.user_id {
-    db.notices.put((driver_id, date, site_id), release_from(visit))
+    dispatch_notices.tell_of_release(edit db, driver_id, date, site_id, visit)
   }
-}
-
-fn release_from(visit: Visit) -> SavedNotice {
-  SavedNotice { reason: :released, closes: visit.hours.closes }
 }
 
 // A driver who can no longer sign in mustn't keep a visit confirmed, or hold room that others need.
 pub fn release_everywhere(edit db: State, tx: Tx, driver_id: Str) {
   original = copy db.visits
-  spec earlier_notices = db.notices
+  spec old_notices = db.notices
   keys = visits_on(db, calendar.possible_todays(tx.now))
   prove every key: (time.Date, Text) {
     if original.row(key) is some(visit) and visit.hours.could_be_current(key.0, tx.now) {
@@ -100,17 +86,17 @@ pub fn release_everywhere(edit db: State, tx: Tx, driver_id: Str) {
         or (original.row(any_key) is some(was)
           and tx.now < was.hours.closes
           and identical(db.visits.row(any_key), some(was.without(driver_id)))
-          and db.notices.row((driver_id, any_key.0, any_key.1)) == release_from(was))
+          and db.notices.row((driver_id, any_key.0, any_key.1))?.closes == was.hours.closes)
     }
 
     invariant every notice_key: (Text, time.Date, Text) {
-      earlier_notices.row(notice_key) is none or db.notices.row(notice_key) is not none
+      old_notices.row(notice_key) is none or db.notices.row(notice_key) is not none
     }
 
     visit = original.get(key) else continue
     if tx.now >= visit.hours.closes or not visit.entries.has(driver_id) { continue }
     db.visits.put(key, visit.without(driver_id))
-    db.notices.put((driver_id, key.0, key.1), release_from(visit))
+    dispatch_notices.tell_of_release(edit db, driver_id, key.0, key.1, visit)
   }
 }
 

@@ -6,10 +6,11 @@ import ../share/capacity { Capacity, Space }
 import ../share/wording
 import ./access
 import ./calendar
+import ./dispatch_notices
 import ./earlier_food
 import ./entries { Signup }
 import ./site_rules
-import ./state { SavedNotice, State }
+import ./state { State }
 import ./visit { Visit }
 
 // `date` is the day that the dispatcher's screen was showing, which may be over by now.
@@ -100,15 +101,5 @@ export mutation cancel(
   }))
 
   db.visits.remove((date, site_id))
-  notice = SavedNotice { reason: :canceled, closes: visit.hours.closes }
-  spec earlier_notices = db.notices
-  for done, id in driver_ids {
-    invariant every key: (Text, time.Date, Text) {
-      earlier_notices.row(key) is none or db.notices.row(key) is not none
-    }
-
-    invariant every told in driver_ids[..done] { db.notices.row((told, date, site_id)) == notice }
-
-    db.notices.put((id, date, site_id), notice)
-  }
+  dispatch_notices.tell_of_cancellation(edit db, driver_ids, date, site_id, visit)
 }
