@@ -41,7 +41,7 @@ pub fn tell_of_cancellation(
   }
 }
 
-fn notice_about(visit: Visit, reason: Reason) -> SavedNotice {
+pub fn notice_about(visit: Visit, reason: Reason) -> SavedNotice {
   SavedNotice { reason, closes: visit.hours.closes }
 }
 

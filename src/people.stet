@@ -11,7 +11,7 @@ import server/password_reset
 import ./account
 import ./account { UserName }
 import ./account_mail
-import ./entries
+import ./disabled_drivers
 import ./roles
 import ./roles { Role }
 import ./state { database, State }
@@ -93,7 +93,7 @@ export mutation set_disabled(
 ) {
   if is_disabled {
     members.disable(edit tx, id, members.as_staff(staff), database)
-    entries.release_everywhere(edit db, tx, id)
+    disabled_drivers.release_everywhere(edit db, tx, id)
   } else {
     members.enable(edit tx, id, members.as_staff(staff), database)
   }
