@@ -40,8 +40,9 @@ fn stock_of(db: State, reader: User, driver_id: Str, date: time.Date) -> Load {
   if access.van(reader, stored) is some(van) and van.date == date { van.stock } else { Load {} }
 }
 
-fn unpledged(db: State, stock: Load, driver_id: Str, date: time.Date) -> Load {
-  var spare = copy stock
+// The crates that they've listed, less those that they've pledged at any of that day's visits.
+fn spare_of(db: State, reader: User, driver_id: Str, date: time.Date) -> Load {
+  var spare = stock_of(db, reader, driver_id, date)
   for row in db.visits.all().under(date) {
     if row.value().entries.get(driver_id) is some(entry) { spare = spare.minus(entry.load) }
   }
@@ -49,18 +50,11 @@ fn unpledged(db: State, stock: Load, driver_id: Str, date: time.Date) -> Load {
   spare
 }
 
+// A visit that spare crates could go to, with the key that it's saved under.
+data Destination { date: time.Date, site_id: Text, visit: Visit }
+
 // What this driver could add, with the arrival that they've saved there.
-fn room_at(
-  db: State,
-  driver_id: Str,
-  date: time.Date,
-  site_id: Str,
-  visit: Visit,
-  now: Moment,
-) -> Room {
-  visit.room_at(
-    visit.entries.get(driver_id)?.arrives,
-    earlier_food.at(db, date, site_id, visit),
-    now,
-  )
+fn Destination.room_for(self, db: State, driver_id: Str, now: Moment) -> Room {
+  earlier = earlier_food.at(db, @date, @site_id, @visit)
+  @visit.room_at(@visit.entries.get(driver_id)?.arrives, earlier, now)
 }

@@ -8,8 +8,8 @@ import ./scenes {
   posted_station, signed_in,
 }
 
-fn summary(suggestions: [Suggestion]) -> List<Text> {
-  suggestions.map(it => "{it.site_name} {it.load.by_day.map(crates => "{crates}").join("")}")
+fn summary(placements: [Placement]) -> List<Text> {
+  placements.map(it => "{it.site_name} {it.load.by_day.map(crates => "{crates}").join("")}")
 }
 
 test "the advice allows for everyone's pledges, and says what can't be sold" with scenarios {

@@ -6,7 +6,7 @@ import time
 import ../../share/load { Load, day_count }
 import ../../share/wording
 import ../../src/roster { ShownVisit }
-import ../../src/vans { Advice, Suggestion }
+import ../../src/vans { Advice, Placement }
 import ./crate_picker { CratePicker }
 import ./layout { Shell }
 import ./visit_parts { KeyStatus, LoadChips, my_entry }
@@ -86,7 +86,7 @@ view Plan(advice: Advice) {
   </section>
 }
 
-view PlannedStop(date: time.Date, stop: Suggestion) {
+view PlannedStop(date: time.Date, stop: Placement) {
   <li>
     <div>
       <strong>{stop.site_name}</strong>

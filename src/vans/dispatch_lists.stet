@@ -13,7 +13,7 @@ export query still_to_place(
   date = calendar.today(zone, now)
   var vans = List<SpareCrates>()
   for driver_id in db.vans.all().keys() {
-    load = unpledged(db, stock_of(db, User.of_staff(staff), driver_id, date), driver_id, date)
+    load = spare_of(db, User.of_staff(staff), driver_id, date)
     if load.is_empty() { continue }
     vans.push(SpareCrates { driver_id, name: account.name_of(db, driver_id), load })
   }
@@ -32,8 +32,8 @@ export query could_bring_more(
 ) -> List<SpareCrates> {
   enabled = database.members().list().items.filter(it => not it.disabled).map(it => it.id)
   database.read(request, db => {
-    visit = access.visit(db, date, site_id)
-    lines_for(db, User.of_staff(staff), enabled, date, site_id, visit, now)
+    destination = Destination { date, site_id, visit: access.visit(db, date, site_id) }
+    lines_for(db, User.of_staff(staff), enabled, destination, now)
   })
 }
 
@@ -42,19 +42,17 @@ fn lines_for(
   db: State,
   reader: User,
   driver_ids: [Text],
-  date: time.Date,
-  site_id: Str,
-  visit: Visit,
+  destination: Destination,
   now: Moment,
 ) -> List<SpareCrates> {
   claim every line in result {
     driver_ids.has(line.driver_id)
       and not line.load.is_empty()
-      and line.load == could_bring(db, reader, line.driver_id, date, site_id, visit, now)
+      and line.load == could_bring(db, reader, line.driver_id, destination, now)
   }
 
   claim every id in driver_ids {
-    could_bring(db, reader, id, date, site_id, visit, now).is_empty()
+    could_bring(db, reader, id, destination, now).is_empty()
       or any line in result { line.driver_id == id }
   }
 
@@ -63,11 +61,11 @@ fn lines_for(
   var lines = List<SpareCrates>()
   for done, driver_id in driver_ids {
     invariant every id in driver_ids[..done] {
-      could_bring(db, reader, id, date, site_id, visit, now).is_empty()
+      could_bring(db, reader, id, destination, now).is_empty()
         or any line in lines { line.driver_id == id }
     }
 
-    load = could_bring(db, reader, driver_id, date, site_id, visit, now)
+    load = could_bring(db, reader, driver_id, destination, now)
     if load.is_empty() { continue }
     lines.push(SpareCrates { driver_id, name: account.name_of(db, driver_id), load })
   }
@@ -79,14 +77,13 @@ fn could_bring(
   db: State,
   reader: User,
   driver_id: Str,
-  date: time.Date,
-  site_id: Str,
-  visit: Visit,
+  destination: Destination,
   now: Moment,
 ) -> Load {
+  spec visit = destination.visit
   spec arrives = visit.entries.get(driver_id)?.arrives
-  spec earlier = earlier_food.at(db, date, site_id, visit)
-  spec spare = unpledged(db, stock_of(db, reader, driver_id, date), driver_id, date)
+  spec earlier = earlier_food.at(db, destination.date, destination.site_id, visit)
+  spec spare = spare_of(db, reader, driver_id, destination.date)
   claim result.is_empty() or visit.would_take(result, arrives, earlier, now)
   claim every day: Day { result.by_day[day] <= spare.by_day[day] }
 
@@ -96,6 +93,6 @@ fn could_bring(
       or result.due_by(day) == visit.room_at(arrives, earlier, now).offered_for(day)
   }
 
-  stock = stock_of(db, reader, driver_id, date)
-  room_at(db, driver_id, date, site_id, visit, now).share_of(unpledged(db, stock, driver_id, date))
+  room = destination.room_for(db, driver_id, now)
+  room.share_of(spare_of(db, reader, driver_id, destination.date))
 }
