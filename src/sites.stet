@@ -9,6 +9,7 @@ import ./calendar
 import ./earlier_food
 import ./site_rules
 import ./state { Site, State }
+import ./visit { Visit }
 
 const max_days_ahead = 365
 
@@ -131,15 +132,11 @@ export mutation set_closed(
 fn save_and_pass_on(edit db: State, id: Str, site: Site, now: Moment) {
   original = copy db
   db.sites.put(id, site)
-  for date in calendar.possible_todays(now) {
-    var visit = original.visits.get((date, id)) else continue
-    if now >= visit.hours.closes { continue }
-    if site.is_shut_on(date) {
-      fail calls.invalid("{site.details.name} is on today's roster. Cancel its visit first.")
-    }
-
+  for (date, posted) in open_visits(original, id, now) {
+    if site.is_shut_on(date) { fail still_posted(site) }
     outlook = site.outlook_from(date)
-    if outlook == visit.capacity.outlook { continue }
+    if outlook == posted.capacity.outlook { continue }
+    var visit = copy posted
     visit.capacity.outlook = outlook
     if visit.first_day_over_caps(earlier_food.at(original, date, id, visit)) is some(day) {
       use_by = wording.day_name(date, day)
@@ -154,15 +151,25 @@ fn save_and_pass_on(edit db: State, id: Str, site: Site, now: Moment) {
 
 export mutation set_retired(_: Staff, edit db: State, now: Now, id: Text, is_retired: Bool) {
   site = access.site(db, id)
-  is_posted = calendar.possible_todays(now).any(date => {
-    db.visits.get((date, id)) is some(visit) and now < visit.hours.closes
-  })
+  if is_retired and not open_visits(db, id, now).is_empty() { fail still_posted(site) }
+  db.sites.put(id, Site { ..site, is_retired })
+}
 
-  if is_retired and is_posted {
-    fail calls.invalid("{site.details.name} is on today's roster. Cancel its visit first.")
+// The site's open visits, each with its date. That needn't be today's if TZ has changed, and an
+// older release could then post a second.
+fn open_visits(db: State, id: Str, now: Moment) -> List<(time.Date, Visit)> {
+  var found = List<(time.Date, Visit)>()
+  for date in calendar.possible_todays(now) {
+    if db.visits.get((date, id)) is some(visit) and now < visit.hours.closes {
+      found.push((date, visit))
+    }
   }
 
-  db.sites.put(id, Site { ..site, is_retired })
+  found
+}
+
+fn still_posted(site: Site) -> calls.CallError {
+  calls.invalid("{site.details.name} is on today's roster. Cancel its visit first.")
 }
 
 // One site under two ids could be posted twice, and so be pledged twice what it can sell.
