@@ -24,20 +24,27 @@ pub fn count_named(db: State, name: Str) -> Int {
   db.sites.all().values().count(site => name_key(site.details.name) == wanted)
 }
 
-// A visit that's posted, or is given a new outlook, has its site's.
-pub fn takes_its_sites_sales(site: Site?, date: time.Date, before: Visit?, after: Visit?) -> Bool {
+// An outlook is a site's figures and closed dates for a visit's seven days. A visit that's posted,
+// or is given a new one, has its site's.
+pub fn takes_its_sites_outlook(
+  site: Site?,
+  date: time.Date,
+  before: Visit?,
+  after: Visit?,
+) -> Bool {
   outlook = after?.capacity.outlook else return true
   outlook == before?.capacity.outlook or outlook == site?.outlook_from(date)
 }
 
-pub fn passes_on_new_sales(db: State, id: Str, before: Site?, after: Site?, now: Moment) -> Bool {
-  (some(earlier), some(later)) = (before, after) else return true
-  (later.details.week == earlier.details.week and later.closed == earlier.closed)
+// A site whose week or closed dates change passes them on to its open visit.
+pub fn passes_on_new_outlook(db: State, id: Str, before: Site?, after: Site?, now: Moment) -> Bool {
+  (some(old_site), some(new_site)) = (before, after) else return true
+  (new_site.details.week == old_site.details.week and new_site.closed == old_site.closed)
     or all_open_visits(
       db,
       id,
       now,
-      (date, visit) => visit.capacity.outlook == later.outlook_from(date),
+      (date, visit) => visit.capacity.outlook == new_site.outlook_from(date),
     )
 }
 
@@ -58,8 +65,13 @@ pub fn is_not_shut_while_posted(
   after: Site?,
   now: Moment,
 ) -> Bool {
-  (some(earlier), some(later)) = (before, after) else return true
-  all_open_visits(db, id, now, (date, _) => earlier.is_shut_on(date) or not later.is_shut_on(date))
+  (some(old_site), some(new_site)) = (before, after) else return true
+  all_open_visits(
+    db,
+    id,
+    now,
+    (date, _) => old_site.is_shut_on(date) or not new_site.is_shut_on(date),
+  )
 }
 
 pub fn leaves_past_dates_alone(
@@ -69,9 +81,10 @@ pub fn leaves_past_dates_alone(
   after: Site?,
   now: Moment,
 ) -> Bool {
-  (was, is_now) = (before?.closed else Set<time.Date>(), after?.closed else Set<time.Date>())
-  (was.all(date => is_now.has(date) or not is_over(db, id, date, now)))
-    and is_now.all(date => was.has(date) or not is_over(db, id, date, now))
+  (old_dates, new_dates) =
+    (before?.closed else Set<time.Date>(), after?.closed else Set<time.Date>())
+  old_dates.all(date => new_dates.has(date) or not is_over(db, id, date, now))
+    and new_dates.all(date => old_dates.has(date) or not is_over(db, id, date, now))
 }
 
 // Whether this date is over at the site, whatever the depot's zone is now. It is once it has ended

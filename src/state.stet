@@ -155,16 +155,16 @@ pub State is saved_state.Stored {
       }),
     )
 
-    kept_sales = tx.keeps_rule(
+    kept_outlook = tx.keeps_rule(
       "an open visit goes by its site's week and closed dates",
       visits.all_changes(before.visits, (key, was, now) => {
-        site_rules.takes_its_sites_sales(sites.get(key.1), key.0, was, now)
+        site_rules.takes_its_sites_outlook(sites.get(key.1), key.0, was, now)
       })
         and sites.all_changes(before.sites, (id, was, now) => {
-          site_rules.passes_on_new_sales(after, id, was, now, tx.now)
+          site_rules.passes_on_new_outlook(after, id, was, now, tx.now)
         }),
     )
-    proved require kept_sales
+    proved require kept_outlook
 
     kept_shut = tx.keeps_rule(
       "a site has no open visit on a day that it's shut",
