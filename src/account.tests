@@ -1,11 +1,7 @@
 import test_tabs { css, open_tab }
-import server/scenarios { Reply, anonymous, checkpoint }
+import server/scenarios { anonymous }
 import ./main { play }
-import ./scenes { joined, mailed_code, sign_in_by_form }
-
-fn post_join(name: Str, code: Text?) -> Reply {
-  anonymous().post_call(Server.account.join(name, "{name}@example.com", "a-password", code))
-}
+import ./scenes { joined, sign_in_by_form }
 
 test "signing in takes the right password, which its owner can change" with scenarios, test_tabs {
   play(() => {
@@ -21,17 +17,6 @@ test "signing in takes the right password, which its owner can change" with scen
   })
 }
 
-test "nobody joins without the code that was mailed to their address" with scenarios {
-  play(() => {
-    since = checkpoint()
-    _ = post_join("ann", none)
-    code = if anyone_may_join { mailed_code("ann", since) } else { "" }
-    refusal = if anyone_may_join { "That code is wrong" } else { "You need an invitation" }
-    expect post_join("bo", code).contains(refusal)
-    expect anonymous().send(Server.account.sign_in("bo@example.com", "a-password")) fails _
-  })
-}
-
 test "a visitor can sign in or ask for a link, and is told to ask for an invitation"
     with scenarios, test_tabs {
   play(() => {
@@ -44,5 +29,15 @@ test "a visitor can sign in or ask for a link, and is told to ask for an invitat
       "New here? Ask your dispatcher for an invitation.",
     ]
     expect tab.count(css("input")) == 2
+  })
+}
+
+// The page never makes this call, so its fields are spelled out as a caller would send them.
+test "nobody can sign up by themselves, with or without a code" with scenarios {
+  play(() => {
+    details = `{"name":"bo","email":"bo@example.com","password":"a-password"`
+    reply = anonymous().post("/_calls/account/join", details + each("}", `,"code":"123456"}`))
+    expect reply.status() == 403 and reply.contains("You need an invitation to join.")
+    expect anonymous().send(Server.account.sign_in("bo@example.com", "a-password")) fails _
   })
 }
