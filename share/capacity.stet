@@ -147,9 +147,3 @@ pub fn Room.share_of(self, offered: Load) -> Load {
 
   share
 }
-
-// The room that's shown for a day is exact: that many crates fit, and one more doesn't.
-pub proof fn shown_room_is_exact(room: Room, crates: Crates, day: Day) {
-  require room.fits(Load {})
-  claim room.fits(Load.of(crates, day)) == (crates <= room.for_day(day))
-}

@@ -4,7 +4,8 @@ import ./load { Day, day_count }
 
 pub type DailySales = Int where 0 <= it <= 9_999, "Enter the items sold a day, from 0 to 9,999."
 
-// An older release's one figure for every day.
+// One figure that stands for every day, so it can't be 0. The samples use one, and it's all that an
+// older release saved.
 pub type SingleFigure = Int where 1 <= it <= 9_999
 
 // Monday is first.
