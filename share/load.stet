@@ -24,6 +24,12 @@ pub fn Load.total(self) -> Int { @due_by(last_day) }
 
 pub fn Load.is_empty(self) -> Bool { @total() == 0 }
 
+pub fn Load.except_for(self, day: Day) -> Load {
+  var rest = copy self
+  rest.by_day[day] = 0
+  rest
+}
+
 pub fn Load.plus(self, more: Load) -> Load {
   var sum = copy self
   for day in 0..day_count {

@@ -36,9 +36,7 @@ pub fn Standing.room_to_add(self, arrives: time.TimeOfDay?) -> Room {
 
 // The most crates that one day can have, along with those that are chosen for the other days.
 fn Standing.most_for(self, day: Day, chosen: Load, arrives: time.TimeOfDay?) -> Int {
-  var other_days = copy chosen
-  other_days.by_day[day] = 0
-  (room, late_room) = @left_by(other_days, arrives)
+  (room, late_room) = @left_by(chosen.except_for(day), arrives)
 
   // Where the others have overfilled a room, no day has room for more than is chosen.
   var most = max(0, room.for_day(day))
@@ -80,4 +78,30 @@ pub proof fn hints_agree_with_the_suggestion(
     :no_room | :too_late => room.offered_for(day) == 0
     :too_many(_) => false
   }
+
+  (saved, other_days) = (standing.saved, standing.saved.except_for(day))
+  (left, late_left) = standing.left_by(saved, arrives)
+  frees_its_crates(standing.room, saved, other_days, day)
+  prove standing.room.fits(Load {}) and standing.late_room.fits(Load {})
+  if standing.on_time_limit(arrives) is some(limit) {
+    frees_its_crates(standing.late_room, saved.minus(limit), other_days.minus(limit), day)
+    is_the_smaller(left, late_left, day)
+  }
+}
+
+// Taking a day's crates off gives that day just as much more room.
+proof fn frees_its_crates(room: Room, load: Load, rest: Load, day: Day) {
+  require every other: Day {
+    rest.by_day[other] == if other == day { 0 } else { load.by_day[other] }
+  }
+
+  claim room.after(rest).for_day(day) == room.after(load).for_day(day) + load.by_day[day]
+
+  prove every later: Day {
+    later < day or load.due_by(later) == rest.due_by(later) + load.by_day[day]
+  }
+}
+
+proof fn is_the_smaller(one: Room, other: Room, day: Day) {
+  claim one.within(other).for_day(day) == min(one.for_day(day), other.for_day(day))
 }

@@ -128,6 +128,7 @@ pub proof fn room_to_add_is_exact(
     loads_add_up(late, standing.saved.minus(limit), more)
   } else {
     prove every day: Day { late.due_by(day) == 0 }
+    prove every day: Day { standing.saved.minus(standing.saved).due_by(day) == 0 }
     prove standing.late_room.fits(Load {}) or not standing.late_room.fits(more)
   }
 

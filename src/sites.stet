@@ -132,7 +132,25 @@ export mutation set_closed(
 fn save_and_pass_on(edit db: State, id: Str, site: Site, now: Moment) {
   original = copy db
   db.sites.put(id, site)
-  for (date, posted) in open_visits(original, id, now) {
+  visits = open_visits(original, id, now)
+  for done, (date, posted) in visits {
+    invariant every (seen, _) in visits[..done] {
+      not site.is_shut_on(seen)
+        and db.visits.row((seen, id))?.capacity.outlook == site.outlook_from(seen)
+    }
+
+    // Each visit is either as it was, or is open here, has the new outlook and is within its caps.
+    invariant every key: (time.Date, Text) {
+      identical(db.visits.row(key), original.visits.row(key))
+        or (key.1 == id
+          and original.visits.row(key) is some(was)
+          and now < was.hours.closes
+          and db.visits.row(key) is some(changed)
+          and identical(changed, Visit { ..was, capacity: changed.capacity })
+          and changed.capacity.outlook == site.outlook_from(key.0)
+          and changed.is_within_caps(earlier_food.at(original, key.0, id, changed)))
+    }
+
     if site.is_shut_on(date) { fail still_posted(site) }
     outlook = site.outlook_from(date)
     if outlook == posted.capacity.outlook { continue }
@@ -158,6 +176,14 @@ export mutation set_retired(_: Staff, edit db: State, now: Now, id: Text, is_ret
 // The site's open visits, each with its date. That needn't be today's if TZ has changed, and an
 // older release could then post a second.
 fn open_visits(db: State, id: Str, now: Moment) -> List<(time.Date, Visit)> {
+  claim every (date, visit) in result {
+    identical(db.visits.row((date, id)), some(visit)) and now < visit.hours.closes
+  }
+
+  claim every date in calendar.possible_todays(now) {
+    now >= (db.visits.row((date, id))?.hours.closes else now) or any it in result { it.0 == date }
+  }
+
   var found = List<(time.Date, Visit)>()
   for date in calendar.possible_todays(now) {
     if db.visits.get((date, id)) is some(visit) and now < visit.hours.closes {
