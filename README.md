@@ -1,11 +1,27 @@
 # Afternoon Top-Up Roster
 
-Vending drivers sign up to refill sites with their leftover fresh food, capped by what each site can sell before it expires.
+By noon, vending drivers have crates of sandwiches left in their vans, while machines across town stand empty. This web app matches the two, and caps what each site is promised by what it can hold, and can sell before the food expires.
 
-The dispatcher keeps each site's sales by weekday and the dates that it's closed, and posts the sites that need a top-up. Drivers join one as its key holder or as a filler, and pledge crates by use-by day. One grid shows the pledges, the room that's left for each day, and the sites that lack a key holder. A driver who lists what's in their van gets a plan of where it would sell in time, and an open visit's screen shows the dispatcher who could bring more to it. Drivers don't see that list, since vans are private. NOTES.md has the rules in full.
+The **dispatcher** keeps a list of sites, and each day posts the ones that need a top-up. One day's top-up of one site is a **visit**, which is open until midnight. Drivers join it and pledge crates by use-by day. One of them is the **key holder**, who opens the machines, and the others are **fillers**. A visit is confirmed while it has a key holder.
+
+One grid shows the pledges, the room that's left, and the sites that still lack a key holder. A driver who lists what's in their van gets a plan of where it would sell in time. The dispatcher also sees what's still in the vans, and who could bring more to each visit. NOTES.md has the rules in full.
+
+## Try it
+This example works on any day and at any hour. Start the server from this folder:
+
+    ADMIN_EMAIL=you@example.com ADMIN_PASSWORD=a-long-password stet run
+
+1. Open http://127.0.0.1:8080, sign in with that email and password, and press **Load sample sites**.
+2. Post a site. Under **Sites**, type 6 as the free crates at Bus Interchange, and press its **Post**.
+3. Invite a driver. Under **People**, press **Invite someone**, enter Ann and ann@example.com, and press **Invite**. The server prints her invitation in the terminal, in place of mailing it.
+4. Copy the link in that invitation, without its quotes, into a private window. Type a-long-password, press **Set password** and then **Sign in with it**, and sign in as ann@example.com.
+5. Pledge as Ann. Open Bus Interchange, choose **Key holder**, type 2 crates for tomorrow, and press **Join**.
+6. Go to **Roster** in the first window. Bus Interchange is now **Confirmed**, with 2 of 6 crates pledged.
+
+Each day starts with an empty roster, so if midnight passes while you're trying this, post the site again. The server saves everything in data/. To start over, stop it and delete that folder.
 
 ## How much a site takes
-A **visit** is one day's top-up of one site. It's open until midnight, and confirmed while it has a key holder. Its **caps** are the site's free space, and what the site can sell by each use-by day.
+A visit's **caps** are the site's free space, and what the site can sell by each use-by day.
 
 The sales are an estimate, from the dispatcher's figure for each weekday. A crate holds 12 items. A site sells half of a day's figure on the afternoon of the top-up, and the whole figure on each day after. Three things leave less to sell:
 - A site is **shut** on a date that the dispatcher has closed, and on a weekday whose figure is 0. It sells nothing then.
@@ -25,85 +41,49 @@ Two small bugs are known.
 - Names that differ only by a rare apostrophe, such as ʼ, ´ or ′, count as two sites. A site that's listed twice gets two sets of caps, and so can be pledged twice what it sells.
 - **Usual daily sales** refuses a figure that has a comma, such as "1,200", or a space after it, though a weekday's own field accepts "1,200". Type 1200.
 
-## Starting it
+## What's proved, and what's only tested
+Stet proves a claim for every input, while a test only tries some. Whether a site really sells as the estimate says is neither proved nor tested.
 
-    ADMIN_EMAIL=you@example.com ADMIN_PASSWORD=a-long-password stet run --watch
+The proofs take it on trust that the store saves one change at a time. They also rely on four things that are only tested: how much earlier food a visit has, which of a van's crates aren't pledged yet, when the depot's 3 pm and midnight are, and who is signed in with what role.
 
-Open http://127.0.0.1:8081, sign in as that admin, and press **Load sample sites**. Invite drivers and dispatchers under **People**. `stet run` prints each invitation's link in place of mailing it. The server also starts with no settings, but then nobody can sign in. Any admin can demote or disable another.
+### Proved of every change that's saved
+These hold for any kind of change, even one that's added later (src/state.stet). They say nothing of what an older release saved.
+- **The caps hold.** No change takes a visit's pledges over its caps. From 3 pm, nobody adds crates that expire that day, and no more crates count as on time.
+- **The crew is sound.** No change gives a visit a second key holder, or a filler with no crates.
+- **Drivers alter only what's theirs.** Only its driver writes an entry or a van's list, and only they or a dispatcher can remove an entry. If someone else removes it, or cancels the visit, a notice is saved for the driver.
+- **Only a dispatcher runs the sites.** Nobody else adds or changes a site, posts, resizes or cancels a visit, or marks earlier food sold out.
+- **An open visit follows its site.** It goes by the site's figures and closed dates. A shut or retired site isn't posted, and while a visit is open, its day isn't made shut and its site isn't retired.
+- **A finished visit stays as it was.** Once its day is over, a visit isn't changed or canceled, and its hours never move.
 
-`stet test` runs the tests, and `stet prove` the proofs. The tests and `--watch` need Node 22.15 or later, the page's tests need Chromium, and test/races.py needs Python 3.9 or later.
+### Proved of the server's answers
+- **An entry is refused only for a good reason.** From an up-to-date screen, an entry for an open visit is saved just as it was sent, unless it would break the caps, takes a key that's held, or is a filler's with no crates. A refused entry changes nothing.
+- **Leaving works.** A withdrawal or a release that succeeds takes the driver off the visit, and disabling a driver takes them off every open visit.
+- **The roster is true to each visit that it lists.** It calls one confirmed exactly when it has a key holder. Its pledged total is what's saved, and its room is just what the visit would take now from a newcomer who gives no arrival time.
+- **A driver's plan can be followed.** Each site in it would take those crates now, with the driver's saved arrival. A crate is only left over if no site would take it after those stops.
+- **A notice gets through.** While one that this release saved is kept, its driver is sent it at least until the visit would have closed.
 
-## What's proved
-The proofs below take four things as given, which are only tested:
-- how much earlier food a visit has
-- which of a van's crates are spare, meaning not yet pledged
-- that a visit's 3 pm and midnight are the depot's own
-- who is signed in, and with what role.
+### Proved of the calculations
+That the server and the page give these the right values, and pass on their answers, is only tested.
+- **The caps prevent waste.** By the estimate, pledges that are within the caps make no more food expire, whether it's their own or earlier food (src/no_waste.stet). A shut day adds no room.
+- **What's offered is accepted,** if nothing else has changed (src/offers.stet). That covers the grid's room for a newcomer, and any one line of **Could bring more**. It covers the form's suggestion too, provided that the plan was right for the driver's saved arrival, which is only tested.
+- **No plan places more crates** than the one that's given (src/plan.stet), though another may have fewer stops.
+- **A van's list is opened only for its driver or a dispatcher.**
 
-### Every change that's saved
-These hold for any change, including kinds that are added later, and are checked again as each is saved (src/state.stet). They say nothing of what an older release saved.
-- No change takes a visit's pledges over its caps.
-- By the estimate, pledges that are within the caps make no more food expire on any day, whether it's their own or earlier food (src/no_waste.stet). The estimate has the limits under "Limits".
-- A visit that an older release left over its caps never gets further over them. It can only lose entries, be marked sold out, be canceled or be brought within them.
-- No change gives a visit a second key holder, or a filler with no crates.
-- From 3 pm, no driver adds crates that expire that day, and no more of their crates count as on time.
-- Nobody edits a visit's earlier food, and only a dispatcher marks it sold out or undoes that.
-- A visit goes by its site's week and closed dates for as long as it's open. A shut day adds no room, and any other day counts for its own weekday's figure (src/shut_claims.stet).
-- No site is posted on a day that it's shut, and no open visit's day is made shut.
-- No date is closed or reopened once it has ended everywhere on Earth, or the site's visit on it is over.
-- A retired site isn't posted, and a site with an open visit isn't retired.
-- Only its driver writes an entry, and only they or a dispatcher can remove it.
-- If someone else removes a driver's entry, or cancels the visit, a notice is saved for them, with the time that the visit closes. Only a dispatcher leaves a notice, and only its driver removes it.
-- Only a dispatcher adds or changes a site, its week or its closed dates, and posts, resizes or cancels a visit.
-- Once a visit's day is over, it isn't posted, changed or canceled. Its 3 pm and midnight never move.
-- Only its driver changes what's in a van.
+### Checked as each change is saved, but not proved
+The server won't save a change that gives two sites the same name, posts a site while its other visit is open or behind a later one, or lets a driver set someone else's name.
 
-### The server's answers
-These are about what the server is sent and what it replies, and not about what the page shows.
-- From an up-to-date screen, an entry for an open visit is saved just as it was sent. It's refused only if it's over a cap, has more late crates than would sell, takes a key that's held, or is a filler's with no crates. A refused entry changes nothing (src/entry_claims.stet).
-- A withdrawal or a release that succeeds takes the driver off the visit, and disabling a driver takes them off every open visit. That a release or a disabling leaves the other drivers on is only tested.
-- A closing or reopening that's accepted changes just its own dates at its own site, from today to at most 365 days ahead. That a valid one is accepted, and that a refused one saves nothing, is only tested.
-- While a notice is saved, its driver is sent it at least until its visit would have closed, whatever TZ is (src/dispatch_notices.stet). That leaves out an older release's notices. That only dismissing it or joining that site again removes it is only tested.
-- The roster calls a visit confirmed exactly when it has a key holder, and gives that person's name. Its pledged total is what's saved, and the grid's room is just what the visit would take now from someone who gives no arrival time. That every visit and every other driver is listed is only tested.
-- Each site that a driver's plan suggests is on the roster, and would take those crates now, with the arrival that they've saved there. It's called confirmed exactly when it has a key holder.
-- The plan puts each spare crate in one stop, or leaves it over. A crate is only left over if no site would take it after those stops.
+### Only tested
+The code has some smaller claims too, but take anything that isn't listed above as only tested. These are the main parts.
+- **The page** is tested in scenes, which open it for each person and read back its figures and wording. That includes the form's hints. Some scenes measure the layout in Chromium, from 360 to 1,440 pixels wide.
+- **Earlier food, and the dispatcher's changes being accepted,** are compared with a plain model through days of random steps, some from screens that are out of date (src/model.tests).
+- **Calls that arrive together** are raced in a simulation (src/races.tests), and against the built server, which is then killed and restarted (test/races.py).
+- **A refusal's day and number** are followed as a driver would follow them (src/refusals.tests).
+- **Data from older releases** is opened and used (src/old_rosters.tests).
+- **Accounts, lost replies and crashes** have scenes too. So do changes of TZ, when a notice goes, and that no reply tells one driver what's in another's van.
 
-### The calculations
-These are proved of the code that works them out. That the server gives it the right values, and passes on its answers, is only tested.
-- A visit with no pledges is within its caps, whatever its earlier food.
-- The room for a use-by day is exact: that many crates fit, and one more doesn't.
-- The room that's offered is accepted, in a new entry or added to a driver's own, if nothing else has changed (src/offers.stet). That no more is accepted is proved too, except that for an addition before 3 pm it's partly only tested.
-- Each line of **Could bring more** has only its driver's spare crates, and as many as the visit would take now, earliest date first. It goes by their saved arrival. A driver has no line only if none of their spare crates would fit, and the largest total is first (src/vans.stet). Leaving out disabled accounts, the names and the order of ties are only tested.
-- A driver who adds just their line's crates is accepted, if nothing else has changed (src/offers.stet). That's for one line at a time, so two drivers' lines may not both fit.
-- The form suggests only spare crates that would be accepted with the typed arrival, on top of the driver's saved ones, and suggests some whenever one would be (share/suggestion.stet, src/offers.stet). The proof takes it that the plan does the same for the saved arrival. That, and which crates are suggested, is only tested.
-- When an entry is saved with an arrival of 3 pm or later, all its crates are late. Otherwise only those that were added from 3 pm, or were still late then, are.
-- No other way of sharing a van's spare crates among the sites places more of them than the plan does (src/plan.stet). The plan may not have the fewest stops, and it counts sites that have no key holder yet.
-- A van's list can be opened only for its driver or a dispatcher.
+## Working on it
+`stet test` runs the tests, and `stet prove` the proofs. `stet run --watch` follows your edits, and serves the page at port 8081, so change 8080 to that in an invitation's link. The tests and `--watch` need Node 22.15 or later, the page's tests need Chromium, and test/races.py needs Python 3.9 or later.
 
-## What's checked at run time
-These are checked on every change that could break them, which isn't saved if it does. They have tests too, but no proof.
-- No two sites have names that differ only in case, spacing, invisible characters, or whether their apostrophes are straight or curly. One site that's listed under two different names would get two caps.
-- Only a dispatcher sets someone else's name.
-- A site is only posted once its other visits have closed, and never behind a later one. That keeps a visit's earlier food from going out of date.
-- A new visit's hours suit its date in some time zone on Earth. It's proved that no mutation gets around this check.
-
-## What's only tested
-- Working out a visit's earlier food, including the dates that turned out closed. src/model.tests compares it with a machine that sells half a day at a time, through ten days of random steps.
-- That rosters from before earlier food and lateness counted keep their pledges, that older notices still show, and that saved sites and visits get their one figure on every day (src/old_rosters.tests).
-- The day that a refusal names, the shut days that it lists, and that its number for that day is the most that's accepted. src/entries.tests follows each refusal as a driver would.
-- Everything on the page, including its figures, its chart, its marks on shut days, its wording and the key holder that it names. Arrivals and counts are measured in Chromium, with the longest names, from 360 to 1,440 pixels wide.
-- Calls that arrive together. The store saves one change at a time, which the proofs take on trust. Each simulated race runs some 200 times or more, and one checks that whatever four people do at once is as if they had taken turns (src/races.tests). test/races.py runs 250 races of twelve drivers against the built server on four cores, and then kills and restarts it.
-- That the dispatcher's valid changes and a driver's withdrawals are accepted. src/model.tests compares the server with a plain model, through a day of random steps, some from screens that are out of date.
-- That a screen that's out of date can't overwrite or remove what it hasn't shown.
-- Lost replies, crashes and restarts.
-- That no reply tells one driver what's in another's van.
-- That **Could bring more** holds no room, and that looking at it changes nothing. src/model.tests also compares it, after every step, with trying each van's crates one at a time.
-- That the page shows a notice, and that it goes at midnight, or when its driver dismisses it or joins that site again. src/dispatch_notices.tests draws the time zones.
-- Accounts.
-
-Whether a site really sells as the estimate says is neither proved nor tested.
-
-## Where things are
 - share/ has the arithmetic of crates, weeks and caps, which the server and the page both use.
 - src/ is the server. Start at visit.stet and earlier_food.stet, then state.stet for the saved data and its rules, and access.stet for who may do what.
 - site/ is the page, which starts in site/src/app.stet.
@@ -116,5 +96,5 @@ For a hosting service, run `stet release --verify --target x86_64-linux-gnu` and
 - STET_BEHIND_PROXY=https says that a proxy in front of it handles TLS. With no proxy, as on a local network, set it to `none`. Passwords and cookies then travel unencrypted.
 - TZ is the depot's time zone, such as Europe/London. It decides when the day turns, and when it's 3 pm. Set it before posting a site, since a visit keeps the hours that it was posted with.
 - DATA is the folder that it saves in, which has to be on a disk that lasts. After the first start, set DATA_THERE=1, so that it won't start empty if that disk is missing. Back it up with `out/backup --from FOLDER --to NEW_FOLDER`, and never with cp.
-- ADMIN_EMAIL and ADMIN_PASSWORD add an admin. Use an address that's yours, since its mail can reset the password. If no admin can sign in, a new address adds another.
+- ADMIN_EMAIL and ADMIN_PASSWORD add an admin. Use an address that's yours, since its mail can reset the password. Without them, nobody can sign in to a new server. If no admin can sign in, a new address adds another, and any admin can demote or disable another.
 - SMTP is the mail relay's HOST:PORT, and SMTP_LOGIN is user:password@HOST if it needs a login. MAIL_FROM is the sender's address, and SITE_URL is where a mail's links lead.

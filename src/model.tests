@@ -1,5 +1,5 @@
-// Compares the server with a plain model of one site. The model is written from NOTES.md,
-// and calls none of the server's code.
+// Compares the server with a plain model of one site. The model is written from NOTES.md and
+// README.md, and calls none of the server's code.
 import calls { Edit, Seen }
 import random
 import time
